@@ -1,0 +1,48 @@
+import codec
+
+const sample = Header {
+  kind: :broadcast(9),
+  machine: Machine { tenant: 7, mac: 0x0200_0000_000a },
+  to: 0x0a00_0002,
+  origin: 0x0a00_0001,
+  version: 3,
+}
+
+fn written(header: Header) -> List<u8> {
+  var packet = List.filled(header_size, u8(0xee))
+  write(header, edit packet)
+  packet
+}
+
+test "the format, worked by hand" {
+  expect codec.hex(written(sample))
+    == "01 01 02000000000a 00000007 0a000002 0a000001 0000000000000003 0000000000000009 d68209d3".replace(
+      " ",
+      "",
+    )
+}
+
+test "a header reads back, and the frame is left alone" (header: Header, frame: List<u8>) {
+  var packet = List.filled(header_size, u8(0)) + frame
+  write(header, edit packet)
+  expect parse(packet) == header
+  expect packet[header_size..] == frame
+}
+
+test "a header that's cut short is refused" {
+  expect parse(written(sample)[..each(0..header_size)]) is none
+}
+
+test "a header with any bit flipped is refused" {
+  var packet = written(sample)
+  packet[each(0..header_size)] ^= u8(1) << each(0..8)
+  expect parse(packet) is none
+}
+
+test "another format, an unknown kind or an oversized host is refused, despite a good checksum" {
+  var packet = written(Header { ..sample, kind: :moved(5) })
+  (at, byte) = each((0, 2), (1, 5), (31, 1))
+  packet[at] = u8(byte)
+  packet.store_be32(checksum_at, checksum(packet))
+  expect parse(packet) is none
+}
