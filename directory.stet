@@ -1,0 +1,113 @@
+// The authority on where each machine is. Every answer carries a version, so a host can tell which
+// of two answers is newer, in whatever order they reach it.
+
+import ./address { HostAddress, Machine, Tenant, Version }
+import ./guest { Guest }
+
+// Where a machine is, as of a version. The host is none if the machine was removed.
+pub data Location { machine: Machine, host: HostAddress?, version: Version }
+
+// The hosts that want a tenant's broadcasts, as of a version: those that have one of its machines.
+pub data Audience { tenant: Tenant, hosts: List<HostAddress>, version: Version }
+
+pub type DirectoryError = group_address | address_in_use | no_such_machine
+
+pub DirectoryError is Shown {
+  fn text(self) -> Text {
+    match self {
+      :group_address => "a machine can't have a broadcast or multicast address"
+      :address_in_use => "the tenant already has a machine with that address"
+      :no_such_machine => "the tenant has no machine with that address"
+    }
+  }
+}
+
+// This outlives the tenant's last machine, since a version that started again would look old.
+type TenantEntry { version: Version = 0, machine_counts: Map<HostAddress, Int> = Map() }
+
+pub type Directory { locations: Map<Machine, Location>, tenants: Map<Tenant, TenantEntry> }
+  claim every pub method {
+    every tenant: Tenant { @version(tenant) >= (old self).version(tenant) }
+  }
+
+pub fn Directory.new() -> Directory { Directory { locations: Map(), tenants: Map() } }
+
+// Records a new machine, and returns the Guest to attach to its host.
+pub fn Directory.add(edit self, machine: Machine, host: HostAddress) -> Guest fails DirectoryError {
+  claim fails == (machine.mac.is_group() or (old self).locate(machine) is not none)
+  claim if fails { identical(self, old self) }
+  claim if succeeds {
+    result.machine == machine
+      and result.host == host
+      and is_change(old self, self, Location { machine, host, version: result.version })
+  }
+
+  if machine.mac.is_group() { fail :group_address }
+  if @locations.has(machine) { fail :address_in_use }
+  Guest(machine, host, @record(machine, host).version)
+}
+
+// Records that a machine is moving. Pass the result to `detach` on the host that it's leaving.
+pub fn Directory.move(edit self, machine: Machine, to: HostAddress) -> Location
+    fails DirectoryError {
+  claim fails == ((old self).locate(machine) is none)
+  claim if fails { identical(self, old self) }
+  claim if succeeds {
+    result.machine == machine and result.host == to and is_change(old self, self, result)
+  }
+
+  if not @locations.has(machine) { fail :no_such_machine }
+  @record(machine, to)
+}
+
+// Records that a machine is gone. Pass the result to `detach` on the host that had it.
+pub fn Directory.remove(edit self, machine: Machine) -> Location fails DirectoryError {
+  claim fails == ((old self).locate(machine) is none)
+  claim if fails { identical(self, old self) }
+  claim if succeeds {
+    result.machine == machine and result.host is none and is_change(old self, self, result)
+  }
+
+  if not @locations.has(machine) { fail :no_such_machine }
+  @record(machine, none)
+}
+
+// Returns none for a machine that was removed, or never added.
+pub fn Directory.locate(self, machine: Machine) -> Location? { @locations.get(machine) }
+
+pub fn Directory.audience(self, tenant: Tenant) -> Audience {
+  entry = @tenants.get(tenant) else return Audience { tenant, hosts: [], version: 0 }
+  Audience { tenant, hosts: entry.machine_counts.keys(), version: entry.version }
+}
+
+// The version of the tenant's latest change, or 0 if it has had none.
+pub fn Directory.version(self, tenant: Tenant) -> Version { @tenants.get(tenant)?.version else 0 }
+
+fn Directory.record(edit self, machine: Machine, host: HostAddress?) -> Location {
+  edit entry = @tenants.get_or_insert(machine.tenant, TenantEntry {})
+  entry.version += 1
+  location = Location { machine, host, version: entry.version }
+
+  if @locations.swap_remove(machine)?.host is some(left) {
+    entry.machine_counts[left] -= 1
+    if entry.machine_counts[left] == 0 { entry.machine_counts.swap_remove(left) }
+  }
+
+  if host is some(joined) {
+    entry.machine_counts.increment(joined)
+    @locations[machine] = location
+  }
+
+  location
+}
+
+// Whether a change recorded this location under a new version, and left other machines alone.
+spec fn is_change(before: Directory, after: Directory, location: Location) -> Bool {
+  machine = location.machine
+  before.version(machine.tenant) < location.version
+    and after.version(machine.tenant) == location.version
+    and after.locate(machine) == (if location.host is none { none } else { some(location) })
+    and every other: Machine {
+      other == machine or after.locate(other) == before.locate(other)
+    }
+}
