@@ -85,12 +85,17 @@ pub fn Directory.version(self, tenant: Tenant) -> Version { @tenants.get(tenant)
 
 fn Directory.record(edit self, machine: Machine, host: HostAddress?) -> Location {
   edit entry = @tenants.get_or_insert(machine.tenant, TenantEntry {})
-  entry.version += 1
+  entry.version =
+    Version(u64(entry.version).checked_add(1) else panic("2^64 changes take centuries"))
   location = Location { machine, host, version: entry.version }
 
   if @locations.swap_remove(machine)?.host is some(left) {
-    entry.machine_counts[left] -= 1
-    if entry.machine_counts[left] == 0 { entry.machine_counts.swap_remove(left) }
+    count = entry.machine_counts.get(left) else panic("each machine's host is counted")
+    if count > 1 {
+      entry.machine_counts[left] = count - 1
+    } else {
+      entry.machine_counts.swap_remove(left)
+    }
   }
 
   if host is some(joined) {
