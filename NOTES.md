@@ -12,3 +12,8 @@
 5. My machine still gets its frames after it moves, and their senders are told where it went.
 6. My broadcasts aren't copied to hosts that have nothing to do with me.
 7. My frame arrives as I sent it, and wrapping never shifts it in memory.
+
+## Other rules
+- A machine gets its frames until it's detached, even if its host has already heard that it's moving.
+- A frame's source address isn't checked or learned from. Its tenant comes from the machine that sent it.
+- Moving a machine to the host that it's on is a move like any other, with a new version.

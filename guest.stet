@@ -14,3 +14,8 @@ pub unique type Guest {
 internal fn Guest.new(machine: Machine, host: HostAddress, version: Version) -> Guest {
   Guest { machine, host, version }
 }
+
+internal fn Guest.readdress(edit self, host: HostAddress, version: Version) {
+  @host = host
+  @version = version
+}

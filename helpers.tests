@@ -28,6 +28,15 @@ pub fn Rack.add(edit self, machine: Machine, host: Int) {
   @hosts[host].attach(@directory.add(machine, HostAddress(host)))
 }
 
+pub fn Rack.move(edit self, machine: Machine, from: Int, to: Int) {
+  guest = @hosts[from].detach(@directory.move(machine, HostAddress(to)))
+  @hosts[to].attach(guest else panic("a move has a next host"))
+}
+
+pub fn Rack.remove(edit self, machine: Machine, host: Int) {
+  expect @hosts[host].detach(@directory.remove(machine)) is none
+}
+
 pub fn Rack.look_up(edit self, machine: Machine, host: Int) {
   @hosts[host].learn(@directory.locate(machine) else panic("the test added the machine"))
 }

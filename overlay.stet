@@ -62,8 +62,28 @@ pub Undelivered is Shown {
   }
 }
 
+pub type DetachError = not_attached | stale
+
+pub DetachError is Shown {
+  fn text(self) -> Text {
+    match self {
+      :not_attached => "the machine isn't attached to this host"
+      :stale => "the location is no newer than the one that brought the machine here"
+    }
+  }
+}
+
+// The part of one tenant's network that's on one host.
+type Segment { guests: Map<Mac, Guest> = Map() }
+
 // One host's end of all the tunnels.
-pub type Host { pub readonly address: HostAddress, attached: Set<Machine>, cache: LocationCache }
+pub type Host {
+  pub readonly address: HostAddress,
+  segments: Map<Tenant, Segment>,
+  // The guests of all the segments, so that a unicast frame finds its machine with one lookup.
+  attached: Set<Machine>,
+  cache: LocationCache,
+}
   // An older location never overwrites a newer one.
   claim every pub method { only_advanced(old @cache, @cache) }
 
@@ -80,15 +100,33 @@ pub fn new_packet(to: Mac, from: Mac, ether_type: u16, payload: [u8]) -> List<u8
 }
 
 pub fn Host.new(at: HostAddress) -> Host {
-  Host { address: at, attached: Set(), cache: LocationCache() }
+  Host { address: at, segments: Map(), attached: Set(), cache: LocationCache() }
 }
 
 // Connects a machine that the directory has placed on this host.
 pub fn Host.attach(edit self, take guest: Guest) {
   require guest.host == @address, not @has(guest.machine)
 
-  @learn(Location { machine: guest.machine, host: guest.host, version: guest.version })
-  @attached.add(guest.machine)
+  machine = guest.machine
+  @learn(Location { machine, host: guest.host, version: guest.version })
+  @attached.add(machine)
+  @segments.get_or_insert(machine.tenant, Segment {}).guests[machine.mac] = guest
+}
+
+// Disconnects a machine that the directory has moved or removed, and remembers where it went.
+// Returns the Guest to attach to its next host, or none if it was removed.
+pub fn Host.detach(edit self, next: Location) -> Guest? fails DetachError {
+  claim if fails { identical(@attached, old @attached) } else { not @has(next.machine) }
+
+  mac = next.machine.mac
+  edit segment = @segments.get(next.machine.tenant) else fail :not_attached
+  if segment.guests.get(mac) is some(here) and next.version <= here.version { fail :stale }
+  var guest = segment.guests.swap_remove(mac) else fail :not_attached
+  @attached.swap_remove(next.machine)
+  @learn(next)
+
+  guest.readdress(try next.host, next.version)
+  guest
 }
 
 pub fn Host.has(self, machine: Machine) -> Bool { @attached.has(machine) }
@@ -121,19 +159,54 @@ pub fn Host.send(edit self, sender: Machine, edit packet: [u8]) fails Undelivere
   transmit(Header { kind: :unicast, machine: target, to, origin: @address, version }, edit packet)
 }
 
-// Handles a packet from the wire.
+// Handles a packet from the wire. If it has to be forwarded, its header is rewritten in place.
 pub fn Host.receive(edit self, edit packet: [u8]) fails Undelivered uses Links {
   claim before Links.deliver(to, frame) {
     tenant_of(old packet) == to.tenant and frame == (old packet)[headroom..]
+  }
+
+  // Each hop takes a newer version than the last, so a packet can't loop.
+  claim before Links.transmit(_, sent) {
+    headers.parse(old packet) is some(came)
+      and headers.parse(sent) is some(went)
+      and went.machine.tenant == came.machine.tenant
+      and went.version > came.version
   }
 
   claim if fails { packet == old packet } else { packet[headroom..] == (old packet)[headroom..] }
 
   header = headers.parse(packet) else fail :malformed
   if header.to != @address { fail :wrong_host }
-  if header.kind is not :unicast or not has_frame(packet) { fail :malformed }
-  if not @has(header.machine) { fail :needs_location(header.machine) }
-  Links.deliver(header.machine, packet[headroom..])
+  Header { machine, version, .. } = header
+  match header.kind {
+    :moved(host) => @learn(Location { machine, host, version })
+    :removed => @learn(Location { machine, host: none, version })
+    _ if not has_frame(packet) => fail :malformed
+    :unicast if @has(machine) => Links.deliver(machine, packet[headroom..])
+    :unicast => if not @forward(header, edit packet) { fail :needs_location(machine) }
+    :broadcast(_) | :relayed(_) => fail :malformed
+  }
+}
+
+// Corrects the host that sent a straggler, and passes the packet on. Returns false if this host
+// knows of nowhere newer to send it.
+fn Host.forward(self, header: Header, edit packet: [u8]) -> Bool {
+  require packet.size >= headroom
+
+  @correct_origin(header)
+  (to, version) = @next_hop(header.machine, newer_than: header.version) else return false
+  transmit(Header { ..header, to, version }, edit packet)
+  true
+}
+
+// Each straggler gets its own correction, so one that's lost needs no timer to send it again.
+fn Host.correct_origin(self, straggler: Header) {
+  Location { machine, host, version } = @locate(straggler.machine) else return
+  if version <= straggler.version or straggler.origin == @address { return }
+
+  kind: headers.Kind = if host is some(moved_to) { :moved(moved_to) } else { :removed }
+  var packet = [u8(0); headroom]
+  transmit(Header { kind, machine, to: straggler.origin, origin: @address, version }, edit packet)
 }
 
 // The other host that has a machine, and the version that says so, if that's new enough.
