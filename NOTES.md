@@ -17,3 +17,4 @@
 - A machine gets its frames until it's detached, even if its host has already heard that it's moving.
 - A frame's source address isn't checked or learned from. Its tenant comes from the machine that sent it.
 - Moving a machine to the host that it's on is a move like any other, with a new version.
+- A multicast is handled as a broadcast. Neither comes back to its sender, but a unicast frame that a machine addresses to itself does.

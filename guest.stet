@@ -1,6 +1,7 @@
 // A machine's connection to the network, which is handed from host to host as the machine moves.
 
 import ./address { HostAddress, Machine, Version }
+import ./heard { Heard }
 
 // Only the directory makes a Guest, and it can't be copied. So a machine is never attached to two
 // hosts at once, whatever they believe about its location.
@@ -9,13 +10,36 @@ pub unique type Guest {
   // The host that it's on, or on its way to, and the version of the directory that put it there.
   pub readonly host: HostAddress,
   pub readonly version: Version,
+  // This moves with the machine. If the hosts kept it, a machine could hear one copy of a broadcast
+  // on its old host and another on its new one.
+  heard_from: Map<HostAddress, Heard>,
 }
+  // A broadcast that has been heard is never awaited again.
+  claim every method {
+    every origin: HostAddress {
+      every serial: u64 {
+        if @awaits(origin, serial) { (old self).awaits(origin, serial) }
+      }
+    }
+  }
 
 internal fn Guest.new(machine: Machine, host: HostAddress, version: Version) -> Guest {
-  Guest { machine, host, version }
+  Guest { machine, host, version, heard_from: Map() }
 }
 
 internal fn Guest.readdress(edit self, host: HostAddress, version: Version) {
   @host = host
   @version = version
+}
+
+// Marks a broadcast as heard, and returns whether it's new to this machine.
+internal fn Guest.admit(edit self, origin: HostAddress, serial: u64, max_gaps: Size) -> Bool {
+  claim result == (old self).awaits(origin, serial)
+  claim not @awaits(origin, serial)
+
+  @heard_from.get_or_insert(origin, Heard()).admit(serial, max_gaps)
+}
+
+pub spec fn Guest.awaits(self, origin: HostAddress, serial: u64) -> Bool {
+  if @heard_from.get(origin) is some(from_origin) { from_origin.awaits(serial) } else { serial > 0 }
 }

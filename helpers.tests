@@ -1,6 +1,8 @@
 // A few hosts whose packets a test carries by hand, in the order that it chooses.
 
-import ./overlay { Directory, Host, HostAddress, Links, Mac, Machine, headroom, new_packet }
+import ./overlay {
+  Directory, Host, HostAddress, Links, Mac, Machine, everyone, headroom, new_packet,
+}
 
 // What the hosts have put out, and the test hasn't yet taken.
 pub data Output {
@@ -44,6 +46,12 @@ pub fn Rack.look_up(edit self, machine: Machine, host: Int) {
 pub fn Rack.send(edit self, host: Int, sender: Machine, to: Mac) {
   var packet = new_packet(to, sender.mac, 0x0800, "hello")
   with Links = edit @output { @hosts[host].send(sender, edit packet) }
+}
+
+// Broadcasts to the tenant's current audience.
+pub fn Rack.broadcast(edit self, host: Int, sender: Machine) {
+  @hosts[host].learn_audience(@directory.audience(sender.tenant))
+  @send(host, sender, to: everyone)
 }
 
 // Carries the oldest packet that's waiting for this host.

@@ -47,6 +47,8 @@ pub type Undelivered =
   // Give `learn` the directory's answer, and try again if that's news. If it isn't, the machine is
   // on its way to this host, and the packet can be tried again once it's attached.
   | needs_location(Machine)
+  // Give `learn_audience` the directory's answer, and try again.
+  | needs_audience(Tenant)
   | not_attached
   | malformed
   | wrong_host
@@ -55,6 +57,7 @@ pub Undelivered is Shown {
   fn text(self) -> Text {
     match self {
       :needs_location(_) => "this host doesn't know where the machine is"
+      :needs_audience(_) => "this host doesn't know which hosts want the tenant's broadcasts"
       :not_attached => "the sender isn't attached to this host"
       :malformed => "the packet is too short, or its header is damaged"
       :wrong_host => "the packet is addressed to another host"
@@ -73,17 +76,36 @@ pub DetachError is Shown {
   }
 }
 
+pub data HostOptions {
+  // Raise this when a Host replaces an earlier one at its address, or machines will take its
+  // broadcasts for ones that they've already heard.
+  restarts: u16 = 0,
+  // How many runs of missing broadcasts a machine still waits for, from each host. Each takes 16
+  // bytes.
+  max_gaps: Size = 1024,
+}
+
 // The part of one tenant's network that's on one host.
-type Segment { guests: Map<Mac, Guest> = Map() }
+type Segment {
+  guests: Map<Mac, Guest> = Map(),
+  // The audience is out of date if it's older than the newest version that this host has heard of.
+  audience: Audience,
+  newest_version: Version = 0,
+  last_serial: u64,
+}
 
 // One host's end of all the tunnels.
 pub type Host {
   pub readonly address: HostAddress,
+  options: HostOptions,
   segments: Map<Tenant, Segment>,
   // The guests of all the segments, so that a unicast frame finds its machine with one lookup.
   attached: Set<Machine>,
   cache: LocationCache,
 }
+  claim every tenant, segment in @segments {
+    every mac, guest in segment.guests { guest.machine == Machine { tenant, mac } }
+  }
   // An older location never overwrites a newer one.
   claim every pub method { only_advanced(old @cache, @cache) }
 
@@ -99,8 +121,8 @@ pub fn new_packet(to: Mac, from: Mac, ether_type: u16, payload: [u8]) -> List<u8
   packet
 }
 
-pub fn Host.new(at: HostAddress) -> Host {
-  Host { address: at, segments: Map(), attached: Set(), cache: LocationCache() }
+pub fn Host.new(at: HostAddress, options: HostOptions = HostOptions {}) -> Host {
+  Host { address: at, options, segments: Map(), attached: Set(), cache: LocationCache() }
 }
 
 // Connects a machine that the directory has placed on this host.
@@ -108,9 +130,15 @@ pub fn Host.attach(edit self, take guest: Guest) {
   require guest.host == @address, not @has(guest.machine)
 
   machine = guest.machine
-  @learn(Location { machine, host: guest.host, version: guest.version })
+  location = Location { machine, host: guest.host, version: guest.version }
+  edit segment = @segments.get_or_insert(machine.tenant, Segment {
+    audience: Audience { tenant: machine.tenant, hosts: [], version: 0 },
+    last_serial: u64(@options.restarts) << 48,
+  })
+
+  segment.guests[machine.mac] = guest
   @attached.add(machine)
-  @segments.get_or_insert(machine.tenant, Segment {}).guests[machine.mac] = guest
+  @learn(location)
 }
 
 // Disconnects a machine that the directory has moved or removed, and remembers where it went.
@@ -135,7 +163,24 @@ pub fn Host.has(self, machine: Machine) -> Bool { @attached.has(machine) }
 pub fn Host.locate(self, machine: Machine) -> Location? { @cache.get(machine) }
 
 // Keeps a location if it's newer than the one that's known, and returns whether it was.
-pub fn Host.learn(edit self, location: Location) -> ignorable Bool { @cache.learn(location) }
+pub fn Host.learn(edit self, location: Location) -> ignorable Bool {
+  @learn_version(location.machine.tenant, location.version)
+  @cache.learn(location)
+}
+
+// Notes that the directory has reached a version, so that a broadcast needs an audience at least as
+// new. When you add a machine, call this on its tenant's hosts, or their broadcasts may miss it.
+pub fn Host.learn_version(edit self, tenant: Tenant, version: Version) {
+  edit segment = @segments.get(tenant) else return
+  segment.newest_version = max(segment.newest_version, version)
+}
+
+// Keeps an audience if it's newer than the one that's known, for a tenant that has had a machine
+// here.
+pub fn Host.learn_audience(edit self, take audience: Audience) {
+  edit segment = @segments.get(audience.tenant) else return
+  if audience.version > segment.audience.version { segment.audience = audience }
+}
 
 // Sends a frame that a machine on this host wrote, after `headroom` bytes that are overwritten.
 pub fn Host.send(edit self, sender: Machine, edit packet: [u8]) fails Undelivered uses Links {
@@ -153,6 +198,7 @@ pub fn Host.send(edit self, sender: Machine, edit packet: [u8]) fails Undelivere
   if not has_frame(packet) { fail :malformed }
   if not @has(sender) { fail :not_attached }
   target = Machine { tenant: sender.tenant, mac: Mac(packet.load_be64(headroom) >> 16) }
+  if target.mac.is_group() { return @broadcast(sender, edit packet) }
   if @has(target) { return Links.deliver(target, packet[headroom..]) }
 
   (to, version) = @next_hop(target, newer_than: 0) else fail :needs_location(target)
@@ -177,15 +223,55 @@ pub fn Host.receive(edit self, edit packet: [u8]) fails Undelivered uses Links {
 
   header = headers.parse(packet) else fail :malformed
   if header.to != @address { fail :wrong_host }
-  Header { machine, version, .. } = header
+  Header { machine, origin, version, .. } = header
   match header.kind {
     :moved(host) => @learn(Location { machine, host, version })
     :removed => @learn(Location { machine, host: none, version })
     _ if not has_frame(packet) => fail :malformed
     :unicast if @has(machine) => Links.deliver(machine, packet[headroom..])
     :unicast => if not @forward(header, edit packet) { fail :needs_location(machine) }
-    :broadcast(_) | :relayed(_) => fail :malformed
+    :broadcast(serial) => @deliver_to_all(machine.tenant, origin, serial, packet[headroom..])
+    :relayed(_) => fail :malformed
   }
+}
+
+// Copies a frame to each other host in its tenant's audience, and to the sender's neighbors.
+fn Host.broadcast(edit self, sender: Machine, edit packet: [u8]) fails Undelivered {
+  require packet.size >= headroom
+
+  tenant = sender.tenant
+  edit segment = @segments.get(tenant) else panic("an attached machine is in a segment")
+  version = segment.audience.version
+  if version < segment.newest_version { fail :needs_audience(tenant) }
+  serial = segment.last_serial.checked_add(1) else panic("2^48 broadcasts take years")
+  segment.last_serial = serial
+
+  machine = Machine { tenant, mac: everyone }
+  for to in segment.audience.hosts {
+    if to == @address { continue }
+    transmit(
+      Header { kind: :broadcast(serial), machine, to, origin: @address, version },
+      edit packet,
+    )
+  }
+
+  // The sender counts as having heard it, so it gets no echo, even if it moves to meet a copy.
+  _ = @admit(sender, @address, serial)
+  @deliver_to_all(tenant, @address, serial, packet[headroom..])
+}
+
+fn Host.deliver_to_all(edit self, tenant: Tenant, origin: HostAddress, serial: u64, frame: [u8]) {
+  edit segment = @segments.get(tenant) else return
+  for _, edit guest in segment.guests {
+    if guest.admit(origin, serial, @options.max_gaps) { Links.deliver(guest.machine, frame) }
+  }
+}
+
+// Marks a broadcast as heard by an attached machine, and returns whether it's new to it.
+fn Host.admit(edit self, machine: Machine, origin: HostAddress, serial: u64) -> Bool {
+  edit segment = @segments.get(machine.tenant) else panic("an attached machine is in a segment")
+  edit guest = segment.guests.get(machine.mac) else panic("an attached machine is in a segment")
+  guest.admit(origin, serial, @options.max_gaps)
 }
 
 // Corrects the host that sent a straggler, and passes the packet on. Returns false if this host
