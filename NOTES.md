@@ -18,3 +18,4 @@
 - A frame's source address isn't checked or learned from. Its tenant comes from the machine that sent it.
 - Moving a machine to the host that it's on is a move like any other, with a new version.
 - A multicast is handled as a broadcast. Neither comes back to its sender, but a unicast frame that a machine addresses to itself does.
+- A host that has lost a tenant's last machine may get that tenant's broadcasts until it has corrected their senders.

@@ -85,9 +85,14 @@ pub data HostOptions {
   max_gaps: Size = 1024,
 }
 
+// A machine that has left a host, and the version that took it away.
+type Departure { mac: Mac, version: Version }
+
 // The part of one tenant's network that's on one host.
 type Segment {
   guests: Map<Mac, Guest> = Map(),
+  // The machines that have left and not come back, in order of version.
+  departures: List<Departure> = [],
   // The audience is out of date if it's older than the newest version that this host has heard of.
   audience: Audience,
   newest_version: Version = 0,
@@ -137,6 +142,7 @@ pub fn Host.attach(edit self, take guest: Guest) {
   })
 
   segment.guests[machine.mac] = guest
+  segment.departures.retain(departure => departure.mac != machine.mac)
   @attached.add(machine)
   @learn(location)
 }
@@ -150,6 +156,11 @@ pub fn Host.detach(edit self, next: Location) -> Guest? fails DetachError {
   edit segment = @segments.get(next.machine.tenant) else fail :not_attached
   if segment.guests.get(mac) is some(here) and next.version <= here.version { fail :stale }
   var guest = segment.guests.swap_remove(mac) else fail :not_attached
+  segment.departures.insert(segment.departed_by(next.version), Departure {
+    mac,
+    version: next.version,
+  })
+
   @attached.swap_remove(next.machine)
   @learn(next)
 
@@ -211,6 +222,15 @@ pub fn Host.receive(edit self, edit packet: [u8]) fails Undelivered uses Links {
     tenant_of(old packet) == to.tenant and frame == (old packet)[headroom..]
   }
 
+  // A machine only gets a broadcast that it awaits, and then no longer awaits it.
+  claim before Links.deliver(to, _) {
+    if broadcast_id(old packet) is some((origin, serial)) { (old self).awaits(to, origin, serial) }
+  }
+
+  claim if broadcast_id(old packet) is some((origin, serial)) {
+    every Links.deliver(to, _) returned _ { not @awaits(to, origin, serial) }
+  }
+
   // Each hop takes a newer version than the last, so a packet can't loop.
   claim before Links.transmit(_, sent) {
     headers.parse(old packet) is some(came)
@@ -229,9 +249,14 @@ pub fn Host.receive(edit self, edit packet: [u8]) fails Undelivered uses Links {
     :removed => @learn(Location { machine, host: none, version })
     _ if not has_frame(packet) => fail :malformed
     :unicast if @has(machine) => Links.deliver(machine, packet[headroom..])
-    :unicast => if not @forward(header, edit packet) { fail :needs_location(machine) }
-    :broadcast(serial) => @deliver_to_all(machine.tenant, origin, serial, packet[headroom..])
-    :relayed(_) => fail :malformed
+    :relayed(serial) if @has(machine) => if @admit(machine, origin, serial) {
+      Links.deliver(machine, packet[headroom..])
+    }
+    :unicast | :relayed(_) => if not @forward(header, edit packet) { fail :needs_location(machine) }
+    :broadcast(serial) => {
+      @deliver_to_all(machine.tenant, origin, serial, packet[headroom..])
+      @relay_to_departed(header, serial, edit packet)
+    }
   }
 }
 
@@ -274,6 +299,26 @@ fn Host.admit(edit self, machine: Machine, origin: HostAddress, serial: u64) -> 
   guest.admit(origin, serial, @options.max_gaps)
 }
 
+// Sends a broadcast on to each machine that has left since its audience was drawn up. Each copy
+// names its machine and is forwarded as a unicast frame is, so it never fans out again.
+fn Host.relay_to_departed(self, header: Header, serial: u64, edit packet: [u8]) {
+  require packet.size >= headroom
+
+  tenant = header.machine.tenant
+  segment = @segments.get(tenant) else return
+  for departure in segment.departures[segment.departed_by(header.version)..] {
+    machine = Machine { tenant, mac: departure.mac }
+
+    // There's nowhere to send it if the machine was removed, and then the correction is enough.
+    _ = @forward(Header { ..header, kind: :relayed(serial), machine }, edit packet)
+  }
+}
+
+// How many of the departures had happened by this version.
+fn Segment.departed_by(self, version: Version) -> Int {
+  @departures.partition_point(departure => departure.version <= version)
+}
+
 // Corrects the host that sent a straggler, and passes the packet on. Returns false if this host
 // knows of nowhere newer to send it.
 fn Host.forward(self, header: Header, edit packet: [u8]) -> Bool {
@@ -312,3 +357,18 @@ fn transmit(header: Header, edit packet: [u8]) {
 fn has_frame(packet: [u8]) -> Bool { packet.size >= headroom + frame_header_size }
 
 spec fn tenant_of(packet: [u8]) -> Tenant? { headers.parse(packet)?.machine.tenant }
+
+// The origin and serial number that all copies of a broadcast share, or none for any other packet.
+spec fn broadcast_id(packet: [u8]) -> (HostAddress, u64)? {
+  header = try headers.parse(packet)
+  match header.kind {
+    :broadcast(serial) | :relayed(serial) => (header.origin, serial)
+    :unicast | :moved(_) | :removed => none
+  }
+}
+
+spec fn Host.awaits(self, machine: Machine, origin: HostAddress, serial: u64) -> Bool {
+  @segments.get(machine.tenant) is some(segment)
+    and segment.guests.get(machine.mac) is some(guest)
+    and guest.awaits(origin, serial)
+}

@@ -70,3 +70,46 @@ test "a restarted host's broadcasts aren't taken for its earlier ones" {
   for _ in 0..2 { rack.carry(0) }
   expect rack.reached() == [blue(2), blue(2)]
 }
+
+test "a broadcast follows a machine to hosts outside its audience, and the sender is corrected" {
+  var rack = spread()
+  rack.move(red(5), from: 2, to: 3)
+  rack.move(red(5), from: 3, to: 4)
+  rack.send(0, red(1), to: everyone)
+  for host in [1, 2, 3, 4, 0, 0] { rack.carry(host) }
+  expect rack.reached() == [red(2), red(3), red(4), red(5)]
+
+  expect rack.send(0, red(1), to: everyone) fails :needs_audience(1)
+  rack.broadcast(0, red(1))
+  expect rack.waiting().sorted() == [1, 4]
+}
+
+test "a machine hears only one of a relayed copy and a direct one, whichever is first" {
+  var rack = spread()
+  rack.broadcast(0, red(1))
+  rack.move(red(5), from: 2, to: 1)
+  rack.carry(2)
+  if each(false, true) { rack.output.packets.reverse() }
+  for _ in 0..2 { rack.carry(1) }
+  expect rack.reached().sorted_by(machine => machine.mac) == [red(2), red(3), red(4), red(5)]
+}
+
+test "only machines that left after the audience was drawn up get a relayed copy" {
+  var rack = spread()
+  earlier = rack.directory.move(red(3), 2)
+  rack.broadcast(0, red(1))
+  rack.move(red(4), from: 1, to: 4)
+  _ = rack.hosts[1].detach(earlier)
+  rack.carry(1)
+  expect rack.waiting() == [2, 0, 4]
+}
+
+test "a host whose last machine was removed stops getting the tenant's broadcasts" {
+  var rack = spread()
+  rack.remove(red(5), host: 2)
+  rack.send(0, red(1), to: everyone)
+  for host in [1, 2, 0] { rack.carry(host) }
+  expect rack.send(0, red(1), to: everyone) fails :needs_audience(1)
+  rack.broadcast(0, red(1))
+  expect rack.waiting() == [1]
+}
