@@ -1,0 +1,64 @@
+import ./helpers { blue, red }
+import ./overlay { Mac, everyone, headroom, new_packet }
+
+fn pair(faults: Faults) -> Network {
+  var network = Network(faults)
+  network.add(red(1), host: 1)
+  network.add(red(2), host: 2)
+  network
+}
+
+fn Network.say(edit self, sender: Machine, to: Mac, number: u16) {
+  var packet = new_packet(to, sender.mac, 0x0800, number.be_bytes())
+  @send(sender, edit packet)
+}
+
+// Sends the numbers below count, and returns those that arrive.
+fn burst(faults: Faults, to: Mac, count: Size) -> List<Int> {
+  var network = pair(faults)
+  for number in 0..count { network.say(red(1), to, u16(number)) }
+  network.settle()
+  network.take_deliveries().map(delivery => Int(delivery.frame.load_be16(14)))
+}
+
+test "wires lose, repeat and reorder packets only when they're asked to" {
+  expect burst(Faults {}, 2, count: 3) == [0, 1, 2]
+  expect burst(Faults { loss: 1.0 }, 2, count: 3) == []
+  expect burst(Faults { duplication: 1.0 }, 2, count: 3) == [0, 0, 1, 1, 2, 2]
+
+  shuffled = burst(Faults { reorders: true }, 2, count: 20)
+  expect not shuffled.is_sorted() and shuffled.sorted() == List.filled_by(20, number => number)
+  expect shuffled == burst(Faults { reorders: true }, 2, count: 20)
+}
+
+test "two thousand broadcasts, all repeated and shuffled, are each heard once" {
+  heard = burst(Faults { duplication: 1.0, reorders: true }, everyone, count: 2000)
+  expect heard.sorted() == List.filled_by(2000, number => number)
+}
+
+test "a frame catches a machine that moved a thousand times, and the next one goes direct" {
+  var network = pair(Faults {})
+  network.say(red(1), 2, 0)
+  for host in 3..1003 { network.move(red(2), HostAddress(host)) }
+  network.settle()
+  expect network.traffic() == Traffic { transmitted: 2001 }
+  network.say(red(1), 2, 1)
+  network.settle()
+  expect network.traffic() == Traffic { transmitted: 2002 }
+  expect network.take_deliveries().map(delivery => delivery.to) == [red(2), red(2)]
+}
+
+test "a frame that can't be sent or delivered is reported" {
+  var network = pair(Faults {}), short = List.filled(headroom, u8(0))
+  network.add(blue(1), host: 1)
+  expect network.say(blue(2), 1, 0) fails :no_such_sender
+  expect network.say(blue(1), 2, 0) fails :no_such_destination
+  expect network.send(red(1), edit short) fails :too_short
+  expect network.move(blue(2), 3) fails :no_such_machine
+  expect network.remove(blue(2)) fails :no_such_machine
+
+  network.say(red(1), 2, 0)
+  network.remove(red(2))
+  network.settle()
+  expect network.traffic() == Traffic { transmitted: 2, dropped: 1 }
+}
