@@ -113,3 +113,13 @@ test "a host whose last machine was removed stops getting the tenant's broadcast
   rack.broadcast(0, red(1))
   expect rack.waiting() == [1]
 }
+
+test "a host that has never had the tenant ignores its broadcasts" {
+  var rack = spread()
+  rack.broadcast(3, blue(5))
+  rack.hosts[1] = Host(1)
+  rack.add(red(9), host: 1)
+  rack.hosts[1].learn_audience(rack.directory.audience(2))
+  rack.carry(1)
+  expect rack.reached() == [] and rack.waiting() == [0]
+}
