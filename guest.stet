@@ -15,13 +15,7 @@ pub unique type Guest {
   heard_from: Map<HostAddress, Heard>,
 }
   // A broadcast that has been heard is never awaited again.
-  claim every method {
-    every origin: HostAddress {
-      every serial: u64 {
-        if @awaits(origin, serial) { (old self).awaits(origin, serial) }
-      }
-    }
-  }
+  claim every method { @remembers(old self) }
 
 internal fn Guest.new(machine: Machine, host: HostAddress, version: Version) -> Guest {
   Guest { machine, host, version, heard_from: Map() }
@@ -42,4 +36,12 @@ internal fn Guest.admit(edit self, origin: HostAddress, serial: u64, max_gaps: S
 
 pub spec fn Guest.awaits(self, origin: HostAddress, serial: u64) -> Bool {
   if @heard_from.get(origin) is some(from_origin) { from_origin.awaits(serial) } else { serial > 0 }
+}
+
+pub spec fn Guest.remembers(self, earlier: Guest) -> Bool {
+  every origin: HostAddress {
+    every serial: u64 {
+      if @awaits(origin, serial) { earlier.awaits(origin, serial) }
+    }
+  }
 }

@@ -108,8 +108,17 @@ pub type Host {
   attached: Set<Machine>,
   cache: LocationCache,
 }
+  claim every machine: Machine { @attached.has(machine) == (@guest(machine) is not none) }
   claim every tenant, segment in @segments {
     every mac, guest in segment.guests { guest.machine == Machine { tenant, mac } }
+  }
+  // A machine that stays on this host never forgets a broadcast that it has heard.
+  claim every pub method {
+    every machine: Machine {
+      if (old self).guest(machine) is some(was) and @guest(machine) is some(now) {
+        now.remembers(was)
+      }
+    }
   }
   // An older location never overwrites a newer one.
   claim every pub method { only_advanced(old @cache, @cache) }
@@ -134,6 +143,8 @@ pub fn Host.new(at: HostAddress, options: HostOptions = HostOptions {}) -> Host 
 pub fn Host.attach(edit self, take guest: Guest) {
   require guest.host == @address, not @has(guest.machine)
 
+  claim @guest(old guest.machine) is some(here) and here.remembers(old guest)
+
   machine = guest.machine
   location = Location { machine, host: guest.host, version: guest.version }
   edit segment = @segments.get_or_insert(machine.tenant, Segment {
@@ -151,6 +162,9 @@ pub fn Host.attach(edit self, take guest: Guest) {
 // Returns the Guest to attach to its next host, or none if it was removed.
 pub fn Host.detach(edit self, next: Location) -> Guest? fails DetachError {
   claim if fails { identical(@attached, old @attached) } else { not @has(next.machine) }
+  claim if succeeds and result is some(leaving) {
+    (old self).guest(next.machine) is some(was) and leaving.remembers(was)
+  }
 
   mac = next.machine.mac
   edit segment = @segments.get(next.machine.tenant) else fail :not_attached
@@ -223,6 +237,7 @@ pub fn Host.receive(edit self, edit packet: [u8]) fails Undelivered uses Links {
   }
 
   // A machine only gets a broadcast that it awaits, and then no longer awaits it.
+  claim before Links.deliver(machine, _) { Links.deliver(to: machine) never called }
   claim before Links.deliver(to, _) {
     if broadcast_id(old packet) is some((origin, serial)) { (old self).awaits(to, origin, serial) }
   }
@@ -237,6 +252,32 @@ pub fn Host.receive(edit self, edit packet: [u8]) fails Undelivered uses Links {
       and headers.parse(sent) is some(went)
       and went.machine.tenant == came.machine.tenant
       and went.version > came.version
+  }
+
+  // What's forwarded is the same frame, and a broadcast can still be recognized as the same one.
+  claim before Links.transmit(_, sent) {
+    is_correction(sent)
+      or (sent[headroom..] == (old packet)[headroom..]
+        and broadcast_id(sent) == broadcast_id(old packet))
+  }
+
+  // A unicast frame is delivered if its machine is here, and otherwise follows any newer location.
+  claim if headers.parse(old packet) is some(came)
+      and came.kind is :unicast
+      and came.to == @address
+      and has_frame(old packet) {
+    if @has(came.machine) {
+      succeeds and Links.deliver(to: came.machine) called and Links.deliver.calls.size == 1
+    } else if @locate(came.machine) is some(known)
+        and known.version > came.version
+        and known.host is some(next)
+        and next != @address {
+      succeeds
+        and Links.transmit(to: next) called
+        and (came.origin == @address or Links.transmit(to: came.origin) called)
+    } else {
+      fails and Links.deliver never called
+    }
   }
 
   claim if fails { packet == old packet } else { packet[headroom..] == (old packet)[headroom..] }
@@ -294,9 +335,14 @@ fn Host.deliver_to_all(edit self, tenant: Tenant, origin: HostAddress, serial: u
 
 // Marks a broadcast as heard by an attached machine, and returns whether it's new to it.
 fn Host.admit(edit self, machine: Machine, origin: HostAddress, serial: u64) -> Bool {
-  edit segment = @segments.get(machine.tenant) else panic("an attached machine is in a segment")
-  edit guest = segment.guests.get(machine.mac) else panic("an attached machine is in a segment")
-  guest.admit(origin, serial, @options.max_gaps)
+  max_gaps = @options.max_gaps
+  edit guest = @guest(machine) else panic("an attached machine is in a segment")
+  guest.admit(origin, serial, max_gaps)
+}
+
+fn Host.guest(self, machine: Machine) -> edit Guest? {
+  edit segment = try @segments.get(machine.tenant)
+  segment.guests.get(machine.mac)
 }
 
 // Sends a broadcast on to each machine that has left since its audience was drawn up. Each copy
@@ -358,6 +404,10 @@ fn has_frame(packet: [u8]) -> Bool { packet.size >= headroom + frame_header_size
 
 spec fn tenant_of(packet: [u8]) -> Tenant? { headers.parse(packet)?.machine.tenant }
 
+spec fn is_correction(packet: [u8]) -> Bool {
+  headers.parse(packet) is some(header) and header.kind is :moved(_) | :removed
+}
+
 // The origin and serial number that all copies of a broadcast share, or none for any other packet.
 spec fn broadcast_id(packet: [u8]) -> (HostAddress, u64)? {
   header = try headers.parse(packet)
@@ -368,7 +418,5 @@ spec fn broadcast_id(packet: [u8]) -> (HostAddress, u64)? {
 }
 
 spec fn Host.awaits(self, machine: Machine, origin: HostAddress, serial: u64) -> Bool {
-  @segments.get(machine.tenant) is some(segment)
-    and segment.guests.get(machine.mac) is some(guest)
-    and guest.awaits(origin, serial)
+  @guest(machine) is some(guest) and guest.awaits(origin, serial)
 }
