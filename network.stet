@@ -7,7 +7,8 @@ pub module
 
 import random
 import ./overlay {
-  Directory, DirectoryError, Guest, Host, HostAddress, Links, Location, Machine, Undelivered,
+  Directory, DirectoryError, Guest, Host, HostAddress, HostOptions, Links, Location, Machine,
+  Undelivered,
 }
 
 pub type Chance = F64 where 0.0 <= it <= 1.0
@@ -69,12 +70,21 @@ fn Wires.next_arrival(edit self) -> InFlight? {
   if pick == 0 { oldest } else { replace(edit @in_flight[pick - 1], oldest) }
 }
 
-pub type Network { directory: Directory, hosts: Map<HostAddress, Host>, wires: Wires }
+pub type Network {
+  directory: Directory,
+  hosts: Map<HostAddress, Host>,
+  host_options: HostOptions,
+  wires: Wires,
+}
 
-pub fn Network.new(faults: Faults = Faults {}) -> Network {
+pub fn Network.new(
+  faults: Faults = Faults {},
+  host_options: HostOptions = HostOptions {},
+) -> Network {
   Network {
     directory: Directory(),
     hosts: Map(),
+    host_options,
     wires: Wires { faults, rng: random.new(faults.seed) },
   }
 }
@@ -153,7 +163,8 @@ fn Network.host(self, at: HostAddress) -> edit Host {
 
 fn Network.attach(edit self, take guest: Guest) {
   at = guest.host
-  @hosts.get_or_insert_by(at, () => Host(at)).attach(guest)
+  options = @host_options
+  @hosts.get_or_insert_by(at, () => Host(at, options)).attach(guest)
 }
 
 fn Network.hand_over(edit self, from: HostAddress, next: Location) {

@@ -1,8 +1,8 @@
 import ./helpers { blue, red }
 import ./overlay { Mac, everyone, headroom, new_packet }
 
-fn pair(faults: Faults) -> Network {
-  var network = Network(faults)
+fn pair(faults: Faults, options: HostOptions = HostOptions {}) -> Network {
+  var network = Network(faults, options)
   network.add(red(1), host: 1)
   network.add(red(2), host: 2)
   network
@@ -14,8 +14,8 @@ fn Network.say(edit self, sender: Machine, to: Mac, number: u16) {
 }
 
 // Sends the numbers below count, and returns those that arrive.
-fn burst(faults: Faults, to: Mac, count: Size) -> List<Int> {
-  var network = pair(faults)
+fn burst(faults: Faults, to: Mac, count: Size, options: HostOptions = HostOptions {}) -> List<Int> {
+  var network = pair(faults, options)
   for number in 0..count { network.say(red(1), to, u16(number)) }
   network.settle()
   network.take_deliveries().map(delivery => Int(delivery.frame.load_be16(14)))
@@ -34,6 +34,12 @@ test "wires lose, repeat and reorder packets only when they're asked to" {
 test "two thousand broadcasts, all repeated and shuffled, are each heard once" {
   heard = burst(Faults { duplication: 1.0, reorders: true }, everyone, count: 2000)
   expect heard.sorted() == List.filled_by(2000, number => number)
+}
+
+test "with no room for gaps, a broadcast that's overtaken is dropped" {
+  heard =
+    burst(Faults { duplication: 1.0, reorders: true }, everyone, 100, HostOptions { max_gaps: 0 })
+  expect heard.is_sorted() and heard.last() == 99 and Set.of(heard).size == heard.size
 }
 
 test "a frame catches a machine that moved a thousand times, and the next one goes direct" {
