@@ -1,7 +1,8 @@
 // A few hosts whose packets a test carries by hand, in the order that it chooses.
 
 import ./overlay {
-  Directory, Host, HostAddress, Links, Mac, Machine, everyone, headroom, new_packet,
+  Directory, Guest, Host, HostAddress, Links, Location, Mac, Machine, Tenant, everyone, headroom,
+  new_packet,
 }
 
 // What the hosts have put out, and the test hasn't yet taken.
@@ -30,13 +31,30 @@ pub fn Rack.add(edit self, machine: Machine, host: Int) {
   @hosts[host].attach(@directory.add(machine, HostAddress(host)))
 }
 
+// Tells a tenant's hosts that it has a new machine.
+pub fn Rack.announce(edit self, tenant: Tenant) {
+  audience = @directory.audience(tenant)
+  for host in audience.hosts { @hosts[Int(host)].learn_version(tenant, audience.version) }
+}
+
 pub fn Rack.move(edit self, machine: Machine, from: Int, to: Int) {
-  guest = @hosts[from].detach(@directory.move(machine, HostAddress(to)))
-  @hosts[to].attach(guest else panic("a move has a next host"))
+  @hand_over(from, @directory.move(machine, HostAddress(to)))
 }
 
 pub fn Rack.remove(edit self, machine: Machine, host: Int) {
-  expect @hosts[host].detach(@directory.remove(machine)) is none
+  @hand_over(host, @directory.remove(machine))
+}
+
+// Carries out a move or a removal that the directory has recorded.
+pub fn Rack.hand_over(edit self, from: Int, next: Location) {
+  leaving = @hosts[from].detach(next)
+  expect leaving?.host == next.host
+  if take leaving is some(guest) { @attach(guest) }
+}
+
+pub fn Rack.attach(edit self, take guest: Guest) {
+  host = Int(guest.host)
+  @hosts[host].attach(guest)
 }
 
 pub fn Rack.look_up(edit self, machine: Machine, host: Int) {
@@ -54,11 +72,40 @@ pub fn Rack.broadcast(edit self, host: Int, sender: Machine) {
   @send(host, sender, to: everyone)
 }
 
+// Broadcasts to the audience that the host already has, unless it asks for another.
+pub fn Rack.broadcast_lazily(edit self, host: Int, sender: Machine, payload: [u8] = "hello") {
+  var packet = new_packet(everyone, sender.mac, 0x0800, payload)
+  with Links = edit @output {
+    @hosts[host].send(sender, edit packet) catch :needs_audience(tenant) {
+      @hosts[host].learn_audience(@directory.audience(tenant))
+      @hosts[host].send(sender, edit packet)
+    }
+  }
+}
+
 // Carries the oldest packet that's waiting for this host.
 pub fn Rack.carry(edit self, host: Int) {
   at = @waiting().find(host) else panic("no packet is waiting for that host")
   var packet = @output.packets.remove(at).1
   with Links = edit @output { @hosts[host].receive(edit packet) }
+}
+
+// Carries the packet at this position on the wires, and answers its host's lookups. It's dropped if
+// the directory has no news of its machine.
+pub fn Rack.carry_with_lookups(edit self, at: Int) {
+  var arrival = @output.packets.remove(at)
+  edit host = @hosts[Int(arrival.0)]
+  loop {
+    with Links = edit @output { host.receive(edit arrival.1) } catch :needs_location(machine) {
+      if @directory.locate(machine) is some(location) and host.learn(location) { continue }
+    }
+
+    return
+  }
+}
+
+pub fn Rack.settle(edit self) {
+  while not @output.packets.is_empty() { @carry_with_lookups(0) }
 }
 
 // The host that each packet on the wires is going to.

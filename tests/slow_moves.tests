@@ -1,0 +1,105 @@
+// Broadcasts while the directory is ahead of the hosts.
+
+import overlay { Location, Machine }
+import ../helpers { Rack }
+
+const a = Machine { tenant: 7, mac: 0xa }
+const b = Machine { tenant: 7, mac: 0xb }
+const c = Machine { tenant: 7, mac: 0xc }
+const d = Machine { tenant: 7, mac: 0xd }
+
+// A is on host 0. B still runs on host 1, but its move to host 2 is recorded.
+fn about_to_move() -> Rack {
+  var rack = Rack()
+  rack.start(a, host: 0)
+  rack.start(b, host: 1)
+  _ = rack.directory.move(b, 2)
+  rack
+}
+
+fn Rack.start(edit self, machine: Machine, host: Int) {
+  @add(machine, host)
+  @announce(machine.tenant)
+}
+
+fn Rack.newest(self, machine: Machine) -> Location {
+  @directory.locate(machine) else panic("the test added the machine")
+}
+
+// Broadcasts, carries every packet, and returns those who heard it, in order of address.
+fn Rack.hearers(edit self, host: Int, sender: Machine) -> List<Machine> {
+  earlier = @output.frames.size
+  @broadcast_lazily(host, sender)
+  @settle()
+  @reached()[earlier..].sorted_by(machine => machine.mac)
+}
+
+test "a machine that's about to move hears a broadcast on its old host, and not again" {
+  var rack = about_to_move()
+  expect rack.hearers(0, a) == [b] and rack.hosts[1].has(b)
+  rack.hand_over(1, rack.newest(b))
+  rack.settle()
+  expect rack.reached() == [b]
+}
+
+test "it hears each broadcast once on wires that repeat, and another tenant hears none" {
+  var rack = about_to_move()
+  rack.start(c, host: 2)
+  rack.start(Machine { ..b, tenant: 8 }, host: 1)
+  rack.start(Machine { ..c, tenant: 8 }, host: 2)
+  for (host, sender, others) in [(0, a, [b, c]), (2, c, [a, b])] {
+    rack.output.frames.clear()
+    rack.broadcast_lazily(host, sender)
+    while not rack.output.packets.is_empty() {
+      rack.output.packets.insert(0, rack.output.packets[0])
+      for _ in 0..2 { rack.carry_with_lookups(0) }
+    }
+
+    expect rack.reached().sorted_by(machine => machine.mac) == others
+  }
+}
+
+test "a machine that's about to move reaches a new machine, and hears it" {
+  var rack = about_to_move()
+  expect rack.hearers(1, b) == [a]
+  rack.start(d, host: 3)
+  expect rack.hearers(1, b) == [a, d]
+  expect rack.hearers(3, d) == [a, b]
+}
+
+test "a machine whose removal is recorded hears broadcasts until it's detached" {
+  var rack = about_to_move()
+  removal = rack.directory.remove(b)
+  expect rack.hearers(0, a) == [b]
+  rack.hand_over(1, removal)
+  expect rack.hearers(0, a) == []
+}
+
+test "a broadcast is relayed to where a machine went, and not to where it's about to go" {
+  var rack = about_to_move()
+  rack.hand_over(1, rack.newest(b))
+  expect rack.hearers(0, a) == [b]
+  rack.move(b, from: 2, to: 3)
+  rack.move(b, from: 3, to: 4)
+  rack.hosts[each(2, 3)].learn(rack.directory.move(b, 1))
+  expect rack.hearers(0, a) == [b]
+}
+
+test "a broadcast is relayed past a new machine that has taken a running one's address" {
+  var rack = about_to_move()
+  rack.hand_over(1, rack.newest(b))
+  expect rack.hearers(0, a) == [b]
+  rack.move(b, from: 2, to: 3)
+  rack.move(b, from: 3, to: 4)
+  rack.broadcast_lazily(0, a)
+  _ = rack.directory.remove(b)
+  rack.start(b, host: each(2, 3))
+  rack.carry(2)
+  expect rack.waiting().has(3)
+  rack.carry(3)
+  expect rack.waiting().has(4)
+
+  rack.output.frames.clear()
+  rack.carry(4)
+  expect rack.reached() == [b]
+}
