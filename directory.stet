@@ -76,6 +76,8 @@ pub fn Directory.remove(edit self, machine: Machine) -> Location fails Directory
 pub fn Directory.locate(self, machine: Machine) -> Location? { @locations.get(machine) }
 
 pub fn Directory.audience(self, tenant: Tenant) -> Audience {
+  claim every host: HostAddress { result.hosts.has(host) == @reaches(tenant, host) }
+
   entry = @tenants.get(tenant) else return Audience { tenant, hosts: [], version: 0 }
   Audience { tenant, hosts: entry.machine_counts.keys(), version: entry.version }
 }
@@ -107,6 +109,7 @@ fn Directory.record(edit self, machine: Machine, host: HostAddress?) -> Location
 }
 
 // Whether a change recorded this location under a new version, and left other machines alone.
+// Recording it detaches nothing, so it mustn't cost any host its broadcasts.
 spec fn is_change(before: Directory, after: Directory, location: Location) -> Bool {
   machine = location.machine
   before.version(machine.tenant) < location.version
@@ -115,4 +118,13 @@ spec fn is_change(before: Directory, after: Directory, location: Location) -> Bo
     and every other: Machine {
       other == machine or after.locate(other) == before.locate(other)
     }
+    and every host: HostAddress {
+      after.reaches(machine.tenant, host)
+        == (before.reaches(machine.tenant, host) or location.host == host)
+    }
+}
+
+// Whether a host is in a tenant's audience.
+spec fn Directory.reaches(self, tenant: Tenant, host: HostAddress) -> Bool {
+  @tenants.get(tenant) is some(entry) and entry.machine_counts.has(host)
 }

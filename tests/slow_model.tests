@@ -1,0 +1,137 @@
+// Takes the steps of many moves and removals one at a time and in any order, on wires that repeat
+// and reorder packets. The model only knows which machines are attached where, and which have heard
+// each broadcast.
+
+import overlay { Guest, HostAddress, Location, Mac, Machine, Tenant, frame_header_size }
+import random
+import ../helpers { Rack }
+
+type Action = add | record_move | record_removal | detach | attach | broadcast | carry | repeat
+
+// A machine, from when it's added until it's detached for good.
+type Life {
+  id: Int,
+  machine: Machine,
+  // The host that it's on, or on its way to.
+  host: Int,
+  in_transit: Guest?,
+  // The changes that were recorded after the last one that it followed.
+  orders: List<Location> = [],
+}
+
+fn Life.is_attached(self) -> Bool { @in_transit is none }
+fn Life.is_removed(self) -> Bool { @orders.any(order => order.host is none) }
+
+// The ids of the machines that have stayed attached since it was sent, and of those that know it.
+data Broadcast { tenant: Tenant, stayed: Set<Int>, heard_by: Set<Int> }
+
+type Trial {
+  rack: Rack,
+  rng: random.Rng,
+  lives: List<Life> = [],
+  last_id: Int = 0,
+  sent: List<Broadcast> = [],
+}
+
+fn Trial.apply(edit self, action: Action) {
+  at = if @lives.is_empty() { return @add() } else { @rng.below(@lives.size) }
+  waiting = @rack.output.packets.size
+  orders = @lives[at].orders.size
+  match action {
+    :add => @add()
+    :record_move => @record(at, some(@any_host()))
+    :record_removal => @record(at, none)
+    :detach => if @lives[at].is_attached() and orders > 0 { @detach(at, @rng.below(orders)) }
+    :attach => @attach(at)
+    :broadcast => if @lives[at].is_attached() { @broadcast(at) }
+    :carry => if waiting > 0 { @carry(@rng.below(waiting)) }
+    :repeat => if waiting > 0 {
+      @rack.output.packets.push(@rack.output.packets[@rng.below(waiting)])
+    }
+  }
+}
+
+fn Trial.any_host(edit self) -> HostAddress { HostAddress(@rng.below(@rack.hosts.size)) }
+
+// Few tenants and addresses, so that they overlap.
+fn Trial.add(edit self) {
+  machine = Machine { tenant: Tenant(@rng.below(2)), mac: Mac(@rng.below(3)) }
+  if @lives.any(life => life.machine == machine and not life.is_removed()) { return }
+  host = @any_host()
+  guest = @rack.directory.add(machine, host)
+  @rack.announce(machine.tenant)
+  @last_id += 1
+  @lives.push(Life { id: @last_id, machine, host: Int(host), in_transit: guest })
+}
+
+fn Trial.record(edit self, at: Int, to: HostAddress?) {
+  edit life = @lives[at]
+  if life.is_removed() { return }
+  life.orders.push(match to {
+    some(host) => @rack.directory.move(life.machine, host)
+    none => @rack.directory.remove(life.machine)
+  })
+}
+
+// Follows one of a machine's orders, which overtakes those before it.
+fn Trial.detach(edit self, at: Int, order: Int) {
+  edit life = @lives[at]
+  next = life.orders[order]
+  life.orders.remove_range(0, order + 1)
+  life.in_transit = @rack.hosts[life.host].detach(next)
+  for edit sent in @sent { sent.stayed.swap_remove(life.id) }
+  if next.host is some(host) { life.host = Int(host) } else { _ = @lives.remove(at) }
+}
+
+// A machine has to wait while another with its address is on the host.
+fn Trial.attach(edit self, at: Int) {
+  edit life = @lives[at]
+  if @rack.hosts[life.host].has(life.machine) { return }
+  if life.in_transit.take() is some(guest) { @rack.attach(guest) }
+}
+
+// Each frame's payload is its position in the list of those that were sent.
+fn Trial.broadcast(edit self, at: Int) {
+  Life { id, machine, host, .. } = @lives[at]
+  @rack.broadcast_lazily(host, machine, u32(@sent.size).be_bytes())
+  stayed = @lives.filter_map(life => {
+    if life.machine.tenant == machine.tenant and life.is_attached() { some(life.id) } else { none }
+  })
+
+  @sent.push(Broadcast { tenant: machine.tenant, stayed: Set.of(stayed), heard_by: Set.of([id]) })
+  @check_deliveries(host)
+}
+
+fn Trial.carry(edit self, at: Int) {
+  host = Int(@rack.output.packets[at].0)
+  @rack.carry_with_lookups(at)
+  @check_deliveries(host)
+}
+
+fn Trial.check_deliveries(edit self, host: Int) {
+  for (to, frame) in replace(edit @rack.output.frames, []) {
+    hearer = @lives.first_where(
+      life => life.machine == to and life.host == host and life.is_attached()
+    ) else panic("a frame reached a machine that isn't attached")
+    edit sent = @sent[frame.load_be32(frame_header_size)]
+    expect to.tenant == sent.tenant and sent.heard_by.add(hearer.id)
+  }
+}
+
+fn Trial.settle(edit self) {
+  while not @rack.output.packets.is_empty() { @carry(@rng.below(@rack.output.packets.size)) }
+  for sent in @sent { expect sent.heard_by.has_all(sent.stayed) }
+}
+
+// Each run has its own mix of actions, so that some are quiet and some are busy.
+fn run(seed: u64) -> Trial {
+  var trial = Trial { rack: Rack(), rng: random.new(seed) }, mix = List<Action>()
+  for action in Action.all { mix.grow_by(1 << trial.rng.below(4), action) }
+  for _ in 0..400 { trial.apply(mix[trial.rng.below(mix.size)]) }
+  trial
+}
+
+test "a machine that stays attached hears each of its tenant's broadcasts once" (seed: u64) {
+  var trial = run(seed)
+  trial.settle()
+}
