@@ -7,7 +7,8 @@ import ./guest { Guest }
 // Where a machine is, as of a version. The host is none if the machine was removed.
 pub data Location { machine: Machine, host: HostAddress?, version: Version }
 
-// The hosts that want a tenant's broadcasts, as of a version: those that have one of its machines.
+// The hosts that want a tenant's broadcasts, as of a version: those that have one of its machines,
+// or may have until a move or a removal is finished.
 pub data Audience { tenant: Tenant, hosts: List<HostAddress>, version: Version }
 
 pub type DirectoryError = group_address | address_in_use | no_such_machine
@@ -23,7 +24,14 @@ pub DirectoryError is Shown {
 }
 
 // This outlives the tenant's last machine, since a version that started again would look old.
-type TenantEntry { version: Version = 0, machine_counts: Map<HostAddress, Int> = Map() }
+type TenantEntry {
+  version: Version = 0,
+  // The location that each unfinished change replaced, by the change's version. The machine may
+  // still be attached there.
+  replaced: Map<Version, Location> = Map(),
+  // How many locations name each host, whether they're current or replaced.
+  location_counts: Map<HostAddress, Int> = Map(),
+}
 
 pub type Directory { locations: Map<Machine, Location>, tenants: Map<Tenant, TenantEntry> }
   claim every pub method {
@@ -72,6 +80,30 @@ pub fn Directory.remove(edit self, machine: Machine) -> Location fails Directory
   @record(machine, none)
 }
 
+// Records that a machine has been detached by this move or removal, and so will never follow an
+// earlier one. Until then, each host that it may be on stays in its tenant's audience. A call
+// that's repeated, or overtaken by one for a later change, does nothing.
+pub fn Directory.finish(edit self, change: Location) {
+  claim every machine: Machine { @locate(machine) == (old self).locate(machine) }
+
+  edit entry = @tenants.get(change.machine.tenant) else return
+  var version = change.version
+  while entry.replaced.swap_remove(version) is some(earlier) {
+    decreases entry.replaced.size
+
+    host = earlier.host else panic("nothing replaces a removal")
+    count = entry.location_counts.get(host) else panic("each location's host is counted")
+    if count > 1 {
+      entry.location_counts[host] = count - 1
+    } else {
+      entry.location_counts.swap_remove(host)
+      entry.advance()
+    }
+
+    version = earlier.version
+  }
+}
+
 // Returns none for a machine that was removed, or never added.
 pub fn Directory.locate(self, machine: Machine) -> Location? { @locations.get(machine) }
 
@@ -79,7 +111,7 @@ pub fn Directory.audience(self, tenant: Tenant) -> Audience {
   claim every host: HostAddress { result.hosts.has(host) == @reaches(tenant, host) }
 
   entry = @tenants.get(tenant) else return Audience { tenant, hosts: [], version: 0 }
-  Audience { tenant, hosts: entry.machine_counts.keys(), version: entry.version }
+  Audience { tenant, hosts: entry.location_counts.keys(), version: entry.version }
 }
 
 // The version of the tenant's latest change, or 0 if it has had none.
@@ -87,25 +119,20 @@ pub fn Directory.version(self, tenant: Tenant) -> Version { @tenants.get(tenant)
 
 fn Directory.record(edit self, machine: Machine, host: HostAddress?) -> Location {
   edit entry = @tenants.get_or_insert(machine.tenant, TenantEntry {})
-  entry.version =
-    Version(u64(entry.version).checked_add(1) else panic("2^64 changes take centuries"))
+  entry.advance()
   location = Location { machine, host, version: entry.version }
 
-  if @locations.swap_remove(machine)?.host is some(left) {
-    count = entry.machine_counts.get(left) else panic("each machine's host is counted")
-    if count > 1 {
-      entry.machine_counts[left] = count - 1
-    } else {
-      entry.machine_counts.swap_remove(left)
-    }
-  }
-
+  if @locations.swap_remove(machine) is some(earlier) { entry.replaced[location.version] = earlier }
   if host is some(joined) {
-    entry.machine_counts.increment(joined)
+    entry.location_counts.increment(joined)
     @locations[machine] = location
   }
 
   location
+}
+
+fn TenantEntry.advance(edit self) {
+  @version = Version(u64(@version).checked_add(1) else panic("2^64 changes take centuries"))
 }
 
 // Whether a change recorded this location under a new version, and left other machines alone.
@@ -126,5 +153,5 @@ spec fn is_change(before: Directory, after: Directory, location: Location) -> Bo
 
 // Whether a host is in a tenant's audience.
 spec fn Directory.reaches(self, tenant: Tenant, host: HostAddress) -> Bool {
-  @tenants.get(tenant) is some(entry) and entry.machine_counts.has(host)
+  @tenants.get(tenant) is some(entry) and entry.location_counts.has(host)
 }

@@ -24,9 +24,31 @@ test "versions keep rising after a tenant's last machine is removed" {
   expect directory.add(red, 5).version == 3
 }
 
+test "a host stays in the audience until a later change to its machine is finished" {
+  var directory = Directory()
+  _ = directory.add(red, 5)
+  overtaken = directory.move(red, 6)
+  followed = directory.move(red, 7)
+  removal = directory.remove(red)
+  expect directory.audience(1).hosts.sorted() == [5, 6, 7]
+  for change in [followed, overtaken, followed] {
+    directory.finish(change)
+    expect directory.audience(1) == Audience { tenant: 1, hosts: [7], version: 6 }
+  }
+
+  // This is a new machine, so its move says nothing of the old one.
+  _ = directory.add(red, 8)
+  directory.finish(directory.move(red, 9))
+  expect directory.audience(1).hosts.sorted() == [7, 9]
+  directory.finish(removal)
+  expect directory.audience(1).hosts == [9]
+}
+
 type Few = u8 where it < 3
 type Action = add | move | remove
-data Step { action: Action, tenant: Few, mac: Few, host: Few }
+
+// After its action, a step may finish any change so far, by its position in the history.
+data Step { action: Action, tenant: Few, mac: Few, host: Few, finishes: u8? }
 
 // The model is the history of changes, searched from its end.
 fn latest(history: [Location], machine: Machine) -> Location? {
@@ -34,13 +56,32 @@ fn latest(history: [Location], machine: Machine) -> Location? {
   if location.host is none { none } else { location }
 }
 
+// A machine may be at each of its locations, until it finishes a later change in the same life.
+fn possible_hosts(history: [Location], finished: Set<Int>, tenant: Tenant) -> Set<HostAddress> {
+  var hosts = Set<HostAddress>(), moved_on = Set<Machine>()
+  for at, change in reverse history {
+    if change.machine.tenant != tenant { continue }
+    match change.host {
+      some(host) => if not moved_on.has(change.machine) { hosts.add(host) }
+      none => moved_on.swap_remove(change.machine)
+    }
+
+    if finished.has(at) { moved_on.add(change.machine) }
+  }
+
+  hosts
+}
+
 test "the directory agrees with a plain history" (steps: List<Step>) {
-  var directory = Directory(), history = List<Location>()
+  var directory = Directory(), history = List<Location>(), finished = Set<Int>()
+
+  // A tenant's version counts its changes, and the hosts that have left its audience.
+  var versions = [0; 3]
   for step in steps {
     tenant = Tenant(step.tenant)
     machine = Machine { tenant, mac: Mac(step.mac) }
     host = HostAddress(step.host)
-    version = Version(history.count(change => change.machine.tenant == tenant) + 1)
+    version = Version(versions[Int(tenant)] + 1)
     location = Location { machine, host: if step.action is :remove { none } else { host }, version }
     exists = latest(history, machine) is not none
     match (step.action, exists) {
@@ -52,15 +93,30 @@ test "the directory agrees with a plain history" (steps: List<Step>) {
       (:remove, false) => expect directory.remove(machine) fails :no_such_machine
     }
 
-    if exists != (step.action is :add) { history.push(location) }
+    if exists != (step.action is :add) {
+      history.push(location)
+      versions[Int(tenant)] += 1
+    }
+
+    if step.finishes is some(pick) and not history.is_empty() {
+      at = Int(pick) % history.size
+      owner = history[at].machine.tenant
+      before = possible_hosts(history, finished, owner)
+      finished.add(at)
+      released = before.difference(possible_hosts(history, finished, owner))
+      directory.finish(history[at])
+      versions[Int(owner)] += released.size
+    }
+
     expect history.all(
       change => directory.locate(change.machine) == latest(history, change.machine)
     )
 
-    changes = history.filter(change => change.machine.tenant == tenant)
-    hosts = Set.of(changes.filter_map(change => latest(history, change.machine)?.host))
-    audience = directory.audience(tenant)
-    expect audience.hosts.sorted() == hosts.keys().sorted()
-    expect audience.version == Version(changes.size)
+    for number, count in versions {
+      audience = directory.audience(Tenant(number))
+      hosts = possible_hosts(history, finished, Tenant(number))
+      expect audience.hosts.sorted() == hosts.keys().sorted()
+      expect audience.version == Version(count)
+    }
   }
 }

@@ -50,7 +50,10 @@ pub fn Rack.hand_over(edit self, from: Int, next: Location) {
   leaving = @hosts[from].detach(next)
   expect leaving?.host == next.host
   if take leaving is some(guest) { @attach(guest) }
+  @finish(next)
 }
+
+pub fn Rack.finish(edit self, change: Location) { @directory.finish(change) }
 
 pub fn Rack.attach(edit self, take guest: Guest) {
   host = Int(guest.host)

@@ -159,7 +159,8 @@ pub fn Host.attach(edit self, take guest: Guest) {
 }
 
 // Disconnects a machine that the directory has moved or removed, and remembers where it went.
-// Returns the Guest to attach to its next host, or none if it was removed.
+// Returns the Guest to attach to its next host, or none if it was removed. Afterward, give the same
+// location to the directory's `finish`.
 pub fn Host.detach(edit self, next: Location) -> Guest? fails DetachError {
   claim if fails { identical(@attached, old @attached) } else { not @has(next.machine) }
   claim if succeeds and result is some(leaving) {

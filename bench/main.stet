@@ -57,8 +57,10 @@ fn Provider.move_half(edit self, edit rng: random.Rng) {
   for flow in @flows {
     if flow.stays() { continue }
     to = rng.below(host_count)
-    guest = @hosts[flow.host].detach(@directory.move(flow.machine, HostAddress(to)))
+    next = @directory.move(flow.machine, HostAddress(to))
+    guest = @hosts[flow.host].detach(next)
     @hosts[to].attach(guest else panic("a move has a next host"))
+    @directory.finish(next)
   }
 
   @flows.retain(flow => flow.stays())

@@ -6,7 +6,16 @@ import overlay { Guest, HostAddress, Location, Mac, Machine, Tenant, frame_heade
 import random
 import ../helpers { Rack }
 
-type Action = add | record_move | record_removal | detach | attach | broadcast | carry | repeat
+type Action =
+  | add
+  | record_move
+  | record_removal
+  | detach
+  | attach
+  | finish
+  | broadcast
+  | carry
+  | repeat
 
 // A machine, from when it's added until it's detached for good.
 type Life {
@@ -30,6 +39,8 @@ type Trial {
   rng: random.Rng,
   lives: List<Life> = [],
   last_id: Int = 0,
+  // The changes that machines have followed, and the directory hasn't yet been told of.
+  unfinished: List<Location> = [],
   sent: List<Broadcast> = [],
 }
 
@@ -43,6 +54,9 @@ fn Trial.apply(edit self, action: Action) {
     :record_removal => @record(at, none)
     :detach => if @lives[at].is_attached() and orders > 0 { @detach(at, @rng.below(orders)) }
     :attach => @attach(at)
+    :finish => if not @unfinished.is_empty() {
+      @rack.finish(@unfinished.remove(@rng.below(@unfinished.size)))
+    }
     :broadcast => if @lives[at].is_attached() { @broadcast(at) }
     :carry => if waiting > 0 { @carry(@rng.below(waiting)) }
     :repeat => if waiting > 0 {
@@ -79,6 +93,7 @@ fn Trial.detach(edit self, at: Int, order: Int) {
   next = life.orders[order]
   life.orders.remove_range(0, order + 1)
   life.in_transit = @rack.hosts[life.host].detach(next)
+  @unfinished.push(next)
   for edit sent in @sent { sent.stayed.swap_remove(life.id) }
   if next.host is some(host) { life.host = Int(host) } else { _ = @lives.remove(at) }
 }
