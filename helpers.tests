@@ -19,10 +19,10 @@ pub Output is Links {
 // A host's address is its position in the list.
 pub data Rack { directory: Directory, hosts: List<Host>, output: Output }
 
-pub fn Rack.new() -> Rack {
+pub fn Rack.new(host_count: Size = 5) -> Rack {
   Rack {
     directory: Directory(),
-    hosts: List.filled_by(5, at => Host(HostAddress(at))),
+    hosts: List.filled_by(host_count, at => Host(HostAddress(at))),
     output: Output {},
   }
 }

@@ -2,7 +2,7 @@
 // and reorder packets. The model only knows which machines are attached where, and which have heard
 // each broadcast.
 
-import overlay { Guest, HostAddress, Location, Mac, Machine, Tenant, frame_header_size }
+import overlay { Guest, HostAddress, Location, Mac, Machine, Tenant, frame_header_size, headroom }
 import random
 import ../helpers { Rack }
 
@@ -13,8 +13,10 @@ type Action =
   | detach
   | attach
   | finish
+  | look_up
   | broadcast
   | carry
+  | settle
   | repeat
 
 // A machine, from when it's added until it's detached for good.
@@ -57,8 +59,15 @@ fn Trial.apply(edit self, action: Action) {
     :finish => if not @unfinished.is_empty() {
       @rack.finish(@unfinished.remove(@rng.below(@unfinished.size)))
     }
+    // Any host may hear of a move early, by looking the machine up for a unicast frame.
+    :look_up => if @rack.directory.locate(@lives[at].machine) is not none {
+      for host in 0..@rack.hosts.size {
+        if @rng.chance(0.3) { @rack.look_up(@lives[at].machine, host) }
+      }
+    }
     :broadcast => if @lives[at].is_attached() { @broadcast(at) }
     :carry => if waiting > 0 { @carry(@rng.below(waiting)) }
+    :settle => @settle()
     :repeat => if waiting > 0 {
       @rack.output.packets.push(@rack.output.packets[@rng.below(waiting)])
     }
@@ -131,18 +140,30 @@ fn Trial.check_deliveries(edit self, host: Int) {
     edit sent = @sent[frame.load_be32(frame_header_size)]
     expect to.tenant == sent.tenant and sent.heard_by.add(hearer.id)
   }
+
+  on_wires = Set.of(
+    @rack.output.packets.filter_map(((_, packet)) => packet.be32(headroom + frame_header_size))
+  )
+  for number, sent in @sent {
+    expect on_wires.has(u32(number)) or sent.heard_by.has_all(sent.stayed)
+  }
 }
 
 fn Trial.settle(edit self) {
   while not @rack.output.packets.is_empty() { @carry(@rng.below(@rack.output.packets.size)) }
-  for sent in @sent { expect sent.heard_by.has_all(sent.stayed) }
 }
 
-// Each run has its own mix of actions, so that some are quiet and some are busy.
+// A run has spells with their own mixes of actions, some of which are left out. If machines were
+// always being added, no host's audience would stay out of date for long.
 fn run(seed: u64) -> Trial {
-  var trial = Trial { rack: Rack(), rng: random.new(seed) }, mix = List<Action>()
-  for action in Action.all { mix.grow_by(1 << trial.rng.below(4), action) }
-  for _ in 0..400 { trial.apply(mix[trial.rng.below(mix.size)]) }
+  // Machines meet on few hosts. Relays only matter on many, since few are soon all in the audience.
+  var trial = Trial { rack: Rack(each(3, 8, 24)), rng: random.new(seed) }
+  for _ in 0..12 {
+    var mix: List<Action> = [:attach, :detach, :record_move]
+    for action in Action.all { mix.grow_by([0, 0, 1, 4, 8][trial.rng.below(5)], action) }
+    for _ in 0..80 { trial.apply(mix[trial.rng.below(mix.size)]) }
+  }
+
   trial
 }
 
