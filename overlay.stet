@@ -86,7 +86,12 @@ pub data HostOptions {
 }
 
 // A machine that has left a host, and the version that took it away.
-type Departure { mac: Mac, version: Version }
+type Departure {
+  mac: Mac,
+  version: Version,
+  // This is none if it went to no other host: it was removed, or is to be attached here again.
+  to: HostAddress?,
+}
 
 // The part of one tenant's network that's on one host.
 type Segment {
@@ -174,6 +179,7 @@ pub fn Host.detach(edit self, next: Location) -> Guest? fails DetachError {
   segment.departures.insert(segment.departed_by(next.version), Departure {
     mac,
     version: next.version,
+    to: if next.host == @address { none } else { next.host },
   })
 
   @attached.swap_remove(next.machine)
@@ -291,6 +297,8 @@ pub fn Host.receive(edit self, edit packet: [u8]) fails Undelivered uses Links {
     :removed => @learn(Location { machine, host: none, version })
     _ if not has_frame(packet) => fail :malformed
     :unicast if @has(machine) => Links.deliver(machine, packet[headroom..])
+    :relayed(_) if @departure(machine, version) is some(departure) =>
+      @relay(header, departure, edit packet)
     :relayed(serial) if @has(machine) => if @admit(machine, origin, serial) {
       Links.deliver(machine, packet[headroom..])
     }
@@ -347,7 +355,7 @@ fn Host.guest(self, machine: Machine) -> edit Guest? {
 }
 
 // Sends a broadcast on to each machine that has left since its audience was drawn up. Each copy
-// names its machine and is forwarded as a unicast frame is, so it never fans out again.
+// names its machine and follows only that one, so it never fans out again.
 fn Host.relay_to_departed(self, header: Header, serial: u64, edit packet: [u8]) {
   require packet.size >= headroom
 
@@ -355,10 +363,26 @@ fn Host.relay_to_departed(self, header: Header, serial: u64, edit packet: [u8]) 
   segment = @segments.get(tenant) else return
   for departure in segment.departures[segment.departed_by(header.version)..] {
     machine = Machine { tenant, mac: departure.mac }
-
-    // There's nowhere to send it if the machine was removed, and then the correction is enough.
-    _ = @forward(Header { ..header, kind: :relayed(serial), machine }, edit packet)
+    @relay(Header { ..header, kind: :relayed(serial), machine }, departure, edit packet)
   }
+}
+
+// Corrects the host that sent a broadcast, and passes it to where a machine went from here. The
+// newest location won't do, since the machine may not have made that move yet, and may never.
+fn Host.relay(self, header: Header, departure: Departure, edit packet: [u8]) {
+  require packet.size >= headroom
+
+  @correct_origin(header)
+  to = departure.to else return
+  transmit(Header { ..header, to, version: departure.version }, edit packet)
+}
+
+// Finds how the machine that a version placed here has since left for another host.
+fn Host.departure(self, machine: Machine, version: Version) -> Departure? {
+  segment = try @segments.get(machine.tenant)
+  segment.departures[segment.departed_by(version)..].first_where(departure => {
+    departure.mac == machine.mac and departure.to is not none
+  })
 }
 
 // How many of the departures had happened by this version.
