@@ -7,6 +7,9 @@ import ./heard { Heard }
 // hosts at once, whatever they believe about its location.
 pub unique type Guest {
   pub readonly machine: Machine,
+  // The version that added it. A machine that's still running after its removal is recorded may
+  // share its address with a new one, and this tells them apart.
+  pub readonly added: Version,
   // The host that it's on, or on its way to, and the version of the directory that put it there.
   pub readonly host: HostAddress,
   pub readonly version: Version,
@@ -18,7 +21,7 @@ pub unique type Guest {
   claim every method { @remembers(old self) }
 
 internal fn Guest.new(machine: Machine, host: HostAddress, version: Version) -> Guest {
-  Guest { machine, host, version, heard_from: Map() }
+  Guest { machine, added: version, host, version, heard_from: Map() }
 }
 
 internal fn Guest.readdress(edit self, host: HostAddress, version: Version) {

@@ -88,6 +88,7 @@ pub data HostOptions {
 // A machine that has left a host, and the version that took it away.
 type Departure {
   mac: Mac,
+  added: Version,
   version: Version,
   // This is none if it went to no other host: it was removed, or is to be attached here again.
   to: HostAddress?,
@@ -157,8 +158,12 @@ pub fn Host.attach(edit self, take guest: Guest) {
     last_serial: u64(@options.restarts) << 48,
   })
 
+  // Broadcasts still have to follow another machine with this address that went to another host.
+  segment.departures.retain(departure => {
+    departure.mac != machine.mac or (departure.added != guest.added and departure.to is not none)
+  })
+
   segment.guests[machine.mac] = guest
-  segment.departures.retain(departure => departure.mac != machine.mac)
   @attached.add(machine)
   @learn(location)
 }
@@ -178,6 +183,7 @@ pub fn Host.detach(edit self, next: Location) -> Guest? fails DetachError {
   var guest = segment.guests.swap_remove(mac) else fail :not_attached
   segment.departures.insert(segment.departed_by(next.version), Departure {
     mac,
+    added: guest.added,
     version: next.version,
     to: if next.host == @address { none } else { next.host },
   })
@@ -381,7 +387,7 @@ fn Host.relay(self, header: Header, departure: Departure, edit packet: [u8]) {
 fn Host.departure(self, machine: Machine, version: Version) -> Departure? {
   segment = try @segments.get(machine.tenant)
   segment.departures[segment.departed_by(version)..].first_where(departure => {
-    departure.mac == machine.mac and departure.to is not none
+    departure.mac == machine.mac and departure.added <= version and departure.to is not none
   })
 }
 
