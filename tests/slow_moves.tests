@@ -103,3 +103,26 @@ test "a broadcast is relayed past a new machine that has taken a running one's a
   rack.carry(4)
   expect rack.reached() == [b]
 }
+
+test "after a move is called off, finished or sent elsewhere, only its last host gets broadcasts" {
+  var rack = about_to_move()
+  expect rack.hearers(0, a) == [b]
+  host = each(1, 2, 3)
+  if host == 2 { rack.hand_over(1, rack.newest(b)) } else { rack.move(b, from: 1, to: host) }
+  for _ in 0..99 { expect rack.hearers(0, a) == [b] }
+
+  rack.broadcast_lazily(0, a)
+  expect rack.waiting() == [host]
+  rack.carry(host)
+  expect rack.waiting() == [] and rack.reached() == List.filled(101, b)
+}
+
+test "after a moving machine is removed, neither of its hosts goes on getting broadcasts" {
+  var rack = about_to_move()
+  removal = rack.directory.remove(b)
+  expect rack.hearers(0, a) == [b]
+  rack.hand_over(1, removal)
+  expect rack.hearers(0, a) == []
+  rack.broadcast_lazily(0, a)
+  expect rack.waiting() == []
+}
