@@ -171,3 +171,43 @@ test "a machine that stays attached hears each of its tenant's broadcasts once" 
   var trial = run(seed)
   trial.settle()
 }
+
+// Carries out each machine's newest order. The oldest go first, which frees their addresses.
+fn Trial.end_moves(edit self) {
+  for id in @lives.map(life => life.id) {
+    at = @lives.find_where(life => life.id == id) else panic("only earlier ones have been removed")
+    @attach(at)
+    last = @lives[at].orders.last() else continue
+    if @lives[at].is_attached() {
+      @detach(at, @lives[at].orders.size - 1)
+      if last.host is not none { @attach(at) }
+    } else {
+      // A new machine has taken its place on the host, so it's removed without being attached.
+      expect last.host is none
+      @unfinished.push(last)
+      _ = @lives.remove(at)
+    }
+  }
+
+  for change in replace(edit @unfinished, []) { @rack.finish(change) }
+}
+
+test "once moves are over, a host's second broadcast goes to just its tenant's hosts" (seed: u64) {
+  var trial = run(seed)
+  trial.end_moves()
+  for at in 0..trial.lives.size {
+    trial.broadcast(at)
+    trial.settle()
+    trial.broadcast(at)
+
+    sender = trial.lives[at]
+    hosts = Set.of(trial.lives.filter_map(life => {
+      is_wanted = life.machine.tenant == sender.machine.tenant and life.host != sender.host
+      if is_wanted { some(life.host) } else { none }
+    }))
+
+    expect trial.rack.waiting().sorted() == hosts.keys().sorted()
+    for _ in 0..hosts.size { trial.carry(0) }
+    expect trial.rack.waiting() == []
+  }
+}
