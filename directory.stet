@@ -83,11 +83,22 @@ pub fn Directory.remove(edit self, machine: Machine) -> Location fails Directory
 // Records that a machine has been detached by this move or removal, and so will never follow an
 // earlier one. Until then, each host that it may be on stays in its tenant's audience. A call
 // that's repeated, or overtaken by one for a later change, does nothing.
-pub fn Directory.finish(edit self, change: Location) {
+//
+// Returns the hosts that have left the audience. Give each one's `learn_version` the tenant's new
+// version, so that it corrects those who still send it broadcasts.
+pub fn Directory.finish(edit self, change: Location) -> List<HostAddress> {
   claim every machine: Machine { @locate(machine) == (old self).locate(machine) }
 
-  edit entry = @tenants.get(change.machine.tenant) else return
-  var version = change.version
+  // No host leaves the audience without being returned, or without a new version.
+  spec tenant = change.machine.tenant
+  claim every host: HostAddress {
+    @reaches(tenant, host) == ((old self).reaches(tenant, host) and not result.has(host))
+  }
+
+  claim result.is_empty() or @version(tenant) > (old self).version(tenant)
+
+  edit entry = @tenants.get(change.machine.tenant) else return []
+  var released = List<HostAddress>(), version = change.version
   while entry.replaced.swap_remove(version) is some(earlier) {
     decreases entry.replaced.size
 
@@ -98,10 +109,13 @@ pub fn Directory.finish(edit self, change: Location) {
     } else {
       entry.location_counts.swap_remove(host)
       entry.advance()
+      released.push(host)
     }
 
     version = earlier.version
   }
+
+  released
 }
 
 // Returns none for a machine that was removed, or never added.

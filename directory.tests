@@ -31,16 +31,15 @@ test "a host stays in the audience until a later change to its machine is finish
   followed = directory.move(red, 7)
   removal = directory.remove(red)
   expect directory.audience(1).hosts.sorted() == [5, 6, 7]
-  for change in [followed, overtaken, followed] {
-    directory.finish(change)
-    expect directory.audience(1) == Audience { tenant: 1, hosts: [7], version: 6 }
-  }
+  expect directory.finish(followed).sorted() == [5, 6]
+  for change in [overtaken, followed] { expect directory.finish(change) == [] }
+  expect directory.audience(1) == Audience { tenant: 1, hosts: [7], version: 6 }
 
   // This is a new machine, so its move says nothing of the old one.
   _ = directory.add(red, 8)
-  directory.finish(directory.move(red, 9))
+  expect directory.finish(directory.move(red, 9)) == [8]
   expect directory.audience(1).hosts.sorted() == [7, 9]
-  directory.finish(removal)
+  expect directory.finish(removal) == [7]
   expect directory.audience(1).hosts == [9]
 }
 
@@ -104,7 +103,7 @@ test "the directory agrees with a plain history" (steps: List<Step>) {
       before = possible_hosts(history, finished, owner)
       finished.add(at)
       released = before.difference(possible_hosts(history, finished, owner))
-      directory.finish(history[at])
+      expect directory.finish(history[at]).sorted() == released.keys().sorted()
       versions[Int(owner)] += released.size
     }
 

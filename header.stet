@@ -3,7 +3,7 @@
 //
 //   at  size
 //    0     1  the format, which is 1
-//    1     1  the kind: 0 unicast, 1 broadcast, 2 relayed, 3 moved, 4 removed
+//    1     1  the kind: 0 unicast, 1 broadcast, 2 relayed, 3 moved, 4 removed, 5 outdated
 //    2     6  the Ethernet address of the machine that the packet is for, or about
 //    8     4  the tenant
 //   12     4  the host that the packet is going to
@@ -28,9 +28,11 @@ pub type Kind =
   | broadcast(u64)
   // A broadcast that's following one machine which moved.
   | relayed(u64)
-  // These two are corrections, and have no frame.
+  // These three are corrections, and have no frame.
   | moved(HostAddress)
   | removed
+  // A broadcast came to a host with none of its tenant's machines, by an older audience than this.
+  | outdated
 
 pub data Header {
   kind: Kind,
@@ -53,6 +55,7 @@ pub fn write(header: Header, edit packet: [u8]) {
     :relayed(serial) => (0x0102, serial)
     :moved(host) => (0x0103, u64(host))
     :removed => (0x0104, 0)
+    :outdated => (0x0105, 0)
   }
 
   packet.store_be64(0, (code << 48) | u64(header.machine.mac))
@@ -77,6 +80,7 @@ pub fn parse(packet: [u8]) -> Header? {
     0x0102 => :relayed(detail)
     0x0103 => :moved(try HostAddress.of(detail))
     0x0104 => :removed
+    0x0105 => :outdated
     else => return none
   }
 

@@ -41,7 +41,7 @@ test "a header with any bit flipped is refused" {
 
 test "another format, an unknown kind or an oversized host is refused, despite a good checksum" {
   var packet = written(Header { ..sample, kind: :moved(5) })
-  (at, byte) = each((0, 2), (1, 5), (31, 1))
+  (at, byte) = each((0, 2), (1, 6), (31, 1))
   packet[at] = u8(byte)
   packet.store_be32(checksum_at, checksum(packet))
   expect parse(packet) is none

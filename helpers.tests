@@ -53,7 +53,12 @@ pub fn Rack.hand_over(edit self, from: Int, next: Location) {
   @finish(next)
 }
 
-pub fn Rack.finish(edit self, change: Location) { @directory.finish(change) }
+pub fn Rack.finish(edit self, change: Location) {
+  tenant = change.machine.tenant
+  for host in @directory.finish(change) {
+    @hosts[Int(host)].learn_version(tenant, @directory.version(tenant))
+  }
+}
 
 pub fn Rack.attach(edit self, take guest: Guest) {
   host = Int(guest.host)

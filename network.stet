@@ -170,7 +170,11 @@ fn Network.attach(edit self, take guest: Guest) {
 fn Network.hand_over(edit self, from: HostAddress, next: Location) {
   leaving = @host(from).detach(next) catch _ { panic("the directory and the host agree") }
   if take leaving is some(guest) { @attach(guest) }
-  @directory.finish(next)
+
+  tenant = next.machine.tenant
+  for host in @directory.finish(next) {
+    @host(host).learn_version(tenant, @directory.version(tenant))
+  }
 }
 
 // Tells a host what it was missing, and returns whether its packet is worth another try.

@@ -104,6 +104,9 @@ type Segment {
   newest_version: Version = 0,
   last_serial: u64,
 }
+  claim every i in 0..@departures.size {
+    every j in 0..i { @departures[j].version <= @departures[i].version }
+  }
 
 // One host's end of all the tunnels.
 pub type Host {
@@ -153,10 +156,7 @@ pub fn Host.attach(edit self, take guest: Guest) {
 
   machine = guest.machine
   location = Location { machine, host: guest.host, version: guest.version }
-  edit segment = @segments.get_or_insert(machine.tenant, Segment {
-    audience: Audience { tenant: machine.tenant, hosts: [], version: 0 },
-    last_serial: u64(@options.restarts) << 48,
-  })
+  edit segment = segment_for(edit @segments, machine.tenant, @options)
 
   // Broadcasts still have to follow another machine with this address that went to another host.
   segment.departures.retain(departure => {
@@ -207,14 +207,15 @@ pub fn Host.learn(edit self, location: Location) -> ignorable Bool {
 }
 
 // Notes that the directory has reached a version, so that a broadcast needs an audience at least as
-// new. When you add a machine, call this on its tenant's hosts, or their broadcasts may miss it.
+// new. When you add a machine, call this on its tenant's audience, or their broadcasts may miss it.
+// Also call it on each host that the directory's `finish` returns.
 pub fn Host.learn_version(edit self, tenant: Tenant, version: Version) {
-  edit segment = @segments.get(tenant) else return
+  edit segment = segment_for(edit @segments, tenant, @options)
   segment.newest_version = max(segment.newest_version, version)
 }
 
-// Keeps an audience if it's newer than the one that's known, for a tenant that has had a machine
-// here.
+// Keeps an audience if it's newer than the one that's known, for a tenant that this host has heard
+// of.
 pub fn Host.learn_audience(edit self, take audience: Audience) {
   edit segment = @segments.get(audience.tenant) else return
   if audience.version > segment.audience.version { segment.audience = audience }
@@ -301,6 +302,7 @@ pub fn Host.receive(edit self, edit packet: [u8]) fails Undelivered uses Links {
   match header.kind {
     :moved(host) => @learn(Location { machine, host, version })
     :removed => @learn(Location { machine, host: none, version })
+    :outdated => @learn_version(machine.tenant, version)
     _ if not has_frame(packet) => fail :malformed
     :unicast if @has(machine) => Links.deliver(machine, packet[headroom..])
     :relayed(_) if @departure(machine, version) is some(departure) =>
@@ -311,7 +313,7 @@ pub fn Host.receive(edit self, edit packet: [u8]) fails Undelivered uses Links {
     :unicast | :relayed(_) => if not @forward(header, edit packet) { fail :needs_location(machine) }
     :broadcast(serial) => {
       @deliver_to_all(machine.tenant, origin, serial, packet[headroom..])
-      @relay_to_departed(header, serial, edit packet)
+      @relay_and_correct(header, serial, edit packet)
     }
   }
 }
@@ -362,14 +364,22 @@ fn Host.guest(self, machine: Machine) -> edit Guest? {
 
 // Sends a broadcast on to each machine that has left since its audience was drawn up. Each copy
 // names its machine and follows only that one, so it never fans out again.
-fn Host.relay_to_departed(self, header: Header, serial: u64, edit packet: [u8]) {
+fn Host.relay_and_correct(self, header: Header, serial: u64, edit packet: [u8]) {
   require packet.size >= headroom
 
   tenant = header.machine.tenant
   segment = @segments.get(tenant) else return
-  for departure in segment.departures[segment.departed_by(header.version)..] {
+  departed = segment.departed_since(header.version)
+  for departure in departed {
     machine = Machine { tenant, mac: departure.mac }
     @relay(Header { ..header, kind: :relayed(serial), machine }, departure, edit packet)
+  }
+
+  // An audience that was drawn up during a move may include a host that the machine has since left,
+  // or never reached, and then no relay corrects the sender.
+  version = segment.newest_version
+  if departed.is_empty() and segment.guests.is_empty() and version > header.version {
+    @correct(header, :outdated, version)
   }
 }
 
@@ -386,7 +396,7 @@ fn Host.relay(self, header: Header, departure: Departure, edit packet: [u8]) {
 // Finds how the machine that a version placed here has since left for another host.
 fn Host.departure(self, machine: Machine, version: Version) -> Departure? {
   segment = try @segments.get(machine.tenant)
-  segment.departures[segment.departed_by(version)..].first_where(departure => {
+  segment.departed_since(version).first_where(departure => {
     departure.mac == machine.mac and departure.added <= version and departure.to is not none
   })
 }
@@ -394,6 +404,12 @@ fn Host.departure(self, machine: Machine, version: Version) -> Departure? {
 // How many of the departures had happened by this version.
 fn Segment.departed_by(self, version: Version) -> Int {
   @departures.partition_point(departure => departure.version <= version)
+}
+
+fn Segment.departed_since(self, version: Version) -> [Departure] {
+  claim every departure in result { departure.version > version }
+
+  @departures[@departed_by(version)..]
 }
 
 // Corrects the host that sent a straggler, and passes the packet on. Returns false if this host
@@ -409,12 +425,18 @@ fn Host.forward(self, header: Header, edit packet: [u8]) -> Bool {
 
 // Each straggler gets its own correction, so one that's lost needs no timer to send it again.
 fn Host.correct_origin(self, straggler: Header) {
-  Location { machine, host, version } = @locate(straggler.machine) else return
+  Location { host, version, .. } = @locate(straggler.machine) else return
   if version <= straggler.version or straggler.origin == @address { return }
 
-  kind: headers.Kind = if host is some(moved_to) { :moved(moved_to) } else { :removed }
+  @correct(straggler, if host is some(moved_to) { :moved(moved_to) } else { :removed }, version)
+}
+
+fn Host.correct(self, straggler: Header, kind: headers.Kind, version: Version) {
   var packet = [u8(0); headroom]
-  transmit(Header { kind, machine, to: straggler.origin, origin: @address, version }, edit packet)
+  transmit(
+    Header { ..straggler, kind, to: straggler.origin, origin: @address, version },
+    edit packet,
+  )
 }
 
 // The other host that has a machine, and the version that says so, if that's new enough.
@@ -422,6 +444,18 @@ fn Host.next_hop(self, machine: Machine, newer_than: Version) -> (HostAddress, V
   location = try @locate(machine)
   host = try location.host
   if location.version > newer_than and host != @address { (host, location.version) } else { none }
+}
+
+// A tenant's segment, which is made if the host hadn't heard of the tenant.
+fn segment_for(
+  edit segments: Map<Tenant, Segment>,
+  tenant: Tenant,
+  options: HostOptions,
+) -> edit Segment {
+  segments.get_or_insert_by(tenant, () => Segment {
+    audience: Audience { tenant, hosts: [], version: 0 },
+    last_serial: u64(options.restarts) << 48,
+  })
 }
 
 fn transmit(header: Header, edit packet: [u8]) {
@@ -436,7 +470,7 @@ fn has_frame(packet: [u8]) -> Bool { packet.size >= headroom + frame_header_size
 spec fn tenant_of(packet: [u8]) -> Tenant? { headers.parse(packet)?.machine.tenant }
 
 spec fn is_correction(packet: [u8]) -> Bool {
-  headers.parse(packet) is some(header) and header.kind is :moved(_) | :removed
+  headers.parse(packet) is some(header) and header.kind is :moved(_) | :removed | :outdated
 }
 
 // The origin and serial number that all copies of a broadcast share, or none for any other packet.
@@ -444,7 +478,7 @@ spec fn broadcast_id(packet: [u8]) -> (HostAddress, u64)? {
   header = try headers.parse(packet)
   match header.kind {
     :broadcast(serial) | :relayed(serial) => (header.origin, serial)
-    :unicast | :moved(_) | :removed => none
+    :unicast | :moved(_) | :removed | :outdated => none
   }
 }
 

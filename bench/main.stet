@@ -60,7 +60,11 @@ fn Provider.move_half(edit self, edit rng: random.Rng) {
     next = @directory.move(flow.machine, HostAddress(to))
     guest = @hosts[flow.host].detach(next)
     @hosts[to].attach(guest else panic("a move has a next host"))
-    @directory.finish(next)
+
+    tenant = flow.machine.tenant
+    for host in @directory.finish(next) {
+      @hosts[Int(host)].learn_version(tenant, @directory.version(tenant))
+    }
   }
 
   @flows.retain(flow => flow.stays())

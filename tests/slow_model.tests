@@ -2,7 +2,9 @@
 // and reorder packets. The model only knows which machines are attached where, and which have heard
 // each broadcast.
 
-import overlay { Guest, HostAddress, Location, Mac, Machine, Tenant, frame_header_size, headroom }
+import overlay {
+  Guest, HostAddress, Location, Mac, Machine, Tenant, Version, frame_header_size, headroom,
+}
 import random
 import ../helpers { Rack }
 
@@ -13,6 +15,7 @@ type Action =
   | detach
   | attach
   | finish
+  | tell
   | look_up
   | broadcast
   | carry
@@ -43,6 +46,8 @@ type Trial {
   last_id: Int = 0,
   // The changes that machines have followed, and the directory hasn't yet been told of.
   unfinished: List<Location> = [],
+  // The hosts that have left an audience, and haven't yet been told.
+  untold: List<(Int, Tenant, Version)> = [],
   sent: List<Broadcast> = [],
 }
 
@@ -56,9 +61,8 @@ fn Trial.apply(edit self, action: Action) {
     :record_removal => @record(at, none)
     :detach => if @lives[at].is_attached() and orders > 0 { @detach(at, @rng.below(orders)) }
     :attach => @attach(at)
-    :finish => if not @unfinished.is_empty() {
-      @rack.finish(@unfinished.remove(@rng.below(@unfinished.size)))
-    }
+    :finish => if not @unfinished.is_empty() { @finish() }
+    :tell => if not @untold.is_empty() { @tell() }
     // Any host may hear of a move early, by looking the machine up for a unicast frame.
     :look_up => if @rack.directory.locate(@lives[at].machine) is not none {
       for host in 0..@rack.hosts.size {
@@ -112,6 +116,19 @@ fn Trial.attach(edit self, at: Int) {
   edit life = @lives[at]
   if @rack.hosts[life.host].has(life.machine) { return }
   if life.in_transit.take() is some(guest) { @rack.attach(guest) }
+}
+
+fn Trial.finish(edit self) {
+  change = @unfinished.remove(@rng.below(@unfinished.size))
+  tenant = change.machine.tenant
+  for host in @rack.directory.finish(change) {
+    @untold.push((Int(host), tenant, @rack.directory.version(tenant)))
+  }
+}
+
+fn Trial.tell(edit self) {
+  (host, tenant, version) = @untold.remove(@rng.below(@untold.size))
+  @rack.hosts[host].learn_version(tenant, version)
 }
 
 // Each frame's payload is its position in the list of those that were sent.
@@ -189,7 +206,8 @@ fn Trial.end_moves(edit self) {
     }
   }
 
-  for change in replace(edit @unfinished, []) { @rack.finish(change) }
+  while not @unfinished.is_empty() { @finish() }
+  while not @untold.is_empty() { @tell() }
 }
 
 test "once moves are over, a host's second broadcast goes to just its tenant's hosts" (seed: u64) {
