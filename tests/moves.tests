@@ -110,3 +110,17 @@ test "an order to leave that's repeated doesn't detach a machine, even one that 
   expect rack.hosts[1].detach(order) fails :stale
   expect rack.hosts[1].has(red(2))
 }
+
+test "a frame that's held for a machine goes back to it if its move is called off" {
+  var rack = pair()
+  rack.hosts[0].learn(rack.directory.move(red(2), 2))
+  rack.send(0, red(1), to: 2)
+  held = rack.output.packets[0]
+  rack.settle()
+  expect rack.reached() == []
+
+  rack.move(red(2), from: 1, to: 1)
+  rack.output.packets.push(held)
+  rack.settle()
+  expect rack.reached() == [red(2)] and rack.hosts[0].locate(red(2))?.host == 1
+}
