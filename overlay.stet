@@ -363,7 +363,8 @@ fn Host.guest(self, machine: Machine) -> edit Guest? {
 }
 
 // Sends a broadcast on to each machine that has left since its audience was drawn up. Each copy
-// names its machine and follows only that one, so it never fans out again.
+// names its machine and follows only that one, so it never fans out again. The sender is corrected
+// if there are any, or if this host may have left the audience.
 fn Host.relay_and_correct(self, header: Header, serial: u64, edit packet: [u8]) {
   require packet.size >= headroom
 
