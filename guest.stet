@@ -21,10 +21,17 @@ pub unique type Guest {
   claim every method { @remembers(old self) }
 
 internal fn Guest.new(machine: Machine, host: HostAddress, version: Version) -> Guest {
+  // A new machine awaits every broadcast.
+  claim every origin: HostAddress {
+    every serial: u64 { result.awaits(origin, serial) == (serial > 0) }
+  }
+
   Guest { machine, added: version, host, version, heard_from: Map() }
 }
 
 internal fn Guest.readdress(edit self, host: HostAddress, version: Version) {
+  claim @awaits_same(old self)
+
   @host = host
   @version = version
 }
@@ -33,6 +40,7 @@ internal fn Guest.readdress(edit self, host: HostAddress, version: Version) {
 internal fn Guest.admit(edit self, origin: HostAddress, serial: u64, max_gaps: Size) -> Bool {
   claim result == (old self).awaits(origin, serial)
   claim not @awaits(origin, serial)
+  claim @keeps_waiting(old self, origin, serial, max_gaps)
 
   @heard_from.get_or_insert(origin, Heard()).admit(serial, max_gaps)
 }
@@ -45,6 +53,28 @@ pub spec fn Guest.remembers(self, earlier: Guest) -> Bool {
   every origin: HostAddress {
     every serial: u64 {
       if @awaits(origin, serial) { earlier.awaits(origin, serial) }
+    }
+  }
+}
+
+pub spec fn Guest.awaits_same(self, earlier: Guest) -> Bool {
+  identical(@heard_from, earlier.heard_from)
+}
+
+// Whether hearing one broadcast has cost it no other, unless that host's gaps were at their limit.
+pub spec fn Guest.keeps_waiting(
+  self,
+  earlier: Guest,
+  origin: HostAddress,
+  serial: u64,
+  max_gaps: Size,
+) -> Bool {
+  has_room = (earlier.heard_from.get(origin)?.gap_count() else 0) < max_gaps
+  every host: HostAddress {
+    every other: u64 {
+      if earlier.awaits(host, other) and (host != origin or (has_room and other != serial)) {
+        @awaits(host, other)
+      }
     }
   }
 }

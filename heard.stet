@@ -13,7 +13,11 @@ pub type Heard { newest: u64, gaps: List<Gap> }
     every j in 0..i { @gaps[j].last < @gaps[i].first }
   }
 
-pub fn Heard.new() -> Heard { Heard { newest: 0, gaps: [] } }
+pub fn Heard.new() -> Heard {
+  claim every serial: u64 { result.awaits(serial) == (serial > 0) }
+
+  Heard { newest: 0, gaps: [] }
+}
 
 // Marks a broadcast as heard, and returns whether it's new. A broadcast that was lost leaves its
 // gap for good, so beyond max_gaps the oldest gap is given up, and counts as heard.
@@ -23,6 +27,18 @@ pub fn Heard.admit(edit self, serial: u64, max_gaps: Size) -> Bool {
   claim every other: u64 {
     if @awaits(other) { (old self).awaits(other) }
   }
+
+  // No other broadcast is given up while there's room for another gap.
+  claim if (old self).gap_count() < max_gaps {
+    every other: u64 {
+      other == serial or @awaits(other) == (old self).awaits(other)
+    }
+  }
+
+  // A broadcast opens at most one gap, and only if it has overtaken the one before it.
+  spec overtook = serial > 0 and (old self).awaits(serial - 1)
+  claim @gap_count() <= (old self).gap_count() + Int(overtook)
+  claim @gap_count() <= max((old self).gap_count(), max_gaps)
 
   if serial > @newest {
     if serial - @newest > 1 { @gaps.push(Gap { first: @newest + 1, last: serial - 1 }) }
@@ -42,3 +58,5 @@ pub fn Heard.admit(edit self, serial: u64, max_gaps: Size) -> Bool {
 pub spec fn Heard.awaits(self, serial: u64) -> Bool {
   serial > @newest or any gap in @gaps { gap.first <= serial <= gap.last }
 }
+
+pub spec fn Heard.gap_count(self) -> Int { @gaps.size }

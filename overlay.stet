@@ -152,7 +152,7 @@ pub fn Host.new(at: HostAddress, options: HostOptions = HostOptions {}) -> Host 
 pub fn Host.attach(edit self, take guest: Guest) {
   require guest.host == @address, not @has(guest.machine)
 
-  claim @guest(old guest.machine) is some(here) and here.remembers(old guest)
+  claim @guest(old guest.machine) is some(here) and identical(here, old guest)
 
   machine = guest.machine
   location = Location { machine, host: guest.host, version: guest.version }
@@ -174,7 +174,7 @@ pub fn Host.attach(edit self, take guest: Guest) {
 pub fn Host.detach(edit self, next: Location) -> Guest? fails DetachError {
   claim if fails { identical(@attached, old @attached) } else { not @has(next.machine) }
   claim if succeeds and result is some(leaving) {
-    (old self).guest(next.machine) is some(was) and leaving.remembers(was)
+    (old self).guest(next.machine) is some(was) and leaving.awaits_same(was)
   }
 
   mac = next.machine.mac
