@@ -32,10 +32,38 @@ type TenantEntry {
   // How many locations name each host, whether they're current or replaced.
   location_counts: Map<HostAddress, Int> = Map(),
 }
+  claim every _, count in @location_counts { count > 0 }
+  claim every version, earlier in @replaced {
+    earlier.host is not none and earlier.version < version <= @version
+  }
+  // Following the replaced locations back never leads to another machine.
+  claim every _, earlier in @replaced { leads_back(@replaced, earlier) }
 
 pub type Directory { locations: Map<Machine, Location>, tenants: Map<Tenant, TenantEntry> }
+  claim every machine, location in @locations {
+    location.machine == machine and location.host is not none
+  }
+  claim every machine, location in @locations { 0 < location.version <= @version(machine.tenant) }
+  claim every machine, location in @locations {
+    if @tenants.get(machine.tenant) is some(entry) { leads_back(entry.replaced, location) }
+  }
+  // The counts, and so the audiences, match the current and the unfinished locations.
+  claim every tenant: Tenant {
+    every host: HostAddress {
+      (@tenants.get(tenant)?.location_counts.get(host) else 0) == @count_naming(tenant, host)
+    }
+  }
   claim every pub method {
     every tenant: Tenant { @version(tenant) >= (old self).version(tenant) }
+  }
+  // One version never stands for two audiences.
+  claim every pub method {
+    every tenant: Tenant {
+      every host: HostAddress {
+        @reaches(tenant, host) == (old self).reaches(tenant, host)
+          or @version(tenant) > (old self).version(tenant)
+      }
+    }
   }
 
 pub fn Directory.new() -> Directory { Directory { locations: Map(), tenants: Map() } }
@@ -97,10 +125,42 @@ pub fn Directory.finish(edit self, change: Location) -> List<HostAddress> {
 
   claim result.is_empty() or @version(tenant) > (old self).version(tenant)
 
+  // It finishes this change and those that it overtook, and no others.
+  claim every version: Version {
+    kept = (old self).replaced_by(tenant, version)
+    @replaced_by(tenant, version) == if (old self).finishes(change, version) { none } else { kept }
+  }
+
+  // So a machine never loses its host to another machine's change, or to an earlier one of its own.
+  claim every version: Version {
+    if (old self).replaced_by(tenant, version) is some(lost)
+        and @replaced_by(tenant, version) is none {
+      version <= change.version
+        and (old self).replaced_by(tenant, change.version)?.machine == lost.machine
+    }
+  }
+
+  claim other_tenants_stay(old self, self, tenant)
+
   edit entry = @tenants.get(change.machine.tenant) else return []
+  spec start = entry
   var released = List<HostAddress>(), version = change.version
   while entry.replaced.swap_remove(version) is some(earlier) {
     decreases entry.replaced.size
+    invariant entry.version >= start.version
+    invariant released.is_empty() or entry.version > start.version
+    invariant version <= change.version
+    invariant every host: HostAddress {
+      entry.location_counts.has(host)
+        == (start.location_counts.has(host) and not released.has(host))
+    }
+
+    invariant every other: Version {
+      is_due = is_in_chain(start.replaced, change.version, other)
+      is_done = is_due and other > version
+      entry.replaced.get(other) == (if is_done { none } else { start.replaced.get(other) })
+        and (other > version or is_due == is_in_chain(start.replaced, version, other))
+    }
 
     host = earlier.host else panic("nothing replaces a removal")
     count = entry.location_counts.get(host) else panic("each location's host is counted")
@@ -122,7 +182,10 @@ pub fn Directory.finish(edit self, change: Location) -> List<HostAddress> {
 pub fn Directory.locate(self, machine: Machine) -> Location? { @locations.get(machine) }
 
 pub fn Directory.audience(self, tenant: Tenant) -> Audience {
+  claim result.tenant == tenant and result.version == @version(tenant)
+  claim every host in result.hosts { result.hosts.count_of(host) == 1 }
   claim every host: HostAddress { result.hosts.has(host) == @reaches(tenant, host) }
+  claim every host: HostAddress { result.hosts.has(host) == @may_be_on(tenant, host) }
 
   entry = @tenants.get(tenant) else return Audience { tenant, hosts: [], version: 0 }
   Audience { tenant, hosts: entry.location_counts.keys(), version: entry.version }
@@ -150,7 +213,7 @@ fn TenantEntry.advance(edit self) {
 }
 
 // Whether a change recorded this location under a new version, and left other machines alone.
-// Recording it detaches nothing, so it mustn't cost any host its broadcasts.
+// Recording it detaches nothing, so it keeps what it replaced, and costs no host its broadcasts.
 spec fn is_change(before: Directory, after: Directory, location: Location) -> Bool {
   machine = location.machine
   before.version(machine.tenant) < location.version
@@ -163,9 +226,66 @@ spec fn is_change(before: Directory, after: Directory, location: Location) -> Bo
       after.reaches(machine.tenant, host)
         == (before.reaches(machine.tenant, host) or location.host == host)
     }
+    and after.replaced_by(machine.tenant, location.version) == before.locate(machine)
+    and every version: Version {
+      version == location.version
+        or after.replaced_by(machine.tenant, version) == before.replaced_by(machine.tenant, version)
+    }
+    and other_tenants_stay(before, after, machine.tenant)
+}
+
+spec fn other_tenants_stay(before: Directory, after: Directory, tenant: Tenant) -> Bool {
+  every other: Tenant {
+    other == tenant or identical(after.tenants.get(other), before.tenants.get(other))
+  }
 }
 
 // Whether a host is in a tenant's audience.
 spec fn Directory.reaches(self, tenant: Tenant, host: HostAddress) -> Bool {
   @tenants.get(tenant) is some(entry) and entry.location_counts.has(host)
+}
+
+// How many of a tenant's locations name a host, whether they're current or not yet finished with.
+spec fn Directory.count_naming(self, tenant: Tenant, host: HostAddress) -> Int {
+  current = @locations.values().count(at => at.machine.tenant == tenant and at.host == host)
+  entry = @tenants.get(tenant) else return current
+  current + entry.replaced.values().count(at => at.host == host)
+}
+
+// Whether one of a tenant's machines is placed on a host, or was before a change that's unfinished.
+spec fn Directory.may_be_on(self, tenant: Tenant, host: HostAddress) -> Bool {
+  (any machine, location in @locations { machine.tenant == tenant and location.host == host })
+    or (@tenants.get(tenant) is some(entry)
+      and any _, earlier in entry.replaced { earlier.host == host })
+}
+
+// The location that the change with this version replaced, until that change is finished.
+spec fn Directory.replaced_by(self, tenant: Tenant, version: Version) -> Location? {
+  (try @tenants.get(tenant)).replaced.get(version)
+}
+
+// Whether a version is this change's, or that of an unfinished one that it overtook.
+spec fn Directory.finishes(self, change: Location, version: Version) -> Bool {
+  @tenants.get(change.machine.tenant) is some(entry)
+    and is_in_chain(entry.replaced, change.version, version)
+}
+
+spec fn is_in_chain(replaced: Map<Version, Location>, from: Version, version: Version) -> Bool {
+  decreases u64(from)
+
+  claim if result {
+    version <= from and replaced.has(version) and replaced.has(from)
+  }
+
+  claim if result and every _, earlier in replaced { leads_back(replaced, earlier) } {
+    replaced[version].machine == replaced[from].machine
+  }
+
+  earlier = replaced.get(from) else return false
+  version == from or (earlier.version < from and is_in_chain(replaced, earlier.version, version))
+}
+
+// Whether what a location replaced, if that's still kept, is the same machine's.
+spec fn leads_back(replaced: Map<Version, Location>, location: Location) -> Bool {
+  if replaced.get(location.version) is some(earlier) { earlier.machine == location.machine }
 }
