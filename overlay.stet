@@ -131,6 +131,17 @@ pub type Host {
   }
   // An older location never overwrites a newer one.
   claim every pub method { only_advanced(old @cache, @cache) }
+  // Nor does an older audience, and a host never forgets that its audience is out of date.
+  claim every pub method {
+    every tenant: Tenant {
+      if (old self).audience(tenant) is some(was) {
+        @audience(tenant) is some(now) and (now == was or now.version > was.version)
+      }
+    }
+  }
+  claim every pub method {
+    every tenant: Tenant { @newest_version(tenant) >= (old self).newest_version(tenant) }
+  }
 
 // Builds a packet around a new frame. Any buffer with a frame after `headroom` bytes does as well.
 pub fn new_packet(to: Mac, from: Mac, ether_type: u16, payload: [u8]) -> List<u8> {
@@ -153,6 +164,11 @@ pub fn Host.attach(edit self, take guest: Guest) {
   require guest.host == @address, not @has(guest.machine)
 
   claim @guest(old guest.machine) is some(here) and identical(here, old guest)
+  claim @has_learned(old self, Location {
+    machine: old guest.machine,
+    host: @address,
+    version: old guest.version,
+  })
 
   machine = guest.machine
   location = Location { machine, host: guest.host, version: guest.version }
@@ -173,8 +189,13 @@ pub fn Host.attach(edit self, take guest: Guest) {
 // location to the directory's `finish`.
 pub fn Host.detach(edit self, next: Location) -> Guest? fails DetachError {
   claim if fails { identical(@attached, old @attached) } else { not @has(next.machine) }
+  claim succeeds == ((old self).guest(next.machine) is some(was) and was.version < next.version)
+  claim if succeeds { @has_learned(old self, next) and result?.host == next.host }
   claim if succeeds and result is some(leaving) {
-    (old self).guest(next.machine) is some(was) and leaving.awaits_same(was)
+    (old self).guest(next.machine) is some(was)
+      and leaving.awaits_same(was)
+      and (leaving.machine, leaving.added, leaving.version)
+        == (was.machine, was.added, next.version)
   }
 
   mac = next.machine.mac
@@ -202,6 +223,9 @@ pub fn Host.locate(self, machine: Machine) -> Location? { @cache.get(machine) }
 
 // Keeps a location if it's newer than the one that's known, and returns whether it was.
 pub fn Host.learn(edit self, location: Location) -> ignorable Bool {
+  claim result == (old self).is_news(location)
+  claim @has_learned(old self, location)
+
   @learn_version(location.machine.tenant, location.version)
   @cache.learn(location)
 }
@@ -210,6 +234,8 @@ pub fn Host.learn(edit self, location: Location) -> ignorable Bool {
 // new. When you add a machine, call this on its tenant's audience, or their broadcasts may miss it.
 // Also call it on each host that the directory's `finish` returns.
 pub fn Host.learn_version(edit self, tenant: Tenant, version: Version) {
+  claim @newest_version(tenant) == max((old self).newest_version(tenant), version)
+
   edit segment = segment_for(edit @segments, tenant, @options)
   segment.newest_version = max(segment.newest_version, version)
 }
@@ -217,6 +243,11 @@ pub fn Host.learn_version(edit self, tenant: Tenant, version: Version) {
 // Keeps an audience if it's newer than the one that's known, for a tenant that this host has heard
 // of.
 pub fn Host.learn_audience(edit self, take audience: Audience) {
+  spec tenant = (old audience).tenant
+  claim if (old self).audience(tenant) is some(was) {
+    @audience(tenant) == if (old audience).version > was.version { old audience } else { was }
+  }
+
   edit segment = @segments.get(audience.tenant) else return
   if audience.version > segment.audience.version { segment.audience = audience }
 }
@@ -292,6 +323,15 @@ pub fn Host.receive(edit self, edit packet: [u8]) fails Undelivered uses Links {
     } else {
       fails and Links.deliver never called
     }
+  }
+
+  // A correction is taken, unless this host knows better, and is never answered.
+  claim if @arrival(old packet) is some(came) and is_correction(old packet) {
+    succeeds
+      and Links.transmit never called
+      and Links.deliver never called
+      and @newest_version(came.machine.tenant) >= came.version
+      and if news_in(came) is some(location) { @has_learned(old self, location) }
   }
 
   claim if fails { packet == old packet } else { packet[headroom..] == (old packet)[headroom..] }
@@ -485,4 +525,39 @@ spec fn broadcast_id(packet: [u8]) -> (HostAddress, u64)? {
 
 spec fn Host.awaits(self, machine: Machine, origin: HostAddress, serial: u64) -> Bool {
   @guest(machine) is some(guest) and guest.awaits(origin, serial)
+}
+
+// The header of a packet that's intact, and addressed to this host.
+spec fn Host.arrival(self, packet: [u8]) -> Header? {
+  header = try headers.parse(packet)
+  is_whole = is_correction(packet) or packet.size >= headroom + frame_header_size
+  if is_whole and header.to == @address { header } else { none }
+}
+
+// The location that a correction reports.
+spec fn news_in(header: Header) -> Location? {
+  Header { machine, version, .. } = header
+  match header.kind {
+    :moved(host) => Location { machine, host, version }
+    :removed => Location { machine, host: none, version }
+    :unicast | :broadcast(_) | :relayed(_) | :outdated => none
+  }
+}
+
+spec fn Host.is_news(self, location: Location) -> Bool {
+  if @locate(location.machine) is some(known) { location.version > known.version }
+}
+
+// Whether it has noted a location's version, kept the location if that was news, and kept no other.
+spec fn Host.has_learned(self, before: Host, location: Location) -> Bool {
+  @newest_version(location.machine.tenant) >= location.version and every machine: Machine {
+    is_replaced = machine == location.machine and before.is_news(location)
+    @locate(machine) == if is_replaced { some(location) } else { before.locate(machine) }
+  }
+}
+
+spec fn Host.audience(self, tenant: Tenant) -> Audience? { @segments.get(tenant)?.audience }
+
+spec fn Host.newest_version(self, tenant: Tenant) -> Version {
+  @segments.get(tenant)?.newest_version else 0
 }
