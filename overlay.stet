@@ -264,6 +264,42 @@ pub fn Host.send(edit self, sender: Machine, edit packet: [u8]) fails Undelivere
   }
 
   claim if fails { packet == old packet } else { packet[headroom..] == (old packet)[headroom..] }
+  claim if fails {
+    identical(self, old self) and Links.deliver never called and Links.transmit never called
+  }
+
+  spec is_valid = (old packet).size >= headroom + frame_header_size and (old self).has(sender)
+  spec addressee = Machine { tenant: sender.tenant, mac: destination_of(old packet) }
+  claim is_valid or fails
+
+  // A unicast frame goes to its machine if that's here, or else to the last host that's known.
+  claim if is_valid and not addressee.mac.is_group() {
+    if (old self).has(addressee) {
+      succeeds
+        and Links.deliver(to: addressee) called
+        and Links.deliver.calls.size == 1
+        and Links.transmit never called
+    } else if (old self).onward(addressee, 0) is some(next) {
+      succeeds
+        and Links.transmit(to: next) called
+        and Links.transmit.calls.size == 1
+        and Links.deliver never called
+    } else {
+      fails :needs_location(addressee)
+    }
+  }
+
+  claim before Links.transmit(to, sent) {
+    addressee.mac.is_group()
+      or ((old self).locate(addressee) is some(known)
+        and headers.parse(sent) == Header {
+          kind: :unicast,
+          machine: addressee,
+          to,
+          origin: old @address,
+          version: known.version,
+        })
+  }
 
   if not has_frame(packet) { fail :malformed }
   if not @has(sender) { fail :not_attached }
@@ -560,4 +596,13 @@ spec fn Host.audience(self, tenant: Tenant) -> Audience? { @segments.get(tenant)
 
 spec fn Host.newest_version(self, tenant: Tenant) -> Version {
   @segments.get(tenant)?.newest_version else 0
+}
+
+// The Ethernet address that a packet's frame is for, or 0 if it's too short to have one.
+spec fn destination_of(packet: [u8]) -> Mac { Mac((packet.be64(headroom) else 0) >> 16) }
+
+// The other host that has a machine, if that's known by a newer version than this.
+spec fn Host.onward(self, machine: Machine, version: Version) -> HostAddress? {
+  known = try @locate(machine)
+  if known.version > version and known.host != @address { known.host } else { none }
 }
