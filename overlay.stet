@@ -122,13 +122,7 @@ pub type Host {
     every mac, guest in segment.guests { guest.machine == Machine { tenant, mac } }
   }
   // A machine that stays on this host never forgets a broadcast that it has heard.
-  claim every pub method {
-    every machine: Machine {
-      if (old self).guest(machine) is some(was) and @guest(machine) is some(now) {
-        now.remembers(was)
-      }
-    }
-  }
+  claim every pub method { @remembers(old self) }
   // An older location never overwrites a newer one.
   claim every pub method { only_advanced(old @cache, @cache) }
   // Nor does an older audience, and a host never forgets that its audience is out of date.
@@ -141,6 +135,10 @@ pub type Host {
   }
   claim every pub method {
     every tenant: Tenant { @newest_version(tenant) >= (old self).newest_version(tenant) }
+  }
+  // A broadcast's number is never used again.
+  claim every pub method {
+    every tenant: Tenant { @last_serial(tenant) >= (old self).last_serial(tenant) }
   }
 
 // Builds a packet around a new frame. Any buffer with a frame after `headroom` bytes does as well.
@@ -301,6 +299,56 @@ pub fn Host.send(edit self, sender: Machine, edit packet: [u8]) fails Undelivere
         })
   }
 
+  // A broadcast needs an audience that's as new as anything that this host has heard.
+  spec is_broadcast = is_valid and addressee.mac.is_group()
+  claim if is_broadcast {
+    if (old self).has_fresh_audience(sender.tenant) {
+      succeeds
+    } else {
+      fails :needs_audience(sender.tenant)
+    }
+  }
+
+  // It's copied once to each other host in that audience, and nowhere else.
+  claim if is_broadcast and succeeds {
+    (old self).audience(sender.tenant) is some(wanted)
+      and Links.transmit.calls.map(call => call.args.to)
+        == wanted.hosts.filter(host => host != @address)
+  }
+
+  // All its copies have one number, which is this host's next for the tenant.
+  spec number = (old self).last_serial(sender.tenant) + 1
+  claim if is_broadcast and succeeds { @last_serial(sender.tenant) == number }
+  claim before Links.transmit(to, sent) {
+    if is_broadcast {
+      headers.parse(sent) is some(went)
+        and went.kind is :broadcast(serial)
+        and serial == number
+        and (went.to, went.origin) == (to, old @address)
+        and went.version == (old self).audience(sender.tenant)?.version
+    }
+  }
+
+  // Here, it reaches just those of the sender's neighbors that await it, once. After that, neither
+  // they nor the sender await it.
+  claim before Links.deliver(machine, _) { Links.deliver(to: machine) never called }
+  claim before Links.deliver(to, _) {
+    if is_broadcast {
+      to != sender
+        and number <= u64.max_value()
+        and (old self).awaits(to, old @address, u64(number))
+    }
+  }
+
+  claim if is_broadcast and succeeds {
+    serial = @last_serial(sender.tenant)
+    every mac: Mac {
+      machine = Machine { tenant: sender.tenant, mac }
+      is_owed = machine != sender and (old self).awaits(machine, @address, serial)
+      not @awaits(machine, @address, serial) and if is_owed { Links.deliver(to: machine) called }
+    }
+  }
+
   if not has_frame(packet) { fail :malformed }
   if not @has(sender) { fail :not_attached }
   target = Machine { tenant: sender.tenant, mac: Mac(packet.load_be64(headroom) >> 16) }
@@ -398,6 +446,8 @@ pub fn Host.receive(edit self, edit packet: [u8]) fails Undelivered uses Links {
 fn Host.broadcast(edit self, sender: Machine, edit packet: [u8]) fails Undelivered {
   require packet.size >= headroom
 
+  claim @remembers(old self)
+
   tenant = sender.tenant
   edit segment = @segments.get(tenant) else panic("an attached machine is in a segment")
   version = segment.audience.version
@@ -406,7 +456,10 @@ fn Host.broadcast(edit self, sender: Machine, edit packet: [u8]) fails Undeliver
   segment.last_serial = serial
 
   machine = Machine { tenant, mac: everyone }
-  for to in segment.audience.hosts {
+  for at, to in segment.audience.hosts {
+    invariant Links.transmit.calls.map(call => call.args.to)
+      == segment.audience.hosts[..at].filter(host => host != @address)
+
     if to == @address { continue }
     transmit(
       Header { kind: :broadcast(serial), machine, to, origin: @address, version },
@@ -420,14 +473,43 @@ fn Host.broadcast(edit self, sender: Machine, edit packet: [u8]) fails Undeliver
 }
 
 fn Host.deliver_to_all(edit self, tenant: Tenant, origin: HostAddress, serial: u64, frame: [u8]) {
+  claim before Links.deliver(machine, _) { Links.deliver(to: machine) never called }
+  claim before Links.deliver(to, _) {
+    to.tenant == tenant and (old self).awaits(to, origin, serial)
+  }
+
+  claim every machine: Machine {
+    if machine.tenant == tenant {
+      not @awaits(machine, origin, serial)
+        and if (old self).awaits(machine, origin, serial) { Links.deliver(to: machine) called }
+    }
+  }
+
+  claim @remembers(old self)
+
   edit segment = @segments.get(tenant) else return
+  spec start = segment.guests
   for _, edit guest in segment.guests {
+    invariant every mac: Mac { segment.guests.has(mac) == start.has(mac) }
+    invariant every mac, now in segment.guests {
+      if _rest.has(mac) { identical(now, start[mac]) } else { not now.awaits(origin, serial) }
+    }
+
+    invariant every Links.deliver(to, _) returned _ { not _rest.has(to.mac) }
+    invariant every mac, was in start {
+      if not _rest.has(mac) and was.awaits(origin, serial) {
+        Links.deliver(to: Machine { tenant, mac }) called
+      }
+    }
+
     if guest.admit(origin, serial, @options.max_gaps) { Links.deliver(guest.machine, frame) }
   }
 }
 
 // Marks a broadcast as heard by an attached machine, and returns whether it's new to it.
 fn Host.admit(edit self, machine: Machine, origin: HostAddress, serial: u64) -> Bool {
+  claim @remembers(old self)
+
   max_gaps = @options.max_gaps
   edit guest = @guest(machine) else panic("an attached machine is in a segment")
   guest.admit(origin, serial, max_gaps)
@@ -559,6 +641,12 @@ spec fn broadcast_id(packet: [u8]) -> (HostAddress, u64)? {
   }
 }
 
+spec fn Host.remembers(self, before: Host) -> Bool {
+  every machine: Machine {
+    if before.guest(machine) is some(was) and @guest(machine) is some(now) { now.remembers(was) }
+  }
+}
+
 spec fn Host.awaits(self, machine: Machine, origin: HostAddress, serial: u64) -> Bool {
   @guest(machine) is some(guest) and guest.awaits(origin, serial)
 }
@@ -605,4 +693,13 @@ spec fn destination_of(packet: [u8]) -> Mac { Mac((packet.be64(headroom) else 0)
 spec fn Host.onward(self, machine: Machine, version: Version) -> HostAddress? {
   known = try @locate(machine)
   if known.version > version and known.host != @address { known.host } else { none }
+}
+
+spec fn Host.has_fresh_audience(self, tenant: Tenant) -> Bool {
+  @audience(tenant) is some(known) and known.version >= @newest_version(tenant)
+}
+
+// The number of this host's last broadcast for a tenant. Each restart has 2^48 numbers of its own.
+spec fn Host.last_serial(self, tenant: Tenant) -> u64 {
+  @segments.get(tenant)?.last_serial else (u64(@options.restarts) << 48)
 }
