@@ -136,6 +136,11 @@ pub type Host {
   claim every pub method {
     every tenant: Tenant { @newest_version(tenant) >= (old self).newest_version(tenant) }
   }
+  // Only `attach` and `detach` change which machines are here, or the record of those that left.
+  claim every pub method except [attach, detach] {
+    @attached == old @attached
+      and every tenant: Tenant { @departures(tenant) == (old self).departures(tenant) }
+  }
   // A broadcast's number is never used again.
   claim every pub method {
     every tenant: Tenant { @last_serial(tenant) >= (old self).last_serial(tenant) }
@@ -168,6 +173,17 @@ pub fn Host.attach(edit self, take guest: Guest) {
     version: old guest.version,
   })
 
+  // Broadcasts go on following every other machine that left, even one that had this address.
+  spec arriving = (old guest.machine, old guest.added)
+  claim every tenant: Tenant {
+    every departure in (old self).departures(tenant) {
+      is_back = (Machine { tenant, mac: departure.mac }, departure.added) == arriving
+      departure.to is none or @departures(tenant).has(departure) == not is_back
+    }
+  }
+
+  claim @leaves_others(old self, old guest.machine)
+
   machine = guest.machine
   location = Location { machine, host: guest.host, version: guest.version }
   edit segment = segment_for(edit @segments, machine.tenant, @options)
@@ -195,6 +211,21 @@ pub fn Host.detach(edit self, next: Location) -> Guest? fails DetachError {
       and (leaving.machine, leaving.added, leaving.version)
         == (was.machine, was.added, next.version)
   }
+
+  // Broadcasts follow it from now on, and still follow those that left before.
+  claim if succeeds and (old self).guest(next.machine) is some(was) {
+    any departure in @departures(next.machine.tenant) {
+      (departure.mac, departure.added, departure.version)
+          == (was.machine.mac, was.added, next.version)
+        and departure.to == if next.host == @address { none } else { next.host }
+    }
+  }
+
+  claim every tenant: Tenant {
+    every departure in (old self).departures(tenant) { @departures(tenant).has(departure) }
+  }
+
+  claim @leaves_others(old self, next.machine)
 
   mac = next.machine.mac
   edit segment = @segments.get(next.machine.tenant) else fail :not_attached
@@ -409,6 +440,60 @@ pub fn Host.receive(edit self, edit packet: [u8]) fails Undelivered uses Links {
     }
   }
 
+  // A broadcast reaches each of its tenant's machines here that awaits it.
+  claim if @arrival(old packet) is some(came) and came.kind is :broadcast(serial) {
+    succeeds and every machine: Machine {
+      is_owed =
+        machine.tenant == came.machine.tenant and (old self).awaits(machine, came.origin, serial)
+      if is_owed { Links.deliver(to: machine) called }
+    }
+  }
+
+  // It follows each machine that has left since its audience was drawn up, and goes nowhere else.
+  claim if @arrival(old packet) is some(came) and came.kind is :broadcast(_) {
+    every departure in (old self).departures(came.machine.tenant) {
+      if is_relayed(came, departure) { was_sent(relayed_copy(came, departure)) }
+    }
+  }
+
+  claim before Links.transmit(_, sent) {
+    if headers.parse(old packet) is some(came)
+        and came.kind is :broadcast(_)
+        and not is_correction(sent) {
+      any departure in (old self).departures(came.machine.tenant) {
+        is_relayed(came, departure) and headers.parse(sent) == relayed_copy(came, departure)
+      }
+    }
+  }
+
+  // A relayed copy follows its machine if that has left, and otherwise reaches it or chases it.
+  claim if @arrival(old packet) is some(came) and came.kind is :relayed(serial) {
+    followed =
+      (old self).departures(came.machine.tenant).first_where(left => is_relayed(came, left))
+    if followed is some(departure) {
+      succeeds and was_sent(relayed_copy(came, departure)) and Links.deliver never called
+    } else if (old self).has(came.machine) {
+      succeeds
+        and Links.transmit never called
+        and if (old self).awaits(came.machine, came.origin, serial) {
+          Links.deliver(to: came.machine) called
+        }
+    } else {
+      succeeds == ((old self).onward(came.machine, came.version) is not none)
+    }
+  }
+
+  // A packet for one machine reaches no other, and never fans out.
+  claim before Links.deliver(to, _) {
+    headers.parse(old packet) is some(came) and (came.kind is :broadcast(_) or to == came.machine)
+  }
+
+  claim before Links.transmit(_, _) {
+    headers.parse(old packet) is some(came)
+      and (came.kind is :broadcast(_)
+        or every Links.transmit(_, earlier) returned _ { is_correction(earlier) })
+  }
+
   // A correction is taken, unless this host knows better, and is never answered.
   claim if @arrival(old packet) is some(came) and is_correction(old packet) {
     succeeds
@@ -525,11 +610,20 @@ fn Host.guest(self, machine: Machine) -> edit Guest? {
 // if there are any, or if this host may have left the audience.
 fn Host.relay_and_correct(self, header: Header, serial: u64, edit packet: [u8]) {
   require packet.size >= headroom
+  proved require header.kind == :broadcast(serial)
+
+  claim every departure in @departures(header.machine.tenant) {
+    if is_relayed(header, departure) { was_sent(relayed_copy(header, departure)) }
+  }
 
   tenant = header.machine.tenant
   segment = @segments.get(tenant) else return
   departed = segment.departed_since(header.version)
-  for departure in departed {
+  for at, departure in departed {
+    invariant every done in departed[..at] {
+      if is_relayed(header, done) { was_sent(relayed_copy(header, done)) }
+    }
+
     machine = Machine { tenant, mac: departure.mac }
     @relay(Header { ..header, kind: :relayed(serial), machine }, departure, edit packet)
   }
@@ -566,7 +660,8 @@ fn Segment.departed_by(self, version: Version) -> Int {
 }
 
 fn Segment.departed_since(self, version: Version) -> [Departure] {
-  claim every departure in result { departure.version > version }
+  claim every departure in result { departure.version > version and @departures.has(departure) }
+  claim every departure in @departures { departure.version <= version or result.has(departure) }
 
   @departures[@departed_by(version)..]
 }
@@ -702,4 +797,42 @@ spec fn Host.has_fresh_audience(self, tenant: Tenant) -> Bool {
 // The number of this host's last broadcast for a tenant. Each restart has 2^48 numbers of its own.
 spec fn Host.last_serial(self, tenant: Tenant) -> u64 {
   @segments.get(tenant)?.last_serial else (u64(@options.restarts) << 48)
+}
+
+spec fn Host.departures(self, tenant: Tenant) -> [Departure] {
+  segment = @segments.get(tenant) else return []
+  segment.departures
+}
+
+// Whether a broadcast has to follow a machine that left. A relayed copy only follows its own.
+spec fn is_relayed(came: Header, departure: Departure) -> Bool {
+  departure.version > came.version and departure.to is not none and match came.kind {
+    :broadcast(_) => true
+    :relayed(_) => departure.mac == came.machine.mac and departure.added <= came.version
+    :unicast | :moved(_) | :removed | :outdated => false
+  }
+}
+
+// The header of the copy that follows it.
+spec fn relayed_copy(came: Header, departure: Departure) -> Header? {
+  (:broadcast(serial) | :relayed(serial)) = came.kind else return none
+  Header {
+    kind: :relayed(serial),
+    machine: Machine { tenant: came.machine.tenant, mac: departure.mac },
+    to: try departure.to,
+    origin: came.origin,
+    version: departure.version,
+  }
+}
+
+// Whether a packet with this header has been put on the wire to its host.
+spec fn was_sent(header: Header?) -> Bool {
+  any Links.transmit(to, sent) returned _ { headers.parse(sent) == header and header?.to == to }
+}
+
+// Whether every machine but this one is attached as it was, and awaits what it did.
+spec fn Host.leaves_others(self, before: Host, machine: Machine) -> Bool {
+  every other: Machine {
+    other == machine or identical(@guest(other), before.guest(other))
+  }
 }
