@@ -121,6 +121,13 @@ pub type Host {
   claim every tenant, segment in @segments {
     every mac, guest in segment.guests { guest.machine == Machine { tenant, mac } }
   }
+  // It knows of each departure, so it has news for a sender who didn't.
+  claim every tenant, segment in @segments {
+    every departure in segment.departures {
+      @cache.get(Machine { tenant, mac: departure.mac }) is some(known)
+        and known.version >= departure.version
+    }
+  }
   // A machine that stays on this host never forgets a broadcast that it has heard.
   claim every pub method { @remembers(old self) }
   // An older location never overwrites a newer one.
@@ -238,8 +245,11 @@ pub fn Host.detach(edit self, next: Location) -> Guest? fails DetachError {
     to: if next.host == @address { none } else { next.host },
   })
 
+  // These are `learn`'s steps. It can't be called here, since Host's claims don't hold without
+  // them.
+  segment.newest_version = max(segment.newest_version, next.version)
+  @cache.learn(next)
   @attached.swap_remove(next.machine)
-  @learn(next)
 
   guest.readdress(try next.host, next.version)
   guest
@@ -494,6 +504,20 @@ pub fn Host.receive(edit self, edit packet: [u8]) fails Undelivered uses Links {
         or every Links.transmit(_, earlier) returned _ { is_correction(earlier) })
   }
 
+  // A correction goes to the packet's origin, and says what this host knows.
+  claim before Links.transmit(to, sent) {
+    headers.parse(old packet) is some(came)
+      and headers.parse(sent) is some(went)
+      and went.to == to
+      and if is_correction(sent) { (old self).may_correct(came, went) }
+  }
+
+  // A sender is corrected if its frame's machine has moved or been removed, or if its broadcast had
+  // to be relayed, or came by an old audience to a host with none of its tenant's machines.
+  claim if @arrival(old packet) is some(came) and (old self).owes_correction(came) {
+    was_corrected(came.origin)
+  }
+
   // A correction is taken, unless this host knows better, and is never answered.
   claim if @arrival(old packet) is some(came) and is_correction(old packet) {
     succeeds
@@ -616,10 +640,13 @@ fn Host.relay_and_correct(self, header: Header, serial: u64, edit packet: [u8]) 
     if is_relayed(header, departure) { was_sent(relayed_copy(header, departure)) }
   }
 
+  claim if @owes_correction(header) { was_corrected(header.origin) }
+
   tenant = header.machine.tenant
   segment = @segments.get(tenant) else return
   departed = segment.departed_since(header.version)
   for at, departure in departed {
+    invariant at == 0 or header.origin == @address or was_corrected(header.origin)
     invariant every done in departed[..at] {
       if is_relayed(header, done) { was_sent(relayed_copy(header, done)) }
     }
@@ -835,4 +862,37 @@ spec fn Host.leaves_others(self, before: Host, machine: Machine) -> Bool {
   every other: Machine {
     other == machine or identical(@guest(other), before.guest(other))
   }
+}
+
+spec fn was_corrected(host: HostAddress) -> Bool {
+  any Links.transmit(to, sent) returned _ { to == host and is_correction(sent) }
+}
+
+// Whether a correction is a true answer to a packet.
+spec fn Host.may_correct(self, came: Header, went: Header) -> Bool {
+  tenant = came.machine.tenant
+  (went.to, went.origin) == (came.origin, @address)
+    and (came.kind is :broadcast(_) or went.machine == came.machine)
+    and if went.kind is :outdated {
+      came.kind is :broadcast(_) and not @serves(tenant) and went.version == @newest_version(tenant)
+    } else {
+      news_in(went) == @locate(went.machine)
+    }
+}
+
+spec fn Host.owes_correction(self, came: Header) -> Bool {
+  tenant = came.machine.tenant
+  has_left = not @has(came.machine) and (@locate(came.machine)?.version else 0) > came.version
+  came.origin != @address and match came.kind {
+    :unicast => has_left
+    :relayed(_) => has_left or any departure in @departures(tenant) { is_relayed(came, departure) }
+    :broadcast(_) => (not @serves(tenant) and @newest_version(tenant) > came.version)
+      or any departure in @departures(tenant) { departure.version > came.version }
+    :moved(_) | :removed | :outdated => false
+  }
+}
+
+// Whether any of a tenant's machines is attached.
+spec fn Host.serves(self, tenant: Tenant) -> Bool {
+  @segments.get(tenant) is some(segment) and not segment.guests.is_empty()
 }
