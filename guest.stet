@@ -41,6 +41,7 @@ internal fn Guest.admit(edit self, origin: HostAddress, serial: u64, max_gaps: S
   claim result == (old self).awaits(origin, serial)
   claim not @awaits(origin, serial)
   claim @keeps_waiting(old self, origin, serial, max_gaps)
+  claim result or (old self).remembers(self)
 
   @heard_from.get_or_insert(origin, Heard()).admit(serial, max_gaps)
 }

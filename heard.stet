@@ -24,6 +24,7 @@ pub fn Heard.new() -> Heard {
 pub fn Heard.admit(edit self, serial: u64, max_gaps: Size) -> Bool {
   claim result == (old self).awaits(serial)
   claim not @awaits(serial)
+  claim result or identical(self, old self)
   claim every other: u64 {
     if @awaits(other) { (old self).awaits(other) }
   }

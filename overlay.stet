@@ -303,9 +303,7 @@ pub fn Host.send(edit self, sender: Machine, edit packet: [u8]) fails Undelivere
   }
 
   claim if fails { packet == old packet } else { packet[headroom..] == (old packet)[headroom..] }
-  claim if fails {
-    identical(self, old self) and Links.deliver never called and Links.transmit never called
-  }
+  claim if fails { Links.deliver never called and Links.transmit never called }
 
   spec is_valid = (old packet).size >= headroom + frame_header_size and (old self).has(sender)
   spec addressee = Machine { tenant: sender.tenant, mac: destination_of(old packet) }
@@ -388,6 +386,13 @@ pub fn Host.send(edit self, sender: Machine, edit packet: [u8]) fails Undelivere
       is_owed = machine != sender and (old self).awaits(machine, @address, serial)
       not @awaits(machine, @address, serial) and if is_owed { Links.deliver(to: machine) called }
     }
+  }
+
+  // It costs no machine any other broadcast.
+  claim if is_broadcast and succeeds {
+    @keeps_waiting(old self, sender.tenant, @address, @last_serial(sender.tenant))
+  } else {
+    identical(self, old self)
   }
 
   if not has_frame(packet) { fail :malformed }
@@ -504,6 +509,15 @@ pub fn Host.receive(edit self, edit packet: [u8]) fails Undelivered uses Links {
         or every Links.transmit(_, earlier) returned _ { is_correction(earlier) })
   }
 
+  // A packet costs no machine another broadcast, nor this one if it's meant for another machine.
+  claim match @arrival(old packet) {
+    some(Header { kind: :broadcast(serial), machine, origin, .. }) =>
+      @keeps_waiting(old self, machine.tenant, origin, serial)
+    some(Header { kind: :relayed(serial), machine, origin, .. }) =>
+      @keeps_waiting(old self, machine.tenant, origin, serial) and @leaves_others(old self, machine)
+    else => every machine: Machine { identical(@guest(machine), (old self).guest(machine)) }
+  }
+
   // A correction goes to the packet's origin, and says what this host knows.
   claim before Links.transmit(to, sent) {
     headers.parse(old packet) is some(came)
@@ -555,7 +569,10 @@ pub fn Host.receive(edit self, edit packet: [u8]) fails Undelivered uses Links {
 fn Host.broadcast(edit self, sender: Machine, edit packet: [u8]) fails Undelivered {
   require packet.size >= headroom
 
-  claim @remembers(old self)
+  claim @remembers(old self) and @routes_same(old self)
+  claim if succeeds {
+    @keeps_waiting(old self, sender.tenant, @address, @last_serial(sender.tenant))
+  }
 
   tenant = sender.tenant
   edit segment = @segments.get(tenant) else panic("an attached machine is in a segment")
@@ -578,7 +595,16 @@ fn Host.broadcast(edit self, sender: Machine, edit packet: [u8]) fails Undeliver
 
   // The sender counts as having heard it, so it gets no echo, even if it moves to meet a copy.
   _ = @admit(sender, @address, serial)
+  spec middle = self
   @deliver_to_all(tenant, @address, serial, packet[headroom..])
+  prove @loses_nothing(middle, sender)
+  prove every other: Machine {
+    other == sender or identical(middle.guest(other), (old self).guest(other))
+  }
+
+  prove @guest(sender) is some(now)
+    and (old self).guest(sender) is some(was)
+    and now.keeps_waiting(was, @address, serial, @options.max_gaps)
 }
 
 fn Host.deliver_to_all(edit self, tenant: Tenant, origin: HostAddress, serial: u64, frame: [u8]) {
@@ -594,7 +620,12 @@ fn Host.deliver_to_all(edit self, tenant: Tenant, origin: HostAddress, serial: u
     }
   }
 
-  claim @remembers(old self)
+  claim @remembers(old self) and @routes_same(old self)
+  claim every other: Tenant { @last_serial(other) == (old self).last_serial(other) }
+  claim @keeps_waiting(old self, tenant, origin, serial)
+  claim every machine: Machine {
+    (old self).awaits(machine, origin, serial) or @loses_nothing(old self, machine)
+  }
 
   edit segment = @segments.get(tenant) else return
   spec start = segment.guests
@@ -602,6 +633,11 @@ fn Host.deliver_to_all(edit self, tenant: Tenant, origin: HostAddress, serial: u
     invariant every mac: Mac { segment.guests.has(mac) == start.has(mac) }
     invariant every mac, now in segment.guests {
       if _rest.has(mac) { identical(now, start[mac]) } else { not now.awaits(origin, serial) }
+    }
+
+    invariant every mac, now in segment.guests {
+      now.keeps_waiting(start[mac], origin, serial, @options.max_gaps)
+        and (start[mac].awaits(origin, serial) or start[mac].remembers(now))
     }
 
     invariant every Links.deliver(to, _) returned _ { not _rest.has(to.mac) }
@@ -617,7 +653,10 @@ fn Host.deliver_to_all(edit self, tenant: Tenant, origin: HostAddress, serial: u
 
 // Marks a broadcast as heard by an attached machine, and returns whether it's new to it.
 fn Host.admit(edit self, machine: Machine, origin: HostAddress, serial: u64) -> Bool {
-  claim @remembers(old self)
+  claim @remembers(old self) and @routes_same(old self)
+  claim every other: Tenant { @last_serial(other) == (old self).last_serial(other) }
+  claim @keeps_waiting(old self, machine.tenant, origin, serial)
+    and @leaves_others(old self, machine)
 
   max_gaps = @options.max_gaps
   edit guest = @guest(machine) else panic("an attached machine is in a segment")
@@ -895,4 +934,39 @@ spec fn Host.owes_correction(self, came: Header) -> Bool {
 // Whether any of a tenant's machines is attached.
 spec fn Host.serves(self, tenant: Tenant) -> Bool {
   @segments.get(tenant) is some(segment) and not segment.guests.is_empty()
+}
+
+// Whether each machine still awaits all that it did, apart from what one broadcast has cost it.
+spec fn Host.keeps_waiting(
+  self,
+  before: Host,
+  tenant: Tenant,
+  origin: HostAddress,
+  serial: u64,
+) -> Bool {
+  every machine: Machine {
+    if before.guest(machine) is some(was) {
+      @guest(machine) is some(now)
+        and if machine.tenant == tenant {
+          now.keeps_waiting(was, origin, serial, @options.max_gaps)
+        } else {
+          now.awaits_same(was)
+        }
+    }
+  }
+}
+
+spec fn Host.loses_nothing(self, before: Host, machine: Machine) -> Bool {
+  if before.guest(machine) is some(was) { @guest(machine) is some(now) and was.remembers(now) }
+}
+
+// Whether it would send every packet where it did before.
+spec fn Host.routes_same(self, before: Host) -> Bool {
+  identical(@cache, before.cache)
+    and identical(@attached, before.attached)
+    and every tenant: Tenant {
+      @audience(tenant) == before.audience(tenant)
+        and @newest_version(tenant) == before.newest_version(tenant)
+        and @departures(tenant) == before.departures(tenant)
+    }
 }
