@@ -78,6 +78,8 @@ pub fn Directory.add(edit self, machine: Machine, host: HostAddress) -> Guest fa
       and is_change(old self, self, Location { machine, host, version: result.version })
   }
 
+  claim if succeeds { result.added == result.version and result.awaits_all() }
+
   if machine.mac.is_group() { fail :group_address }
   if @locations.has(machine) { fail :address_in_use }
   Guest(machine, host, @record(machine, host).version)

@@ -21,16 +21,13 @@ pub unique type Guest {
   claim every method { @remembers(old self) }
 
 internal fn Guest.new(machine: Machine, host: HostAddress, version: Version) -> Guest {
-  // A new machine awaits every broadcast.
-  claim every origin: HostAddress {
-    every serial: u64 { result.awaits(origin, serial) == (serial > 0) }
-  }
+  claim result.awaits_all()
 
   Guest { machine, added: version, host, version, heard_from: Map() }
 }
 
 internal fn Guest.readdress(edit self, host: HostAddress, version: Version) {
-  claim @awaits_same(old self)
+  claim (@host, @version) == (host, version) and @awaits_same(old self)
 
   @host = host
   @version = version
@@ -55,6 +52,13 @@ pub spec fn Guest.remembers(self, earlier: Guest) -> Bool {
     every serial: u64 {
       if @awaits(origin, serial) { earlier.awaits(origin, serial) }
     }
+  }
+}
+
+// Serial numbers start at 1.
+pub spec fn Guest.awaits_all(self) -> Bool {
+  every origin: HostAddress {
+    every serial: u64 { @awaits(origin, serial) == (serial > 0) }
   }
 }
 

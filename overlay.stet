@@ -148,6 +148,10 @@ pub type Host {
     @attached == old @attached
       and every tenant: Tenant { @departures(tenant) == (old self).departures(tenant) }
   }
+  // What a host learns costs its machines no broadcast.
+  claim every pub method except [attach, detach, send, receive] {
+    every machine: Machine { identical(@guest(machine), (old self).guest(machine)) }
+  }
   // A broadcast's number is never used again.
   claim every pub method {
     every tenant: Tenant { @last_serial(tenant) >= (old self).last_serial(tenant) }
@@ -209,7 +213,7 @@ pub fn Host.attach(edit self, take guest: Guest) {
 // Returns the Guest to attach to its next host, or none if it was removed. Afterward, give the same
 // location to the directory's `finish`.
 pub fn Host.detach(edit self, next: Location) -> Guest? fails DetachError {
-  claim if fails { identical(@attached, old @attached) } else { not @has(next.machine) }
+  claim if fails { identical(self, old self) } else { not @has(next.machine) }
   claim succeeds == ((old self).guest(next.machine) is some(was) and was.version < next.version)
   claim if succeeds { @has_learned(old self, next) and result?.host == next.host }
   claim if succeeds and result is some(leaving) {
@@ -273,7 +277,7 @@ pub fn Host.learn(edit self, location: Location) -> ignorable Bool {
 // new. When you add a machine, call this on its tenant's audience, or their broadcasts may miss it.
 // Also call it on each host that the directory's `finish` returns.
 pub fn Host.learn_version(edit self, tenant: Tenant, version: Version) {
-  claim @newest_version(tenant) == max((old self).newest_version(tenant), version)
+  claim @has_noted(old self, tenant, version) and identical(@cache, old @cache)
 
   edit segment = segment_for(edit @segments, tenant, @options)
   segment.newest_version = max(segment.newest_version, version)
@@ -455,6 +459,24 @@ pub fn Host.receive(edit self, edit packet: [u8]) fails Undelivered uses Links {
     }
   }
 
+  // A straggler keeps its machine, its origin and its kind, and takes the version that it follows.
+  claim if @arrival(old packet) is some(came)
+      and came.kind is :unicast | :relayed(_)
+      and not @has(came.machine)
+      and not @departures(came.machine.tenant).any(left => is_relayed(came, left))
+      and @onward(came.machine, came.version) is some(to)
+      and @locate(came.machine) is some(known) {
+    was_sent(Header { ..came, to, version: known.version })
+  }
+
+  // A packet that's damaged, cut short or for another host does nothing.
+  claim if @arrival(old packet) is none {
+    fails and Links.deliver never called and Links.transmit never called
+  }
+
+  // Only a correction changes where this host sends packets.
+  claim (succeeds and is_correction(old packet)) or @routes_same(old self)
+
   // A broadcast reaches each of its tenant's machines here that awaits it.
   claim if @arrival(old packet) is some(came) and came.kind is :broadcast(serial) {
     succeeds and every machine: Machine {
@@ -537,7 +559,7 @@ pub fn Host.receive(edit self, edit packet: [u8]) fails Undelivered uses Links {
     succeeds
       and Links.transmit never called
       and Links.deliver never called
-      and @newest_version(came.machine.tenant) >= came.version
+      and @has_noted(old self, came.machine.tenant, came.version)
       and if news_in(came) is some(location) { @has_learned(old self, location) }
   }
 
@@ -835,9 +857,17 @@ spec fn Host.is_news(self, location: Location) -> Bool {
 
 // Whether it has noted a location's version, kept the location if that was news, and kept no other.
 spec fn Host.has_learned(self, before: Host, location: Location) -> Bool {
-  @newest_version(location.machine.tenant) >= location.version and every machine: Machine {
+  @has_noted(before, location.machine.tenant, location.version) and every machine: Machine {
     is_replaced = machine == location.machine and before.is_news(location)
     @locate(machine) == if is_replaced { some(location) } else { before.locate(machine) }
+  }
+}
+
+// Whether it has noted this version, and none that the directory may not have reached.
+spec fn Host.has_noted(self, before: Host, tenant: Tenant, version: Version) -> Bool {
+  every other: Tenant {
+    known = before.newest_version(other)
+    @newest_version(other) == if other == tenant { max(known, version) } else { known }
   }
 }
 
