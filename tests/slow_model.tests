@@ -10,8 +10,10 @@ import ../helpers { Rack }
 
 type Action =
   | add
+  | reuse_address
   | record_move
   | record_removal
+  | whole_move
   | detach
   | attach
   | finish
@@ -26,8 +28,10 @@ type Action =
 type Life {
   id: Int,
   machine: Machine,
-  // The host that it's on, or on its way to.
+  added: Version,
+  // The host that it's on, or on its way to, and those that it has left.
   host: Int,
+  trail: List<Int> = [],
   in_transit: Guest?,
   // The changes that were recorded after the last one that it followed.
   orders: List<Location> = [],
@@ -36,7 +40,8 @@ type Life {
 fn Life.is_attached(self) -> Bool { @in_transit is none }
 fn Life.is_removed(self) -> Bool { @orders.any(order => order.host is none) }
 
-// The ids of the machines that have stayed attached since it was sent, and of those that know it.
+// The ids of the machines that have stayed attached since it was sent, leaving out any that its
+// host hadn't been told of, and the ids of those that know it.
 data Broadcast { tenant: Tenant, stayed: Set<Int>, heard_by: Set<Int> }
 
 type Trial {
@@ -46,19 +51,23 @@ type Trial {
   last_id: Int = 0,
   // The changes that machines have followed, and the directory hasn't yet been told of.
   unfinished: List<Location> = [],
-  // The hosts that have left an audience, and haven't yet been told.
+  // The hosts that haven't yet been told that they've left an audience, or of a new machine.
   untold: List<(Int, Tenant, Version)> = [],
   sent: List<Broadcast> = [],
 }
 
-fn Trial.apply(edit self, action: Action) {
-  at = if @lives.is_empty() { return @add() } else { @rng.below(@lives.size) }
+// Acts on a machine from this position on.
+fn Trial.apply(edit self, action: Action, from: Int = 0) {
+  if @lives.size <= from { return @add_any() }
+  at = from + @rng.below(@lives.size - from)
   waiting = @rack.output.packets.size
   orders = @lives[at].orders.size
   match action {
-    :add => @add()
+    :add => @add_any()
+    :reuse_address => @reuse_address(at)
     :record_move => @record(at, some(@any_host()))
     :record_removal => @record(at, none)
+    :whole_move => @whole_move(at)
     :detach => if @lives[at].is_attached() and orders > 0 { @detach(at, @rng.below(orders)) }
     :attach => @attach(at)
     :finish => if not @unfinished.is_empty() { @finish() }
@@ -81,14 +90,48 @@ fn Trial.apply(edit self, action: Action) {
 fn Trial.any_host(edit self) -> HostAddress { HostAddress(@rng.below(@rack.hosts.size)) }
 
 // Few tenants and addresses, so that they overlap.
-fn Trial.add(edit self) {
-  machine = Machine { tenant: Tenant(@rng.below(2)), mac: Mac(@rng.below(3)) }
+fn Trial.add_any(edit self) {
+  @add(Machine { tenant: Tenant(@rng.below(2)), mac: Mac(@rng.below(3)) }, @any_host())
+}
+
+// Its tenant's hosts are either told at once, or one at a time later on.
+fn Trial.add(edit self, machine: Machine, host: HostAddress) {
   if @lives.any(life => life.machine == machine and not life.is_removed()) { return }
-  host = @any_host()
   guest = @rack.directory.add(machine, host)
-  @rack.announce(machine.tenant)
+  added = guest.added
+  if @rng.chance(0.5) {
+    @rack.announce(machine.tenant)
+  } else {
+    for member in @rack.directory.audience(machine.tenant).hosts {
+      @untold.push((Int(member), machine.tenant, added))
+    }
+  }
+
   @last_id += 1
-  @lives.push(Life { id: @last_id, machine, host: Int(host), in_transit: guest })
+  @lives.push(Life { id: @last_id, machine, added, host: Int(host), in_transit: guest })
+}
+
+// Starts a new machine with a running one's address, on a host that relays to that one or that it's
+// about to go to. By chance alone, the two would seldom meet.
+fn Trial.reuse_address(edit self, at: Int) {
+  Life { machine, trail, orders, .. } = @lives[at]
+  if @lives[at].is_removed() or @lives.count(life => life.machine == machine) > 1 { return }
+  hosts =
+    trail.last_items(2).map(host => HostAddress(host)) + orders.filter_map(order => order.host)
+  host = @rng.choice(hosts) else return
+  @record(at, none)
+  @add(machine, host)
+  @attach(@lives.size - 1)
+}
+
+// Takes all the steps of a move, or of the oldest one that's recorded, so that a trail builds up.
+fn Trial.whole_move(edit self, at: Int) {
+  if not @lives[at].is_attached() { return }
+  if @lives[at].orders.is_empty() { @record(at, some(@any_host())) }
+  if @lives[at].orders[0].host is none { return }
+  @detach(at, 0)
+  @attach(at)
+  @finish()
 }
 
 fn Trial.record(edit self, at: Int, to: HostAddress?) {
@@ -106,6 +149,7 @@ fn Trial.detach(edit self, at: Int, order: Int) {
   next = life.orders[order]
   life.orders.remove_range(0, order + 1)
   life.in_transit = @rack.hosts[life.host].detach(next)
+  life.trail.push(life.host)
   @unfinished.push(next)
   for edit sent in @sent { sent.stayed.swap_remove(life.id) }
   if next.host is some(host) { life.host = Int(host) } else { _ = @lives.remove(at) }
@@ -136,7 +180,9 @@ fn Trial.broadcast(edit self, at: Int) {
   Life { id, machine, host, .. } = @lives[at]
   @rack.broadcast_lazily(host, machine, u32(@sent.size).be_bytes())
   stayed = @lives.filter_map(life => {
-    if life.machine.tenant == machine.tenant and life.is_attached() { some(life.id) } else { none }
+    is_known = not @untold.has((host, machine.tenant, life.added))
+    is_owed = life.machine.tenant == machine.tenant and life.is_attached() and is_known
+    if is_owed { some(life.id) } else { none }
   })
 
   @sent.push(Broadcast { tenant: machine.tenant, stayed: Set.of(stayed), heard_by: Set.of([id]) })
@@ -187,6 +233,27 @@ fn run(seed: u64) -> Trial {
 test "a machine that stays attached hears each of its tenant's broadcasts once" (seed: u64) {
   var trial = run(seed)
   trial.settle()
+}
+
+// In a busy run, a sender is corrected before a trail gets long. These runs are short and quiet:
+// the first machine only broadcasts, while the second moves, and a third takes its address.
+test "a broadcast follows a running machine past a new one with its address" (seed: u64) {
+  var rng = random.new(seed)
+  mix: List<Action> = [:whole_move, :whole_move, :whole_move, :record_move, :reuse_address]
+  for _ in 0..150 {
+    var trial = Trial { rack: Rack(8), rng: random.new(u64(rng.below(1 << 62))) }
+    for at in 0..2 {
+      trial.add(Machine { tenant: 0, mac: Mac(at) }, HostAddress(at))
+      trial.attach(at)
+    }
+
+    for round in 0..3 {
+      for _ in 0..rng.below(1 + 4 * round) { trial.apply(mix[rng.below(mix.size)], from: 1) }
+      trial.broadcast(0)
+      for _ in 0..rng.below(3) { trial.apply(mix[rng.below(mix.size)], from: 1) }
+      trial.settle()
+    }
+  }
 }
 
 // Carries out each machine's newest order. The oldest go first, which frees their addresses.
