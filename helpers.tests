@@ -91,6 +91,28 @@ pub fn Rack.broadcast_lazily(edit self, host: Int, sender: Machine, payload: [u8
   }
 }
 
+// Sends a unicast frame, and answers its host's lookups. Returns false if it was refused, and the
+// directory has no news of its machine.
+pub fn Rack.send_with_lookups(
+  edit self,
+  host: Int,
+  sender: Machine,
+  to: Mac,
+  payload: [u8] = "hello",
+) -> Bool {
+  var packet = new_packet(to, sender.mac, 0x0800, payload)
+  loop {
+    with Links = edit @output {
+      @hosts[host].send(sender, edit packet)
+    } catch :needs_location(machine) {
+      if @directory.locate(machine) is some(location) and @hosts[host].learn(location) { continue }
+      return false
+    }
+
+    return true
+  }
+}
+
 // Carries the oldest packet that's waiting for this host.
 pub fn Rack.carry(edit self, host: Int) {
   at = @waiting().find(host) else panic("no packet is waiting for that host")
@@ -98,17 +120,18 @@ pub fn Rack.carry(edit self, host: Int) {
   with Links = edit @output { @hosts[host].receive(edit packet) }
 }
 
-// Carries the packet at this position on the wires, and answers its host's lookups. It's dropped if
-// the directory has no news of its machine.
-pub fn Rack.carry_with_lookups(edit self, at: Int) {
+// Carries the packet at this position on the wires, and answers its host's lookups. Returns the
+// packet if its host refused it, and the directory has no news of its machine.
+pub fn Rack.carry_with_lookups(edit self, at: Int) -> ignorable List<u8>? {
   var arrival = @output.packets.remove(at)
   edit host = @hosts[Int(arrival.0)]
   loop {
     with Links = edit @output { host.receive(edit arrival.1) } catch :needs_location(machine) {
       if @directory.locate(machine) is some(location) and host.learn(location) { continue }
+      return arrival.1
     }
 
-    return
+    return none
   }
 }
 

@@ -1,9 +1,10 @@
 // Takes the steps of many moves and removals one at a time and in any order, on wires that repeat
 // and reorder packets. The model only knows which machines are attached where, and which have heard
-// each broadcast.
+// each broadcast, and counts the copies of each unicast frame.
 
 import overlay {
   Guest, HostAddress, Location, Mac, Machine, Tenant, Version, frame_header_size, headroom,
+  new_packet,
 }
 import random
 import ../helpers { Rack }
@@ -20,6 +21,8 @@ type Action =
   | tell
   | look_up
   | broadcast
+  | unicast
+  | retry
   | carry
   | settle
   | repeat
@@ -44,6 +47,9 @@ fn Life.is_removed(self) -> Bool { @orders.any(order => order.host is none) }
 // host hadn't been told of, and the ids of those that know it.
 data Broadcast { tenant: Tenant, stayed: Set<Int>, heard_by: Set<Int> }
 
+// A frame for one machine, and how many copies of it are on the wires or held.
+data Unicast { to: Machine, frame: List<u8>, copies: Int }
+
 type Trial {
   rack: Rack,
   rng: random.Rng,
@@ -54,6 +60,9 @@ type Trial {
   // The hosts that haven't yet been told that they've left an audience, or of a new machine.
   untold: List<(Int, Tenant, Version)> = [],
   sent: List<Broadcast> = [],
+  unicasts: List<Unicast> = [],
+  // The packets that hosts have refused, to be tried again.
+  held: List<(HostAddress, List<u8>)> = [],
 }
 
 // Acts on a machine from this position on.
@@ -79,11 +88,11 @@ fn Trial.apply(edit self, action: Action, from: Int = 0) {
       }
     }
     :broadcast => if @lives[at].is_attached() { @broadcast(at) }
+    :unicast => if @lives[at].is_attached() { @unicast(at, Mac(@rng.below(3))) }
+    :retry => @retry()
     :carry => if waiting > 0 { @carry(@rng.below(waiting)) }
     :settle => @settle()
-    :repeat => if waiting > 0 {
-      @rack.output.packets.push(@rack.output.packets[@rng.below(waiting)])
-    }
+    :repeat => if waiting > 0 { @repeat(@rng.below(waiting)) }
   }
 }
 
@@ -189,10 +198,55 @@ fn Trial.broadcast(edit self, at: Int) {
   @check_deliveries(host)
 }
 
-fn Trial.carry(edit self, at: Int) {
-  host = Int(@rack.output.packets[at].0)
-  @rack.carry_with_lookups(at)
+// These are numbered by their own list.
+fn Trial.unicast(edit self, at: Int, mac: Mac) {
+  Life { machine, host, .. } = @lives[at]
+  to = Machine { ..machine, mac }
+  payload = u32(@unicasts.size).be_bytes()
+  if not @rack.send_with_lookups(host, machine, mac, payload) { return @check_refusal(to, host) }
+  frame = copy new_packet(mac, machine.mac, 0x0800, payload)[headroom..]
+  @unicasts.push(Unicast { to, frame, copies: 1 })
   @check_deliveries(host)
+}
+
+// The number that a frame carries, if it's of this kind. A correction's frame is empty.
+fn broadcast_number(frame: [u8]) -> u32? {
+  if frame.first() == 0xff { frame.be32(frame_header_size) } else { none }
+}
+
+fn unicast_number(frame: [u8]) -> u32? {
+  if frame.first() == 0 { frame.be32(frame_header_size) } else { none }
+}
+
+fn Trial.repeat(edit self, at: Int) {
+  (to, packet) = @rack.output.packets[at]
+  if unicast_number(packet[headroom..]) is some(number) { @unicasts[number].copies += 1 }
+  @rack.output.packets.push((to, packet))
+}
+
+fn Trial.retry(edit self) { @rack.output.packets.append(replace(edit @held, [])) }
+
+fn Trial.carry(edit self, at: Int) {
+  host = @rack.output.packets[at].0
+  if @rack.carry_with_lookups(at) is some(packet) {
+    if unicast_number(packet[headroom..]) is some(number) {
+      @check_refusal(@unicasts[number].to, Int(host))
+    }
+
+    @held.push((host, packet))
+  }
+
+  @check_deliveries(Int(host))
+}
+
+// A host only refuses a frame if its machine is removed, or has yet to arrive there.
+fn Trial.check_refusal(self, to: Machine, host: Int) {
+  for life in @lives {
+    if life.machine != to { continue }
+    expect not life.is_attached() or life.host != host
+    expect life.is_removed()
+      or (life.orders.last()?.host else HostAddress(life.host)) == HostAddress(host)
+  }
 }
 
 fn Trial.check_deliveries(edit self, host: Int) {
@@ -200,13 +254,18 @@ fn Trial.check_deliveries(edit self, host: Int) {
     hearer = @lives.first_where(
       life => life.machine == to and life.host == host and life.is_attached()
     ) else panic("a frame reached a machine that isn't attached")
-    edit sent = @sent[frame.load_be32(frame_header_size)]
-    expect to.tenant == sent.tenant and sent.heard_by.add(hearer.id)
+    if unicast_number(frame) is some(number) {
+      edit unicast = @unicasts[number]
+      expect to == unicast.to and frame == unicast.frame and unicast.copies > 0
+      unicast.copies -= 1
+    } else {
+      edit sent = @sent[frame.load_be32(frame_header_size)]
+      expect to.tenant == sent.tenant and sent.heard_by.add(hearer.id)
+    }
   }
 
-  on_wires = Set.of(
-    @rack.output.packets.filter_map(((_, packet)) => packet.be32(headroom + frame_header_size))
-  )
+  on_wires =
+    Set.of(@rack.output.packets.filter_map(((_, packet)) => broadcast_number(packet[headroom..])))
   for number, sent in @sent {
     expect on_wires.has(u32(number)) or sent.heard_by.has_all(sent.stayed)
   }
@@ -221,9 +280,17 @@ fn Trial.settle(edit self) {
 fn run(seed: u64) -> Trial {
   // Machines meet on few hosts. Relays only matter on many, since few are soon all in the audience.
   var trial = Trial { rack: Rack(each(3, 8, 24)), rng: random.new(seed) }
+
+  // Half of the runs only have broadcasts, since a unicast frame's lookups refresh the audiences.
+  actions = if each(false, true) {
+    copy Action.all[..]
+  } else {
+    Action.all.filter(it => it is not :unicast)
+  }
+
   for _ in 0..12 {
     var mix: List<Action> = [:attach, :detach, :record_move]
-    for action in Action.all { mix.grow_by([0, 0, 1, 4, 8][trial.rng.below(5)], action) }
+    for action in actions { mix.grow_by([0, 0, 1, 4, 8][trial.rng.below(5)], action) }
     for _ in 0..80 { trial.apply(mix[trial.rng.below(mix.size)]) }
   }
 
@@ -294,5 +361,40 @@ test "once moves are over, a host's second broadcast goes to just its tenant's h
     expect trial.rack.waiting().sorted() == hosts.keys().sorted()
     for _ in 0..hosts.size { trial.carry(0) }
     expect trial.rack.waiting() == []
+  }
+}
+
+test "once moves are over, each copy of a unicast frame has arrived, or has no machine" (
+  seed: u64,
+) {
+  var trial = run(seed)
+  trial.end_moves()
+  trial.retry()
+  trial.settle()
+  for unicast in trial.unicasts {
+    expect unicast.copies == 0 or trial.lives.all(life => life.machine != unicast.to)
+  }
+}
+
+test "once moves are over, a host's second unicast frame goes straight to its machine" (seed: u64) {
+  var trial = run(seed)
+  trial.end_moves()
+  trial.settle()
+  places = trial.lives.map(life => (life.machine, life.host))
+  for at, (sender, from) in places {
+    for (target, host) in places {
+      if target.tenant != sender.tenant { continue }
+      sent = trial.unicasts.size
+      trial.unicast(at, target.mac)
+      trial.settle()
+      trial.unicast(at, target.mac)
+      if host != from {
+        expect trial.rack.waiting() == [host]
+        trial.carry(0)
+      }
+
+      expect trial.rack.waiting() == []
+      expect trial.unicasts[sent..].map(unicast => unicast.copies) == [0, 0]
+    }
   }
 }
