@@ -85,11 +85,17 @@ Any time may pass between steps, and more moves may be recorded meanwhile. Until
 
 If you're holding packets at a host that the machine won't now reach, try them again, and they'll follow it.
 
+## After a host crashes
+A host that crashes forwards, relays and corrects nothing, so frames and broadcasts that pass through it are lost.
+1. **Replace it:** start a new `Host` at its address, with a higher `HostOptions.restarts`. Do this even if it's to have no machines, since a late correction can still send another host there.
+2. **Remove the machines that were attached to it,** with no `detach`, and add them again. If one's removal was already recorded, just finish that, since its address may be a new machine's by now.
+3. **Give the other hosts the current location** of each machine that they still place there.
+4. **Give every host the current version** of each tenant that had used it, even one whose machines had all left.
+
 ## What to expect
 - As on Ethernet, a lost frame isn't sent again, and a unicast frame that the wire repeats arrives twice.
 - Between `detach` and `attach`, a machine misses broadcasts. Its new host refuses packets for it with `:needs_location`, and you can hold them until it's attached.
 - A machine waits for up to `HostOptions.max_gaps` (1,024) runs of missing broadcasts from each host. Beyond that it gives up the oldest, so those are dropped if they do come.
-- A host that crashes forwards and corrects nothing. Remove its machines, leaving out step 2, and add them again. Give the other hosts the current location of each machine that they still place there. Give its replacement a higher `HostOptions.restarts`, and give every host the current version of each tenant that had used it.
 - A host keeps one entry for every machine that it has ever heard of, since forgetting would let old news back in.
 - The header has a checksum against damage, but nothing is encrypted or authenticated.
 

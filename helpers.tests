@@ -1,8 +1,8 @@
 // A few hosts whose packets a test carries by hand, in the order that it chooses.
 
 import ./overlay {
-  Directory, Guest, Host, HostAddress, Links, Location, Mac, Machine, Tenant, everyone, headroom,
-  new_packet,
+  Directory, Guest, Host, HostAddress, HostOptions, Links, Location, Mac, Machine, Tenant, everyone,
+  headroom, new_packet,
 }
 
 // What the hosts have put out, and the test hasn't yet taken.
@@ -58,6 +58,23 @@ pub fn Rack.finish(edit self, change: Location) {
   for host in @directory.finish(change) {
     @hosts[Int(host)].learn_version(tenant, @directory.version(tenant))
   }
+}
+
+// These three are README.md's steps after a crash, apart from removing and adding machines.
+pub fn Rack.replace_host(edit self, host: Int, restarts: u16) {
+  @hosts[host] = Host(HostAddress(host), HostOptions { restarts })
+}
+
+pub fn Rack.relocate(edit self, machine: Machine, crashed: Int) {
+  location = @directory.locate(machine) else return
+  for edit host in @hosts {
+    if host.locate(machine)?.host == HostAddress(crashed) { host.learn(location) }
+  }
+}
+
+pub fn Rack.tell_every_host(edit self, tenant: Tenant) {
+  version = @directory.version(tenant)
+  for edit host in @hosts { host.learn_version(tenant, version) }
 }
 
 pub fn Rack.attach(edit self, take guest: Guest) {
