@@ -90,7 +90,7 @@ A host that crashes forwards, relays and corrects nothing, so frames and broadca
 1. **Replace it:** start a new `Host` at its address, with a higher `HostOptions.restarts`. Do this even if it's to have no machines, since a late correction can still send another host there.
 2. **Remove the machines that were attached to it,** with no `detach`, and add them again. If one's removal was already recorded, just finish that, since its address may be a new machine's by now.
 3. **Give the other hosts the current location** of each machine that they still place there.
-4. **Give every host the current version** of each tenant that had used it, even one whose machines had all left.
+4. **Give every host the current version** of each tenant whose audience it was ever in, even one whose machines had all left it, or never reached it. If you haven't kept track, do this for every tenant.
 
 ## What to expect
 - As on Ethernet, a lost frame isn't sent again, and a unicast frame that the wire repeats arrives twice.

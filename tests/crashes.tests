@@ -1,6 +1,6 @@
 // README.md's steps after a host crashes.
 
-import overlay { Machine }
+import overlay { Mac, Machine }
 import ../helpers { Rack, blue, red }
 
 const crashed = 2
@@ -121,4 +121,21 @@ test "finishing a removal that was already recorded spares a new machine with th
   rack.send(0, red(1), to: 2)
   rack.broadcast_lazily(0, red(1))
   expect rack.waiting() == [4, 4] and rack.arrivals() == [red(2), red(2)]
+}
+
+test "a replacement that a machine never reached gets its broadcasts until it's given the version" {
+  var rack = Rack()
+  for host in 0..2 { rack.add(red(Mac(host)), host) }
+  _ = rack.directory.move(red(1), crashed)
+  rack.hosts[0].learn_audience(rack.directory.audience(1))
+  rack.move(red(1), from: 1, to: 1)
+  rack.replace_host(crashed, restarts: 1)
+  for _ in 0..2 {
+    rack.broadcast_lazily(0, red(0))
+    expect rack.waiting() == [1, crashed] and rack.arrivals() == [red(1)]
+  }
+
+  rack.tell_every_host(1)
+  rack.broadcast_lazily(0, red(0))
+  expect rack.waiting() == [1]
 }

@@ -1,6 +1,6 @@
 // Takes the steps of many moves and removals one at a time and in any order, on wires that repeat
-// and reorder packets. The model only knows which machines are attached where, and which have heard
-// each broadcast, and counts the copies of each unicast frame.
+// and reorder packets, and hosts that crash. The model only knows which machines are attached
+// where, and which have heard each broadcast, and counts the copies of each unicast frame.
 
 import overlay {
   Guest, HostAddress, Location, Mac, Machine, Tenant, Version, frame_header_size, headroom,
@@ -26,6 +26,7 @@ type Action =
   | carry
   | settle
   | repeat
+  | crash
 
 // A machine, from when it's added until it's detached for good.
 type Life {
@@ -63,6 +64,9 @@ type Trial {
   unicasts: List<Unicast> = [],
   // The packets that hosts have refused, to be tried again.
   held: List<(HostAddress, List<u8>)> = [],
+  // The hosts that have ever been in each tenant's audience.
+  used: Set<(Tenant, Int)> = Set(),
+  crashes: u16 = 0,
 }
 
 // Acts on a machine from this position on.
@@ -93,6 +97,10 @@ fn Trial.apply(edit self, action: Action, from: Int = 0) {
     :carry => if waiting > 0 { @carry(@rng.below(waiting)) }
     :settle => @settle()
     :repeat => if waiting > 0 { @repeat(@rng.below(waiting)) }
+    :crash => if @rng.chance(0.2) {
+      hosts = [Int(@any_host()), @lives[at].host, @lives[at].trail.last() else 0]
+      @crash(hosts[@rng.below(hosts.size)])
+    }
   }
 }
 
@@ -108,6 +116,7 @@ fn Trial.add(edit self, machine: Machine, host: HostAddress) {
   if @lives.any(life => life.machine == machine and not life.is_removed()) { return }
   guest = @rack.directory.add(machine, host)
   added = guest.added
+  @used.add((machine.tenant, Int(host)))
   if @rng.chance(0.5) {
     @rack.announce(machine.tenant)
   } else {
@@ -146,6 +155,7 @@ fn Trial.whole_move(edit self, at: Int) {
 fn Trial.record(edit self, at: Int, to: HostAddress?) {
   edit life = @lives[at]
   if life.is_removed() { return }
+  if to is some(host) { @used.add((life.machine.tenant, Int(host))) }
   life.orders.push(match to {
     some(host) => @rack.directory.move(life.machine, host)
     none => @rack.directory.remove(life.machine)
@@ -169,6 +179,35 @@ fn Trial.attach(edit self, at: Int) {
   edit life = @lives[at]
   if @rack.hosts[life.host].has(life.machine) { return }
   if life.in_transit.take() is some(guest) { @rack.attach(guest) }
+}
+
+// Takes README.md's steps. The packets that are on their way to the host reach its replacement.
+fn Trial.crash(edit self, host: Int) {
+  @crashes += 1
+  @rack.replace_host(host, restarts: @crashes)
+  for (to, packet) in @held {
+    if Int(to) == host and unicast_number(packet[headroom..]) is some(number) {
+      @unicasts[number].copies -= 1
+    }
+  }
+
+  @held.retain(((to, _)) => Int(to) != host)
+  for edit sent in @sent {
+    if @used.has((sent.tenant, host)) { sent.stayed.clear() }
+  }
+
+  while @lives.find_where(life => life.host == host and life.is_attached()) is some(at) {
+    @record(at, none)
+    life = @lives.remove(at)
+    @rack.finish(life.orders.last() else panic("its removal is recorded"))
+    @add(life.machine, @any_host())
+  }
+
+  for (tenant, used) in @used {
+    if used != host { continue }
+    for mac in 0..3 { @rack.relocate(Machine { tenant, mac: Mac(mac) }, host) }
+    @rack.tell_every_host(tenant)
+  }
 }
 
 fn Trial.finish(edit self) {
@@ -281,11 +320,11 @@ fn run(seed: u64) -> Trial {
   // Machines meet on few hosts. Relays only matter on many, since few are soon all in the audience.
   var trial = Trial { rack: Rack(each(3, 8, 24)), rng: random.new(seed) }
 
-  // Half of the runs only have broadcasts, since a unicast frame's lookups refresh the audiences.
+  // Half of the runs have no unicast frames or crashes, since both refresh the hosts' audiences.
   actions = if each(false, true) {
     copy Action.all[..]
   } else {
-    Action.all.filter(it => it is not :unicast)
+    Action.all.filter(it => it is not :unicast | :crash)
   }
 
   for _ in 0..12 {
