@@ -149,6 +149,13 @@ pub fn Directory.finish(edit self, change: Location) -> List<HostAddress> {
   var released = List<HostAddress>(), version = change.version
   while entry.replaced.swap_remove(version) is some(earlier) {
     decreases entry.replaced.size
+    invariant every host: HostAddress {
+      (entry.location_counts.get(host) else 0)
+          - entry.replaced.values().count(at => at.host == host)
+        == (start.location_counts.get(host) else 0)
+          - start.replaced.values().count(at => at.host == host)
+    }
+
     invariant entry.version >= start.version
     invariant released.is_empty() or entry.version > start.version
     invariant version <= change.version

@@ -591,6 +591,15 @@ pub fn Host.receive(edit self, edit packet: [u8]) fails Undelivered uses Links {
 fn Host.broadcast(edit self, sender: Machine, edit packet: [u8]) fails Undelivered {
   require packet.size >= headroom
 
+  claim before Links.deliver(to, frame) {
+    to.tenant == sender.tenant and frame == (old packet)[headroom..]
+  }
+
+  claim before Links.transmit(_, sent) {
+    tenant_of(sent) == sender.tenant and sent[headroom..] == (old packet)[headroom..]
+  }
+
+  claim packet[headroom..] == (old packet)[headroom..]
   claim @remembers(old self) and @routes_same(old self)
   claim if succeeds {
     @keeps_waiting(old self, sender.tenant, @address, @last_serial(sender.tenant))
