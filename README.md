@@ -100,16 +100,30 @@ A host that crashes forwards, relays and corrects nothing, so frames and broadca
 - The header has a checksum against damage, but nothing is encrypted or authenticated.
 
 ## What's proved, and what's tested
-These are proved of each call on a `Host` or a `Directory`, for any packet:
-- **Tenants stay apart.** `send` delivers only within the sender's tenant, and puts that tenant in each header. `receive` delivers and forwards only within the header's tenant.
-- **An older location never overwrites a newer one** on a host. Each change in the directory gets a higher version.
-- **Forwarding can't loop.** Whatever a host sends in answer to a packet has a higher version than that packet had. So a packet returns to a host only by following a later move.
-- **A broadcast is heard at most once.** `receive` gives a machine only a broadcast that it hasn't heard, and records that. The record is kept when the machine moves, and a forwarded copy keeps its number. That `send` gives all copies one number, and records what it delivers on its own host, is only tested.
-- **Recording a move or a removal takes no host out of a tenant's audience** in the directory, and a move puts its new host in. `finish` takes out just the hosts that it returns, under a higher version. That it picks the right ones is only tested.
-- **Frames follow their machines.** `receive` delivers an intact unicast packet if its machine is there. If the host knows of a newer location elsewhere, it sends a packet there, and one to the sending host if that is another. What the correction says is only tested.
-- **The frame is untouched.** It stays where it is in the buffer, and is delivered and forwarded byte for byte.
+Each proof is about one call on a `Host` or a `Directory`, for any packet and any state. A machine *awaits* a broadcast until it has heard it, or given it up at `max_gaps`.
 
-The rest is tested: that `send` picks the right host, that broadcasts go only to interested hosts and reach every machine, that damaged headers are refused, and the simulated network. Whole networks are compared with a plain switch for each tenant, on wires that lose, repeat and reorder packets. tests/slow_model.tests takes the steps of many moves and removals in any order. It checks that a machine which stays attached hears each broadcast exactly once, and that afterward broadcasts go only to their tenant's hosts. test/large.stet checks a million frames among 100,000 moving machines. `attach` checks at run time that a Guest is for that host, and that its address isn't still attached there, and panics otherwise.
+| Rule | What's proved |
+|-|-|
+| Tenants stay apart | `send` delivers only within the sender's tenant, and puts that tenant in each header. `receive` delivers and forwards only within the header's tenant. A packet whose header fails its checksum, or that's too short or for another host, reaches nobody |
+| Old news never wins | On a host, a location or an audience is only replaced by a newer one. A newer one that it's given is kept, though an audience only if it has heard of the tenant. Each change in the directory gets a higher version, and an audience only changes along with its version |
+| Forwarding can't loop | Whatever a host sends in answer to a packet has a higher version than that packet had, so a packet returns to a host only by following a later move. A packet for one machine is passed on at most once, and a correction is never answered |
+| Frames follow their machines | `send` and `receive` deliver a unicast frame if its machine is there. Otherwise they send it to the last host that's known, if that's another host and, for `receive`, is known by a newer version than the packet's. If not, they fail |
+| Senders are corrected | A host corrects the sender, if that's another host, of a frame whose machine isn't there and is known to have moved or been removed, of a broadcast that it relays, and of one that an old audience brought when it has none of the tenant's machines. The correction holds the location or the version that the host knows, and the sender takes it if it's news. `send` then refuses to broadcast by an older audience |
+| A broadcast is heard at most once | `send` gives all copies one number, higher than any that this `Host` has used for the tenant, and a forwarded copy keeps it. `send` and `receive` give a machine only a broadcast that it awaits, and record that, for the sender too. The record is kept when the machine moves |
+| A broadcast reaches those who await it | `send` and `receive` deliver it to each of the tenant's machines there that awaits it, apart from the sender. `receive` relays it after each machine that has left for another host since its audience was drawn up, and nowhere else. A relayed copy follows its own machine, past a new one with that address. `detach` records each departure, and `attach` keeps those of other machines that left for another host |
+| A machine goes on waiting | A new machine awaits every broadcast. Hearing one costs it no other, unless it already has `max_gaps` runs missing from that host, and a move costs it none |
+| Broadcasts go only to the audience | `send` copies one to each other host in its audience, and nowhere else. The directory's audience has a host, once, just when a machine is placed there, or was before a change that's unfinished. `finish` ends that change and those that it overtook, never another machine's or a later one, and returns just the hosts that this takes out |
+| The frame is untouched | It stays where it is in the buffer, and is delivered and forwarded byte for byte |
+
+The claims read headers with the code's own `parse`. It's proved to read back what's written, but the format itself, that the checksum catches damage, and which addresses are multicast are only tested.
+
+**That these calls add up to a working network is only tested,** since it depends on the steps that you take between them. That covers a machine hearing every broadcast while it's attached, a frame catching up after many moves, broadcasts ending up on just their tenant's hosts, and the simulated network.
+- tests/model.tests compares whole networks with a plain switch for each tenant, on wires that lose, repeat and reorder packets.
+- tests/slow_model.tests takes the steps of many moves and removals in any order, while hosts crash and new machines take running ones' addresses. A machine that stays attached has to hear each broadcast exactly once, unless a crash cuts it off, and each copy of a unicast frame has to arrive or be held. Afterward, a host's second frame or broadcast has to go to just the right hosts.
+- tests/crashes.tests takes the steps after a crash, and shows what's lost without them.
+- test/large.stet checks a million frames among 100,000 moving machines.
+
+`attach` checks at run time that a Guest is for that host, and that its address isn't still attached there, and panics otherwise. Nothing checks that `finish` comes after `detach`, or that a replacement host has a higher `restarts`.
 
 ## Speed
 `stet build bench/main.stet -o tmp/bench && tmp/bench 10000 100` times 10,000 tenants of 100 machines, on 1,000 hosts that share one core and about 1.7 GB.
