@@ -111,7 +111,7 @@ Each proof is about one call on a `Host` or a `Directory`, for any packet and an
 | Senders are corrected | A host corrects the sender, if that's another host, of a frame whose machine isn't there and is known to have moved or been removed, of a broadcast that it relays, and of one that an old audience brought when it has none of the tenant's machines. The correction holds the location or the version that the host knows, and the sender takes it if it's news. `send` then refuses to broadcast by an older audience |
 | A broadcast is heard at most once | `send` gives all copies one number, higher than any that this `Host` has used for the tenant, and a forwarded copy keeps it. `send` and `receive` give a machine only a broadcast that it awaits, and record that, for the sender too. The record is kept when the machine moves |
 | A broadcast reaches those who await it | `send` and `receive` deliver it to each of the tenant's machines there that awaits it, apart from the sender. `receive` relays it after each machine that has left for another host since its audience was drawn up, and nowhere else. A relayed copy follows its own machine, past a new one with that address. `detach` records each departure, and `attach` keeps those of other machines that left for another host |
-| A machine goes on waiting | A new machine awaits every broadcast. Hearing one costs it no other, unless it already has `max_gaps` runs missing from that host, and a move costs it none |
+| A machine goes on waiting | A new machine awaits every broadcast. Hearing one costs it no other, unless it already has `max_gaps` runs missing from that host, and a move doesn't change what it awaits |
 | Broadcasts go only to the audience | `send` copies one to each other host in its audience, and nowhere else. The directory's audience has a host, once, just when a machine is placed there, or was before a change that's unfinished. `finish` ends that change and those that it overtook, never another machine's or a later one, and returns just the hosts that this takes out |
 | The frame is untouched | It stays where it is in the buffer, and is delivered and forwarded byte for byte |
 

@@ -599,6 +599,19 @@ fn Host.broadcast(edit self, sender: Machine, edit packet: [u8]) fails Undeliver
     tenant_of(sent) == sender.tenant and sent[headroom..] == (old packet)[headroom..]
   }
 
+  spec number = (old self).last_serial(sender.tenant) + 1
+  claim before Links.transmit(to, sent) {
+    headers.parse(sent) is some(went)
+      and went.kind is :broadcast(serial)
+      and serial == number
+      and (went.to, went.origin) == (to, old @address)
+      and went.version == (old self).audience(sender.tenant)?.version
+  }
+
+  claim before Links.deliver(to, _) {
+    to != sender and number <= u64.max_value() and (old self).awaits(to, old @address, u64(number))
+  }
+
   claim packet[headroom..] == (old packet)[headroom..]
   claim @remembers(old self) and @routes_same(old self)
   claim if succeeds {
@@ -627,12 +640,13 @@ fn Host.broadcast(edit self, sender: Machine, edit packet: [u8]) fails Undeliver
   // The sender counts as having heard it, so it gets no echo, even if it moves to meet a copy.
   _ = @admit(sender, @address, serial)
   spec middle = self
-  @deliver_to_all(tenant, @address, serial, packet[headroom..])
-  prove @loses_nothing(middle, sender)
+  prove serial == number and not @awaits(sender, @address, serial)
   prove every other: Machine {
-    other == sender or identical(middle.guest(other), (old self).guest(other))
+    other == sender or identical(@guest(other), (old self).guest(other))
   }
 
+  @deliver_to_all(tenant, @address, serial, packet[headroom..])
+  prove @loses_nothing(middle, sender)
   prove @guest(sender) is some(now)
     and (old self).guest(sender) is some(was)
     and now.keeps_waiting(was, @address, serial, @options.max_gaps)
