@@ -123,3 +123,21 @@ test "a host that has never had the tenant ignores its broadcasts" {
   rack.carry(1)
   expect rack.reached() == [] and rack.waiting() == [0]
 }
+
+test "a machine that passed through each host of an audience is followed by one copy" {
+  var rack = Rack(21)
+  for host in 0..=20 { rack.add(red(Mac(host)), host) }
+  rack.hosts[0].learn_audience(rack.directory.audience(1))
+  for host in 1..20 { rack.move(red(1), from: host, to: host + 1) }
+
+  rack.send(0, red(0), to: everyone)
+  var carried = 0
+  while not rack.waiting().is_empty() {
+    rack.carry_with_lookups(0)
+    carried += 1
+  }
+
+  // Each host gets a copy, and each move costs a relayed copy and a correction.
+  expect rack.reached().size == 20
+  expect carried == 20 + 2 * 19
+}
