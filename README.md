@@ -96,7 +96,7 @@ A host that crashes forwards, relays and corrects nothing, so frames and broadca
 - As on Ethernet, a lost frame isn't sent again, and a unicast frame that the wire repeats arrives twice.
 - Between `detach` and `attach`, a machine misses broadcasts. Its new host refuses packets for it with `:needs_location`, and you can hold them until it's attached.
 - A machine waits for up to `HostOptions.max_gaps` (1,024) runs of missing broadcasts from each host. Beyond that it gives up the oldest, so those are dropped if they do come.
-- A host keeps one entry for every machine that it has ever heard of, since forgetting would let old news back in.
+- A host keeps one entry for every machine that it has ever heard of, since forgetting would let old news back in. It also keeps 32 bytes for every move that it has detached a machine for, so that just one host sends an old broadcast after that machine.
 - The header has a checksum against damage, but nothing is encrypted or authenticated.
 
 ## What's proved, and what's tested
@@ -110,7 +110,7 @@ Each proof is about one call on a `Host` or a `Directory`, for any packet and an
 | Frames follow their machines | `send` and `receive` deliver a unicast frame if its machine is there. Otherwise they send it to the last host that's known, if that's another host and, for `receive`, is known by a newer version than the packet's. If not, they fail |
 | Senders are corrected | A host corrects the sender, if that's another host, of a frame whose machine isn't there and is known to have moved or been removed, of a broadcast that it relays, and of one that an old audience brought when it has none of the tenant's machines. The correction holds the location or the version that the host knows, and the sender takes it if it's news. `send` then refuses to broadcast by an older audience |
 | A broadcast is heard at most once | `send` gives all copies one number, higher than any that this `Host` has used for the tenant, and a forwarded copy keeps it. `send` and `receive` give a machine only a broadcast that it awaits, and record that, for the sender too. The record is kept when the machine moves |
-| A broadcast reaches those who await it | `send` and `receive` deliver it to each of the tenant's machines there that awaits it, apart from the sender. `receive` relays it after each machine that has left for another host since its audience was drawn up, and nowhere else. A relayed copy follows its own machine, past a new one with that address. `detach` records each departure, and `attach` keeps those of other machines that left for another host |
+| A broadcast reaches those who await it | `send` and `receive` deliver it to each of the tenant's machines there that awaits it, apart from the sender. `receive` relays it after each machine that was placed there when its audience was drawn up and has since left for another host, and nowhere else. A relayed copy follows its own machine, past a new one with that address. `detach` records just its own machine's stay and departure, and `attach` forgets just its own machine's departure |
 | A machine goes on waiting | A new machine awaits every broadcast. Hearing one costs it no other, unless it already has `max_gaps` runs missing from that host, and a move doesn't change what it awaits |
 | Broadcasts go only to the audience | `send` copies one to each other host in its audience, and nowhere else. The directory's audience has a host, once, just when a machine is placed there, or was before a change that's unfinished. `finish` ends that change and those that it overtook, never another machine's or a later one, and returns just the hosts that this takes out |
 | The frame is untouched | It stays where it is in the buffer, and is delivered and forwarded byte for byte |
@@ -121,7 +121,8 @@ The claims read headers with the code's own `parse`. It's proved to read back wh
 - tests/model.tests compares whole networks with a plain switch for each tenant, on wires that lose, repeat and reorder packets.
 - tests/slow_model.tests takes the steps of many moves and removals in any order, while hosts crash and new machines take running ones' addresses. A machine that stays attached has to hear each broadcast exactly once, unless a crash cuts it off, and each copy of a unicast frame has to arrive or be held. Afterward, a host's second frame or broadcast has to go to just the right hosts.
 - tests/crashes.tests takes the steps after a crash, and shows what's lost without them.
-- test/large.stet checks a million frames among 100,000 moving machines.
+- tests/costs.tests counts a broadcast's packets after many moves. It may follow each machine through each of its hosts once.
+- test/large.stet checks a million frames among 100,000 moving machines, and test/history.stet that hosts don't slow down as machines come and go.
 
 `attach` checks at run time that a Guest is for that host, and that its address isn't still attached there, and panics otherwise. Nothing checks that `finish` comes after `detach`, or that a replacement host has a higher `restarts`.
 

@@ -85,27 +85,26 @@ pub data HostOptions {
   max_gaps: Size = 1024,
 }
 
-// A machine that has left a host, and the version that took it away.
-type Departure {
-  mac: Mac,
-  added: Version,
-  version: Version,
-  // This is none if it went to no other host: it was removed, or is to be attached here again.
-  to: HostAddress?,
-}
+// One time that a machine was on a host. It came by the version `arrived`, and went by `left`.
+type Stay { mac: Mac, added: Version, arrived: Version, left: Version }
+
+// The other host that a machine last left for, and the version that took it there.
+type Departure { to: HostAddress, version: Version }
 
 // The part of one tenant's network that's on one host.
 type Segment {
   guests: Map<Mac, Guest> = Map(),
-  // The machines that have left and not come back, in order of version.
-  departures: List<Departure> = [],
+  // The stays that ended with a move, in order of the versions that ended them.
+  stays: List<Stay> = [],
+  // The machines that have left for another host and not come back, by the version that added each.
+  departures: Map<Version, Departure> = Map(),
   // The audience is out of date if it's older than the newest version that this host has heard of.
   audience: Audience,
   newest_version: Version = 0,
   last_serial: u64,
 }
-  claim every i in 0..@departures.size {
-    every j in 0..i { @departures[j].version <= @departures[i].version }
+  claim every i in 0..@stays.size {
+    every j in 0..i { @stays[j].left <= @stays[i].left }
   }
 
 // One host's end of all the tunnels.
@@ -121,11 +120,10 @@ pub type Host {
   claim every tenant, segment in @segments {
     every mac, guest in segment.guests { guest.machine == Machine { tenant, mac } }
   }
-  // It knows of each departure, so it has news for a sender who didn't.
+  // It knows of the move that ended each stay, so it has news for a sender who didn't.
   claim every tenant, segment in @segments {
-    every departure in segment.departures {
-      @cache.get(Machine { tenant, mac: departure.mac }) is some(known)
-        and known.version >= departure.version
+    every stay in segment.stays {
+      @cache.get(Machine { tenant, mac: stay.mac }) is some(known) and known.version >= stay.left
     }
   }
   // A machine that stays on this host never forgets a broadcast that it has heard.
@@ -145,8 +143,7 @@ pub type Host {
   }
   // Only `attach` and `detach` change which machines are here, or the record of those that left.
   claim every pub method except [attach, detach] {
-    @attached == old @attached
-      and every tenant: Tenant { @departures(tenant) == (old self).departures(tenant) }
+    @attached == old @attached and @relays_same(old self)
   }
   // What a host learns costs its machines no broadcast.
   claim every pub method except [attach, detach, send, receive] {
@@ -185,25 +182,15 @@ pub fn Host.attach(edit self, take guest: Guest) {
   })
 
   // Broadcasts go on following every other machine that left, even one that had this address.
-  spec arriving = (old guest.machine, old guest.added)
-  claim every tenant: Tenant {
-    every departure in (old self).departures(tenant) {
-      is_back = (Machine { tenant, mac: departure.mac }, departure.added) == arriving
-      departure.to is none or @departures(tenant).has(departure) == not is_back
-    }
-  }
+  claim @sets_departure(old self, old guest.machine.tenant, old guest.added, none)
+  claim every tenant: Tenant { @stays(tenant) == (old self).stays(tenant) }
 
   claim @leaves_others(old self, old guest.machine)
 
   machine = guest.machine
   location = Location { machine, host: guest.host, version: guest.version }
   edit segment = segment_for(edit @segments, machine.tenant, @options)
-
-  // Broadcasts still have to follow another machine with this address that went to another host.
-  segment.departures.retain(departure => {
-    departure.mac != machine.mac or (departure.added != guest.added and departure.to is not none)
-  })
-
+  segment.departures.swap_remove(guest.added)
   segment.guests[machine.mac] = guest
   @attached.add(machine)
   @learn(location)
@@ -223,17 +210,31 @@ pub fn Host.detach(edit self, next: Location) -> Guest? fails DetachError {
         == (was.machine, was.added, next.version)
   }
 
-  // Broadcasts follow it from now on, and still follow those that left before.
+  // Broadcasts follow it from now on, and still follow those that left before, and no others.
   claim if succeeds and (old self).guest(next.machine) is some(was) {
-    any departure in @departures(next.machine.tenant) {
-      (departure.mac, departure.added, departure.version)
-          == (was.machine.mac, was.added, next.version)
-        and departure.to == if next.host == @address { none } else { next.host }
+    departure = if next.host is some(to) and to != @address {
+      some(Departure { to, version: next.version })
+    } else {
+      (old self).last_departure(next.machine.tenant, was.added)
     }
+
+    @sets_departure(old self, next.machine.tenant, was.added, departure)
   }
 
-  claim every tenant: Tenant {
-    every departure in (old self).departures(tenant) { @departures(tenant).has(departure) }
+  claim if succeeds and (old self).guest(next.machine) is some(was) {
+    ended = Stay {
+      mac: was.machine.mac,
+      added: was.added,
+      arrived: was.version,
+      left: next.version,
+    }
+
+    every tenant: Tenant {
+      every stay: Stay {
+        is_new = tenant == next.machine.tenant and stay == ended and next.host is not none
+        @stays(tenant).count_of(stay) == (old self).stays(tenant).count_of(stay) + Int(is_new)
+      }
+    }
   }
 
   claim @leaves_others(old self, next.machine)
@@ -242,12 +243,6 @@ pub fn Host.detach(edit self, next: Location) -> Guest? fails DetachError {
   edit segment = @segments.get(next.machine.tenant) else fail :not_attached
   if segment.guests.get(mac) is some(here) and next.version <= here.version { fail :stale }
   var guest = segment.guests.swap_remove(mac) else fail :not_attached
-  segment.departures.insert(segment.departed_by(next.version), Departure {
-    mac,
-    added: guest.added,
-    version: next.version,
-    to: if next.host == @address { none } else { next.host },
-  })
 
   // These are `learn`'s steps. It can't be called here, since Host's claims don't hold without
   // them.
@@ -255,7 +250,15 @@ pub fn Host.detach(edit self, next: Location) -> Guest? fails DetachError {
   @cache.learn(next)
   @attached.swap_remove(next.machine)
 
-  guest.readdress(try next.host, next.version)
+  // Nothing has to follow a machine that was removed.
+  to = try next.host
+  stay = Stay { mac, added: guest.added, arrived: guest.version, left: next.version }
+  segment.stays.insert(segment.ended_by(stay.left), stay)
+  if to != @address {
+    segment.departures[guest.added] = Departure { to, version: next.version }
+  }
+
+  guest.readdress(to, next.version)
   guest
 }
 
@@ -463,7 +466,7 @@ pub fn Host.receive(edit self, edit packet: [u8]) fails Undelivered uses Links {
   claim if @arrival(old packet) is some(came)
       and came.kind is :unicast | :relayed(_)
       and not @has(came.machine)
-      and not @departures(came.machine.tenant).any(left => is_relayed(came, left))
+      and not @relays(came)
       and @onward(came.machine, came.version) is some(to)
       and @locate(came.machine) is some(known) {
     was_sent(Header { ..came, to, version: known.version })
@@ -486,10 +489,11 @@ pub fn Host.receive(edit self, edit packet: [u8]) fails Undelivered uses Links {
     }
   }
 
-  // It follows each machine that has left since its audience was drawn up, and goes nowhere else.
+  // It follows each machine that was here when its audience was drawn up, and has since left. It
+  // goes nowhere else, so it doesn't follow one that only passed through.
   claim if @arrival(old packet) is some(came) and came.kind is :broadcast(_) {
-    every departure in (old self).departures(came.machine.tenant) {
-      if is_relayed(came, departure) { was_sent(relayed_copy(came, departure)) }
+    every stay in (old self).stays(came.machine.tenant) {
+      if (old self).relayed_copy(came, stay) is some(went) { was_sent(went) }
     }
   }
 
@@ -497,18 +501,20 @@ pub fn Host.receive(edit self, edit packet: [u8]) fails Undelivered uses Links {
     if headers.parse(old packet) is some(came)
         and came.kind is :broadcast(_)
         and not is_correction(sent) {
-      any departure in (old self).departures(came.machine.tenant) {
-        is_relayed(came, departure) and headers.parse(sent) == relayed_copy(came, departure)
+      any stay in (old self).stays(came.machine.tenant) {
+        (old self).relayed_copy(came, stay) is some(went) and headers.parse(sent) == went
       }
     }
   }
 
   // A relayed copy follows its machine if that has left, and otherwise reaches it or chases it.
   claim if @arrival(old packet) is some(came) and came.kind is :relayed(serial) {
-    followed =
-      (old self).departures(came.machine.tenant).first_where(left => is_relayed(came, left))
-    if followed is some(departure) {
-      succeeds and was_sent(relayed_copy(came, departure)) and Links.deliver never called
+    if (old self).relays(came) {
+      succeeds
+        and Links.deliver never called
+        and any stay in (old self).stays(came.machine.tenant) {
+          (old self).relayed_copy(came, stay) is some(went) and was_sent(went)
+        }
     } else if (old self).has(came.machine) {
       succeeds
         and Links.transmit never called
@@ -713,36 +719,39 @@ fn Host.guest(self, machine: Machine) -> edit Guest? {
   segment.guests.get(machine.mac)
 }
 
-// Sends a broadcast on to each machine that has left since its audience was drawn up. Each copy
-// names its machine and follows only that one, so it never fans out again. The sender is corrected
-// if there are any, or if this host may have left the audience.
+// Sends a broadcast on to each machine that was here when its audience was drawn up, and has since
+// left. Each copy names its machine and follows only that one, so it never fans out again. The
+// sender is corrected if there are any, or if this host may have left the audience.
 fn Host.relay_and_correct(self, header: Header, serial: u64, edit packet: [u8]) {
   require packet.size >= headroom
   proved require header.kind == :broadcast(serial)
 
-  claim every departure in @departures(header.machine.tenant) {
-    if is_relayed(header, departure) { was_sent(relayed_copy(header, departure)) }
+  claim every stay in @stays(header.machine.tenant) {
+    if @relayed_copy(header, stay) is some(went) { was_sent(went) }
   }
 
   claim if @owes_correction(header) { was_corrected(header.origin) }
 
   tenant = header.machine.tenant
   segment = @segments.get(tenant) else return
-  departed = segment.departed_since(header.version)
-  for at, departure in departed {
-    invariant at == 0 or header.origin == @address or was_corrected(header.origin)
-    invariant every done in departed[..at] {
-      if is_relayed(header, done) { was_sent(relayed_copy(header, done)) }
+  ended = segment.ended_since(header.version)
+  var has_relayed = false
+  for at, stay in ended {
+    invariant not has_relayed or header.origin == @address or was_corrected(header.origin)
+    invariant every done in ended[..at] {
+      if @relayed_copy(header, done) is some(went) { has_relayed and was_sent(went) }
     }
 
-    machine = Machine { tenant, mac: departure.mac }
+    departure = segment.departure_after(stay, header.version) else continue
+    machine = Machine { tenant, mac: stay.mac }
     @relay(Header { ..header, kind: :relayed(serial), machine }, departure, edit packet)
+    has_relayed = true
   }
 
-  // An audience that was drawn up during a move may include a host that the machine has since left,
-  // or never reached, and then no relay corrects the sender.
+  // An audience may include a host whose machines were removed, or were already moving when it was
+  // drawn up, and then no relay corrects the sender.
   version = segment.newest_version
-  if departed.is_empty() and segment.guests.is_empty() and version > header.version {
+  if not has_relayed and segment.guests.is_empty() and version > header.version {
     @correct(header, :outdated, version)
   }
 }
@@ -753,28 +762,38 @@ fn Host.relay(self, header: Header, departure: Departure, edit packet: [u8]) {
   require packet.size >= headroom
 
   @correct_origin(header)
-  to = departure.to else return
-  transmit(Header { ..header, to, version: departure.version }, edit packet)
+  transmit(Header { ..header, to: departure.to, version: departure.version }, edit packet)
 }
 
 // Finds how the machine that a version placed here has since left for another host.
 fn Host.departure(self, machine: Machine, version: Version) -> Departure? {
   segment = try @segments.get(machine.tenant)
-  segment.departed_since(version).first_where(departure => {
-    departure.mac == machine.mac and departure.added <= version and departure.to is not none
-  })
+  for stay in segment.ended_since(version) {
+    if stay.mac != machine.mac { continue }
+    if segment.departure_after(stay, version) is some(departure) { return departure }
+  }
+
+  none
 }
 
-// How many of the departures had happened by this version.
-fn Segment.departed_by(self, version: Version) -> Int {
-  @departures.partition_point(departure => departure.version <= version)
+// Where a packet with this version follows a stay's machine. If the stay began later, the host that
+// had the machine before is the one to send a copy after it. The machine's last departure skips any
+// trips that brought it back here.
+fn Segment.departure_after(self, stay: Stay, version: Version) -> Departure? {
+  departure = try @departures.get(stay.added)
+  if stay.arrived <= version < departure.version { departure } else { none }
 }
 
-fn Segment.departed_since(self, version: Version) -> [Departure] {
-  claim every departure in result { departure.version > version and @departures.has(departure) }
-  claim every departure in @departures { departure.version <= version or result.has(departure) }
+// How many of the stays had ended by this version.
+fn Segment.ended_by(self, version: Version) -> Int {
+  @stays.partition_point(stay => stay.left <= version)
+}
 
-  @departures[@departed_by(version)..]
+fn Segment.ended_since(self, version: Version) -> [Stay] {
+  claim every stay in result { stay.left > version and @stays.has(stay) }
+  claim every stay in @stays { stay.left <= version or result.has(stay) }
+
+  @stays[@ended_by(version)..]
 }
 
 // Corrects the host that sent a straggler, and passes the packet on. Returns false if this host
@@ -918,35 +937,60 @@ spec fn Host.last_serial(self, tenant: Tenant) -> u64 {
   @segments.get(tenant)?.last_serial else (u64(@options.restarts) << 48)
 }
 
-spec fn Host.departures(self, tenant: Tenant) -> [Departure] {
+spec fn Host.stays(self, tenant: Tenant) -> [Stay] {
   segment = @segments.get(tenant) else return []
-  segment.departures
+  segment.stays
 }
 
-// Whether a broadcast has to follow a machine that left. A relayed copy only follows its own.
-spec fn is_relayed(came: Header, departure: Departure) -> Bool {
-  departure.version > came.version and departure.to is not none and match came.kind {
-    :broadcast(_) => true
-    :relayed(_) => departure.mac == came.machine.mac and departure.added <= came.version
-    :unicast | :moved(_) | :removed | :outdated => false
+spec fn Host.last_departure(self, tenant: Tenant, added: Version) -> Departure? {
+  (try @segments.get(tenant)).departures.get(added)
+}
+
+// Whether this is now the departure of the machine that a version added, and no other has changed.
+spec fn Host.sets_departure(
+  self,
+  before: Host,
+  tenant: Tenant,
+  added: Version,
+  departure: Departure?,
+) -> Bool {
+  every owner: Tenant {
+    every other: Version {
+      kept = before.last_departure(owner, other)
+      @last_departure(owner, other)
+        == if (owner, other) == (tenant, added) { departure } else { kept }
+    }
   }
 }
 
-// The header of the copy that follows it.
-spec fn relayed_copy(came: Header, departure: Departure) -> Header? {
+// The header of the copy of a broadcast that has to follow a stay's machine, if any does. A relayed
+// copy only follows its own.
+spec fn Host.relayed_copy(self, came: Header, stay: Stay) -> Header? {
   (:broadcast(serial) | :relayed(serial)) = came.kind else return none
-  Header {
-    kind: :relayed(serial),
-    machine: Machine { tenant: came.machine.tenant, mac: departure.mac },
-    to: try departure.to,
-    origin: came.origin,
-    version: departure.version,
+  machine = Machine { tenant: came.machine.tenant, mac: stay.mac }
+  Departure { to, version } = try @last_departure(machine.tenant, stay.added)
+  is_addressee = came.kind is :broadcast(_) or came.machine == machine
+  was_here = stay.arrived <= came.version < stay.left
+  if not (is_addressee and was_here and version > came.version) { return none }
+  Header { kind: :relayed(serial), machine, to, origin: came.origin, version }
+}
+
+spec fn Host.relays(self, came: Header) -> Bool {
+  any stay in @stays(came.machine.tenant) { @relayed_copy(came, stay) is not none }
+}
+
+// Whether it has the same record of the machines that left.
+spec fn Host.relays_same(self, before: Host) -> Bool {
+  every tenant: Tenant {
+    @stays(tenant) == before.stays(tenant) and every added: Version {
+      @last_departure(tenant, added) == before.last_departure(tenant, added)
+    }
   }
 }
 
 // Whether a packet with this header has been put on the wire to its host.
-spec fn was_sent(header: Header?) -> Bool {
-  any Links.transmit(to, sent) returned _ { headers.parse(sent) == header and header?.to == to }
+spec fn was_sent(header: Header) -> Bool {
+  any Links.transmit(to, sent) returned _ { headers.parse(sent) == header and header.to == to }
 }
 
 // Whether every machine but this one is attached as it was, and awaits what it did.
@@ -977,9 +1021,9 @@ spec fn Host.owes_correction(self, came: Header) -> Bool {
   has_left = not @has(came.machine) and (@locate(came.machine)?.version else 0) > came.version
   came.origin != @address and match came.kind {
     :unicast => has_left
-    :relayed(_) => has_left or any departure in @departures(tenant) { is_relayed(came, departure) }
-    :broadcast(_) => (not @serves(tenant) and @newest_version(tenant) > came.version)
-      or any departure in @departures(tenant) { departure.version > came.version }
+    :relayed(_) => has_left or @relays(came)
+    :broadcast(_) =>
+      @relays(came) or (not @serves(tenant) and @newest_version(tenant) > came.version)
     :moved(_) | :removed | :outdated => false
   }
 }
@@ -1017,9 +1061,9 @@ spec fn Host.loses_nothing(self, before: Host, machine: Machine) -> Bool {
 spec fn Host.routes_same(self, before: Host) -> Bool {
   identical(@cache, before.cache)
     and identical(@attached, before.attached)
+    and @relays_same(before)
     and every tenant: Tenant {
       @audience(tenant) == before.audience(tenant)
         and @newest_version(tenant) == before.newest_version(tenant)
-        and @departures(tenant) == before.departures(tenant)
     }
 }
