@@ -124,3 +124,37 @@ test "a frame that's held for a machine goes back to it if its move is called of
   rack.settle()
   expect rack.reached() == [red(2)] and rack.hosts[0].locate(red(2))?.host == 1
 }
+
+test "a repeated order doesn't detach an earlier machine with the same address" {
+  var rack = pair()
+  slow = rack.directory.move(red(2), 2)
+  _ = rack.directory.remove(red(2))
+
+  // The new machine comes and goes before the old one gets to host 2.
+  rack.add(red(2), host: 2)
+  order = if each(false, true) {
+    rack.directory.move(red(2), 3)
+  } else {
+    rack.directory.remove(red(2))
+  }
+
+  rack.hand_over(2, order)
+  rack.hand_over(1, slow)
+  expect rack.hosts[2].detach(order) fails :not_attached
+  expect rack.hosts[2].has(red(2))
+}
+
+test "moving a machine that's waiting for its address doesn't move the one that has it" {
+  var rack = pair()
+  removal = rack.directory.remove(red(2))
+  waiting = rack.directory.add(red(2), 1)
+  order = rack.directory.move(red(2), 2)
+  expect rack.hosts[1].detach(order) fails :not_attached
+
+  rack.hand_over(1, removal)
+  rack.attach(waiting)
+  rack.hand_over(1, order)
+  rack.broadcast(0, red(1))
+  rack.settle()
+  expect rack.reached() == [red(2)] and rack.hosts[2].has(red(2))
+}
