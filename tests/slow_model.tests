@@ -16,6 +16,7 @@ type Action =
   | record_removal
   | whole_move
   | detach
+  | stray_orders
   | attach
   | finish
   | tell
@@ -56,6 +57,8 @@ type Trial {
   rng: random.Rng,
   lives: List<Life> = [],
   last_id: Int = 0,
+  // Every change that was recorded.
+  recorded: List<Location> = [],
   // The changes that machines have followed, and the directory hasn't yet been told of.
   unfinished: List<Location> = [],
   // The hosts that haven't yet been told that they've left an audience, or of a new machine.
@@ -82,6 +85,7 @@ fn Trial.apply(edit self, action: Action, from: Int = 0) {
     :record_removal => @record(at, none)
     :whole_move => @whole_move(at)
     :detach => if @lives[at].is_attached() and orders > 0 { @detach(at, @rng.below(orders)) }
+    :stray_orders => if @lives[at].is_attached() { @stray_orders(at) }
     :attach => @attach(at)
     :finish => if not @unfinished.is_empty() { @finish() }
     :tell => if not @untold.is_empty() { @tell() }
@@ -156,10 +160,13 @@ fn Trial.record(edit self, at: Int, to: HostAddress?) {
   edit life = @lives[at]
   if life.is_removed() { return }
   if to is some(host) { @used.add((life.machine.tenant, Int(host))) }
-  life.orders.push(match to {
+  order = match to {
     some(host) => @rack.directory.move(life.machine, host)
     none => @rack.directory.remove(life.machine)
-  })
+  }
+
+  life.orders.push(order)
+  @recorded.push(order)
 }
 
 // Follows one of a machine's orders, which overtakes those before it.
@@ -172,6 +179,15 @@ fn Trial.detach(edit self, at: Int, order: Int) {
   @unfinished.push(next)
   for edit sent in @sent { sent.stayed.swap_remove(life.id) }
   if next.host is some(host) { life.host = Int(host) } else { _ = @lives.remove(at) }
+}
+
+// Gives a machine's host every order but those that the machine has yet to follow.
+fn Trial.stray_orders(edit self, at: Int) {
+  Life { machine, host, orders, .. } = @lives[at]
+  for order in @recorded {
+    if order.machine != machine or orders.has(order) { continue }
+    expect @rack.hosts[host].detach(order) fails _
+  }
 }
 
 // A machine has to wait while another with its address is on the host.
