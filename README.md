@@ -69,7 +69,7 @@ fn main() {
 | A call fails with `:needs_audience(tenant)` | Give `directory.audience(tenant)` to `learn_audience`, and try again |
 
 ## Moving a machine
-1. **Record it:** `next = directory.move(machine, to)`. The machine goes on running, and hearing broadcasts, on its old host.
+1. **Record it:** `next = directory.move(machine, to)`. The machine goes on running, and hearing broadcasts, on its old host. `next` is a `Change`, which only the directory makes, so keep it for steps 2 and 3.
 2. **Hand it over:** `old_host.detach(next)`, and `attach` the Guest that this returns to the new host.
 3. **Finish it:** `released = directory.finish(next)`. Never do this before the `detach`, or the machine misses broadcasts.
 4. **Tell each host in `released`:** `host.learn_version(tenant, directory.version(tenant))`. These are hosts that the machine left or never reached, and that the tenant no longer needs. They correct the senders, so no other host has to be told.
@@ -108,6 +108,7 @@ Each proof is about one call on a `Host` or a `Directory`, for any packet and an
 | Old news never wins | On a host, a location or an audience is only replaced by a newer one. A newer one that it's given is kept, though an audience only if it has heard of the tenant. Each change in the directory gets a higher version, and an audience only changes along with its version |
 | Forwarding can't loop | Whatever a host sends in answer to a packet has a higher version than that packet had, so a packet returns to a host only by following a later move. A packet for one machine is passed on at most once, and a correction is never answered |
 | Frames follow their machines | `send` and `receive` deliver a unicast frame if its machine is there. Otherwise they send it to the last host that's known, if that's another host and, for `receive`, is known by a newer version than the packet's. If not, they fail |
+| Only its own change detaches a machine | `detach` succeeds just when the change is for the machine that's attached, not another with its address, and is newer than the one that brought it there |
 | Senders are corrected | A host corrects the sender, if that's another host, of a frame whose machine isn't there and is known to have moved or been removed, of a broadcast that it relays, and of one that an old audience brought when it has none of the tenant's machines. The correction holds the location or the version that the host knows, and the sender takes it if it's news. `send` then refuses to broadcast by an older audience |
 | A broadcast is heard at most once | `send` gives all copies one number, higher than any that this `Host` has used for the tenant, and a forwarded copy keeps it. `send` and `receive` give a machine only a broadcast that it awaits, and record that, for the sender too. The record is kept when the machine moves |
 | A broadcast reaches those who await it | `send` and `receive` deliver it to each of the tenant's machines there that awaits it, apart from the sender. `receive` relays it after each machine that was placed there when its audience was drawn up and has since left for another host, and nowhere else. A relayed copy follows its own machine, past a new one with that address. `detach` records just its own machine's stay and departure, and `attach` forgets just its own machine's departure |

@@ -7,6 +7,22 @@ import ./guest { Guest }
 // Where a machine is, as of a version. The host is none if the machine was removed.
 pub data Location { machine: Machine, host: HostAddress?, version: Version }
 
+// A change that the directory has recorded. A Location is about whichever machine has an address,
+// but this is for the one that `added` names. Only the directory makes one.
+pub type Change {
+  pub readonly machine: Machine,
+  pub readonly added: Version,
+  // This is none for a removal.
+  pub readonly host: HostAddress?,
+  pub readonly version: Version,
+}
+
+pub Change is Equal
+
+pub fn Change.location(self) -> Location {
+  Location { machine: @machine, host: @host, version: @version }
+}
+
 // The hosts that want a tenant's broadcasts, as of a version: those that have one of its machines,
 // or may have until a move or a removal is finished.
 pub data Audience { tenant: Tenant, hosts: List<HostAddress>, version: Version }
@@ -39,13 +55,17 @@ type TenantEntry {
   // Following the replaced locations back never leads to another machine.
   claim every _, earlier in @replaced { leads_back(@replaced, earlier) }
 
-pub type Directory { locations: Map<Machine, Location>, tenants: Map<Tenant, TenantEntry> }
-  claim every machine, location in @locations {
-    location.machine == machine and location.host is not none
+pub type Directory {
+  // The change that gave each machine its current location.
+  locations: Map<Machine, Change>,
+  tenants: Map<Tenant, TenantEntry>,
+}
+  claim every machine, latest in @locations {
+    latest.machine == machine and latest.host is not none
   }
-  claim every machine, location in @locations { 0 < location.version <= @version(machine.tenant) }
-  claim every machine, location in @locations {
-    if @tenants.get(machine.tenant) is some(entry) { leads_back(entry.replaced, location) }
+  claim every machine, latest in @locations { 0 < latest.version <= @version(machine.tenant) }
+  claim every machine, latest in @locations {
+    if @tenants.get(machine.tenant) is some(entry) { leads_back(entry.replaced, latest.location()) }
   }
   // The counts, and so the audiences, match the current and the unfinished locations.
   claim every tenant: Tenant {
@@ -73,9 +93,12 @@ pub fn Directory.add(edit self, machine: Machine, host: HostAddress) -> Guest fa
   claim fails == (machine.mac.is_group() or (old self).locate(machine) is not none)
   claim if fails { identical(self, old self) }
   claim if succeeds {
-    result.machine == machine
-      and result.host == host
-      and is_change(old self, self, Location { machine, host, version: result.version })
+    result.machine == machine and result.host == host and is_change(old self, self, Change {
+      machine,
+      added: result.added,
+      host,
+      version: result.version,
+    })
   }
 
   claim if succeeds { result.added == result.version and result.awaits_all() }
@@ -86,8 +109,7 @@ pub fn Directory.add(edit self, machine: Machine, host: HostAddress) -> Guest fa
 }
 
 // Records that a machine is moving. Pass the result to `detach` on the host that it's leaving.
-pub fn Directory.move(edit self, machine: Machine, to: HostAddress) -> Location
-    fails DirectoryError {
+pub fn Directory.move(edit self, machine: Machine, to: HostAddress) -> Change fails DirectoryError {
   claim fails == ((old self).locate(machine) is none)
   claim if fails { identical(self, old self) }
   claim if succeeds {
@@ -99,7 +121,7 @@ pub fn Directory.move(edit self, machine: Machine, to: HostAddress) -> Location
 }
 
 // Records that a machine is gone. Pass the result to `detach` on the host that had it.
-pub fn Directory.remove(edit self, machine: Machine) -> Location fails DirectoryError {
+pub fn Directory.remove(edit self, machine: Machine) -> Change fails DirectoryError {
   claim fails == ((old self).locate(machine) is none)
   claim if fails { identical(self, old self) }
   claim if succeeds {
@@ -116,7 +138,7 @@ pub fn Directory.remove(edit self, machine: Machine) -> Location fails Directory
 //
 // Returns the hosts that have left the audience. Give each one's `learn_version` the tenant's new
 // version, so that it corrects those who still send it broadcasts.
-pub fn Directory.finish(edit self, change: Location) -> List<HostAddress> {
+pub fn Directory.finish(edit self, change: Change) -> List<HostAddress> {
   claim every machine: Machine { @locate(machine) == (old self).locate(machine) }
 
   // No host leaves the audience without being returned, or without a new version.
@@ -188,7 +210,7 @@ pub fn Directory.finish(edit self, change: Location) -> List<HostAddress> {
 }
 
 // Returns none for a machine that was removed, or never added.
-pub fn Directory.locate(self, machine: Machine) -> Location? { @locations.get(machine) }
+pub fn Directory.locate(self, machine: Machine) -> Location? { @locations.get(machine)?.location() }
 
 pub fn Directory.audience(self, tenant: Tenant) -> Audience {
   claim result.tenant == tenant and result.version == @version(tenant)
@@ -203,29 +225,34 @@ pub fn Directory.audience(self, tenant: Tenant) -> Audience {
 // The version of the tenant's latest change, or 0 if it has had none.
 pub fn Directory.version(self, tenant: Tenant) -> Version { @tenants.get(tenant)?.version else 0 }
 
-fn Directory.record(edit self, machine: Machine, host: HostAddress?) -> Location {
+fn Directory.record(edit self, machine: Machine, host: HostAddress?) -> Change {
   edit entry = @tenants.get_or_insert(machine.tenant, TenantEntry {})
   entry.advance()
-  location = Location { machine, host, version: entry.version }
+  version = entry.version
+  latest = @locations.swap_remove(machine)
+  change = Change { machine, added: latest?.added else version, host, version }
 
-  if @locations.swap_remove(machine) is some(earlier) { entry.replaced[location.version] = earlier }
+  if latest is some(earlier) { entry.replaced[version] = earlier.location() }
   if host is some(joined) {
     entry.location_counts.increment(joined)
-    @locations[machine] = location
+    @locations[machine] = change
   }
 
-  location
+  change
 }
 
 fn TenantEntry.advance(edit self) {
   @version = Version(u64(@version).checked_add(1) else panic("2^64 changes take centuries"))
 }
 
-// Whether a change recorded this location under a new version, and left other machines alone.
+// Whether this change was recorded under a new version, and left other machines alone.
 // Recording it detaches nothing, so it keeps what it replaced, and costs no host its broadcasts.
-spec fn is_change(before: Directory, after: Directory, location: Location) -> Bool {
-  machine = location.machine
+spec fn is_change(before: Directory, after: Directory, change: Change) -> Bool {
+  location = change.location()
+  machine = change.machine
   before.version(machine.tenant) < location.version
+    and change.added == (before.locations.get(machine)?.added else change.version)
+    and (change.host is none or after.locations.get(machine) == change)
     and after.version(machine.tenant) == location.version
     and after.locate(machine) == (if location.host is none { none } else { some(location) })
     and every other: Machine {
@@ -263,7 +290,7 @@ spec fn Directory.count_naming(self, tenant: Tenant, host: HostAddress) -> Int {
 
 // Whether one of a tenant's machines is placed on a host, or was before a change that's unfinished.
 spec fn Directory.may_be_on(self, tenant: Tenant, host: HostAddress) -> Bool {
-  (any machine, location in @locations { machine.tenant == tenant and location.host == host })
+  (any machine, latest in @locations { machine.tenant == tenant and latest.host == host })
     or (@tenants.get(tenant) is some(entry)
       and any _, earlier in entry.replaced { earlier.host == host })
 }
@@ -274,7 +301,7 @@ spec fn Directory.replaced_by(self, tenant: Tenant, version: Version) -> Locatio
 }
 
 // Whether a version is this change's, or that of an unfinished one that it overtook.
-spec fn Directory.finishes(self, change: Location, version: Version) -> Bool {
+spec fn Directory.finishes(self, change: Change, version: Version) -> Bool {
   @tenants.get(change.machine.tenant) is some(entry)
     and is_in_chain(entry.replaced, change.version, version)
 }

@@ -20,7 +20,7 @@ test "no machine can have a group address" {
 test "versions keep rising after a tenant's last machine is removed" {
   var directory = Directory()
   expect directory.add(red, 5).version == 1
-  expect directory.remove(red) == Location { machine: red, host: none, version: 2 }
+  expect directory.remove(red).location() == Location { machine: red, host: none, version: 2 }
   expect directory.add(red, 5).version == 3
 }
 
@@ -73,6 +73,7 @@ fn possible_hosts(history: [Location], finished: Set<Int>, tenant: Tenant) -> Se
 
 test "the directory agrees with a plain history" (steps: List<Step>) {
   var directory = Directory(), history = List<Location>(), finished = Set<Int>()
+  var changes = List<Change>()
 
   // A tenant's version counts its changes, and the hosts that have left its audience.
   var versions = [0; 3]
@@ -84,15 +85,19 @@ test "the directory agrees with a plain history" (steps: List<Step>) {
     location = Location { machine, host: if step.action is :remove { none } else { host }, version }
     exists = latest(history, machine) is not none
     match (step.action, exists) {
-      (:add, false) => expect directory.add(machine, host).version == version
-      (:move, true) => expect directory.move(machine, host) == location
-      (:remove, true) => expect directory.remove(machine) == location
+      (:add, false) => {
+        expect directory.add(machine, host).version == version
+        changes.push(directory.locations.get(machine) else panic("it was just added"))
+      }
+      (:move, true) => changes.push(directory.move(machine, host))
+      (:remove, true) => changes.push(directory.remove(machine))
       (:add, true) => expect directory.add(machine, host) fails :address_in_use
       (:move, false) => expect directory.move(machine, host) fails :no_such_machine
       (:remove, false) => expect directory.remove(machine) fails :no_such_machine
     }
 
     if exists != (step.action is :add) {
+      expect changes.last()?.location() == location
       history.push(location)
       versions[Int(tenant)] += 1
     }
@@ -103,7 +108,7 @@ test "the directory agrees with a plain history" (steps: List<Step>) {
       before = possible_hosts(history, finished, owner)
       finished.add(at)
       released = before.difference(possible_hosts(history, finished, owner))
-      expect directory.finish(history[at]).sorted() == released.keys().sorted()
+      expect directory.finish(changes[at]).sorted() == released.keys().sorted()
       versions[Int(owner)] += released.size
     }
 

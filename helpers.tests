@@ -1,7 +1,7 @@
 // A few hosts whose packets a test carries by hand, in the order that it chooses.
 
 import ./overlay {
-  Directory, Guest, Host, HostAddress, HostOptions, Links, Location, Mac, Machine, Tenant, everyone,
+  Change, Directory, Guest, Host, HostAddress, HostOptions, Links, Mac, Machine, Tenant, everyone,
   headroom, new_packet,
 }
 
@@ -46,14 +46,14 @@ pub fn Rack.remove(edit self, machine: Machine, host: Int) {
 }
 
 // Carries out a move or a removal that the directory has recorded.
-pub fn Rack.hand_over(edit self, from: Int, next: Location) {
+pub fn Rack.hand_over(edit self, from: Int, next: Change) {
   leaving = @hosts[from].detach(next)
   expect leaving?.host == next.host
   if take leaving is some(guest) { @attach(guest) }
   @finish(next)
 }
 
-pub fn Rack.finish(edit self, change: Location) {
+pub fn Rack.finish(edit self, change: Change) {
   tenant = change.machine.tenant
   for host in @directory.finish(change) {
     @hosts[Int(host)].learn_version(tenant, @directory.version(tenant))

@@ -7,7 +7,7 @@ pub module
 
 import random
 import ./overlay {
-  Directory, DirectoryError, Guest, Host, HostAddress, HostOptions, Links, Location, Machine,
+  Change, Directory, DirectoryError, Guest, Host, HostAddress, HostOptions, Links, Machine,
   Undelivered,
 }
 
@@ -167,7 +167,7 @@ fn Network.attach(edit self, take guest: Guest) {
   @hosts.get_or_insert_by(at, () => Host(at, options)).attach(guest)
 }
 
-fn Network.hand_over(edit self, from: HostAddress, next: Location) {
+fn Network.hand_over(edit self, from: HostAddress, next: Change) {
   leaving = @host(from).detach(next) catch _ { panic("the directory and the host agree") }
   if take leaving is some(guest) { @attach(guest) }
 

@@ -21,6 +21,7 @@ pub type Version = address.Version
 pub type Directory = directory.Directory
 pub type DirectoryError = directory.DirectoryError
 pub type Location = directory.Location
+pub type Change = directory.Change
 pub type Audience = directory.Audience
 pub type Guest = guests.Guest
 
@@ -71,7 +72,7 @@ pub DetachError is Shown {
   fn text(self) -> Text {
     match self {
       :not_attached => "the machine isn't attached to this host"
-      :stale => "the location is no newer than the one that brought the machine here"
+      :stale => "the change is no newer than the one that brought the machine here"
     }
   }
 }
@@ -198,11 +199,17 @@ pub fn Host.attach(edit self, take guest: Guest) {
 
 // Disconnects a machine that the directory has moved or removed, and remembers where it went.
 // Returns the Guest to attach to its next host, or none if it was removed. Afterward, give the same
-// location to the directory's `finish`.
-pub fn Host.detach(edit self, next: Location) -> Guest? fails DetachError {
+// change to the directory's `finish`.
+pub fn Host.detach(edit self, next: Change) -> Guest? fails DetachError {
   claim if fails { identical(self, old self) } else { not @has(next.machine) }
-  claim succeeds == ((old self).guest(next.machine) is some(was) and was.version < next.version)
-  claim if succeeds { @has_learned(old self, next) and result?.host == next.host }
+  claim succeeds
+    == ((old self).guest(next.machine) is some(was)
+      and was.added == next.added
+      and was.version < next.version)
+  claim if succeeds {
+    @has_learned(old self, next.location()) and result?.host == next.host
+  }
+
   claim if succeeds and result is some(leaving) {
     (old self).guest(next.machine) is some(was)
       and leaving.awaits_same(was)
@@ -241,13 +248,17 @@ pub fn Host.detach(edit self, next: Location) -> Guest? fails DetachError {
 
   mac = next.machine.mac
   edit segment = @segments.get(next.machine.tenant) else fail :not_attached
-  if segment.guests.get(mac) is some(here) and next.version <= here.version { fail :stale }
+  if segment.guests.get(mac) is some(here) {
+    if next.added != here.added { fail :not_attached }  // Another machine has its address here.
+    if next.version <= here.version { fail :stale }
+  }
+
   var guest = segment.guests.swap_remove(mac) else fail :not_attached
 
   // These are `learn`'s steps. It can't be called here, since Host's claims don't hold without
   // them.
   segment.newest_version = max(segment.newest_version, next.version)
-  @cache.learn(next)
+  @cache.learn(next.location())
   @attached.swap_remove(next.machine)
 
   // Nothing has to follow a machine that was removed.

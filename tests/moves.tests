@@ -93,7 +93,7 @@ test "a sender is told that a machine was removed, and stops sending to it" {
 
 test "a machine gets its frames until it's detached, even if its host has heard of the move" {
   var rack = pair()
-  rack.hosts[1].learn(rack.directory.move(red(2), 2))
+  rack.hosts[1].learn(rack.directory.move(red(2), 2).location())
   rack.send(0, red(1), to: 2)
   rack.carry(1)
   expect rack.reached() == [red(2)] and rack.waiting() == []
@@ -101,8 +101,8 @@ test "a machine gets its frames until it's detached, even if its host has heard 
 
 test "an order to leave that's repeated doesn't detach a machine, even one that has come back" {
   var rack = pair()
-  rack.move(red(2), from: 1, to: 2)
-  order = rack.directory.locate(red(2)) else panic("it was added")
+  order = rack.directory.move(red(2), 2)
+  rack.hand_over(1, order)
   expect rack.hosts[1].detach(order) fails :not_attached
   expect rack.hosts[4].detach(order) fails :not_attached
   expect rack.hosts[2].detach(order) fails :stale
@@ -113,7 +113,7 @@ test "an order to leave that's repeated doesn't detach a machine, even one that 
 
 test "a frame that's held for a machine goes back to it if its move is called off" {
   var rack = pair()
-  rack.hosts[0].learn(rack.directory.move(red(2), 2))
+  rack.hosts[0].learn(rack.directory.move(red(2), 2).location())
   rack.send(0, red(1), to: 2)
   held = rack.output.packets[0]
   rack.settle()

@@ -3,7 +3,7 @@
 // where, and which have heard each broadcast, and counts the copies of each unicast frame.
 
 import overlay {
-  Guest, HostAddress, Location, Mac, Machine, Tenant, Version, frame_header_size, headroom,
+  Change, Guest, HostAddress, Mac, Machine, Tenant, Version, frame_header_size, headroom,
   new_packet,
 }
 import random
@@ -39,7 +39,7 @@ type Life {
   trail: List<Int> = [],
   in_transit: Guest?,
   // The changes that were recorded after the last one that it followed.
-  orders: List<Location> = [],
+  orders: List<Change> = [],
 }
 
 fn Life.is_attached(self) -> Bool { @in_transit is none }
@@ -58,9 +58,9 @@ type Trial {
   lives: List<Life> = [],
   last_id: Int = 0,
   // Every change that was recorded.
-  recorded: List<Location> = [],
+  recorded: List<Change> = [],
   // The changes that machines have followed, and the directory hasn't yet been told of.
-  unfinished: List<Location> = [],
+  unfinished: List<Change> = [],
   // The hosts that haven't yet been told that they've left an audience, or of a new machine.
   untold: List<(Int, Tenant, Version)> = [],
   sent: List<Broadcast> = [],

@@ -1,6 +1,6 @@
 // Broadcasts while the directory is ahead of the hosts.
 
-import overlay { Location, Machine }
+import overlay { Change, Machine }
 import ../helpers { Rack }
 
 const a = Machine { tenant: 7, mac: 0xa }
@@ -8,22 +8,16 @@ const b = Machine { tenant: 7, mac: 0xb }
 const c = Machine { tenant: 7, mac: 0xc }
 const d = Machine { tenant: 7, mac: 0xd }
 
-// A is on host 0. B still runs on host 1, but its move to host 2 is recorded.
-fn about_to_move() -> Rack {
-  var rack = Rack()
-  rack.start(a, host: 0)
-  rack.start(b, host: 1)
-  _ = rack.directory.move(b, 2)
-  rack
+// Starts A on host 0 and B on host 1, and records B's move to host 2 without carrying it out.
+fn Rack.plan_move(edit self) -> ignorable Change {
+  @start(a, host: 0)
+  @start(b, host: 1)
+  @directory.move(b, 2)
 }
 
 fn Rack.start(edit self, machine: Machine, host: Int) {
   @add(machine, host)
   @announce(machine.tenant)
-}
-
-fn Rack.newest(self, machine: Machine) -> Location {
-  @directory.locate(machine) else panic("the test added the machine")
 }
 
 // Broadcasts, carries every packet, and returns those who heard it, in order of address.
@@ -35,15 +29,17 @@ fn Rack.hearers(edit self, host: Int, sender: Machine) -> List<Machine> {
 }
 
 test "a machine that's about to move hears a broadcast on its old host, and not again" {
-  var rack = about_to_move()
+  var rack = Rack()
+  next = rack.plan_move()
   expect rack.hearers(0, a) == [b] and rack.hosts[1].has(b)
-  rack.hand_over(1, rack.newest(b))
+  rack.hand_over(1, next)
   rack.settle()
   expect rack.reached() == [b]
 }
 
 test "it hears each broadcast once on wires that repeat, and another tenant hears none" {
-  var rack = about_to_move()
+  var rack = Rack()
+  rack.plan_move()
   rack.start(c, host: 2)
   rack.start(Machine { ..b, tenant: 8 }, host: 1)
   rack.start(Machine { ..c, tenant: 8 }, host: 2)
@@ -60,7 +56,8 @@ test "it hears each broadcast once on wires that repeat, and another tenant hear
 }
 
 test "a machine that's about to move reaches a new machine, and hears it" {
-  var rack = about_to_move()
+  var rack = Rack()
+  rack.plan_move()
   expect rack.hearers(1, b) == [a]
   rack.start(d, host: 3)
   expect rack.hearers(1, b) == [a, d]
@@ -68,7 +65,8 @@ test "a machine that's about to move reaches a new machine, and hears it" {
 }
 
 test "a machine whose removal is recorded hears broadcasts until it's detached" {
-  var rack = about_to_move()
+  var rack = Rack()
+  rack.plan_move()
   removal = rack.directory.remove(b)
   expect rack.hearers(0, a) == [b]
   rack.hand_over(1, removal)
@@ -76,18 +74,20 @@ test "a machine whose removal is recorded hears broadcasts until it's detached" 
 }
 
 test "a broadcast is relayed to where a machine went, and not to where it's about to go" {
-  var rack = about_to_move()
-  rack.hand_over(1, rack.newest(b))
+  var rack = Rack()
+  next = rack.plan_move()
+  rack.hand_over(1, next)
   expect rack.hearers(0, a) == [b]
   rack.move(b, from: 2, to: 3)
   rack.move(b, from: 3, to: 4)
-  rack.hosts[each(2, 3)].learn(rack.directory.move(b, 1))
+  rack.hosts[each(2, 3)].learn(rack.directory.move(b, 1).location())
   expect rack.hearers(0, a) == [b]
 }
 
 test "a broadcast is relayed past a new machine that has taken a running one's address" {
-  var rack = about_to_move()
-  rack.hand_over(1, rack.newest(b))
+  var rack = Rack()
+  next = rack.plan_move()
+  rack.hand_over(1, next)
   expect rack.hearers(0, a) == [b]
   rack.move(b, from: 2, to: 3)
   rack.move(b, from: 3, to: 4)
@@ -105,10 +105,11 @@ test "a broadcast is relayed past a new machine that has taken a running one's a
 }
 
 test "after a move is called off, finished or sent elsewhere, only its last host gets broadcasts" {
-  var rack = about_to_move()
+  var rack = Rack()
+  next = rack.plan_move()
   expect rack.hearers(0, a) == [b]
   host = each(1, 2, 3)
-  if host == 2 { rack.hand_over(1, rack.newest(b)) } else { rack.move(b, from: 1, to: host) }
+  if host == 2 { rack.hand_over(1, next) } else { rack.move(b, from: 1, to: host) }
   for _ in 0..99 { expect rack.hearers(0, a) == [b] }
 
   rack.broadcast_lazily(0, a)
@@ -118,7 +119,8 @@ test "after a move is called off, finished or sent elsewhere, only its last host
 }
 
 test "after a moving machine is removed, neither of its hosts goes on getting broadcasts" {
-  var rack = about_to_move()
+  var rack = Rack()
+  rack.plan_move()
   removal = rack.directory.remove(b)
   expect rack.hearers(0, a) == [b]
   rack.hand_over(1, removal)
