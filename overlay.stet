@@ -142,6 +142,12 @@ pub type Host {
   claim every pub method {
     every tenant: Tenant { @newest_version(tenant) >= (old self).newest_version(tenant) }
   }
+  // Only `learn_audience` changes an audience.
+  claim every pub method except [learn_audience] {
+    every tenant: Tenant {
+      if (old self).audience(tenant) is some(was) { @audience(tenant) == was }
+    }
+  }
   // Only `attach` and `detach` change which machines are here, or the record of those that left.
   claim every pub method except [attach, detach] {
     @attached == old @attached and @relays_same(old self)
@@ -305,6 +311,11 @@ pub fn Host.learn_audience(edit self, take audience: Audience) {
     @audience(tenant) == if (old audience).version > was.version { old audience } else { was }
   }
 
+  claim identical(@cache, old @cache) and every other: Tenant {
+    @newest_version(other) == (old self).newest_version(other)
+      and (other == tenant or @audience(other) == (old self).audience(other))
+  }
+
   edit segment = @segments.get(audience.tenant) else return
   if audience.version > segment.audience.version { segment.audience = audience }
 }
@@ -460,7 +471,10 @@ pub fn Host.receive(edit self, edit packet: [u8]) fails Undelivered uses Links {
       and came.to == @address
       and has_frame(old packet) {
     if @has(came.machine) {
-      succeeds and Links.deliver(to: came.machine) called and Links.deliver.calls.size == 1
+      succeeds
+        and Links.deliver(to: came.machine) called
+        and Links.deliver.calls.size == 1
+        and Links.transmit never called
     } else if @locate(came.machine) is some(known)
         and known.version > came.version
         and known.host is some(next)
@@ -468,10 +482,19 @@ pub fn Host.receive(edit self, edit packet: [u8]) fails Undelivered uses Links {
       succeeds
         and Links.transmit(to: next) called
         and (came.origin == @address or Links.transmit(to: came.origin) called)
+        and Links.deliver never called
     } else {
       fails and Links.deliver never called
     }
   }
+
+  // A frame that's refused has gone nowhere, so trying it again can't repeat it. The failure names
+  // the machine to look up.
+  claim if fails {
+    Links.deliver never called and every Links.transmit(_, sent) returned _ { is_correction(sent) }
+  }
+
+  claim if fails and @arrival(old packet) is some(came) { fails :needs_location(came.machine) }
 
   // A straggler keeps its machine, its origin and its kind, and takes the version that it follows.
   claim if @arrival(old packet) is some(came)
@@ -483,7 +506,7 @@ pub fn Host.receive(edit self, edit packet: [u8]) fails Undelivered uses Links {
     was_sent(Header { ..came, to, version: known.version })
   }
 
-  // A packet that's damaged, cut short or for another host does nothing.
+  // A packet does nothing if its header is damaged, or it's too short or for another host.
   claim if @arrival(old packet) is none {
     fails and Links.deliver never called and Links.transmit never called
   }
@@ -599,6 +622,7 @@ pub fn Host.receive(edit self, edit packet: [u8]) fails Undelivered uses Links {
     :unicast | :relayed(_) => if not @forward(header, edit packet) { fail :needs_location(machine) }
     :broadcast(serial) => {
       @deliver_to_all(machine.tenant, origin, serial, packet[headroom..])
+      prove every Links.deliver(to, _) returned _ { not @awaits(to, origin, serial) }
       @relay_and_correct(header, serial, edit packet)
     }
   }
@@ -675,6 +699,7 @@ fn Host.deliver_to_all(edit self, tenant: Tenant, origin: HostAddress, serial: u
     to.tenant == tenant and (old self).awaits(to, origin, serial)
   }
 
+  claim every Links.deliver(to, _) returned _ { to.tenant == tenant }
   claim every machine: Machine {
     if machine.tenant == tenant {
       not @awaits(machine, origin, serial)
@@ -742,6 +767,7 @@ fn Host.relay_and_correct(self, header: Header, serial: u64, edit packet: [u8]) 
   }
 
   claim if @owes_correction(header) { was_corrected(header.origin) }
+  claim Links.deliver never called
 
   tenant = header.machine.tenant
   segment = @segments.get(tenant) else return
@@ -887,7 +913,7 @@ spec fn Host.awaits(self, machine: Machine, origin: HostAddress, serial: u64) ->
   @guest(machine) is some(guest) and guest.awaits(origin, serial)
 }
 
-// The header of a packet that's intact, and addressed to this host.
+// A packet's header, if that's intact and addressed to this host, and the packet is long enough.
 spec fn Host.arrival(self, packet: [u8]) -> Header? {
   header = try headers.parse(packet)
   is_whole = is_correction(packet) or packet.size >= headroom + frame_header_size
