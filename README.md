@@ -63,9 +63,9 @@ fn main() {
 
 | When | Do this, as network.stet does |
 |-|-|
-| A machine starts | `host.attach(directory.add(machine, host.address))`, and then `learn_version` on each host in `directory.audience(tenant)`. Until a host is told, its broadcasts may miss the machine |
+| A machine starts | `host.attach(directory.add(machine, host.address))`, and then `learn_version` on each host in `directory.audience(tenant)`. Until a host is told, its broadcasts may miss the machine. If `host.has(machine)`, a removed one still has the address there, so keep the Guest until that's detached |
 | It moves, or is removed | Take the four steps below |
-| A call fails with `:needs_location(machine)` | Give `directory.locate(machine)` to `learn`, and try again if that was news |
+| A call fails with `:needs_location(machine)` | Give `directory.locate(machine)` to `learn`, and try again if that was news. If there's no such machine, drop the packet |
 | A call fails with `:needs_audience(tenant)` | Give `directory.audience(tenant)` to `learn_audience`, and try again |
 
 ## Moving a machine
@@ -94,10 +94,10 @@ A host that crashes forwards, relays and corrects nothing, so frames and broadca
 
 ## What to expect
 - As on Ethernet, a lost frame isn't sent again, and a unicast frame that the wire repeats arrives twice.
-- Between `detach` and `attach`, a machine misses broadcasts. Its new host refuses packets for it with `:needs_location`, and you can hold them until it's attached.
+- Between `detach` and `attach`, a machine misses broadcasts. However short that time is, it may miss one that was sent after its move was recorded and is still on the wires. Its new host refuses packets that are addressed to it with `:needs_location`, and you can hold them until it's attached.
 - A machine waits for up to `HostOptions.max_gaps` (1,024) runs of missing broadcasts from each host. Beyond that it gives up the oldest, so those are dropped if they do come.
 - A host keeps one entry for every machine that it has ever heard of, since forgetting would let old news back in. It also keeps 32 bytes for every move that it has detached a machine for, so that just one host sends an old broadcast after that machine.
-- The header has a checksum against damage, but nothing is encrypted or authenticated.
+- The header has a checksum against damage, but the frame has none, so one that the wires damage or cut short is delivered that way. Nothing is encrypted or authenticated.
 
 ## What's proved, and what's tested
 Each proof is about one call on a `Host` or a `Directory`, for any packet and any state. A machine *awaits* a broadcast until it has heard it, or given it up at `max_gaps`.
@@ -122,6 +122,7 @@ The claims read headers with the code's own `parse`. It's proved to read back wh
 - tests/model.tests compares whole networks with a plain switch for each tenant, on wires that lose, repeat and reorder packets.
 - tests/slow_model.tests takes the steps of many moves and removals in any order, while hosts crash and new machines take running ones' addresses. A machine that stays attached has to hear each broadcast exactly once, unless a crash cuts it off, and each copy of a unicast frame has to arrive or be held. Afterward, a host's second frame or broadcast has to go to just the right hosts.
 - tests/crashes.tests takes the steps after a crash, and shows what's lost without them.
+- tests/limits.tests shows what isn't promised, and what a caller's slips cost.
 - tests/costs.tests counts a broadcast's packets after many moves. It may follow each machine through each of its hosts once.
 - test/large.stet checks a million frames among 100,000 moving machines, and test/history.stet that hosts don't slow down as machines come and go.
 

@@ -1,0 +1,89 @@
+// What README.md and NOTES.md say that the package doesn't promise. If one of these is mended,
+// change those pages along with its test.
+
+import overlay { HostOptions, everyone, new_packet }
+import overlay/network { Faults, Network }
+import ../helpers { Rack, frame_from, red }
+
+// Machine 1 is on host 0, and machine 2 is on host 1.
+fn pair() -> Rack {
+  var rack = Rack()
+  rack.add(red(1), host: 0)
+  rack.add(red(2), host: 1)
+  rack
+}
+
+fn heard_of_shuffled(count: Int, options: HostOptions) -> Int {
+  var network = Network(Faults { reorders: true }, options)
+  network.add(red(1), host: 0)
+  network.add(red(2), host: 1)
+  var packet = new_packet(everyone, 1, 0x0800, "hello")
+  for _ in 0..count { network.send(red(1), edit packet) }
+  network.settle()
+  network.take_deliveries().size
+}
+
+test "wires that only shuffle a large burst lose broadcasts, unless max_gaps is raised" {
+  expect heard_of_shuffled(10_000, HostOptions {}) == 5237
+  expect heard_of_shuffled(10_000, HostOptions { max_gaps: 5000 }) == 10_000
+}
+
+test "a frame that's damaged or cut short behind its header is delivered as it came" {
+  var rack = pair(), damaged = frame_from(red(1), everyone)
+  rack.broadcast(0, red(1))
+  edit packet = rack.output.packets[0].1
+  _ = packet.pop()
+  _ = damaged.pop()
+  packet[packet.size - 1] = 0
+  damaged[damaged.size - 1] = 0
+  rack.settle()
+  expect rack.output.frames == [(red(2), damaged)]
+}
+
+test "once a removal is recorded, only a host that already knows the machine can send it a frame" {
+  var rack = pair()
+  is_known = each(false, true)
+  if is_known { rack.look_up(red(2), host: 0) }
+  _ = rack.directory.remove(red(2))
+  expect rack.send_with_lookups(0, red(1), to: 2) == is_known
+}
+
+test "a host that a removed machine never reached doesn't correct those who send its frames there" {
+  var rack = pair()
+  rack.hosts[0].learn(rack.directory.move(red(2), 2).location())
+  rack.remove(red(2), host: 1)
+  rack.send(0, red(1), to: 2)
+  expect rack.carry_with_lookups(0) is not none and rack.waiting() == []
+}
+
+test "a machine that's handed over between two copies of a broadcast misses both" {
+  var rack = pair()
+  next = rack.directory.move(red(2), 2)
+  rack.broadcast(0, red(1))
+  rack.carry(2)
+  rack.hand_over(1, next)
+  rack.settle()
+  expect rack.reached() == []
+}
+
+test "a move that's finished before its detach cuts the machine off from broadcasts" {
+  var rack = pair()
+  rack.finish(rack.directory.move(red(2), 2))
+  rack.broadcast(0, red(1))
+  rack.settle()
+  expect rack.reached() == []
+}
+
+test "a replacement with the same restarts loses as many broadcasts as the crashed host had sent" {
+  var rack = pair()
+  for _ in 0..5 { rack.broadcast(0, red(1)) }
+  rack.settle()
+  rack.output.frames.clear()
+
+  rack.replace_host(0, restarts: 0)
+  rack.finish(rack.directory.remove(red(1)))
+  rack.add(red(1), host: 0)
+  for _ in 0..8 { rack.broadcast(0, red(1)) }
+  rack.settle()
+  expect rack.reached().size == 3
+}
