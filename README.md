@@ -93,7 +93,7 @@ A host that crashes forwards, relays and corrects nothing, so frames and broadca
 4. **Give every host the current version** of each tenant whose audience it was ever in, even one whose machines had all left it, or never reached it. If you haven't kept track, do this for every tenant.
 
 ## What to expect
-- As on Ethernet, a lost frame isn't sent again, and a unicast frame that the wire repeats arrives twice.
+- As on Ethernet, a lost frame isn't sent again, and a unicast frame that the wire repeats arrives twice. Each hop can repeat it, so copies multiply along a long trail of moves.
 - Between `detach` and `attach`, a machine misses broadcasts. However short that time is, it may miss one that was sent after its move was recorded and is still on the wires. Its new host refuses packets that are addressed to it with `:needs_location`, and you can hold them until it's attached.
 - A machine waits for up to `HostOptions.max_gaps` (1,024) runs of missing broadcasts from each host. Beyond that it gives up the oldest, so those are dropped if they do come.
 - A host keeps one entry for every machine that it has ever heard of, since forgetting would let old news back in. It also keeps 32 bytes for every move that it has detached a machine for, so that just one host sends an old broadcast after that machine.
@@ -129,7 +129,7 @@ The claims read headers with the code's own `parse`. It's proved to read back wh
 `attach` checks at run time that a Guest is for that host, and that its address isn't still attached there, and panics otherwise. Nothing checks that `finish` comes after `detach`, or that a replacement host has a higher `restarts`.
 
 ## Speed
-`stet build bench/main.stet -o tmp/bench && tmp/bench 10000 100` times 10,000 tenants of 100 machines, on 1,000 hosts that share one core and about 1.7 GB.
+`stet build bench/main.stet -o tmp/bench && tmp/bench 10000 100` times 10,000 tenants of 100 machines, on 1,000 hosts that share one core and about 2 GB.
 
 | Work | Time |
 |-|-|
