@@ -6,6 +6,9 @@ pub type Tenant = distinct u32
 // A host's address on the provider's wires, such as its IPv4 address.
 pub type HostAddress = distinct u32
 
+// Tells apart the hosts that have had one address. The first is 0, and its replacement is 1.
+pub type Generation = distinct u16
+
 // An Ethernet address, with its first byte highest: 02:00:00:00:00:0a is 0x0200_0000_000a.
 pub type Mac = distinct u64 where it <= 0xffff_ffff_ffff
 

@@ -1,11 +1,17 @@
 // The authority on where each machine is. Every answer carries a version, so a host can tell which
 // of two answers is newer, in whatever order they reach it.
 
-import ./address { HostAddress, Machine, Tenant, Version }
+import ./address { Generation, HostAddress, Machine, Tenant, Version }
+import ./failures { Failures, Notice }
 import ./guest { Guest }
 
 // Where a machine is, as of a version. The host is none if the machine was removed.
-pub data Location { machine: Machine, host: HostAddress?, version: Version }
+pub data Location {
+  machine: Machine,
+  host: HostAddress?,
+  generation: Generation = 0,
+  version: Version,
+}
 
 // A change that the directory has recorded. A Location is about whichever machine has an address,
 // but this is for the one that `added` names. Only the directory makes one.
@@ -14,20 +20,30 @@ pub type Change {
   pub readonly added: Version,
   // This is none for a removal.
   pub readonly host: HostAddress?,
+  pub readonly generation: Generation,
   pub readonly version: Version,
 }
 
 pub Change is Equal
 
 pub fn Change.location(self) -> Location {
-  Location { machine: @machine, host: @host, version: @version }
+  Location { machine: @machine, host: @host, generation: @generation, version: @version }
 }
 
 // The hosts that want a tenant's broadcasts, as of a version: those that have one of its machines,
 // or may have until a move or a removal is finished.
 pub data Audience { tenant: Tenant, hosts: List<HostAddress>, version: Version }
 
-pub type DirectoryError = group_address | address_in_use | no_such_machine
+// What a host's failure did. Both lists are in order of tenant, and then address.
+pub data Declaration {
+  // These were placed on the host with no unfinished move, and have been removed.
+  lost: List<Machine>,
+  // These have an unfinished move from or to the host. Only the caller knows if they still run.
+  in_doubt: List<Machine>,
+  notice: Notice,
+}
+
+pub type DirectoryError = group_address | address_in_use | no_such_machine | host_failed
 
 pub DirectoryError is Shown {
   fn text(self) -> Text {
@@ -35,6 +51,7 @@ pub DirectoryError is Shown {
       :group_address => "a machine can't have a broadcast or multicast address"
       :address_in_use => "the tenant already has a machine with that address"
       :no_such_machine => "the tenant has no machine with that address"
+      :host_failed => "the host has failed, and hasn't been replaced"
     }
   }
 }
@@ -45,7 +62,8 @@ type TenantEntry {
   // The location that each unfinished change replaced, by the change's version. The machine may
   // still be attached there.
   replaced: Map<Version, Location> = Map(),
-  // How many locations name each host, whether they're current or replaced.
+  // How many locations name each host, whether they're current or replaced. Those of a failed
+  // host aren't counted, even after it's replaced.
   location_counts: Map<HostAddress, Int> = Map(),
 }
   claim every _, count in @location_counts { count > 0 }
@@ -59,6 +77,7 @@ pub type Directory {
   // The change that gave each machine its current location.
   locations: Map<Machine, Change>,
   tenants: Map<Tenant, TenantEntry>,
+  failures: Failures,
 }
   claim every machine, latest in @locations {
     latest.machine == machine and latest.host is not none
@@ -86,7 +105,35 @@ pub type Directory {
     }
   }
 
-pub fn Directory.new() -> Directory { Directory { locations: Map(), tenants: Map() } }
+pub fn Directory.new() -> Directory {
+  Directory { locations: Map(), tenants: Map(), failures: Failures() }
+}
+
+// Records that a host has failed, and takes it out of every audience. A call that's repeated
+// changes nothing, and returns the same notice with empty lists.
+pub fn Directory.declare_failed(edit self, host: HostAddress) -> Declaration {
+  generation = @generation(host) else {
+    earlier = @failures.last_notice(host) else panic("a failed host has a notice")
+    return Declaration { lost: [], in_doubt: [], notice: earlier }
+  }
+
+  // Failures are rare, so this reads every machine, and moves needn't keep an index by host.
+  var lost = List<Machine>(), in_doubt = List<Machine>()
+  for machine, latest in @locations {
+    entry = @tenants.get(machine.tenant) else panic("a machine's tenant has an entry")
+    if not entry.leads_to(latest.location(), host, generation) { continue }
+    if entry.replaced.has(latest.version) { in_doubt.push(machine) } else { lost.push(machine) }
+  }
+
+  for machine in lost { @locations.swap_remove(machine) }
+  for _, edit entry in @tenants {
+    if entry.location_counts.swap_remove(host) is not none { entry.advance() }
+  }
+
+  notice = Notice { host, generation, number: @failures.newest + 1 }
+  @failures.learn(notice)
+  Declaration { lost: in_order(lost), in_doubt: in_order(in_doubt), notice }
+}
 
 // Records a new machine, and returns the Guest to attach to its host.
 pub fn Directory.add(edit self, machine: Machine, host: HostAddress) -> Guest fails DirectoryError {
@@ -97,6 +144,7 @@ pub fn Directory.add(edit self, machine: Machine, host: HostAddress) -> Guest fa
       machine,
       added: result.added,
       host,
+      generation: 0,
       version: result.version,
     })
   }
@@ -105,7 +153,8 @@ pub fn Directory.add(edit self, machine: Machine, host: HostAddress) -> Guest fa
 
   if machine.mac.is_group() { fail :group_address }
   if @locations.has(machine) { fail :address_in_use }
-  Guest(machine, host, @record(machine, host).version)
+  generation = @generation(host) else fail :host_failed
+  Guest(machine, host, @record(machine, host, generation).version)
 }
 
 // Records that a machine is moving. Pass the result to `detach` on the host that it's leaving.
@@ -117,7 +166,8 @@ pub fn Directory.move(edit self, machine: Machine, to: HostAddress) -> Change fa
   }
 
   if not @locations.has(machine) { fail :no_such_machine }
-  @record(machine, to)
+  generation = @generation(to) else fail :host_failed
+  @record(machine, to, generation)
 }
 
 // Records that a machine is gone. Pass the result to `detach` on the host that had it.
@@ -129,7 +179,7 @@ pub fn Directory.remove(edit self, machine: Machine) -> Change fails DirectoryEr
   }
 
   if not @locations.has(machine) { fail :no_such_machine }
-  @record(machine, none)
+  @record(machine, none, generation: 0)
 }
 
 // Records that a machine has been detached by this move or removal, and so will never follow an
@@ -193,7 +243,9 @@ pub fn Directory.finish(edit self, change: Change) -> List<HostAddress> {
         and (other > version or is_due == is_in_chain(start.replaced, version, other))
     }
 
+    version = earlier.version
     host = earlier.host else panic("nothing replaces a removal")
+    if @failures.has(host, earlier.generation) { continue }
     count = entry.location_counts.get(host) else panic("each location's host is counted")
     if count > 1 {
       entry.location_counts[host] = count - 1
@@ -202,8 +254,6 @@ pub fn Directory.finish(edit self, change: Change) -> List<HostAddress> {
       entry.advance()
       released.push(host)
     }
-
-    version = earlier.version
   }
 
   released
@@ -225,12 +275,22 @@ pub fn Directory.audience(self, tenant: Tenant) -> Audience {
 // The version of the tenant's latest change, or 0 if it has had none.
 pub fn Directory.version(self, tenant: Tenant) -> Version { @tenants.get(tenant)?.version else 0 }
 
-fn Directory.record(edit self, machine: Machine, host: HostAddress?) -> Change {
+// The generation of the host that takes an address's machines, or none if it has failed.
+fn Directory.generation(self, host: HostAddress) -> Generation? {
+  if @failures.has(host, 0) { none } else { 0 }
+}
+
+fn Directory.record(
+  edit self,
+  machine: Machine,
+  host: HostAddress?,
+  generation: Generation,
+) -> Change {
   edit entry = @tenants.get_or_insert(machine.tenant, TenantEntry {})
   entry.advance()
   version = entry.version
   latest = @locations.swap_remove(machine)
-  change = Change { machine, added: latest?.added else version, host, version }
+  change = Change { machine, added: latest?.added else version, host, generation, version }
 
   if latest is some(earlier) { entry.replaced[version] = earlier.location() }
   if host is some(joined) {
@@ -243,6 +303,22 @@ fn Directory.record(edit self, machine: Machine, host: HostAddress?) -> Change {
 
 fn TenantEntry.advance(edit self) {
   @version = Version(u64(@version).checked_add(1) else panic("2^64 changes take centuries"))
+}
+
+// Whether a host is named by this location, or by one that its unfinished moves replaced.
+fn TenantEntry.leads_to(self, latest: Location, host: HostAddress, generation: Generation) -> Bool {
+  var location = latest
+  while location.host != host or location.generation != generation {
+    decreases u64(location.version)
+
+    location = @replaced.get(location.version) else return false
+  }
+
+  true
+}
+
+fn in_order(machines: [Machine]) -> List<Machine> {
+  machines.sorted_by(machine => (machine.tenant, machine.mac))
 }
 
 // Whether this change was recorded under a new version, and left other machines alone.

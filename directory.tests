@@ -43,6 +43,45 @@ test "a host stays in the audience until a later change to its machine is finish
   expect directory.audience(1).hosts == [9]
 }
 
+test "a failed host's machines are lost in order, and it takes no others" {
+  var directory = Directory()
+  low = Machine { ..blue, mac: 2 }
+  for machine in [blue, red, low] { _ = directory.add(machine, 5) }
+  expect directory.declare_failed(5).lost == [red, low, blue]
+  expect directory.locate(red) is none and directory.audience(1).hosts == []
+
+  expect directory.add(red, 5) fails :host_failed
+  expect directory.add(red, 6).version == 3
+  expect directory.move(red, 5) fails :host_failed
+  expect directory.version(1) == 3
+}
+
+test "any host can be declared, and declaring it again changes nothing" {
+  var directory = Directory()
+  _ = directory.add(red, 5)
+  host = each(HostAddress(5), 6)
+  notice = directory.declare_failed(host).notice
+  _ = directory.declare_failed(7)
+  expect directory.declare_failed(host) == Declaration { lost: [], in_doubt: [], notice }
+  expect directory.version(1) == if host == 5 { 2 } else { 1 }
+}
+
+test "a machine is in doubt if any of its unfinished moves names the failed host" {
+  var directory = Directory()
+  _ = directory.add(red, 4)
+  _ = directory.finish(directory.move(red, 5))
+  _ = directory.move(red, 6)
+  last = directory.move(red, 7)
+  failed = HostAddress(each(4..8))
+  Declaration { lost, in_doubt, .. } = directory.declare_failed(failed)
+  expect lost == [] and in_doubt == List.filled(Int(failed != 4), red)
+  expect directory.locate(red) == last.location()
+
+  hosts = [HostAddress(5), 6, 7].filter(host => host != failed)
+  expect directory.audience(1).hosts.sorted() == hosts
+  expect directory.finish(last).sorted() == hosts.filter(host => host != 7)
+}
+
 type Few = u8 where it < 3
 type Action = add | move | remove
 

@@ -10,11 +10,13 @@ must only panic explicitly
 import ./address
 import ./cache { LocationCache, only_advanced }
 import ./directory
+import ./failures
 import ./guest as guests
 import ./header as headers { Header }
 
 pub type Tenant = address.Tenant
 pub type HostAddress = address.HostAddress
+pub type Generation = address.Generation
 pub type Mac = address.Mac
 pub type Machine = address.Machine
 pub type Version = address.Version
@@ -23,6 +25,8 @@ pub type DirectoryError = directory.DirectoryError
 pub type Location = directory.Location
 pub type Change = directory.Change
 pub type Audience = directory.Audience
+pub type Declaration = directory.Declaration
+pub type Notice = failures.Notice
 pub type Guest = guests.Guest
 
 // Ethernet's broadcast address.
