@@ -43,6 +43,24 @@ pub data Declaration {
   notice: Notice,
 }
 
+// What one Host starts with. It can't be copied, so no two hosts share a generation.
+pub unique type Permit {
+  pub readonly host: HostAddress,
+  pub readonly generation: Generation,
+  internal failures: Failures,
+}
+
+pub type StartError = already_running | too_many_replacements
+
+pub StartError is Shown {
+  fn text(self) -> Text {
+    match self {
+      :already_running => "the address has a host that hasn't been declared failed"
+      :too_many_replacements => "the address has already had 65,535 replacements"
+    }
+  }
+}
+
 pub type DirectoryError = group_address | address_in_use | no_such_machine | host_failed
 
 pub DirectoryError is Shown {
@@ -77,6 +95,8 @@ pub type Directory {
   // The change that gave each machine its current location.
   locations: Map<Machine, Change>,
   tenants: Map<Tenant, TenantEntry>,
+  // The last host to start at each address.
+  started: Map<HostAddress, Generation>,
   failures: Failures,
 }
   claim every machine, latest in @locations {
@@ -106,7 +126,20 @@ pub type Directory {
   }
 
 pub fn Directory.new() -> Directory {
-  Directory { locations: Map(), tenants: Map(), failures: Failures() }
+  Directory { locations: Map(), tenants: Map(), started: Map(), failures: Failures() }
+}
+
+// Records an address's first host, or a failed one's replacement. Pass the result to `Host`, which
+// then knows of every failure up to this call.
+pub fn Directory.start_host(edit self, host: HostAddress) -> Permit fails StartError {
+  if @started.has(host) and @generation(host) is not none { fail :already_running }
+  generation = match @failures.last_notice(host) {
+    some(last) => Generation.of(Int(last.generation) + 1) else fail :too_many_replacements
+    none => Generation(0)
+  }
+
+  @started[host] = generation
+  Permit { host, generation, failures: @failures }
 }
 
 // Records that a host has failed, and takes it out of every audience. A call that's repeated
@@ -144,7 +177,7 @@ pub fn Directory.add(edit self, machine: Machine, host: HostAddress) -> Guest fa
       machine,
       added: result.added,
       host,
-      generation: 0,
+      generation: result.generation,
       version: result.version,
     })
   }
@@ -154,7 +187,7 @@ pub fn Directory.add(edit self, machine: Machine, host: HostAddress) -> Guest fa
   if machine.mac.is_group() { fail :group_address }
   if @locations.has(machine) { fail :address_in_use }
   generation = @generation(host) else fail :host_failed
-  Guest(machine, host, @record(machine, host, generation).version)
+  Guest(machine, host, generation, @record(machine, host, generation).version)
 }
 
 // Records that a machine is moving. Pass the result to `detach` on the host that it's leaving.
@@ -277,7 +310,8 @@ pub fn Directory.version(self, tenant: Tenant) -> Version { @tenants.get(tenant)
 
 // The generation of the host that takes an address's machines, or none if it has failed.
 fn Directory.generation(self, host: HostAddress) -> Generation? {
-  if @failures.has(host, 0) { none } else { 0 }
+  generation = @started.get(host) else 0  // Machines may be placed before the first host starts.
+  if @failures.has(host, generation) { none } else { generation }
 }
 
 fn Directory.record(

@@ -82,6 +82,35 @@ test "a machine is in doubt if any of its unfinished moves names the failed host
   expect directory.finish(last).sorted() == hosts.filter(host => host != 7)
 }
 
+test "an address has one host at a time, and 65,535 replacements" {
+  var directory = Directory()
+  for generation in 0..=65_535 {
+    expect Int(directory.start_host(5).generation) == generation
+    expect directory.start_host(5) fails :already_running
+    _ = directory.declare_failed(5)
+  }
+
+  expect directory.start_host(5) fails :too_many_replacements
+  expect directory.add(red, 5) fails :host_failed
+}
+
+test "a failed host's unfinished changes have nothing to do with its replacement" {
+  var directory = Directory()
+  other = Machine { ..red, mac: 11 }
+  (from, to) = each((5, 6), (6, 5))
+  _ = directory.add(red, HostAddress(from))
+  _ = directory.move(red, HostAddress(to))
+  _ = directory.declare_failed(5)
+  _ = directory.start_host(5)
+  expect directory.audience(1).hosts == [6]
+  expect directory.declare_failed(5).in_doubt == []
+
+  _ = directory.start_host(5)
+  _ = directory.add(other, 5)
+  expect directory.finish(directory.remove(red)) == [6]
+  expect directory.audience(1).hosts == [5]
+}
+
 type Few = u8 where it < 3
 type Action = add | move | remove
 

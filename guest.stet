@@ -1,6 +1,6 @@
 // A machine's connection to the network, which is handed from host to host as the machine moves.
 
-import ./address { HostAddress, Machine, Version }
+import ./address { Generation, HostAddress, Machine, Version }
 import ./heard { Heard }
 
 // Only the directory makes a Guest, and it can't be copied. So a machine is never attached to two
@@ -12,6 +12,7 @@ pub unique type Guest {
   pub readonly added: Version,
   // The host that it's on, or on its way to, and the version of the directory that put it there.
   pub readonly host: HostAddress,
+  pub readonly generation: Generation,
   pub readonly version: Version,
   // This moves with the machine. If the hosts kept it, a machine could hear one copy of a broadcast
   // on its old host and another on its new one.
@@ -20,16 +21,27 @@ pub unique type Guest {
   // A broadcast that has been heard is never awaited again.
   claim every method { @remembers(old self) }
 
-internal fn Guest.new(machine: Machine, host: HostAddress, version: Version) -> Guest {
+internal fn Guest.new(
+  machine: Machine,
+  host: HostAddress,
+  generation: Generation,
+  version: Version,
+) -> Guest {
   claim result.awaits_all()
 
-  Guest { machine, added: version, host, version, heard_from: Map() }
+  Guest { machine, added: version, host, generation, version, heard_from: Map() }
 }
 
-internal fn Guest.readdress(edit self, host: HostAddress, version: Version) {
-  claim (@host, @version) == (host, version) and @awaits_same(old self)
+internal fn Guest.readdress(
+  edit self,
+  host: HostAddress,
+  generation: Generation,
+  version: Version,
+) {
+  claim (@host, @generation, @version) == (host, generation, version) and @awaits_same(old self)
 
   @host = host
+  @generation = generation
   @version = version
 }
 

@@ -1,7 +1,7 @@
 // A few hosts whose packets a test carries by hand, in the order that it chooses.
 
 import ./overlay {
-  Change, Directory, Guest, Host, HostAddress, HostOptions, Links, Mac, Machine, Tenant, everyone,
+  Change, Declaration, Directory, Guest, Host, HostAddress, Links, Mac, Machine, Tenant, everyone,
   headroom, new_packet,
 }
 
@@ -20,11 +20,9 @@ pub Output is Links {
 pub data Rack { directory: Directory, hosts: List<Host>, output: Output }
 
 pub fn Rack.new(host_count: Size = 5) -> Rack {
-  Rack {
-    directory: Directory(),
-    hosts: List.filled_by(host_count, at => Host(HostAddress(at))),
-    output: Output {},
-  }
+  var directory = Directory(), hosts = List<Host>()
+  for at in 0..host_count { hosts.push(Host(directory.start_host(HostAddress(at)))) }
+  Rack { directory, hosts, output: Output {} }
 }
 
 pub fn Rack.add(edit self, machine: Machine, host: Int) {
@@ -60,9 +58,24 @@ pub fn Rack.finish(edit self, change: Change) {
   }
 }
 
-// These three are README.md's steps after a crash, apart from removing and adding machines.
-pub fn Rack.replace_host(edit self, host: Int, restarts: u16) {
-  @hosts[host] = Host(HostAddress(host), HostOptions { restarts })
+// Declares a host failed, and tells the others. It's left as it was, as if it were only cut off.
+pub fn Rack.fail_host(edit self, host: Int, untold: Int? = none) -> ignorable Declaration {
+  declaration = @directory.declare_failed(HostAddress(host))
+  for at, edit other in @hosts {
+    if at != host and at != untold { other.learn_failure(declaration.notice) }
+  }
+
+  declaration
+}
+
+pub fn Rack.replace_host(edit self, host: Int) {
+  @hosts[host] = Host(@directory.start_host(HostAddress(host)))
+}
+
+// Declares a host failed and replaces it, and tells no other host.
+pub fn Rack.restart(edit self, host: Int) {
+  _ = @directory.declare_failed(HostAddress(host))
+  @replace_host(host)
 }
 
 pub fn Rack.relocate(edit self, machine: Machine, crashed: Int) {

@@ -163,8 +163,12 @@ fn Network.host(self, at: HostAddress) -> edit Host {
 
 fn Network.attach(edit self, take guest: Guest) {
   at = guest.host
-  options = @host_options
-  @hosts.get_or_insert_by(at, () => Host(at, options)).attach(guest)
+  if not @hosts.has(at) {
+    permit = @directory.start_host(at) catch _ { panic("the address has had no host") }
+    @hosts[at] = Host(permit, @host_options)
+  }
+
+  @host(at).attach(guest)
 }
 
 fn Network.hand_over(edit self, from: HostAddress, next: Change) {

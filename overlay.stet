@@ -10,7 +10,7 @@ must only panic explicitly
 import ./address
 import ./cache { LocationCache, only_advanced }
 import ./directory
-import ./failures
+import ./failures { Failures }
 import ./guest as guests
 import ./header as headers { Header }
 
@@ -25,6 +25,8 @@ pub type DirectoryError = directory.DirectoryError
 pub type Location = directory.Location
 pub type Change = directory.Change
 pub type Audience = directory.Audience
+pub type Permit = directory.Permit
+pub type StartError = directory.StartError
 pub type Declaration = directory.Declaration
 pub type Notice = failures.Notice
 pub type Guest = guests.Guest
@@ -71,21 +73,19 @@ pub Undelivered is Shown {
   }
 }
 
-pub type DetachError = not_attached | stale
+pub type DetachError = not_attached | stale | host_failed
 
 pub DetachError is Shown {
   fn text(self) -> Text {
     match self {
       :not_attached => "the machine isn't attached to this host"
       :stale => "the change is no newer than the one that brought the machine here"
+      :host_failed => "the move is to a host that has failed since it was recorded"
     }
   }
 }
 
 pub data HostOptions {
-  // Raise this when a Host replaces an earlier one at its address, or machines will take its
-  // broadcasts for ones that they've already heard.
-  restarts: u16 = 0,
   // How many runs of missing broadcasts a machine still waits for, from each host. Each takes 16
   // bytes.
   max_gaps: Size = 1024,
@@ -116,11 +116,13 @@ type Segment {
 // One host's end of all the tunnels.
 pub type Host {
   pub readonly address: HostAddress,
+  pub readonly generation: Generation,
   options: HostOptions,
   segments: Map<Tenant, Segment>,
   // The guests of all the segments, so that a unicast frame finds its machine with one lookup.
   attached: Set<Machine>,
   cache: LocationCache,
+  failures: Failures,
 }
   claim every machine: Machine { @attached.has(machine) == (@guest(machine) is not none) }
   claim every tenant, segment in @segments {
@@ -178,18 +180,27 @@ pub fn new_packet(to: Mac, from: Mac, ether_type: u16, payload: [u8]) -> List<u8
   packet
 }
 
-pub fn Host.new(at: HostAddress, options: HostOptions = HostOptions {}) -> Host {
-  Host { address: at, options, segments: Map(), attached: Set(), cache: LocationCache() }
+pub fn Host.new(take permit: Permit, options: HostOptions = HostOptions {}) -> Host {
+  Host {
+    address: permit.host,
+    generation: permit.generation,
+    options,
+    segments: Map(),
+    attached: Set(),
+    cache: LocationCache(),
+    failures: permit.failures,
+  }
 }
 
 // Connects a machine that the directory has placed on this host.
 pub fn Host.attach(edit self, take guest: Guest) {
-  require guest.host == @address, not @has(guest.machine)
+  require @is_host_for(guest), not @has(guest.machine)
 
   claim @guest(old guest.machine) is some(here) and identical(here, old guest)
   claim @has_learned(old self, Location {
     machine: old guest.machine,
     host: @address,
+    generation: @generation,
     version: old guest.version,
   })
 
@@ -200,8 +211,14 @@ pub fn Host.attach(edit self, take guest: Guest) {
   claim @leaves_others(old self, old guest.machine)
 
   machine = guest.machine
-  location = Location { machine, host: guest.host, version: guest.version }
-  edit segment = segment_for(edit @segments, machine.tenant, @options)
+  location = Location {
+    machine,
+    host: guest.host,
+    generation: guest.generation,
+    version: guest.version,
+  }
+
+  edit segment = segment_for(edit @segments, machine.tenant, @generation)
   segment.departures.swap_remove(guest.added)
   segment.guests[machine.mac] = guest
   @attached.add(machine)
@@ -262,6 +279,7 @@ pub fn Host.detach(edit self, next: Change) -> Guest? fails DetachError {
   if segment.guests.get(mac) is some(here) {
     if next.added != here.added { fail :not_attached }  // Another machine has its address here.
     if next.version <= here.version { fail :stale }
+    if next.host is some(host) and @failures.has(host, next.generation) { fail :host_failed }
   }
 
   var guest = segment.guests.swap_remove(mac) else fail :not_attached
@@ -280,8 +298,13 @@ pub fn Host.detach(edit self, next: Change) -> Guest? fails DetachError {
     segment.departures[guest.added] = Departure { to, version: next.version }
   }
 
-  guest.readdress(to, next.version)
+  guest.readdress(to, next.generation, next.version)
   guest
+}
+
+// Whether a Guest was sent to this host, and not to another or to one that this has replaced.
+pub fn Host.is_host_for(self, guest: Guest) -> Bool {
+  guest.host == @address and guest.generation == @generation
 }
 
 pub fn Host.has(self, machine: Machine) -> Bool { @attached.has(machine) }
@@ -304,7 +327,7 @@ pub fn Host.learn(edit self, location: Location) -> ignorable Bool {
 pub fn Host.learn_version(edit self, tenant: Tenant, version: Version) {
   claim @has_noted(old self, tenant, version) and identical(@cache, old @cache)
 
-  edit segment = segment_for(edit @segments, tenant, @options)
+  edit segment = segment_for(edit @segments, tenant, @generation)
   segment.newest_version = max(segment.newest_version, version)
 }
 
@@ -324,6 +347,9 @@ pub fn Host.learn_audience(edit self, take audience: Audience) {
   edit segment = @segments.get(audience.tenant) else return
   if audience.version > segment.audience.version { segment.audience = audience }
 }
+
+// Shuts out a failed host, but not its replacement. Notices may come late, twice or out of order.
+pub fn Host.learn_failure(edit self, notice: Notice) { @failures.learn(notice) }
 
 // Sends a frame that a machine on this host wrote, after `headroom` bytes that are overwritten.
 pub fn Host.send(edit self, sender: Machine, edit packet: [u8]) fails Undelivered uses Links {
@@ -876,11 +902,11 @@ fn Host.next_hop(self, machine: Machine, newer_than: Version) -> (HostAddress, V
 fn segment_for(
   edit segments: Map<Tenant, Segment>,
   tenant: Tenant,
-  options: HostOptions,
+  generation: Generation,
 ) -> edit Segment {
   segments.get_or_insert_by(tenant, () => Segment {
     audience: Audience { tenant, hosts: [], version: 0 },
-    last_serial: u64(options.restarts) << 48,
+    last_serial: u64(generation) << 48,
   })
 }
 
@@ -974,9 +1000,9 @@ spec fn Host.has_fresh_audience(self, tenant: Tenant) -> Bool {
   @audience(tenant) is some(known) and known.version >= @newest_version(tenant)
 }
 
-// The number of this host's last broadcast for a tenant. Each restart has 2^48 numbers of its own.
+// The number of this host's last broadcast for a tenant. Each generation has its own 2^48 numbers.
 spec fn Host.last_serial(self, tenant: Tenant) -> u64 {
-  @segments.get(tenant)?.last_serial else (u64(@options.restarts) << 48)
+  @segments.get(tenant)?.last_serial else (u64(@generation) << 48)
 }
 
 spec fn Host.stays(self, tenant: Tenant) -> [Stay] {

@@ -128,8 +128,9 @@ fn main() -> u8 {
 }
 
 fn run(tenants: Int, size: Int) {
-  hosts = List.filled_by(host_count, at => Host(HostAddress(at)))
-  var provider = Provider { directory: Directory(), hosts }, rng = random.new(1)
+  var directory = Directory(), hosts = List<Host>()
+  for at in 0..host_count { hosts.push(Host(directory.start_host(HostAddress(at)))) }
+  var provider = Provider { directory, hosts }, rng = random.new(1)
   machines = tenants * size
   time("machines added", machines, () => {
     for tenant in 0..tenants { provider.add_tenant(Tenant(tenant), size, edit rng) }

@@ -1,4 +1,4 @@
-import overlay { Host, HostOptions, Mac, everyone }
+import overlay { Mac, everyone }
 import ../helpers { Output, Rack, blue, frame_from, red }
 
 // Red is on hosts 0, 1 and 2, and blue is on hosts 0, 1 and 3.
@@ -63,8 +63,7 @@ test "a host's first broadcast needs the audience" {
 test "a restarted host's broadcasts aren't taken for its earlier ones" {
   var rack = spread()
   rack.broadcast(3, blue(5))
-  rack.hosts[3] = Host(3, HostOptions { restarts: 1 })
-  _ = rack.directory.remove(blue(5))
+  rack.restart(3)
   rack.add(blue(5), host: 3)
   rack.broadcast(3, blue(5))
   for _ in 0..2 { rack.carry(0) }
@@ -117,7 +116,7 @@ test "a host whose last machine was removed stops getting the tenant's broadcast
 test "a host that has never had the tenant ignores its broadcasts" {
   var rack = spread()
   rack.broadcast(3, blue(5))
-  rack.hosts[1] = Host(1)
+  rack.restart(1)
   rack.add(red(9), host: 1)
   rack.hosts[1].learn_audience(rack.directory.audience(2))
   rack.carry(1)

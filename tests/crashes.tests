@@ -22,8 +22,7 @@ fn before_crash() -> Rack {
 
 // Starts red 2 again on this host.
 fn Rack.recover(edit self, host: Int, relocates: Bool = true) {
-  @replace_host(crashed, restarts: 1)
-  @finish(@directory.remove(red(2)))
+  @restart(crashed)
   @add(red(2), host)
   @announce(1)
   for machine in [red(2), blue(2)] {
@@ -66,7 +65,7 @@ test "a host that isn't given a location loses frames until the replacement corr
 
 test "a machine that had left the crashed host misses broadcasts until their host is told" {
   var rack = before_crash()
-  rack.replace_host(crashed, restarts: 1)
+  rack.restart(crashed)
   rack.broadcast_lazily(0, blue(1))
   expect rack.arrivals() == []
 
@@ -114,7 +113,7 @@ test "finishing a removal that was already recorded spares a new machine with th
   rack.add(red(2), host: 4)
   rack.announce(1)
 
-  rack.replace_host(crashed, restarts: 1)
+  rack.restart(crashed)
   rack.finish(removal)
   rack.relocate(red(2), crashed)
   rack.tell_every_host(1)
@@ -129,7 +128,7 @@ test "a replacement that a machine never reached gets its broadcasts until it's 
   _ = rack.directory.move(red(1), crashed)
   rack.hosts[0].learn_audience(rack.directory.audience(1))
   rack.move(red(1), from: 1, to: 1)
-  rack.replace_host(crashed, restarts: 1)
+  rack.restart(crashed)
   for _ in 0..2 {
     rack.broadcast_lazily(0, red(0))
     expect rack.waiting() == [1, crashed] and rack.arrivals() == [red(1)]

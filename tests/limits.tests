@@ -73,17 +73,3 @@ test "a move that's finished before its detach cuts the machine off from broadca
   rack.settle()
   expect rack.reached() == []
 }
-
-test "a replacement with the same restarts loses as many broadcasts as the crashed host had sent" {
-  var rack = pair()
-  for _ in 0..5 { rack.broadcast(0, red(1)) }
-  rack.settle()
-  rack.output.frames.clear()
-
-  rack.replace_host(0, restarts: 0)
-  rack.finish(rack.directory.remove(red(1)))
-  rack.add(red(1), host: 0)
-  for _ in 0..8 { rack.broadcast(0, red(1)) }
-  rack.settle()
-  expect rack.reached().size == 3
-}

@@ -1,4 +1,4 @@
-import overlay { Host, Location }
+import overlay { Location }
 import ../helpers { Output, Rack, blue, frame_from, red }
 
 // Machine 1 is on host 0, which knows that machine 2 is on host 1.
@@ -73,7 +73,7 @@ test "a host that restarted, and then heard old news, doesn't send a packet back
   var rack = pair()
   rack.move(red(2), from: 1, to: 2)
   rack.move(red(2), from: 2, to: 3)
-  rack.hosts[2] = Host(2)
+  rack.restart(2)
   rack.hosts[2].learn(Location { machine: red(2), host: 1, version: 2 })
   rack.send(0, red(1), to: 2)
   rack.carry(1)

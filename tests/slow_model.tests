@@ -69,7 +69,6 @@ type Trial {
   held: List<(HostAddress, List<u8>)> = [],
   // The hosts that have ever been in each tenant's audience.
   used: Set<(Tenant, Int)> = Set(),
-  crashes: u16 = 0,
 }
 
 // Acts on a machine from this position on.
@@ -199,8 +198,8 @@ fn Trial.attach(edit self, at: Int) {
 
 // Takes README.md's steps. The packets that are on their way to the host reach its replacement.
 fn Trial.crash(edit self, host: Int) {
-  @crashes += 1
-  @rack.replace_host(host, restarts: @crashes)
+  lost = @rack.fail_host(host).lost
+  @rack.replace_host(host)
   for (to, packet) in @held {
     if Int(to) == host and unicast_number(packet[headroom..]) is some(number) {
       @unicasts[number].copies -= 1
@@ -212,13 +211,23 @@ fn Trial.crash(edit self, host: Int) {
     if @used.has((sent.tenant, host)) { sent.stayed.clear() }
   }
 
-  while @lives.find_where(life => life.host == host and life.is_attached()) is some(at) {
-    @record(at, none)
-    life = @lives.remove(at)
-    @rack.finish(life.orders.last() else panic("its removal is recorded"))
-    @add(life.machine, @any_host())
+  var stopped = List<Machine>()
+  while @lives.find_where(life => life.host == host) is some(at) {
+    if @lives[at].is_removed() or not lost.has(@lives[at].machine) {
+      @record(at, none)
+      @rack.finish(@lives[at].orders.last() else panic("its removal is recorded"))
+    }
+
+    stopped.push(@lives.remove(at).machine)
   }
 
+  for at in 0..@lives.size {
+    if not @lives[at].orders.any(order => order.host == HostAddress(host)) { continue }
+    @lives[at].orders.retain(order => order.host != HostAddress(host))
+    @record(at, some(@any_host()))
+  }
+
+  for machine in stopped { @add(machine, @any_host()) }
   for (tenant, used) in @used {
     if used != host { continue }
     for mac in 0..3 { @rack.relocate(Machine { tenant, mac: Mac(mac) }, host) }
