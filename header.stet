@@ -11,18 +11,21 @@
 //   20     8  the version of the directory that it was addressed by
 //   28     8  a broadcast's serial number, or the host that a machine moved to, or else 0
 //   36     4  the CRC-32C of the bytes above
+//
+// If there's a frame, the two bytes at 28 are the generation of the host that it started from. So
+// each generation has its own serial numbers.
 
 must not panic
 
 import crc
-import ./address { HostAddress, Mac, Machine, Tenant, Version }
+import ./address { Generation, HostAddress, Mac, Machine, Tenant, Version }
 
 pub const header_size = 40
 const checksum_at = 36
 
 pub type Kind =
-  // A frame for one machine.
-  | unicast
+  // A frame for one machine, with its origin's generation.
+  | unicast(Generation)
   // A frame for all of a tenant's machines on a host, with the serial number that its origin gave
   // it.
   | broadcast(u64)
@@ -42,6 +45,17 @@ pub data Header {
   version: Version,
 }
 
+// The generation of the host that a packet's frame started from. A correction has none.
+pub fn Header.origin_generation(self) -> Generation? {
+  match @kind {
+    :unicast(generation) => generation
+    :broadcast(serial) | :relayed(serial) => generation_in(serial)
+    :moved(_) | :removed | :outdated => none
+  }
+}
+
+pub fn generation_in(detail: u64) -> Generation { Generation(detail >> 48) }
+
 // Writes the header over the start of a packet.
 pub fn write(header: Header, edit packet: [u8]) {
   require packet.size >= header_size
@@ -50,7 +64,7 @@ pub fn write(header: Header, edit packet: [u8]) {
   claim parse(packet) == header
 
   (code, detail): (u64, u64) = match header.kind {
-    :unicast => (0x0100, 0)
+    :unicast(generation) => (0x0100, u64(generation) << 48)
     :broadcast(serial) => (0x0101, serial)
     :relayed(serial) => (0x0102, serial)
     :moved(host) => (0x0103, u64(host))
@@ -75,7 +89,7 @@ pub fn parse(packet: [u8]) -> Header? {
   first = packet.load_be64(0)
   detail = packet.load_be64(28)
   kind: Kind = match first >> 48 {
-    0x0100 => :unicast
+    0x0100 => :unicast(generation_in(detail))
     0x0101 => :broadcast(detail)
     0x0102 => :relayed(detail)
     0x0103 => :moved(try HostAddress.of(detail))

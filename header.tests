@@ -22,6 +22,16 @@ test "the format, worked by hand" {
     )
 }
 
+test "every frame has its origin's generation in the same two bytes" {
+  serial: u64 = 0x0102_0000_0000_0009
+  header = Header {
+    ..sample,
+    kind: each(Kind.unicast(0x0102), :broadcast(serial), :relayed(serial)),
+  }
+
+  expect written(header)[28..30] == [1, 2] and header.origin_generation() == 0x0102
+}
+
 test "a header reads back, and the frame is left alone" (header: Header, frame: List<u8>) {
   var packet = List.filled(header_size, u8(0)) + frame
   write(header, edit packet)

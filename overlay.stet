@@ -60,6 +60,8 @@ pub type Undelivered =
   | not_attached
   | malformed
   | wrong_host
+  // Drop the packet, since it will never be accepted.
+  | from_failed_host
 
 pub Undelivered is Shown {
   fn text(self) -> Text {
@@ -69,6 +71,7 @@ pub Undelivered is Shown {
       :not_attached => "the sender isn't attached to this host"
       :malformed => "the packet is too short, or its header is damaged"
       :wrong_host => "the packet is addressed to another host"
+      :from_failed_host => "the frame started on a host that has been declared failed"
     }
   }
 }
@@ -390,7 +393,7 @@ pub fn Host.send(edit self, sender: Machine, edit packet: [u8]) fails Undelivere
     addressee.mac.is_group()
       or ((old self).locate(addressee) is some(known)
         and headers.parse(sent) == Header {
-          kind: :unicast,
+          kind: :unicast(old @generation),
           machine: addressee,
           to,
           origin: old @address,
@@ -457,12 +460,16 @@ pub fn Host.send(edit self, sender: Machine, edit packet: [u8]) fails Undelivere
 
   if not has_frame(packet) { fail :malformed }
   if not @has(sender) { fail :not_attached }
+  if @failures.has(@address, @generation) { fail :from_failed_host }
   target = Machine { tenant: sender.tenant, mac: Mac(packet.load_be64(headroom) >> 16) }
   if target.mac.is_group() { return @broadcast(sender, edit packet) }
   if @has(target) { return Links.deliver(target, packet[headroom..]) }
 
   (to, version) = @next_hop(target, newer_than: 0) else fail :needs_location(target)
-  transmit(Header { kind: :unicast, machine: target, to, origin: @address, version }, edit packet)
+  transmit(
+    Header { kind: :unicast(@generation), machine: target, to, origin: @address, version },
+    edit packet,
+  )
 }
 
 // Handles a packet from the wire. If it has to be forwarded, its header is rewritten in place.
@@ -498,7 +505,7 @@ pub fn Host.receive(edit self, edit packet: [u8]) fails Undelivered uses Links {
 
   // A unicast frame is delivered if its machine is here, and otherwise follows any newer location.
   claim if headers.parse(old packet) is some(came)
-      and came.kind is :unicast
+      and came.kind is :unicast(_)
       and came.to == @address
       and has_frame(old packet) {
     if @has(came.machine) {
@@ -529,7 +536,7 @@ pub fn Host.receive(edit self, edit packet: [u8]) fails Undelivered uses Links {
 
   // A straggler keeps its machine, its origin and its kind, and takes the version that it follows.
   claim if @arrival(old packet) is some(came)
-      and came.kind is :unicast | :relayed(_)
+      and came.kind is :unicast(_) | :relayed(_)
       and not @has(came.machine)
       and not @relays(came)
       and @onward(came.machine, came.version) is some(to)
@@ -639,18 +646,24 @@ pub fn Host.receive(edit self, edit packet: [u8]) fails Undelivered uses Links {
   header = headers.parse(packet) else fail :malformed
   if header.to != @address { fail :wrong_host }
   Header { machine, origin, version, .. } = header
+  if header.origin_generation() is some(generation) and @failures.has(origin, generation) {
+    fail :from_failed_host
+  }
+
   match header.kind {
     :moved(host) => @learn(Location { machine, host, version })
     :removed => @learn(Location { machine, host: none, version })
     :outdated => @learn_version(machine.tenant, version)
     _ if not has_frame(packet) => fail :malformed
-    :unicast if @has(machine) => Links.deliver(machine, packet[headroom..])
+    :unicast(_) if @has(machine) => Links.deliver(machine, packet[headroom..])
     :relayed(_) if @departure(machine, version) is some(departure) =>
       @relay(header, departure, edit packet)
     :relayed(serial) if @has(machine) => if @admit(machine, origin, serial) {
       Links.deliver(machine, packet[headroom..])
     }
-    :unicast | :relayed(_) => if not @forward(header, edit packet) { fail :needs_location(machine) }
+    :unicast(_) | :relayed(_) => if not @forward(header, edit packet) {
+      fail :needs_location(machine)
+    }
     :broadcast(serial) => {
       @deliver_to_all(machine.tenant, origin, serial, packet[headroom..])
       prove every Links.deliver(to, _) returned _ { not @awaits(to, origin, serial) }
@@ -694,7 +707,10 @@ fn Host.broadcast(edit self, sender: Machine, edit packet: [u8]) fails Undeliver
   edit segment = @segments.get(tenant) else panic("an attached machine is in a segment")
   version = segment.audience.version
   if version < segment.newest_version { fail :needs_audience(tenant) }
-  serial = segment.last_serial.checked_add(1) else panic("2^48 broadcasts take years")
+
+  // One more would be the number of a replacement's broadcast.
+  if segment.last_serial % (1 << 48) == (1 << 48) - 1 { panic("2^48 broadcasts take years") }
+  serial = segment.last_serial + 1
   segment.last_serial = serial
 
   machine = Machine { tenant, mac: everyone }
@@ -930,7 +946,7 @@ spec fn broadcast_id(packet: [u8]) -> (HostAddress, u64)? {
   header = try headers.parse(packet)
   match header.kind {
     :broadcast(serial) | :relayed(serial) => (header.origin, serial)
-    :unicast | :moved(_) | :removed | :outdated => none
+    :unicast(_) | :moved(_) | :removed | :outdated => none
   }
 }
 
@@ -957,7 +973,7 @@ spec fn news_in(header: Header) -> Location? {
   match header.kind {
     :moved(host) => Location { machine, host, version }
     :removed => Location { machine, host: none, version }
-    :unicast | :broadcast(_) | :relayed(_) | :outdated => none
+    :unicast(_) | :broadcast(_) | :relayed(_) | :outdated => none
   }
 }
 
@@ -1088,7 +1104,7 @@ spec fn Host.owes_correction(self, came: Header) -> Bool {
   tenant = came.machine.tenant
   has_left = not @has(came.machine) and (@locate(came.machine)?.version else 0) > came.version
   came.origin != @address and match came.kind {
-    :unicast => has_left
+    :unicast(_) => has_left
     :relayed(_) => has_left or @relays(came)
     :broadcast(_) =>
       @relays(came) or (not @serves(tenant) and @newest_version(tenant) > came.version)

@@ -45,12 +45,15 @@ type Life {
 fn Life.is_attached(self) -> Bool { @in_transit is none }
 fn Life.is_removed(self) -> Bool { @orders.any(order => order.host is none) }
 
+// A host, and how many had failed at its address before it.
+data Origin { host: Int, earlier: Int }
+
 // The ids of the machines that have stayed attached since it was sent, leaving out any that its
 // host hadn't been told of, and the ids of those that know it.
-data Broadcast { tenant: Tenant, stayed: Set<Int>, heard_by: Set<Int> }
+data Broadcast { origin: Origin, tenant: Tenant, stayed: Set<Int>, heard_by: Set<Int> }
 
 // A frame for one machine, and how many copies of it are on the wires or held.
-data Unicast { to: Machine, frame: List<u8>, copies: Int }
+data Unicast { origin: Origin, to: Machine, frame: List<u8>, copies: Int }
 
 type Trial {
   rack: Rack,
@@ -69,6 +72,7 @@ type Trial {
   held: List<(HostAddress, List<u8>)> = [],
   // The hosts that have ever been in each tenant's audience.
   used: Set<(Tenant, Int)> = Set(),
+  failed: List<Origin> = [],
 }
 
 // Acts on a machine from this position on.
@@ -198,6 +202,7 @@ fn Trial.attach(edit self, at: Int) {
 
 // Takes README.md's steps. The packets that are on their way to the host reach its replacement.
 fn Trial.crash(edit self, host: Int) {
+  @failed.push(@origin(host))
   lost = @rack.fail_host(host).lost
   @rack.replace_host(host)
   for (to, packet) in @held {
@@ -258,7 +263,13 @@ fn Trial.broadcast(edit self, at: Int) {
     if is_owed { some(life.id) } else { none }
   })
 
-  @sent.push(Broadcast { tenant: machine.tenant, stayed: Set.of(stayed), heard_by: Set.of([id]) })
+  @sent.push(Broadcast {
+    origin: @origin(host),
+    tenant: machine.tenant,
+    stayed: Set.of(stayed),
+    heard_by: Set.of([id]),
+  })
+
   @check_deliveries(host)
 }
 
@@ -269,7 +280,7 @@ fn Trial.unicast(edit self, at: Int, mac: Mac) {
   payload = u32(@unicasts.size).be_bytes()
   if not @rack.send_with_lookups(host, machine, mac, payload) { return @check_refusal(to, host) }
   frame = copy new_packet(mac, machine.mac, 0x0800, payload)[headroom..]
-  @unicasts.push(Unicast { to, frame, copies: 1 })
+  @unicasts.push(Unicast { origin: @origin(host), to, frame, copies: 1 })
   @check_deliveries(host)
 }
 
@@ -290,8 +301,25 @@ fn Trial.repeat(edit self, at: Int) {
 
 fn Trial.retry(edit self) { @rack.output.packets.append(replace(edit @held, [])) }
 
+fn Trial.origin(self, host: Int) -> Origin {
+  Origin { host, earlier: @failed.count(origin => origin.host == host) }
+}
+
+fn Trial.origin_of(self, frame: [u8]) -> Origin? {
+  if unicast_number(frame) is some(number) { return @unicasts[number].origin }
+  @sent[try broadcast_number(frame)].origin
+}
+
 fn Trial.carry(edit self, at: Int) {
-  host = @rack.output.packets[at].0
+  (host, came) = @rack.output.packets[at]
+  if @origin_of(came[headroom..]) is some(origin) and @failed.has(origin) {
+    if unicast_number(came[headroom..]) is some(number) { @unicasts[number].copies -= 1 }
+    waiting = @rack.output.packets.size
+    expect @rack.carry_with_lookups(at) fails :from_failed_host
+    expect @rack.output.packets.size == waiting - 1 and @rack.reached() == []
+    return
+  }
+
   if @rack.carry_with_lookups(at) is some(packet) {
     if unicast_number(packet[headroom..]) is some(number) {
       @check_refusal(@unicasts[number].to, Int(host))
