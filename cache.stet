@@ -1,10 +1,10 @@
 // What one host has heard about where machines are. It can be out of date, but never goes back.
 
-import ./address { HostAddress, Machine, Version }
+import ./address { Generation, HostAddress, Machine, Version }
 import ./directory { Location }
 
 // A Location without its machine, which is the key. Smaller entries make for faster lookups.
-type Entry { host: HostAddress?, version: Version }
+type Entry { host: HostAddress?, generation: Generation, version: Version }
 
 // A removed machine keeps its entry, or a late message could bring it back.
 pub type LocationCache { entries: Map<Machine, Entry> }
@@ -14,7 +14,7 @@ pub fn LocationCache.new() -> LocationCache { LocationCache { entries: Map() } }
 
 pub fn LocationCache.get(self, machine: Machine) -> Location? {
   entry = try @entries.get(machine)
-  Location { machine, host: entry.host, version: entry.version }
+  Location { machine, host: entry.host, generation: entry.generation, version: entry.version }
 }
 
 // Keeps a location if it's newer than the one that's known, and returns whether it was.
@@ -31,7 +31,12 @@ pub fn LocationCache.learn(edit self, location: Location) -> ignorable Bool {
     return false
   }
 
-  @entries[location.machine] = Entry { host: location.host, version: location.version }
+  @entries[location.machine] = Entry {
+    host: location.host,
+    generation: location.generation,
+    version: location.version,
+  }
+
   true
 }
 

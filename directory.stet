@@ -32,7 +32,14 @@ pub fn Change.location(self) -> Location {
 
 // The hosts that want a tenant's broadcasts, as of a version: those that have one of its machines,
 // or may have until a move or a removal is finished.
-pub data Audience { tenant: Tenant, hosts: List<HostAddress>, version: Version }
+pub data Audience {
+  tenant: Tenant,
+  hosts: List<HostAddress>,
+  version: Version,
+  // How many failures had been declared. One may cut the trail of moves that an earlier audience
+  // relies on, even if it doesn't change the tenant's version.
+  failures: Size = 0,
+}
 
 // What a host's failure did. Both lists are in order of tenant, and then address.
 pub data Declaration {
@@ -301,8 +308,9 @@ pub fn Directory.audience(self, tenant: Tenant) -> Audience {
   claim every host: HostAddress { result.hosts.has(host) == @reaches(tenant, host) }
   claim every host: HostAddress { result.hosts.has(host) == @may_be_on(tenant, host) }
 
-  entry = @tenants.get(tenant) else return Audience { tenant, hosts: [], version: 0 }
-  Audience { tenant, hosts: entry.location_counts.keys(), version: entry.version }
+  failures = @failures.newest
+  entry = @tenants.get(tenant) else return Audience { tenant, hosts: [], version: 0, failures }
+  Audience { tenant, hosts: entry.location_counts.keys(), version: entry.version, failures }
 }
 
 // The version of the tenant's latest change, or 0 if it has had none.

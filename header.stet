@@ -13,7 +13,7 @@
 //   36     4  the CRC-32C of the bytes above
 //
 // If there's a frame, the two bytes at 28 are the generation of the host that it started from. So
-// each generation has its own serial numbers.
+// each generation has its own serial numbers. For a machine that moved, they're its new host's.
 
 must not panic
 
@@ -32,7 +32,7 @@ pub type Kind =
   // A broadcast that's following one machine which moved.
   | relayed(u64)
   // These three are corrections, and have no frame.
-  | moved(HostAddress)
+  | moved(HostAddress, Generation)
   | removed
   // A broadcast came to a host with none of its tenant's machines, by an older audience than this.
   | outdated
@@ -50,7 +50,7 @@ pub fn Header.origin_generation(self) -> Generation? {
   match @kind {
     :unicast(generation) => generation
     :broadcast(serial) | :relayed(serial) => generation_in(serial)
-    :moved(_) | :removed | :outdated => none
+    :moved(_, _) | :removed | :outdated => none
   }
 }
 
@@ -67,7 +67,7 @@ pub fn write(header: Header, edit packet: [u8]) {
     :unicast(generation) => (0x0100, u64(generation) << 48)
     :broadcast(serial) => (0x0101, serial)
     :relayed(serial) => (0x0102, serial)
-    :moved(host) => (0x0103, u64(host))
+    :moved(host, generation) => (0x0103, (u64(generation) << 48) | u64(host))
     :removed => (0x0104, 0)
     :outdated => (0x0105, 0)
   }
@@ -92,7 +92,7 @@ pub fn parse(packet: [u8]) -> Header? {
     0x0100 => :unicast(generation_in(detail))
     0x0101 => :broadcast(detail)
     0x0102 => :relayed(detail)
-    0x0103 => :moved(try HostAddress.of(detail))
+    0x0103 => :moved(try HostAddress.of(detail & 0xffff_ffff_ffff), generation_in(detail))
     0x0104 => :removed
     0x0105 => :outdated
     else => return none

@@ -50,7 +50,7 @@ test "a header with any bit flipped is refused" {
 }
 
 test "another format, an unknown kind or an oversized host is refused, despite a good checksum" {
-  var packet = written(Header { ..sample, kind: :moved(5) })
+  var packet = written(Header { ..sample, kind: :moved(5, 0) })
   (at, byte) = each((0, 2), (1, 6), (31, 1))
   packet[at] = u8(byte)
   packet.store_be32(checksum_at, checksum(packet))

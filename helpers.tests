@@ -78,18 +78,6 @@ pub fn Rack.restart(edit self, host: Int) {
   @replace_host(host)
 }
 
-pub fn Rack.relocate(edit self, machine: Machine, crashed: Int) {
-  location = @directory.locate(machine) else return
-  for edit host in @hosts {
-    if host.locate(machine)?.host == HostAddress(crashed) { host.learn(location) }
-  }
-}
-
-pub fn Rack.tell_every_host(edit self, tenant: Tenant) {
-  version = @directory.version(tenant)
-  for edit host in @hosts { host.learn_version(tenant, version) }
-}
-
 pub fn Rack.attach(edit self, take guest: Guest) {
   host = Int(guest.host)
   @hosts[host].attach(guest)

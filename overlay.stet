@@ -52,8 +52,9 @@ pub port Links {
 // Why a packet went no further. The packet is left as it was, so the call can be made again.
 pub type Undelivered =
   // Give `learn` the directory's answer, and try again if that's news. If it isn't, the machine is
-  // on its way to this host, and the packet can be tried again once it's attached. If the directory
-  // has no such machine, drop the packet, since a tenant can send to any address.
+  // on its way to this host or to one that has failed, and the packet can be tried again once it's
+  // attached. If the directory has no such machine, drop the packet, since a tenant can send to any
+  // address.
   | needs_location(Machine)
   // Give `learn_audience` the directory's answer, and try again.
   | needs_audience(Tenant)
@@ -98,7 +99,7 @@ pub data HostOptions {
 type Stay { mac: Mac, added: Version, arrived: Version, left: Version }
 
 // The other host that a machine last left for, and the version that took it there.
-type Departure { to: HostAddress, version: Version }
+type Departure { to: HostAddress, generation: Generation, version: Version }
 
 // The part of one tenant's network that's on one host.
 type Segment {
@@ -107,7 +108,7 @@ type Segment {
   stays: List<Stay> = [],
   // The machines that have left for another host and not come back, by the version that added each.
   departures: Map<Version, Departure> = Map(),
-  // The audience is out of date if it's older than the newest version that this host has heard of.
+  // The audience is out of date if it's older than a version or failure that this host knows of.
   audience: Audience,
   newest_version: Version = 0,
   last_serial: u64,
@@ -251,7 +252,7 @@ pub fn Host.detach(edit self, next: Change) -> Guest? fails DetachError {
   // Broadcasts follow it from now on, and still follow those that left before, and no others.
   claim if succeeds and (old self).guest(next.machine) is some(was) {
     departure = if next.host is some(to) and to != @address {
-      some(Departure { to, version: next.version })
+      some(Departure { to, generation: next.generation, version: next.version })
     } else {
       (old self).last_departure(next.machine.tenant, was.added)
     }
@@ -298,7 +299,11 @@ pub fn Host.detach(edit self, next: Change) -> Guest? fails DetachError {
   stay = Stay { mac, added: guest.added, arrived: guest.version, left: next.version }
   segment.stays.insert(segment.ended_by(stay.left), stay)
   if to != @address {
-    segment.departures[guest.added] = Departure { to, version: next.version }
+    segment.departures[guest.added] = Departure {
+      to,
+      generation: next.generation,
+      version: next.version,
+    }
   }
 
   guest.readdress(to, next.generation, next.version)
@@ -348,7 +353,8 @@ pub fn Host.learn_audience(edit self, take audience: Audience) {
   }
 
   edit segment = @segments.get(audience.tenant) else return
-  if audience.version > segment.audience.version { segment.audience = audience }
+  known = (segment.audience.version, segment.audience.failures)
+  if (audience.version, audience.failures) > known { segment.audience = audience }
 }
 
 // Shuts out a failed host, but not its replacement. Notices may come late, twice or out of order.
@@ -651,7 +657,7 @@ pub fn Host.receive(edit self, edit packet: [u8]) fails Undelivered uses Links {
   }
 
   match header.kind {
-    :moved(host) => @learn(Location { machine, host, version })
+    :moved(host, generation) => @learn(Location { machine, host, generation, version })
     :removed => @learn(Location { machine, host: none, version })
     :outdated => @learn_version(machine.tenant, version)
     _ if not has_frame(packet) => fail :malformed
@@ -706,7 +712,9 @@ fn Host.broadcast(edit self, sender: Machine, edit packet: [u8]) fails Undeliver
   tenant = sender.tenant
   edit segment = @segments.get(tenant) else panic("an attached machine is in a segment")
   version = segment.audience.version
-  if version < segment.newest_version { fail :needs_audience(tenant) }
+  if version < segment.newest_version or segment.audience.failures < @failures.newest {
+    fail :needs_audience(tenant)
+  }
 
   // One more would be the number of a replacement's broadcast.
   if segment.last_serial % (1 << 48) == (1 << 48) - 1 { panic("2^48 broadcasts take years") }
@@ -826,7 +834,7 @@ fn Host.relay_and_correct(self, header: Header, serial: u64, edit packet: [u8]) 
       if @relayed_copy(header, done) is some(went) { has_relayed and was_sent(went) }
     }
 
-    departure = segment.departure_after(stay, header.version) else continue
+    departure = segment.departure_after(stay, header.version, @failures) else continue
     machine = Machine { tenant, mac: stay.mac }
     @relay(Header { ..header, kind: :relayed(serial), machine }, departure, edit packet)
     has_relayed = true
@@ -854,7 +862,7 @@ fn Host.departure(self, machine: Machine, version: Version) -> Departure? {
   segment = try @segments.get(machine.tenant)
   for stay in segment.ended_since(version) {
     if stay.mac != machine.mac { continue }
-    if segment.departure_after(stay, version) is some(departure) { return departure }
+    if segment.departure_after(stay, version, @failures) is some(departure) { return departure }
   }
 
   none
@@ -862,9 +870,11 @@ fn Host.departure(self, machine: Machine, version: Version) -> Departure? {
 
 // Where a packet with this version follows a stay's machine. If the stay began later, the host that
 // had the machine before is the one to send a copy after it. The machine's last departure skips any
-// trips that brought it back here.
-fn Segment.departure_after(self, stay: Stay, version: Version) -> Departure? {
+// trips that brought it back here. Nothing follows it to a failed host, and a sender that has been
+// told doesn't need that, since its audience is newer than the move.
+fn Segment.departure_after(self, stay: Stay, version: Version, failed: Failures) -> Departure? {
   departure = try @departures.get(stay.added)
+  if failed.has(departure.to, departure.generation) { return none }
   if stay.arrived <= version < departure.version { departure } else { none }
 }
 
@@ -893,10 +903,10 @@ fn Host.forward(self, header: Header, edit packet: [u8]) -> Bool {
 
 // Each straggler gets its own correction, so one that's lost needs no timer to send it again.
 fn Host.correct_origin(self, straggler: Header) {
-  Location { host, version, .. } = @locate(straggler.machine) else return
+  Location { host, generation, version, .. } = @locate(straggler.machine) else return
   if version <= straggler.version or straggler.origin == @address { return }
 
-  @correct(straggler, if host is some(moved_to) { :moved(moved_to) } else { :removed }, version)
+  @correct(straggler, if host is some(to) { :moved(to, generation) } else { :removed }, version)
 }
 
 fn Host.correct(self, straggler: Header, kind: headers.Kind, version: Version) {
@@ -907,10 +917,12 @@ fn Host.correct(self, straggler: Header, kind: headers.Kind, version: Version) {
   )
 }
 
-// The other host that has a machine, and the version that says so, if that's new enough.
+// The other host that has a machine, and the version that says so, if that's new enough and the
+// host hasn't failed.
 fn Host.next_hop(self, machine: Machine, newer_than: Version) -> (HostAddress, Version)? {
   location = try @locate(machine)
   host = try location.host
+  if @failures.has(host, location.generation) { return none }
   if location.version > newer_than and host != @address { (host, location.version) } else { none }
 }
 
@@ -938,7 +950,7 @@ fn has_frame(packet: [u8]) -> Bool { packet.size >= headroom + frame_header_size
 spec fn tenant_of(packet: [u8]) -> Tenant? { headers.parse(packet)?.machine.tenant }
 
 spec fn is_correction(packet: [u8]) -> Bool {
-  headers.parse(packet) is some(header) and header.kind is :moved(_) | :removed | :outdated
+  headers.parse(packet) is some(header) and header.kind is :moved(_, _) | :removed | :outdated
 }
 
 // The origin and serial number that all copies of a broadcast share, or none for any other packet.
@@ -946,7 +958,7 @@ spec fn broadcast_id(packet: [u8]) -> (HostAddress, u64)? {
   header = try headers.parse(packet)
   match header.kind {
     :broadcast(serial) | :relayed(serial) => (header.origin, serial)
-    :unicast(_) | :moved(_) | :removed | :outdated => none
+    :unicast(_) | :moved(_, _) | :removed | :outdated => none
   }
 }
 
@@ -971,7 +983,7 @@ spec fn Host.arrival(self, packet: [u8]) -> Header? {
 spec fn news_in(header: Header) -> Location? {
   Header { machine, version, .. } = header
   match header.kind {
-    :moved(host) => Location { machine, host, version }
+    :moved(host, generation) => Location { machine, host, generation, version }
     :removed => Location { machine, host: none, version }
     :unicast(_) | :broadcast(_) | :relayed(_) | :outdated => none
   }
@@ -1052,7 +1064,8 @@ spec fn Host.sets_departure(
 spec fn Host.relayed_copy(self, came: Header, stay: Stay) -> Header? {
   (:broadcast(serial) | :relayed(serial)) = came.kind else return none
   machine = Machine { tenant: came.machine.tenant, mac: stay.mac }
-  Departure { to, version } = try @last_departure(machine.tenant, stay.added)
+  Departure { to, generation, version } = try @last_departure(machine.tenant, stay.added)
+  if @failures.has(to, generation) { return none }
   is_addressee = came.kind is :broadcast(_) or came.machine == machine
   was_here = stay.arrived <= came.version < stay.left
   if not (is_addressee and was_here and version > came.version) { return none }
@@ -1108,7 +1121,7 @@ spec fn Host.owes_correction(self, came: Header) -> Bool {
     :relayed(_) => has_left or @relays(came)
     :broadcast(_) =>
       @relays(came) or (not @serves(tenant) and @newest_version(tenant) > came.version)
-    :moved(_) | :removed | :outdated => false
+    :moved(_, _) | :removed | :outdated => false
   }
 }
 

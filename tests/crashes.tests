@@ -21,14 +21,11 @@ fn before_crash() -> Rack {
 }
 
 // Starts red 2 again on this host.
-fn Rack.recover(edit self, host: Int, relocates: Bool = true) {
-  @restart(crashed)
+fn Rack.recover(edit self, host: Int) {
+  expect @fail_host(crashed).lost == [red(2)]
+  if host == crashed or each(false, true) { @replace_host(crashed) }
   @add(red(2), host)
   @announce(1)
-  for machine in [red(2), blue(2)] {
-    if relocates { @relocate(machine, crashed) }
-    @tell_every_host(machine.tenant)
-  }
 }
 
 // Carries every packet, and returns those who got a frame. A host that's down loses its packets.
@@ -48,14 +45,20 @@ test "after the steps, frames and broadcasts arrive without the crashed host" {
   var rack = before_crash()
   rack.recover(host: 4)
   (sender, other) = each((red(1), red(2)), (blue(1), blue(2)))
-  if each(false, true) { rack.send(0, sender, to: 2) } else { rack.broadcast_lazily(0, sender) }
+  if each(false, true) {
+    expect rack.send_with_lookups(0, sender, to: 2)
+  } else {
+    rack.broadcast_lazily(0, sender)
+  }
+
   expect not rack.waiting().has(crashed)
   expect rack.arrivals(is_down: true) == [other]
 }
 
-test "a host that isn't given a location loses frames until the replacement corrects it" {
+test "a host that isn't told loses frames until the replacement corrects it" {
   var rack = before_crash()
-  rack.recover(host: 4, relocates: false)
+  rack.restart(crashed)
+  rack.add(red(2), host: 4)
   (sender, other) = each((red(1), red(2)), (blue(1), blue(2)))
   for (is_down, reached) in [(true, 0), (false, 1), (true, 1)] {
     rack.send(0, sender, to: 2)
@@ -65,16 +68,17 @@ test "a host that isn't given a location loses frames until the replacement corr
 
 test "a machine that had left the crashed host misses broadcasts until their host is told" {
   var rack = before_crash()
-  rack.restart(crashed)
+  notice = rack.fail_host(crashed, untold: 0).notice
+  rack.replace_host(crashed)
   rack.broadcast_lazily(0, blue(1))
   expect rack.arrivals() == []
 
-  rack.tell_every_host(2)
+  rack.hosts[0].learn_failure(notice)
   rack.broadcast_lazily(0, blue(1))
   expect rack.arrivals() == [blue(2)]
 }
 
-test "the replacement's broadcasts are heard, and so is a late one from before the crash, once" {
+test "the replacement's broadcasts are heard, but not a late one from before the crash" {
   var rack = before_crash()
   rack.broadcast(crashed, red(2))
   expect rack.arrivals() == [red(1)]
@@ -84,11 +88,12 @@ test "the replacement's broadcasts are heard, and so is a late one from before t
   rack.recover(host: crashed)
   rack.broadcast_lazily(crashed, red(2))
   expect rack.arrivals() == [red(1)]
-  rack.output.packets = [late, late]
-  expect rack.arrivals() == [red(1)]
+  rack.output.packets = [late]
+  expect rack.carry(0) fails :from_failed_host
+  expect rack.arrivals() == []
 }
 
-test "a late correction can name the crashed host, and then only a replacement mends it" {
+test "a late correction can name the crashed host, but sends no frame there" {
   var rack = before_crash()
   rack.add(red(3), host: 1)
   rack.look_up(red(3), host: 0)
@@ -99,12 +104,10 @@ test "a late correction can name the crashed host, and then only a replacement m
   expect rack.waiting() == [0]
 
   rack.recover(host: 4)
-  rack.relocate(red(3), crashed)
   expect rack.arrivals(is_down: true) == [red(3)]
-  for (is_down, reached) in [(true, 0), (false, 1), (true, 1)] {
-    rack.send(0, red(1), to: 3)
-    expect rack.arrivals(is_down) == List.filled(reached, red(3))
-  }
+  expect rack.hosts[0].locate(red(3))?.host == crashed
+  expect rack.send_with_lookups(0, red(1), to: 3)
+  expect rack.waiting() == [3] and rack.arrivals() == [red(3)]
 }
 
 test "finishing a removal that was already recorded spares a new machine with that address" {
@@ -113,28 +116,57 @@ test "finishing a removal that was already recorded spares a new machine with th
   rack.add(red(2), host: 4)
   rack.announce(1)
 
-  rack.restart(crashed)
+  rack.fail_host(crashed)
+  rack.replace_host(crashed)
   rack.finish(removal)
-  rack.relocate(red(2), crashed)
-  rack.tell_every_host(1)
-  rack.send(0, red(1), to: 2)
+  expect rack.send_with_lookups(0, red(1), to: 2)
   rack.broadcast_lazily(0, red(1))
   expect rack.waiting() == [4, 4] and rack.arrivals() == [red(2), red(2)]
 }
 
-test "a replacement that a machine never reached gets its broadcasts until it's given the version" {
+test "a replacement that a machine never reached gets its broadcasts until their host is told" {
   var rack = Rack()
   for host in 0..2 { rack.add(red(Mac(host)), host) }
   _ = rack.directory.move(red(1), crashed)
   rack.hosts[0].learn_audience(rack.directory.audience(1))
   rack.move(red(1), from: 1, to: 1)
-  rack.restart(crashed)
+  notice = rack.fail_host(crashed, untold: 0).notice
+  rack.replace_host(crashed)
   for _ in 0..2 {
     rack.broadcast_lazily(0, red(0))
     expect rack.waiting() == [1, crashed] and rack.arrivals() == [red(1)]
   }
 
-  rack.tell_every_host(1)
+  rack.hosts[0].learn_failure(notice)
   rack.broadcast_lazily(0, red(0))
   expect rack.waiting() == [1]
+}
+
+test "a broadcast from before the crash isn't relayed to the crashed host" {
+  var rack = Rack()
+  for host in 0..2 { rack.add(red(Mac(host)), host) }
+  rack.add(red(9), host: 1)
+  rack.broadcast(0, red(0))
+  trail: List<Int> = if each(false, true) { [1, crashed, 3] } else { [1, 4, crashed, 3] }
+  for at in 1..trail.size { rack.move(red(1), from: trail[at - 1], to: trail[at]) }
+  rack.fail_host(crashed)
+  while rack.waiting().first() is some(host) {
+    expect host != crashed
+    rack.carry_with_lookups(0)
+  }
+
+  // A copy that's already following just one machine can wait for a lookup.
+  expect rack.reached() == [red(9)] + List.filled(Int(trail.has(4)), red(1))
+}
+
+test "stragglers and corrections lead to a replacement, with no lookup" {
+  var rack = before_crash()
+  rack.fail_host(crashed)
+  rack.replace_host(crashed)
+  rack.look_up(blue(2), host: 0)
+  if each(false, true) { rack.send(0, blue(1), to: 2) } else { rack.broadcast(0, blue(1)) }
+  rack.move(blue(2), from: 3, to: crashed)
+  for host in [3, crashed, 0] { rack.carry(host) }
+  rack.send(0, blue(1), to: 2)
+  expect rack.waiting() == [crashed] and rack.arrivals() == [blue(2), blue(2)]
 }

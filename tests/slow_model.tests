@@ -233,11 +233,6 @@ fn Trial.crash(edit self, host: Int) {
   }
 
   for machine in stopped { @add(machine, @any_host()) }
-  for (tenant, used) in @used {
-    if used != host { continue }
-    for mac in 0..3 { @rack.relocate(Machine { tenant, mac: Mac(mac) }, host) }
-    @rack.tell_every_host(tenant)
-  }
 }
 
 fn Trial.finish(edit self) {
