@@ -35,6 +35,11 @@ pub fn Rack.announce(edit self, tenant: Tenant) {
   for host in audience.hosts { @hosts[Int(host)].learn_version(tenant, audience.version) }
 }
 
+pub fn Rack.start(edit self, machine: Machine, host: Int) {
+  @add(machine, host)
+  @announce(machine.tenant)
+}
+
 pub fn Rack.move(edit self, machine: Machine, from: Int, to: Int) {
   @hand_over(from, @directory.move(machine, HostAddress(to)))
 }

@@ -1,11 +1,13 @@
 // Declaring a host failed, telling the others, and replacing it.
 
-import overlay { Host, Machine }
+import overlay { Declaration, Host, Machine, Tenant, Version }
 import ../helpers { Output, Rack }
 
 const a = Machine { tenant: 7, mac: 0xa }
 const b = Machine { tenant: 7, mac: 0xb }
 const c = Machine { tenant: 7, mac: 0xc }
+const d = Machine { tenant: 9, mac: 0xd }
+const e = Machine { tenant: 9, mac: 0xe }
 const x = Machine { tenant: 8, mac: 0xa }
 const y = Machine { tenant: 8, mac: 0xb }
 
@@ -28,11 +30,6 @@ fn Rack.start_tenant(edit self, places: [(Machine, Int)]) {
   }
 }
 
-fn Rack.start(edit self, machine: Machine, host: Int) {
-  @add(machine, host)
-  @announce(machine.tenant)
-}
-
 // Carries every packet, and returns those who got a frame, in order of address.
 fn Rack.arrivals(edit self, avoided: Int? = none) -> List<Machine> {
   while @waiting().first() is some(host) {
@@ -53,6 +50,72 @@ fn Rack.receivers(edit self, host: Int, sender: Machine, target: Machine) -> Lis
 fn Rack.hearers(edit self, host: Int, sender: Machine) -> List<Machine> {
   @broadcast_lazily(host, sender)
   @arrivals()
+}
+
+fn Rack.audience(self, tenant: Tenant) -> List<Int> {
+  @directory.audience(tenant).hosts.map(host => Int(host)).sorted()
+}
+
+fn Rack.versions(self) -> (Version, Version) { (@directory.version(7), @directory.version(8)) }
+
+test "a failed host's machines are lost, nothing goes there, and they can start elsewhere" {
+  var rack = before_failure()
+  Declaration { lost, in_doubt, .. } = rack.fail_host(1)
+  expect lost == [b, x] and in_doubt == []
+  expect rack.audience(7) == [0, 2] and rack.audience(8) == [2]
+  versions = rack.versions()
+  rack.fail_host(1)
+  expect rack.versions() == versions
+
+  expect not rack.send_with_lookups(0, a, b.mac)
+  expect rack.waiting() == [] and rack.directory.locate(b) is none
+  rack.broadcast_lazily(0, a)
+  expect rack.waiting() == [2] and rack.arrivals() == [c]
+
+  rack.start(b, host: 3)
+  for _ in 0..5 { expect rack.send_with_lookups(0, a, b.mac) }
+  expect rack.waiting() == List.filled(5, 3)
+  for _ in 0..5 { rack.carry(3) }
+  expect rack.waiting() == [] and rack.reached() == List.filled(5, b)
+}
+
+test "a machine that had passed through the failed host is still reached" {
+  var rack = before_failure()
+  rack.start_tenant([(d, 0), (e, 2)])
+  rack.move(e, from: 2, to: 1)
+  rack.move(e, from: 1, to: 3)
+  Declaration { lost, in_doubt, .. } = rack.fail_host(1)
+  expect lost == [b, x] and in_doubt == []
+
+  for is_broadcast in each([true, false], [false, true]) {
+    if is_broadcast {
+      rack.broadcast_lazily(0, d)
+    } else {
+      expect rack.send_with_lookups(0, d, e.mac)
+    }
+
+    expect rack.arrivals(avoided: 1) == [e]
+  }
+}
+
+test "a late correction and old answers send nothing to the failed host" {
+  var rack = before_failure()
+  rack.move(c, from: 2, to: 1)
+  rack.send(0, a, c.mac)
+  for host in [2, 1] { rack.carry(host) }
+  location = rack.directory.locate(b) else panic("it was added")
+  audience = rack.directory.audience(7)
+  expect rack.fail_host(1).lost == [b, c, x]
+
+  expect rack.waiting() == [0] and rack.arrivals() == [c]
+  rack.hosts[0].learn(location)
+  rack.hosts[0].learn_audience(audience)
+  for target in [b, c] { expect not rack.send_with_lookups(0, a, target.mac) }
+  rack.broadcast_lazily(0, a)
+  expect rack.arrivals(avoided: 1) == []
+
+  rack.start(c, host: 3)
+  expect rack.receivers(0, a, c) == [c]
 }
 
 test "a failed host's frames are refused, whenever they were sent and even once it's replaced" {
@@ -94,4 +157,61 @@ test "a failed host that's given its own notice sends nothing, even to its own m
   rack.hosts[1].learn_failure(notice)
   expect rack.send(1, b, each(a.mac, c.mac)) fails :from_failed_host
   expect rack.output == Output {}
+}
+
+test "a replacement is heard from its first frame, and no earlier notice shuts it out" {
+  var rack = before_failure()
+  for _ in 0..100 { expect rack.hearers(1, b) == [a, c] }
+  first = rack.fail_host(1).notice
+  versions = rack.versions()
+  expect rack.directory.add(b, 1) fails :host_failed
+  expect rack.directory.move(c, 1) fails :host_failed
+  expect rack.versions() == versions
+
+  rack.replace_host(1)
+  rack.start(b, host: 1)
+  for _ in 0..3 { expect rack.hearers(1, b) == [a, c] }
+
+  second = rack.fail_host(1).notice
+  rack.replace_host(1)
+  rack.start(b, host: 1)
+  for edit host in rack.hosts {
+    for notice in [second, first] { host.learn_failure(notice) }
+  }
+
+  expect rack.receivers(0, a, b) == [b] and rack.receivers(1, b, a) == [a]
+  expect rack.hearers(0, a) == [b, c] and rack.hearers(1, b) == [a, c]
+}
+
+test "machines that were moving from or to the failed host are in doubt, and can be settled" {
+  var rack = before_failure()
+  _ = rack.directory.move(b, 3)
+  doomed = rack.directory.move(c, 1)
+  Declaration { lost, in_doubt, .. } = rack.fail_host(1)
+  expect lost == [x] and in_doubt == [b, c] and rack.audience(7) == [0, 2, 3]
+  expect rack.hearers(0, a) == [c] and rack.hosts[2].has(c)
+
+  expect rack.hosts[2].detach(doomed) fails :host_failed
+  rack.replace_host(1)
+  expect rack.hosts[2].detach(doomed) fails :host_failed
+  rack.move(c, from: 2, to: 2)
+  rack.finish(rack.directory.remove(b))
+  rack.start(b, host: 3)
+
+  for target in [b, c] { expect rack.receivers(0, a, target) == [target] }
+  rack.broadcast_lazily(0, a)
+  expect rack.waiting().sorted() == [2, 3] and rack.arrivals() == [b, c]
+}
+
+test "a machine whose removal was recorded isn't lost, and nor is a new one with its address" {
+  var rack = before_failure()
+  removal = rack.directory.remove(b)
+  rack.start(b, host: 3)
+  Declaration { lost, in_doubt, .. } = rack.fail_host(1)
+  expect lost == [x] and in_doubt == []
+  expect rack.receivers(0, a, b) == [b] and rack.hearers(0, a) == [b, c]
+
+  answers = (rack.directory.locate(b), rack.directory.audience(7))
+  expect rack.directory.finish(removal) == []
+  expect (rack.directory.locate(b), rack.directory.audience(7)) == answers
 }

@@ -15,11 +15,6 @@ fn Rack.plan_move(edit self) -> ignorable Change {
   @directory.move(b, 2)
 }
 
-fn Rack.start(edit self, machine: Machine, host: Int) {
-  @add(machine, host)
-  @announce(machine.tenant)
-}
-
 // Broadcasts, carries every packet, and returns those who heard it, in order of address.
 fn Rack.hearers(edit self, host: Int, sender: Machine) -> List<Machine> {
   earlier = @output.frames.size
