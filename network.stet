@@ -8,7 +8,7 @@ pub module
 import random
 import ./overlay {
   Change, Directory, DirectoryError, Guest, Host, HostAddress, HostOptions, Links, Machine,
-  Undelivered,
+  StartError, Undelivered,
 }
 
 pub type Chance = F64 where 0.0 <= it <= 1.0
@@ -23,8 +23,8 @@ pub data Faults {
 
 pub data Delivery { to: Machine, frame: List<u8> }
 
-// Counts of packets: those that hosts put on the wires, those that the wires lost, and those that a
-// host dropped because their machine had been removed.
+// Counts of packets: those that hosts put on the wires, those that the wires lost, and those that
+// were dropped because their machine had been removed, or they were to or from a failed host.
 pub data Traffic { transmitted: Size = 0, lost: Size = 0, dropped: Size = 0 }
 
 pub type SendError = no_such_sender | no_such_destination | too_short
@@ -39,11 +39,13 @@ pub SendError is Shown {
   }
 }
 
-type InFlight { to: HostAddress, packet: List<u8> }
+type InFlight { from: HostAddress, to: HostAddress, packet: List<u8> }
 
 type Wires {
   faults: Faults,
   rng: random.Rng,
+  // The host that's using the wires, which Links doesn't say.
+  user: HostAddress = 0,
   in_flight: Deque<InFlight> = Deque(),
   deliveries: List<Delivery> = [],
   traffic: Traffic = Traffic {},
@@ -58,7 +60,7 @@ Wires is Links {
     }
 
     copies = if @rng.chance(@faults.duplication) { 2 } else { 1 }
-    for _ in 0..copies { @in_flight.push_back(InFlight { to, packet }) }
+    for _ in 0..copies { @in_flight.push_back(InFlight { from: @user, to, packet }) }
   }
 
   fn deliver(edit self, to: Machine, frame: [u8]) { @deliveries.push(Delivery { to, frame }) }
@@ -68,6 +70,12 @@ fn Wires.next_arrival(edit self) -> InFlight? {
   oldest = try @in_flight.pop_front()
   pick = if @faults.reorders { @rng.below(@in_flight.size + 1) } else { 0 }
   if pick == 0 { oldest } else { replace(edit @in_flight[pick - 1], oldest) }
+}
+
+fn Wires.cut_off(edit self, host: HostAddress) {
+  waiting = @in_flight.size
+  @in_flight.retain(packet => packet.from != host and packet.to != host)
+  @traffic.dropped += waiting - @in_flight.size
 }
 
 pub type Network {
@@ -111,12 +119,28 @@ pub fn Network.remove(edit self, machine: Machine) fails DirectoryError {
   @hand_over(from, @directory.remove(machine))
 }
 
+// Stops a host and tells the others. Returns its machines, which are lost, in order of tenant and
+// then address. None is ever in doubt, since a move here takes all its steps at once.
+pub fn Network.fail_host(edit self, host: HostAddress) -> List<Machine> {
+  declaration = @directory.declare_failed(host)
+  _ = @hosts.swap_remove(host)
+  for _, edit other in @hosts { other.learn_failure(declaration.notice) }
+  @wires.cut_off(host)
+  declaration.lost
+}
+
+// Starts an empty host at an address whose host has failed, or that has had none.
+pub fn Network.replace_host(edit self, host: HostAddress) fails StartError {
+  @hosts[host] = Host(@directory.start_host(host), @host_options)
+}
+
 pub fn Network.host_of(self, machine: Machine) -> HostAddress? { @directory.locate(machine)?.host }
 
 // Sends a packet, such as one from `overlay.new_packet`, from whichever host has the sender.
 pub fn Network.send(edit self, sender: Machine, edit packet: [u8]) fails SendError {
   at = @host_of(sender) else fail :no_such_sender
   edit host = @hosts.get(at) else panic("a machine's host has joined")
+  @wires.user = at
   loop {
     with Links = edit @wires { host.send(sender, edit packet) } catch e {
       if look_up(e, @directory, edit host) { continue }
@@ -135,11 +159,15 @@ pub fn Network.send(edit self, sender: Machine, edit packet: [u8]) fails SendErr
 // Carries one packet to its host. Returns false if the wires were empty.
 pub fn Network.step(edit self) -> ignorable Bool {
   var arrival = @wires.next_arrival() else return false
-  edit host = @hosts.get(arrival.to) else panic("packets go to hosts that have joined")
+  edit host = @hosts.get(arrival.to) else panic("packets go to hosts that are running")
+  @wires.user = arrival.to
   loop {
     with Links = edit @wires { host.receive(edit arrival.packet) } catch e {
       if look_up(e, @directory, edit host) { continue }
-      if e is not :needs_location(_) { panic("these wires don't damage or misdirect packets") }
+      if e is not :needs_location(_) | :from_failed_host {
+        panic("these wires don't damage or misdirect packets")
+      }
+
       @wires.traffic.dropped += 1
     }
 
@@ -164,8 +192,7 @@ fn Network.host(self, at: HostAddress) -> edit Host {
 fn Network.attach(edit self, take guest: Guest) {
   at = guest.host
   if not @hosts.has(at) {
-    permit = @directory.start_host(at) catch _ { panic("the address has had no host") }
-    @hosts[at] = Host(permit, @host_options)
+    @replace_host(at) catch _ { panic("the address has had no host") }
   }
 
   @host(at).attach(guest)

@@ -68,3 +68,57 @@ test "a frame that can't be sent or delivered is reported" {
   network.settle()
   expect network.traffic() == Traffic { transmitted: 2, dropped: 1 }
 }
+
+fn Network.arrivals(edit self) -> List<Machine> {
+  @settle()
+  @take_deliveries().map(delivery => delivery.to)
+}
+
+test "a host fails with packets on the wires, and is replaced" {
+  (a, b, c, x, y) = (red(1), red(2), red(3), blue(1), blue(2))
+  places = [(a, 0), (b, 1), (c, 2), (x, 1), (y, 2)]
+  var network = Network()
+  for (machine, host) in places { network.add(machine, HostAddress(host)) }
+  for (sender, _) in places {
+    for (other, _) in places {
+      if other.tenant == sender.tenant and other != sender { network.say(sender, other.mac, 0) }
+    }
+
+    network.say(sender, everyone, 0)
+  }
+
+  expect network.arrivals().size == 16
+  for (sender, other) in [(a, b), (b, a), (a, c)] { network.say(sender, other.mac, 1) }
+  expect network.fail_host(1) == [b, x]
+  expect network.arrivals() == [c] and network.traffic().dropped == 2
+  expect network.say(b, a.mac, 2) fails :no_such_sender
+  expect network.add(b, host: 1) fails :host_failed
+  expect network.move(c, to: 1) fails :host_failed
+  expect network.fail_host(1) == []
+
+  network.replace_host(1)
+  expect network.replace_host(1) fails :already_running
+  network.add(b, host: 1)
+  for (sender, other) in [(a, b), (b, a)] { network.say(sender, other.mac, 3) }
+  expect network.arrivals() == [b, a]
+}
+
+test "a forwarded frame is dropped if any host on its way fails, as is that host's correction" {
+  var network = pair(Faults {})
+  network.say(red(1), 2, 0)
+  network.move(red(2), to: 3)
+  network.step()
+  (host, dropped) = each((1, 2), (2, 2), (3, 1))
+  _ = network.fail_host(HostAddress(host))
+  expect network.arrivals() == [] and network.traffic() == Traffic { transmitted: 3, dropped }
+}
+
+test "a host that never joined can fail, and then doesn't join until it's replaced" {
+  var network = pair(Faults {})
+  expect network.fail_host(3) == []
+  expect network.move(red(2), to: 3) fails :host_failed
+  network.replace_host(3)
+  network.move(red(2), to: 3)
+  network.say(red(2), 1, 0)
+  expect network.arrivals() == [red(1)]
+}

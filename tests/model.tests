@@ -1,5 +1,5 @@
 // Compares the overlay with a plain version: one Ethernet switch for each tenant, which knows
-// nothing of hosts, moves or wires.
+// nothing of moves or wires, and of hosts only that a crash removes their machines.
 
 import overlay { HostAddress, Mac, Machine, Tenant, everyone, headroom, new_packet }
 import random
@@ -8,7 +8,7 @@ import overlay/network { Faults, Network }
 // Few tenants, addresses and hosts, so that they overlap.
 type TenantNumber = Int where 0 <= it < 2
 type Few = Int where 0 <= it < 4
-type Action = add(Few) | move(Few) | remove | unicast(Few) | broadcast | carry(Few)
+type Action = add(Few) | move(Few) | remove | unicast(Few) | broadcast | carry(Few) | crash(Few)
 data Step { tenant: TenantNumber, mac: Few, action: Action }
 
 data Sent {
@@ -34,6 +34,7 @@ fn Trial.apply(edit self, step: Step) {
   match step.action {
     :add(host) => if @machines.add(machine) { @network.add(machine, HostAddress(host)) }
     :carry(count) => for _ in 0..=count { @network.step() }
+    :crash(host) => @crash(HostAddress(host))
     _ if not @machines.has(machine) => expect @network.host_of(machine) is none
     :move(host) => @network.move(machine, HostAddress(host))
     :remove => @remove(machine)
@@ -46,6 +47,19 @@ fn Trial.apply(edit self, step: Step) {
 
 fn Trial.remove(edit self, machine: Machine) {
   @network.remove(machine)
+  @forget(machine)
+}
+
+// Frames that were sent before a crash may be lost, but every later one is still owed.
+fn Trial.crash(edit self, host: HostAddress) {
+  lost = @machines.filter(machine => @network.host_of(machine) == host)
+  expect Set.of(@network.fail_host(host)) == lost
+  @network.replace_host(host)
+  for machine in lost { @forget(machine) }
+  for edit sent in @sent { sent.owed.clear() }
+}
+
+fn Trial.forget(edit self, machine: Machine) {
   @machines.swap_remove(machine)
   for edit sent in @sent {
     sent.owed.swap_remove(machine)
@@ -121,7 +135,7 @@ test "the overlay agrees with a switch for each tenant" (steps: List<Step>, seed
 // Generated lists are short, and seldom move a machine several times under one frame.
 test "it also agrees over a long and busy run" (seed: u64) {
   var rng = random.new(seed)
-  steps = List.filled_by(400, _ => {
+  var steps = List.filled_by(400, _ => {
     few = rng.below(4)
     action: Action = match rng.below(20) {
       0 => :remove
@@ -135,5 +149,7 @@ test "it also agrees over a long and busy run" (seed: u64) {
     Step { tenant: rng.below(2), mac: rng.below(4), action }
   })
 
+  compare_on_all_wires(steps, seed)
+  for at in 40..400 by 60 { steps[at].action = :crash(rng.below(4)) }
   compare_on_all_wires(steps, seed)
 }
