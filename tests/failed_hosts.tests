@@ -150,6 +150,18 @@ test "they're refused when an untold host forwards them, even by a host that sta
   expect rack.waiting() == others and rack.reached() == []
 }
 
+test "they're refused even if the failed host still gets the directory's answers" {
+  var rack = before_failure()
+  rack.fail_host(1)
+  _ = rack.directory.start_host(1)
+  late = Machine { ..a, mac: 0xf }
+  rack.start(late, host: 3)
+  expect rack.send_with_lookups(1, b, late.mac)
+  rack.broadcast_lazily(1, b)
+  for host in [3, 0, 2, 3] { expect rack.carry(host) fails :from_failed_host }
+  expect rack.output == Output {}
+}
+
 test "a failed host that's given its own notice sends nothing, even to its own machines" {
   var rack = before_failure()
   rack.move(c, from: 2, to: 1)

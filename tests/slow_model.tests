@@ -3,8 +3,8 @@
 // where, and which have heard each broadcast, and counts the copies of each unicast frame.
 
 import overlay {
-  Change, Guest, HostAddress, Mac, Machine, Tenant, Version, frame_header_size, headroom,
-  new_packet,
+  Change, Declaration, Guest, HostAddress, Mac, Machine, Notice, Tenant, Version, frame_header_size,
+  headroom, new_packet,
 }
 import random
 import ../helpers { Rack }
@@ -28,6 +28,8 @@ type Action =
   | settle
   | repeat
   | crash
+  | notify
+  | replace_host
 
 // A machine, from when it's added until it's detached for good.
 type Life {
@@ -72,7 +74,15 @@ type Trial {
   held: List<(HostAddress, List<u8>)> = [],
   // The hosts that have ever been in each tenant's audience.
   used: Set<(Tenant, Int)> = Set(),
-  failed: List<Origin> = [],
+  running: List<Int>,
+  failed: List<(Origin, Notice)> = [],
+  // Each host, with each failed one that it has been told of or started after.
+  known_failures: Set<(Int, Origin)> = Set(),
+}
+
+fn Trial.new(host_count: Size, seed: u64) -> Trial {
+  running = List.filled_by(host_count, host => host)
+  Trial { rack: Rack(host_count), rng: random.new(seed), running }
 }
 
 // Acts on a machine from this position on.
@@ -108,10 +118,13 @@ fn Trial.apply(edit self, action: Action, from: Int = 0) {
       hosts = [Int(@any_host()), @lives[at].host, @lives[at].trail.last() else 0]
       @crash(hosts[@rng.below(hosts.size)])
     }
+    :notify if @failed.is_empty() or @rng.chance(0.2) => @notify_all()
+    :notify => @notify(Int(@any_host()), @rng.below(@failed.size))
+    :replace_host => @replace_host(@rng.below(@rack.hosts.size))
   }
 }
 
-fn Trial.any_host(edit self) -> HostAddress { HostAddress(@rng.below(@rack.hosts.size)) }
+fn Trial.any_host(edit self) -> HostAddress { HostAddress(@running[@rng.below(@running.size)]) }
 
 // Few tenants and addresses, so that they overlap.
 fn Trial.add_any(edit self) {
@@ -143,7 +156,7 @@ fn Trial.reuse_address(edit self, at: Int) {
   if @lives[at].is_removed() or @lives.count(life => life.machine == machine) > 1 { return }
   hosts =
     trail.last_items(2).map(host => HostAddress(host)) + orders.filter_map(order => order.host)
-  host = @rng.choice(hosts) else return
+  host = @rng.choice(hosts.filter(host => @running.has(Int(host)))) else return
   @record(at, none)
   @add(machine, host)
   @attach(@lives.size - 1)
@@ -153,7 +166,8 @@ fn Trial.reuse_address(edit self, at: Int) {
 fn Trial.whole_move(edit self, at: Int) {
   if not @lives[at].is_attached() { return }
   if @lives[at].orders.is_empty() { @record(at, some(@any_host())) }
-  if @lives[at].orders[0].host is none { return }
+  next = @lives[at].orders[0]
+  if next.host is none or @dead_end(next) is not none { return }
   @detach(at, 0)
   @attach(at)
   @finish()
@@ -174,14 +188,21 @@ fn Trial.record(edit self, at: Int, to: HostAddress?) {
 
 // Follows one of a machine's orders, which overtakes those before it.
 fn Trial.detach(edit self, at: Int, order: Int) {
+  next = @lives[at].orders[order]
+  dead_end = @dead_end(next)
   edit life = @lives[at]
-  next = life.orders[order]
+  if dead_end is some(target) and @known_failures.has((life.host, target)) {
+    expect @rack.hosts[life.host].detach(next) fails :host_failed
+    return
+  }
+
   life.orders.remove_range(0, order + 1)
   life.in_transit = @rack.hosts[life.host].detach(next)
   life.trail.push(life.host)
   @unfinished.push(next)
   for edit sent in @sent { sent.stayed.swap_remove(life.id) }
   if next.host is some(host) { life.host = Int(host) } else { _ = @lives.remove(at) }
+  if dead_end is not none { @remove_without_detach(at) }
 }
 
 // Gives a machine's host every order but those that the machine has yet to follow.
@@ -200,15 +221,17 @@ fn Trial.attach(edit self, at: Int) {
   if life.in_transit.take() is some(guest) { @rack.attach(guest) }
 }
 
-// Takes README.md's steps. The packets that are on their way to the host reach its replacement.
+// Takes README.md's steps, though telling and replacing may be left for later. The packets that are
+// on their way to the host reach its replacement, if it has one by then.
 fn Trial.crash(edit self, host: Int) {
-  @failed.push(@origin(host))
-  lost = @rack.fail_host(host).lost
-  @rack.replace_host(host)
-  for (to, packet) in @held {
-    if Int(to) == host and unicast_number(packet[headroom..]) is some(number) {
-      @unicasts[number].copies -= 1
-    }
+  if not @running.has(host) or @running.size == 1 { return }
+  Declaration { lost, in_doubt, notice } = @rack.directory.declare_failed(HostAddress(host))
+  @failed.push((@origin(host), notice))
+  @running.retain(other => other != host)
+  if @rng.chance(0.5) { @notify_all() }
+  if @rng.chance(0.5) { @replace_host(host) }
+  for (to, packet) in copy @held {
+    if Int(to) == host { @drop(packet) }
   }
 
   @held.retain(((to, _)) => Int(to) != host)
@@ -218,21 +241,63 @@ fn Trial.crash(edit self, host: Int) {
 
   var stopped = List<Machine>()
   while @lives.find_where(life => life.host == host) is some(at) {
-    if @lives[at].is_removed() or not lost.has(@lives[at].machine) {
-      @record(at, none)
-      @rack.finish(@lives[at].orders.last() else panic("its removal is recorded"))
+    machine = @lives[at].machine
+    stopped.push(machine)
+    if @lives[at].is_removed() or in_doubt.has(machine) {
+      @remove_without_detach(at)
+    } else {
+      expect lost.has(machine)
+      _ = @lives.remove(at)
     }
-
-    stopped.push(@lives.remove(at).machine)
-  }
-
-  for at in 0..@lives.size {
-    if not @lives[at].orders.any(order => order.host == HostAddress(host)) { continue }
-    @lives[at].orders.retain(order => order.host != HostAddress(host))
-    @record(at, some(@any_host()))
   }
 
   for machine in stopped { @add(machine, @any_host()) }
+}
+
+fn Trial.remove_without_detach(edit self, at: Int) {
+  @record(at, none)
+  life = @lives.remove(at)
+  @unfinished.push(life.orders.last() else panic("its removal is recorded"))
+}
+
+// A notice also covers the hosts that had the address before.
+fn Trial.notify(edit self, host: Int, failure: Int) {
+  (origin, notice) = @failed[failure]
+  @rack.hosts[host].learn_failure(notice)
+  for earlier in 0..=origin.earlier { @known_failures.add((host, Origin { ..origin, earlier })) }
+}
+
+fn Trial.notify_all(edit self) {
+  for host in copy @running {
+    for failure in 0..@failed.size {
+      if not @known_failures.has((host, @failed[failure].0)) { @notify(host, failure) }
+    }
+  }
+}
+
+fn Trial.replace_host(edit self, host: Int) {
+  if @running.has(host) { return }
+  @rack.replace_host(host)
+  @running.push(host)
+  for (origin, _) in @failed { @known_failures.add((host, origin)) }
+}
+
+// Whether every host knows of each failure that could cost this tenant a packet.
+fn Trial.is_mended(self, tenant: Tenant) -> Bool {
+  @failed.all(((origin, _)) => {
+    not @used.has((tenant, origin.host))
+      or @running.all(host => @known_failures.has((host, origin)))
+  })
+}
+
+// The host that a move is for, if that has failed.
+fn Trial.dead_end(self, order: Change) -> Origin? {
+  target = Origin { host: Int(try order.host), earlier: Int(order.generation) }
+  if target != @origin(target.host) { target } else { none }
+}
+
+fn Trial.is_stranded(self, life: Life) -> Bool {
+  life.orders.last() is some(order) and @dead_end(order) is not none
 }
 
 fn Trial.finish(edit self) {
@@ -251,11 +316,14 @@ fn Trial.tell(edit self) {
 // Each frame's payload is its position in the list of those that were sent.
 fn Trial.broadcast(edit self, at: Int) {
   Life { id, machine, host, .. } = @lives[at]
+  waiting = @rack.output.packets.size
   @rack.broadcast_lazily(host, machine, u32(@sent.size).be_bytes())
+  @check_sent(host, from: waiting)
+  is_mended = @is_mended(machine.tenant)
   stayed = @lives.filter_map(life => {
     is_known = not @untold.has((host, machine.tenant, life.added))
     is_owed = life.machine.tenant == machine.tenant and life.is_attached() and is_known
-    if is_owed { some(life.id) } else { none }
+    if is_owed and is_mended { some(life.id) } else { none }
   })
 
   @sent.push(Broadcast {
@@ -273,7 +341,9 @@ fn Trial.unicast(edit self, at: Int, mac: Mac) {
   Life { machine, host, .. } = @lives[at]
   to = Machine { ..machine, mac }
   payload = u32(@unicasts.size).be_bytes()
+  waiting = @rack.output.packets.size
   if not @rack.send_with_lookups(host, machine, mac, payload) { return @check_refusal(to, host) }
+  @check_sent(host, from: waiting)
   frame = copy new_packet(mac, machine.mac, 0x0800, payload)[headroom..]
   @unicasts.push(Unicast { origin: @origin(host), to, frame, copies: 1 })
   @check_deliveries(host)
@@ -297,7 +367,7 @@ fn Trial.repeat(edit self, at: Int) {
 fn Trial.retry(edit self) { @rack.output.packets.append(replace(edit @held, [])) }
 
 fn Trial.origin(self, host: Int) -> Origin {
-  Origin { host, earlier: @failed.count(origin => origin.host == host) }
+  Origin { host, earlier: @failed.count(((origin, _)) => origin.host == host) }
 }
 
 fn Trial.origin_of(self, frame: [u8]) -> Origin? {
@@ -305,14 +375,31 @@ fn Trial.origin_of(self, frame: [u8]) -> Origin? {
   @sent[try broadcast_number(frame)].origin
 }
 
+fn Trial.drop(edit self, packet: [u8]) {
+  if unicast_number(packet[headroom..]) is some(number) { @unicasts[number].copies -= 1 }
+}
+
+// A told host has sent the failed one none of the packets from this position on.
+fn Trial.check_sent(self, host: Int, from: Int) {
+  for (to, _) in @rack.output.packets[from..] {
+    if @running.has(Int(to)) { continue }
+    failed = Origin { host: Int(to), earlier: @origin(Int(to)).earlier - 1 }
+    expect not @known_failures.has((host, failed))
+  }
+}
+
 fn Trial.carry(edit self, at: Int) {
-  (host, came) = @rack.output.packets[at]
-  if @origin_of(came[headroom..]) is some(origin) and @failed.has(origin) {
-    if unicast_number(came[headroom..]) is some(number) { @unicasts[number].copies -= 1 }
-    waiting = @rack.output.packets.size
+  (host, came) = copy @rack.output.packets[at]
+  others = @rack.output.packets.size - 1
+  if not @running.has(Int(host)) {
+    _ = @rack.output.packets.remove(at)
+    return @drop(came)
+  }
+
+  if @origin_of(came[headroom..]) is some(origin) and @known_failures.has((Int(host), origin)) {
     expect @rack.carry_with_lookups(at) fails :from_failed_host
-    expect @rack.output.packets.size == waiting - 1 and @rack.reached() == []
-    return
+    expect @rack.output.packets.size == others and @rack.reached() == []
+    return @drop(came)
   }
 
   if @rack.carry_with_lookups(at) is some(packet) {
@@ -323,15 +410,18 @@ fn Trial.carry(edit self, at: Int) {
     @held.push((host, packet))
   }
 
+  @check_sent(Int(host), from: others)
   @check_deliveries(Int(host))
 }
 
-// A host only refuses a frame if its machine is removed, or has yet to arrive there.
+// A host only refuses a frame if its machine is removed, has yet to arrive there, or was last sent
+// to a host that has failed.
 fn Trial.check_refusal(self, to: Machine, host: Int) {
   for life in @lives {
     if life.machine != to { continue }
     expect not life.is_attached() or life.host != host
     expect life.is_removed()
+      or @is_stranded(life)
       or (life.orders.last()?.host else HostAddress(life.host)) == HostAddress(host)
   }
 }
@@ -366,13 +456,13 @@ fn Trial.settle(edit self) {
 // always being added, no host's audience would stay out of date for long.
 fn run(seed: u64) -> Trial {
   // Machines meet on few hosts. Relays only matter on many, since few are soon all in the audience.
-  var trial = Trial { rack: Rack(each(3, 8, 24)), rng: random.new(seed) }
+  var trial = Trial(each(3, 8, 24), seed)
 
   // Half of the runs have no unicast frames or crashes, since both refresh the hosts' audiences.
   actions = if each(false, true) {
     copy Action.all[..]
   } else {
-    Action.all.filter(it => it is not :unicast | :crash)
+    Action.all.filter(it => it is not :unicast | :crash | :notify | :replace_host)
   }
 
   for _ in 0..12 {
@@ -395,7 +485,7 @@ test "a broadcast follows a running machine past a new one with its address" (se
   var rng = random.new(seed)
   mix: List<Action> = [:whole_move, :whole_move, :whole_move, :record_move, :reuse_address]
   for _ in 0..150 {
-    var trial = Trial { rack: Rack(8), rng: random.new(u64(rng.below(1 << 62))) }
+    var trial = Trial(8, u64(rng.below(1 << 62)))
     for at in 0..2 {
       trial.add(Machine { tenant: 0, mac: Mac(at) }, HostAddress(at))
       trial.attach(at)
@@ -412,9 +502,11 @@ test "a broadcast follows a running machine past a new one with its address" (se
 
 // Carries out each machine's newest order. The oldest go first, which frees their addresses.
 fn Trial.end_moves(edit self) {
+  @notify_all()
   for id in @lives.map(life => life.id) {
     at = @lives.find_where(life => life.id == id) else panic("only earlier ones have been removed")
     @attach(at)
+    if @is_stranded(@lives[at]) { @record(at, some(@any_host())) }
     last = @lives[at].orders.last() else continue
     if @lives[at].is_attached() {
       @detach(at, @lives[at].orders.size - 1)
