@@ -1,3 +1,4 @@
+import random
 import ./address { Mac, everyone }
 
 const red = Machine { tenant: 1, mac: 10 }
@@ -112,36 +113,85 @@ test "a failed host's unfinished changes have nothing to do with its replacement
 }
 
 type Few = u8 where it < 3
-type Action = add | move | remove
+type Action = add | move | remove | fail_host | replace_host
 
 // After its action, a step may finish any change so far, by its position in the history.
 data Step { action: Action, tenant: Few, mac: Few, host: Few, finishes: u8? }
 
 // The model is the history of changes, searched from its end.
-fn latest(history: [Location], machine: Machine) -> Location? {
-  location = try history.last_where(change => change.machine == machine)
-  if location.host is none { none } else { location }
+data History {
+  locations: List<Location> = [],
+  // Positions in that list.
+  added: Set<Int> = Set(),
+  finished: Set<Int> = Set(),
+  on_failed_host: Set<Int> = Set(),
+  lost: Set<Int> = Set(),
+}
+
+fn History.latest(self, machine: Machine) -> Location? {
+  at = try @locations.find_last_where(change => change.machine == machine)
+  if @locations[at].host is none or @lost.has(at) { none } else { @locations[at] }
 }
 
 // A machine may be at each of its locations, until it finishes a later change in the same life.
-fn possible_hosts(history: [Location], finished: Set<Int>, tenant: Tenant) -> Set<HostAddress> {
+fn History.possible_hosts(self, tenant: Tenant) -> Set<HostAddress> {
   var hosts = Set<HostAddress>(), moved_on = Set<Machine>()
-  for at, change in reverse history {
+  for at, change in reverse @locations {
     if change.machine.tenant != tenant { continue }
     match change.host {
-      some(host) => if not moved_on.has(change.machine) { hosts.add(host) }
+      some(host) => if not moved_on.has(change.machine) and not @on_failed_host.has(at) {
+        hosts.add(host)
+      }
       none => moved_on.swap_remove(change.machine)
     }
 
-    if finished.has(at) { moved_on.add(change.machine) }
+    if @finished.has(at) { moved_on.add(change.machine) }
   }
 
   hosts
 }
 
-test "the directory agrees with a plain history" (steps: List<Step>) {
-  var directory = Directory(), history = List<Location>(), finished = Set<Int>()
-  var changes = List<Change>()
+// The positions of a machine's current location, and of those that its unfinished moves replaced.
+fn History.places(self, machine: Machine) -> List<Int> {
+  var places = List<Int>()
+  if @latest(machine) is none { return places }
+  for at, change in reverse @locations {
+    if change.machine != machine { continue }
+    places.push(at)
+    if @added.has(at) or @finished.has(at) { break }
+  }
+
+  places
+}
+
+// Returns the machines that are lost, and those in doubt.
+fn History.fail_host(edit self, host: HostAddress) -> (List<Machine>, List<Machine>) {
+  var lost = List<Machine>(), in_doubt = List<Machine>()
+  for number in 0..9 {
+    machine = Machine { tenant: Tenant(number / 3), mac: Mac(number % 3) }
+    places = @places(machine)
+    if not places.any(at => @locations[at].host == host and not @on_failed_host.has(at)) {
+      continue
+    }
+
+    if places is [only] {
+      @lost.add(only)
+      lost.push(machine)
+    } else {
+      in_doubt.push(machine)
+    }
+  }
+
+  for at, change in @locations {
+    if change.host == host { @on_failed_host.add(at) }
+  }
+
+  (lost, in_doubt)
+}
+
+fn compare(steps: [Step]) {
+  var directory = Directory(), history = History {}, changes = List<Change>()
+  var is_down = [false; 3], replacements = [0; 3]
 
   // A tenant's version counts its changes, and the hosts that have left its audience.
   var versions = [0; 3]
@@ -150,11 +200,18 @@ test "the directory agrees with a plain history" (steps: List<Step>) {
     machine = Machine { tenant, mac: Mac(step.mac) }
     host = HostAddress(step.host)
     version = Version(versions[Int(tenant)] + 1)
-    location = Location { machine, host: if step.action is :remove { none } else { host }, version }
-    exists = latest(history, machine) is not none
-    match (step.action, exists) {
+    location = if step.action is :remove {
+      Location { machine, host: none, version }
+    } else {
+      Location { machine, host, generation: Generation(replacements[step.host]), version }
+    }
+
+    match (step.action, history.latest(machine) is not none) {
+      (:add, false) if is_down[step.host] => expect directory.add(machine, host) fails :host_failed
+      (:move, true) if is_down[step.host] => expect directory.move(machine, host) fails :host_failed
       (:add, false) => {
         expect directory.add(machine, host).version == version
+        history.added.add(changes.size)
         changes.push(directory.locations.get(machine) else panic("it was just added"))
       }
       (:move, true) => changes.push(directory.move(machine, host))
@@ -162,33 +219,63 @@ test "the directory agrees with a plain history" (steps: List<Step>) {
       (:add, true) => expect directory.add(machine, host) fails :address_in_use
       (:move, false) => expect directory.move(machine, host) fails :no_such_machine
       (:remove, false) => expect directory.remove(machine) fails :no_such_machine
+      (:fail_host, _) => {
+        for number in 0..3 {
+          versions[number] += Int(history.possible_hosts(Tenant(number)).has(host))
+        }
+
+        Declaration { lost, in_doubt, .. } = directory.declare_failed(host)
+        expect (lost, in_doubt) == history.fail_host(host)
+        is_down[step.host] = true
+      }
+      (:replace_host, _) => if is_down[step.host] {
+        _ = directory.start_host(host)
+        is_down[step.host] = false
+        replacements[step.host] += 1
+      }
     }
 
-    if exists != (step.action is :add) {
+    if changes.size > history.locations.size {
       expect changes.last()?.location() == location
-      history.push(location)
+      history.locations.push(location)
       versions[Int(tenant)] += 1
     }
 
-    if step.finishes is some(pick) and not history.is_empty() {
-      at = Int(pick) % history.size
-      owner = history[at].machine.tenant
-      before = possible_hosts(history, finished, owner)
-      finished.add(at)
-      released = before.difference(possible_hosts(history, finished, owner))
+    if step.finishes is some(pick) and not changes.is_empty() {
+      at = Int(pick) % changes.size
+      owner = history.locations[at].machine.tenant
+      before = history.possible_hosts(owner)
+      history.finished.add(at)
+      released = before.difference(history.possible_hosts(owner))
       expect directory.finish(changes[at]).sorted() == released.keys().sorted()
       versions[Int(owner)] += released.size
     }
 
-    expect history.all(
-      change => directory.locate(change.machine) == latest(history, change.machine)
+    expect history.locations.all(
+      change => directory.locate(change.machine) == history.latest(change.machine)
     )
 
     for number, count in versions {
       audience = directory.audience(Tenant(number))
-      hosts = possible_hosts(history, finished, Tenant(number))
+      hosts = history.possible_hosts(Tenant(number))
       expect audience.hosts.sorted() == hosts.keys().sorted()
       expect audience.version == Version(count)
     }
   }
+}
+
+test "the directory agrees with a plain history" (steps: List<Step>) { compare(steps) }
+
+// In a generated list, hosts fail too often for many moves to be unfinished.
+test "it also agrees over a long run with few failures" (seed: u64) {
+  var rng = random.new(seed)
+  mix = List.filled(6, Action.move)
+    + [:add, :add, :add, :remove, :fail_host, :replace_host, :replace_host]
+  compare(List.filled_by(150, _ => Step {
+    action: mix[rng.below(mix.size)],
+    tenant: Few(rng.below(2)),
+    mac: Few(rng.below(3)),
+    host: Few(rng.below(3)),
+    finishes: u8(rng.below(256)),
+  }))
 }
