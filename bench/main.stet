@@ -70,6 +70,14 @@ fn Provider.move_half(edit self, edit rng: random.Rng) {
   @flows.retain(flow => flow.stays())
 }
 
+// These have no machines, but each frame has to be checked against them.
+fn Provider.fail_spare_hosts(edit self, count: Int) {
+  for at in host_count..host_count + count {
+    notice = @directory.declare_failed(HostAddress(at)).notice
+    for edit host in @hosts { host.learn_failure(notice) }
+  }
+}
+
 fn Flow.stays(self) -> Bool { @machine.mac % 2 == 0 }
 
 // Sends a frame, and carries every packet that results.
@@ -144,4 +152,7 @@ fn run(tenants: Int, size: Int) {
   time("machines moved", tenants * (size / 2), () => provider.move_half(edit rng))
   senders = provider.flows.size
   provider.time_unicast("stragglers forwarded and corrected", senders, senders, payload_size: 1500)
+
+  provider.fail_spare_hosts(100)
+  provider.time_unicast("frames of one flow, after failures", 1, frames_per_case, payload_size: 50)
 }
