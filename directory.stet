@@ -113,6 +113,20 @@ pub type Directory {
   claim every machine, latest in @locations {
     if @tenants.get(machine.tenant) is some(entry) { leads_back(entry.replaced, latest.location()) }
   }
+  // An address has one host at a time: those before it have failed, and none after it has.
+  claim every host: HostAddress {
+    failed = Int(@failures.last_notice(host)?.generation else 0)
+    failed <= Int(@occupant(host)) <= failed + Int(@failures.last_notice(host) is not none)
+  }
+  // Nothing names a replacement before it starts.
+  claim every _, latest in @locations {
+    if latest.host is some(host) { latest.generation <= @occupant(host) }
+  }
+  claim every _, entry in @tenants {
+    every _, earlier in entry.replaced {
+      if earlier.host is some(host) { earlier.generation <= @occupant(host) }
+    }
+  }
   // The counts, and so the audiences, match the current and the unfinished locations.
   claim every tenant: Tenant {
     every host: HostAddress {
@@ -122,6 +136,8 @@ pub type Directory {
   claim every pub method {
     every tenant: Tenant { @version(tenant) >= (old self).version(tenant) }
   }
+  claim every pub method except [declare_failed] { identical(@failures, old @failures) }
+  claim every pub method except [start_host] { identical(@started, old @started) }
   // One version never stands for two audiences.
   claim every pub method {
     every tenant: Tenant {
@@ -139,6 +155,25 @@ pub fn Directory.new() -> Directory {
 // Records an address's first host, or a failed one's replacement. Pass the result to `Host`, which
 // then knows of every failure up to this call.
 pub fn Directory.start_host(edit self, host: HostAddress) -> Permit fails StartError {
+  spec replaces = (old self).is_down(host)
+  spec earlier = Int((old self).occupant(host))
+  claim fails == if replaces { earlier == 65_535 } else { (old @started).has(host) }
+  claim if fails { identical(self, old self) }
+  claim identical(self, Directory { ..old self, started: @started })
+
+  // It has a generation of its own, and counts as told of every failure.
+  claim if succeeds {
+    result.host == host
+      and Int(result.generation) == earlier + Int(replaces)
+      and @started.get(host) == result.generation
+      and not @is_down(host)
+      and identical(result.failures, @failures)
+  }
+
+  claim every other: HostAddress {
+    other == host or @started.get(other) == (old @started).get(other)
+  }
+
   if @started.has(host) and @generation(host) is not none { fail :already_running }
   generation = match @failures.last_notice(host) {
     some(last) => Generation.of(Int(last.generation) + 1) else fail :too_many_replacements
@@ -152,32 +187,55 @@ pub fn Directory.start_host(edit self, host: HostAddress) -> Permit fails StartE
 // Records that a host has failed, and takes it out of every audience. A call that's repeated
 // changes nothing, and returns the same notice with empty lists.
 pub fn Directory.declare_failed(edit self, host: HostAddress) -> Declaration {
+  claim @is_down(host) and @failures.last_notice(host) == result.notice
+  claim (result.notice.host, result.notice.generation) == (host, @occupant(host))
+  claim every other: HostAddress {
+    other == host or @is_down(other) == (old self).is_down(other)
+  }
+
+  claim if (old self).is_down(host) {
+    identical(self, old self) and result.lost.is_empty() and result.in_doubt.is_empty()
+  } else {
+    result.notice.number > old @failures.newest
+  }
+
+  // The host leaves every audience, and no other does.
+  claim every tenant: Tenant {
+    every other: HostAddress {
+      @reaches(tenant, other) == (other != host and (old self).reaches(tenant, other))
+    }
+  }
+
+  // It lists just the machines that are lost or in doubt, and removes just those that are lost.
+  claim every machine: Machine {
+    is_lost = (old self).would_lose(machine, host)
+    result.lost.has(machine) == is_lost
+      and result.in_doubt.has(machine) == (old self).would_doubt(machine, host)
+      and @locate(machine) == if is_lost { none } else { (old self).locate(machine) }
+  }
+
+  claim every tenant: Tenant {
+    every version: Version {
+      @replaced_by(tenant, version) == (old self).replaced_by(tenant, version)
+    }
+  }
+
   generation = @generation(host) else {
     earlier = @failures.last_notice(host) else panic("a failed host has a notice")
     return Declaration { lost: [], in_doubt: [], notice: earlier }
   }
 
-  // Failures are rare, so this reads every machine, and moves needn't keep an index by host.
-  var lost = List<Machine>(), in_doubt = List<Machine>()
-  for machine, latest in @locations {
-    entry = @tenants.get(machine.tenant) else panic("a machine's tenant has an entry")
-    if not entry.leads_to(latest.location(), host, generation) { continue }
-    if entry.replaced.has(latest.version) { in_doubt.push(machine) } else { lost.push(machine) }
-  }
-
-  for machine in lost { @locations.swap_remove(machine) }
-  for _, edit entry in @tenants {
-    if entry.location_counts.swap_remove(host) is not none { entry.advance() }
-  }
-
-  notice = Notice { host, generation, number: @failures.newest + 1 }
-  @failures.learn(notice)
+  (lost, in_doubt) = @casualties(host, generation)
+  number = Size.of(@failures.newest + 1) else panic("there are only 2^48 hosts to fail")
+  notice = Notice { host, generation, number }
+  @record_failure(notice, lost)
   Declaration { lost: in_order(lost), in_doubt: in_order(in_doubt), notice }
 }
 
 // Records a new machine, and returns the Guest to attach to its host.
 pub fn Directory.add(edit self, machine: Machine, host: HostAddress) -> Guest fails DirectoryError {
-  claim fails == (machine.mac.is_group() or (old self).locate(machine) is not none)
+  claim fails
+    == (machine.mac.is_group() or (old self).locate(machine) is not none or @is_down(host))
   claim if fails { identical(self, old self) }
   claim if succeeds {
     result.machine == machine and result.host == host and is_change(old self, self, Change {
@@ -199,7 +257,7 @@ pub fn Directory.add(edit self, machine: Machine, host: HostAddress) -> Guest fa
 
 // Records that a machine is moving. Pass the result to `detach` on the host that it's leaving.
 pub fn Directory.move(edit self, machine: Machine, to: HostAddress) -> Change fails DirectoryError {
-  claim fails == ((old self).locate(machine) is none)
+  claim fails == ((old self).locate(machine) is none or @is_down(to))
   claim if fails { identical(self, old self) }
   claim if succeeds {
     result.machine == machine and result.host == to and is_change(old self, self, result)
@@ -263,9 +321,9 @@ pub fn Directory.finish(edit self, change: Change) -> List<HostAddress> {
     decreases entry.replaced.size
     invariant every host: HostAddress {
       (entry.location_counts.get(host) else 0)
-          - entry.replaced.values().count(at => at.host == host)
+          - entry.replaced.values().count(at => is_on(at, host, @failures))
         == (start.location_counts.get(host) else 0)
-          - start.replaced.values().count(at => at.host == host)
+          - start.replaced.values().count(at => is_on(at, host, @failures))
     }
 
     invariant entry.version >= start.version
@@ -307,6 +365,7 @@ pub fn Directory.audience(self, tenant: Tenant) -> Audience {
   claim every host in result.hosts { result.hosts.count_of(host) == 1 }
   claim every host: HostAddress { result.hosts.has(host) == @reaches(tenant, host) }
   claim every host: HostAddress { result.hosts.has(host) == @may_be_on(tenant, host) }
+  claim result.failures == @failures.newest and every host in result.hosts { not @is_down(host) }
 
   failures = @failures.newest
   entry = @tenants.get(tenant) else return Audience { tenant, hosts: [], version: 0, failures }
@@ -322,13 +381,116 @@ fn Directory.generation(self, host: HostAddress) -> Generation? {
   if @failures.has(host, generation) { none } else { generation }
 }
 
+// The machines that a host's failure would lose, and those that it would leave in doubt. Failures
+// are rare, so this reads every machine, and moves needn't keep an index by host.
+fn Directory.casualties(
+  self,
+  host: HostAddress,
+  generation: Generation,
+) -> (List<Machine>, List<Machine>) {
+  proved require @generation(host) == generation
+
+  claim every machine: Machine { result.0.has(machine) == @would_lose(machine, host) }
+  claim every machine: Machine { result.1.has(machine) == @would_doubt(machine, host) }
+
+  var lost = List<Machine>(), in_doubt = List<Machine>()
+  for machine, latest in @locations {
+    invariant every other: Machine {
+      lost.has(other) == (not _rest.has(other) and @would_lose(other, host))
+    }
+
+    invariant every other: Machine {
+      in_doubt.has(other) == (not _rest.has(other) and @would_doubt(other, host))
+    }
+
+    entry = @tenants.get(machine.tenant) else panic("a machine's tenant has an entry")
+    if not entry.leads_to(latest.location(), host, generation) { continue }
+    if entry.replaced.has(latest.version) { in_doubt.push(machine) } else { lost.push(machine) }
+  }
+
+  (lost, in_doubt)
+}
+
+fn Directory.record_failure(edit self, notice: Notice, lost: [Machine]) {
+  proved require @generation(notice.host) == notice.generation
+  proved require every machine in lost { @locations.get(machine)?.host == notice.host }
+
+  claim @failures.adds_only(old @failures, notice) and @failures.last_notice(notice.host) == notice
+  claim has_left(old @tenants, @tenants, notice.host)
+  claim every machine: Machine {
+    @locations.get(machine) == if lost.has(machine) { none } else { (old @locations).get(machine) }
+  }
+
+  for at, machine in lost {
+    invariant every other: Machine {
+      @locations.get(other)
+        == if lost[..at].has(other) { none } else { (old @locations).get(other) }
+    }
+
+    invariant every tenant: Tenant {
+      every host: HostAddress {
+        host == notice.host
+          or count_placed(@locations, tenant, host, @failures)
+            == count_placed(old @locations, tenant, host, @failures)
+      }
+    }
+
+    @locations.swap_remove(machine)
+  }
+
+  leave_audiences(edit @tenants, notice.host)
+  @failures.learn(notice)
+  prove every tenant: Tenant {
+    every host: HostAddress {
+      count_placed(@locations, tenant, host, @failures)
+        == if host == notice.host {
+          0
+        } else {
+          count_placed(@locations, tenant, host, old @failures)
+        }
+    }
+  } by {
+    placed_after_failure(@locations, tenant, host, old @failures, @failures, notice)
+  }
+
+  prove every _, entry in old @tenants {
+    every host: HostAddress {
+      count_replaced(entry.replaced, host, @failures)
+        == if host == notice.host { 0 } else { count_replaced(entry.replaced, host, old @failures) }
+    }
+  } by {
+    replaced_after_failure(entry.replaced, host, old @failures, @failures, notice)
+  }
+}
+
+fn leave_audiences(edit tenants: Map<Tenant, TenantEntry>, host: HostAddress) {
+  claim has_left(old tenants, tenants, host)
+
+  spec start = tenants
+  for _, edit entry in tenants {
+    invariant every tenant: Tenant { tenants.has(tenant) == start.has(tenant) }
+    invariant every tenant, now in tenants {
+      if _rest.has(tenant) {
+        identical(now, start[tenant])
+      } else {
+        now.is_without(start[tenant], host)
+      }
+    }
+
+    if entry.location_counts.swap_remove(host) is not none { entry.advance() }
+  }
+}
+
 fn Directory.record(
   edit self,
   machine: Machine,
   host: HostAddress?,
   generation: Generation,
 ) -> Change {
+  proved require if host is some(joined) { @generation(joined) == generation }
+
   edit entry = @tenants.get_or_insert(machine.tenant, TenantEntry {})
+  spec start = entry.replaced
   entry.advance()
   version = entry.version
   latest = @locations.swap_remove(machine)
@@ -340,6 +502,24 @@ fn Directory.record(
     @locations[machine] = change
   }
 
+  // The earlier location goes from one count to the other, and the new one is added.
+  prove every tenant: Tenant {
+    every other: HostAddress {
+      gained = Int(tenant == machine.tenant and host == other)
+      moved = Int(
+        tenant == machine.tenant and latest is some(was) and is_on(was.location(), other, @failures)
+      )
+      count_placed(@locations, tenant, other, @failures)
+        == count_placed(old @locations, tenant, other, @failures) + gained - moved
+    }
+  }
+
+  prove every other: HostAddress {
+    moved = Int(latest is some(was) and is_on(was.location(), other, @failures))
+    count_replaced(entry.replaced, other, @failures)
+      == count_replaced(start, other, @failures) + moved
+  }
+
   change
 }
 
@@ -349,9 +529,13 @@ fn TenantEntry.advance(edit self) {
 
 // Whether a host is named by this location, or by one that its unfinished moves replaced.
 fn TenantEntry.leads_to(self, latest: Location, host: HostAddress, generation: Generation) -> Bool {
+  claim result == passes(@replaced, latest, host, generation)
+
   var location = latest
   while location.host != host or location.generation != generation {
     decreases u64(location.version)
+    invariant passes(@replaced, location, host, generation)
+      == passes(@replaced, latest, host, generation)
 
     location = @replaced.get(location.version) else return false
   }
@@ -360,6 +544,8 @@ fn TenantEntry.leads_to(self, latest: Location, host: HostAddress, generation: G
 }
 
 fn in_order(machines: [Machine]) -> List<Machine> {
+  claim every machine: Machine { result.has(machine) == machines.has(machine) }
+
   machines.sorted_by(machine => (machine.tenant, machine.mac))
 }
 
@@ -370,6 +556,7 @@ spec fn is_change(before: Directory, after: Directory, change: Change) -> Bool {
   machine = change.machine
   before.version(machine.tenant) < location.version
     and change.added == (before.locations.get(machine)?.added else change.version)
+    and (if change.host is some(host) { change.generation == before.occupant(host) })
     and (change.host is none or after.locations.get(machine) == change)
     and after.version(machine.tenant) == location.version
     and after.locate(machine) == (if location.host is none { none } else { some(location) })
@@ -394,6 +581,73 @@ spec fn other_tenants_stay(before: Directory, after: Directory, tenant: Tenant) 
   }
 }
 
+// The generation of the last host to start at an address, or of the first if none has.
+spec fn Directory.occupant(self, host: HostAddress) -> Generation { @started.get(host) else 0 }
+
+// Whether an address's host has failed, and hasn't been replaced.
+spec fn Directory.is_down(self, host: HostAddress) -> Bool { @failures.has(host, @occupant(host)) }
+
+// Whether a location names a host at this address that hasn't failed.
+spec fn is_on(location: Location, host: HostAddress, failures: Failures) -> Bool {
+  location.host == host and not failures.has(host, location.generation)
+}
+
+// Whether a machine is placed on a host with no unfinished move.
+spec fn Directory.would_lose(self, machine: Machine, host: HostAddress) -> Bool {
+  @locate(machine) is some(latest)
+    and @replaced_by(machine.tenant, latest.version) is none
+    and is_on(latest, host, @failures)
+}
+
+// Whether a machine has an unfinished move from or to a host.
+spec fn Directory.would_doubt(self, machine: Machine, host: HostAddress) -> Bool {
+  not @is_down(host)
+    and @locate(machine) is some(latest)
+    and @tenants.get(machine.tenant) is some(entry)
+    and entry.replaced.has(latest.version)
+    and passes(entry.replaced, latest, host, @occupant(host))
+}
+
+spec fn passes(
+  replaced: Map<Version, Location>,
+  from: Location,
+  host: HostAddress,
+  generation: Generation,
+) -> Bool {
+  decreases u64(from.version)
+
+  if from.host == host and from.generation == generation { return true }
+  earlier = replaced.get(from.version) else return false
+  earlier.version < from.version and passes(replaced, earlier, host, generation)
+}
+
+spec fn has_left(
+  before: Map<Tenant, TenantEntry>,
+  after: Map<Tenant, TenantEntry>,
+  host: HostAddress,
+) -> Bool {
+  every tenant: Tenant {
+    match before.get(tenant) {
+      some(was) => after.get(tenant) is some(now) and now.is_without(was, host)
+      none => not after.has(tenant)
+    }
+  }
+}
+
+// Whether just this host has left the audience, under a new version if it was there.
+spec fn TenantEntry.is_without(self, before: TenantEntry, host: HostAddress) -> Bool {
+  identical(@replaced, before.replaced)
+    and (if before.location_counts.has(host) {
+      @version > before.version
+    } else {
+      @version == before.version
+    })
+    and every other: HostAddress {
+      @location_counts.get(other)
+        == if other == host { none } else { before.location_counts.get(other) }
+    }
+}
+
 // Whether a host is in a tenant's audience.
 spec fn Directory.reaches(self, tenant: Tenant, host: HostAddress) -> Bool {
   @tenants.get(tenant) is some(entry) and entry.location_counts.has(host)
@@ -401,16 +655,78 @@ spec fn Directory.reaches(self, tenant: Tenant, host: HostAddress) -> Bool {
 
 // How many of a tenant's locations name a host, whether they're current or not yet finished with.
 spec fn Directory.count_naming(self, tenant: Tenant, host: HostAddress) -> Int {
-  current = @locations.values().count(at => at.machine.tenant == tenant and at.host == host)
+  current = count_placed(@locations, tenant, host, @failures)
   entry = @tenants.get(tenant) else return current
-  current + entry.replaced.values().count(at => at.host == host)
+  current + count_replaced(entry.replaced, host, @failures)
+}
+
+spec fn count_placed(
+  locations: Map<Machine, Change>,
+  tenant: Tenant,
+  host: HostAddress,
+  failures: Failures,
+) -> Int {
+  locations.values()
+    .count(at => at.machine.tenant == tenant and is_on(at.location(), host, failures))
+}
+
+spec fn count_replaced(
+  replaced: Map<Version, Location>,
+  host: HostAddress,
+  failures: Failures,
+) -> Int {
+  replaced.values().count(at => is_on(at, host, failures))
+}
+
+// A failure takes away all of its host's count, and none of another's.
+proof fn placed_after_failure(
+  locations: Map<Machine, Change>,
+  tenant: Tenant,
+  host: HostAddress,
+  before: Failures,
+  after: Failures,
+  notice: Notice,
+) {
+  require after.adds_only(before, notice)
+  require every _, at in locations { at.host != notice.host or at.generation <= notice.generation }
+
+  claim count_placed(locations, tenant, host, after)
+    == if host == notice.host { 0 } else { count_placed(locations, tenant, host, before) }
+
+  if host != notice.host {
+    count_same(
+      locations.values(),
+      at => at.machine.tenant == tenant and is_on(at.location(), host, before),
+      at => at.machine.tenant == tenant and is_on(at.location(), host, after),
+    )
+  }
+}
+
+proof fn replaced_after_failure(
+  replaced: Map<Version, Location>,
+  host: HostAddress,
+  before: Failures,
+  after: Failures,
+  notice: Notice,
+) {
+  require after.adds_only(before, notice)
+  require every _, at in replaced { at.host != notice.host or at.generation <= notice.generation }
+
+  claim count_replaced(replaced, host, after)
+    == if host == notice.host { 0 } else { count_replaced(replaced, host, before) }
+
+  if host != notice.host {
+    count_same(replaced.values(), at => is_on(at, host, before), at => is_on(at, host, after))
+  }
 }
 
 // Whether one of a tenant's machines is placed on a host, or was before a change that's unfinished.
 spec fn Directory.may_be_on(self, tenant: Tenant, host: HostAddress) -> Bool {
-  (any machine, latest in @locations { machine.tenant == tenant and latest.host == host })
+  (any machine, latest in @locations {
+    machine.tenant == tenant and is_on(latest.location(), host, @failures)
+  })
     or (@tenants.get(tenant) is some(entry)
-      and any _, earlier in entry.replaced { earlier.host == host })
+      and any _, earlier in entry.replaced { is_on(earlier, host, @failures) })
 }
 
 // The location that the change with this version replaced, until that change is finished.

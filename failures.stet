@@ -11,6 +11,7 @@ pub type Failures {
   // A host is only replaced after it fails, so an address's last notice covers the earlier ones.
   notices: Map<HostAddress, Notice>,
 }
+  claim every host, notice in @notices { notice.host == host and notice.number <= @newest }
 
 pub fn Failures.new() -> Failures { Failures { newest: 0, notices: Map() } }
 
@@ -21,6 +22,20 @@ pub fn Failures.has(self, host: HostAddress, generation: Generation) -> Bool {
 }
 
 pub fn Failures.learn(edit self, notice: Notice) {
+  claim @adds_only(old self, notice)
+  claim @newest == max(old @newest, notice.number)
+
   @newest = max(@newest, notice.number)
   if not @has(notice.host, notice.generation) { @notices[notice.host] = notice }
+}
+
+// Whether it has added the notice's host and those that had its address before, and nothing else
+// has changed.
+pub spec fn Failures.adds_only(self, before: Failures, notice: Notice) -> Bool {
+  every host: HostAddress {
+    every generation: Generation {
+      is_named = host == notice.host and generation <= notice.generation
+      @has(host, generation) == (is_named or before.has(host, generation))
+    }
+  }
 }

@@ -138,6 +138,8 @@ pub type Host {
       @cache.get(Machine { tenant, mac: stay.mac }) is some(known) and known.version >= stay.left
     }
   }
+  // Its broadcasts have numbers that no other host at its address uses.
+  claim every _, segment in @segments { headers.generation_in(segment.last_serial) == @generation }
   // A machine that stays on this host never forgets a broadcast that it has heard.
   claim every pub method { @remembers(old self) }
   // An older location never overwrites a newer one.
@@ -146,7 +148,7 @@ pub type Host {
   claim every pub method {
     every tenant: Tenant {
       if (old self).audience(tenant) is some(was) {
-        @audience(tenant) is some(now) and (now == was or now.version > was.version)
+        @audience(tenant) is some(now) and (now == was or is_newer(now, was))
       }
     }
   }
@@ -167,6 +169,8 @@ pub type Host {
   claim every pub method except [attach, detach, send, receive] {
     every machine: Machine { identical(@guest(machine), (old self).guest(machine)) }
   }
+  // Only `learn_failure` changes which hosts are shut out.
+  claim every pub method except [learn_failure] { identical(@failures, old @failures) }
   // A broadcast's number is never used again.
   claim every pub method {
     every tenant: Tenant { @last_serial(tenant) >= (old self).last_serial(tenant) }
@@ -185,6 +189,9 @@ pub fn new_packet(to: Mac, from: Mac, ether_type: u16, payload: [u8]) -> List<u8
 }
 
 pub fn Host.new(take permit: Permit, options: HostOptions = HostOptions {}) -> Host {
+  claim (result.address, result.generation) == (old permit.host, old permit.generation)
+  claim identical(result.failures, old permit.failures)
+
   Host {
     address: permit.host,
     generation: permit.generation,
@@ -237,7 +244,8 @@ pub fn Host.detach(edit self, next: Change) -> Guest? fails DetachError {
   claim succeeds
     == ((old self).guest(next.machine) is some(was)
       and was.added == next.added
-      and was.version < next.version)
+      and was.version < next.version
+      and not @names_failed(next.location()))
   claim if succeeds {
     @has_learned(old self, next.location()) and result?.host == next.host
   }
@@ -245,8 +253,8 @@ pub fn Host.detach(edit self, next: Change) -> Guest? fails DetachError {
   claim if succeeds and result is some(leaving) {
     (old self).guest(next.machine) is some(was)
       and leaving.awaits_same(was)
-      and (leaving.machine, leaving.added, leaving.version)
-        == (was.machine, was.added, next.version)
+      and (leaving.machine, leaving.added, leaving.generation, leaving.version)
+        == (was.machine, was.added, next.generation, next.version)
   }
 
   // Broadcasts follow it from now on, and still follow those that left before, and no others.
@@ -344,7 +352,7 @@ pub fn Host.learn_version(edit self, tenant: Tenant, version: Version) {
 pub fn Host.learn_audience(edit self, take audience: Audience) {
   spec tenant = (old audience).tenant
   claim if (old self).audience(tenant) is some(was) {
-    @audience(tenant) == if (old audience).version > was.version { old audience } else { was }
+    @audience(tenant) == if is_newer(old audience, was) { old audience } else { was }
   }
 
   claim identical(@cache, old @cache) and every other: Tenant {
@@ -358,7 +366,12 @@ pub fn Host.learn_audience(edit self, take audience: Audience) {
 }
 
 // Shuts out a failed host, but not its replacement. Notices may come late, twice or out of order.
-pub fn Host.learn_failure(edit self, notice: Notice) { @failures.learn(notice) }
+pub fn Host.learn_failure(edit self, notice: Notice) {
+  claim @failures.newest == max(old @failures.newest, notice.number)
+  claim @failures.adds_only(old @failures, notice)
+
+  @failures.learn(notice)
+}
 
 // Sends a frame that a machine on this host wrote, after `headroom` bytes that are overwritten.
 pub fn Host.send(edit self, sender: Machine, edit packet: [u8]) fails Undelivered uses Links {
@@ -374,7 +387,9 @@ pub fn Host.send(edit self, sender: Machine, edit packet: [u8]) fails Undelivere
   claim if fails { packet == old packet } else { packet[headroom..] == (old packet)[headroom..] }
   claim if fails { Links.deliver never called and Links.transmit never called }
 
-  spec is_valid = (old packet).size >= headroom + frame_header_size and (old self).has(sender)
+  spec is_valid = (old packet).size >= headroom + frame_header_size
+    and (old self).has(sender)
+    and not (old @failures).has(old @address, old @generation)
   spec addressee = Machine { tenant: sender.tenant, mac: destination_of(old packet) }
   claim is_valid or fails
 
@@ -433,6 +448,7 @@ pub fn Host.send(edit self, sender: Machine, edit packet: [u8]) fails Undelivere
         and went.kind is :broadcast(serial)
         and serial == number
         and (went.to, went.origin) == (to, old @address)
+        and went.origin_generation() == old @generation
         and went.version == (old self).audience(sender.tenant)?.version
     }
   }
@@ -509,11 +525,35 @@ pub fn Host.receive(edit self, edit packet: [u8]) fails Undelivered uses Links {
         and broadcast_id(sent) == broadcast_id(old packet))
   }
 
+  // A frame from a host that's known to have failed is refused, and does nothing.
+  claim if source_of(old packet) is some((origin, generation))
+      and @failures.has(origin, generation) {
+    Links.deliver never called
+      and Links.transmit never called
+      and identical(self, old self)
+      and if headers.parse(old packet)?.to == @address { fails :from_failed_host }
+  }
+
+  // Forwarding doesn't hide where a frame started.
+  claim before Links.transmit(_, sent) {
+    is_correction(sent) or source_of(sent) == source_of(old packet)
+  }
+
+  // A frame for one machine only follows a location, or a departure, whose host hasn't failed.
+  claim before Links.transmit(to, sent) {
+    if headers.parse(old packet) is some(came)
+        and came.kind is not :broadcast(_)
+        and not is_correction(sent) {
+      (old self).relays(came) or (old self).onward(came.machine, came.version) == to
+    }
+  }
+
   // A unicast frame is delivered if its machine is here, and otherwise follows any newer location.
   claim if headers.parse(old packet) is some(came)
       and came.kind is :unicast(_)
       and came.to == @address
-      and has_frame(old packet) {
+      and has_frame(old packet)
+      and not @is_from_failed(came) {
     if @has(came.machine) {
       succeeds
         and Links.deliver(to: came.machine) called
@@ -522,7 +562,8 @@ pub fn Host.receive(edit self, edit packet: [u8]) fails Undelivered uses Links {
     } else if @locate(came.machine) is some(known)
         and known.version > came.version
         and known.host is some(next)
-        and next != @address {
+        and next != @address
+        and not @names_failed(known) {
       succeeds
         and Links.transmit(to: next) called
         and (came.origin == @address or Links.transmit(to: came.origin) called)
@@ -550,7 +591,8 @@ pub fn Host.receive(edit self, edit packet: [u8]) fails Undelivered uses Links {
     was_sent(Header { ..came, to, version: known.version })
   }
 
-  // A packet does nothing if its header is damaged, or it's too short or for another host.
+  // A packet does nothing if its header is damaged, or it's too short, for another host or from a
+  // failed one.
   claim if @arrival(old packet) is none {
     fails and Links.deliver never called and Links.transmit never called
   }
@@ -696,6 +738,7 @@ fn Host.broadcast(edit self, sender: Machine, edit packet: [u8]) fails Undeliver
       and went.kind is :broadcast(serial)
       and serial == number
       and (went.to, went.origin) == (to, old @address)
+      and went.origin_generation() == old @generation
       and went.version == (old self).audience(sender.tenant)?.version
   }
 
@@ -859,8 +902,16 @@ fn Host.relay(self, header: Header, departure: Departure, edit packet: [u8]) {
 
 // Finds how the machine that a version placed here has since left for another host.
 fn Host.departure(self, machine: Machine, version: Version) -> Departure? {
+  claim match result {
+    some(_) => any stay in @stays(machine.tenant) { @follows(machine, version, stay) == result }
+    none => every stay in @stays(machine.tenant) { @follows(machine, version, stay) is none }
+  }
+
   segment = try @segments.get(machine.tenant)
-  for stay in segment.ended_since(version) {
+  ended = segment.ended_since(version)
+  for at, stay in ended {
+    invariant every done in ended[..at] { @follows(machine, version, done) is none }
+
     if stay.mac != machine.mac { continue }
     if segment.departure_after(stay, version, @failures) is some(departure) { return departure }
   }
@@ -972,11 +1023,36 @@ spec fn Host.awaits(self, machine: Machine, origin: HostAddress, serial: u64) ->
   @guest(machine) is some(guest) and guest.awaits(origin, serial)
 }
 
-// A packet's header, if that's intact and addressed to this host, and the packet is long enough.
+// The host that a packet's frame started on, or none if it has no frame.
+spec fn source_of(packet: [u8]) -> (HostAddress, Generation)? {
+  header = try headers.parse(packet)
+  match header.kind {
+    :unicast(generation) => (header.origin, generation)
+    :broadcast(serial) | :relayed(serial) => (header.origin, Generation(serial >> 48))
+    :moved(_, _) | :removed | :outdated => none
+  }
+}
+
+spec fn Host.is_from_failed(self, header: Header) -> Bool {
+  header.origin_generation() is some(generation) and @failures.has(header.origin, generation)
+}
+
+spec fn Host.names_failed(self, location: Location) -> Bool {
+  location.host is some(host) and @failures.has(host, location.generation)
+}
+
+// Two audiences with one version have the same hosts, but the later one has seen more failures.
+spec fn is_newer(audience: Audience, other: Audience) -> Bool {
+  audience.version > other.version
+    or (audience.version == other.version and audience.failures > other.failures)
+}
+
+// A packet's header, if that's intact and addressed to this host, and the packet is long enough and
+// has no frame from a failed host.
 spec fn Host.arrival(self, packet: [u8]) -> Header? {
   header = try headers.parse(packet)
   is_whole = is_correction(packet) or packet.size >= headroom + frame_header_size
-  if is_whole and header.to == @address { header } else { none }
+  if is_whole and header.to == @address and not @is_from_failed(header) { header } else { none }
 }
 
 // The location that a correction reports.
@@ -1018,14 +1094,18 @@ spec fn Host.newest_version(self, tenant: Tenant) -> Version {
 // The Ethernet address that a packet's frame is for, or 0 if it's too short to have one.
 spec fn destination_of(packet: [u8]) -> Mac { Mac((packet.be64(headroom) else 0) >> 16) }
 
-// The other host that has a machine, if that's known by a newer version than this.
+// The other host that has a machine, if that's known by a newer version than this, and isn't known
+// to have failed.
 spec fn Host.onward(self, machine: Machine, version: Version) -> HostAddress? {
   known = try @locate(machine)
+  if @names_failed(known) { return none }
   if known.version > version and known.host != @address { known.host } else { none }
 }
 
 spec fn Host.has_fresh_audience(self, tenant: Tenant) -> Bool {
-  @audience(tenant) is some(known) and known.version >= @newest_version(tenant)
+  @audience(tenant) is some(known)
+    and known.version >= @newest_version(tenant)
+    and known.failures >= @failures.newest
 }
 
 // The number of this host's last broadcast for a tenant. Each generation has its own 2^48 numbers.
@@ -1072,6 +1152,14 @@ spec fn Host.relayed_copy(self, came: Header, stay: Stay) -> Header? {
   Header { kind: :relayed(serial), machine, to, origin: came.origin, version }
 }
 
+// The departure that a copy for this machine, with this version, would follow from a stay.
+spec fn Host.follows(self, machine: Machine, version: Version, stay: Stay) -> Departure? {
+  departure = try @last_departure(machine.tenant, stay.added)
+  was_here = stay.mac == machine.mac and stay.arrived <= version < stay.left
+  is_open = departure.version > version and not @failures.has(departure.to, departure.generation)
+  if was_here and is_open { departure } else { none }
+}
+
 spec fn Host.relays(self, came: Header) -> Bool {
   any stay in @stays(came.machine.tenant) { @relayed_copy(came, stay) is not none }
 }
@@ -1109,7 +1197,10 @@ spec fn Host.may_correct(self, came: Header, went: Header) -> Bool {
     and if went.kind is :outdated {
       came.kind is :broadcast(_) and not @serves(tenant) and went.version == @newest_version(tenant)
     } else {
-      news_in(went) == @locate(went.machine)
+      // A removal names no host, so its generation means nothing.
+      @locate(went.machine) is some(known)
+        and news_in(went)
+          == if known.host is none { Location { ..known, generation: 0 } } else { known }
     }
 }
 
@@ -1158,6 +1249,7 @@ spec fn Host.loses_nothing(self, before: Host, machine: Machine) -> Bool {
 spec fn Host.routes_same(self, before: Host) -> Bool {
   identical(@cache, before.cache)
     and identical(@attached, before.attached)
+    and identical(@failures, before.failures)
     and @relays_same(before)
     and every tenant: Tenant {
       @audience(tenant) == before.audience(tenant)
