@@ -48,7 +48,8 @@ fn main() {
   web = Machine { tenant: 7, mac: 1 }
   database = Machine { tenant: 7, mac: 2 }
 
-  var directory = Directory(), left = Host(10), right = Host(20)
+  var directory = Directory()
+  var left = Host(directory.start_host(10)), right = Host(directory.start_host(20))
   left.attach(directory.add(web, left.address))
   right.attach(directory.add(database, right.address))
   if directory.locate(database) is some(location) { left.learn(location) }
@@ -67,6 +68,9 @@ fn main() {
 | It moves, or is removed | Take the four steps below |
 | A call fails with `:needs_location(machine)` | Give `directory.locate(machine)` to `learn`, and try again if that was news. If there's no such machine, drop the packet |
 | A call fails with `:needs_audience(tenant)` | Give `directory.audience(tenant)` to `learn_audience`, and try again |
+| A call fails with `:from_failed_host` | Drop the packet |
+
+If you carry a Location or an Audience between processes, keep all its fields. A Location's `generation` tells a host from its replacement, and an Audience's `failures` shows that it was drawn up after a failure.
 
 ## Moving a machine
 1. **Record it:** `next = directory.move(machine, to)`. The machine goes on running, and hearing broadcasts, on its old host. `next` is a `Change`, which only the directory makes, so keep it for steps 2 and 3.
@@ -86,47 +90,63 @@ Any time may pass between steps, and more moves may be recorded meanwhile. Until
 If you're holding packets at a host that the machine won't now reach, try them again, and they'll follow it.
 
 ## After a host crashes
-A host that crashes forwards, relays and corrects nothing, so frames and broadcasts that pass through it are lost.
-1. **Replace it:** start a new `Host` at its address, with a higher `HostOptions.restarts`. Do this even if it's to have no machines, since a late correction can still send another host there.
-2. **Remove the machines that were attached to it,** with no `detach`, and add them again. If one's removal was already recorded, just finish that, since its address may be a new machine's by now.
-3. **Give the other hosts the current location** of each machine that they still place there.
-4. **Give every host the current version** of each tenant whose audience it was ever in, even one whose machines had all left it, or never reached it. If you haven't kept track, do this for every tenant.
+These steps also shut out a host that only seems dead, and is still running.
+1. **Declare it:** `declaration = directory.declare_failed(address)`. The host leaves every audience, and `add` and `move` refuse it with `:host_failed` until it's replaced. Keep the result, since declaring it again changes nothing, and returns the same notice with empty lists.
+2. **Tell each other host:** `host.learn_failure(declaration.notice)`, and then answer its lookups as usual. Notices may come late, twice or out of order, but packets that are sent before every host is told may be lost.
+3. **See to its machines,** by the table below. Both lists are in order of tenant, and then address.
+4. **Replace it, if you like:** `Host(directory.start_host(address))`. Nobody has to be told. It takes only machines that are added or moved there from now on. An address can have 65,535 replacements, and the next is refused.
+
+| A machine that's | Do this |
+|-|-|
+| In `declaration.lost` | It's removed, with nothing to finish. Add it again if you want it |
+| In `declaration.in_doubt`, and was attached to the failed host, or detached to go there | Drop any Guest, and take steps 1, 3 and 4 of a removal, with no `detach`. Then you can add it again |
+| In `in_doubt` otherwise | It runs on and hears broadcasts. Finish its move, call it off or send it elsewhere, and hold its frames until then. A move to the failed host can't be carried out: a told host's `detach` refuses it with `:host_failed` |
+| On the failed host, with its removal already recorded | It's in neither list. Finish that removal, with no `detach` |
+
+A host starts with `start_host`, and knows of every failure up to that call. That's refused while the address has a host that hasn't been declared failed, so declare even a planned restart.
+
+In a simulated network, `network.fail_host(address)` takes the first two steps and returns the lost machines, and `network.replace_host(address)` takes the last. Packets on the wires to or from the failed host count as dropped.
 
 ## What to expect
 - As on Ethernet, a lost frame isn't sent again, and a unicast frame that the wire repeats arrives twice. Each hop can repeat it, so copies multiply along a long trail of moves.
 - Between `detach` and `attach`, a machine misses broadcasts. However short that time is, it may miss one that was sent after its move was recorded and is still on the wires. Its new host refuses packets that are addressed to it with `:needs_location`, and you can hold them until it's attached.
 - A machine waits for up to `HostOptions.max_gaps` (1,024) runs of missing broadcasts from each host. Beyond that it gives up the oldest, so those are dropped if they do come.
-- A host keeps one entry for every machine that it has ever heard of, since forgetting would let old news back in. It also keeps 32 bytes for every move that it has detached a machine for, so that just one host sends an old broadcast after that machine.
+- A host keeps one entry for every machine that it has ever heard of, since forgetting would let old news back in. It also keeps 32 bytes for every move that it has detached a machine for, so that just one host sends an old broadcast after that machine, and one notice for each address that has failed.
 - The header has a checksum against damage, but the frame has none, so one that the wires damage or cut short is delivered that way. Nothing is encrypted or authenticated.
 
 ## What's proved, and what's tested
-Each proof is about one call on a `Host` or a `Directory`, for any packet and any state. A machine *awaits* a broadcast until it has heard it, or given it up at `max_gaps`.
+Each proof is about one call on a `Host` or a `Directory`, for any packet and any state. A machine *awaits* a broadcast until it has heard it, or given it up at `max_gaps`. The rows on delivering, forwarding and correcting leave out frames from a host that's known to have failed, and locations and moves that name one. The last five rows cover those.
 
 | Rule | What's proved |
 |-|-|
 | Tenants stay apart | `send` delivers only within the sender's tenant, and puts that tenant in each header. `receive` delivers and forwards only within the header's tenant. A packet whose header fails its checksum, or that's too short or for another host, reaches nobody |
-| Old news never wins | On a host, a location or an audience is only replaced by a newer one. A newer one that it's given is kept, though an audience only if it has heard of the tenant. Each change in the directory gets a higher version, and an audience only changes along with its version |
+| Old news never wins | On a host, a location or an audience is only replaced by a newer one. A newer one that it's given is kept, though an audience only if it has heard of the tenant. Of two audiences with one version, the newer was drawn up after more failures. Each change in the directory gets a higher version, and an audience only changes along with its version |
 | Forwarding can't loop | Whatever a host sends in answer to a packet has a higher version than that packet had, so a packet returns to a host only by following a later move. A packet for one machine is passed on at most once, and a correction is never answered |
 | Frames follow their machines | `send` and `receive` deliver a unicast frame if its machine is there. Otherwise they send it to the last host that's known, if that's another host and, for `receive`, is known by a newer version than the packet's. If not, they fail, name the machine to look up, and send the frame nowhere. They never both deliver it and send it on |
-| Only its own change detaches a machine | `detach` succeeds just when the change is for the machine that's attached, not another with its address, and is newer than the one that brought it there |
+| Only its own change detaches a machine | `detach` succeeds just when the change is for the machine that's attached, not another with its address, is newer than the one that brought it there, and isn't to a host that's known to have failed |
 | Senders are corrected | A host corrects the sender, if that's another host, of a frame whose machine isn't there and is known to have moved or been removed, of a broadcast that it relays, and of one that an old audience brought when it has none of the tenant's machines. The correction holds the location or the version that the host knows, and the sender takes it if it's news. `send` then refuses to broadcast by an older audience |
 | A broadcast is heard at most once | `send` gives all copies one number, higher than any that this `Host` has used for the tenant, and a forwarded copy keeps it. `send` and `receive` give a machine only a broadcast that it awaits, and record that, for the sender too. The record is kept when the machine moves |
 | A broadcast reaches those who await it | `send` and `receive` deliver it to each of the tenant's machines there that awaits it, apart from the sender. `receive` relays it after each machine that was placed there when its audience was drawn up and has since left for another host, and nowhere else. A relayed copy follows its own machine, past a new one with that address. `detach` records just its own machine's stay and departure, and `attach` forgets just its own machine's departure |
 | A machine goes on waiting | A new machine awaits every broadcast. Hearing one costs it no other, unless it already has `max_gaps` runs missing from that host, and a move doesn't change what it awaits |
-| Broadcasts go only to the audience | `send` copies one to each other host in its audience, and nowhere else. The directory's audience has a host, once, just when a machine is placed there, or was before a change that's unfinished. `finish` ends that change and those that it overtook, never another machine's or a later one, and returns just the hosts that this takes out |
+| Broadcasts go only to the audience | `send` copies one to each other host in its audience, and nowhere else. The directory's audience has a host, once, just when it hasn't failed and a machine is placed there, or was before a change that's unfinished. `finish` ends that change and those that it overtook, never another machine's or a later one, and returns just the hosts that this takes out |
 | The frame is untouched | It stays where it is in the buffer, and is delivered and forwarded byte for byte |
+| A failure costs just its own machines | `declare_failed` takes that host, and no other, out of every audience. It lists just the machines that are lost or in doubt, and removes just the lost ones. Repeating it changes nothing. `add` and `move` refuse the host until it's replaced |
+| A notice shuts out just its own host | `learn_failure` adds that host and those that had its address before, never a later one. No call forgets a failure, and a new host knows of all that were declared before `start_host` |
+| A failed host's frames are refused | `send` marks each frame with its host's address and generation, and forwarding keeps both. A told host's `receive` refuses such a frame with `:from_failed_host`, and delivers, transmits and changes nothing |
+| A told host sends it nothing | `send` and `receive` follow no location or departure that names the failed host. `send` broadcasts only by an audience from after the newest failure that it knows of, and the directory's audience never has a failed host |
+| A replacement is another host | `start_host` gives it the next generation, which each later `add` and `move` there names, and its broadcasts have numbers that no other generation uses |
 
 The claims read headers with the code's own `parse`. It's proved to read back what's written, but the format itself, that the checksum catches damage, and which addresses are multicast are only tested.
 
-**That these calls add up to a working network is only tested,** since it depends on the steps that you take between them. That covers a machine hearing every broadcast while it's attached, a frame catching up after many moves, broadcasts ending up on just their tenant's hosts, and the simulated network.
-- tests/model.tests compares whole networks with a plain switch for each tenant, on wires that lose, repeat and reorder packets.
-- tests/slow_model.tests takes the steps of many moves and removals in any order, while hosts crash and new machines take running ones' addresses. A machine that stays attached has to hear each broadcast exactly once, unless a crash cuts it off, and each copy of a unicast frame has to arrive or be held. Afterward, a host's second frame or broadcast has to go to just the right hosts.
-- tests/crashes.tests takes the steps after a crash, and shows what's lost without them.
+**That these calls add up to a working network is only tested,** since it depends on the steps that you take between them. That covers a machine hearing every broadcast while it's attached, a frame catching up after many moves, both arriving once every host is told of a failure, broadcasts ending up on just their tenant's hosts, and the simulated network. The order of a declaration's lists, and that they have no repeats, are only tested too.
+- tests/model.tests compares whole networks with a plain switch for each tenant, on wires that lose, repeat and reorder packets, and hosts that crash.
+- tests/slow_model.tests takes the steps of many moves and removals in any order, while hosts crash, notices come late and new machines take running ones' addresses. A machine that stays attached has to hear each broadcast exactly once, unless a crash cuts it off, and each copy of a unicast frame has to arrive or be held. Afterward, a host's second frame or broadcast has to go to just the right hosts.
+- tests/crashes.tests takes the steps after a crash, and shows what's lost without them. tests/failed_hosts.tests has failed hosts that run on, old answers, machines in doubt and replacements.
 - tests/limits.tests shows what isn't promised, and what a caller's slips cost.
 - tests/costs.tests counts a broadcast's packets after many moves. It may follow each machine through each of its hosts once.
-- test/large.stet checks a million frames among 100,000 moving machines, and test/history.stet that hosts don't slow down as machines come and go.
+- test/large.stet checks a million frames among 100,000 moving machines, and test/history.stet that hosts don't slow down as machines come and go. test/large_failure.stet times a failure among a million machines.
 
-`attach` checks at run time that a Guest is for that host, and that its address isn't still attached there, and panics otherwise. Nothing checks that `finish` comes after `detach`, or that a replacement host has a higher `restarts`.
+`attach` checks at run time that a Guest is for that host, not for one that it replaced, and that its address isn't still attached there. It panics otherwise, so if you aren't sure, ask `host.is_host_for(guest)` and `host.has(machine)`. Nothing checks that `finish` comes after `detach`.
 
 ## Speed
 `stet build bench/main.stet -o tmp/bench && tmp/bench 10000 100` times 10,000 tenants of 100 machines, on 1,000 hosts that share one core and about 2 GB.
@@ -138,3 +158,5 @@ The claims read headers with the code's own `parse`. It's proved to read back wh
 | The same for a straggler, with its forwarding and its correction | 1,100 ns |
 | A broadcast, for each machine that it reaches | 70 ns |
 | Moving a machine, by all four steps | 2,400 ns |
+
+Declaring one of those hosts failed and telling the rest reads every machine once. That takes 13 ms in test/large_failure.stet, and took 0.5 s at worst, when all the million had two unfinished moves. A frame takes about 10 ns longer once its hosts know of a failure.
