@@ -534,8 +534,6 @@ fn TenantEntry.leads_to(self, latest: Location, host: HostAddress, generation: G
   var location = latest
   while location.host != host or location.generation != generation {
     decreases u64(location.version)
-    invariant passes(@replaced, location, host, generation)
-      == passes(@replaced, latest, host, generation)
 
     location = @replaced.get(location.version) else return false
   }
@@ -692,14 +690,6 @@ proof fn placed_after_failure(
 
   claim count_placed(locations, tenant, host, after)
     == if host == notice.host { 0 } else { count_placed(locations, tenant, host, before) }
-
-  if host != notice.host {
-    count_same(
-      locations.values(),
-      at => at.machine.tenant == tenant and is_on(at.location(), host, before),
-      at => at.machine.tenant == tenant and is_on(at.location(), host, after),
-    )
-  }
 }
 
 proof fn replaced_after_failure(
@@ -714,10 +704,6 @@ proof fn replaced_after_failure(
 
   claim count_replaced(replaced, host, after)
     == if host == notice.host { 0 } else { count_replaced(replaced, host, before) }
-
-  if host != notice.host {
-    count_same(replaced.values(), at => is_on(at, host, before), at => is_on(at, host, after))
-  }
 }
 
 // Whether one of a tenant's machines is placed on a host, or was before a change that's unfinished.

@@ -908,10 +908,7 @@ fn Host.departure(self, machine: Machine, version: Version) -> Departure? {
   }
 
   segment = try @segments.get(machine.tenant)
-  ended = segment.ended_since(version)
-  for at, stay in ended {
-    invariant every done in ended[..at] { @follows(machine, version, done) is none }
-
+  for stay in segment.ended_since(version) {
     if stay.mac != machine.mac { continue }
     if segment.departure_after(stay, version, @failures) is some(departure) { return departure }
   }
