@@ -31,6 +31,7 @@
 - After a new notice, a host asks once for the audience of each tenant that broadcasts, even one that never used the failed host.
 - A told host still takes a failed host's corrections, since they only repeat what the directory said.
 - A failed host that's given its own notice refuses its own machines' frames.
+- A packet that was sent to a failed host, and reaches its replacement, is handled there like any other.
 - A machine that one failure left in doubt isn't listed when the replacement fails, unless it has been moved to the replacement too.
 - Declaring an address where no host has started counts as its first host's failure.
 - In the simulated network, a packet is from the host that put it on the wires, even one that only forwarded it. Replacing a host that never joined just starts it.
