@@ -1,21 +1,23 @@
 # Notes
 
 ## Open questions
-- **What does declaring a host again return?** It's taken to be the same notice and two empty lists, since a machine on the first lists may have been added again by then. So the caller has to keep the first ones.
-- **May a host start at an address whose host hasn't been declared failed?** It's refused, since machines would take its broadcasts for ones that they had heard. So even a planned restart is declared first.
+- **Who gets the frames for a machine's new address, while its last owner still has it on another host?** That's a machine whose removal or change of address is recorded, and not yet carried out. It's taken to get those that reach its host until then, as it does when `add` reuses its address, since nothing has told that host. So rule 12 waits for that.
 
 ## Rules that must always hold
 1. My frames never reach another tenant, even one who uses the same addresses.
 2. An older location never overwrites a newer one.
 3. However often my machine moves, a frame that chases it never goes around in a loop.
-4. A broadcast reaches each of my machines at most once, even one that moves while it's on its way.
+4. A broadcast reaches each of my machines at most once, even one that moves or changes its address while it's on its way.
 5. My machine still gets its frames after it moves, and their senders are told where it went.
 6. My broadcasts aren't copied to hosts that have nothing to do with me. Once moves are over and senders are corrected, they go only to hosts that have my machines.
 7. My frame arrives as I sent it, and wrapping never shifts it in memory.
-8. While my machine is attached, it hears my tenant's broadcasts, even if it's about to move or be removed, or its move was called off. That stops at `max_gaps` runs of missing ones from a host, and one that's sent before every host is told of a failure may be lost.
+8. While my machine is attached, it hears my tenant's broadcasts, even if it's about to move or be removed, its move was called off, or its address has changed. That stops at `max_gaps` runs of missing ones from a host, and one that's sent before every host is told of a failure may be lost.
 9. Once my machine's host is told of a failure, no frame that started on the failed host reaches it, even if that host still runs or has been replaced.
 10. Once every host is told, my running machines get their frames and broadcasts, wherever they've been. The frames of one that's in doubt may be held until its move is settled.
 11. No failure breaks rules 1 to 4.
+12. Once a change of address is carried out, my machine gets the unicast frames for its new address, and none for its old one.
+13. Changing my machine's address changes no other machine's location, in any tenant.
+14. A refused change of address changes nothing.
 
 ## Other rules
 - The wires are the provider's own. They may lose, repeat, reorder or damage a packet, but nobody forges one. Tenants aren't trusted, and only write frames.
@@ -34,4 +36,7 @@
 - A packet that was sent to a failed host, and reaches its replacement, is handled there like any other.
 - A machine that one failure left in doubt isn't listed when the replacement fails, unless it has been moved to the replacement too.
 - Declaring an address where no host has started counts as its first host's failure.
+- A machine's old address is free, and isn't located, once its change is recorded. Until that's carried out, only hosts that already know the old address can send it frames, and no other machine can have that address on its host.
+- A change of address may be recorded while the machine's Guest is waiting to be attached. Only the host that the directory names carries it out, once the machine is attached there.
+- A broadcast that a machine missed between hosts, and that's held at a host that it never reaches, doesn't follow it past a change of address.
 - In the simulated network, a packet is from the host that put it on the wires, even one that only forwarded it. Replacing a host that never joined just starts it.
