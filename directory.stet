@@ -1,7 +1,7 @@
 // The authority on where each machine is. Every answer carries a version, so a host can tell which
 // of two answers is newer, in whatever order they reach it.
 
-import ./address { Generation, HostAddress, Machine, Tenant, Version }
+import ./address { Generation, HostAddress, Mac, Machine, Tenant, Version }
 import ./failures { Failures, Notice }
 import ./guest { Guest }
 
@@ -29,6 +29,23 @@ pub Change is Equal
 pub fn Change.location(self) -> Location {
   Location { machine: @machine, host: @host, generation: @generation, version: @version }
 }
+
+// A change of address that the directory has recorded, for the machine that `added` names. Only the
+// directory makes one.
+pub type MacChange {
+  // The machine by its old address, and its new one.
+  pub readonly machine: Machine,
+  pub readonly mac: Mac,
+  pub readonly added: Version,
+  pub readonly host: HostAddress,
+  pub readonly generation: Generation,
+  pub readonly version: Version,
+}
+
+pub MacChange is Equal
+
+// The machine by its new address.
+pub fn MacChange.renamed(self) -> Machine { Machine { tenant: @machine.tenant, mac: @mac } }
 
 // The hosts that want a tenant's broadcasts, as of a version: those that have one of its machines,
 // or may have until a move or a removal is finished.
@@ -68,7 +85,12 @@ pub StartError is Shown {
   }
 }
 
-pub type DirectoryError = group_address | address_in_use | no_such_machine | host_failed
+pub type DirectoryError =
+  | group_address
+  | address_in_use
+  | no_such_machine
+  | host_failed
+  | unfinished_move
 
 pub DirectoryError is Shown {
   fn text(self) -> Text {
@@ -77,6 +99,7 @@ pub DirectoryError is Shown {
       :address_in_use => "the tenant already has a machine with that address"
       :no_such_machine => "the tenant has no machine with that address"
       :host_failed => "the host has failed, and hasn't been replaced"
+      :unfinished_move => "the machine has a move that isn't finished"
     }
   }
 }
@@ -278,6 +301,26 @@ pub fn Directory.remove(edit self, machine: Machine) -> Change fails DirectoryEr
 
   if not @locations.has(machine) { fail :no_such_machine }
   @record(machine, none, generation: 0)
+}
+
+// Records that a machine has a new address, and frees its old one. Pass the result to `change_mac`
+// on its host, before you record anything more for the machine. There's nothing to finish.
+pub fn Directory.change_mac(edit self, machine: Machine, to: Mac) -> MacChange
+    fails DirectoryError {
+  renamed = Machine { ..machine, mac: to }
+  latest = @locations.get(machine) else fail :no_such_machine
+  if to.is_group() { fail :group_address }
+  if @locations.has(renamed) { fail :address_in_use }
+  edit entry = @tenants.get(machine.tenant) else panic("a machine's tenant has an entry")
+  if entry.replaced.has(latest.version) { fail :unfinished_move }
+
+  Change { added, generation, .. } = latest
+  host = latest.host else panic("a removed machine has no location")
+  entry.advance()
+  version = entry.version
+  @locations.swap_remove(machine)
+  @locations[renamed] = Change { machine: renamed, added, host, generation, version }
+  MacChange { machine, mac: to, added, host, generation, version }
 }
 
 // Records that a machine has been detached by this move or removal, and so will never follow an

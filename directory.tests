@@ -112,8 +112,33 @@ test "a failed host's unfinished changes have nothing to do with its replacement
   expect directory.audience(1).hosts == [5]
 }
 
+test "a change of address is refused with the first error that fits" {
+  var directory = Directory()
+  group = each(everyone, Mac(0x0100_5e00_0001))
+  for machine in [red, Machine { ..red, mac: 11 }] { _ = directory.add(machine, 5) }
+  overtaken = directory.move(red, 6)
+  last = directory.move(red, 5)
+  _ = directory.finish(overtaken)
+  expect directory.change_mac(blue, group) fails :no_such_machine
+  expect directory.change_mac(red, group) fails :group_address
+  expect directory.change_mac(red, each(Mac(10), 11)) fails :address_in_use
+  expect directory.change_mac(red, 12) fails :unfinished_move
+  expect directory.locate(red) == last.location() and directory.version(1) == last.version
+}
+
+test "a change of address doesn't take a machine from a failed host to its replacement" {
+  var directory = Directory()
+  _ = directory.add(red, 5)
+  next = directory.move(red, 6)
+  _ = directory.declare_failed(6)
+  _ = directory.start_host(6)
+  _ = directory.finish(next)
+  renamed = directory.change_mac(red, 11).renamed()
+  expect directory.locate(renamed)?.generation == 0 and directory.audience(1).hosts == []
+}
+
 type Few = u8 where it < 3
-type Action = add | move | remove | fail_host | replace_host
+type Action = add | move | remove | change_mac(Few) | fail_host | replace_host
 
 // After its action, a step may finish any change so far, by its position in the history.
 data Step { action: Action, tenant: Few, mac: Few, host: Few, finishes: u8? }
@@ -189,6 +214,16 @@ fn History.fail_host(edit self, host: HostAddress) -> (List<Machine>, List<Machi
   (lost, in_doubt)
 }
 
+// A new address is a removal that's finished at once, and a machine that's added in the same place.
+fn History.change_mac(edit self, machine: Machine, renamed: Machine, version: Version) {
+  at = @places(machine)[0]
+  @finished.add(@locations.size)
+  @locations.push(Location { machine, host: none, version })
+  @added.add(@locations.size)
+  if @on_failed_host.has(at) { @on_failed_host.add(@locations.size) }
+  @locations.push(Location { ..@locations[at], machine: renamed, version })
+}
+
 fn compare(steps: [Step]) {
   var directory = Directory(), history = History {}, changes = List<Change>()
   var is_down = [false; 3], replacements = [0; 3]
@@ -206,12 +241,13 @@ fn compare(steps: [Step]) {
       Location { machine, host, generation: Generation(replacements[step.host]), version }
     }
 
+    recorded = changes.size
     match (step.action, history.latest(machine) is not none) {
       (:add, false) if is_down[step.host] => expect directory.add(machine, host) fails :host_failed
       (:move, true) if is_down[step.host] => expect directory.move(machine, host) fails :host_failed
       (:add, false) => {
         expect directory.add(machine, host).version == version
-        history.added.add(changes.size)
+        history.added.add(history.locations.size)
         changes.push(directory.locations.get(machine) else panic("it was just added"))
       }
       (:move, true) => changes.push(directory.move(machine, host))
@@ -219,6 +255,20 @@ fn compare(steps: [Step]) {
       (:add, true) => expect directory.add(machine, host) fails :address_in_use
       (:move, false) => expect directory.move(machine, host) fails :no_such_machine
       (:remove, false) => expect directory.remove(machine) fails :no_such_machine
+      (:change_mac(mac), false) =>
+        expect directory.change_mac(machine, Mac(mac)) fails :no_such_machine
+      (:change_mac(mac), true) => {
+        renamed = Machine { tenant, mac: Mac(mac) }
+        if history.latest(renamed) is not none {
+          expect directory.change_mac(machine, renamed.mac) fails :address_in_use
+        } else if history.places(machine).size > 1 {
+          expect directory.change_mac(machine, renamed.mac) fails :unfinished_move
+        } else {
+          expect directory.change_mac(machine, renamed.mac).renamed() == renamed
+          history.change_mac(machine, renamed, version)
+          versions[Int(tenant)] += 1
+        }
+      }
       (:fail_host, _) => {
         for number in 0..3 {
           versions[number] += Int(history.possible_hosts(Tenant(number)).has(host))
@@ -235,19 +285,20 @@ fn compare(steps: [Step]) {
       }
     }
 
-    if changes.size > history.locations.size {
+    if changes.size > recorded {
       expect changes.last()?.location() == location
       history.locations.push(location)
       versions[Int(tenant)] += 1
     }
 
     if step.finishes is some(pick) and not changes.is_empty() {
-      at = Int(pick) % changes.size
+      change = changes[Int(pick) % changes.size]
+      at = history.locations.find(change.location()) else panic("each change is in the history")
       owner = history.locations[at].machine.tenant
       before = history.possible_hosts(owner)
       history.finished.add(at)
       released = before.difference(history.possible_hosts(owner))
-      expect directory.finish(changes[at]).sorted() == released.keys().sorted()
+      expect directory.finish(change).sorted() == released.keys().sorted()
       versions[Int(owner)] += released.size
     }
 
@@ -271,7 +322,8 @@ test "it also agrees over a long run with few failures" (seed: u64) {
   var rng = random.new(seed)
   mix = List.filled(6, Action.move)
     + [:add, :add, :add, :remove, :fail_host, :replace_host, :replace_host]
-  compare(List.filled_by(150, _ => Step {
+    + [:change_mac(0), :change_mac(1), :change_mac(2)]
+  compare(List.filled_by(200, _ => Step {
     action: mix[rng.below(mix.size)],
     tenant: Few(rng.below(2)),
     mac: Few(rng.below(3)),

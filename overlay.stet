@@ -24,6 +24,7 @@ pub type Directory = directory.Directory
 pub type DirectoryError = directory.DirectoryError
 pub type Location = directory.Location
 pub type Change = directory.Change
+pub type MacChange = directory.MacChange
 pub type Audience = directory.Audience
 pub type Permit = directory.Permit
 pub type StartError = directory.StartError
