@@ -1,6 +1,6 @@
 // A machine's connection to the network, which is handed from host to host as the machine moves.
 
-import ./address { Generation, HostAddress, Machine, Version }
+import ./address { Generation, HostAddress, Mac, Machine, Version }
 import ./heard { Heard }
 
 // Only the directory makes a Guest, and it can't be copied. So a machine is never attached to two
@@ -10,6 +10,8 @@ pub unique type Guest {
   // The version that added it. A machine that's still running after its removal is recorded may
   // share its address with a new one, and this tells them apart.
   pub readonly added: Version,
+  // The version that gave it the address that it has now.
+  pub readonly named: Version,
   // The host that it's on, or on its way to, and the version of the directory that put it there.
   pub readonly host: HostAddress,
   pub readonly generation: Generation,
@@ -29,7 +31,7 @@ internal fn Guest.new(
 ) -> Guest {
   claim result.awaits_all()
 
-  Guest { machine, added: version, host, generation, version, heard_from: Map() }
+  Guest { machine, added: version, named: version, host, generation, version, heard_from: Map() }
 }
 
 internal fn Guest.readdress(
@@ -43,6 +45,11 @@ internal fn Guest.readdress(
   @host = host
   @generation = generation
   @version = version
+}
+
+internal fn Guest.change_mac(edit self, mac: Mac, version: Version) {
+  @machine.mac = mac
+  @named = version
 }
 
 // Marks a broadcast as heard, and returns whether it's new to this machine.

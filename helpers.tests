@@ -1,8 +1,8 @@
 // A few hosts whose packets a test carries by hand, in the order that it chooses.
 
 import ./overlay {
-  Change, Declaration, Directory, Guest, Host, HostAddress, Links, Mac, Machine, Tenant, everyone,
-  headroom, new_packet,
+  Change, Declaration, Directory, Guest, Host, HostAddress, Links, Mac, MacChange, Machine, Tenant,
+  everyone, headroom, new_packet,
 }
 
 // What the hosts have put out, and the test hasn't yet taken.
@@ -46,6 +46,13 @@ pub fn Rack.move(edit self, machine: Machine, from: Int, to: Int) {
 
 pub fn Rack.remove(edit self, machine: Machine, host: Int) {
   @hand_over(host, @directory.remove(machine))
+}
+
+// Records a change of address, and carries it out.
+pub fn Rack.change_mac(edit self, machine: Machine, host: Int, to: Mac) -> ignorable MacChange {
+  change = @directory.change_mac(machine, to)
+  @hosts[host].change_mac(change)
+  change
 }
 
 // Carries out a move or a removal that the directory has recorded.

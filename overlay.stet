@@ -90,6 +90,18 @@ pub DetachError is Shown {
   }
 }
 
+pub type MacChangeError = not_attached | stale | address_attached
+
+pub MacChangeError is Shown {
+  fn text(self) -> Text {
+    match self {
+      :not_attached => "the machine isn't attached to this host by its old address"
+      :stale => "the change is no newer than the one that gave the machine its address"
+      :address_attached => "another machine is still attached to this host by the new address"
+    }
+  }
+}
+
 pub data HostOptions {
   // How many runs of missing broadcasts a machine still waits for, from each host. Each takes 16
   // bytes.
@@ -317,6 +329,26 @@ pub fn Host.detach(edit self, next: Change) -> Guest? fails DetachError {
 
   guest.readdress(to, next.generation, next.version)
   guest
+}
+
+// Gives a machine the address that the directory has recorded. It stays attached, and its old
+// address is then treated like a removed machine's. No other host has to be told.
+pub fn Host.change_mac(edit self, change: MacChange) fails MacChangeError {
+  MacChange { machine, mac, added, host, generation, version } = change
+  renamed = change.renamed()
+  here = @guest(machine) else fail :not_attached
+  if added != here.added or (host, generation) != (@address, @generation) { fail :not_attached }
+  if version <= here.named { fail :stale }
+  if @has(renamed) { fail :address_attached }
+
+  edit segment = @segments.get(machine.tenant) else panic("an attached machine is in a segment")
+  var guest = segment.guests.swap_remove(machine.mac) else panic("it was just found")
+  guest.change_mac(mac, version)
+  segment.guests[mac] = guest
+  @attached.swap_remove(machine)
+  @attached.add(renamed)
+  @learn(Location { machine, host: none, version })
+  @learn(Location { machine: renamed, host, generation, version })
 }
 
 // Whether a Guest was sent to this host, and not to another or to one that this has replaced.

@@ -1,0 +1,164 @@
+// Changing a running machine's Ethernet address.
+
+import overlay { Declaration, Mac, Machine, everyone }
+import ../helpers { Rack }
+
+const a = Machine { tenant: 7, mac: 1 }
+const b = Machine { tenant: 7, mac: 2 }
+const c = Machine { tenant: 7, mac: 3 }
+const x = Machine { tenant: 8, mac: 2 }
+const y = Machine { tenant: 8, mac: 9 }
+
+// Whichever of tenant 7's machines has the address.
+const two = Machine { tenant: 7, mac: 2 }
+const nine = Machine { tenant: 7, mac: 9 }
+
+// Each machine has sent its tenant's others a frame.
+fn before_change() -> Rack {
+  var rack = Rack(4)
+  places = [(a, 0), (b, 1), (c, 2), (x, 1), (y, 2)]
+  for (machine, host) in places { rack.start(machine, host) }
+  for (sender, from) in places {
+    for (other, host) in places {
+      if other.tenant != sender.tenant or other == sender { continue }
+      expect rack.receivers(from, sender, other.mac) == [(other, host)]
+    }
+  }
+
+  rack
+}
+
+// Carries every packet, and returns those who got a frame with their hosts, in order of address.
+fn Rack.arrivals(edit self) -> List<(Machine, Int)> {
+  var arrivals = List<(Machine, Int)>()
+  expect @reached() == []
+  while @waiting().first() is some(host) {
+    @carry_with_lookups(0)
+    for (machine, _) in replace(edit @output.frames, []) { arrivals.push((machine, host)) }
+  }
+
+  arrivals.sorted_by(((machine, _)) => machine.mac)
+}
+
+fn Rack.receivers(edit self, host: Int, sender: Machine, to: Mac) -> List<(Machine, Int)> {
+  expect @send_with_lookups(host, sender, to)
+  @arrivals()
+}
+
+test "a machine gets frames and sends by its new address, and no other tenant notices" {
+  var rack = before_change()
+  version = rack.directory.version(8)
+  rack.change_mac(b, host: 1, to: 9)
+  expect rack.directory.locate(nine)?.host == 1 and rack.directory.locate(two) is none
+  expect rack.directory.audience(7).hosts.sorted() == [0, 1, 2]
+  expect rack.receivers(0, a, to: 9) == [(nine, 1)]
+  expect rack.receivers(1, nine, to: 1) == [(a, 0)]
+  expect rack.send(1, two, to: 1) fails :not_attached
+  expect rack.receivers(2, y, to: 2) == [(x, 1)] and rack.directory.version(8) == version
+}
+
+test "the old address is treated like a removed machine's, and is free" {
+  var rack = before_change()
+  rack.change_mac(b, host: 1, to: 9)
+  rack.send(0, a, to: 2)
+  expect rack.waiting() == [1]
+  expect rack.carry(1) fails :needs_location(two)
+  expect rack.waiting() == [0] and rack.arrivals() == []
+  expect rack.send(0, a, to: 2) fails :needs_location(two)
+  expect rack.waiting() == [] and rack.directory.locate(two) is none
+
+  rack.start(two, host: 3)
+  expect rack.receivers(0, a, to: 2) == [(two, 3)]
+}
+
+fn Rack.record_refused(edit self, machine: Machine, to: Mac) {
+  versions = (@directory.version(7), @directory.version(8))
+  _ = @directory.change_mac(machine, to) catch e {
+    expect (@directory.version(7), @directory.version(8)) == versions
+    fail e
+  }
+}
+
+test "a refused change leaves the versions alone, and one has to wait for a move's finish" {
+  var rack = before_change()
+  expect rack.record_refused(b, to: 3) fails :address_in_use
+  expect rack.record_refused(b, to: 2) fails :address_in_use
+  expect rack.record_refused(b, to: everyone) fails :group_address
+  expect rack.record_refused(Machine { tenant: 7, mac: 5 }, to: 3) fails :no_such_machine
+
+  next = rack.directory.move(b, 3)
+  expect rack.record_refused(b, to: 9) fails :unfinished_move
+  rack.attach(rack.hosts[1].detach(next) else panic("it was moved"))
+  expect rack.record_refused(b, to: 9) fails :unfinished_move
+  rack.finish(next)
+  rack.change_mac(b, host: 3, to: 9)
+  expect rack.receivers(0, a, to: 9) == [(nine, 3)]
+}
+
+test "until its host carries the change out, frames for the new address are held" {
+  var rack = before_change()
+  change = rack.directory.change_mac(b, 9)
+  expect rack.receivers(0, a, to: 2) == [(b, 1)]
+  expect rack.send_with_lookups(0, a, to: 9) and rack.waiting() == [1]
+  held = rack.carry_with_lookups(0) else panic("host 1 should refuse it")
+  expect rack.hosts[0].change_mac(change) fails :not_attached
+
+  rack.hosts[1].change_mac(change)
+  rack.output.packets.push((1, held))
+  expect rack.arrivals() == [(nine, 1)]
+  expect rack.hosts[1].change_mac(change) fails :not_attached
+}
+
+test "a change isn't carried out again after the machine takes its old address back" {
+  var rack = before_change()
+  first = rack.change_mac(b, host: 1, to: 9)
+  has_heard = each(false, true)
+  if has_heard { rack.look_up(nine, host: 0) }
+  rack.change_mac(nine, host: 1, to: 2)
+  expect rack.hosts[1].change_mac(first) fails :stale
+  expect rack.receivers(0, a, to: 2) == [(b, 1)]
+  expect rack.send_with_lookups(0, a, to: 9) == has_heard and rack.arrivals() == []
+}
+
+test "a change waits until a removed machine with the new address is detached" {
+  var rack = before_change()
+  rack.start(nine, host: 1)
+  removal = rack.directory.remove(nine)
+  change = rack.directory.change_mac(b, 9)
+  expect rack.hosts[1].change_mac(change) fails :address_attached
+  expect rack.receivers(0, a, to: 2) == [(b, 1)]
+
+  rack.hand_over(1, removal)
+  rack.hosts[1].change_mac(change)
+  expect rack.hosts[1].detach(removal) fails :not_attached
+  expect rack.receivers(0, a, to: 9) == [(nine, 1)]
+}
+
+test "a machine whose host fails first is lost under its new address" {
+  var rack = before_change()
+  _ = rack.directory.change_mac(b, 9)
+  Declaration { lost, in_doubt, .. } = rack.fail_host(1)
+  expect lost == [nine, x] and in_doubt == []
+}
+
+test "a change isn't carried out for another machine that has taken the old address" {
+  var rack = before_change()
+  change = rack.change_mac(b, host: 1, to: 9)
+  rack.move(nine, from: 1, to: 3)
+  rack.start(two, host: 1)
+  expect rack.hosts[1].change_mac(change) fails :not_attached
+}
+
+test "only the host that the directory names carries a change out" {
+  var rack = before_change()
+  next = rack.directory.move(b, 3)
+  rack.finish(next)  // This is too soon.
+  change = rack.directory.change_mac(b, 9)
+  for host in [1, 3] {
+    expect rack.hosts[host].change_mac(change) fails :not_attached
+  }
+
+  rack.hand_over(1, next)
+  rack.hosts[3].change_mac(change)
+  expect rack.receivers(0, a, to: 9) == [(nine, 3)]
+}
