@@ -108,11 +108,12 @@ pub data HostOptions {
   max_gaps: Size = 1024,
 }
 
-// One time that a machine was on a host. It came by the version `arrived`, and went by `left`.
-type Stay { mac: Mac, added: Version, arrived: Version, left: Version }
+// One time that a machine was on a host. It came by the version `arrived`, and went by `left`. It
+// had the address `mac` from the version `named` on.
+type Stay { mac: Mac, named: Version, added: Version, arrived: Version, left: Version }
 
-// The other host that a machine last left for, and the version that took it there.
-type Departure { to: HostAddress, generation: Generation, version: Version }
+// The other host that a machine last left for, the version that took it there, and its address.
+type Departure { to: HostAddress, generation: Generation, version: Version, mac: Mac }
 
 // The part of one tenant's network that's on one host.
 type Segment {
@@ -138,6 +139,10 @@ pub type Host {
   segments: Map<Tenant, Segment>,
   // The guests of all the segments, so that a unicast frame finds its machine with one lookup.
   attached: Set<Machine>,
+  // The address of each guest that has had another, by the version that added it. If it changed
+  // since it arrived, it's also here by the version that brought it. A relayed broadcast needs
+  // these.
+  new_macs: Map<(Tenant, Version), Mac>,
   cache: LocationCache,
   failures: Failures,
 }
@@ -211,6 +216,7 @@ pub fn Host.new(take permit: Permit, options: HostOptions = HostOptions {}) -> H
     options,
     segments: Map(),
     attached: Set(),
+    new_macs: Map(),
     cache: LocationCache(),
     failures: permit.failures,
   }
@@ -244,6 +250,7 @@ pub fn Host.attach(edit self, take guest: Guest) {
 
   edit segment = segment_for(edit @segments, machine.tenant, @generation)
   segment.departures.swap_remove(guest.added)
+  if guest.named != guest.added { @new_macs[(machine.tenant, guest.added)] = machine.mac }
   segment.guests[machine.mac] = guest
   @attached.add(machine)
   @learn(location)
@@ -273,7 +280,12 @@ pub fn Host.detach(edit self, next: Change) -> Guest? fails DetachError {
   // Broadcasts follow it from now on, and still follow those that left before, and no others.
   claim if succeeds and (old self).guest(next.machine) is some(was) {
     departure = if next.host is some(to) and to != @address {
-      some(Departure { to, generation: next.generation, version: next.version })
+      some(Departure {
+        to,
+        generation: next.generation,
+        version: next.version,
+        mac: was.machine.mac,
+      })
     } else {
       (old self).last_departure(next.machine.tenant, was.added)
     }
@@ -284,6 +296,7 @@ pub fn Host.detach(edit self, next: Change) -> Guest? fails DetachError {
   claim if succeeds and (old self).guest(next.machine) is some(was) {
     ended = Stay {
       mac: was.machine.mac,
+      named: was.named,
       added: was.added,
       arrived: was.version,
       left: next.version,
@@ -314,16 +327,26 @@ pub fn Host.detach(edit self, next: Change) -> Guest? fails DetachError {
   segment.newest_version = max(segment.newest_version, next.version)
   @cache.learn(next.location())
   @attached.swap_remove(next.machine)
+  @new_macs.swap_remove((next.machine.tenant, guest.added))
+  @new_macs.swap_remove((next.machine.tenant, guest.version))
 
   // Nothing has to follow a machine that was removed.
   to = try next.host
-  stay = Stay { mac, added: guest.added, arrived: guest.version, left: next.version }
+  stay = Stay {
+    mac,
+    named: guest.named,
+    added: guest.added,
+    arrived: guest.version,
+    left: next.version,
+  }
+
   segment.stays.insert(segment.ended_by(stay.left), stay)
   if to != @address {
     segment.departures[guest.added] = Departure {
       to,
       generation: next.generation,
       version: next.version,
+      mac,
     }
   }
 
@@ -344,6 +367,8 @@ pub fn Host.change_mac(edit self, change: MacChange) fails MacChangeError {
   edit segment = @segments.get(machine.tenant) else panic("an attached machine is in a segment")
   var guest = segment.guests.swap_remove(machine.mac) else panic("it was just found")
   guest.change_mac(mac, version)
+  @new_macs[(machine.tenant, guest.added)] = mac
+  @new_macs[(machine.tenant, guest.version)] = mac
   segment.guests[mac] = guest
   @attached.swap_remove(machine)
   @attached.add(renamed)
@@ -739,8 +764,10 @@ pub fn Host.receive(edit self, edit packet: [u8]) fails Undelivered uses Links {
     :unicast(_) if @has(machine) => Links.deliver(machine, packet[headroom..])
     :relayed(_) if @departure(machine, version) is some(departure) =>
       @relay(header, departure, edit packet)
-    :relayed(serial) if @has(machine) => if @admit(machine, origin, serial) {
-      Links.deliver(machine, packet[headroom..])
+    :relayed(serial) if @hearer(machine, version) is some(hearer) => if @admit(
+      hearer, origin, serial,
+    ) {
+      Links.deliver(hearer, packet[headroom..])
     }
     :unicast(_) | :relayed(_) => if not @forward(header, edit packet) {
       fail :needs_location(machine)
@@ -911,8 +938,7 @@ fn Host.relay_and_correct(self, header: Header, serial: u64, edit packet: [u8]) 
     }
 
     departure = segment.departure_after(stay, header.version, @failures) else continue
-    machine = Machine { tenant, mac: stay.mac }
-    @relay(Header { ..header, kind: :relayed(serial), machine }, departure, edit packet)
+    @relay(Header { ..header, kind: :relayed(serial) }, departure, edit packet)
     has_relayed = true
   }
 
@@ -929,8 +955,9 @@ fn Host.relay_and_correct(self, header: Header, serial: u64, edit packet: [u8]) 
 fn Host.relay(self, header: Header, departure: Departure, edit packet: [u8]) {
   require packet.size >= headroom
 
-  @correct_origin(header)
-  transmit(Header { ..header, to: departure.to, version: departure.version }, edit packet)
+  machine = Machine { ..header.machine, mac: departure.mac }
+  @correct_origin(Header { ..header, machine })
+  transmit(Header { ..header, machine, to: departure.to, version: departure.version }, edit packet)
 }
 
 // Finds how the machine that a version placed here has since left for another host.
@@ -942,11 +969,30 @@ fn Host.departure(self, machine: Machine, version: Version) -> Departure? {
 
   segment = try @segments.get(machine.tenant)
   for stay in segment.ended_since(version) {
-    if stay.mac != machine.mac { continue }
+    if not stay.is_meant_by(machine.mac, version) { continue }
     if segment.departure_after(stay, version, @failures) is some(departure) { return departure }
   }
 
   none
+}
+
+// The attached machine that a relayed copy is for, by the address that it has now.
+fn Host.hearer(self, machine: Machine, version: Version) -> Machine? {
+  var hearer = machine
+  if not @new_macs.is_empty() and @segments.get(machine.tenant) is some(segment) {
+    // If the stay that the copy was sent to has ended, the machine may have come back.
+    ended = segment.ended_since(version).first_where(stay => stay.is_meant_by(machine.mac, version))
+    hearer.mac = @new_macs.get((machine.tenant, ended?.added else version)) else machine.mac
+  }
+
+  if @has(hearer) { hearer } else { none }
+}
+
+// Whether a relayed copy from before this stay ended is for its machine. A copy has the version
+// that brought its machine, whatever address that has taken since, unless it followed a location
+// here.
+fn Stay.is_meant_by(self, mac: Mac, version: Version) -> Bool {
+  version == @arrived or (mac == @mac and version >= max(@arrived, @named))
 }
 
 // Where a packet with this version follows a stay's machine. If the stay began later, the host that
@@ -1173,10 +1219,10 @@ spec fn Host.sets_departure(
 // copy only follows its own.
 spec fn Host.relayed_copy(self, came: Header, stay: Stay) -> Header? {
   (:broadcast(serial) | :relayed(serial)) = came.kind else return none
-  machine = Machine { tenant: came.machine.tenant, mac: stay.mac }
-  Departure { to, generation, version } = try @last_departure(machine.tenant, stay.added)
+  Departure { to, generation, version, mac } = try @last_departure(came.machine.tenant, stay.added)
+  machine = Machine { tenant: came.machine.tenant, mac }
   if @failures.has(to, generation) { return none }
-  is_addressee = came.kind is :broadcast(_) or came.machine == machine
+  is_addressee = came.kind is :broadcast(_) or stay.answers_to(came.machine.mac, came.version)
   was_here = stay.arrived <= came.version < stay.left
   if not (is_addressee and was_here and version > came.version) { return none }
   Header { kind: :relayed(serial), machine, to, origin: came.origin, version }
@@ -1185,9 +1231,14 @@ spec fn Host.relayed_copy(self, came: Header, stay: Stay) -> Header? {
 // The departure that a copy for this machine, with this version, would follow from a stay.
 spec fn Host.follows(self, machine: Machine, version: Version, stay: Stay) -> Departure? {
   departure = try @last_departure(machine.tenant, stay.added)
-  was_here = stay.mac == machine.mac and stay.arrived <= version < stay.left
+  was_here = stay.answers_to(machine.mac, version) and stay.arrived <= version < stay.left
   is_open = departure.version > version and not @failures.has(departure.to, departure.generation)
   if was_here and is_open { departure } else { none }
+}
+
+// Whether its machine came by this version, or had this address as of it.
+spec fn Stay.answers_to(self, mac: Mac, version: Version) -> Bool {
+  @arrived == version or (@mac == mac and @named <= version)
 }
 
 spec fn Host.relays(self, came: Header) -> Bool {

@@ -162,3 +162,70 @@ test "only the host that the directory names carries a change out" {
   rack.hosts[3].change_mac(change)
   expect rack.receivers(0, a, to: 9) == [(nine, 3)]
 }
+
+// A's broadcast is on its way to host 1, and B has left there for host 3.
+fn behind_a_move() -> Rack {
+  var rack = before_change()
+  rack.broadcast(0, a)
+  rack.carry(2)
+  rack.output.frames.clear()
+  rack.move(b, from: 1, to: 3)
+  rack
+}
+
+test "a relayed broadcast reaches a machine that has changed its address, and not its successor" {
+  var rack = behind_a_move()
+  rack.change_mac(b, host: 3, to: 5)
+  rack.change_mac(Machine { ..b, mac: 5 }, host: 3, to: 9)
+  if each(none, some(2), some(3)) is some(host) { rack.start(two, host) }
+  expect rack.arrivals() == [(nine, 3)]
+}
+
+test "it follows one that then moves on, or stays, or comes back" {
+  var rack = behind_a_move(), host = 3
+  rack.change_mac(b, host, to: 9)
+  for to in [each(1..4), each(1..4)] {
+    rack.move(nine, host, to)
+    host = to
+  }
+
+  expect rack.arrivals() == [(nine, host)]
+}
+
+test "it reaches one that comes back with another address, or follows it by that address" {
+  var rack = behind_a_move()
+  rack.carry(1)
+  rack.move(b, from: 3, to: 2)
+  rack.change_mac(b, host: 2, to: 9)
+  rack.move(nine, from: 2, to: 3)
+  if each(false, true) {
+    expect rack.arrivals() == [(nine, 3)]
+  } else {
+    _ = rack.hosts[3].detach(rack.directory.move(nine, 1))
+    rack.carry(3)
+    expect rack.carry(1) fails :needs_location(nine)
+  }
+}
+
+test "it isn't led astray by a neighbor that takes the old address and leaves" {
+  var rack = before_change()
+  rack.broadcast(0, a)
+  rack.move(b, from: 1, to: 2)
+  rack.change_mac(b, host: 2, to: 9)
+  rack.change_mac(c, host: 2, to: 2)
+  rack.move(two, from: 2, to: 3)
+  rack.output.packets.retain(((to, _)) => to == 1)  // The wires lose host 2's own copy.
+  expect rack.arrivals() == [(nine, 2)]
+}
+
+test "a machine doesn't hear a broadcast again by its new address, nor its own" {
+  var rack = before_change()
+  rack.broadcast(0, a)
+  late = copy rack.output.packets
+  expect rack.arrivals() == [(b, 1), (c, 2)]
+  rack.change_mac(b, host: 1, to: 9)
+  rack.change_mac(a, host: 0, to: 2)
+  rack.move(two, from: 0, to: 1)
+  rack.output.packets = late
+  expect rack.arrivals() == []
+}
