@@ -7,7 +7,7 @@ pub module
 
 import random
 import ./overlay {
-  Change, Directory, DirectoryError, Guest, Host, HostAddress, HostOptions, Links, Machine,
+  Change, Directory, DirectoryError, Guest, Host, HostAddress, HostOptions, Links, Mac, Machine,
   StartError, Undelivered,
 }
 
@@ -24,7 +24,7 @@ pub data Faults {
 pub data Delivery { to: Machine, frame: List<u8> }
 
 // Counts of packets: those that hosts put on the wires, those that the wires lost, and those that
-// were dropped because their machine had been removed, or they were to or from a failed host.
+// were dropped because no machine had their address, or they were to or from a failed host.
 pub data Traffic { transmitted: Size = 0, lost: Size = 0, dropped: Size = 0 }
 
 pub type SendError = no_such_sender | no_such_destination | too_short
@@ -117,6 +117,12 @@ pub fn Network.move(edit self, machine: Machine, to: HostAddress) fails Director
 pub fn Network.remove(edit self, machine: Machine) fails DirectoryError {
   from = @host_of(machine) else fail :no_such_machine
   @hand_over(from, @directory.remove(machine))
+}
+
+// Gives a running machine a new address, and tells only its host.
+pub fn Network.change_mac(edit self, machine: Machine, to: Mac) fails DirectoryError {
+  change = @directory.change_mac(machine, to)
+  @host(change.host).change_mac(change) catch _ { panic("the directory and the host agree") }
 }
 
 // Stops a host and tells the others. Returns its machines, which are lost, in order of tenant and

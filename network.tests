@@ -122,3 +122,25 @@ test "a host that never joined can fail, and then doesn't join until it's replac
   network.say(red(2), 1, 0)
   expect network.arrivals() == [red(1)]
 }
+
+test "one machine changes its address, and another takes its old one" {
+  (a, b, c, x, y) = (red(1), red(2), red(3), blue(2), blue(9))
+  places = [(a, 0), (b, 1), (c, 2), (x, 1), (y, 2)]
+  var network = Network()
+  for host in 0..4 { network.replace_host(HostAddress(host)) }
+  for (machine, host) in places { network.add(machine, HostAddress(host)) }
+  for (sender, _) in places {
+    for (other, _) in places {
+      if other.tenant == sender.tenant and other != sender { network.say(sender, other.mac, 0) }
+    }
+  }
+
+  expect network.arrivals().size == 8
+  expect network.change_mac(c, to: 2) fails :address_in_use
+  network.change_mac(b, to: 9)
+  network.change_mac(c, to: 2)
+  network.say(a, 2, 1)
+  expect network.arrivals() == [red(2)] and network.wires.user == 2
+  network.say(a, 9, 2)
+  expect network.arrivals() == [red(9)] and network.wires.user == 1
+}

@@ -8,7 +8,17 @@ import overlay/network { Faults, Network }
 // Few tenants, addresses and hosts, so that they overlap.
 type TenantNumber = Int where 0 <= it < 2
 type Few = Int where 0 <= it < 4
-type Action = add(Few) | move(Few) | remove | unicast(Few) | broadcast | carry(Few) | crash(Few)
+
+type Action =
+  | add(Few)
+  | move(Few)
+  | remove
+  | change_mac(Few)
+  | unicast(Few)
+  | broadcast
+  | carry(Few)
+  | crash(Few)
+
 data Step { tenant: TenantNumber, mac: Few, action: Action }
 
 data Sent {
@@ -38,6 +48,7 @@ fn Trial.apply(edit self, step: Step) {
     _ if not @machines.has(machine) => expect @network.host_of(machine) is none
     :move(host) => @network.move(machine, HostAddress(host))
     :remove => @remove(machine)
+    :change_mac(mac) => @change_mac(machine, Mac(mac))
     :unicast(mac) => @send(machine, Mac(mac))
     :broadcast => @send(machine, everyone)
   }
@@ -47,6 +58,23 @@ fn Trial.apply(edit self, step: Step) {
 
 fn Trial.remove(edit self, machine: Machine) {
   @network.remove(machine)
+  @forget(machine)
+}
+
+// It's the same machine, so it's owed the same broadcasts, but no frame for its old address.
+fn Trial.change_mac(edit self, machine: Machine, mac: Mac) {
+  renamed = Machine { ..machine, mac }
+  if not @machines.add(renamed) {
+    expect @network.change_mac(machine, mac) fails :address_in_use
+    return
+  }
+
+  @network.change_mac(machine, mac)
+  for edit sent in @sent {
+    if sent.to == everyone and sent.owed.has(machine) { sent.owed.add(renamed) }
+    if sent.heard_by.has(machine) { sent.heard_by.add(renamed) }
+  }
+
   @forget(machine)
 }
 
@@ -151,5 +179,12 @@ test "it also agrees over a long and busy run" (seed: u64) {
 
   compare_on_all_wires(steps, seed)
   for at in 40..400 by 60 { steps[at].action = :crash(rng.below(4)) }
+  compare_on_all_wires(steps, seed)
+
+  // The removals keep some addresses free.
+  for at in 1..400 by 4 {
+    steps[at].action = if at % 5 == 0 { :remove } else { :change_mac(rng.below(4)) }
+  }
+
   compare_on_all_wires(steps, seed)
 }
