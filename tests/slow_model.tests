@@ -1,10 +1,10 @@
-// Takes the steps of many moves and removals one at a time and in any order, on wires that repeat
-// and reorder packets, and hosts that crash. The model only knows which machines are attached
-// where, and which have heard each broadcast, and counts the copies of each unicast frame.
+// Takes the steps of many moves, removals and changes of address one at a time and in any order, on
+// wires that repeat and reorder packets, and hosts that crash. The model only knows which machines
+// are attached where, and which have heard each broadcast, and counts each unicast frame's copies.
 
 import overlay {
-  Change, Declaration, Guest, HostAddress, Mac, Machine, Notice, Tenant, Version, frame_header_size,
-  headroom, new_packet,
+  Change, Declaration, Guest, HostAddress, Mac, MacChange, Machine, Notice, Tenant, Version,
+  frame_header_size, headroom, new_packet,
 }
 import random
 import ../helpers { Rack }
@@ -15,6 +15,9 @@ type Action =
   | record_move
   | record_removal
   | whole_move
+  | record_mac
+  | change_mac
+  | whole_mac_change
   | detach
   | stray_orders
   | attach
@@ -34,7 +37,9 @@ type Action =
 // A machine, from when it's added until it's detached for good.
 type Life {
   id: Int,
+  // The address that its host knows it by, and any change of that which is only recorded.
   machine: Machine,
+  mac_change: MacChange? = none,
   added: Version,
   // The host that it's on, or on its way to, and those that it has left.
   host: Int,
@@ -46,6 +51,9 @@ type Life {
 
 fn Life.is_attached(self) -> Bool { @in_transit is none }
 fn Life.is_removed(self) -> Bool { @orders.any(order => order.host is none) }
+
+// The address that the directory last gave it.
+fn Life.listed(self) -> Machine { @mac_change?.renamed() else @machine }
 
 // A host, and how many had failed at its address before it.
 data Origin { host: Int, earlier: Int }
@@ -64,6 +72,7 @@ type Trial {
   last_id: Int = 0,
   // Every change that was recorded.
   recorded: List<Change> = [],
+  mac_changes: List<MacChange> = [],
   // The changes that machines have followed, and the directory hasn't yet been told of.
   unfinished: List<Change> = [],
   // The hosts that haven't yet been told that they've left an audience, or of a new machine.
@@ -97,19 +106,25 @@ fn Trial.apply(edit self, action: Action, from: Int = 0) {
     :record_move => @record(at, some(@any_host()))
     :record_removal => @record(at, none)
     :whole_move => @whole_move(at)
+    :record_mac => @record_mac(at)
+    :change_mac => @change_mac(at)
+    :whole_mac_change => {
+      @record_mac(at)
+      @change_mac(at)
+    }
     :detach => if @lives[at].is_attached() and orders > 0 { @detach(at, @rng.below(orders)) }
     :stray_orders => if @lives[at].is_attached() { @stray_orders(at) }
     :attach => @attach(at)
     :finish => if not @unfinished.is_empty() { @finish() }
     :tell => if not @untold.is_empty() { @tell() }
     // Any host may hear of a move early, by looking the machine up for a unicast frame.
-    :look_up => if @rack.directory.locate(@lives[at].machine) is not none {
+    :look_up => if @rack.directory.locate(@lives[at].listed()) is not none {
       for host in 0..@rack.hosts.size {
-        if @rng.chance(0.3) { @rack.look_up(@lives[at].machine, host) }
+        if @rng.chance(0.3) { @rack.look_up(@lives[at].listed(), host) }
       }
     }
     :broadcast => if @lives[at].is_attached() { @broadcast(at) }
-    :unicast => if @lives[at].is_attached() { @unicast(at, Mac(@rng.below(3))) }
+    :unicast => if @lives[at].is_attached() { @unicast(at, Mac(@rng.below(4))) }
     :retry => @retry()
     :carry => if waiting > 0 { @carry(@rng.below(waiting)) }
     :settle => @settle()
@@ -131,9 +146,17 @@ fn Trial.add_any(edit self) {
   @add(Machine { tenant: Tenant(@rng.below(2)), mac: Mac(@rng.below(3)) }, @any_host())
 }
 
+fn Trial.is_taken(self, machine: Machine) -> Bool {
+  @lives.any(life => life.listed() == machine and not life.is_removed())
+}
+
+fn Trial.find_attached(self, machine: Machine, host: Int) -> Int? {
+  @lives.find_where(life => life.machine == machine and life.host == host and life.is_attached())
+}
+
 // Its tenant's hosts are either told at once, or one at a time later on.
 fn Trial.add(edit self, machine: Machine, host: HostAddress) {
-  if @lives.any(life => life.machine == machine and not life.is_removed()) { return }
+  if @is_taken(machine) { return }
   guest = @rack.directory.add(machine, host)
   added = guest.added
   @used.add((machine.tenant, Int(host)))
@@ -153,6 +176,7 @@ fn Trial.add(edit self, machine: Machine, host: HostAddress) {
 // about to go to. By chance alone, the two would seldom meet.
 fn Trial.reuse_address(edit self, at: Int) {
   Life { machine, trail, orders, .. } = @lives[at]
+  if @lives[at].mac_change is not none { return }
   if @lives[at].is_removed() or @lives.count(life => life.machine == machine) > 1 { return }
   hosts =
     trail.last_items(2).map(host => HostAddress(host)) + orders.filter_map(order => order.host)
@@ -164,7 +188,7 @@ fn Trial.reuse_address(edit self, at: Int) {
 
 // Takes all the steps of a move, or of the oldest one that's recorded, so that a trail builds up.
 fn Trial.whole_move(edit self, at: Int) {
-  if not @lives[at].is_attached() { return }
+  if not @lives[at].is_attached() or @lives[at].mac_change is not none { return }
   if @lives[at].orders.is_empty() { @record(at, some(@any_host())) }
   next = @lives[at].orders[0]
   if next.host is none or @dead_end(next) is not none { return }
@@ -175,7 +199,7 @@ fn Trial.whole_move(edit self, at: Int) {
 
 fn Trial.record(edit self, at: Int, to: HostAddress?) {
   edit life = @lives[at]
-  if life.is_removed() { return }
+  if life.is_removed() or life.mac_change is not none { return }
   if to is some(host) { @used.add((life.machine.tenant, Int(host))) }
   order = match to {
     some(host) => @rack.directory.move(life.machine, host)
@@ -184,6 +208,38 @@ fn Trial.record(edit self, at: Int, to: HostAddress?) {
 
   life.orders.push(order)
   @recorded.push(order)
+}
+
+// It may take one more address than machines are added with, so that one is often free.
+fn Trial.record_mac(edit self, at: Int) {
+  Life { machine, added, orders, .. } = @lives[at]
+  if @lives[at].is_removed() or @lives[at].mac_change is not none { return }
+  mac = Mac(@rng.below(4))
+  last =
+    @recorded.last_where(order => (order.machine.tenant, order.added) == (machine.tenant, added))
+  if @is_taken(Machine { ..machine, mac }) {
+    expect @rack.directory.change_mac(machine, mac) fails :address_in_use
+  } else if last is some(order) and (orders.has(order) or @unfinished.has(order)) {
+    expect @rack.directory.change_mac(machine, mac) fails :unfinished_move
+  } else {
+    change = @rack.directory.change_mac(machine, mac)
+    @lives[at].mac_change = change
+    @mac_changes.push(change)
+  }
+}
+
+fn Trial.change_mac(edit self, at: Int) {
+  change = @lives[at].mac_change else return
+  host = @lives[at].host
+  if not @lives[at].is_attached() {
+    expect @rack.hosts[host].change_mac(change) fails :not_attached
+  } else if @find_attached(change.renamed(), host) is not none {
+    expect @rack.hosts[host].change_mac(change) fails :address_attached
+  } else {
+    @rack.hosts[host].change_mac(change)
+    @lives[at].machine = change.renamed()
+    @lives[at].mac_change = none
+  }
 }
 
 // Follows one of a machine's orders, which overtakes those before it.
@@ -211,6 +267,11 @@ fn Trial.stray_orders(edit self, at: Int) {
   for order in @recorded {
     if order.machine != machine or orders.has(order) { continue }
     expect @rack.hosts[host].detach(order) fails _
+  }
+
+  for change in @mac_changes {
+    if @lives.any(life => life.mac_change == change and life.host == host) { continue }
+    expect @rack.hosts[host].change_mac(change) fails _
   }
 }
 
@@ -241,7 +302,7 @@ fn Trial.crash(edit self, host: Int) {
 
   var stopped = List<Machine>()
   while @lives.find_where(life => life.host == host) is some(at) {
-    machine = @lives[at].machine
+    machine = @lives[at].listed()
     stopped.push(machine)
     if @lives[at].is_removed() or in_doubt.has(machine) {
       @remove_without_detach(at)
@@ -414,12 +475,12 @@ fn Trial.carry(edit self, at: Int) {
   @check_deliveries(Int(host))
 }
 
-// A host only refuses a frame if its machine is removed, has yet to arrive there, or was last sent
-// to a host that has failed.
+// A host only refuses a frame if its machine is removed, has yet to arrive or take the address
+// there, has given the address up, or was last sent to a host that has failed.
 fn Trial.check_refusal(self, to: Machine, host: Int) {
+  expect @find_attached(to, host) is none
   for life in @lives {
-    if life.machine != to { continue }
-    expect not life.is_attached() or life.host != host
+    if life.listed() != to { continue }
     expect life.is_removed()
       or @is_stranded(life)
       or (life.orders.last()?.host else HostAddress(life.host)) == HostAddress(host)
@@ -480,10 +541,12 @@ test "a machine that stays attached hears each of its tenant's broadcasts once" 
 }
 
 // In a busy run, a sender is corrected before a trail gets long. These runs are short and quiet:
-// the first machine only broadcasts, while the second moves, and a third takes its address.
+// the first machine only broadcasts, while the second moves, and a third takes its address. In half
+// of them, machines change their addresses too.
 test "a broadcast follows a running machine past a new one with its address" (seed: u64) {
   var rng = random.new(seed)
-  mix: List<Action> = [:whole_move, :whole_move, :whole_move, :record_move, :reuse_address]
+  var mix: List<Action> = [:whole_move, :whole_move, :whole_move, :record_move, :reuse_address]
+  mix.grow_by(each(0, 3), :whole_mac_change)
   for _ in 0..150 {
     var trial = Trial(8, u64(rng.below(1 << 62)))
     for at in 0..2 {
@@ -500,10 +563,28 @@ test "a broadcast follows a running machine past a new one with its address" (se
   }
 }
 
-// Carries out each machine's newest order. The oldest go first, which frees their addresses.
+// Carries out each change of address, and removes any machine that would stay in its way.
+fn Trial.end_mac_changes(edit self) {
+  while @lives.any(life => life.mac_change is not none) {
+    at = @rng.below(@lives.size)
+    @attach(at)
+    @change_mac(at)
+    life = @lives[at]
+    if life.mac_change is none { continue }
+    wanted = if life.is_attached() { life.listed() } else { life.machine }
+    other = @find_attached(wanted, life.host) else panic("nothing else holds a change up")
+    if @lives[other].mac_change is not none { continue }
+    @record(other, none)
+    @detach(other, @lives[other].orders.size - 1)
+  }
+}
+
+// Carries out each machine's newest order. The removals go first, which frees their addresses.
 fn Trial.end_moves(edit self) {
   @notify_all()
-  for id in @lives.map(life => life.id) {
+  @end_mac_changes()
+  ids = @lives.map(life => (not life.is_removed(), life.id))
+  for (_, id) in ids.sorted() {
     at = @lives.find_where(life => life.id == id) else panic("only earlier ones have been removed")
     @attach(at)
     if @is_stranded(@lives[at]) { @record(at, some(@any_host())) }
