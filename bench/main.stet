@@ -70,6 +70,15 @@ fn Provider.move_half(edit self, edit rng: random.Rng) {
   @flows.retain(flow => flow.stays())
 }
 
+// Gives each flow's sender a new address.
+fn Provider.change_macs(edit self) {
+  for edit flow in @flows {
+    change = @directory.change_mac(flow.machine, flow.machine.mac + (1 << 32))
+    @hosts[flow.host].change_mac(change)
+    flow.machine = change.renamed()
+  }
+}
+
 // These have no machines, but each frame has to be checked against them.
 fn Provider.fail_spare_hosts(edit self, count: Int) {
   for at in host_count..host_count + count {
@@ -152,6 +161,9 @@ fn run(tenants: Int, size: Int) {
   time("machines moved", tenants * (size / 2), () => provider.move_half(edit rng))
   senders = provider.flows.size
   provider.time_unicast("stragglers forwarded and corrected", senders, senders, payload_size: 1500)
+
+  time("addresses changed", senders, () => provider.change_macs())
+  provider.time_unicast("frames of one flow, after those", 1, frames_per_case, payload_size: 50)
 
   provider.fail_spare_hosts(100)
   provider.time_unicast("frames of one flow, after failures", 1, frames_per_case, payload_size: 50)

@@ -34,13 +34,23 @@ fn main() {
 
 fn come_and_go(edit network: Network, machine: Machine) {
   network.add(machine, host: 1)
-  for to in [machine.mac, everyone] {
-    var packet = new_packet(to, resident.mac, 0x0800, "hello")
-    network.send(resident, edit packet)
-  }
-
+  for to in [machine.mac, everyone] { send(edit network, to) }
   network.move(machine, to: 2)
   network.settle()
   if network.take_deliveries().size != 2 { panic("each frame should arrive once") }
-  network.remove(machine)
+
+  // This broadcast has to be relayed to it by its old address.
+  send(edit network, everyone)
+  network.move(machine, to: 1)
+  renamed = Machine { ..machine, mac: machine.mac + (1 << 32) }
+  network.change_mac(machine, renamed.mac)
+  send(edit network, renamed.mac)
+  network.settle()
+  if network.take_deliveries().size != 2 { panic("each frame should reach the new address once") }
+  network.remove(renamed)
+}
+
+fn send(edit network: Network, to: Mac) {
+  var packet = new_packet(to, resident.mac, 0x0800, "hello")
+  network.send(resident, edit packet)
 }
