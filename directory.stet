@@ -307,6 +307,49 @@ pub fn Directory.remove(edit self, machine: Machine) -> Change fails DirectoryEr
 // on its host, before you record anything more for the machine. There's nothing to finish.
 pub fn Directory.change_mac(edit self, machine: Machine, to: Mac) -> MacChange
     fails DirectoryError {
+  spec wanted = Machine { tenant: machine.tenant, mac: to }
+  claim match (old self).locate(machine) {
+    none => fails :no_such_machine
+    _ if to.is_group() => fails :group_address
+    _ if (old self).locate(wanted) is not none => fails :address_in_use
+    some(was) if (old self).replaced_by(machine.tenant, was.version) is not none =>
+      fails :unfinished_move
+    some(_) => succeeds
+  }
+
+  claim if fails { identical(self, old self) }
+
+  // It's the same machine in the same place, under a newer version.
+  claim if succeeds and (old @locations).get(machine) is some(was) {
+    (result.machine, result.mac, result.added) == (machine, to, was.added)
+      and was.host == result.host
+      and was.generation == result.generation
+      and (old self).version(machine.tenant) < result.version
+      and @version(machine.tenant) == result.version
+      and @locations.get(wanted) == Change { ..was, machine: wanted, version: result.version }
+      and @locate(machine) is none
+  }
+
+  // It changes no other machine's location, no audience's hosts and no unfinished change.
+  claim every other: Machine {
+    other == machine or other == wanted or @locate(other) == (old self).locate(other)
+  }
+
+  claim every host: HostAddress {
+    @reaches(machine.tenant, host) == (old self).reaches(machine.tenant, host)
+  }
+
+  claim every other: Version {
+    @replaced_by(machine.tenant, other) == (old self).replaced_by(machine.tenant, other)
+  }
+
+  claim other_tenants_stay(old self, self, machine.tenant)
+
+  // If its host fails now, it's lost under its new address.
+  claim if succeeds and not @failures.has(result.host, result.generation) {
+    @would_lose(wanted, result.host)
+  }
+
   renamed = Machine { ..machine, mac: to }
   latest = @locations.get(machine) else fail :no_such_machine
   if to.is_group() { fail :group_address }

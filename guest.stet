@@ -48,6 +48,12 @@ internal fn Guest.readdress(
 }
 
 internal fn Guest.change_mac(edit self, mac: Mac, version: Version) {
+  claim identical(self, Guest {
+    ..old self,
+    machine: Machine { ..old @machine, mac },
+    named: version,
+  })
+
   @machine.mac = mac
   @named = version
 }

@@ -156,6 +156,16 @@ pub type Host {
       @cache.get(Machine { tenant, mac: stay.mac }) is some(known) and known.version >= stay.left
     }
   }
+  claim every tenant, segment in @segments {
+    every _, left in segment.departures {
+      @cache.get(Machine { tenant, mac: left.mac }) is some(known) and known.version >= left.version
+    }
+  }
+  // A version only leads to the machine that it added or brought here.
+  claim every key, mac in @new_macs {
+    @guest(Machine { tenant: key.0, mac }) is some(guest)
+      and (key.1 == guest.added or key.1 == guest.version)
+  }
   // Its broadcasts have numbers that no other host at its address uses.
   claim every _, segment in @segments { headers.generation_in(segment.last_serial) == @generation }
   // A machine that stays on this host never forgets a broadcast that it has heard.
@@ -179,12 +189,14 @@ pub type Host {
       if (old self).audience(tenant) is some(was) { @audience(tenant) == was }
     }
   }
-  // Only `attach` and `detach` change which machines are here, or the record of those that left.
-  claim every pub method except [attach, detach] {
-    @attached == old @attached and @relays_same(old self)
+  // Only `attach` and `detach` change the record of the machines that left.
+  claim every pub method except [attach, detach] { @relays_same(old self) }
+  // Only they and `change_mac` change which machines are here, or by what addresses.
+  claim every pub method except [attach, detach, change_mac] {
+    @attached == old @attached and identical(@new_macs, old @new_macs)
   }
   // What a host learns costs its machines no broadcast.
-  claim every pub method except [attach, detach, send, receive] {
+  claim every pub method except [attach, detach, change_mac, send, receive] {
     every machine: Machine { identical(@guest(machine), (old self).guest(machine)) }
   }
   // Only `learn_failure` changes which hosts are shut out.
@@ -237,6 +249,13 @@ pub fn Host.attach(edit self, take guest: Guest) {
   // Broadcasts go on following every other machine that left, even one that had this address.
   claim @sets_departure(old self, old guest.machine.tenant, old guest.added, none)
   claim every tenant: Tenant { @stays(tenant) == (old self).stays(tenant) }
+
+  // If it has had another address, a broadcast that was relayed to an earlier stay still finds it.
+  claim every key: (Tenant, Version) {
+    is_set = key == (old guest.machine.tenant, old guest.added) and old guest.named != key.1
+    @new_macs.get(key)
+      == if is_set { some(old guest.machine.mac) } else { (old @new_macs).get(key) }
+  }
 
   claim @leaves_others(old self, old guest.machine)
 
@@ -310,6 +329,10 @@ pub fn Host.detach(edit self, next: Change) -> Guest? fails DetachError {
     }
   }
 
+  claim if succeeds and (old self).guest(next.machine) is some(was) {
+    @sets_new_mac(old self, was, none)
+  }
+
   claim @leaves_others(old self, next.machine)
 
   mac = next.machine.mac
@@ -357,6 +380,42 @@ pub fn Host.detach(edit self, next: Change) -> Guest? fails DetachError {
 // Gives a machine the address that the directory has recorded. It stays attached, and its old
 // address is then treated like a removed machine's. No other host has to be told.
 pub fn Host.change_mac(edit self, change: MacChange) fails MacChangeError {
+  claim succeeds
+    == ((old self).guest(change.machine) is some(was)
+      and (was.added, @address, @generation) == (change.added, change.host, change.generation)
+      and was.named < change.version
+      and not (old self).has(change.renamed()))
+  claim if fails { identical(self, old self) }
+
+  // It's attached by just its new address, and is otherwise as it was. Relayed broadcasts find it.
+  spec wanted = Machine { tenant: change.machine.tenant, mac: change.mac }
+  claim if succeeds { @has(wanted) and not @has(change.machine) }
+  claim if succeeds and (old self).guest(change.machine) is some(was) {
+    @guest(wanted) is some(now)
+      and now.awaits_same(was)
+      and (now.added, now.named, now.version) == (was.added, change.version, was.version)
+      and @sets_new_mac(old self, was, change.mac)
+  }
+
+  claim every other: Machine {
+    other == change.machine or other == wanted or identical(@guest(other), (old self).guest(other))
+  }
+
+  // The host learns that the old address is gone and the new one is here, and nothing else.
+  claim if succeeds {
+    @has_noted(old self, wanted.tenant, change.version) and every other: Machine {
+      gone = Location { machine: other, host: none, version: change.version }
+      @locate(other)
+        == if other == change.machine and (old self).is_news(gone) {
+          some(gone)
+        } else if other == wanted and (old self).is_news(gone) {
+          some(Location { ..gone, host: @address, generation: @generation })
+        } else {
+          (old self).locate(other)
+        }
+    }
+  }
+
   MacChange { machine, mac, added, host, generation, version } = change
   renamed = change.renamed()
   here = @guest(machine) else fail :not_attached
@@ -642,7 +701,7 @@ pub fn Host.receive(edit self, edit packet: [u8]) fails Undelivered uses Links {
   // A straggler keeps its machine, its origin and its kind, and takes the version that it follows.
   claim if @arrival(old packet) is some(came)
       and came.kind is :unicast(_) | :relayed(_)
-      and not @has(came.machine)
+      and @receiver(came) is none
       and not @relays(came)
       and @onward(came.machine, came.version) is some(to)
       and @locate(came.machine) is some(known) {
@@ -693,11 +752,11 @@ pub fn Host.receive(edit self, edit packet: [u8]) fails Undelivered uses Links {
         and any stay in (old self).stays(came.machine.tenant) {
           (old self).relayed_copy(came, stay) is some(went) and was_sent(went)
         }
-    } else if (old self).has(came.machine) {
+    } else if (old self).receiver(came) is some(receiver) {
       succeeds
         and Links.transmit never called
-        and if (old self).awaits(came.machine, came.origin, serial) {
-          Links.deliver(to: came.machine) called
+        and if (old self).awaits(receiver, came.origin, serial) {
+          Links.deliver(to: receiver) called
         }
     } else {
       succeeds == ((old self).onward(came.machine, came.version) is not none)
@@ -706,7 +765,8 @@ pub fn Host.receive(edit self, edit packet: [u8]) fails Undelivered uses Links {
 
   // A packet for one machine reaches no other, and never fans out.
   claim before Links.deliver(to, _) {
-    headers.parse(old packet) is some(came) and (came.kind is :broadcast(_) or to == came.machine)
+    headers.parse(old packet) is some(came)
+      and (came.kind is :broadcast(_) or (old self).receiver(came) == to)
   }
 
   claim before Links.transmit(_, _) {
@@ -719,8 +779,12 @@ pub fn Host.receive(edit self, edit packet: [u8]) fails Undelivered uses Links {
   claim match @arrival(old packet) {
     some(Header { kind: :broadcast(serial), machine, origin, .. }) =>
       @keeps_waiting(old self, machine.tenant, origin, serial)
-    some(Header { kind: :relayed(serial), machine, origin, .. }) =>
-      @keeps_waiting(old self, machine.tenant, origin, serial) and @leaves_others(old self, machine)
+    some(Header { kind: :relayed(serial), machine, origin, version, .. }) => @keeps_waiting(
+      old self,
+      machine.tenant,
+      origin,
+      serial,
+    ) and @leaves_others(old self, (old self).hearer(machine, version) else machine)
     else => every machine: Machine { identical(@guest(machine), (old self).guest(machine)) }
   }
 
@@ -978,6 +1042,15 @@ fn Host.departure(self, machine: Machine, version: Version) -> Departure? {
 
 // The attached machine that a relayed copy is for, by the address that it has now.
 fn Host.hearer(self, machine: Machine, version: Version) -> Machine? {
+  claim if result is some(found) { found.tenant == machine.tenant and @has(found) }
+  claim if any stay in @stays(machine.tenant) { stay.covers(machine.mac, version) } {
+    any stay in @stays(machine.tenant) {
+      stay.covers(machine.mac, version) and result == @attached_as(machine, stay.added)
+    }
+  } else {
+    result == @attached_as(machine, version)
+  }
+
   var hearer = machine
   if not @new_macs.is_empty() and @segments.get(machine.tenant) is some(segment) {
     // If the stay that the copy was sent to has ended, the machine may have come back.
@@ -1222,7 +1295,7 @@ spec fn Host.relayed_copy(self, came: Header, stay: Stay) -> Header? {
   Departure { to, generation, version, mac } = try @last_departure(came.machine.tenant, stay.added)
   machine = Machine { tenant: came.machine.tenant, mac }
   if @failures.has(to, generation) { return none }
-  is_addressee = came.kind is :broadcast(_) or stay.answers_to(came.machine.mac, came.version)
+  is_addressee = came.kind is :broadcast(_) or stay.covers(came.machine.mac, came.version)
   was_here = stay.arrived <= came.version < stay.left
   if not (is_addressee and was_here and version > came.version) { return none }
   Header { kind: :relayed(serial), machine, to, origin: came.origin, version }
@@ -1231,14 +1304,35 @@ spec fn Host.relayed_copy(self, came: Header, stay: Stay) -> Header? {
 // The departure that a copy for this machine, with this version, would follow from a stay.
 spec fn Host.follows(self, machine: Machine, version: Version, stay: Stay) -> Departure? {
   departure = try @last_departure(machine.tenant, stay.added)
-  was_here = stay.answers_to(machine.mac, version) and stay.arrived <= version < stay.left
+  was_here = stay.covers(machine.mac, version)
   is_open = departure.version > version and not @failures.has(departure.to, departure.generation)
   if was_here and is_open { departure } else { none }
 }
 
-// Whether its machine came by this version, or had this address as of it.
-spec fn Stay.answers_to(self, mac: Mac, version: Version) -> Bool {
-  @arrived == version or (@mac == mac and @named <= version)
+// Whether its machine was here as of this version, and came by it or had this address then.
+spec fn Stay.covers(self, mac: Mac, version: Version) -> Bool {
+  @arrived <= version < @left and (@arrived == version or (@mac == mac and @named <= version))
+}
+
+// The attached machine that a unicast frame or a relayed copy is for.
+spec fn Host.receiver(self, came: Header) -> Machine? {
+  if came.kind is :relayed(_) { return @hearer(came.machine, came.version) }
+  if @has(came.machine) { came.machine } else { none }
+}
+
+// The machine that a version added or brought here, if that has had another address, or else
+// whichever is attached by this one.
+spec fn Host.attached_as(self, machine: Machine, version: Version) -> Machine? {
+  if @new_macs.get((machine.tenant, version)) is some(mac) { return Machine { ..machine, mac } }
+  if @has(machine) { machine } else { none }
+}
+
+// Whether both of a guest's versions now lead to this address, and no other has changed.
+spec fn Host.sets_new_mac(self, before: Host, guest: Guest, mac: Mac?) -> Bool {
+  every key: (Tenant, Version) {
+    is_own = key.0 == guest.machine.tenant and (key.1 == guest.added or key.1 == guest.version)
+    @new_macs.get(key) == if is_own { mac } else { before.new_macs.get(key) }
+  }
 }
 
 spec fn Host.relays(self, came: Header) -> Bool {
@@ -1274,7 +1368,9 @@ spec fn was_corrected(host: HostAddress) -> Bool {
 spec fn Host.may_correct(self, came: Header, went: Header) -> Bool {
   tenant = came.machine.tenant
   (went.to, went.origin) == (came.origin, @address)
-    and (came.kind is :broadcast(_) or went.machine == came.machine)
+    and (came.kind is :broadcast(_)
+      or went.machine == came.machine
+      or any stay in @stays(tenant) { @relayed_copy(came, stay)?.machine == went.machine })
     and if went.kind is :outdated {
       came.kind is :broadcast(_) and not @serves(tenant) and went.version == @newest_version(tenant)
     } else {
@@ -1287,7 +1383,7 @@ spec fn Host.may_correct(self, came: Header, went: Header) -> Bool {
 
 spec fn Host.owes_correction(self, came: Header) -> Bool {
   tenant = came.machine.tenant
-  has_left = not @has(came.machine) and (@locate(came.machine)?.version else 0) > came.version
+  has_left = @receiver(came) is none and (@locate(came.machine)?.version else 0) > came.version
   came.origin != @address and match came.kind {
     :unicast(_) => has_left
     :relayed(_) => has_left or @relays(came)
@@ -1330,6 +1426,7 @@ spec fn Host.loses_nothing(self, before: Host, machine: Machine) -> Bool {
 spec fn Host.routes_same(self, before: Host) -> Bool {
   identical(@cache, before.cache)
     and identical(@attached, before.attached)
+    and identical(@new_macs, before.new_macs)
     and identical(@failures, before.failures)
     and @relays_same(before)
     and every tenant: Tenant {
