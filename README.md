@@ -64,8 +64,9 @@ fn main() {
 
 | When | Do this, as network.stet does |
 |-|-|
-| A machine starts | `host.attach(directory.add(machine, host.address))`, and then `learn_version` on each host in `directory.audience(tenant)`. Until a host is told, its broadcasts may miss the machine. If `host.has(machine)`, a removed one still has the address there, so keep the Guest until that's detached |
+| A machine starts | `host.attach(directory.add(machine, host.address))`, and then `learn_version` on each host in `directory.audience(tenant)`. Until a host is told, its broadcasts may miss the machine. If `host.has(machine)`, another still has the address there, so keep the Guest until that's detached or takes its new address |
 | It moves, or is removed | Take the four steps below |
+| Its Ethernet address changes | Take the two steps after those |
 | A call fails with `:needs_location(machine)` | Give `directory.locate(machine)` to `learn`, and try again if that was news. If there's no such machine, drop the packet |
 | A call fails with `:needs_audience(tenant)` | Give `directory.audience(tenant)` to `learn_audience`, and try again |
 | A call fails with `:from_failed_host` | Drop the packet |
@@ -89,6 +90,27 @@ Any time may pass between steps, and more moves may be recorded meanwhile. Until
 
 If you're holding packets at a host that the machine won't now reach, try them again, and they'll follow it.
 
+## Changing a machine's address
+The machine stays attached to its host, and goes on hearing each broadcast once.
+1. **Record it:** `change = directory.change_mac(machine, to)`. The new address is now located on the machine's host, and the old one is free. The host still knows the machine by the old one. It refuses frames for the new one with `:needs_location`, and you can hold them.
+2. **Carry it out:** `host.change_mac(change)`, on the host at `change.host`. The machine is now `change.renamed()` to `send`, `deliver` and every other call, and a unicast frame for its old address is treated like one for a removed machine. Try any held frames again.
+
+There's nothing to finish, and no other host has to be told. Take step 2 before you record anything more for the machine. If its host fails first, it's lost under its new address. If its Guest is waiting, attach that before step 1, or another machine could take the old address there and keep it out.
+
+A refused call changes nothing, and fails with the first error that fits.
+
+| Step | Error | Why |
+|-|-|-|
+| 1 | `:no_such_machine` | The tenant has no such machine |
+| 1 | `:group_address` | The new address is a broadcast or multicast one |
+| 1 | `:address_in_use` | The tenant has a machine with the new address, even this one |
+| 1 | `:unfinished_move` | The machine's last move hasn't been finished |
+| 2 | `:not_attached` | The change is for another host, or the machine isn't attached there by its old address, as when the change has been carried out |
+| 2 | `:stale` | The change has been carried out, and the machine has since taken its old address back |
+| 2 | `:address_attached` | Another machine still has the new address there. Try again once that's detached, or its own change is carried out |
+
+In a simulated network, `network.change_mac(machine, to)` takes both steps.
+
 ## After a host crashes
 These steps also shut out a host that only seems dead, and is still running.
 1. **Declare it:** `declaration = directory.declare_failed(address)`. The host leaves every audience, and `add` and `move` refuse it with `:host_failed` until it's replaced. Keep the result, since declaring it again changes nothing, and returns the same notice with empty lists.
@@ -111,7 +133,7 @@ In a simulated network, `network.fail_host(address)` takes the first two steps a
 - As on Ethernet, a lost frame isn't sent again, and a unicast frame that the wire repeats arrives twice. Each hop can repeat it, so copies multiply along a long trail of moves.
 - Between `detach` and `attach`, a machine misses broadcasts. However short that time is, it may miss one that was sent after its move was recorded and is still on the wires. Its new host refuses packets that are addressed to it with `:needs_location`, and you can hold them until it's attached.
 - A machine waits for up to `HostOptions.max_gaps` (1,024) runs of missing broadcasts from each host. Beyond that it gives up the oldest, so those are dropped if they do come.
-- A host keeps one entry for every machine that it has ever heard of, since forgetting would let old news back in. It also keeps 32 bytes for every move that it has detached a machine for, so that just one host sends an old broadcast after that machine, and one notice for each address that has failed.
+- A host keeps one entry for every machine's address that it has ever heard of, since forgetting would let old news back in. It also keeps 40 bytes for every move that it has detached a machine for, so that just one host sends an old broadcast after that machine, and one notice for each address that has failed.
 - The header has a checksum against damage, but the frame has none, so one that the wires damage or cut short is delivered that way. Nothing is encrypted or authenticated.
 
 ## What's proved, and what's tested
@@ -126,10 +148,12 @@ Each proof is about one call on a `Host` or a `Directory`, for any packet and an
 | Only its own change detaches a machine | `detach` succeeds just when the change is for the machine that's attached, not another with its address, is newer than the one that brought it there, and isn't to a host that's known to have failed |
 | Senders are corrected | A host corrects the sender, if that's another host, of a frame whose machine isn't there and is known to have moved or been removed, of a broadcast that it relays, and of one that an old audience brought when it has none of the tenant's machines. The correction holds the location or the version that the host knows, and the sender takes it if it's news. `send` then refuses to broadcast by an older audience |
 | A broadcast is heard at most once | `send` gives all copies one number, higher than any that this `Host` has used for the tenant, and a forwarded copy keeps it. `send` and `receive` give a machine only a broadcast that it awaits, and record that, for the sender too. The record is kept when the machine moves |
-| A broadcast reaches those who await it | `send` and `receive` deliver it to each of the tenant's machines there that awaits it, apart from the sender. `receive` relays it after each machine that was placed there when its audience was drawn up and has since left for another host, and nowhere else. A relayed copy follows its own machine, past a new one with that address. `detach` records just its own machine's stay and departure, and `attach` forgets just its own machine's departure |
-| A machine goes on waiting | A new machine awaits every broadcast. Hearing one costs it no other, unless it already has `max_gaps` runs missing from that host, and a move doesn't change what it awaits |
+| A broadcast reaches those who await it | `send` and `receive` deliver it to each of the tenant's machines there that awaits it, apart from the sender. `receive` relays it after each machine that was placed there when its audience was drawn up and has since left for another host, and nowhere else. A relayed copy follows the machine that its version brought there, past a new one with that address, and by the address that it left with. `detach` records just its own machine's stay and departure, and `attach` forgets just its own machine's departure |
+| A machine goes on waiting | A new machine awaits every broadcast. Hearing one costs it no other, unless it already has `max_gaps` runs missing from that host, and neither a move nor a new address changes what it awaits |
 | Broadcasts go only to the audience | `send` copies one to each other host in its audience, and nowhere else. The directory's audience has a host, once, just when it hasn't failed and a machine is placed there, or was before a change that's unfinished. `finish` ends that change and those that it overtook, never another machine's or a later one, and returns just the hosts that this takes out |
 | The frame is untouched | It stays where it is in the buffer, and is delivered and forwarded byte for byte |
+| A change of address touches one machine | The directory's `change_mac` fails with the first error in the table above. Otherwise it locates the same machine on the same host by just its new address, under a newer version. No other location changes, in any tenant, and no audience's hosts do. A refused change changes nothing, there or on a host |
+| Only its own change gives a machine a new address | A host's `change_mac` succeeds just when the change is for that host and the machine that's attached, is newer than the one that gave it its address, and the new address isn't attached. The machine is then attached by just the new address, so it gets the unicast frames that reach its host for that one, and none for the old. The host learns where both addresses now stand, unless it has newer news, and leaves its other machines alone |
 | A failure costs just its own machines | `declare_failed` takes that host, and no other, out of every audience. It lists just the machines that are lost or in doubt, and removes just the lost ones. Repeating it changes nothing. `add` and `move` refuse the host until it's replaced |
 | A notice shuts out just its own host | `learn_failure` adds that host and those that had its address before, never a later one. No call forgets a failure, and a new host knows of all that were declared before `start_host` |
 | A failed host's frames are refused | `send` marks each frame with its host's address and generation, and forwarding keeps both. A told host's `receive` refuses such a frame with `:from_failed_host`, and delivers, transmits and changes nothing |
@@ -138,10 +162,11 @@ Each proof is about one call on a `Host` or a `Directory`, for any packet and an
 
 The claims read headers with the code's own `parse`. It's proved to read back what's written, but the format itself, that the checksum catches damage, and which addresses are multicast are only tested.
 
-**That these calls add up to a working network is only tested,** since it depends on the steps that you take between them. That covers a machine hearing every broadcast while it's attached, a frame catching up after many moves, both arriving once every host is told of a failure, broadcasts ending up on just their tenant's hosts, and the simulated network. The order of a declaration's lists, and that they have no repeats, are only tested too.
-- tests/model.tests compares whole networks with a plain switch for each tenant, on wires that lose, repeat and reorder packets, and hosts that crash.
-- tests/slow_model.tests takes the steps of many moves and removals in any order, while hosts crash, notices come late and new machines take running ones' addresses. A machine that stays attached has to hear each broadcast exactly once, unless a crash cuts it off, and each copy of a unicast frame has to arrive or be held. Afterward, a host's second frame or broadcast has to go to just the right hosts.
+**That these calls add up to a working network is only tested,** since it depends on the steps that you take between them. That covers a machine hearing every broadcast while it's attached, even one that's relayed to its old address, a frame catching up after many moves, both arriving once every host is told of a failure, broadcasts ending up on just their tenant's hosts, and the simulated network. The order of a declaration's lists, and that they have no repeats, are only tested too.
+- tests/model.tests compares whole networks with a plain switch for each tenant, on wires that lose, repeat and reorder packets, while addresses change and hosts crash.
+- tests/slow_model.tests takes the steps of many moves, removals and changes of address in any order, while hosts crash, notices come late and new machines take running ones' addresses. A machine that stays attached has to hear each broadcast exactly once, unless a crash cuts it off, and each copy of a unicast frame has to arrive or be held. Afterward, a host's second frame or broadcast has to go to just the right hosts.
 - tests/crashes.tests takes the steps after a crash, and shows what's lost without them. tests/failed_hosts.tests has failed hosts that run on, old answers, machines in doubt and replacements.
+- tests/new_addresses.tests has changes of address that are late, repeated or refused, and broadcasts that chase a machine past one.
 - tests/limits.tests shows what isn't promised, and what a caller's slips cost.
 - tests/costs.tests counts a broadcast's packets after many moves. It may follow each machine through each of its hosts once.
 - test/large.stet checks a million frames among 100,000 moving machines, and test/history.stet that hosts don't slow down as machines come and go. test/large_failure.stet times a failure among a million machines.
@@ -158,5 +183,7 @@ The claims read headers with the code's own `parse`. It's proved to read back wh
 | The same for a straggler, with its forwarding and its correction | 1,100 ns |
 | A broadcast, for each machine that it reaches | 70 ns |
 | Moving a machine, by all four steps | 2,400 ns |
+
+Changing an address, by both steps, costs less than a move.
 
 Declaring one of those hosts failed and telling the rest reads every machine once. That takes 13 ms in test/large_failure.stet, and took 0.5 s at worst, when all the million had two unfinished moves. A frame takes about 10 ns longer once its hosts know of a failure.

@@ -54,8 +54,8 @@ pub port Links {
 pub type Undelivered =
   // Give `learn` the directory's answer, and try again if that's news. If it isn't, the machine is
   // on its way to this host or to one that has failed, and the packet can be tried again once it's
-  // attached. If the directory has no such machine, drop the packet, since a tenant can send to any
-  // address.
+  // attached, or has taken its new address. If the directory has no such machine, drop the packet,
+  // since a tenant can send to any address.
   | needs_location(Machine)
   // Give `learn_audience` the directory's answer, and try again.
   | needs_audience(Tenant)

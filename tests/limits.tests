@@ -73,3 +73,20 @@ test "a move that's finished before its detach cuts the machine off from broadca
   rack.settle()
   expect rack.reached() == []
 }
+
+test "an address's last owner gets the frames that reach its host, until it gives the address up" {
+  var rack = pair()
+  rack.add(red(3), host: 2)
+  rack.look_up(red(3), host: 0)
+  late = rack.directory.change_mac(red(3), 4)
+  rack.change_mac(red(2), host: 1, to: 3)
+  rack.send(0, red(1), to: 3)
+  rack.carry(2)
+  expect rack.reached() == [red(3)] and rack.waiting() == []
+
+  rack.hosts[2].change_mac(late)
+  rack.send(0, red(1), to: 3)
+  rack.carry_with_lookups(0)
+  rack.carry(1)
+  expect rack.reached() == [red(3), red(3)]
+}
