@@ -156,6 +156,7 @@ pub type Host {
       @cache.get(Machine { tenant, mac: stay.mac }) is some(known) and known.version >= stay.left
     }
   }
+  // It knows of each departure too, by the address that the machine left with.
   claim every tenant, segment in @segments {
     every _, left in segment.departures {
       @cache.get(Machine { tenant, mac: left.mac }) is some(known) and known.version >= left.version
@@ -779,12 +780,10 @@ pub fn Host.receive(edit self, edit packet: [u8]) fails Undelivered uses Links {
   claim match @arrival(old packet) {
     some(Header { kind: :broadcast(serial), machine, origin, .. }) =>
       @keeps_waiting(old self, machine.tenant, origin, serial)
-    some(Header { kind: :relayed(serial), machine, origin, version, .. }) => @keeps_waiting(
-      old self,
-      machine.tenant,
-      origin,
-      serial,
-    ) and @leaves_others(old self, (old self).hearer(machine, version) else machine)
+    some(Header { kind: :relayed(serial), machine, origin, version, .. }) => {
+      hearer = (old self).hearer(machine, version) else machine
+      @keeps_waiting(old self, machine.tenant, origin, serial) and @leaves_others(old self, hearer)
+    }
     else => every machine: Machine { identical(@guest(machine), (old self).guest(machine)) }
   }
 
@@ -828,10 +827,9 @@ pub fn Host.receive(edit self, edit packet: [u8]) fails Undelivered uses Links {
     :unicast(_) if @has(machine) => Links.deliver(machine, packet[headroom..])
     :relayed(_) if @departure(machine, version) is some(departure) =>
       @relay(header, departure, edit packet)
-    :relayed(serial) if @hearer(machine, version) is some(hearer) => if @admit(
-      hearer, origin, serial,
-    ) {
-      Links.deliver(hearer, packet[headroom..])
+    :relayed(serial) if @hearer(machine, version) is some(hearer) => {
+      is_new = @admit(hearer, origin, serial)
+      if is_new { Links.deliver(hearer, packet[headroom..]) }
     }
     :unicast(_) | :relayed(_) => if not @forward(header, edit packet) {
       fail :needs_location(machine)
