@@ -137,22 +137,25 @@ In a simulated network, `network.fail_host(address)` takes the first two steps a
 - The header has a checksum against damage, but the frame has none, so one that the wires damage or cut short is delivered that way. Nothing is encrypted or authenticated.
 
 ## What's proved, and what's tested
-Each proof is about one call on a `Host` or a `Directory`, for any packet and any state. A machine *awaits* a broadcast until it has heard it, or given it up at `max_gaps`. The rows on delivering, forwarding and correcting leave out frames from a host that's known to have failed, and locations and moves that name one. The last five rows cover those.
+Each proof is about one call on a `Host` or a `Directory`, for any packet and any state. It says what the call does if it returns or fails, and doesn't rule out a panic.
+- A unicast frame's machine is whichever one has its address on that host. That may be the address's last owner, if its removal or change of address is recorded but not yet carried out.
+- A tenant's *audience* is the hosts that get its broadcasts. A host *relays* a broadcast when it sends a copy after a machine that has left. A machine *awaits* a broadcast until it has heard it, or given it up at `max_gaps`.
+- The rows on delivering, forwarding and correcting leave out hosts that are known to have failed. The last five rows cover those.
 
 | Rule | What's proved |
 |-|-|
 | Tenants stay apart | `send` delivers only within the sender's tenant, and puts that tenant in each header. `receive` delivers and forwards only within the header's tenant. A packet whose header fails its checksum, or that's too short or for another host, reaches nobody |
 | Old news never wins | On a host, a location or an audience is only replaced by a newer one. A newer one that it's given is kept, though an audience only if it has heard of the tenant. Of two audiences with one version, the newer was drawn up after more failures. Each change in the directory gets a higher version, and an audience only changes along with its version |
 | Forwarding can't loop | Whatever a host sends in answer to a packet has a higher version than that packet had, so a packet returns to a host only by following a later move. A packet for one machine is passed on at most once, and a correction is never answered |
-| Frames follow their machines | `send` and `receive` deliver a unicast frame if its machine is there. Otherwise they send it to the last host that's known, if that's another host and, for `receive`, is known by a newer version than the packet's. If not, they fail, name the machine to look up, and send the frame nowhere. They never both deliver it and send it on |
+| Frames follow their machines | `send` and `receive` deliver a unicast frame if its machine is there. Otherwise they send it to the other host where the machine was last known to be, though `receive` needs newer news than the packet had. If they can do neither, they fail, name the machine to look up, and send the frame nowhere. They never both deliver it and send it on |
 | Only its own change detaches a machine | `detach` succeeds just when the change is for the machine that's attached, not another with its address, is newer than the one that brought it there, and isn't to a host that's known to have failed |
-| Senders are corrected | A host corrects the sender, if that's another host, of a frame whose machine isn't there and is known to have moved or been removed, of a broadcast that it relays, and of one that an old audience brought when it has none of the tenant's machines. The correction holds the location or the version that the host knows, and the sender takes it if it's news. `send` then refuses to broadcast by an older audience |
+| Senders are corrected | A host corrects another that sends it a frame for a machine that it knows has left, or a broadcast that it has to relay. It does the same for a broadcast by an old audience, if it has none of the tenant's machines. The correction holds the location or the version that the host knows, and the sender takes it if it's news. `send` then refuses to broadcast by an older audience |
 | A broadcast is heard at most once | `send` gives all copies one number, higher than any that this `Host` has used for the tenant, and a forwarded copy keeps it. `send` and `receive` give a machine only a broadcast that it awaits, and record that, for the sender too. The record is kept when the machine moves |
-| A broadcast reaches those who await it | `send` and `receive` deliver it to each of the tenant's machines there that awaits it, apart from the sender. `receive` relays it after each machine that was placed there when its audience was drawn up and has since left for another host, and nowhere else. A relayed copy follows the machine that its version brought there, past a new one with that address, and by the address that it left with. `detach` records just its own machine's stay and departure, and `attach` forgets just its own machine's departure |
+| A broadcast reaches those who await it | `send` and `receive` deliver it to each of the tenant's machines there that awaits it, apart from the sender. `receive` relays it after just those machines that were placed there when its audience was drawn up, and have since left for another host. A relayed copy follows its machine onward, even if another has taken its address there. Attaching or detaching one machine leaves the record of where the others went alone |
 | A machine goes on waiting | A new machine awaits every broadcast. Hearing one costs it no other, unless it already has `max_gaps` runs missing from that host, and neither a move nor a new address changes what it awaits |
 | Broadcasts go only to the audience | `send` copies one to each other host in its audience, and nowhere else. The directory's audience has a host, once, just when it hasn't failed and a machine is placed there, or was before a change that's unfinished. `finish` ends that change and those that it overtook, never another machine's or a later one, and returns just the hosts that this takes out |
 | The frame is untouched | It stays where it is in the buffer, and is delivered and forwarded byte for byte |
-| A change of address touches one machine | The directory's `change_mac` fails with the first error in the table above. Otherwise it locates the same machine on the same host by just its new address, under a newer version. No other location changes, in any tenant, and no audience's hosts do. A refused change changes nothing, there or on a host |
+| A change of address touches one machine | The directory's `change_mac` fails with the first of its four errors that fits. Otherwise it locates the same machine on the same host by just its new address, under a newer version. No other location changes, in any tenant, and no audience's hosts do. A refused change changes nothing, there or on a host |
 | Only its own change gives a machine a new address | A host's `change_mac` succeeds just when the change is for that host and the machine that's attached, is newer than the one that gave it its address, and the new address isn't attached. The machine is then attached by just the new address, so it gets the unicast frames that reach its host for that one, and none for the old. The host learns where both addresses now stand, unless it has newer news, and leaves its other machines alone |
 | A failure costs just its own machines | `declare_failed` takes that host, and no other, out of every audience. It lists just the machines that are lost or in doubt, and removes just the lost ones. Repeating it changes nothing. `add` and `move` refuse the host until it's replaced |
 | A notice shuts out just its own host | `learn_failure` adds that host and those that had its address before, never a later one. No call forgets a failure, and a new host knows of all that were declared before `start_host` |
@@ -160,9 +163,13 @@ Each proof is about one call on a `Host` or a `Directory`, for any packet and an
 | A told host sends it nothing | `send` and `receive` follow no location or departure that names the failed host. `send` broadcasts only by an audience from after the newest failure that it knows of, and the directory's audience never has a failed host |
 | A replacement is another host | `start_host` gives it the next generation, which each later `add` and `move` there names, and its broadcasts have numbers that no other generation uses |
 
-The claims read headers with the code's own `parse`. It's proved to read back what's written, but the format itself, that the checksum catches damage, and which addresses are multicast are only tested.
+These parts of those rules are only tested:
+- The header's format, that its checksum catches damage, and which addresses are multicast. What's proved is that a header reads back as it was written.
+- That a host uses the `max_gaps` that you gave it, and that a machine at that limit gives up only its oldest run of missing broadcasts.
+- Which error a host's `change_mac` or `detach` refuses with.
+- That a declaration's lists are in order, and have no repeats.
 
-**That these calls add up to a working network is only tested,** since it depends on the steps that you take between them. That covers a machine hearing every broadcast while it's attached, even one that's relayed to its old address, a frame catching up after many moves, both arriving once every host is told of a failure, broadcasts ending up on just their tenant's hosts, and the simulated network. The order of a declaration's lists, and that they have no repeats, are only tested too.
+**That these calls add up to a working network is only tested,** since it depends on the steps that you take between them. So only tests show that frames and broadcasts reach a machine after many moves, after a change of address, and once every host is told of a failure. The same goes for broadcasts ending up on just their tenant's hosts, and for all of the simulated network.
 - tests/model.tests compares whole networks with a plain switch for each tenant, on wires that lose, repeat and reorder packets, while addresses change and hosts crash.
 - tests/slow_model.tests takes the steps of many moves, removals and changes of address in any order, while hosts crash, notices come late and new machines take running ones' addresses. A machine that stays attached has to hear each broadcast exactly once, unless a crash cuts it off, and each copy of a unicast frame has to arrive or be held. Afterward, a host's second frame or broadcast has to go to just the right hosts.
 - tests/crashes.tests takes the steps after a crash, and shows what's lost without them. tests/failed_hosts.tests has failed hosts that run on, old answers, machines in doubt and replacements.
