@@ -1,0 +1,22 @@
+// Which host a declaration fails, and what its notice does there.
+
+import overlay { Declaration }
+import ./trio { a, b, hearers, receivers, running_trio }
+
+test "a late report of a crash spares the replacement" {
+  var rack = running_trio()
+  notice = rack.fail_host(1).notice
+  rack.replace_host(1)
+  rack.start(b, host: 1)
+
+  version = rack.directory.version(7)
+  expect rack.directory.declare_failed(1) == Declaration { lost: [], in_doubt: [], notice }
+  expect rack.directory.version(7) == version and rack.directory.locate(b)?.host == 1
+
+  for edit host in rack.hosts { host.learn_failure(notice) }
+  expect receivers(edit rack, 0, a, to: 2) == [(b, 1)] and hearers(edit rack, 0, a) == [(b, 1)]
+  expect receivers(edit rack, 1, b, to: 1) == [(a, 0)] and hearers(edit rack, 1, b) == [(a, 0)]
+
+  Declaration { lost, in_doubt, .. } = rack.fail_host(1)
+  expect lost == [b] and in_doubt == []
+}
