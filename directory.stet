@@ -209,7 +209,19 @@ pub fn Directory.start_host(edit self, host: HostAddress) -> Permit fails StartE
 
 // Records that a host has failed, and takes it out of every audience. A call that's repeated
 // changes nothing, and returns the same notice with empty lists.
-pub fn Directory.declare_failed(edit self, host: HostAddress) -> Declaration {
+pub fn Directory.declare_failed(
+  edit self,
+  host: HostAddress,
+  generation: Generation,
+) -> Declaration {
+  // Declaring one host failed never fails another, even at the same address.
+  claim every address: HostAddress {
+    every other: Generation {
+      (address, other) == (host, generation)
+        or @failures.has(address, other) == (old @failures).has(address, other)
+    }
+  }
+
   claim @is_down(host) and @failures.last_notice(host) == result.notice
   claim (result.notice.host, result.notice.generation) == (host, @occupant(host))
   claim every other: HostAddress {
@@ -243,14 +255,15 @@ pub fn Directory.declare_failed(edit self, host: HostAddress) -> Declaration {
     }
   }
 
-  generation = @generation(host) else {
+  _ = generation
+  running = @generation(host) else {
     earlier = @failures.last_notice(host) else panic("a failed host has a notice")
     return Declaration { lost: [], in_doubt: [], notice: earlier }
   }
 
-  (lost, in_doubt) = @casualties(host, generation)
+  (lost, in_doubt) = @casualties(host, running)
   number = Size.of(@failures.newest + 1) else panic("there are only 2^48 hosts to fail")
-  notice = Notice { host, generation, number }
+  notice = Notice { host, generation: running, number }
   @record_failure(notice, lost)
   Declaration { lost: in_order(lost), in_doubt: in_order(in_doubt), notice }
 }

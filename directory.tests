@@ -48,7 +48,7 @@ test "a failed host's machines are lost in order, and it takes no others" {
   var directory = Directory()
   low = Machine { ..blue, mac: 2 }
   for machine in [blue, red, low] { _ = directory.add(machine, 5) }
-  expect directory.declare_failed(5).lost == [red, low, blue]
+  expect directory.declare_failed(5, 0).lost == [red, low, blue]
   expect directory.locate(red) is none and directory.audience(1).hosts == []
 
   expect directory.add(red, 5) fails :host_failed
@@ -61,9 +61,9 @@ test "any host can be declared, and declaring it again changes nothing" {
   var directory = Directory()
   _ = directory.add(red, 5)
   host = each(HostAddress(5), 6)
-  notice = directory.declare_failed(host).notice
-  _ = directory.declare_failed(7)
-  expect directory.declare_failed(host) == Declaration { lost: [], in_doubt: [], notice }
+  notice = directory.declare_failed(host, 0).notice
+  _ = directory.declare_failed(7, 0)
+  expect directory.declare_failed(host, 0) == Declaration { lost: [], in_doubt: [], notice }
   expect directory.version(1) == if host == 5 { 2 } else { 1 }
 }
 
@@ -74,7 +74,7 @@ test "a machine is in doubt if any of its unfinished moves names the failed host
   _ = directory.move(red, 6)
   last = directory.move(red, 7)
   failed = HostAddress(each(4..8))
-  Declaration { lost, in_doubt, .. } = directory.declare_failed(failed)
+  Declaration { lost, in_doubt, .. } = directory.declare_failed(failed, 0)
   expect lost == [] and in_doubt == List.filled(Int(failed != 4), red)
   expect directory.locate(red) == last.location()
 
@@ -88,7 +88,7 @@ test "an address has one host at a time, and 65,535 replacements" {
   for generation in 0..=65_535 {
     expect Int(directory.start_host(5).generation) == generation
     expect directory.start_host(5) fails :already_running
-    _ = directory.declare_failed(5)
+    _ = directory.declare_failed(5, Generation(generation))
   }
 
   expect directory.start_host(5) fails :too_many_replacements
@@ -101,10 +101,10 @@ test "a failed host's unfinished changes have nothing to do with its replacement
   (from, to) = each((5, 6), (6, 5))
   _ = directory.add(red, HostAddress(from))
   _ = directory.move(red, HostAddress(to))
-  _ = directory.declare_failed(5)
+  _ = directory.declare_failed(5, 0)
   _ = directory.start_host(5)
   expect directory.audience(1).hosts == [6]
-  expect directory.declare_failed(5).in_doubt == []
+  expect directory.declare_failed(5, 1).in_doubt == []
 
   _ = directory.start_host(5)
   _ = directory.add(other, 5)
@@ -130,7 +130,7 @@ test "a change of address doesn't take a machine from a failed host to its repla
   var directory = Directory()
   _ = directory.add(red, 5)
   next = directory.move(red, 6)
-  _ = directory.declare_failed(6)
+  _ = directory.declare_failed(6, 0)
   _ = directory.start_host(6)
   _ = directory.finish(next)
   renamed = directory.change_mac(red, 11).renamed()
@@ -138,7 +138,7 @@ test "a change of address doesn't take a machine from a failed host to its repla
 }
 
 type Few = u8 where it < 3
-type Action = add | move | remove | change_mac(Few) | fail_host | replace_host
+type Action = add | move | remove | change_mac(Few) | fail_host | report_late(Few) | replace_host
 
 // After its action, a step may finish any change so far, by its position in the history.
 data Step { action: Action, tenant: Few, mac: Few, host: Few, finishes: u8? }
@@ -226,7 +226,7 @@ fn History.change_mac(edit self, machine: Machine, renamed: Machine, version: Ve
 
 fn compare(steps: [Step]) {
   var directory = Directory(), history = History {}, changes = List<Change>()
-  var is_down = [false; 3], replacements = [0; 3]
+  var is_down = [false; 3], replacements = [0; 3], notices = Map<HostAddress, Notice>()
 
   // A tenant's version counts its changes, and the hosts that have left its audience.
   var versions = [0; 3]
@@ -235,10 +235,11 @@ fn compare(steps: [Step]) {
     machine = Machine { tenant, mac: Mac(step.mac) }
     host = HostAddress(step.host)
     version = Version(versions[Int(tenant)] + 1)
+    generation = Generation(replacements[step.host])
     location = if step.action is :remove {
       Location { machine, host: none, version }
     } else {
-      Location { machine, host, generation: Generation(replacements[step.host]), version }
+      Location { machine, host, generation, version }
     }
 
     recorded = changes.size
@@ -274,9 +275,16 @@ fn compare(steps: [Step]) {
           versions[number] += Int(history.possible_hosts(Tenant(number)).has(host))
         }
 
-        Declaration { lost, in_doubt, .. } = directory.declare_failed(host)
+        Declaration { lost, in_doubt, notice } = directory.declare_failed(host, generation)
         expect (lost, in_doubt) == history.fail_host(host)
         is_down[step.host] = true
+        notices[host] = notice
+      }
+      // Any of the hosts that have failed at an address may be declared again.
+      (:report_late(pick), _) => if notices.get(host) is some(notice) {
+        earlier = Generation(Int(pick) % (Int(notice.generation) + 1))
+        expect directory.declare_failed(host, earlier)
+          == Declaration { lost: [], in_doubt: [], notice }
       }
       (:replace_host, _) => if is_down[step.host] {
         _ = directory.start_host(host)
@@ -322,7 +330,7 @@ test "it also agrees over a long run with few failures" (seed: u64) {
   var rng = random.new(seed)
   mix = List.filled(6, Action.move)
     + [:add, :add, :add, :remove, :fail_host, :replace_host, :replace_host]
-    + [:change_mac(0), :change_mac(1), :change_mac(2)]
+    + [:change_mac(0), :change_mac(1), :change_mac(2), :report_late(Few(rng.below(3)))]
   compare(List.filled_by(200, _ => Step {
     action: mix[rng.below(mix.size)],
     tenant: Few(rng.below(2)),

@@ -70,9 +70,14 @@ pub fn Rack.finish(edit self, change: Change) {
   }
 }
 
+// Declares a host failed, and tells nobody.
+pub fn Rack.declare(edit self, host: Int) -> ignorable Declaration {
+  @directory.declare_failed(HostAddress(host), @hosts[host].generation)
+}
+
 // Declares a host failed, and tells the others. It's left as it was, as if it were only cut off.
 pub fn Rack.fail_host(edit self, host: Int, untold: Int? = none) -> ignorable Declaration {
-  declaration = @directory.declare_failed(HostAddress(host))
+  declaration = @declare(host)
   for at, edit other in @hosts {
     if at != host and at != untold { other.learn_failure(declaration.notice) }
   }
@@ -86,7 +91,7 @@ pub fn Rack.replace_host(edit self, host: Int) {
 
 // Declares a host failed and replaces it, and tells no other host.
 pub fn Rack.restart(edit self, host: Int) {
-  _ = @directory.declare_failed(HostAddress(host))
+  @declare(host)
   @replace_host(host)
 }
 

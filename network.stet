@@ -128,8 +128,9 @@ pub fn Network.change_mac(edit self, machine: Machine, to: Mac) fails DirectoryE
 // Stops a host and tells the others. Returns its machines, which are lost, in order of tenant and
 // then address. None is ever in doubt, since a move here takes all its steps at once.
 pub fn Network.fail_host(edit self, host: HostAddress) -> List<Machine> {
-  declaration = @directory.declare_failed(host)
-  _ = @hosts.swap_remove(host)
+  // If none is running there, the address's first host has either failed or yet to join.
+  generation = @hosts.swap_remove(host)?.generation else 0
+  declaration = @directory.declare_failed(host, generation)
   for _, edit other in @hosts { other.learn_failure(declaration.notice) }
   @wires.cut_off(host)
   declaration.lost

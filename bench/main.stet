@@ -82,7 +82,7 @@ fn Provider.change_macs(edit self) {
 // These have no machines, but each frame has to be checked against them.
 fn Provider.fail_spare_hosts(edit self, count: Int) {
   for at in host_count..host_count + count {
-    notice = @directory.declare_failed(HostAddress(at)).notice
+    notice = @directory.declare_failed(HostAddress(at), generation: 0).notice
     for edit host in @hosts { host.learn_failure(notice) }
   }
 }

@@ -18,7 +18,7 @@ fn main() {
 
   for failed in 0..trials {
     start = Clock.monotonic()
-    declaration = directory.declare_failed(HostAddress(failed))
+    declaration = directory.declare_failed(HostAddress(failed), generation: 0)
     for edit host in hosts[failed + 1..] { host.learn_failure(declaration.notice) }
     times.push(Clock.monotonic() - start)
 

@@ -10,7 +10,7 @@ test "a late report of a crash spares the replacement" {
   rack.start(b, host: 1)
 
   version = rack.directory.version(7)
-  expect rack.directory.declare_failed(1) == Declaration { lost: [], in_doubt: [], notice }
+  expect rack.directory.declare_failed(1, 0) == Declaration { lost: [], in_doubt: [], notice }
   expect rack.directory.version(7) == version and rack.directory.locate(b)?.host == 1
 
   for edit host in rack.hosts { host.learn_failure(notice) }

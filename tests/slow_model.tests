@@ -286,7 +286,7 @@ fn Trial.attach(edit self, at: Int) {
 // on their way to the host reach its replacement, if it has one by then.
 fn Trial.crash(edit self, host: Int) {
   if not @running.has(host) or @running.size == 1 { return }
-  Declaration { lost, in_doubt, notice } = @rack.directory.declare_failed(HostAddress(host))
+  Declaration { lost, in_doubt, notice } = @rack.declare(host)
   @failed.push((@origin(host), notice))
   @running.retain(other => other != host)
   if @rng.chance(0.5) { @notify_all() }
