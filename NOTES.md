@@ -18,6 +18,7 @@
 12. Once a change of address is carried out, my machine gets the unicast frames for its new address, and none for its old one.
 13. Changing my machine's address changes no other machine's location, in any tenant.
 14. A refused change of address changes nothing.
+15. Declaring one host failed never fails another, even its replacement.
 
 ## Other rules
 - The wires are the provider's own. They may lose, repeat, reorder or damage a packet, but nobody forges one. Tenants aren't trusted, and only write frames.
@@ -35,7 +36,7 @@
 - A failed host that's given its own notice refuses its own machines' frames.
 - A packet that was sent to a failed host, and reaches its replacement, is handled there like any other.
 - A machine that one failure left in doubt isn't listed when the replacement fails, unless it has been moved to the replacement too.
-- Declaring an address where no host has started counts as its first host's failure.
+- If an address's first host is declared before it starts, the next to start there is its replacement.
 - A machine's old address is free, and isn't located, once its change is recorded. Until that's carried out, only hosts that already know the old address can send it frames, and no other machine can have that address on its host.
 - A change of address may be recorded while the machine's Guest is waiting to be attached. Only the host that the directory names carries it out, once the machine is attached there.
 - A broadcast that a machine missed between hosts, and that's held at a host that it never reaches, doesn't follow it past a change of address.

@@ -113,7 +113,7 @@ In a simulated network, `network.change_mac(machine, to)` takes both steps.
 
 ## After a host crashes
 These steps also shut out a host that only seems dead, and is still running.
-1. **Declare it:** `declaration = directory.declare_failed(address)`. The host leaves every audience, and `add` and `move` refuse it with `:host_failed` until it's replaced. Keep the result, since declaring it again changes nothing, and returns the same notice with empty lists.
+1. **Declare it:** `declaration = directory.declare_failed(address, generation)`, with that `Host`'s own `address` and `generation`. The host leaves every audience, and `add` and `move` refuse it with `:host_failed` until it's replaced. Keep the result, since declaring it again changes nothing, even once it's replaced, and returns empty lists and the address's latest notice. An address's first host has generation 0, and can be declared before it starts. A replacement that hasn't started is refused with `:not_started`.
 2. **Tell each other host:** `host.learn_failure(declaration.notice)`, and then answer its lookups as usual. Notices may come late, twice or out of order, but packets that are sent before every host is told may be lost.
 3. **See to its machines,** by the table below. Both lists are in order of tenant, and then address.
 4. **Replace it, if you like:** `Host(directory.start_host(address))`. Nobody has to be told. It takes only machines that are added or moved there from now on. An address can have 65,535 replacements, and the next is refused.
@@ -127,7 +127,7 @@ These steps also shut out a host that only seems dead, and is still running.
 
 A host starts with `start_host`, and knows of every failure up to that call. That's refused while the address has a host that hasn't been declared failed, so declare even a planned restart.
 
-In a simulated network, `network.fail_host(address)` takes the first two steps and returns the lost machines, and `network.replace_host(address)` takes the last. Packets on the wires to or from the failed host count as dropped.
+In a simulated network, `network.fail_host(address)` is the crash itself, so it stops whichever host is running there. It takes the first two steps and returns the lost machines, and `network.replace_host(address)` takes the last. Packets on the wires to or from the failed host count as dropped.
 
 ## What to expect
 - As on Ethernet, a lost frame isn't sent again, and a unicast frame that the wire repeats arrives twice. Each hop can repeat it, so copies multiply along a long trail of moves.
@@ -157,7 +157,7 @@ Each proof is about one call on a `Host` or a `Directory`, for any packet and an
 | The frame is untouched | It stays where it is in the buffer, and is delivered and forwarded byte for byte |
 | A change of address touches one machine | The directory's `change_mac` fails with the first of its four errors that fits. Otherwise it locates the same machine on the same host by just its new address, under a newer version. No other location changes, in any tenant, and no audience's hosts do. A refused change changes nothing, there or on a host |
 | Only its own change gives a machine a new address | A host's `change_mac` succeeds just when the change is for that host and the machine that's attached, is newer than the one that gave it its address, and the new address isn't attached. The machine is then attached by just the new address, so it gets the unicast frames that reach its host for that one, and none for the old. The host learns where both addresses now stand, unless it has newer news, and leaves its other machines alone |
-| A failure costs just its own machines | `declare_failed` takes that host, and no other, out of every audience. It lists just the machines that are lost or in doubt, and removes just the lost ones. Repeating it changes nothing. `add` and `move` refuse the host until it's replaced |
+| A failure costs just its own machines | `declare_failed` fails the host that it names and no other, even at that address, and takes just that one out of every audience. It lists just the machines that are lost or in doubt, and removes just the lost ones. Naming a host that has already failed changes nothing. It refuses just a replacement that hasn't started, and changes nothing then either. `add` and `move` refuse the host until it's replaced |
 | A notice shuts out just its own host | `learn_failure` adds that host and those that had its address before, never a later one. No call forgets a failure, and a new host knows of all that were declared before `start_host` |
 | A failed host's frames are refused | `send` marks each frame with its host's address and generation, and forwarding keeps both. A told host's `receive` refuses such a frame with `:from_failed_host`, and delivers, transmits and changes nothing |
 | A told host sends it nothing | `send` and `receive` follow no location or departure that names the failed host. `send` broadcasts only by an audience from after the newest failure that it knows of, and the directory's audience never has a failed host |

@@ -85,6 +85,12 @@ pub StartError is Shown {
   }
 }
 
+pub type DeclareError = | not_started
+
+pub DeclareError is Shown {
+  fn text(self) -> Text { "the address has no replacement with that generation yet" }
+}
+
 pub type DirectoryError =
   | group_address
   | address_in_use
@@ -207,13 +213,11 @@ pub fn Directory.start_host(edit self, host: HostAddress) -> Permit fails StartE
   Permit { host, generation, failures: @failures }
 }
 
-// Records that a host has failed, and takes it out of every audience. A call that's repeated
-// changes nothing, and returns the same notice with empty lists.
-pub fn Directory.declare_failed(
-  edit self,
-  host: HostAddress,
-  generation: Generation,
-) -> Declaration {
+// Records that the host with this address and generation has failed, and takes it out of every
+// audience. If it had already failed, this changes nothing, and returns empty lists and the
+// address's latest notice.
+pub fn Directory.declare_failed(edit self, host: HostAddress, generation: Generation) -> Declaration
+    fails DeclareError {
   // Declaring one host failed never fails another, even at the same address.
   claim every address: HostAddress {
     every other: Generation {
@@ -222,31 +226,38 @@ pub fn Directory.declare_failed(
     }
   }
 
-  claim @is_down(host) and @failures.last_notice(host) == result.notice
-  claim (result.notice.host, result.notice.generation) == (host, @occupant(host))
-  claim every other: HostAddress {
-    other == host or @is_down(other) == (old self).is_down(other)
+  claim fails == (generation > @occupant(host))
+  claim if succeeds {
+    @failures.has(host, generation) and @failures.last_notice(host) == result.notice
   }
 
-  claim if (old self).is_down(host) {
-    identical(self, old self) and result.lost.is_empty() and result.in_doubt.is_empty()
+  spec is_new = generation == (old self).occupant(host) and not (old self).is_down(host)
+  claim if is_new {
+    succeeds
+      and (result.notice.host, result.notice.generation) == (host, generation)
+      and result.notice.number > old @failures.newest
   } else {
-    result.notice.number > old @failures.newest
+    identical(self, old self)
+      and if succeeds { result.lost.is_empty() and result.in_doubt.is_empty() }
   }
 
   // The host leaves every audience, and no other does.
-  claim every tenant: Tenant {
-    every other: HostAddress {
-      @reaches(tenant, other) == (other != host and (old self).reaches(tenant, other))
+  claim if is_new {
+    every tenant: Tenant {
+      every other: HostAddress {
+        @reaches(tenant, other) == (other != host and (old self).reaches(tenant, other))
+      }
     }
   }
 
   // It lists just the machines that are lost or in doubt, and removes just those that are lost.
-  claim every machine: Machine {
-    is_lost = (old self).would_lose(machine, host)
-    result.lost.has(machine) == is_lost
-      and result.in_doubt.has(machine) == (old self).would_doubt(machine, host)
-      and @locate(machine) == if is_lost { none } else { (old self).locate(machine) }
+  claim if succeeds and is_new {
+    every machine: Machine {
+      is_lost = (old self).would_lose(machine, host)
+      result.lost.has(machine) == is_lost
+        and result.in_doubt.has(machine) == (old self).would_doubt(machine, host)
+        and @locate(machine) == if is_lost { none } else { (old self).locate(machine) }
+    }
   }
 
   claim every tenant: Tenant {
@@ -255,15 +266,15 @@ pub fn Directory.declare_failed(
     }
   }
 
-  _ = generation
-  running = @generation(host) else {
-    earlier = @failures.last_notice(host) else panic("a failed host has a notice")
-    return Declaration { lost: [], in_doubt: [], notice: earlier }
+  if @failures.has(host, generation) {
+    latest = @failures.last_notice(host) else panic("a failed host has a notice")
+    return Declaration { lost: [], in_doubt: [], notice: latest }
   }
 
-  (lost, in_doubt) = @casualties(host, running)
+  if @generation(host) != generation { fail :not_started }
+  (lost, in_doubt) = @casualties(host, generation)
   number = Size.of(@failures.newest + 1) else panic("there are only 2^48 hosts to fail")
-  notice = Notice { host, generation: running, number }
+  notice = Notice { host, generation, number }
   @record_failure(notice, lost)
   Declaration { lost: in_order(lost), in_doubt: in_order(in_doubt), notice }
 }

@@ -275,6 +275,7 @@ fn compare(steps: [Step]) {
           versions[number] += Int(history.possible_hosts(Tenant(number)).has(host))
         }
 
+        expect directory.declare_failed(host, generation + 1) fails :not_started
         Declaration { lost, in_doubt, notice } = directory.declare_failed(host, generation)
         expect (lost, in_doubt) == history.fail_host(host)
         is_down[step.host] = true

@@ -130,7 +130,10 @@ pub fn Network.change_mac(edit self, machine: Machine, to: Mac) fails DirectoryE
 pub fn Network.fail_host(edit self, host: HostAddress) -> List<Machine> {
   // If none is running there, the address's first host has either failed or yet to join.
   generation = @hosts.swap_remove(host)?.generation else 0
-  declaration = @directory.declare_failed(host, generation)
+  declaration = @directory.declare_failed(host, generation) catch _ {
+    panic("a host that's running, or an address's first, can be declared")
+  }
+
   for _, edit other in @hosts { other.learn_failure(declaration.notice) }
   @wires.cut_off(host)
   declaration.lost

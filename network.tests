@@ -123,6 +123,18 @@ test "a host that never joined can fail, and then doesn't join until it's replac
   expect network.arrivals() == [red(1)]
 }
 
+test "a crash stops whichever host has the address, and does nothing if none is running" {
+  var network = pair(Faults {})
+  for _ in 0..3 {
+    expect network.fail_host(2) == [red(2)]
+    expect network.fail_host(2) == []
+    network.replace_host(2)
+    network.add(red(2), host: 2)
+    network.say(red(1), 2, 0)
+    expect network.arrivals() == [red(2)]
+  }
+}
+
 test "one machine changes its address, and another takes its old one" {
   (a, b, c, x, y) = (red(1), red(2), red(3), blue(2), blue(9))
   places = [(a, 0), (b, 1), (c, 2), (x, 1), (y, 2)]

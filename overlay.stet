@@ -29,6 +29,7 @@ pub type Audience = directory.Audience
 pub type Permit = directory.Permit
 pub type StartError = directory.StartError
 pub type Declaration = directory.Declaration
+pub type DeclareError = directory.DeclareError
 pub type Notice = failures.Notice
 pub type Guest = guests.Guest
 

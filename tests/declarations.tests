@@ -1,6 +1,6 @@
 // Which host a declaration fails, and what its notice does there.
 
-import overlay { Declaration }
+import overlay { Declaration, Generation }
 import ./trio { a, b, hearers, receivers, running_trio }
 
 test "a late report of a crash spares the replacement" {
@@ -19,4 +19,21 @@ test "a late report of a crash spares the replacement" {
 
   Declaration { lost, in_doubt, .. } = rack.fail_host(1)
   expect lost == [b] and in_doubt == []
+}
+
+test "a replacement can't be declared before it starts, and an earlier host's report spares it" {
+  var rack = running_trio()
+  version = rack.directory.version(7)
+  expect rack.directory.declare_failed(1, 1) fails :not_started
+  expect rack.directory.version(7) == version and receivers(edit rack, 0, a, to: 2) == [(b, 1)]
+
+  rack.fail_host(1)
+  expect rack.directory.declare_failed(1, 1) fails :not_started
+  rack.replace_host(1)
+  notice = rack.fail_host(1).notice
+  rack.replace_host(1)
+  rack.start(b, host: 1)
+  expect rack.directory.declare_failed(1, Generation(each(0, 1)))
+    == Declaration { lost: [], in_doubt: [], notice }
+  expect receivers(edit rack, 0, a, to: 2) == [(b, 1)]
 }
