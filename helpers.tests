@@ -100,6 +100,12 @@ pub fn Rack.attach(edit self, take guest: Guest) {
   @hosts[host].attach(guest)
 }
 
+// Gives a Guest to any host, and returns it if it's refused.
+pub fn Rack.offer(edit self, host: Int, take guest: Guest) -> Guest? {
+  @hosts[host].attach(guest)
+  none
+}
+
 pub fn Rack.look_up(edit self, machine: Machine, host: Int) {
   @hosts[host].learn(@directory.locate(machine) else panic("the test added the machine"))
 }

@@ -1,0 +1,44 @@
+// What happens to a Guest that a host can't attach.
+
+import overlay { Guest, Machine }
+import ../helpers { Rack }
+import ./trio { a, b, c, receivers, running_trio }
+
+// Whichever of the tenant's machines has the address.
+const two = Machine { tenant: 7, mac: 2 }
+const nine = Machine { tenant: 7, mac: 9 }
+
+fn Rack.refused(edit self, host: Int, take guest: Guest) -> Guest {
+  @offer(host, guest) else panic("the host should refuse it")
+}
+
+test "a moving machine waits until its address's last owner has taken a new one" {
+  var rack = running_trio()
+  change = rack.directory.change_mac(b, 9)
+  rack.change_mac(a, host: 0, to: 2)
+  next = rack.directory.move(two, 1)
+  var guest = rack.hosts[0].detach(next) else panic("it was moved")
+  guest = rack.refused(1, guest)
+  guest = rack.refused(3, guest)
+  expect receivers(edit rack, 1, c, to: 2) == [(b, 1)]
+
+  // This only succeeds if it's still B that has the address.
+  rack.hosts[1].change_mac(change)
+  rack.hosts[1].attach(guest)
+  rack.finish(next)
+  expect receivers(edit rack, 1, c, to: 2) == [(two, 1)]
+  expect receivers(edit rack, 1, c, to: 9) == [(nine, 1)]
+}
+
+test "a new machine waits until a removed one with its address is detached" {
+  var rack = running_trio()
+  removal = rack.directory.remove(b)
+  var guest = rack.directory.add(two, 1)
+  guest = rack.refused(1, guest)
+  expect receivers(edit rack, 0, a, to: 2) == [(b, 1)]
+
+  // This only succeeds if it's still B that has the address.
+  rack.hand_over(1, removal)
+  rack.hosts[1].attach(guest)
+  expect receivers(edit rack, 0, a, to: 2) == [(two, 1)]
+}
