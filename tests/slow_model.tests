@@ -114,7 +114,10 @@ fn Trial.apply(edit self, action: Action, from: Int = 0) {
     }
     :detach => if @lives[at].is_attached() and orders > 0 { @detach(at, @rng.below(orders)) }
     :stray_orders => if @lives[at].is_attached() { @stray_orders(at) }
-    :attach => @attach(at)
+    :attach => {
+      @offer(at, Int(@any_host()))
+      @attach(at)
+    }
     :finish => if not @unfinished.is_empty() { @finish() }
     :tell => if not @untold.is_empty() { @tell() }
     // Any host may hear of a move early, by looking the machine up for a unicast frame.
@@ -275,11 +278,16 @@ fn Trial.stray_orders(edit self, at: Int) {
   }
 }
 
-// A machine has to wait while another with its address is on the host.
-fn Trial.attach(edit self, at: Int) {
+fn Trial.attach(edit self, at: Int) { @offer(at, @lives[at].host) }
+
+// A Guest may be given to any host at any time. Only its own takes it, and not while another
+// machine has its address there.
+fn Trial.offer(edit self, at: Int, host: Int) {
+  is_welcome = host == @lives[at].host and @find_attached(@lives[at].machine, host) is none
   edit life = @lives[at]
-  if @rack.hosts[life.host].has(life.machine) { return }
-  if life.in_transit.take() is some(guest) { @rack.attach(guest) }
+  guest = life.in_transit.take() else return
+  life.in_transit = @rack.offer(host, guest)
+  expect life.is_attached() == is_welcome
 }
 
 // Takes README.md's steps, though telling and replacing may be left for later. The packets that are
