@@ -19,6 +19,7 @@
 13. Changing my machine's address changes no other machine's location, in any tenant.
 14. A refused change of address changes nothing.
 15. Declaring one host failed never fails another, even its replacement.
+16. A refused Guest is still mine, unchanged.
 
 ## Other rules
 - The wires are the provider's own. They may lose, repeat, reorder or damage a packet, but nobody forges one. Tenants aren't trusted, and only write frames.

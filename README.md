@@ -64,7 +64,7 @@ fn main() {
 
 | When | Do this, as network.stet does |
 |-|-|
-| A machine starts | `host.attach(directory.add(machine, host.address))`, and then `learn_version` on each host in `directory.audience(tenant)`. Until a host is told, its broadcasts may miss the machine. If `host.has(machine)`, another still has the address there, so keep the Guest until that's detached or takes its new address |
+| A machine starts | `host.attach(directory.add(machine, host.address))`, and then `learn_version` on each host in `directory.audience(tenant)`. Until a host is told, its broadcasts may miss the machine. If `attach` refuses, do as for a move |
 | It moves, or is removed | Take the four steps below |
 | Its Ethernet address changes | Take the two steps after those |
 | A call fails with `:needs_location(machine)` | Give `directory.locate(machine)` to `learn`, and try again if that was news. If there's no such machine, drop the packet |
@@ -83,12 +83,19 @@ Any time may pass between steps, and more moves may be recorded meanwhile. Until
 
 | If | Do this |
 |-|-|
+| `attach` refuses with `:address_attached` | The address's last owner is still attached there, since its removal or change of address is only recorded. Keep the Guest, and attach it once that machine is detached or takes its new address. Then go on to step 3 |
 | The move is called off | Take all four steps for a move to the host that the machine is on, so it's detached and attached there |
 | It's sent elsewhere | Take all four steps for a move to the other host. The machine never has to visit the first one |
 | Either happens after the `detach` | Attach the Guest to the host that it's for, and move it from there |
 | The machine is removed | Take the four steps with `next = directory.remove(machine)`. There's no Guest to attach. If the machine is between hosts, drop its Guest in place of step 2 |
 
 If you're holding packets at a host that the machine won't now reach, try them again, and they'll follow it.
+
+A host that refuses a Guest changes nothing, and fails with a `Refusal`, which holds your `guest` and the `reason`. That's `:wrong_host` if the Guest is for another host or generation, and otherwise `:address_attached`. A machine has only one Guest, so don't drop it:
+
+```stet
+new_host.attach(guest) catch refusal { waiting.push(refusal.guest) }
+```
 
 ## Changing a machine's address
 The machine stays attached to its host, and goes on hearing each broadcast once.
@@ -137,7 +144,7 @@ In a simulated network, `network.fail_host(address)` is the crash itself, so it 
 - The header has a checksum against damage, but the frame has none, so one that the wires damage or cut short is delivered that way. Nothing is encrypted or authenticated.
 
 ## What's proved, and what's tested
-Each proof is about one call on a `Host` or a `Directory`, for any packet and any state. It says what the call does if it returns or fails, and doesn't rule out a panic.
+Each proof is about one call on a `Host` or a `Directory`, for any packet and any state. It says what the call does if it returns or fails, and only rules out a panic where it says so.
 - A unicast frame's machine is whichever one has its address on that host. That may be the address's last owner, if its removal or change of address is recorded but not yet carried out.
 - A tenant's *audience* is the hosts that get its broadcasts. A host *relays* a broadcast when it sends a copy after a machine that has left. A machine *awaits* a broadcast until it has heard it, or given it up at `max_gaps`.
 - The rows on delivering, forwarding and correcting leave out hosts that are known to have failed. The last five rows cover those.
@@ -148,6 +155,7 @@ Each proof is about one call on a `Host` or a `Directory`, for any packet and an
 | Old news never wins | On a host, a location or an audience is only replaced by a newer one. A newer one that it's given is kept, though an audience only if it has heard of the tenant. Of two audiences with one version, the newer was drawn up after more failures. Each change in the directory gets a higher version, and an audience only changes along with its version |
 | Forwarding can't loop | Whatever a host sends in answer to a packet has a higher version than that packet had, so a packet returns to a host only by following a later move. A packet for one machine is passed on at most once, and a correction is never answered |
 | Frames follow their machines | `send` and `receive` deliver a unicast frame if its machine is there. Otherwise they send it to the other host where the machine was last known to be, though `receive` needs newer news than the packet had. If they can do neither, they fail, name the machine to look up, and send the frame nowhere. They never both deliver it and send it on |
+| A refused Guest is still yours | `attach` succeeds just when the Guest is for that host and generation, and its address isn't attached there. Otherwise it changes nothing, and gives the Guest back unchanged, with the first of those reasons that fits. It never panics |
 | Only its own change detaches a machine | `detach` succeeds just when the change is for the machine that's attached, not another with its address, is newer than the one that brought it there, and isn't to a host that's known to have failed |
 | Senders are corrected | A host corrects another that sends it a frame for a machine that it knows has left, or a broadcast that it has to relay. It does the same for a broadcast by an old audience, if it has none of the tenant's machines. The correction holds the location or the version that the host knows, and the sender takes it if it's news. `send` then refuses to broadcast by an older audience |
 | A broadcast is heard at most once | `send` gives all copies one number, higher than any that this `Host` has used for the tenant, and a forwarded copy keeps it. `send` and `receive` give a machine only a broadcast that it awaits, and record that, for the sender too. The record is kept when the machine moves |
@@ -173,12 +181,13 @@ These parts of those rules are only tested:
 - tests/model.tests compares whole networks with a plain switch for each tenant, on wires that lose, repeat and reorder packets, while addresses change and hosts crash.
 - tests/slow_model.tests takes the steps of many moves, removals and changes of address in any order, while hosts crash, notices come late and new machines take running ones' addresses. A machine that stays attached has to hear each broadcast exactly once, unless a crash cuts it off, and each copy of a unicast frame has to arrive or be held. Afterward, a host's second frame or broadcast has to go to just the right hosts.
 - tests/crashes.tests takes the steps after a crash, and shows what's lost without them. tests/failed_hosts.tests has failed hosts that run on, old answers, machines in doubt and replacements.
+- tests/handovers.tests has Guests that are refused, and attached later.
 - tests/new_addresses.tests has changes of address that are late, repeated or refused, and broadcasts that chase a machine past one.
 - tests/limits.tests shows what isn't promised, and what a caller's slips cost.
 - tests/costs.tests counts a broadcast's packets after many moves. It may follow each machine through each of its hosts once.
 - test/large.stet checks a million frames among 100,000 moving machines, and test/history.stet that hosts don't slow down as machines come and go. test/large_failure.stet times a failure among a million machines.
 
-`attach` checks at run time that a Guest is for that host, not for one that it replaced, and that its address isn't still attached there. It panics otherwise, so if you aren't sure, ask `host.is_host_for(guest)` and `host.has(machine)`. Nothing checks that `finish` comes after `detach`.
+Nothing checks that `finish` comes after `detach`.
 
 ## Speed
 `stet build bench/main.stet -o tmp/bench && tmp/bench 10000 100` times 10,000 tenants of 100 machines, on 1,000 hosts that share one core and about 2 GB.

@@ -102,7 +102,7 @@ pub fn Rack.attach(edit self, take guest: Guest) {
 
 // Gives a Guest to any host, and returns it if it's refused.
 pub fn Rack.offer(edit self, host: Int, take guest: Guest) -> Guest? {
-  @hosts[host].attach(guest)
+  @hosts[host].attach(guest) catch refusal { return take refusal.guest }
   none
 }
 

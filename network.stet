@@ -205,7 +205,7 @@ fn Network.attach(edit self, take guest: Guest) {
     @replace_host(at) catch _ { panic("the address has had no host") }
   }
 
-  @host(at).attach(guest)
+  @host(at).attach(guest) catch _ { panic("the directory and the host agree") }
 }
 
 fn Network.hand_over(edit self, from: HostAddress, next: Change) {

@@ -79,6 +79,20 @@ pub Undelivered is Shown {
   }
 }
 
+// A host didn't take a Guest, and nothing has changed. Keep the Guest, since no other is made.
+pub data Refusal { guest: Guest, reason: RefusalReason }
+
+pub type RefusalReason = wrong_host | address_attached
+
+pub Refusal is Shown {
+  fn text(self) -> Text {
+    match @reason {
+      :wrong_host => "the machine was sent to another host, or another generation at this address"
+      :address_attached => "another machine is still attached to this host by the same address"
+    }
+  }
+}
+
 pub type DetachError = not_attached | stale | host_failed
 
 pub DetachError is Shown {
@@ -237,29 +251,50 @@ pub fn Host.new(take permit: Permit, options: HostOptions = HostOptions {}) -> H
 }
 
 // Connects a machine that the directory has placed on this host.
-pub fn Host.attach(edit self, take guest: Guest) {
-  require @is_host_for(guest), not @has(guest.machine)
+pub fn Host.attach(edit self, take guest: Guest) fails Refusal {
+  claim never panics
 
-  claim @guest(old guest.machine) is some(here) and identical(here, old guest)
-  claim @has_learned(old self, Location {
-    machine: old guest.machine,
-    host: @address,
-    generation: @generation,
-    version: old guest.version,
-  })
+  spec is_for_here = (old guest.host, old guest.generation) == (old @address, old @generation)
+  claim succeeds == (is_for_here and not (old self).has(old guest.machine))
+  claim if fails Refusal { guest: kept, reason } {
+    identical(kept, old guest)
+      and identical(self, old self)
+      and reason == if is_for_here { :address_attached } else { :wrong_host }
+  }
+
+  claim if succeeds {
+    @guest(old guest.machine) is some(here) and identical(here, old guest)
+  }
+
+  claim if succeeds {
+    @has_learned(old self, Location {
+      machine: old guest.machine,
+      host: @address,
+      generation: @generation,
+      version: old guest.version,
+    })
+  }
 
   // Broadcasts go on following every other machine that left, even one that had this address.
-  claim @sets_departure(old self, old guest.machine.tenant, old guest.added, none)
+  claim if succeeds {
+    @sets_departure(old self, old guest.machine.tenant, old guest.added, none)
+  }
+
   claim every tenant: Tenant { @stays(tenant) == (old self).stays(tenant) }
 
   // If it has had another address, a broadcast that was relayed to an earlier stay still finds it.
-  claim every key: (Tenant, Version) {
-    is_set = key == (old guest.machine.tenant, old guest.added) and old guest.named != key.1
-    @new_macs.get(key)
-      == if is_set { some(old guest.machine.mac) } else { (old @new_macs).get(key) }
+  claim if succeeds {
+    every key: (Tenant, Version) {
+      is_set = key == (old guest.machine.tenant, old guest.added) and old guest.named != key.1
+      @new_macs.get(key)
+        == if is_set { some(old guest.machine.mac) } else { (old @new_macs).get(key) }
+    }
   }
 
   claim @leaves_others(old self, old guest.machine)
+
+  if not @is_host_for(guest) { fail Refusal { guest, reason: :wrong_host } }
+  if @has(guest.machine) { fail Refusal { guest, reason: :address_attached } }
 
   machine = guest.machine
   location = Location {

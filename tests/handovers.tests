@@ -1,6 +1,6 @@
 // What happens to a Guest that a host can't attach.
 
-import overlay { Guest, Machine }
+import overlay { Guest, Machine, RefusalReason }
 import ../helpers { Rack }
 import ./trio { a, b, c, receivers, running_trio }
 
@@ -8,8 +8,13 @@ import ./trio { a, b, c, receivers, running_trio }
 const two = Machine { tenant: 7, mac: 2 }
 const nine = Machine { tenant: 7, mac: 9 }
 
-fn Rack.refused(edit self, host: Int, take guest: Guest) -> Guest {
-  @offer(host, guest) else panic("the host should refuse it")
+fn Rack.refused(edit self, host: Int, take guest: Guest, reason: RefusalReason) -> Guest {
+  @hosts[host].attach(guest) catch refusal {
+    expect refusal.reason == reason
+    return refusal.guest
+  }
+
+  panic("the host should refuse it")
 }
 
 test "a moving machine waits until its address's last owner has taken a new one" {
@@ -18,8 +23,8 @@ test "a moving machine waits until its address's last owner has taken a new one"
   rack.change_mac(a, host: 0, to: 2)
   next = rack.directory.move(two, 1)
   var guest = rack.hosts[0].detach(next) else panic("it was moved")
-  guest = rack.refused(1, guest)
-  guest = rack.refused(3, guest)
+  guest = rack.refused(1, guest, :address_attached)
+  guest = rack.refused(3, guest, :wrong_host)
   expect receivers(edit rack, 1, c, to: 2) == [(b, 1)]
 
   // This only succeeds if it's still B that has the address.
@@ -34,11 +39,21 @@ test "a new machine waits until a removed one with its address is detached" {
   var rack = running_trio()
   removal = rack.directory.remove(b)
   var guest = rack.directory.add(two, 1)
-  guest = rack.refused(1, guest)
+  guest = rack.refused(1, guest, :address_attached)
   expect receivers(edit rack, 0, a, to: 2) == [(b, 1)]
 
   // This only succeeds if it's still B that has the address.
   rack.hand_over(1, removal)
   rack.hosts[1].attach(guest)
   expect receivers(edit rack, 0, a, to: 2) == [(two, 1)]
+}
+
+test "a Guest for another host or generation is refused for that, even if its address is attached" {
+  var rack = running_trio()
+  _ = rack.directory.remove(b)
+  guest = rack.refused(1, rack.directory.add(two, 2), :wrong_host)
+
+  rack.restart(2)
+  if each(false, true) { rack.start(two, host: 2) }
+  _ = rack.refused(2, guest, :wrong_host)
 }
