@@ -2,7 +2,7 @@
 
 import overlay { Guest, Machine, RefusalReason }
 import ../helpers { Rack }
-import ./trio { a, b, c, receivers, running_trio }
+import ./trio { a, arrivals, b, c, hearers, receivers, running_trio }
 
 // Whichever of the tenant's machines has the address.
 const two = Machine { tenant: 7, mac: 2 }
@@ -56,4 +56,41 @@ test "a Guest for another host or generation is refused for that, even if its ad
   rack.restart(2)
   if each(false, true) { rack.start(two, host: 2) }
   _ = rack.refused(2, guest, :wrong_host)
+}
+
+// B was detached for host 2, which failed, and host 1 has taken it back.
+fn taken_back() -> Rack {
+  var rack = running_trio()
+  rack.broadcast_lazily(0, a)
+  kept = rack.output.packets[0]
+  expect arrivals(edit rack, from: 0) == [(b, 1), (c, 1)]
+
+  doomed = rack.directory.move(b, 2)
+  if each(true, false) { rack.declare(2) }
+  var guest = rack.hosts[1].detach(doomed) else panic("it was moved")
+  rack.fail_host(2)
+  if each(false, true) { rack.replace_host(2) }
+  for host in [0, 3] {
+    guest = rack.offer_back(host, guest) else panic("it didn't leave there")
+  }
+
+  expect rack.offer_back(1, guest) is none
+
+  rack.output.packets.push(kept)
+  expect arrivals(edit rack, from: 0, avoided: 2) == []
+  expect hearers(edit rack, 0, a) == [(b, 1), (c, 1)]
+  rack
+}
+
+test "a machine whose destination failed is taken back, and then stays or is sent elsewhere" {
+  var rack = taken_back()
+  host = each(1, 3)
+  rack.move(b, from: 1, to: host)
+  for _ in 0..3 {
+    rack.broadcast_lazily(0, a)
+    expect arrivals(edit rack, from: 0, avoided: 2) == [(b, host), (c, 1)]
+  }
+
+  expect rack.send_with_lookups(0, a, to: 2)
+  expect arrivals(edit rack, from: 0, avoided: 2) == [(b, host)]
 }
