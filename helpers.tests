@@ -107,7 +107,9 @@ pub fn Rack.offer(edit self, host: Int, take guest: Guest) -> Guest? {
 }
 
 // Asks any host to take a Guest back, and returns it if it's refused.
-pub fn Rack.offer_back(edit self, host: Int, take guest: Guest) -> Guest? { @offer(host, guest) }
+pub fn Rack.offer_back(edit self, host: Int, take guest: Guest) -> Guest? {
+  if @hosts[host].is_host_for(guest) { guest } else { @offer(host, guest) }
+}
 
 pub fn Rack.look_up(edit self, machine: Machine, host: Int) {
   @hosts[host].learn(@directory.locate(machine) else panic("the test added the machine"))

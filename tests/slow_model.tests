@@ -15,6 +15,7 @@ type Action =
   | record_move
   | record_removal
   | whole_move
+  | doomed_move
   | record_mac
   | change_mac
   | whole_mac_change
@@ -41,13 +42,17 @@ type Life {
   machine: Machine,
   mac_change: MacChange? = none,
   added: Version,
-  // The host that it's on, or on its way to, and those that it has left.
+  // The host that it's on, or on its way to or back to, and those that it has left.
   host: Int,
   trail: List<Int> = [],
   in_transit: Guest?,
+  handover: Handover? = none,
   // The changes that were recorded after the last one that it followed.
   orders: List<Change> = [],
 }
+
+// The host that a machine in transit left, and the order that it followed, after those it overtook.
+data Handover { from: Origin, order: Change, overtaken: List<Change> }
 
 fn Life.is_attached(self) -> Bool { @in_transit is none }
 fn Life.is_removed(self) -> Bool { @orders.any(order => order.host is none) }
@@ -106,6 +111,7 @@ fn Trial.apply(edit self, action: Action, from: Int = 0) {
     :record_move => @record(at, some(@any_host()))
     :record_removal => @record(at, none)
     :whole_move => @whole_move(at)
+    :doomed_move => if @rng.chance(0.2) { @doomed_move(at) }
     :record_mac => @record_mac(at)
     :change_mac => @change_mac(at)
     :whole_mac_change => {
@@ -200,6 +206,19 @@ fn Trial.whole_move(edit self, at: Int) {
   @finish()
 }
 
+// Detaches a machine for a host that crashes just before or after.
+fn Trial.doomed_move(edit self, at: Int) {
+  Life { id, host, .. } = @lives[at]
+  to = @any_host()
+  orders = @lives[at].orders.size
+  if @lives[at].is_attached() and Int(to) != host { @record(at, some(to)) }
+  if @lives[at].orders.size == orders { return }
+  is_declared_first = @rng.chance(0.5)
+  if is_declared_first { @crash(Int(to)) }
+  @detach(@lives.find_where(life => life.id == id) else panic("its own host is running"), orders)
+  if not is_declared_first { @crash(Int(to)) }
+}
+
 fn Trial.record(edit self, at: Int, to: HostAddress?) {
   edit life = @lives[at]
   if life.is_removed() or life.mac_change is not none { return }
@@ -249,19 +268,32 @@ fn Trial.change_mac(edit self, at: Int) {
 fn Trial.detach(edit self, at: Int, order: Int) {
   next = @lives[at].orders[order]
   dead_end = @dead_end(next)
+  from = @origin(@lives[at].host)
   edit life = @lives[at]
   if dead_end is some(target) and @known_failures.has((life.host, target)) {
     expect @rack.hosts[life.host].detach(next) fails :host_failed
     return
   }
 
+  life.handover = Handover { from, order: next, overtaken: life.orders[..order] }
   life.orders.remove_range(0, order + 1)
   life.in_transit = @rack.hosts[life.host].detach(next)
   life.trail.push(life.host)
   @unfinished.push(next)
   for edit sent in @sent { sent.stayed.swap_remove(life.id) }
   if next.host is some(host) { life.host = Int(host) } else { _ = @lives.remove(at) }
-  if dead_end is not none { @remove_without_detach(at) }
+  if dead_end is not none { @turn_back(at) }
+}
+
+// A machine's destination has failed. If the host that it left is running, and its move hasn't been
+// finished, it's to go back there with the orders that it had.
+fn Trial.turn_back(edit self, at: Int) {
+  Handover { from, order, overtaken } = @lives[at].handover else return
+  if from != @origin(from.host) or not @unfinished.has(order) { return }
+  @unfinished.retain(other => other != order)
+  edit life = @lives[at]
+  life.orders = overtaken + [order] + life.orders
+  life.host = from.host
 }
 
 // Gives a machine's host every order but those that the machine has yet to follow.
@@ -280,14 +312,24 @@ fn Trial.stray_orders(edit self, at: Int) {
 
 fn Trial.attach(edit self, at: Int) { @offer(at, @lives[at].host) }
 
-// A Guest may be given to any host at any time. Only its own takes it, and not while another
-// machine has its address there.
+// Any host may be asked to attach a Guest, or to take it back, at any time. Only its own does, and
+// not while another machine has its address there. One that it left has to know of the failure.
 fn Trial.offer(edit self, at: Int, host: Int) {
-  is_welcome = host == @lives[at].host and @find_attached(@lives[at].machine, host) is none
+  has_room = host == @lives[at].host and @find_attached(@lives[at].machine, host) is none
+  dead_end = if @lives[at].handover is some(handover) { @dead_end(handover.order) } else { none }
+  is_told = dead_end is some(target) and @known_failures.has((host, target))
   edit life = @lives[at]
-  guest = life.in_transit.take() else return
-  life.in_transit = @rack.offer(host, guest)
-  expect life.is_attached() == is_welcome
+  if life.in_transit.take() is some(guest) {
+    life.in_transit = @rack.offer_back(host, guest)
+    expect life.is_attached() == (has_room and is_told)
+  }
+
+  if life.in_transit.take() is some(guest) {
+    life.in_transit = @rack.offer(host, guest)
+    expect life.is_attached() == (has_room and dead_end is none)
+  }
+
+  if life.is_attached() { life.handover = none }
 }
 
 // Takes README.md's steps, though telling and replacing may be left for later. The packets that are
@@ -306,6 +348,10 @@ fn Trial.crash(edit self, host: Int) {
   @held.retain(((to, _)) => Int(to) != host)
   for edit sent in @sent {
     if @used.has((sent.tenant, host)) { sent.stayed.clear() }
+  }
+
+  for at in 0..@lives.size {
+    if @lives[at].host == host { @turn_back(at) }
   }
 
   var stopped = List<Machine>()
@@ -531,7 +577,7 @@ fn run(seed: u64) -> Trial {
   actions = if each(false, true) {
     copy Action.all[..]
   } else {
-    Action.all.filter(it => it is not :unicast | :crash | :notify | :replace_host)
+    Action.all.filter(it => it is not :unicast | :crash | :doomed_move | :notify | :replace_host)
   }
 
   for _ in 0..12 {
@@ -566,6 +612,29 @@ test "a broadcast follows a running machine past a new one with its address" (se
       for _ in 0..rng.below(1 + 4 * round) { trial.apply(mix[rng.below(mix.size)], from: 1) }
       trial.broadcast(0)
       for _ in 0..rng.below(3) { trial.apply(mix[rng.below(mix.size)], from: 1) }
+      trial.settle()
+    }
+  }
+}
+
+// These runs are quiet too, so that a sender still has the audience that it drew up after the
+// failure when the machine moves on.
+test "a machine that's taken back hears later broadcasts, wherever it then moves" (seed: u64) {
+  var rng = random.new(seed)
+  mix: List<Action> = [:whole_move, :record_move, :detach, :attach, :finish, :whole_mac_change]
+  for _ in 0..100 {
+    var trial = Trial(8, u64(rng.below(1 << 62)))
+    for at in 0..2 {
+      trial.add(Machine { tenant: 0, mac: Mac(at) }, HostAddress(at))
+      trial.attach(at)
+    }
+
+    for round in 0..6 {
+      for _ in 0..rng.below(10) { trial.apply(mix[rng.below(mix.size)], from: 1) }
+      if round % 3 == 0 { trial.doomed_move(1) }
+      trial.notify_all()
+      for at in 0..2 { trial.attach(at) }
+      trial.broadcast(0)
       trial.settle()
     }
   }
