@@ -20,6 +20,7 @@
 14. A refused change of address changes nothing.
 15. Declaring one host failed never fails another, even its replacement.
 16. A refused Guest is still mine, unchanged.
+17. A machine that's taken back hears its tenant's later broadcasts, as in rule 8, wherever it then moves, and none twice.
 
 ## Other rules
 - The wires are the provider's own. They may lose, repeat, reorder or damage a packet, but nobody forges one. Tenants aren't trusted, and only write frames.
@@ -36,6 +37,7 @@
 - A told host still takes a failed host's corrections, since they only repeat what the directory said.
 - A failed host that's given its own notice refuses its own machines' frames.
 - A packet that was sent to a failed host, and reaches its replacement, is handled there like any other.
+- A machine that's taken back can still follow an earlier move that the failed one overtook. Until its move is called off or sent elsewhere, the directory still locates it on the failed host.
 - A machine that one failure left in doubt isn't listed when the replacement fails, unless it has been moved to the replacement too.
 - If an address's first host is declared before it starts, the next to start there is its replacement.
 - A machine's old address is free, and isn't located, once its change is recorded. Until that's carried out, only hosts that already know the old address can send it frames, and no other machine can have that address on its host.

@@ -76,7 +76,7 @@ If you carry a Location or an Audience between processes, keep all its fields. A
 ## Moving a machine
 1. **Record it:** `next = directory.move(machine, to)`. The machine goes on running, and hearing broadcasts, on its old host. `next` is a `Change`, which only the directory makes, so keep it for steps 2 and 3.
 2. **Hand it over:** `old_host.detach(next)`, and `attach` the Guest that this returns to the new host.
-3. **Finish it:** `released = directory.finish(next)`. Never do this before the `detach`, or the machine misses broadcasts.
+3. **Finish it:** `released = directory.finish(next)`. Never do this before the `detach`, or the machine misses broadcasts. Wait for the `attach` too, or the machine is lost if its new host fails first.
 4. **Tell each host in `released`:** `host.learn_version(tenant, directory.version(tenant))`. These are hosts that the machine left or never reached, and that the tenant no longer needs. They correct the senders, so no other host has to be told.
 
 Any time may pass between steps, and more moves may be recorded meanwhile. Until the last step, the tenant's broadcasts may go to the old host and to each host that a move named. Finishing a move also finishes those that it overtook.
@@ -87,6 +87,7 @@ Any time may pass between steps, and more moves may be recorded meanwhile. Until
 | The move is called off | Take all four steps for a move to the host that the machine is on, so it's detached and attached there |
 | It's sent elsewhere | Take all four steps for a move to the other host. The machine never has to visit the first one |
 | Either happens after the `detach` | Attach the Guest to the host that it's for, and move it from there |
+| The new host fails before the `attach` | Don't finish the move. The old host takes the machine back, as below |
 | The machine is removed | Take the four steps with `next = directory.remove(machine)`. There's no Guest to attach. If the machine is between hosts, drop its Guest in place of step 2 |
 
 If you're holding packets at a host that the machine won't now reach, try them again, and they'll follow it.
@@ -128,9 +129,19 @@ These steps also shut out a host that only seems dead, and is still running.
 | A machine that's | Do this |
 |-|-|
 | In `declaration.lost` | It's removed, with nothing to finish. Add it again if you want it |
-| In `declaration.in_doubt`, and was attached to the failed host, or detached to go there | Drop any Guest, and take steps 1, 3 and 4 of a removal, with no `detach`. Then you can add it again |
+| In `declaration.in_doubt`, and was attached to the failed host | Take steps 1, 3 and 4 of a removal, with no `detach`. Then you can add it again |
+| In `in_doubt`, and its Guest is for the failed host, whether it was detached before the declaration or after | Don't finish that move. Once the host that it left is told, call `old_host.take_back(guest)`. It runs on as if the `detach` had been refused, though it may have missed what was sent meanwhile. Then call its move off, or send it elsewhere. If it's refused, you can still drop the Guest, and remove the machine as in the row above |
 | In `in_doubt` otherwise | It runs on and hears broadcasts. Finish its move, call it off or send it elsewhere, and hold its frames until then. A move to the failed host can't be carried out: a told host's `detach` refuses it with `:host_failed` |
 | On the failed host, with its removal already recorded | It's in neither list. Finish that removal, with no `detach` |
+
+A refused `take_back` changes nothing, and fails with a `Refusal` that holds your Guest and the first reason that fits.
+
+| Reason | Why |
+|-|-|
+| `:not_from_here` | This isn't the host that detached it for that move. Nor is that host's replacement, and a new machine has no such host |
+| `:no_notice` | The host doesn't know that the destination has failed |
+| `:own_notice` | The host knows that it has failed itself |
+| `:address_attached` | Another machine has its address there. Try again once that's detached, or takes its new address |
 
 A host starts with `start_host`, and knows of every failure up to that call. That's refused while the address has a host that hasn't been declared failed, so declare even a planned restart.
 
@@ -157,6 +168,7 @@ Each proof is about one call on a `Host` or a `Directory`, for any packet and an
 | Frames follow their machines | `send` and `receive` deliver a unicast frame if its machine is there. Otherwise they send it to the other host where the machine was last known to be, though `receive` needs newer news than the packet had. If they can do neither, they fail, name the machine to look up, and send the frame nowhere. They never both deliver it and send it on |
 | A refused Guest is still yours | `attach` succeeds just when the Guest is for that host and generation, and its address isn't attached there. Otherwise it changes nothing, and gives the Guest back unchanged, with the first of those reasons that fits. It never panics |
 | Only its own change detaches a machine | `detach` succeeds just when the change is for the machine that's attached, not another with its address, is newer than the one that brought it there, and isn't to a host that's known to have failed |
+| A machine can be taken back | `take_back` succeeds just when the host has a record of detaching a machine by the Guest's move, knows that the destination has failed, doesn't have its own notice, and doesn't have the address attached. The same machine is then attached, and awaits the broadcasts that it did. The host forgets that it left, and leaves its other machines alone. A refusal changes nothing, and gives the Guest back unchanged, with the first reason that fits. It never panics |
 | Senders are corrected | A host corrects another that sends it a frame for a machine that it knows has left, or a broadcast that it has to relay. It does the same for a broadcast by an old audience, if it has none of the tenant's machines. The correction holds the location or the version that the host knows, and the sender takes it if it's news. `send` then refuses to broadcast by an older audience |
 | A broadcast is heard at most once | `send` gives all copies one number, higher than any that this `Host` has used for the tenant, and a forwarded copy keeps it. `send` and `receive` give a machine only a broadcast that it awaits, and record that, for the sender too. The record is kept when the machine moves |
 | A broadcast reaches those who await it | `send` and `receive` deliver it to each of the tenant's machines there that awaits it, apart from the sender. `receive` relays it after just those machines that were placed there when its audience was drawn up, and have since left for another host. A relayed copy follows its machine onward, even if another has taken its address there. Attaching or detaching one machine leaves the record of where the others went alone |
@@ -175,13 +187,14 @@ These parts of those rules are only tested:
 - The header's format, that its checksum catches damage, and which addresses are multicast. What's proved is that a header reads back as it was written.
 - That a host uses the `max_gaps` that you gave it, and that a machine at that limit gives up only its oldest run of missing broadcasts.
 - Which error a host's `change_mac` or `detach` refuses with.
+- That only the host that a machine left has the record that `take_back` needs.
 - That a declaration's lists are in order, and have no repeats.
 
-**That these calls add up to a working network is only tested,** since it depends on the steps that you take between them. So only tests show that frames and broadcasts reach a machine after many moves, after a change of address, and once every host is told of a failure. The same goes for broadcasts ending up on just their tenant's hosts, and for all of the simulated network.
+**That these calls add up to a working network is only tested,** since it depends on the steps that you take between them. So only tests show that frames and broadcasts reach a machine after many moves, after a change of address, after it's taken back, and once every host is told of a failure. The same goes for broadcasts ending up on just their tenant's hosts, and for all of the simulated network.
 - tests/model.tests compares whole networks with a plain switch for each tenant, on wires that lose, repeat and reorder packets, while addresses change and hosts crash.
-- tests/slow_model.tests takes the steps of many moves, removals and changes of address in any order, while hosts crash, notices come late and new machines take running ones' addresses. A machine that stays attached has to hear each broadcast exactly once, unless a crash cuts it off, and each copy of a unicast frame has to arrive or be held. Afterward, a host's second frame or broadcast has to go to just the right hosts.
+- tests/slow_model.tests takes the steps of many moves, removals and changes of address in any order, while hosts crash, notices come late, Guests are refused or taken back, and new machines take running ones' addresses. A machine that stays attached has to hear each broadcast exactly once, unless a crash cuts it off, and each copy of a unicast frame has to arrive or be held. Afterward, a host's second frame or broadcast has to go to just the right hosts.
 - tests/crashes.tests takes the steps after a crash, and shows what's lost without them. tests/failed_hosts.tests has failed hosts that run on, old answers, machines in doubt and replacements.
-- tests/handovers.tests has Guests that are refused, and attached later.
+- tests/handovers.tests has Guests that are refused, attached later or taken back.
 - tests/new_addresses.tests has changes of address that are late, repeated or refused, and broadcasts that chase a machine past one.
 - tests/limits.tests shows what isn't promised, and what a caller's slips cost.
 - tests/costs.tests counts a broadcast's packets after many moves. It may follow each machine through each of its hosts once.

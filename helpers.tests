@@ -102,13 +102,14 @@ pub fn Rack.attach(edit self, take guest: Guest) {
 
 // Gives a Guest to any host, and returns it if it's refused.
 pub fn Rack.offer(edit self, host: Int, take guest: Guest) -> Guest? {
-  @hosts[host].attach(guest) catch refusal { return take refusal.guest }
+  @hosts[host].attach(guest) catch refusal { return refusal.guest }
   none
 }
 
 // Asks any host to take a Guest back, and returns it if it's refused.
 pub fn Rack.offer_back(edit self, host: Int, take guest: Guest) -> Guest? {
-  if @hosts[host].is_host_for(guest) { guest } else { @offer(host, guest) }
+  @hosts[host].take_back(guest) catch refusal { return refusal.guest }
+  none
 }
 
 pub fn Rack.look_up(edit self, machine: Machine, host: Int) {

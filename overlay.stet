@@ -82,13 +82,17 @@ pub Undelivered is Shown {
 // A host didn't take a Guest, and nothing has changed. Keep the Guest, since no other is made.
 pub data Refusal { guest: Guest, reason: RefusalReason }
 
-pub type RefusalReason = wrong_host | address_attached
+// `attach` gives just the first two, and `take_back` all but the first.
+pub type RefusalReason = wrong_host | address_attached | not_from_here | no_notice | own_notice
 
 pub Refusal is Shown {
   fn text(self) -> Text {
     match @reason {
       :wrong_host => "the machine was sent to another host, or another generation at this address"
       :address_attached => "another machine is still attached to this host by the same address"
+      :not_from_here => "this isn't the host that the machine last left"
+      :no_notice => "this host hasn't been told that the machine's destination has failed"
+      :own_notice => "this host has been declared failed"
     }
   }
 }
@@ -205,14 +209,14 @@ pub type Host {
       if (old self).audience(tenant) is some(was) { @audience(tenant) == was }
     }
   }
-  // Only `attach` and `detach` change the record of the machines that left.
-  claim every pub method except [attach, detach] { @relays_same(old self) }
+  // Only `attach`, `detach` and `take_back` change the record of the machines that left.
+  claim every pub method except [attach, detach, take_back] { @relays_same(old self) }
   // Only they and `change_mac` change which machines are here, or by what addresses.
-  claim every pub method except [attach, detach, change_mac] {
+  claim every pub method except [attach, detach, take_back, change_mac] {
     @attached == old @attached and identical(@new_macs, old @new_macs)
   }
   // What a host learns costs its machines no broadcast.
-  claim every pub method except [attach, detach, change_mac, send, receive] {
+  claim every pub method except [attach, detach, take_back, change_mac, send, receive] {
     every machine: Machine { identical(@guest(machine), (old self).guest(machine)) }
   }
   // Only `learn_failure` changes which hosts are shut out.
@@ -313,8 +317,8 @@ pub fn Host.attach(edit self, take guest: Guest) fails Refusal {
 }
 
 // Disconnects a machine that the directory has moved or removed, and remembers where it went.
-// Returns the Guest to attach to its next host, or none if it was removed. Afterward, give the same
-// change to the directory's `finish`.
+// Returns the Guest to attach to its next host, or none if it was removed. Once any Guest is
+// attached, give the same change to the directory's `finish`.
 pub fn Host.detach(edit self, next: Change) -> Guest? fails DetachError {
   claim if fails { identical(self, old self) } else { not @has(next.machine) }
   claim succeeds
@@ -412,6 +416,87 @@ pub fn Host.detach(edit self, next: Change) -> Guest? fails DetachError {
 
   guest.readdress(to, next.generation, next.version)
   guest
+}
+
+// Undoes this host's `detach` of a machine whose destination has failed. Don't finish that move
+// first. Afterward, call it off or send the machine elsewhere.
+pub fn Host.take_back(edit self, take guest: Guest) fails Refusal {
+  claim never panics
+
+  spec returning = old guest.machine
+  spec has_left = any stay in (old self).stays(returning.tenant) { stay.left == old guest.version }
+  spec is_told = (old @failures).has(old guest.host, old guest.generation)
+  claim if not has_left {
+    fails Refusal { reason: :not_from_here, .. }
+  } else if not is_told {
+    fails Refusal { reason: :no_notice, .. }
+  } else if @failures.has(@address, @generation) {
+    fails Refusal { reason: :own_notice, .. }
+  } else if (old self).has(returning) {
+    fails Refusal { reason: :address_attached, .. }
+  } else {
+    succeeds
+  }
+
+  claim if fails Refusal { guest: kept, .. } {
+    identical(kept, old guest) and identical(self, old self)
+  }
+
+  // It's the same machine, and awaits the same broadcasts.
+  claim if succeeds {
+    @guest(returning) is some(here)
+      and here.awaits_same(old guest)
+      and (here.added, here.named) == (old guest.added, old guest.named)
+      and (here.host, here.generation) == (@address, @generation)
+  }
+
+  // The stay that the move ended goes on, and no other has changed.
+  claim if succeeds and @guest(returning) is some(here) {
+    any resumed in (old self).stays(returning.tenant) {
+      (resumed.arrived, resumed.left) == (here.version, old guest.version) and every owner: Tenant {
+        every stay: Stay {
+          is_resumed = owner == returning.tenant and stay == resumed
+          @stays(owner).count_of(stay) == (old self).stays(owner).count_of(stay) - Int(is_resumed)
+        }
+      }
+    }
+  }
+
+  // Broadcasts no longer follow it to the failed host, and still follow the others that left.
+  claim if succeeds {
+    @sets_departure(old self, returning.tenant, old guest.added, none)
+  }
+
+  // A relayed broadcast finds it again, if its address is newer than the version that's followed.
+  claim if succeeds and @guest(returning) is some(here) {
+    every key: (Tenant, Version) {
+      is_own = key == (returning.tenant, here.added) or key == (returning.tenant, here.version)
+      @new_macs.get(key)
+        == if is_own and key.1 < here.named {
+          some(returning.mac)
+        } else {
+          (old @new_macs).get(key)
+        }
+    }
+  }
+
+  claim identical(@cache, old @cache) and @leaves_others(old self, returning)
+
+  Machine { tenant, mac } = guest.machine
+  edit segment = @segments.get(tenant) else fail Refusal { guest, reason: :not_from_here }
+  at = segment.find_ended_at(guest.version) else fail Refusal { guest, reason: :not_from_here }
+  if not @failures.has(guest.host, guest.generation) { fail Refusal { guest, reason: :no_notice } }
+  if @failures.has(@address, @generation) { fail Refusal { guest, reason: :own_notice } }
+  if segment.guests.has(mac) { fail Refusal { guest, reason: :address_attached } }
+
+  // The host still knows of the move, as it would if it had looked the machine up.
+  arrived = segment.stays.remove(at).arrived
+  segment.departures.swap_remove(guest.added)
+  guest.readdress(@address, @generation, arrived)
+  if guest.named > guest.added { @new_macs[(tenant, guest.added)] = mac }
+  if guest.named > arrived { @new_macs[(tenant, arrived)] = mac }
+  @attached.add(guest.machine)
+  segment.guests[mac] = guest
 }
 
 // Gives a machine the address that the directory has recorded. It stays attached, and its old
@@ -1115,6 +1200,17 @@ fn Segment.departure_after(self, stay: Stay, version: Version, failed: Failures)
 // How many of the stays had ended by this version.
 fn Segment.ended_by(self, version: Version) -> Int {
   @stays.partition_point(stay => stay.left <= version)
+}
+
+// The position of the stay that the move with this version ended, if that was on this host.
+fn Segment.find_ended_at(self, version: Version) -> Int? {
+  claim match result {
+    some(found) => @stays.get(found)?.left == version
+    none => every stay in @stays { stay.left != version }
+  }
+
+  at = @ended_by(version) - 1
+  if @stays.get(at)?.left == version { at } else { none }
 }
 
 fn Segment.ended_since(self, version: Version) -> [Stay] {

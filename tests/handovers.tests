@@ -1,4 +1,4 @@
-// What happens to a Guest that a host can't attach.
+// What happens to a Guest that a host can't attach, or whose destination has failed.
 
 import overlay { Guest, Machine, RefusalReason }
 import ../helpers { Rack }
@@ -15,6 +15,15 @@ fn Rack.refused(edit self, host: Int, take guest: Guest, reason: RefusalReason) 
   }
 
   panic("the host should refuse it")
+}
+
+fn Rack.refused_back(edit self, host: Int, take guest: Guest, reason: RefusalReason) -> Guest {
+  @hosts[host].take_back(guest) catch refusal {
+    expect refusal.reason == reason
+    return refusal.guest
+  }
+
+  panic("the host should refuse to take it back")
 }
 
 test "a moving machine waits until its address's last owner has taken a new one" {
@@ -70,11 +79,9 @@ fn taken_back() -> Rack {
   var guest = rack.hosts[1].detach(doomed) else panic("it was moved")
   rack.fail_host(2)
   if each(false, true) { rack.replace_host(2) }
-  for host in [0, 3] {
-    guest = rack.offer_back(host, guest) else panic("it didn't leave there")
-  }
+  for host in [0, 2, 3] { guest = rack.refused_back(host, guest, :not_from_here) }
 
-  expect rack.offer_back(1, guest) is none
+  rack.hosts[1].take_back(guest)
 
   rack.output.packets.push(kept)
   expect arrivals(edit rack, from: 0, avoided: 2) == []
@@ -93,4 +100,89 @@ test "a machine whose destination failed is taken back, and then stays or is sen
 
   expect rack.send_with_lookups(0, a, to: 2)
   expect arrivals(edit rack, from: 0, avoided: 2) == [(b, host)]
+}
+
+test "a machine isn't taken back unless its host knows that the destination failed" {
+  var rack = running_trio()
+
+  // The notice of an earlier host at that address doesn't count.
+  if each(false, true) {
+    rack.fail_host(2)
+    rack.replace_host(2)
+  }
+
+  next = rack.directory.move(b, 2)
+  guest = rack.refused_back(1, rack.hosts[1].detach(next) else panic("it was moved"), :no_notice)
+  rack.hosts[2].attach(guest)
+  rack.finish(next)
+  expect hearers(edit rack, 0, a) == [(b, 2), (c, 1)]
+}
+
+test "neither a failed host nor its replacement takes a machine back, and it can be removed" {
+  var rack = running_trio()
+  var guest = rack.hosts[1].detach(rack.directory.move(b, 2)) else panic("it was moved")
+  rack.fail_host(2)
+  notice = rack.fail_host(1).notice
+  rack.hosts[1].learn_failure(notice)
+  guest = rack.refused_back(1, guest, :own_notice)
+  rack.replace_host(1)
+  _ = rack.refused_back(1, guest, :not_from_here)
+
+  rack.finish(rack.directory.remove(b))
+  rack.start(b, host: 3)
+  expect hearers(edit rack, 0, a) == [(b, 3)]
+}
+
+test "no host takes back a new machine, or one that left it by an earlier move" {
+  var rack = running_trio()
+  rack.move(b, from: 1, to: 3)
+  moved = rack.hosts[3].detach(rack.directory.move(b, 2)) else panic("it was moved")
+  added = rack.directory.add(nine, 2)
+  rack.fail_host(2)
+  _ = rack.refused_back(1, moved, :not_from_here)
+  _ = rack.refused_back(each(0..4), added, :not_from_here)
+}
+
+test "a machine isn't taken back while another has its address there" {
+  var rack = running_trio()
+  var guest = rack.hosts[1].detach(rack.directory.move(b, 2)) else panic("it was moved")
+  _ = rack.directory.remove(b)
+  rack.start(two, host: 1)
+  rack.fail_host(2)
+  guest = rack.refused_back(1, guest, :address_attached)
+
+  rack.move(two, from: 1, to: 3)
+  rack.hosts[1].take_back(guest)
+  expect hearers(edit rack, 0, a) == [(b, 1), (two, 3), (c, 1)]
+}
+
+test "one that's taken back follows any move that was recorded meanwhile, but not the failed one" {
+  var rack = running_trio()
+  overtaken = rack.directory.move(b, 3)
+  doomed = rack.directory.move(b, 2)
+  guest = rack.hosts[1].detach(doomed) else panic("it was moved")
+  rack.fail_host(2)
+  called_off = rack.directory.move(b, 1)
+  rack.hosts[1].take_back(guest)
+  expect rack.hosts[1].detach(doomed) fails :host_failed
+
+  rack.hand_over(1, overtaken)
+  expect hearers(edit rack, 0, a) == [(b, 3), (c, 1)]
+  rack.hand_over(3, called_off)
+  expect receivers(edit rack, 0, a, to: 2) == [(b, 1)]
+}
+
+test "a broadcast that's relayed by its old address finds it, and follows it on" {
+  var rack = running_trio()
+  rack.broadcast_lazily(0, a)
+  rack.move(b, from: 1, to: 3)
+  rack.change_mac(b, host: 3, to: 9)
+  if each(false, true) { rack.move(nine, from: 3, to: 3) }
+  guest = rack.hosts[3].detach(rack.directory.move(nine, 2)) else panic("it was moved")
+  rack.fail_host(2)
+  rack.hosts[3].take_back(guest)
+
+  host = each(3, 0)
+  if host != 3 { rack.move(nine, from: 3, to: host) }
+  expect arrivals(edit rack, from: 0, avoided: 2) == [(c, 1), (nine, host)]
 }
