@@ -1,0 +1,108 @@
+// A caller that follows README.md's steps for `:needs_location` to the letter, and whose lookups
+// are answered late.
+
+import overlay { Links, Location, Machine, frame_header_size, new_packet }
+import ../helpers { Rack }
+import ./trio { a, running_trio }
+
+const d = Machine { tenant: 7, mac: 4 }
+
+// One of A's frames for D, at a host that has to send it or receive it.
+data Frame { host: Int, is_from_wire: Bool, packet: List<u8> }
+
+type Caller {
+  rack: Rack,
+  sent: Int = 0,
+  // The frames whose lookups are out, with the answers that are on their way.
+  asked: List<(Frame, Location)> = [],
+  held: List<Frame> = [],
+}
+
+// Each frame's payload is the number of those before it.
+fn Caller.send(edit self) {
+  packet = new_packet(d.mac, a.mac, 0x0800, u32(@sent).be_bytes())
+  @sent += 1
+  @submit(Frame { host: 0, is_from_wire: false, packet })
+}
+
+fn Caller.carry(edit self, at: Int) {
+  (to, packet) = @rack.output.packets.remove(at)
+  @submit(Frame { host: Int(to), is_from_wire: true, packet })
+}
+
+fn Caller.submit(edit self, frame: Frame) {
+  if not @try_once(frame) { @look_up(frame) }
+}
+
+// Returns false if the host needs a location.
+fn Caller.try_once(edit self, take frame: Frame) -> Bool {
+  edit host = @rack.hosts[frame.host]
+  with Links = edit @rack.output {
+    if frame.is_from_wire {
+      host.receive(edit frame.packet)
+    } else {
+      host.send(a, edit frame.packet)
+    }
+  } catch :needs_location(_) {
+    return false
+  }
+
+  true
+}
+
+fn Caller.look_up(edit self, frame: Frame) {
+  @asked.push((frame, @rack.directory.locate(d) else panic("D has been added")))
+}
+
+fn Caller.answer(edit self, at: Int) {
+  (frame, location) = @asked.remove(at)
+  if @rack.hosts[frame.host].learn(location) { @submit(frame) } else { @held.push(frame) }
+}
+
+// D has been attached.
+fn Caller.release(edit self) {
+  for frame in replace(edit @held, []) { @submit(frame) }
+}
+
+// Carries packets and answers lookups until there are none left, which has to happen.
+fn Caller.come_to_rest(edit self) {
+  for _ in 0..10_000 {
+    if not @rack.output.packets.is_empty() {
+      @carry(0)
+    } else if not @asked.is_empty() {
+      @answer(0)
+    } else {
+      return
+    }
+  }
+
+  panic("a frame is being tried endlessly")
+}
+
+// The numbers of the frames that D has got, in order.
+fn Caller.received(self) -> List<Int> {
+  expect @rack.reached().all(machine => machine == d)
+  @rack.output.frames.map(((_, frame)) => Int(frame.load_be32(frame_header_size))).sorted()
+}
+
+test "two frames that are refused before either lookup is answered both arrive" {
+  var caller = Caller { rack: running_trio() }
+  caller.rack.start(d, host: 2)
+  for _ in 0..2 { caller.send() }
+  expect caller.asked.size == 2
+  caller.come_to_rest()
+  expect caller.received() == [0, 1]
+}
+
+test "they're held at their machine's host while it's on its way" {
+  var caller = Caller { rack: running_trio() }
+  guest = caller.rack.directory.add(d, 2)
+  for _ in 0..2 { caller.send() }
+  caller.come_to_rest()
+  expect caller.held.map(frame => frame.host) == [2, 2] and caller.received() == []
+
+  caller.rack.attach(guest)
+  caller.release()
+  caller.come_to_rest()
+  expect caller.received() == [0, 1]
+}
