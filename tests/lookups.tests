@@ -1,7 +1,10 @@
 // A caller that follows README.md's steps for `:needs_location` to the letter, and whose lookups
 // are answered late.
 
-import overlay { Links, Location, Machine, frame_header_size, new_packet }
+import overlay {
+  Change, Guest, HostAddress, Links, Location, Machine, frame_header_size, new_packet,
+}
+import random
 import ../helpers { Rack }
 import ./trio { a, running_trio }
 
@@ -105,4 +108,74 @@ test "they're held at their machine's host while it's on its way" {
   caller.release()
   caller.come_to_rest()
   expect caller.received() == [0, 1]
+}
+
+// The host that D is on or last left, its newest unfinished move, and its Guest if it's detached.
+type Journey { host: Int, next: Change? = none, guest: Guest? = none }
+
+// Takes the next step of D's move, or records one to this host.
+fn Journey.advance(edit self, edit caller: Caller, to: HostAddress) {
+  if @guest.take() is some(guest) {
+    @host = Int(guest.host)
+    caller.rack.attach(guest)
+    if @next.take() is some(next) { caller.rack.finish(next) }
+    caller.release()
+  } else if @next is some(next) {
+    @guest = caller.rack.hosts[@host].detach(next)
+  } else {
+    @redirect(edit caller, to)
+  }
+}
+
+fn Journey.redirect(edit self, edit caller: Caller, to: HostAddress) {
+  if @guest is none { @next = caller.rack.directory.move(d, to) }
+}
+
+// Restarts the host where the directory locates D. If that loses D, it's added on this host.
+fn Journey.crash(edit self, edit caller: Caller, to: HostAddress) {
+  crashed = Int(caller.rack.directory.locate(d)?.host else panic("D has been added"))
+  if crashed == 0 or (@next is not none and crashed == @host) { return }
+  is_lost = caller.rack.fail_host(crashed).lost.has(d)
+  caller.rack.replace_host(crashed)
+  @next = none
+  if is_lost {
+    @guest = caller.rack.directory.add(d, to)
+  } else if @guest.take() is some(guest) {
+    caller.rack.hosts[@host].take_back(guest)
+    caller.release()
+  }
+}
+
+type Action = send | carry | answer | rest | advance | redirect | crash
+
+test "however late the answers, the caller comes to rest, and each frame arrives once" (seed: u64) {
+  var rng = random.new(seed)
+  mix: List<Action> = [:send, :carry, :answer, :advance, :advance]
+  for _ in 0..50 {
+    var caller = Caller { rack: running_trio() }, journey = Journey { host: 2 }
+    caller.rack.start(d, journey.host)
+    for _ in 0..rng.below(60) {
+      (waiting, asked) = (caller.rack.output.packets.size, caller.asked.size)
+      to = HostAddress(rng.below(4))
+      match rng.choice(mix + Action.all) else panic("there are actions") {
+        :send => caller.send()
+        :carry => if waiting > 0 { caller.carry(rng.below(waiting)) }
+        :answer => if asked > 0 { caller.answer(rng.below(asked)) }
+        :rest => caller.come_to_rest()
+        :advance => journey.advance(edit caller, to)
+        :redirect => journey.redirect(edit caller, to)
+        :crash => journey.crash(edit caller, to)
+      }
+    }
+
+    // D ends up attached where the directory locates it.
+    while journey.guest is not none
+        or journey.next is not none
+        or caller.rack.directory.locate(d)?.host != HostAddress(journey.host) {
+      journey.advance(edit caller, HostAddress(rng.below(4)))
+    }
+
+    caller.come_to_rest()
+    expect caller.received() == List.filled_by(caller.sent, number => number)
+  }
 }
