@@ -67,9 +67,11 @@ fn main() {
 | A machine starts | `host.attach(directory.add(machine, host.address))`, and then `learn_version` on each host in `directory.audience(tenant)`. Until a host is told, its broadcasts may miss the machine. If `attach` refuses, do as for a move |
 | It moves, or is removed | Take the four steps below |
 | Its Ethernet address changes | Take the two steps after those |
-| A call fails with `:needs_location(machine)` | Give `directory.locate(machine)` to `learn`, and try again if that was news. If there's no such machine, drop the packet |
+| A call fails with `:needs_location(machine)` | Give `directory.locate(machine)` to `learn`, and try once more, even if that wasn't news. If it's refused again, hold it, as below. If there's no such machine, drop the packet |
 | A call fails with `:needs_audience(tenant)` | Give `directory.audience(tenant)` to `learn_audience`, and try again |
 | A call fails with `:from_failed_host` | Drop the packet |
+
+**Holding a packet.** Its machine is on its way, has yet to take its new address, or was cut off by a crash, so don't keep trying. Wait until a machine with that address is attached or taken back on any host, takes the address or gives it up, or is removed or lost. Then start over: make a new lookup, give its answer to `learn`, and try once more. Do the same for a packet whose lookup is still out at that time, since its answer may be too old.
 
 If you carry a Location or an Audience between processes, keep all its fields. A Location's `generation` tells a host from its replacement, and an Audience's `failures` shows that it was drawn up after a failure.
 
@@ -90,7 +92,7 @@ Any time may pass between steps, and more moves may be recorded meanwhile. Until
 | The new host fails before the `attach` | Don't finish the move. The old host takes the machine back, as below |
 | The machine is removed | Take the four steps with `next = directory.remove(machine)`. There's no Guest to attach. If the machine is between hosts, drop its Guest in place of step 2 |
 
-If you're holding packets at a host that the machine won't now reach, try them again, and they'll follow it.
+Once it's attached, start over with the packets that you're holding for it. Any at a host that it never reached will follow it.
 
 A host that refuses a Guest changes nothing, and fails with a `Refusal`, which holds your `guest` and the `reason`. That's `:wrong_host` if the Guest is for another host or generation, and otherwise `:address_attached`. A machine has only one Guest, so don't drop it:
 
@@ -101,7 +103,7 @@ new_host.attach(guest) catch refusal { waiting.push(refusal.guest) }
 ## Changing a machine's address
 The machine stays attached to its host, and goes on hearing each broadcast once.
 1. **Record it:** `change = directory.change_mac(machine, to)`. The new address is now located on the machine's host, and the old one is free. The host still knows the machine by the old one. It refuses frames for the new one with `:needs_location`, and you can hold them.
-2. **Carry it out:** `host.change_mac(change)`, on the host at `change.host`. The machine is now `change.renamed()` to `send`, `deliver` and every other call, and a unicast frame for its old address is treated like one for a removed machine. Try any held frames again.
+2. **Carry it out:** `host.change_mac(change)`, on the host at `change.host`. The machine is now `change.renamed()` to `send`, `deliver` and every other call, and a unicast frame for its old address is treated like one for a removed machine. Start over with any held frames.
 
 There's nothing to finish, and no other host has to be told. Take step 2 before you record anything more for the machine. If its host fails first, it's lost under its new address. If its Guest is waiting, attach that before step 1, or another machine could take the old address there and keep it out.
 
@@ -195,6 +197,7 @@ These parts of those rules are only tested:
 - tests/slow_model.tests takes the steps of many moves, removals and changes of address in any order, while hosts crash, notices come late, Guests are refused or taken back, and new machines take running ones' addresses. A machine that stays attached has to hear each broadcast exactly once, unless a crash cuts it off, and each copy of a unicast frame has to arrive or be held. Afterward, a host's second frame or broadcast has to go to just the right hosts.
 - tests/crashes.tests takes the steps after a crash, and shows what's lost without them. tests/failed_hosts.tests has failed hosts that run on, old answers, machines in doubt and replacements.
 - tests/handovers.tests has Guests that are refused, attached later or taken back.
+- tests/lookups.tests follows the steps for a lookup to the letter, while answers come late and the machine moves or its host crashes. Each frame has to arrive once, and none is tried endlessly.
 - tests/new_addresses.tests has changes of address that are late, repeated or refused, and broadcasts that chase a machine past one.
 - tests/limits.tests shows what isn't promised, and what a caller's slips cost.
 - tests/costs.tests counts a broadcast's packets after many moves. It may follow each machine through each of its hosts once.

@@ -138,8 +138,7 @@ pub fn Rack.broadcast_lazily(edit self, host: Int, sender: Machine, payload: [u8
   }
 }
 
-// Sends a unicast frame, and answers its host's lookups. Returns false if it was refused, and the
-// directory has no news of its machine.
+// Sends a unicast frame, and answers its host's lookup. Returns false if it's still refused.
 pub fn Rack.send_with_lookups(
   edit self,
   host: Int,
@@ -148,16 +147,18 @@ pub fn Rack.send_with_lookups(
   payload: [u8] = "hello",
 ) -> Bool {
   var packet = new_packet(to, sender.mac, 0x0800, payload)
-  loop {
+  for _ in 0..2 {
     with Links = edit @output {
       @hosts[host].send(sender, edit packet)
     } catch :needs_location(machine) {
-      if @directory.locate(machine) is some(location) and @hosts[host].learn(location) { continue }
-      return false
+      @hosts[host].learn(@directory.locate(machine) else break)
+      continue
     }
 
     return true
   }
+
+  false
 }
 
 // Carries the oldest packet that's waiting for this host.
@@ -167,19 +168,21 @@ pub fn Rack.carry(edit self, host: Int) {
   with Links = edit @output { @hosts[host].receive(edit packet) }
 }
 
-// Carries the packet at this position on the wires, and answers its host's lookups. Returns the
-// packet if its host refused it, and the directory has no news of its machine.
+// Carries the packet at this position on the wires, and answers its host's lookup. Returns the
+// packet if it's still refused.
 pub fn Rack.carry_with_lookups(edit self, at: Int) -> ignorable List<u8>? {
   var arrival = @output.packets.remove(at)
   edit host = @hosts[Int(arrival.0)]
-  loop {
+  for _ in 0..2 {
     with Links = edit @output { host.receive(edit arrival.1) } catch :needs_location(machine) {
-      if @directory.locate(machine) is some(location) and host.learn(location) { continue }
-      return arrival.1
+      host.learn(@directory.locate(machine) else break)
+      continue
     }
 
     return none
   }
+
+  arrival.1
 }
 
 pub fn Rack.settle(edit self) {

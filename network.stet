@@ -151,9 +151,9 @@ pub fn Network.send(edit self, sender: Machine, edit packet: [u8]) fails SendErr
   at = @host_of(sender) else fail :no_such_sender
   edit host = @hosts.get(at) else panic("a machine's host has joined")
   @wires.user = at
-  loop {
+  for is_first_try in [true, false] {
     with Links = edit @wires { host.send(sender, edit packet) } catch e {
-      if look_up(e, @directory, edit host) { continue }
+      if is_first_try and look_up(e, @directory, edit host) { continue }
       match e {
         :needs_location(_) => fail :no_such_destination
         :malformed => fail :too_short
@@ -171,9 +171,9 @@ pub fn Network.step(edit self) -> ignorable Bool {
   var arrival = @wires.next_arrival() else return false
   edit host = @hosts.get(arrival.to) else panic("packets go to hosts that are running")
   @wires.user = arrival.to
-  loop {
+  for is_first_try in [true, false] {
     with Links = edit @wires { host.receive(edit arrival.packet) } catch e {
-      if look_up(e, @directory, edit host) { continue }
+      if is_first_try and look_up(e, @directory, edit host) { continue }
       if e is not :needs_location(_) | :from_failed_host {
         panic("these wires don't damage or misdirect packets")
       }
@@ -181,8 +181,10 @@ pub fn Network.step(edit self) -> ignorable Bool {
       @wires.traffic.dropped += 1
     }
 
-    return true
+    break
   }
+
+  true
 }
 
 // Carries packets until the wires are empty.
@@ -221,7 +223,10 @@ fn Network.hand_over(edit self, from: HostAddress, next: Change) {
 // Tells a host what it was missing, and returns whether its packet is worth another try.
 fn look_up(problem: Undelivered, directory: Directory, edit host: Host) -> Bool {
   match problem {
-    :needs_location(machine) => directory.locate(machine) is some(location) and host.learn(location)
+    :needs_location(machine) => {
+      host.learn(directory.locate(machine) else return false)
+      true
+    }
     :needs_audience(tenant) => {
       host.learn_audience(directory.audience(tenant))
       true

@@ -53,10 +53,10 @@ pub port Links {
 
 // Why a packet went no further. The packet is left as it was, so the call can be made again.
 pub type Undelivered =
-  // Give `learn` the directory's answer, and try again if that's news. If it isn't, the machine is
-  // on its way to this host or to one that has failed, and the packet can be tried again once it's
-  // attached, or has taken its new address. If the directory has no such machine, drop the packet,
-  // since a tenant can send to any address.
+  // Give `learn` the directory's answer, and try once more, even if that wasn't news. If it's
+  // refused again, the machine is on its way to this host or to one that has failed, so hold the
+  // packet until a machine is attached by that address, and then start over. If the directory has
+  // no such machine, drop the packet, since a tenant can send to any address.
   | needs_location(Machine)
   // Give `learn_audience` the directory's answer, and try again.
   | needs_audience(Tenant)

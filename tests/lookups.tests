@@ -59,12 +59,14 @@ fn Caller.look_up(edit self, frame: Frame) {
 
 fn Caller.answer(edit self, at: Int) {
   (frame, location) = @asked.remove(at)
-  if @rack.hosts[frame.host].learn(location) { @submit(frame) } else { @held.push(frame) }
+  @rack.hosts[frame.host].learn(location)
+  if not @try_once(frame) { @held.push(frame) }
 }
 
-// D has been attached.
+// D has been attached or taken back. The answers that are on their way may be from before that.
 fn Caller.release(edit self) {
-  for frame in replace(edit @held, []) { @submit(frame) }
+  for (frame, _) in replace(edit @asked, []) { @look_up(frame) }
+  for frame in replace(edit @held, []) { @look_up(frame) }
 }
 
 // Carries packets and answers lookups until there are none left, which has to happen.
