@@ -1,6 +1,7 @@
 // Which host a declaration fails, and what its notice does there.
 
 import overlay { Declaration, Generation }
+import ../helpers { Output }
 import ./trio { a, b, hearers, receivers, running_trio }
 
 test "a late report of a crash spares the replacement" {
@@ -36,4 +37,18 @@ test "a replacement can't be declared before it starts, and an earlier host's re
   expect rack.directory.declare_failed(1, Generation(each(0, 1)))
     == Declaration { lost: [], in_doubt: [], notice }
   expect receivers(edit rack, 0, a, to: 2) == [(b, 1)]
+}
+
+test "a host that has its own notice refuses an untold host's frame and broadcast" {
+  var rack = running_trio()
+  notice = rack.declare(1).notice
+  rack.hosts[1].learn_failure(notice)
+  rack.send(0, a, to: 2)
+  rack.broadcast_lazily(0, a)
+  for _ in 0..2 { expect rack.carry(1) fails _ }
+  expect rack.output == Output {}
+
+  rack.fail_host(1)
+  rack.start(b, host: 2)
+  expect receivers(edit rack, 0, a, to: 2) == [(b, 2)]
 }
