@@ -221,6 +221,12 @@ pub type Host {
   }
   // Only `learn_failure` changes which hosts are shut out.
   claim every pub method except [learn_failure] { identical(@failures, old @failures) }
+  // A host that has its own notice delivers and transmits nothing.
+  claim every pub method {
+    if (old @failures).has(old @address, old @generation) {
+      Links.deliver never called and Links.transmit never called
+    }
+  }
   // A broadcast's number is never used again.
   claim every pub method {
     every tenant: Tenant { @last_serial(tenant) >= (old self).last_serial(tenant) }
