@@ -21,6 +21,7 @@
 15. Declaring one host failed never fails another, even its replacement.
 16. A refused Guest is still mine, unchanged.
 17. A machine that's taken back hears its tenant's later broadcasts, as in rule 8, wherever it then moves, and none twice.
+18. A host that has its own notice delivers nothing.
 
 ## Other rules
 - The wires are the provider's own. They may lose, repeat, reorder or damage a packet, but nobody forges one. Tenants aren't trusted, and only write frames.
@@ -35,7 +36,7 @@
 - A host that a tenant's last machine left, or never reached, may get that tenant's broadcasts until the move is finished and it has corrected their senders.
 - After a new notice, a host asks once for the audience of each tenant that broadcasts, even one that never used the failed host.
 - A told host still takes a failed host's corrections, since they only repeat what the directory said.
-- A failed host that's given its own notice refuses its own machines' frames.
+- A failed host that's given its own notice refuses its own machines' frames. It still takes corrections, which have no frame, and still attaches and detaches machines. The notice of a later host at its address counts as its own.
 - A packet that was sent to a failed host, and reaches its replacement, is handled there like any other.
 - A machine that's taken back can still follow an earlier move that the failed one overtook. Until its move is called off or sent elsewhere, the directory still locates it on the failed host.
 - A machine that one failure left in doubt isn't listed when the replacement fails, unless it has been moved to the replacement too.

@@ -69,7 +69,7 @@ fn main() {
 | Its Ethernet address changes | Take the two steps after those |
 | A call fails with `:needs_location(machine)` | Give `directory.locate(machine)` to `learn`, and try once more, even if that wasn't news. If it's refused again, hold it, as below. If there's no such machine, drop the packet |
 | A call fails with `:needs_audience(tenant)` | Give `directory.audience(tenant)` to `learn_audience`, and try again |
-| A call fails with `:from_failed_host` | Drop the packet |
+| A call fails with `:from_failed_host` or `:to_failed_host` | Drop the packet |
 
 **Holding a packet.** Its machine is on its way, has yet to take its new address, or was cut off by a crash, so don't keep trying. Wait until a machine with that address is attached or taken back on any host, takes the address or gives it up, or is removed or lost. Then start over: make a new lookup, give its answer to `learn`, and try once more. Do the same for a packet whose lookup is still out at that time, since its answer may be too old.
 
@@ -124,7 +124,7 @@ In a simulated network, `network.change_mac(machine, to)` takes both steps.
 ## After a host crashes
 These steps also shut out a host that only seems dead, and is still running.
 1. **Declare it:** `declaration = directory.declare_failed(address, generation)`, with that `Host`'s own `address` and `generation`. The host leaves every audience, and `add` and `move` refuse it with `:host_failed` until it's replaced. Keep the result, since declaring it again changes nothing, even once it's replaced, and returns empty lists and the address's latest notice. An address's first host has generation 0, and can be declared before it starts. A replacement that hasn't started is refused with `:not_started`.
-2. **Tell each other host:** `host.learn_failure(declaration.notice)`, and then answer its lookups as usual. Notices may come late, twice or out of order, but packets that are sent before every host is told may be lost.
+2. **Tell each other host:** `host.learn_failure(declaration.notice)`, and then answer its lookups as usual. Notices may come late, twice or out of order, but packets that are sent before every host is told may be lost. Tell the failed host too, if it's still running and you can reach it. It then delivers and transmits nothing.
 3. **See to its machines,** by the table below. Both lists are in order of tenant, and then address.
 4. **Replace it, if you like:** `Host(directory.start_host(address))`. Nobody has to be told. It takes only machines that are added or moved there from now on. An address can have 65,535 replacements, and the next is refused.
 
@@ -160,7 +160,7 @@ In a simulated network, `network.fail_host(address)` is the crash itself, so it 
 Each proof is about one call on a `Host` or a `Directory`, for any packet and any state. It says what the call does if it returns or fails, and only rules out a panic where it says so.
 - A unicast frame's machine is whichever one has its address on that host. That may be the address's last owner, if its removal or change of address is recorded but not yet carried out.
 - A tenant's *audience* is the hosts that get its broadcasts. A host *relays* a broadcast when it sends a copy after a machine that has left. A machine *awaits* a broadcast until it has heard it, or given it up at `max_gaps`.
-- The rows on delivering, forwarding and correcting leave out hosts that are known to have failed. The last five rows cover those.
+- The rows on delivering, forwarding and correcting leave out hosts that are known to have failed. The last six rows cover those.
 
 | Rule | What's proved |
 |-|-|
@@ -182,7 +182,8 @@ Each proof is about one call on a `Host` or a `Directory`, for any packet and an
 | A failure costs just its own machines | `declare_failed` fails the host that it names and no other, even at that address, and takes just that one out of every audience. It lists just the machines that are lost or in doubt, and removes just the lost ones. Naming a host that has already failed changes nothing. It refuses just a replacement that hasn't started, and changes nothing then either. `add` and `move` refuse the host until it's replaced |
 | A notice shuts out just its own host | `learn_failure` adds that host and those that had its address before, never a later one. No call forgets a failure, and a new host knows of all that were declared before `start_host` |
 | A failed host's frames are refused | `send` marks each frame with its host's address and generation, and forwarding keeps both. A told host's `receive` refuses such a frame with `:from_failed_host`, and delivers, transmits and changes nothing |
-| A told host sends it nothing | `send` and `receive` follow no location or departure that names the failed host. `send` broadcasts only by an audience from after the newest failure that it knows of, and the directory's audience never has a failed host |
+| A host that has its own notice is silent | No call on it delivers or transmits anything. `receive` refuses each frame and broadcast that's addressed to it, and changes nothing. The error is `:to_failed_host`, unless the row above gives another |
+| A told host sends a failed one nothing | `send` and `receive` follow no location or departure that names the failed host. `send` broadcasts only by an audience from after the newest failure that it knows of, and the directory's audience never has a failed host |
 | A replacement is another host | `start_host` gives it the next generation, which each later `add` and `move` there names, and its broadcasts have numbers that no other generation uses |
 
 These parts of those rules are only tested:
@@ -195,7 +196,7 @@ These parts of those rules are only tested:
 **That these calls add up to a working network is only tested,** since it depends on the steps that you take between them. So only tests show that frames and broadcasts reach a machine after many moves, after a change of address, after it's taken back, and once every host is told of a failure. The same goes for broadcasts ending up on just their tenant's hosts, and for all of the simulated network.
 - tests/model.tests compares whole networks with a plain switch for each tenant, on wires that lose, repeat and reorder packets, while addresses change and hosts crash.
 - tests/slow_model.tests takes the steps of many moves, removals and changes of address in any order, while hosts crash, notices come late, Guests are refused or taken back, and new machines take running ones' addresses. A machine that stays attached has to hear each broadcast exactly once, unless a crash cuts it off, and each copy of a unicast frame has to arrive or be held. Afterward, a host's second frame or broadcast has to go to just the right hosts.
-- tests/crashes.tests takes the steps after a crash, and shows what's lost without them. tests/failed_hosts.tests has failed hosts that run on, old answers, machines in doubt and replacements.
+- tests/crashes.tests takes the steps after a crash, and shows what's lost without them. tests/failed_hosts.tests has failed hosts that run on, old answers, machines in doubt and replacements. tests/declarations.tests has late reports of a crash, and hosts that get their own notices.
 - tests/handovers.tests has Guests that are refused, attached later or taken back.
 - tests/lookups.tests follows the steps for a lookup to the letter, while answers come late and the machine moves or its host crashes. Each frame has to arrive once, and none is tried endlessly.
 - tests/new_addresses.tests has changes of address that are late, repeated or refused, and broadcasts that chase a machine past one.

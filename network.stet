@@ -157,7 +157,7 @@ pub fn Network.send(edit self, sender: Machine, edit packet: [u8]) fails SendErr
       match e {
         :needs_location(_) => fail :no_such_destination
         :malformed => fail :too_short
-        :needs_audience(_) | :not_attached | :wrong_host | :from_failed_host =>
+        :needs_audience(_) | :not_attached | :wrong_host | :from_failed_host | :to_failed_host =>
           panic("the directory and the host agree")
       }
     }
@@ -231,6 +231,6 @@ fn look_up(problem: Undelivered, directory: Directory, edit host: Host) -> Bool 
       host.learn_audience(directory.audience(tenant))
       true
     }
-    :not_attached | :malformed | :wrong_host | :from_failed_host => false
+    :not_attached | :malformed | :wrong_host | :from_failed_host | :to_failed_host => false
   }
 }

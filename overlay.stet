@@ -65,6 +65,8 @@ pub type Undelivered =
   | wrong_host
   // Drop the packet, since it will never be accepted.
   | from_failed_host
+  // Drop this one too, since the host that it reached knows that it has failed.
+  | to_failed_host
 
 pub Undelivered is Shown {
   fn text(self) -> Text {
@@ -75,6 +77,7 @@ pub Undelivered is Shown {
       :malformed => "the packet is too short, or its header is damaged"
       :wrong_host => "the packet is addressed to another host"
       :from_failed_host => "the frame started on a host that has been declared failed"
+      :to_failed_host => "the frame reached a host that has been declared failed"
     }
   }
 }
@@ -779,6 +782,14 @@ pub fn Host.receive(edit self, edit packet: [u8]) fails Undelivered uses Links {
       and if headers.parse(old packet)?.to == @address { fails :from_failed_host }
   }
 
+  // A host that has its own notice refuses every other frame too.
+  claim if source_of(old packet) is some((origin, generation))
+      and not @failures.has(origin, generation)
+      and @failures.has(@address, @generation) {
+    identical(self, old self)
+      and if headers.parse(old packet)?.to == @address { fails :to_failed_host }
+  }
+
   // Forwarding doesn't hide where a frame started.
   claim before Links.transmit(_, sent) {
     is_correction(sent) or source_of(sent) == source_of(old packet)
@@ -798,7 +809,7 @@ pub fn Host.receive(edit self, edit packet: [u8]) fails Undelivered uses Links {
       and came.kind is :unicast(_)
       and came.to == @address
       and has_frame(old packet)
-      and not @is_from_failed(came) {
+      and not @is_shut_out(came) {
     if @has(came.machine) {
       succeeds
         and Links.deliver(to: came.machine) called
@@ -836,8 +847,8 @@ pub fn Host.receive(edit self, edit packet: [u8]) fails Undelivered uses Links {
     was_sent(Header { ..came, to, version: known.version })
   }
 
-  // A packet does nothing if its header is damaged, or it's too short, for another host or from a
-  // failed one.
+  // A packet does nothing if its header is damaged, or it's too short or for another host, or its
+  // frame is shut out.
   claim if @arrival(old packet) is none {
     fails and Links.deliver never called and Links.transmit never called
   }
@@ -942,8 +953,9 @@ pub fn Host.receive(edit self, edit packet: [u8]) fails Undelivered uses Links {
   header = headers.parse(packet) else fail :malformed
   if header.to != @address { fail :wrong_host }
   Header { machine, origin, version, .. } = header
-  if header.origin_generation() is some(generation) and @failures.has(origin, generation) {
-    fail :from_failed_host
+  if header.origin_generation() is some(generation) {
+    if @failures.has(origin, generation) { fail :from_failed_host }
+    if @failures.has(@address, @generation) { fail :to_failed_host }
   }
 
   match header.kind {
@@ -1318,8 +1330,10 @@ spec fn source_of(packet: [u8]) -> (HostAddress, Generation)? {
   }
 }
 
-spec fn Host.is_from_failed(self, header: Header) -> Bool {
-  header.origin_generation() is some(generation) and @failures.has(header.origin, generation)
+// Whether a packet has a frame, and either its first host or this one is known to have failed.
+spec fn Host.is_shut_out(self, header: Header) -> Bool {
+  header.origin_generation() is some(generation)
+    and (@failures.has(header.origin, generation) or @failures.has(@address, @generation))
 }
 
 spec fn Host.names_failed(self, location: Location) -> Bool {
@@ -1333,11 +1347,11 @@ spec fn is_newer(audience: Audience, other: Audience) -> Bool {
 }
 
 // A packet's header, if that's intact and addressed to this host, and the packet is long enough and
-// has no frame from a failed host.
+// has no frame that's shut out.
 spec fn Host.arrival(self, packet: [u8]) -> Header? {
   header = try headers.parse(packet)
   is_whole = is_correction(packet) or packet.size >= headroom + frame_header_size
-  if is_whole and header.to == @address and not @is_from_failed(header) { header } else { none }
+  if is_whole and header.to == @address and not @is_shut_out(header) { header } else { none }
 }
 
 // The location that a correction reports.

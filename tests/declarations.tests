@@ -2,7 +2,7 @@
 
 import overlay { Declaration, Generation }
 import ../helpers { Output }
-import ./trio { a, b, hearers, receivers, running_trio }
+import ./trio { a, b, c, hearers, receivers, running_trio }
 
 test "a late report of a crash spares the replacement" {
   var rack = running_trio()
@@ -45,10 +45,29 @@ test "a host that has its own notice refuses an untold host's frame and broadcas
   rack.hosts[1].learn_failure(notice)
   rack.send(0, a, to: 2)
   rack.broadcast_lazily(0, a)
-  for _ in 0..2 { expect rack.carry(1) fails _ }
+  for _ in 0..2 { expect rack.carry(1) fails :to_failed_host }
   expect rack.output == Output {}
 
   rack.fail_host(1)
   rack.start(b, host: 2)
   expect receivers(edit rack, 0, a, to: 2) == [(b, 2)]
+}
+
+test "nor does it forward, relay or correct, even if it was given its replacement's notice" {
+  var rack = running_trio()
+  rack.send(0, a, to: 2)
+  rack.broadcast_lazily(0, a)
+  for machine in [b, c] { rack.move(machine, from: 1, to: 2) }
+  rack.move(b, from: 2, to: 3)
+  for _ in 0..2 { rack.carry(1) }
+  rack.output.packets.retain(((to, _)) => to == 2)
+
+  var notice = rack.declare(2).notice
+  if each(false, true) {
+    notice = rack.directory.declare_failed(2, rack.directory.start_host(2).generation).notice
+  }
+
+  rack.hosts[2].learn_failure(notice)
+  for _ in 0..3 { expect rack.carry(2) fails :to_failed_host }
+  expect rack.output == Output {}
 }
