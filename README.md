@@ -130,7 +130,7 @@ These steps also shut out a host that only seems dead, and is still running.
 
 | A machine that's | Do this |
 |-|-|
-| In `declaration.lost` | It's removed, with nothing to finish. Add it again if you want it |
+| In `declaration.lost` | It's removed, with nothing to finish. Drop any Guest, and add it again if you want it |
 | In `declaration.in_doubt`, and was attached to the failed host | Take steps 1, 3 and 4 of a removal, with no `detach`. Then you can add it again |
 | In `in_doubt`, and its Guest is for the failed host, whether it was detached before the declaration or after | Don't finish that move. Once the host that it left is told, call `old_host.take_back(guest)`. It runs on as if the `detach` had been refused, though it may have missed what was sent meanwhile. Then call its move off, or send it elsewhere. If it's refused, you can still drop the Guest, and remove the machine as in the row above |
 | In `in_doubt` otherwise | It runs on and hears broadcasts. Finish its move, call it off or send it elsewhere, and hold its frames until then. A move to the failed host can't be carried out: a told host's `detach` refuses it with `:host_failed` |
@@ -204,7 +204,7 @@ These parts of those rules are only tested:
 - tests/costs.tests counts a broadcast's packets after many moves. It may follow each machine through each of its hosts once.
 - test/large.stet checks a million frames among 100,000 moving machines, and test/history.stet that hosts don't slow down as machines come and go. test/large_failure.stet times a failure among a million machines.
 
-Nothing checks that `finish` comes after `detach`.
+Nothing checks that `finish` comes after `detach`, or that a move is still unfinished when its machine is taken back.
 
 ## Speed
 `stet build bench/main.stet -o tmp/bench && tmp/bench 10000 100` times 10,000 tenants of 100 machines, on 1,000 hosts that share one core and about 2 GB.
@@ -217,6 +217,6 @@ Nothing checks that `finish` comes after `detach`.
 | A broadcast, for each machine that it reaches | 70 ns |
 | Moving a machine, by all four steps | 2,400 ns |
 
-Changing an address, by both steps, costs less than a move.
+Changing an address, by both steps, costs less than a move. So does taking a machine back, unless thousands of its tenant's machines have since left that host: taking back 10,000 of them took 26 ms, and 100,000 took 3 s.
 
 Declaring one of those hosts failed and telling the rest reads every machine once. That takes 13 ms in test/large_failure.stet, and took 0.5 s at worst, when all the million had two unfinished moves. A frame takes about 10 ns longer once its hosts know of a failure.

@@ -74,6 +74,18 @@ test "a move that's finished before its detach cuts the machine off from broadca
   expect rack.reached() == []
 }
 
+test "so does a failed move that's finished before the machine is taken back" {
+  var rack = pair()
+  next = rack.directory.move(red(2), 2)
+  guest = rack.hosts[1].detach(next) else panic("it was moved")
+  rack.fail_host(2)
+  rack.finish(next)
+  rack.hosts[1].take_back(guest)
+  rack.broadcast(0, red(1))
+  rack.settle()
+  expect rack.reached() == []
+}
+
 test "an address's last owner gets the frames that reach its host, until it gives the address up" {
   var rack = pair()
   rack.add(red(3), host: 2)
