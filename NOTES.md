@@ -1,7 +1,7 @@
 # Notes
 
 ## Open questions
-- **Who gets the frames for a machine's new address, while its last owner still has it on another host?** That's a machine whose removal or change of address is recorded, and not yet carried out. It's taken to get those that reach its host until then, as it does when `add` reuses its address, since nothing has told that host. So rule 12 waits for that.
+None.
 
 ## Rules that must always hold
 1. My frames never reach another tenant, even one who uses the same addresses.
@@ -15,7 +15,7 @@
 9. Once my machine's host is told of a failure, no frame that started on the failed host reaches it, even if that host still runs or has been replaced.
 10. Once every host is told, my running machines get their frames and broadcasts, wherever they've been. The frames of one that's in doubt may be held until its move is settled.
 11. No failure breaks rules 1 to 4.
-12. Once a change of address is carried out, my machine gets the unicast frames for its new address, and none for its old one.
+12. Once a change of address is carried out, my machine gets the unicast frames for its new address, and none for its old one. But an address's last owner gets the frames that reach its host, until its own removal or change is carried out.
 13. Changing my machine's address changes no other machine's location, in any tenant.
 14. A refused change of address changes nothing.
 15. Declaring one host failed never fails another, even its replacement.
