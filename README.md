@@ -92,7 +92,7 @@ Any time may pass between steps, and more moves may be recorded meanwhile. Until
 | The new host fails before the `attach` | Don't finish the move. The old host takes the machine back, as below |
 | The machine is removed | Take the four steps with `next = directory.remove(machine)`. There's no Guest to attach. If the machine is between hosts, drop its Guest in place of step 2 |
 
-Once it's attached, start over with the packets that you're holding for it. Any at a host that it never reached will follow it.
+Once the machine is attached, start over with the packets that you're holding for it. Any at a host that it never reached will follow it.
 
 A host that refuses a Guest changes nothing, and fails with a `Refusal`, which holds your `guest` and the `reason`. That's `:wrong_host` if the Guest is for another host or generation, and otherwise `:address_attached`. A machine has only one Guest, so don't drop it:
 
@@ -182,7 +182,7 @@ Each proof is about one call on a `Host` or a `Directory`, for any packet and an
 | A failure costs just its own machines | `declare_failed` fails the host that it names and no other, even at that address, and takes just that one out of every audience. It lists just the machines that are lost or in doubt, and removes just the lost ones. Naming a host that has already failed changes nothing. It refuses just a replacement that hasn't started, and changes nothing then either. `add` and `move` refuse the host until it's replaced |
 | A notice shuts out just its own host | `learn_failure` adds that host and those that had its address before, never a later one. No call forgets a failure, and a new host knows of all that were declared before `start_host` |
 | A failed host's frames are refused | `send` marks each frame with its host's address and generation, and forwarding keeps both. A told host's `receive` refuses such a frame with `:from_failed_host`, and delivers, transmits and changes nothing |
-| A host that has its own notice is silent | No call on it delivers or transmits anything. `receive` refuses each frame and broadcast that's addressed to it, and changes nothing. The error is `:to_failed_host`, unless the row above gives another |
+| A host that has its own notice is silent | No call on it delivers or transmits anything. `receive` refuses each frame and broadcast that's addressed to it, and changes nothing. The error is `:to_failed_host`, or `:from_failed_host` if that fits too |
 | A told host sends a failed one nothing | `send` and `receive` follow no location or departure that names the failed host. `send` broadcasts only by an audience from after the newest failure that it knows of, and the directory's audience never has a failed host |
 | A replacement is another host | `start_host` gives it the next generation, which each later `add` and `move` there names, and its broadcasts have numbers that no other generation uses |
 
