@@ -1,6 +1,6 @@
 // Which host a declaration fails, and what its notice does there.
 
-import overlay { Declaration, Generation }
+import overlay { Declaration, Generation, Links }
 import ../helpers { Output }
 import ./trio { a, b, c, hearers, receivers, running_trio }
 
@@ -69,5 +69,35 @@ test "nor does it forward, relay or correct, even if it was given its replacemen
 
   rack.hosts[2].learn_failure(notice)
   for _ in 0..3 { expect rack.carry(2) fails :to_failed_host }
+  expect rack.output == Output {}
+}
+
+test "a host that has its own notice still takes a correction" {
+  var rack = running_trio()
+  rack.move(b, from: 1, to: 2)
+  rack.send(0, a, b.mac)
+  rack.carry(1)
+  expect rack.waiting() == [0, 2]
+  notice = rack.declare(0).notice
+  rack.hosts[0].learn_failure(notice)
+
+  rack.carry(0)
+  expect rack.waiting() == [2] and rack.reached() == []
+  expect rack.hosts[0].locate(b)?.host == 2
+  expect rack.send(0, a, b.mac) fails :from_failed_host
+}
+
+test "a frame from one failed host to another is refused for its origin, once that's known" {
+  var rack = running_trio()
+  rack.send(0, a, b.mac)
+  var packet = rack.output.packets.remove(0).1
+  (senders, own) = (rack.declare(0).notice, rack.declare(1).notice)
+  with Links = edit rack.output {
+    rack.hosts[1].learn_failure(own)
+    expect rack.hosts[1].receive(edit packet) fails :to_failed_host
+    rack.hosts[1].learn_failure(senders)
+    expect rack.hosts[1].receive(edit packet) fails :from_failed_host
+  }
+
   expect rack.output == Output {}
 }

@@ -1,9 +1,13 @@
 // What README.md and NOTES.md say that the package doesn't promise. If one of these is mended,
 // change those pages along with its test.
 
-import overlay { HostOptions, everyone, new_packet }
+import overlay {
+  Declaration, HostAddress, HostOptions, Links, Machine, everyone, frame_header_size, headroom,
+  new_packet,
+}
 import overlay/network { Faults, Network }
-import ../helpers { Rack, frame_from, red }
+import ../helpers { Output, Rack, frame_from, red }
+import ./trio { a, b, c, running_trio }
 
 // Machine 1 is on host 0, and machine 2 is on host 1.
 fn pair() -> Rack {
@@ -101,4 +105,60 @@ test "an address's last owner gets the frames that reach its host, until it give
   rack.carry_with_lookups(0)
   rack.carry(1)
   expect rack.reached() == [red(3), red(3)]
+}
+
+test "stopping an emptied host loses the frames that are still sent through it" {
+  var rack = running_trio()
+  for machine in [b, c] { rack.move(machine, from: 1, to: 2) }
+  expect rack.send_with_lookups(0, a, b.mac, "first") and rack.waiting() == [1]
+  Declaration { lost, in_doubt, .. } = rack.fail_host(1)
+  expect lost == [] and in_doubt == []
+  rack.output.packets.clear()  // Host 1 has stopped.
+
+  expect rack.send_with_lookups(0, a, b.mac) and rack.waiting() == [2]
+  rack.settle()
+  expect rack.output == Output { frames: [(b, frame_from(a, b.mac))] }
+}
+
+test "a move can reorder frames, even on wires that don't" {
+  var network = Network()
+  network.add(a, host: 0)
+  network.add(b, host: 1)
+  var first = new_packet(b.mac, a.mac, 0x0800, "first")
+  var second = new_packet(b.mac, a.mac, 0x0800, "second")
+  network.send(a, edit first)
+  network.move(b, to: 0)
+  network.send(a, edit second)
+  network.settle()
+  expect network.take_deliveries().map(got => (got.to, got.frame[frame_header_size..].utf8_lossy()))
+    == [(b, "second"), (b, "first")]
+}
+
+test "a machine can pose as another, but only in its own tenant, and draws none of its frames" {
+  var rack = running_trio()
+  rack.start(Machine { tenant: 8, mac: 2 }, host: 1)
+  rack.start(Machine { tenant: 8, mac: 3 }, host: 0)
+  var posing = new_packet(b.mac, c.mac, 0x0800, "this is C")
+  written = copy posing[headroom..]
+  with Links = edit rack.output { rack.hosts[0].send(a, edit posing) }
+  rack.settle()
+  expect rack.output == Output { frames: [(b, written)] }
+
+  rack.output.frames.clear()
+  rack.send(1, b, c.mac)
+  expect rack.output == Output { frames: [(c, frame_from(b, c.mac))] }
+}
+
+test "a broadcast's repeated packets multiply along a trail of moves, though it's heard once" {
+  var network = Network(Faults { duplication: 1.0 })
+  network.add(a, host: 0)
+  network.add(b, host: 1)
+  var packet = new_packet(everyone, a.mac, 0x0800, "hello")
+  network.send(a, edit packet)
+  for host in 2..=4 { network.move(b, HostAddress(host)) }
+  network.settle()
+
+  // Each copy that reaches one of B's three old hosts costs a relayed copy and a correction.
+  expect network.traffic().transmitted == 1 + 2 * (2 + 4 + 8)
+  expect network.take_deliveries().map(delivery => delivery.to) == [b]
 }
