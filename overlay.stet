@@ -14,6 +14,10 @@ import ./failures { Failures }
 import ./guest as guests
 import ./header as headers { Header }
 
+// Each of these has the spec functions for one rule.
+part rules/tenants, rules/failures, rules/forwarding, rules/broadcasts, rules/relays
+part rules/corrections, rules/news
+
 pub type Tenant = address.Tenant
 pub type HostAddress = address.HostAddress
 pub type Generation = address.Generation
@@ -1294,293 +1298,3 @@ fn transmit(header: Header, edit packet: [u8]) {
 }
 
 fn has_frame(packet: [u8]) -> Bool { packet.size >= headroom + frame_header_size }
-
-spec fn tenant_of(packet: [u8]) -> Tenant? { headers.parse(packet)?.machine.tenant }
-
-spec fn is_correction(packet: [u8]) -> Bool {
-  headers.parse(packet) is some(header) and header.kind is :moved(_, _) | :removed | :outdated
-}
-
-// The origin and serial number that all copies of a broadcast share, or none for any other packet.
-spec fn broadcast_id(packet: [u8]) -> (HostAddress, u64)? {
-  header = try headers.parse(packet)
-  match header.kind {
-    :broadcast(serial) | :relayed(serial) => (header.origin, serial)
-    :unicast(_) | :moved(_, _) | :removed | :outdated => none
-  }
-}
-
-spec fn Host.remembers(self, before: Host) -> Bool {
-  every machine: Machine {
-    if before.guest(machine) is some(was) and @guest(machine) is some(now) { now.remembers(was) }
-  }
-}
-
-spec fn Host.awaits(self, machine: Machine, origin: HostAddress, serial: u64) -> Bool {
-  @guest(machine) is some(guest) and guest.awaits(origin, serial)
-}
-
-// The host that a packet's frame started on, or none if it has no frame.
-spec fn source_of(packet: [u8]) -> (HostAddress, Generation)? {
-  header = try headers.parse(packet)
-  match header.kind {
-    :unicast(generation) => (header.origin, generation)
-    :broadcast(serial) | :relayed(serial) => (header.origin, Generation(serial >> 48))
-    :moved(_, _) | :removed | :outdated => none
-  }
-}
-
-// Whether a packet has a frame, and either its first host or this one is known to have failed.
-spec fn Host.is_shut_out(self, header: Header) -> Bool {
-  header.origin_generation() is some(generation)
-    and (@failures.has(header.origin, generation) or @failures.has(@address, @generation))
-}
-
-spec fn Host.names_failed(self, location: Location) -> Bool {
-  location.host is some(host) and @failures.has(host, location.generation)
-}
-
-// Two audiences with one version have the same hosts, but the later one has seen more failures.
-spec fn is_newer(audience: Audience, other: Audience) -> Bool {
-  audience.version > other.version
-    or (audience.version == other.version and audience.failures > other.failures)
-}
-
-// A packet's header, if that's intact and addressed to this host, and the packet is long enough and
-// has no frame that's shut out.
-spec fn Host.arrival(self, packet: [u8]) -> Header? {
-  header = try headers.parse(packet)
-  is_whole = is_correction(packet) or packet.size >= headroom + frame_header_size
-  if is_whole and header.to == @address and not @is_shut_out(header) { header } else { none }
-}
-
-// The location that a correction reports.
-spec fn news_in(header: Header) -> Location? {
-  Header { machine, version, .. } = header
-  match header.kind {
-    :moved(host, generation) => Location { machine, host, generation, version }
-    :removed => Location { machine, host: none, version }
-    :unicast(_) | :broadcast(_) | :relayed(_) | :outdated => none
-  }
-}
-
-spec fn Host.is_news(self, location: Location) -> Bool {
-  if @locate(location.machine) is some(known) { location.version > known.version }
-}
-
-// Whether it has noted a location's version, kept the location if that was news, and kept no other.
-spec fn Host.has_learned(self, before: Host, location: Location) -> Bool {
-  @has_noted(before, location.machine.tenant, location.version) and every machine: Machine {
-    is_replaced = machine == location.machine and before.is_news(location)
-    @locate(machine) == if is_replaced { some(location) } else { before.locate(machine) }
-  }
-}
-
-// Whether it has noted this version, and none that the directory may not have reached.
-spec fn Host.has_noted(self, before: Host, tenant: Tenant, version: Version) -> Bool {
-  every other: Tenant {
-    known = before.newest_version(other)
-    @newest_version(other) == if other == tenant { max(known, version) } else { known }
-  }
-}
-
-spec fn Host.audience(self, tenant: Tenant) -> Audience? { @segments.get(tenant)?.audience }
-
-spec fn Host.newest_version(self, tenant: Tenant) -> Version {
-  @segments.get(tenant)?.newest_version else 0
-}
-
-// The Ethernet address that a packet's frame is for, or 0 if it's too short to have one.
-spec fn destination_of(packet: [u8]) -> Mac { Mac((packet.be64(headroom) else 0) >> 16) }
-
-// The other host that has a machine, if that's known by a newer version than this, and isn't known
-// to have failed.
-spec fn Host.onward(self, machine: Machine, version: Version) -> HostAddress? {
-  known = try @locate(machine)
-  if @names_failed(known) { return none }
-  if known.version > version and known.host != @address { known.host } else { none }
-}
-
-spec fn Host.has_fresh_audience(self, tenant: Tenant) -> Bool {
-  @audience(tenant) is some(known)
-    and known.version >= @newest_version(tenant)
-    and known.failures >= @failures.newest
-}
-
-// The number of this host's last broadcast for a tenant. Each generation has its own 2^48 numbers.
-spec fn Host.last_serial(self, tenant: Tenant) -> u64 {
-  @segments.get(tenant)?.last_serial else (u64(@generation) << 48)
-}
-
-spec fn Host.stays(self, tenant: Tenant) -> [Stay] {
-  segment = @segments.get(tenant) else return []
-  segment.stays
-}
-
-spec fn Host.last_departure(self, tenant: Tenant, added: Version) -> Departure? {
-  (try @segments.get(tenant)).departures.get(added)
-}
-
-// Whether this is now the departure of the machine that a version added, and no other has changed.
-spec fn Host.sets_departure(
-  self,
-  before: Host,
-  tenant: Tenant,
-  added: Version,
-  departure: Departure?,
-) -> Bool {
-  every owner: Tenant {
-    every other: Version {
-      kept = before.last_departure(owner, other)
-      @last_departure(owner, other)
-        == if (owner, other) == (tenant, added) { departure } else { kept }
-    }
-  }
-}
-
-// The header of the copy of a broadcast that has to follow a stay's machine, if any does. A relayed
-// copy only follows its own.
-spec fn Host.relayed_copy(self, came: Header, stay: Stay) -> Header? {
-  (:broadcast(serial) | :relayed(serial)) = came.kind else return none
-  Departure { to, generation, version, mac } = try @last_departure(came.machine.tenant, stay.added)
-  machine = Machine { tenant: came.machine.tenant, mac }
-  if @failures.has(to, generation) { return none }
-  is_addressee = came.kind is :broadcast(_) or stay.covers(came.machine.mac, came.version)
-  was_here = stay.arrived <= came.version < stay.left
-  if not (is_addressee and was_here and version > came.version) { return none }
-  Header { kind: :relayed(serial), machine, to, origin: came.origin, version }
-}
-
-// The departure that a copy for this machine, with this version, would follow from a stay.
-spec fn Host.follows(self, machine: Machine, version: Version, stay: Stay) -> Departure? {
-  departure = try @last_departure(machine.tenant, stay.added)
-  was_here = stay.covers(machine.mac, version)
-  is_open = departure.version > version and not @failures.has(departure.to, departure.generation)
-  if was_here and is_open { departure } else { none }
-}
-
-// Whether its machine was here as of this version, and came by it or had this address then.
-spec fn Stay.covers(self, mac: Mac, version: Version) -> Bool {
-  @arrived <= version < @left and (@arrived == version or (@mac == mac and @named <= version))
-}
-
-// The attached machine that a unicast frame or a relayed copy is for.
-spec fn Host.receiver(self, came: Header) -> Machine? {
-  if came.kind is :relayed(_) { return @hearer(came.machine, came.version) }
-  if @has(came.machine) { came.machine } else { none }
-}
-
-// The machine that a version added or brought here, if that has had another address, or else
-// whichever is attached by this one.
-spec fn Host.attached_as(self, machine: Machine, version: Version) -> Machine? {
-  if @new_macs.get((machine.tenant, version)) is some(mac) { return Machine { ..machine, mac } }
-  if @has(machine) { machine } else { none }
-}
-
-// Whether both of a guest's versions now lead to this address, and no other has changed.
-spec fn Host.sets_new_mac(self, before: Host, guest: Guest, mac: Mac?) -> Bool {
-  every key: (Tenant, Version) {
-    is_own = key.0 == guest.machine.tenant and (key.1 == guest.added or key.1 == guest.version)
-    @new_macs.get(key) == if is_own { mac } else { before.new_macs.get(key) }
-  }
-}
-
-spec fn Host.relays(self, came: Header) -> Bool {
-  any stay in @stays(came.machine.tenant) { @relayed_copy(came, stay) is not none }
-}
-
-// Whether it has the same record of the machines that left.
-spec fn Host.relays_same(self, before: Host) -> Bool {
-  every tenant: Tenant {
-    @stays(tenant) == before.stays(tenant) and every added: Version {
-      @last_departure(tenant, added) == before.last_departure(tenant, added)
-    }
-  }
-}
-
-// Whether a packet with this header has been put on the wire to its host.
-spec fn was_sent(header: Header) -> Bool {
-  any Links.transmit(to, sent) returned _ { headers.parse(sent) == header and header.to == to }
-}
-
-// Whether every machine but this one is attached as it was, and awaits what it did.
-spec fn Host.leaves_others(self, before: Host, machine: Machine) -> Bool {
-  every other: Machine {
-    other == machine or identical(@guest(other), before.guest(other))
-  }
-}
-
-spec fn was_corrected(host: HostAddress) -> Bool {
-  any Links.transmit(to, sent) returned _ { to == host and is_correction(sent) }
-}
-
-// Whether a correction is a true answer to a packet.
-spec fn Host.may_correct(self, came: Header, went: Header) -> Bool {
-  tenant = came.machine.tenant
-  (went.to, went.origin) == (came.origin, @address)
-    and (came.kind is :broadcast(_)
-      or went.machine == came.machine
-      or any stay in @stays(tenant) { @relayed_copy(came, stay)?.machine == went.machine })
-    and if went.kind is :outdated {
-      came.kind is :broadcast(_) and not @serves(tenant) and went.version == @newest_version(tenant)
-    } else {
-      // A removal names no host, so its generation means nothing.
-      @locate(went.machine) is some(known)
-        and news_in(went)
-          == if known.host is none { Location { ..known, generation: 0 } } else { known }
-    }
-}
-
-spec fn Host.owes_correction(self, came: Header) -> Bool {
-  tenant = came.machine.tenant
-  has_left = @receiver(came) is none and (@locate(came.machine)?.version else 0) > came.version
-  came.origin != @address and match came.kind {
-    :unicast(_) => has_left
-    :relayed(_) => has_left or @relays(came)
-    :broadcast(_) =>
-      @relays(came) or (not @serves(tenant) and @newest_version(tenant) > came.version)
-    :moved(_, _) | :removed | :outdated => false
-  }
-}
-
-// Whether any of a tenant's machines is attached.
-spec fn Host.serves(self, tenant: Tenant) -> Bool {
-  @segments.get(tenant) is some(segment) and not segment.guests.is_empty()
-}
-
-// Whether each machine still awaits all that it did, apart from what one broadcast has cost it.
-spec fn Host.keeps_waiting(
-  self,
-  before: Host,
-  tenant: Tenant,
-  origin: HostAddress,
-  serial: u64,
-) -> Bool {
-  every machine: Machine {
-    if before.guest(machine) is some(was) {
-      @guest(machine) is some(now)
-        and if machine.tenant == tenant {
-          now.keeps_waiting(was, origin, serial, @options.max_gaps)
-        } else {
-          now.awaits_same(was)
-        }
-    }
-  }
-}
-
-spec fn Host.loses_nothing(self, before: Host, machine: Machine) -> Bool {
-  if before.guest(machine) is some(was) { @guest(machine) is some(now) and was.remembers(now) }
-}
-
-// Whether it would send every packet where it did before.
-spec fn Host.routes_same(self, before: Host) -> Bool {
-  identical(@cache, before.cache)
-    and identical(@attached, before.attached)
-    and identical(@new_macs, before.new_macs)
-    and identical(@failures, before.failures)
-    and @relays_same(before)
-    and every tenant: Tenant {
-      @audience(tenant) == before.audience(tenant)
-        and @newest_version(tenant) == before.newest_version(tenant)
-    }
-}

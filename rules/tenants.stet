@@ -1,0 +1,14 @@
+// Tenants stay apart. A frame only reaches its own tenant, just as it was written, and a packet
+// whose header can't be trusted reaches nobody.
+
+part of overlay
+
+spec fn tenant_of(packet: [u8]) -> Tenant? { headers.parse(packet)?.machine.tenant }
+
+// A packet's header, if that's intact and addressed to this host, and the packet is long enough and
+// has no frame that's shut out.
+spec fn Host.arrival(self, packet: [u8]) -> Header? {
+  header = try headers.parse(packet)
+  is_whole = is_correction(packet) or packet.size >= headroom + frame_header_size
+  if is_whole and header.to == @address and not @is_shut_out(header) { header } else { none }
+}
