@@ -14,6 +14,8 @@ import ./failures { Failures }
 import ./guest as guests
 import ./header as headers { Header }
 
+part host/state, host/machines
+
 // Each of these has the spec functions for one rule.
 part rules/tenants, rules/failures, rules/forwarding, rules/broadcasts, rules/relays
 part rules/corrections, rules/news
@@ -141,104 +143,6 @@ type Stay { mac: Mac, named: Version, added: Version, arrived: Version, left: Ve
 // The other host that a machine last left for, the version that took it there, and its address.
 type Departure { to: HostAddress, generation: Generation, version: Version, mac: Mac }
 
-// The part of one tenant's network that's on one host.
-type Segment {
-  guests: Map<Mac, Guest> = Map(),
-  // The stays that ended with a move, in order of the versions that ended them.
-  stays: List<Stay> = [],
-  // The machines that have left for another host and not come back, by the version that added each.
-  departures: Map<Version, Departure> = Map(),
-  // The audience is out of date if it's older than a version or failure that this host knows of.
-  audience: Audience,
-  newest_version: Version = 0,
-  last_serial: u64,
-}
-  claim every i in 0..@stays.size {
-    every j in 0..i { @stays[j].left <= @stays[i].left }
-  }
-
-// One host's end of all the tunnels.
-pub type Host {
-  pub readonly address: HostAddress,
-  pub readonly generation: Generation,
-  options: HostOptions,
-  segments: Map<Tenant, Segment>,
-  // The guests of all the segments, so that a unicast frame finds its machine with one lookup.
-  attached: Set<Machine>,
-  // The address of each guest that has had another, by the version that added it. If it changed
-  // since it arrived, it's also here by the version that brought it. A relayed broadcast needs
-  // these.
-  new_macs: Map<(Tenant, Version), Mac>,
-  cache: LocationCache,
-  failures: Failures,
-}
-  claim every machine: Machine { @attached.has(machine) == (@guest(machine) is not none) }
-  claim every tenant, segment in @segments {
-    every mac, guest in segment.guests { guest.machine == Machine { tenant, mac } }
-  }
-  // It knows of the move that ended each stay, so it has news for a sender who didn't.
-  claim every tenant, segment in @segments {
-    every stay in segment.stays {
-      @cache.get(Machine { tenant, mac: stay.mac }) is some(known) and known.version >= stay.left
-    }
-  }
-  // It knows of each departure too, by the address that the machine left with.
-  claim every tenant, segment in @segments {
-    every _, left in segment.departures {
-      @cache.get(Machine { tenant, mac: left.mac }) is some(known) and known.version >= left.version
-    }
-  }
-  // A version only leads to the machine that it added or brought here.
-  claim every key, mac in @new_macs {
-    @guest(Machine { tenant: key.0, mac }) is some(guest)
-      and (key.1 == guest.added or key.1 == guest.version)
-  }
-  // Its broadcasts have numbers that no other host at its address uses.
-  claim every _, segment in @segments { headers.generation_in(segment.last_serial) == @generation }
-  // A machine that stays on this host never forgets a broadcast that it has heard.
-  claim every pub method { @remembers(old self) }
-  // An older location never overwrites a newer one.
-  claim every pub method { only_advanced(old @cache, @cache) }
-  // Nor does an older audience, and a host never forgets that its audience is out of date.
-  claim every pub method {
-    every tenant: Tenant {
-      if (old self).audience(tenant) is some(was) {
-        @audience(tenant) is some(now) and (now == was or is_newer(now, was))
-      }
-    }
-  }
-  claim every pub method {
-    every tenant: Tenant { @newest_version(tenant) >= (old self).newest_version(tenant) }
-  }
-  // Only `learn_audience` changes an audience.
-  claim every pub method except [learn_audience] {
-    every tenant: Tenant {
-      if (old self).audience(tenant) is some(was) { @audience(tenant) == was }
-    }
-  }
-  // Only `attach`, `detach` and `take_back` change the record of the machines that left.
-  claim every pub method except [attach, detach, take_back] { @relays_same(old self) }
-  // Only they and `change_mac` change which machines are here, or by what addresses.
-  claim every pub method except [attach, detach, take_back, change_mac] {
-    @attached == old @attached and identical(@new_macs, old @new_macs)
-  }
-  // What a host learns costs its machines no broadcast.
-  claim every pub method except [attach, detach, take_back, change_mac, send, receive] {
-    every machine: Machine { identical(@guest(machine), (old self).guest(machine)) }
-  }
-  // Only `learn_failure` changes which hosts are shut out.
-  claim every pub method except [learn_failure] { identical(@failures, old @failures) }
-  // A host that has its own notice delivers and transmits nothing.
-  claim every pub method {
-    if (old @failures).has(old @address, old @generation) {
-      Links.deliver never called and Links.transmit never called
-    }
-  }
-  // A broadcast's number is never used again.
-  claim every pub method {
-    every tenant: Tenant { @last_serial(tenant) >= (old self).last_serial(tenant) }
-  }
-
 // Builds a packet around a new frame. Any buffer with a frame after `headroom` bytes does as well.
 pub fn new_packet(to: Mac, from: Mac, ether_type: u16, payload: [u8]) -> List<u8> {
   var packet = List<u8>()
@@ -249,380 +153,6 @@ pub fn new_packet(to: Mac, from: Mac, ether_type: u16, payload: [u8]) -> List<u8
   packet.put_be16(ether_type)
   packet.extend(payload)
   packet
-}
-
-pub fn Host.new(take permit: Permit, options: HostOptions = HostOptions {}) -> Host {
-  claim (result.address, result.generation) == (old permit.host, old permit.generation)
-  claim identical(result.failures, old permit.failures)
-
-  Host {
-    address: permit.host,
-    generation: permit.generation,
-    options,
-    segments: Map(),
-    attached: Set(),
-    new_macs: Map(),
-    cache: LocationCache(),
-    failures: permit.failures,
-  }
-}
-
-// Connects a machine that the directory has placed on this host.
-pub fn Host.attach(edit self, take guest: Guest) fails Refusal {
-  claim never panics
-
-  spec is_for_here = (old guest.host, old guest.generation) == (old @address, old @generation)
-  claim succeeds == (is_for_here and not (old self).has(old guest.machine))
-  claim if fails Refusal { guest: kept, reason } {
-    identical(kept, old guest)
-      and identical(self, old self)
-      and reason == if is_for_here { :address_attached } else { :wrong_host }
-  }
-
-  claim if succeeds {
-    @guest(old guest.machine) is some(here) and identical(here, old guest)
-  }
-
-  claim if succeeds {
-    @has_learned(old self, Location {
-      machine: old guest.machine,
-      host: @address,
-      generation: @generation,
-      version: old guest.version,
-    })
-  }
-
-  // Broadcasts go on following every other machine that left, even one that had this address.
-  claim if succeeds {
-    @sets_departure(old self, old guest.machine.tenant, old guest.added, none)
-  }
-
-  claim every tenant: Tenant { @stays(tenant) == (old self).stays(tenant) }
-
-  // If it has had another address, a broadcast that was relayed to an earlier stay still finds it.
-  claim if succeeds {
-    every key: (Tenant, Version) {
-      is_set = key == (old guest.machine.tenant, old guest.added) and old guest.named != key.1
-      @new_macs.get(key)
-        == if is_set { some(old guest.machine.mac) } else { (old @new_macs).get(key) }
-    }
-  }
-
-  claim @leaves_others(old self, old guest.machine)
-
-  if not @is_host_for(guest) { fail Refusal { guest, reason: :wrong_host } }
-  if @has(guest.machine) { fail Refusal { guest, reason: :address_attached } }
-
-  machine = guest.machine
-  location = Location {
-    machine,
-    host: guest.host,
-    generation: guest.generation,
-    version: guest.version,
-  }
-
-  edit segment = segment_for(edit @segments, machine.tenant, @generation)
-  segment.departures.swap_remove(guest.added)
-  if guest.named != guest.added { @new_macs[(machine.tenant, guest.added)] = machine.mac }
-  segment.guests[machine.mac] = guest
-  @attached.add(machine)
-  @learn(location)
-}
-
-// Disconnects a machine that the directory has moved or removed, and remembers where it went.
-// Returns the Guest to attach to its next host, or none if it was removed. Once any Guest is
-// attached, give the same change to the directory's `finish`.
-pub fn Host.detach(edit self, next: Change) -> Guest? fails DetachError {
-  claim if fails { identical(self, old self) } else { not @has(next.machine) }
-  claim succeeds
-    == ((old self).guest(next.machine) is some(was)
-      and was.added == next.added
-      and was.version < next.version
-      and not @names_failed(next.location()))
-  claim if succeeds {
-    @has_learned(old self, next.location()) and result?.host == next.host
-  }
-
-  claim if succeeds and result is some(leaving) {
-    (old self).guest(next.machine) is some(was)
-      and leaving.awaits_same(was)
-      and (leaving.machine, leaving.added, leaving.generation, leaving.version)
-        == (was.machine, was.added, next.generation, next.version)
-  }
-
-  // Broadcasts follow it from now on, and still follow those that left before, and no others.
-  claim if succeeds and (old self).guest(next.machine) is some(was) {
-    departure = if next.host is some(to) and to != @address {
-      some(Departure {
-        to,
-        generation: next.generation,
-        version: next.version,
-        mac: was.machine.mac,
-      })
-    } else {
-      (old self).last_departure(next.machine.tenant, was.added)
-    }
-
-    @sets_departure(old self, next.machine.tenant, was.added, departure)
-  }
-
-  claim if succeeds and (old self).guest(next.machine) is some(was) {
-    ended = Stay {
-      mac: was.machine.mac,
-      named: was.named,
-      added: was.added,
-      arrived: was.version,
-      left: next.version,
-    }
-
-    every tenant: Tenant {
-      every stay: Stay {
-        is_new = tenant == next.machine.tenant and stay == ended and next.host is not none
-        @stays(tenant).count_of(stay) == (old self).stays(tenant).count_of(stay) + Int(is_new)
-      }
-    }
-  }
-
-  claim if succeeds and (old self).guest(next.machine) is some(was) {
-    @sets_new_mac(old self, was, none)
-  }
-
-  claim @leaves_others(old self, next.machine)
-
-  mac = next.machine.mac
-  edit segment = @segments.get(next.machine.tenant) else fail :not_attached
-  if segment.guests.get(mac) is some(here) {
-    if next.added != here.added { fail :not_attached }  // Another machine has its address here.
-    if next.version <= here.version { fail :stale }
-    if next.host is some(host) and @failures.has(host, next.generation) { fail :host_failed }
-  }
-
-  var guest = segment.guests.swap_remove(mac) else fail :not_attached
-
-  // These are `learn`'s steps. It can't be called here, since Host's claims don't hold without
-  // them.
-  segment.newest_version = max(segment.newest_version, next.version)
-  @cache.learn(next.location())
-  @attached.swap_remove(next.machine)
-  @new_macs.swap_remove((next.machine.tenant, guest.added))
-  @new_macs.swap_remove((next.machine.tenant, guest.version))
-
-  // Nothing has to follow a machine that was removed.
-  to = try next.host
-  stay = Stay {
-    mac,
-    named: guest.named,
-    added: guest.added,
-    arrived: guest.version,
-    left: next.version,
-  }
-
-  segment.stays.insert(segment.ended_by(stay.left), stay)
-  if to != @address {
-    segment.departures[guest.added] = Departure {
-      to,
-      generation: next.generation,
-      version: next.version,
-      mac,
-    }
-  }
-
-  guest.readdress(to, next.generation, next.version)
-  guest
-}
-
-// Undoes this host's `detach` of a machine whose destination has failed. Don't finish that move
-// first. Afterward, call it off or send the machine elsewhere.
-pub fn Host.take_back(edit self, take guest: Guest) fails Refusal {
-  claim never panics
-
-  spec returning = old guest.machine
-  spec has_left = any stay in (old self).stays(returning.tenant) { stay.left == old guest.version }
-  spec is_told = (old @failures).has(old guest.host, old guest.generation)
-  claim if not has_left {
-    fails Refusal { reason: :not_from_here, .. }
-  } else if not is_told {
-    fails Refusal { reason: :no_notice, .. }
-  } else if @failures.has(@address, @generation) {
-    fails Refusal { reason: :own_notice, .. }
-  } else if (old self).has(returning) {
-    fails Refusal { reason: :address_attached, .. }
-  } else {
-    succeeds
-  }
-
-  claim if fails Refusal { guest: kept, .. } {
-    identical(kept, old guest) and identical(self, old self)
-  }
-
-  // It's the same machine, and awaits the same broadcasts.
-  claim if succeeds {
-    @guest(returning) is some(here)
-      and here.awaits_same(old guest)
-      and (here.added, here.named) == (old guest.added, old guest.named)
-      and (here.host, here.generation) == (@address, @generation)
-  }
-
-  // The stay that the move ended goes on, and no other has changed.
-  claim if succeeds and @guest(returning) is some(here) {
-    any resumed in (old self).stays(returning.tenant) {
-      (resumed.arrived, resumed.left) == (here.version, old guest.version) and every owner: Tenant {
-        every stay: Stay {
-          is_resumed = owner == returning.tenant and stay == resumed
-          @stays(owner).count_of(stay) == (old self).stays(owner).count_of(stay) - Int(is_resumed)
-        }
-      }
-    }
-  }
-
-  // Broadcasts no longer follow it to the failed host, and still follow the others that left.
-  claim if succeeds {
-    @sets_departure(old self, returning.tenant, old guest.added, none)
-  }
-
-  // A relayed broadcast finds it again, if its address is newer than the version that's followed.
-  claim if succeeds and @guest(returning) is some(here) {
-    every key: (Tenant, Version) {
-      is_own = key == (returning.tenant, here.added) or key == (returning.tenant, here.version)
-      @new_macs.get(key)
-        == if is_own and key.1 < here.named {
-          some(returning.mac)
-        } else {
-          (old @new_macs).get(key)
-        }
-    }
-  }
-
-  claim identical(@cache, old @cache) and @leaves_others(old self, returning)
-
-  Machine { tenant, mac } = guest.machine
-  edit segment = @segments.get(tenant) else fail Refusal { guest, reason: :not_from_here }
-  at = segment.find_ended_at(guest.version) else fail Refusal { guest, reason: :not_from_here }
-  if not @failures.has(guest.host, guest.generation) { fail Refusal { guest, reason: :no_notice } }
-  if @failures.has(@address, @generation) { fail Refusal { guest, reason: :own_notice } }
-  if segment.guests.has(mac) { fail Refusal { guest, reason: :address_attached } }
-
-  // The host still knows of the move, as it would if it had looked the machine up.
-  arrived = segment.stays.remove(at).arrived
-  segment.departures.swap_remove(guest.added)
-  guest.readdress(@address, @generation, arrived)
-  if guest.named > guest.added { @new_macs[(tenant, guest.added)] = mac }
-  if guest.named > arrived { @new_macs[(tenant, arrived)] = mac }
-  @attached.add(guest.machine)
-  segment.guests[mac] = guest
-}
-
-// Gives a machine the address that the directory has recorded. It stays attached, and its old
-// address is then treated like a removed machine's. No other host has to be told.
-pub fn Host.change_mac(edit self, change: MacChange) fails MacChangeError {
-  claim succeeds
-    == ((old self).guest(change.machine) is some(was)
-      and (was.added, @address, @generation) == (change.added, change.host, change.generation)
-      and was.named < change.version
-      and not (old self).has(change.renamed()))
-  claim if fails { identical(self, old self) }
-
-  // It's attached by just its new address, and is otherwise as it was. Relayed broadcasts find it.
-  spec wanted = Machine { tenant: change.machine.tenant, mac: change.mac }
-  claim if succeeds { @has(wanted) and not @has(change.machine) }
-  claim if succeeds and (old self).guest(change.machine) is some(was) {
-    @guest(wanted) is some(now)
-      and now.awaits_same(was)
-      and (now.added, now.named, now.version) == (was.added, change.version, was.version)
-      and @sets_new_mac(old self, was, change.mac)
-  }
-
-  claim every other: Machine {
-    other == change.machine or other == wanted or identical(@guest(other), (old self).guest(other))
-  }
-
-  // The host learns that the old address is gone and the new one is here, and nothing else.
-  claim if succeeds {
-    @has_noted(old self, wanted.tenant, change.version) and every other: Machine {
-      gone = Location { machine: other, host: none, version: change.version }
-      @locate(other)
-        == if other == change.machine and (old self).is_news(gone) {
-          some(gone)
-        } else if other == wanted and (old self).is_news(gone) {
-          some(Location { ..gone, host: @address, generation: @generation })
-        } else {
-          (old self).locate(other)
-        }
-    }
-  }
-
-  MacChange { machine, mac, added, host, generation, version } = change
-  renamed = change.renamed()
-  here = @guest(machine) else fail :not_attached
-  if added != here.added or (host, generation) != (@address, @generation) { fail :not_attached }
-  if version <= here.named { fail :stale }
-  if @has(renamed) { fail :address_attached }
-
-  edit segment = @segments.get(machine.tenant) else panic("an attached machine is in a segment")
-  var guest = segment.guests.swap_remove(machine.mac) else panic("it was just found")
-  guest.change_mac(mac, version)
-  @new_macs[(machine.tenant, guest.added)] = mac
-  @new_macs[(machine.tenant, guest.version)] = mac
-  segment.guests[mac] = guest
-  @attached.swap_remove(machine)
-  @attached.add(renamed)
-  @learn(Location { machine, host: none, version })
-  @learn(Location { machine: renamed, host, generation, version })
-}
-
-// Whether a Guest was sent to this host, and not to another or to one that this has replaced.
-pub fn Host.is_host_for(self, guest: Guest) -> Bool {
-  guest.host == @address and guest.generation == @generation
-}
-
-pub fn Host.has(self, machine: Machine) -> Bool { @attached.has(machine) }
-
-// The newest location that this host has heard of, which may be out of date.
-pub fn Host.locate(self, machine: Machine) -> Location? { @cache.get(machine) }
-
-// Keeps a location if it's newer than the one that's known, and returns whether it was.
-pub fn Host.learn(edit self, location: Location) -> ignorable Bool {
-  claim result == (old self).is_news(location)
-  claim @has_learned(old self, location)
-
-  @learn_version(location.machine.tenant, location.version)
-  @cache.learn(location)
-}
-
-// Notes that the directory has reached a version, so that a broadcast needs an audience at least as
-// new. When you add a machine, call this on its tenant's audience, or their broadcasts may miss it.
-// Also call it on each host that the directory's `finish` returns.
-pub fn Host.learn_version(edit self, tenant: Tenant, version: Version) {
-  claim @has_noted(old self, tenant, version) and identical(@cache, old @cache)
-
-  edit segment = segment_for(edit @segments, tenant, @generation)
-  segment.newest_version = max(segment.newest_version, version)
-}
-
-// Keeps an audience if it's newer than the one that's known, for a tenant that this host has heard
-// of.
-pub fn Host.learn_audience(edit self, take audience: Audience) {
-  spec tenant = (old audience).tenant
-  claim if (old self).audience(tenant) is some(was) {
-    @audience(tenant) == if is_newer(old audience, was) { old audience } else { was }
-  }
-
-  claim identical(@cache, old @cache) and every other: Tenant {
-    @newest_version(other) == (old self).newest_version(other)
-      and (other == tenant or @audience(other) == (old self).audience(other))
-  }
-
-  edit segment = @segments.get(audience.tenant) else return
-  known = (segment.audience.version, segment.audience.failures)
-  if (audience.version, audience.failures) > known { segment.audience = audience }
-}
-
-// Shuts out a failed host, but not its replacement. Notices may come late, twice or out of order.
-pub fn Host.learn_failure(edit self, notice: Notice) {
-  claim @failures.newest == max(old @failures.newest, notice.number)
-  claim @failures.adds_only(old @failures, notice)
-
-  @failures.learn(notice)
 }
 
 // Sends a frame that a machine on this host wrote, after `headroom` bytes that are overwritten.
@@ -1113,11 +643,6 @@ fn Host.admit(edit self, machine: Machine, origin: HostAddress, serial: u64) -> 
   guest.admit(origin, serial, max_gaps)
 }
 
-fn Host.guest(self, machine: Machine) -> edit Guest? {
-  edit segment = try @segments.get(machine.tenant)
-  segment.guests.get(machine.mac)
-}
-
 // Sends a broadcast on to each machine that was here when its audience was drawn up, and has since
 // left. Each copy names its machine and follows only that one, so it never fans out again. The
 // sender is corrected if there are any, or if this host may have left the audience.
@@ -1276,18 +801,6 @@ fn Host.next_hop(self, machine: Machine, newer_than: Version) -> (HostAddress, V
   host = try location.host
   if @failures.has(host, location.generation) { return none }
   if location.version > newer_than and host != @address { (host, location.version) } else { none }
-}
-
-// A tenant's segment, which is made if the host hadn't heard of the tenant.
-fn segment_for(
-  edit segments: Map<Tenant, Segment>,
-  tenant: Tenant,
-  generation: Generation,
-) -> edit Segment {
-  segments.get_or_insert_by(tenant, () => Segment {
-    audience: Audience { tenant, hosts: [], version: 0 },
-    last_serial: u64(generation) << 48,
-  })
 }
 
 fn transmit(header: Header, edit packet: [u8]) {
