@@ -13,6 +13,7 @@ import ./directory
 import ./failures { Failures }
 import ./guest as guests
 import ./header as headers { Header }
+import ./trail { Departure, Stay, Trail }
 
 // These have Host and its methods.
 part host/state, host/machines, host/packets, host/forwarding, host/broadcasts, host/relays
@@ -137,13 +138,6 @@ pub data HostOptions {
   max_gaps: Size = 1024,
 }
 
-// One time that a machine was on a host. It came by the version `arrived`, and went by `left`. It
-// had the address `mac` from the version `named` on.
-type Stay { mac: Mac, named: Version, added: Version, arrived: Version, left: Version }
-
-// The other host that a machine last left for, the version that took it there, and its address.
-type Departure { to: HostAddress, generation: Generation, version: Version, mac: Mac }
-
 // Builds a packet around a new frame. Any buffer with a frame after `headroom` bytes does as well.
 pub fn new_packet(to: Mac, from: Mac, ether_type: u16, payload: [u8]) -> List<u8> {
   var packet = List<u8>()
@@ -154,44 +148,4 @@ pub fn new_packet(to: Mac, from: Mac, ether_type: u16, payload: [u8]) -> List<u8
   packet.put_be16(ether_type)
   packet.extend(payload)
   packet
-}
-
-// Whether a relayed copy from before this stay ended is for its machine. A copy has the version
-// that brought its machine, whatever address that has taken since, unless it followed a location
-// here.
-fn Stay.is_meant_by(self, mac: Mac, version: Version) -> Bool {
-  version == @arrived or (mac == @mac and version >= max(@arrived, @named))
-}
-
-// Where a packet with this version follows a stay's machine. If the stay began later, the host that
-// had the machine before is the one to send a copy after it. The machine's last departure skips any
-// trips that brought it back here. Nothing follows it to a failed host, and a sender that has been
-// told doesn't need that, since its audience is newer than the move.
-fn Segment.departure_after(self, stay: Stay, version: Version, failed: Failures) -> Departure? {
-  departure = try @departures.get(stay.added)
-  if failed.has(departure.to, departure.generation) { return none }
-  if stay.arrived <= version < departure.version { departure } else { none }
-}
-
-// How many of the stays had ended by this version.
-fn Segment.ended_by(self, version: Version) -> Int {
-  @stays.partition_point(stay => stay.left <= version)
-}
-
-// The position of the stay that the move with this version ended, if that was on this host.
-fn Segment.find_ended_at(self, version: Version) -> Int? {
-  claim match result {
-    some(found) => @stays.get(found)?.left == version
-    none => every stay in @stays { stay.left != version }
-  }
-
-  at = @ended_by(version) - 1
-  if @stays.get(at)?.left == version { at } else { none }
-}
-
-fn Segment.ended_since(self, version: Version) -> [Stay] {
-  claim every stay in result { stay.left > version and @stays.has(stay) }
-  claim every stay in @stays { stay.left <= version or result.has(stay) }
-
-  @stays[@ended_by(version)..]
 }

@@ -57,7 +57,7 @@ pub fn Host.attach(edit self, take guest: Guest) fails Refusal {
   }
 
   edit segment = segment_for(edit @segments, machine.tenant, @generation)
-  segment.departures.swap_remove(guest.added)
+  segment.trail.remove_departure(guest)
   if guest.named != guest.added { @new_macs[(machine.tenant, guest.added)] = machine.mac }
   segment.guests[machine.mac] = guest
   @attached.add(machine)
@@ -106,7 +106,7 @@ pub fn Host.detach(edit self, next: Change) -> Guest? fails DetachError {
       mac: was.machine.mac,
       named: was.named,
       added: was.added,
-      arrived: was.version,
+      version: was.version,
       left: next.version,
     }
 
@@ -144,25 +144,9 @@ pub fn Host.detach(edit self, next: Change) -> Guest? fails DetachError {
 
   // Nothing has to follow a machine that was removed.
   to = try next.host
-  stay = Stay {
-    mac,
-    named: guest.named,
-    added: guest.added,
-    arrived: guest.version,
-    left: next.version,
-  }
-
-  segment.stays.insert(segment.ended_by(stay.left), stay)
-  if to != @address {
-    segment.departures[guest.added] = Departure {
-      to,
-      generation: next.generation,
-      version: next.version,
-      mac,
-    }
-  }
-
+  segment.trail.end_stay(guest, left: next.version)
   guest.readdress(to, next.generation, next.version)
+  if to != @address { segment.trail.add_departure(guest) }
   guest
 }
 
@@ -201,7 +185,7 @@ pub fn Host.take_back(edit self, take guest: Guest) fails Refusal {
   // The stay that the move ended goes on, and no other has changed.
   claim if succeeds and @guest(returning) is some(here) {
     any resumed in (old self).stays(returning.tenant) {
-      (resumed.arrived, resumed.left) == (here.version, old guest.version) and every owner: Tenant {
+      (resumed.version, resumed.left) == (here.version, old guest.version) and every owner: Tenant {
         every stay: Stay {
           is_resumed = owner == returning.tenant and stay == resumed
           @stays(owner).count_of(stay) == (old self).stays(owner).count_of(stay) - Int(is_resumed)
@@ -232,17 +216,18 @@ pub fn Host.take_back(edit self, take guest: Guest) fails Refusal {
 
   Machine { tenant, mac } = guest.machine
   edit segment = @segments.get(tenant) else fail Refusal { guest, reason: :not_from_here }
-  at = segment.find_ended_at(guest.version) else fail Refusal { guest, reason: :not_from_here }
+  at = segment.trail.find_ended_at(guest.version)
+    else fail Refusal { guest, reason: :not_from_here }
   if not @failures.has(guest.host, guest.generation) { fail Refusal { guest, reason: :no_notice } }
   if @failures.has(@address, @generation) { fail Refusal { guest, reason: :own_notice } }
   if segment.guests.has(mac) { fail Refusal { guest, reason: :address_attached } }
 
   // The host still knows of the move, as it would if it had looked the machine up.
-  arrived = segment.stays.remove(at).arrived
-  segment.departures.swap_remove(guest.added)
-  guest.readdress(@address, @generation, arrived)
+  stay = segment.trail.resume_stay(at)
+  segment.trail.remove_departure(guest)
+  guest.readdress(@address, @generation, stay.version)
   if guest.named > guest.added { @new_macs[(tenant, guest.added)] = mac }
-  if guest.named > arrived { @new_macs[(tenant, arrived)] = mac }
+  if guest.named > stay.version { @new_macs[(tenant, stay.version)] = mac }
   @attached.add(guest.machine)
   segment.guests[mac] = guest
 }

@@ -18,7 +18,7 @@ fn Host.relay_and_correct(self, header: Header, serial: u64, edit packet: [u8]) 
 
   tenant = header.machine.tenant
   segment = @segments.get(tenant) else return
-  ended = segment.ended_since(header.version)
+  ended = segment.trail.ended_since(header.version)
   var has_relayed = false
   for at, stay in ended {
     invariant not has_relayed or header.origin == @address or was_corrected(header.origin)
@@ -26,7 +26,7 @@ fn Host.relay_and_correct(self, header: Header, serial: u64, edit packet: [u8]) 
       if @relayed_copy(header, done) is some(went) { has_relayed and was_sent(went) }
     }
 
-    departure = segment.departure_after(stay, header.version, @failures) else continue
+    departure = segment.trail.departure_after(stay, header.version, @failures) else continue
     @relay(Header { ..header, kind: :relayed(serial) }, departure, edit packet)
     has_relayed = true
   }
@@ -57,9 +57,11 @@ fn Host.departure(self, machine: Machine, version: Version) -> Departure? {
   }
 
   segment = try @segments.get(machine.tenant)
-  for stay in segment.ended_since(version) {
+  for stay in segment.trail.ended_since(version) {
     if not stay.is_meant_by(machine.mac, version) { continue }
-    if segment.departure_after(stay, version, @failures) is some(departure) { return departure }
+    if segment.trail.departure_after(stay, version, @failures) is some(departure) {
+      return departure
+    }
   }
 
   none
@@ -68,9 +70,9 @@ fn Host.departure(self, machine: Machine, version: Version) -> Departure? {
 // The attached machine that a relayed copy is for, by the address that it has now.
 fn Host.hearer(self, machine: Machine, version: Version) -> Machine? {
   claim if result is some(found) { found.tenant == machine.tenant and @has(found) }
-  claim if any stay in @stays(machine.tenant) { stay.covers(machine.mac, version) } {
+  claim if any stay in @stays(machine.tenant) { covers(stay, machine.mac, version) } {
     any stay in @stays(machine.tenant) {
-      stay.covers(machine.mac, version) and result == @attached_as(machine, stay.added)
+      covers(stay, machine.mac, version) and result == @attached_as(machine, stay.added)
     }
   } else {
     result == @attached_as(machine, version)
@@ -79,7 +81,8 @@ fn Host.hearer(self, machine: Machine, version: Version) -> Machine? {
   var hearer = machine
   if not @new_macs.is_empty() and @segments.get(machine.tenant) is some(segment) {
     // If the stay that the copy was sent to has ended, the machine may have come back.
-    ended = segment.ended_since(version).first_where(stay => stay.is_meant_by(machine.mac, version))
+    ended =
+      segment.trail.ended_since(version).first_where(stay => stay.is_meant_by(machine.mac, version))
     hearer.mac = @new_macs.get((machine.tenant, ended?.added else version)) else machine.mac
   }
 

@@ -23,13 +23,13 @@ pub type Host {
   }
   // It knows of the move that ended each stay, so it has news for a sender who didn't.
   claim every tenant, segment in @segments {
-    every stay in segment.stays {
+    every stay in segment.trail.stays {
       @cache.get(Machine { tenant, mac: stay.mac }) is some(known) and known.version >= stay.left
     }
   }
   // It knows of each departure too, by the address that the machine left with.
   claim every tenant, segment in @segments {
-    every _, left in segment.departures {
+    every _, left in segment.trail.departures {
       @cache.get(Machine { tenant, mac: left.mac }) is some(known) and known.version >= left.version
     }
   }
@@ -87,18 +87,12 @@ pub type Host {
 // The part of one tenant's network that's on one host.
 type Segment {
   guests: Map<Mac, Guest> = Map(),
-  // The stays that ended with a move, in order of the versions that ended them.
-  stays: List<Stay> = [],
-  // The machines that have left for another host and not come back, by the version that added each.
-  departures: Map<Version, Departure> = Map(),
+  trail: Trail = Trail(),
   // The audience is out of date if it's older than a version or failure that this host knows of.
   audience: Audience,
   newest_version: Version = 0,
   last_serial: u64,
 }
-  claim every i in 0..@stays.size {
-    every j in 0..i { @stays[j].left <= @stays[i].left }
-  }
 
 pub fn Host.new(take permit: Permit, options: HostOptions = HostOptions {}) -> Host {
   claim (result.address, result.generation) == (old permit.host, old permit.generation)

@@ -5,16 +5,17 @@ part of overlay
 
 spec fn Host.stays(self, tenant: Tenant) -> [Stay] {
   segment = @segments.get(tenant) else return []
-  segment.stays
+  segment.trail.stays
 }
 
 spec fn Host.last_departure(self, tenant: Tenant, added: Version) -> Departure? {
-  (try @segments.get(tenant)).departures.get(added)
+  (try @segments.get(tenant)).trail.departures.get(added)
 }
 
 // Whether its machine was here as of this version, and came by it or had this address then.
-spec fn Stay.covers(self, mac: Mac, version: Version) -> Bool {
-  @arrived <= version < @left and (@arrived == version or (@mac == mac and @named <= version))
+spec fn covers(stay: Stay, mac: Mac, as_of: Version) -> Bool {
+  stay.version <= as_of < stay.left
+    and (stay.version == as_of or (stay.mac == mac and stay.named <= as_of))
 }
 
 // The header of the copy of a broadcast that has to follow a stay's machine, if any does. A relayed
@@ -24,8 +25,8 @@ spec fn Host.relayed_copy(self, came: Header, stay: Stay) -> Header? {
   Departure { to, generation, version, mac } = try @last_departure(came.machine.tenant, stay.added)
   machine = Machine { tenant: came.machine.tenant, mac }
   if @failures.has(to, generation) { return none }
-  is_addressee = came.kind is :broadcast(_) or stay.covers(came.machine.mac, came.version)
-  was_here = stay.arrived <= came.version < stay.left
+  is_addressee = came.kind is :broadcast(_) or covers(stay, came.machine.mac, came.version)
+  was_here = stay.version <= came.version < stay.left
   if not (is_addressee and was_here and version > came.version) { return none }
   Header { kind: :relayed(serial), machine, to, origin: came.origin, version }
 }
@@ -37,7 +38,7 @@ spec fn Host.relays(self, came: Header) -> Bool {
 // The departure that a copy for this machine, with this version, would follow from a stay.
 spec fn Host.follows(self, machine: Machine, version: Version, stay: Stay) -> Departure? {
   departure = try @last_departure(machine.tenant, stay.added)
-  was_here = stay.covers(machine.mac, version)
+  was_here = covers(stay, machine.mac, version)
   is_open = departure.version > version and not @failures.has(departure.to, departure.generation)
   if was_here and is_open { departure } else { none }
 }
