@@ -4,7 +4,8 @@ import ./address { Generation, HostAddress, Mac, Machine, Version }
 import ./heard { Heard }
 
 // Only the directory makes a Guest, and it can't be copied. So a machine is never attached to two
-// hosts at once, whatever they believe about its location.
+// hosts at once, whatever they believe about its location. trail.stet says why it has three
+// versions.
 pub unique type Guest {
   pub readonly machine: Machine,
   // The version that added it. A machine that's still running after its removal is recorded may

@@ -13,7 +13,7 @@ import ./directory
 import ./failures { Failures }
 import ./guest as guests
 import ./header as headers { Header }
-import ./trail { Departure, Stay, Trail }
+import ./trail { Departure, NewMacs, Stay, Trail }
 
 // These have Host and its methods.
 part host/state, host/machines, host/packets, host/forwarding, host/broadcasts, host/relays

@@ -1,6 +1,34 @@
-// A host's record of the machines that have left it, which a relayed broadcast follows.
+// How a relayed broadcast finds its machine, and what a host keeps so that it can.
+//
+// A broadcast goes to the hosts that had its tenant's machines as of its audience's version. By the
+// time it gets there, a machine may have left, come back, or given its address to another. So an
+// address isn't enough to follow a machine by. A version is, since none is about more than one of
+// its tenant's machines. A Guest has three:
+//
+//   added    started the machine. It never changes, so it ties together the machine's stays on a
+//            host, its last departure from there, and its Guest if it comes back.
+//   version  brought it to its host. A copy that's sent there after it carries this one.
+//   named    gave it its address. Before that, the address may have been a neighbor's.
+//
+// A host takes these steps, by the methods of Host that are named:
+//
+// 1. A host that gets a broadcast looks in its Trail for each Stay that was going on as of the
+//    audience's version. The Stay's `added` leads to the machine's last Departure, and the host
+//    relays a copy there, with the Departure's address and version (`relay_and_correct`).
+// 2. The host that gets the copy looks for the Stay that began with that version. If its machine
+//    has a Departure, it has left again, and the copy is relayed on (`departure`).
+// 3. Otherwise the machine should be attached, though perhaps by another address. NewMacs has that,
+//    under the Stay's `added` if the machine left and came back, and under the copy's version if
+//    it never left. With no entry there, the copy's own address is used (`hearer`).
+// 4. If it isn't attached, the copy follows a Location, as a unicast frame does (`forward`). It may
+//    then have the version of a change of address, which no Stay began with. So in step 2, a Stay
+//    also matches by its address, from its `named` on.
+//
+// For example, version 2 adds B on host 1, 5 moves it to host 3, and 7 changes its address from 2
+// to 9. A broadcast by the audience of version 4 reaches host 1, which has B's Stay from 2 to 5. It
+// relays a copy to host 3, for address 2 and version 5. There, NewMacs leads from 5 to address 9.
 
-import ./address { Generation, HostAddress, Mac, Version }
+import ./address { Generation, HostAddress, Mac, Machine, Tenant, Version }
 import ./failures { Failures }
 import ./guest { Guest }
 
@@ -95,4 +123,36 @@ fn Trail.ended_by(self, version: Version) -> Int {
 // here.
 pub fn Stay.is_meant_by(self, mac: Mac, as_of: Version) -> Bool {
   as_of == @version or (mac == @mac and as_of >= max(@version, @named))
+}
+
+// The addresses of a host's guests that have had another, by the versions that step 3 asks for: a
+// guest's `added` and its `version`. There's one for the whole host, and not one in each Trail,
+// since few machines change their addresses.
+pub type NewMacs { pub readonly macs: Map<(Tenant, Version), Mac> }
+
+pub fn NewMacs.new() -> NewMacs { NewMacs { macs: Map() } }
+
+pub fn NewMacs.is_empty(self) -> Bool { @macs.is_empty() }
+
+pub fn NewMacs.get(self, tenant: Tenant, version: Version) -> Mac? { @macs.get((tenant, version)) }
+
+// Adds a guest that's being attached or taken back, by each version that's older than its address.
+pub fn NewMacs.add(edit self, guest: Guest) {
+  Machine { tenant, mac } = guest.machine
+  if guest.added < guest.named { @macs[(tenant, guest.added)] = mac }
+  if guest.version < guest.named { @macs[(tenant, guest.version)] = mac }
+}
+
+// Has both of a guest's versions lead to the address that it has just taken. `add` won't do, since
+// a change that's carried out late may be older than the move that brought the guest here.
+pub fn NewMacs.update(edit self, guest: Guest) {
+  Machine { tenant, mac } = guest.machine
+  @macs[(tenant, guest.added)] = mac
+  @macs[(tenant, guest.version)] = mac
+}
+
+// Removes a guest that's being detached.
+pub fn NewMacs.remove(edit self, guest: Guest) {
+  @macs.swap_remove((guest.machine.tenant, guest.added))
+  @macs.swap_remove((guest.machine.tenant, guest.version))
 }

@@ -35,14 +35,7 @@ pub fn Host.attach(edit self, take guest: Guest) fails Refusal {
   claim every tenant: Tenant { @stays(tenant) == (old self).stays(tenant) }
 
   // If it has had another address, a broadcast that was relayed to an earlier stay still finds it.
-  claim if succeeds {
-    every key: (Tenant, Version) {
-      is_set = key == (old guest.machine.tenant, old guest.added) and old guest.named != key.1
-      @new_macs.get(key)
-        == if is_set { some(old guest.machine.mac) } else { (old @new_macs).get(key) }
-    }
-  }
-
+  claim if succeeds { @adds_new_mac(old self, old guest) }
   claim @leaves_others(old self, old guest.machine)
 
   if not @is_host_for(guest) { fail Refusal { guest, reason: :wrong_host } }
@@ -58,7 +51,7 @@ pub fn Host.attach(edit self, take guest: Guest) fails Refusal {
 
   edit segment = segment_for(edit @segments, machine.tenant, @generation)
   segment.trail.remove_departure(guest)
-  if guest.named != guest.added { @new_macs[(machine.tenant, guest.added)] = machine.mac }
+  @new_macs.add(guest)
   segment.guests[machine.mac] = guest
   @attached.add(machine)
   @learn(location)
@@ -139,8 +132,7 @@ pub fn Host.detach(edit self, next: Change) -> Guest? fails DetachError {
   segment.newest_version = max(segment.newest_version, next.version)
   @cache.learn(next.location())
   @attached.swap_remove(next.machine)
-  @new_macs.swap_remove((next.machine.tenant, guest.added))
-  @new_macs.swap_remove((next.machine.tenant, guest.version))
+  @new_macs.remove(guest)
 
   // Nothing has to follow a machine that was removed.
   to = try next.host
@@ -200,18 +192,7 @@ pub fn Host.take_back(edit self, take guest: Guest) fails Refusal {
   }
 
   // A relayed broadcast finds it again, if its address is newer than the version that's followed.
-  claim if succeeds and @guest(returning) is some(here) {
-    every key: (Tenant, Version) {
-      is_own = key == (returning.tenant, here.added) or key == (returning.tenant, here.version)
-      @new_macs.get(key)
-        == if is_own and key.1 < here.named {
-          some(returning.mac)
-        } else {
-          (old @new_macs).get(key)
-        }
-    }
-  }
-
+  claim if succeeds and @guest(returning) is some(here) { @adds_new_mac(old self, here) }
   claim identical(@cache, old @cache) and @leaves_others(old self, returning)
 
   Machine { tenant, mac } = guest.machine
@@ -226,8 +207,7 @@ pub fn Host.take_back(edit self, take guest: Guest) fails Refusal {
   stay = segment.trail.resume_stay(at)
   segment.trail.remove_departure(guest)
   guest.readdress(@address, @generation, stay.version)
-  if guest.named > guest.added { @new_macs[(tenant, guest.added)] = mac }
-  if guest.named > stay.version { @new_macs[(tenant, stay.version)] = mac }
+  @new_macs.add(guest)
   @attached.add(guest.machine)
   segment.guests[mac] = guest
 }
@@ -281,8 +261,7 @@ pub fn Host.change_mac(edit self, change: MacChange) fails MacChangeError {
   edit segment = @segments.get(machine.tenant) else panic("an attached machine is in a segment")
   var guest = segment.guests.swap_remove(machine.mac) else panic("it was just found")
   guest.change_mac(mac, version)
-  @new_macs[(machine.tenant, guest.added)] = mac
-  @new_macs[(machine.tenant, guest.version)] = mac
+  @new_macs.update(guest)
   segment.guests[mac] = guest
   @attached.swap_remove(machine)
   @attached.add(renamed)

@@ -1,4 +1,4 @@
-// Sending a broadcast after the machines that have left.
+// Sending a broadcast after the machines that have left. trail.stet explains the steps.
 
 part of overlay
 
@@ -83,7 +83,7 @@ fn Host.hearer(self, machine: Machine, version: Version) -> Machine? {
     // If the stay that the copy was sent to has ended, the machine may have come back.
     ended =
       segment.trail.ended_since(version).first_where(stay => stay.is_meant_by(machine.mac, version))
-    hearer.mac = @new_macs.get((machine.tenant, ended?.added else version)) else machine.mac
+    hearer.mac = @new_macs.get(machine.tenant, ended?.added else version) else machine.mac
   }
 
   if @has(hearer) { hearer } else { none }

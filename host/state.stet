@@ -10,10 +10,7 @@ pub type Host {
   segments: Map<Tenant, Segment>,
   // The guests of all the segments, so that a unicast frame finds its machine with one lookup.
   attached: Set<Machine>,
-  // The address of each guest that has had another, by the version that added it. If it changed
-  // since it arrived, it's also here by the version that brought it. A relayed broadcast needs
-  // these.
-  new_macs: Map<(Tenant, Version), Mac>,
+  new_macs: NewMacs,
   cache: LocationCache,
   failures: Failures,
 }
@@ -34,7 +31,7 @@ pub type Host {
     }
   }
   // A version only leads to the machine that it added or brought here.
-  claim every key, mac in @new_macs {
+  claim every key, mac in @new_macs.macs {
     @guest(Machine { tenant: key.0, mac }) is some(guest)
       and (key.1 == guest.added or key.1 == guest.version)
   }
@@ -104,7 +101,7 @@ pub fn Host.new(take permit: Permit, options: HostOptions = HostOptions {}) -> H
     options,
     segments: Map(),
     attached: Set(),
-    new_macs: Map(),
+    new_macs: NewMacs(),
     cache: LocationCache(),
     failures: permit.failures,
   }

@@ -46,7 +46,10 @@ spec fn Host.follows(self, machine: Machine, version: Version, stay: Stay) -> De
 // The machine that a version added or brought here, if that has had another address, or else
 // whichever is attached by this one.
 spec fn Host.attached_as(self, machine: Machine, version: Version) -> Machine? {
-  if @new_macs.get((machine.tenant, version)) is some(mac) { return Machine { ..machine, mac } }
+  if @new_macs.macs.get((machine.tenant, version)) is some(mac) {
+    return Machine { ..machine, mac }
+  }
+
   if @has(machine) { machine } else { none }
 }
 
@@ -71,7 +74,18 @@ spec fn Host.sets_departure(
 spec fn Host.sets_new_mac(self, before: Host, guest: Guest, mac: Mac?) -> Bool {
   every key: (Tenant, Version) {
     is_own = key.0 == guest.machine.tenant and (key.1 == guest.added or key.1 == guest.version)
-    @new_macs.get(key) == if is_own { mac } else { before.new_macs.get(key) }
+    @new_macs.macs.get(key) == if is_own { mac } else { before.new_macs.macs.get(key) }
+  }
+}
+
+// Whether those of a guest's versions that are older than its address now lead to it, and no other
+// has changed.
+spec fn Host.adds_new_mac(self, before: Host, guest: Guest) -> Bool {
+  every key: (Tenant, Version) {
+    is_own = key.0 == guest.machine.tenant and (key.1 == guest.added or key.1 == guest.version)
+    kept = before.new_macs.macs.get(key)
+    @new_macs.macs.get(key)
+      == if is_own and key.1 < guest.named { some(guest.machine.mac) } else { kept }
   }
 }
 

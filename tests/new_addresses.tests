@@ -207,6 +207,18 @@ test "it reaches one that comes back with another address, or follows it by that
   }
 }
 
+test "it reaches one whose change is carried out late, after a newer move" {
+  var rack = before_change()
+  rack.broadcast(0, a)
+  late = rack.directory.change_mac(b, 9)
+  _ = rack.directory.change_mac(nine, 2)  // This is too soon.
+  rack.move(b, from: 1, to: 3)
+  rack.carry(1)
+  rack.move(b, from: 3, to: 1)
+  rack.hosts[1].change_mac(late)
+  expect rack.arrivals() == [(c, 2), (nine, 1)]
+}
+
 test "it isn't led astray by a neighbor that takes the old address and leaves" {
   var rack = before_change()
   rack.broadcast(0, a)
