@@ -14,16 +14,9 @@ fn Host.broadcast(edit self, sender: Machine, edit packet: [u8]) fails Undeliver
     tenant_of(sent) == sender.tenant and sent[headroom..] == (old packet)[headroom..]
   }
 
-  spec number = (old self).last_serial(sender.tenant) + 1
-  claim before Links.transmit(to, sent) {
-    headers.parse(sent) is some(went)
-      and went.kind is :broadcast(serial)
-      and serial == number
-      and (went.to, went.origin) == (to, old @address)
-      and went.origin_generation() == old @generation
-      and went.version == (old self).audience(sender.tenant)?.version
-  }
+  claim before Links.transmit(to, sent) { (old self).is_own_broadcast(sent, sender.tenant, to) }
 
+  spec number = (old self).last_serial(sender.tenant) + 1
   claim before Links.deliver(to, _) {
     to != sender and number <= u64.max_value() and (old self).awaits(to, old @address, u64(number))
   }

@@ -154,7 +154,7 @@ pub fn Host.take_back(edit self, take guest: Guest) fails Refusal {
     fails Refusal { reason: :not_from_here, .. }
   } else if not is_told {
     fails Refusal { reason: :no_notice, .. }
-  } else if @failures.has(@address, @generation) {
+  } else if @knows_it_failed() {
     fails Refusal { reason: :own_notice, .. }
   } else if (old self).has(returning) {
     fails Refusal { reason: :address_attached, .. }

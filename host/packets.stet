@@ -1,10 +1,25 @@
 // The two ways that a packet enters a host: from one of its machines, and from the wire.
+//
+// Each one's claims are grouped by rule, under the name of the file that has that rule's terms.
 
 part of overlay
 
 // Sends a frame that a machine on this host wrote, after `headroom` bytes that are overwritten.
 pub fn Host.send(edit self, sender: Machine, edit packet: [u8]) fails Undelivered uses Links {
-  // The tenant is the sender's, whatever the packet holds.
+  spec is_valid = (old packet).size >= headroom + frame_header_size
+    and (old self).has(sender)
+    and not (old self).knows_it_failed()
+  spec addressee = Machine { tenant: sender.tenant, mac: destination_of(old packet) }
+  spec is_broadcast = is_valid and addressee.mac.is_group()
+
+  // A frame that's refused has gone nowhere, and only a broadcast changes the host.
+  claim is_valid or fails
+  claim if fails { was_silent() }
+  claim (is_broadcast and succeeds) or identical(self, old self)
+
+  // -- rules/tenants.stet
+
+  // The tenant is the sender's, whatever the packet holds, and the frame is untouched.
   claim before Links.deliver(to, frame) {
     to.tenant == sender.tenant and frame == (old packet)[headroom..]
   }
@@ -14,45 +29,27 @@ pub fn Host.send(edit self, sender: Machine, edit packet: [u8]) fails Undelivere
   }
 
   claim if fails { packet == old packet } else { packet[headroom..] == (old packet)[headroom..] }
-  claim if fails { Links.deliver never called and Links.transmit never called }
 
-  spec is_valid = (old packet).size >= headroom + frame_header_size
-    and (old self).has(sender)
-    and not (old @failures).has(old @address, old @generation)
-  spec addressee = Machine { tenant: sender.tenant, mac: destination_of(old packet) }
-  claim is_valid or fails
+  // -- rules/forwarding.stet
 
   // A unicast frame goes to its machine if that's here, or else to the last host that's known.
   claim if is_valid and not addressee.mac.is_group() {
     if (old self).has(addressee) {
-      succeeds
-        and Links.deliver(to: addressee) called
-        and Links.deliver.calls.size == 1
-        and Links.transmit never called
+      succeeds and was_only_delivered(addressee)
     } else if (old self).onward(addressee, 0) is some(next) {
-      succeeds
-        and Links.transmit(to: next) called
-        and Links.transmit.calls.size == 1
-        and Links.deliver never called
+      succeeds and was_only_transmitted(next)
     } else {
       fails :needs_location(addressee)
     }
   }
 
   claim before Links.transmit(to, sent) {
-    addressee.mac.is_group()
-      or ((old self).locate(addressee) is some(known)
-        and headers.parse(sent) == Header {
-          kind: :unicast(old @generation),
-          machine: addressee,
-          to,
-          origin: old @address,
-          version: known.version,
-        })
+    addressee.mac.is_group() or (old self).is_own_unicast(sent, addressee, to)
   }
 
+  // -- rules/broadcasts.stet
+
   // A broadcast needs an audience that's as new as anything that this host has heard.
-  spec is_broadcast = is_valid and addressee.mac.is_group()
   claim if is_broadcast {
     if (old self).has_fresh_audience(sender.tenant) {
       succeeds
@@ -72,14 +69,7 @@ pub fn Host.send(edit self, sender: Machine, edit packet: [u8]) fails Undelivere
   spec number = (old self).last_serial(sender.tenant) + 1
   claim if is_broadcast and succeeds { @last_serial(sender.tenant) == number }
   claim before Links.transmit(to, sent) {
-    if is_broadcast {
-      headers.parse(sent) is some(went)
-        and went.kind is :broadcast(serial)
-        and serial == number
-        and (went.to, went.origin) == (to, old @address)
-        and went.origin_generation() == old @generation
-        and went.version == (old self).audience(sender.tenant)?.version
-    }
+    if is_broadcast { (old self).is_own_broadcast(sent, sender.tenant, to) }
   }
 
   // Here, it reaches just those of the sender's neighbors that await it, once. After that, neither
@@ -93,20 +83,11 @@ pub fn Host.send(edit self, sender: Machine, edit packet: [u8]) fails Undelivere
     }
   }
 
-  claim if is_broadcast and succeeds {
-    serial = @last_serial(sender.tenant)
-    every mac: Mac {
-      machine = Machine { tenant: sender.tenant, mac }
-      is_owed = machine != sender and (old self).awaits(machine, @address, serial)
-      not @awaits(machine, @address, serial) and if is_owed { Links.deliver(to: machine) called }
-    }
-  }
+  claim if is_broadcast and succeeds { @reached_neighbors(old self, sender) }
 
   // It costs no machine any other broadcast.
   claim if is_broadcast and succeeds {
     @keeps_waiting(old self, sender.tenant, @address, @last_serial(sender.tenant))
-  } else {
-    identical(self, old self)
   }
 
   if not has_frame(packet) { fail :malformed }
@@ -125,9 +106,72 @@ pub fn Host.send(edit self, sender: Machine, edit packet: [u8]) fails Undelivere
 
 // Handles a packet from the wire. If it has to be forwarded, its header is rewritten in place.
 pub fn Host.receive(edit self, edit packet: [u8]) fails Undelivered uses Links {
+  // -- rules/tenants.stet
+
+  // A frame stays in its header's tenant, and is untouched.
   claim before Links.deliver(to, frame) {
     tenant_of(old packet) == to.tenant and frame == (old packet)[headroom..]
   }
+
+  claim before Links.transmit(_, sent) { keeps_tenant_and_frame(old packet, sent) }
+  claim if fails { packet == old packet } else { packet[headroom..] == (old packet)[headroom..] }
+
+  // A packet does nothing if its header is damaged, or it's too short or for another host, or its
+  // frame is shut out.
+  claim if @arrival(old packet) is none { fails and was_silent() }
+
+  // -- rules/failures.stet
+
+  // A frame from a host that's known to have failed is refused, and does nothing. A host that has
+  // its own notice refuses every other frame too.
+  spec is_for_here = headers.parse(old packet)?.to == old @address
+  claim if source_of(old packet) is some((origin, generation)) {
+    if @failures.has(origin, generation) {
+      was_silent() and identical(self, old self) and if is_for_here { fails :from_failed_host }
+    } else if @knows_it_failed() {
+      identical(self, old self) and if is_for_here { fails :to_failed_host }
+    }
+  }
+
+  // Forwarding doesn't hide where a frame started.
+  claim before Links.transmit(_, sent) {
+    is_correction(sent) or source_of(sent) == source_of(old packet)
+  }
+
+  // -- rules/forwarding.stet
+
+  // Each hop takes a newer version than the last, so a packet can't loop.
+  claim before Links.transmit(_, sent) { has_newer_version(sent, than: old packet) }
+
+  // A unicast frame is delivered if its machine is here, and otherwise follows any newer location.
+  claim if @arrival(old packet) is some(came) and came.kind is :unicast(_) {
+    if @has(came.machine) {
+      succeeds and was_only_delivered(came.machine)
+    } else if @onward(came.machine, came.version) is some(next) {
+      succeeds and @was_passed_on(came, next)
+    } else {
+      fails and Links.deliver never called
+    }
+  }
+
+  claim if @arrival(old packet) is some(came) and @forwarded_copy(came) is some(went) {
+    was_sent(went)
+  }
+
+  // A packet for one machine reaches no other, goes nowhere else, and never fans out.
+  claim before Links.deliver(to, _) { (old self).may_deliver(old packet, to) }
+  claim before Links.transmit(to, sent) {
+    is_correction(sent) or (old self).may_pass_on(old packet, to)
+  }
+
+  claim before Links.transmit(_, _) { may_send_more(old packet) }
+
+  // A frame that's refused has gone nowhere, so trying it again can't repeat it. The failure names
+  // the machine to look up.
+  claim if fails { Links.deliver never called and sent_only_corrections() }
+  claim if fails and @arrival(old packet) is some(came) { fails :needs_location(came.machine) }
+
+  // -- rules/broadcasts.stet
 
   // A machine only gets a broadcast that it awaits, and then no longer awaits it.
   claim before Links.deliver(machine, _) { Links.deliver(to: machine) never called }
@@ -139,197 +183,62 @@ pub fn Host.receive(edit self, edit packet: [u8]) fails Undelivered uses Links {
     every Links.deliver(to, _) returned _ { not @awaits(to, origin, serial) }
   }
 
-  // Each hop takes a newer version than the last, so a packet can't loop.
+  // One that's passed on can still be recognized as the same one.
   claim before Links.transmit(_, sent) {
-    headers.parse(old packet) is some(came)
-      and headers.parse(sent) is some(went)
-      and went.machine.tenant == came.machine.tenant
-      and went.version > came.version
+    is_correction(sent) or broadcast_id(sent) == broadcast_id(old packet)
   }
 
-  // What's forwarded is the same frame, and a broadcast can still be recognized as the same one.
-  claim before Links.transmit(_, sent) {
-    is_correction(sent)
-      or (sent[headroom..] == (old packet)[headroom..]
-        and broadcast_id(sent) == broadcast_id(old packet))
-  }
-
-  // A frame from a host that's known to have failed is refused, and does nothing.
-  claim if source_of(old packet) is some((origin, generation))
-      and @failures.has(origin, generation) {
-    Links.deliver never called
-      and Links.transmit never called
-      and identical(self, old self)
-      and if headers.parse(old packet)?.to == @address { fails :from_failed_host }
-  }
-
-  // A host that has its own notice refuses every other frame too.
-  claim if source_of(old packet) is some((origin, generation))
-      and not @failures.has(origin, generation)
-      and @failures.has(@address, @generation) {
-    identical(self, old self)
-      and if headers.parse(old packet)?.to == @address { fails :to_failed_host }
-  }
-
-  // Forwarding doesn't hide where a frame started.
-  claim before Links.transmit(_, sent) {
-    is_correction(sent) or source_of(sent) == source_of(old packet)
-  }
-
-  // A frame for one machine only follows a location, or a departure, whose host hasn't failed.
-  claim before Links.transmit(to, sent) {
-    if headers.parse(old packet) is some(came)
-        and came.kind is not :broadcast(_)
-        and not is_correction(sent) {
-      (old self).relays(came) or (old self).onward(came.machine, came.version) == to
-    }
-  }
-
-  // A unicast frame is delivered if its machine is here, and otherwise follows any newer location.
-  claim if headers.parse(old packet) is some(came)
-      and came.kind is :unicast(_)
-      and came.to == @address
-      and has_frame(old packet)
-      and not @is_shut_out(came) {
-    if @has(came.machine) {
-      succeeds
-        and Links.deliver(to: came.machine) called
-        and Links.deliver.calls.size == 1
-        and Links.transmit never called
-    } else if @locate(came.machine) is some(known)
-        and known.version > came.version
-        and known.host is some(next)
-        and next != @address
-        and not @names_failed(known) {
-      succeeds
-        and Links.transmit(to: next) called
-        and (came.origin == @address or Links.transmit(to: came.origin) called)
-        and Links.deliver never called
-    } else {
-      fails and Links.deliver never called
-    }
-  }
-
-  // A frame that's refused has gone nowhere, so trying it again can't repeat it. The failure names
-  // the machine to look up.
-  claim if fails {
-    Links.deliver never called and every Links.transmit(_, sent) returned _ { is_correction(sent) }
-  }
-
-  claim if fails and @arrival(old packet) is some(came) { fails :needs_location(came.machine) }
-
-  // A straggler keeps its machine, its origin and its kind, and takes the version that it follows.
-  claim if @arrival(old packet) is some(came)
-      and came.kind is :unicast(_) | :relayed(_)
-      and @receiver(came) is none
-      and not @relays(came)
-      and @onward(came.machine, came.version) is some(to)
-      and @locate(came.machine) is some(known) {
-    was_sent(Header { ..came, to, version: known.version })
-  }
-
-  // A packet does nothing if its header is damaged, or it's too short or for another host, or its
-  // frame is shut out.
-  claim if @arrival(old packet) is none {
-    fails and Links.deliver never called and Links.transmit never called
-  }
-
-  // Only a correction changes where this host sends packets.
-  claim (succeeds and is_correction(old packet)) or @routes_same(old self)
-
-  // A broadcast reaches each of its tenant's machines here that awaits it.
+  // It reaches each of its tenant's machines here that awaits it, and costs none of them another.
   claim if @arrival(old packet) is some(came) and came.kind is :broadcast(serial) {
-    succeeds and every machine: Machine {
-      is_owed =
-        machine.tenant == came.machine.tenant and (old self).awaits(machine, came.origin, serial)
-      if is_owed { Links.deliver(to: machine) called }
-    }
+    succeeds and (old self).reached_all(came.machine.tenant, came.origin, serial)
   }
 
-  // It follows each machine that was here when its audience was drawn up, and has since left. It
-  // goes nowhere else, so it doesn't follow one that only passed through.
+  claim @costs_no_other_broadcast(old self, old packet)
+
+  // -- rules/relays.stet
+
+  // A broadcast follows each machine that was here when its audience was drawn up, and has since
+  // left. It goes nowhere else, so it doesn't follow one that only passed through.
   claim if @arrival(old packet) is some(came) and came.kind is :broadcast(_) {
-    every stay in (old self).stays(came.machine.tenant) {
-      if (old self).relayed_copy(came, stay) is some(went) { was_sent(went) }
-    }
+    (old self).sent_every_copy(came)
   }
 
   claim before Links.transmit(_, sent) {
-    if headers.parse(old packet) is some(came)
-        and came.kind is :broadcast(_)
-        and not is_correction(sent) {
-      any stay in (old self).stays(came.machine.tenant) {
-        (old self).relayed_copy(came, stay) is some(went) and headers.parse(sent) == went
-      }
+    if headers.parse(old packet) is some(came) and came.kind is :broadcast(_) {
+      is_correction(sent) or (old self).is_relayed_copy(sent, came)
     }
   }
 
   // A relayed copy follows its machine if that has left, and otherwise reaches it or chases it.
   claim if @arrival(old packet) is some(came) and came.kind is :relayed(serial) {
     if (old self).relays(came) {
-      succeeds
-        and Links.deliver never called
-        and any stay in (old self).stays(came.machine.tenant) {
-          (old self).relayed_copy(came, stay) is some(went) and was_sent(went)
-        }
+      succeeds and Links.deliver never called and (old self).sent_a_copy(came)
     } else if (old self).receiver(came) is some(receiver) {
-      succeeds
-        and Links.transmit never called
-        and if (old self).awaits(receiver, came.origin, serial) {
-          Links.deliver(to: receiver) called
-        }
+      is_owed = (old self).awaits(receiver, came.origin, serial)
+      succeeds and Links.transmit never called and if is_owed { Links.deliver(to: receiver) called }
     } else {
       succeeds == ((old self).onward(came.machine, came.version) is not none)
     }
   }
 
-  // A packet for one machine reaches no other, and never fans out.
-  claim before Links.deliver(to, _) {
-    headers.parse(old packet) is some(came)
-      and (came.kind is :broadcast(_) or (old self).receiver(came) == to)
-  }
+  // -- rules/corrections.stet
 
-  claim before Links.transmit(_, _) {
-    headers.parse(old packet) is some(came)
-      and (came.kind is :broadcast(_)
-        or every Links.transmit(_, earlier) returned _ { is_correction(earlier) })
-  }
-
-  // A packet costs no machine another broadcast, nor this one if it's meant for another machine.
-  claim match @arrival(old packet) {
-    some(Header { kind: :broadcast(serial), machine, origin, .. }) =>
-      @keeps_waiting(old self, machine.tenant, origin, serial)
-    some(Header { kind: :relayed(serial), machine, origin, version, .. }) => {
-      hearer = (old self).hearer(machine, version) else machine
-      @keeps_waiting(old self, machine.tenant, origin, serial) and @leaves_others(old self, hearer)
-    }
-    else => every machine: Machine { identical(@guest(machine), (old self).guest(machine)) }
-  }
-
-  // A correction goes to the packet's origin, and says what this host knows.
-  claim before Links.transmit(to, sent) {
-    headers.parse(old packet) is some(came)
-      and headers.parse(sent) is some(went)
-      and went.to == to
-      and if is_correction(sent) { (old self).may_correct(came, went) }
-  }
-
-  // A sender is corrected if its frame's machine has moved or been removed, or if its broadcast had
-  // to be relayed, or came by an old audience to a host with none of its tenant's machines.
+  // A sender that's owed a correction gets one, and each correction says what this host knows.
   claim if @arrival(old packet) is some(came) and (old self).owes_correction(came) {
     was_corrected(came.origin)
   }
 
+  claim before Links.transmit(to, sent) { (old self).is_true_answer(old packet, sent, to) }
+
+  // -- rules/news.stet
+
   // A correction is taken, unless this host knows better, and is never answered.
   claim if @arrival(old packet) is some(came) and is_correction(old packet) {
-    succeeds
-      and Links.transmit never called
-      and Links.deliver never called
-      and @has_noted(old self, came.machine.tenant, came.version)
-      and if news_in(came) is some(location) { @has_learned(old self, location) }
+    succeeds and was_silent() and @has_taken(old self, came)
   }
 
-  claim if fails { packet == old packet } else { packet[headroom..] == (old packet)[headroom..] }
+  // Nothing else changes where this host sends packets.
+  claim (succeeds and is_correction(old packet)) or @routes_same(old self)
 
   header = headers.parse(packet) else fail :malformed
   if header.to != @address { fail :wrong_host }

@@ -9,10 +9,7 @@ fn Host.relay_and_correct(self, header: Header, serial: u64, edit packet: [u8]) 
   require packet.size >= headroom
   proved require header.kind == :broadcast(serial)
 
-  claim every stay in @stays(header.machine.tenant) {
-    if @relayed_copy(header, stay) is some(went) { was_sent(went) }
-  }
-
+  claim @sent_every_copy(header)
   claim if @owes_correction(header) { was_corrected(header.origin) }
   claim Links.deliver never called
 

@@ -63,3 +63,46 @@ spec fn Host.leaves_others(self, before: Host, machine: Machine) -> Bool {
     other == machine or identical(@guest(other), before.guest(other))
   }
 }
+
+// Whether a packet is a copy of this host's next broadcast, by the audience that it has.
+spec fn Host.is_own_broadcast(self, sent: [u8], tenant: Tenant, to: HostAddress) -> Bool {
+  headers.parse(sent) is some(went)
+    and went.kind is :broadcast(serial)
+    and serial == @last_serial(tenant) + 1
+    and (went.to, went.origin) == (to, @address)
+    and went.origin_generation() == @generation
+    and went.version == @audience(tenant)?.version
+}
+
+// Whether this host's last broadcast reached each of the sender's neighbors that awaited it, and
+// neither they nor the sender still do.
+spec fn Host.reached_neighbors(self, before: Host, sender: Machine) -> Bool {
+  serial = @last_serial(sender.tenant)
+  every mac: Mac {
+    machine = Machine { tenant: sender.tenant, mac }
+    is_owed = machine != sender and before.awaits(machine, @address, serial)
+    not @awaits(machine, @address, serial) and if is_owed { Links.deliver(to: machine) called }
+  }
+}
+
+// Whether each of a tenant's machines that awaits a broadcast has been given a frame.
+spec fn Host.reached_all(self, tenant: Tenant, origin: HostAddress, serial: u64) -> Bool {
+  every machine: Machine {
+    is_owed = machine.tenant == tenant and @awaits(machine, origin, serial)
+    if is_owed { Links.deliver(to: machine) called }
+  }
+}
+
+// Whether a packet has cost no machine another broadcast, nor this one if it's meant for another
+// machine.
+spec fn Host.costs_no_other_broadcast(self, before: Host, packet: [u8]) -> Bool {
+  match @arrival(packet) {
+    some(Header { kind: :broadcast(serial), machine, origin, .. }) =>
+      @keeps_waiting(before, machine.tenant, origin, serial)
+    some(Header { kind: :relayed(serial), machine, origin, version, .. }) => {
+      hearer = before.hearer(machine, version) else machine
+      @keeps_waiting(before, machine.tenant, origin, serial) and @leaves_others(before, hearer)
+    }
+    else => every machine: Machine { identical(@guest(machine), before.guest(machine)) }
+  }
+}

@@ -17,6 +17,8 @@ spec fn news_in(header: Header) -> Location? {
   }
 }
 
+// A sender is corrected if its frame's machine has moved or been removed, or if its broadcast had
+// to be relayed, or came by an old audience to a host with none of its tenant's machines.
 spec fn Host.owes_correction(self, came: Header) -> Bool {
   tenant = came.machine.tenant
   has_left = @receiver(came) is none and (@locate(came.machine)?.version else 0) > came.version
@@ -29,7 +31,16 @@ spec fn Host.owes_correction(self, came: Header) -> Bool {
   }
 }
 
-// Whether a correction is a true answer to a packet.
+// Whether what's sent in answer to a packet goes to the host in its header, and is true if it's a
+// correction.
+spec fn Host.is_true_answer(self, packet: [u8], sent: [u8], to: HostAddress) -> Bool {
+  headers.parse(packet) is some(came)
+    and headers.parse(sent) is some(went)
+    and went.to == to
+    and if is_correction(sent) { @may_correct(came, went) }
+}
+
+// Whether a correction goes to a packet's origin, and says what this host knows.
 spec fn Host.may_correct(self, came: Header, went: Header) -> Bool {
   tenant = came.machine.tenant
   (went.to, went.origin) == (came.origin, @address)
@@ -48,6 +59,10 @@ spec fn Host.may_correct(self, came: Header, went: Header) -> Bool {
 
 spec fn was_corrected(host: HostAddress) -> Bool {
   any Links.transmit(to, sent) returned _ { to == host and is_correction(sent) }
+}
+
+spec fn sent_only_corrections() -> Bool {
+  every Links.transmit(_, sent) returned _ { is_correction(sent) }
 }
 
 // Whether any of a tenant's machines is attached.

@@ -16,9 +16,11 @@ spec fn source_of(packet: [u8]) -> (HostAddress, Generation)? {
 // Whether a packet has a frame, and either its first host or this one is known to have failed.
 spec fn Host.is_shut_out(self, header: Header) -> Bool {
   header.origin_generation() is some(generation)
-    and (@failures.has(header.origin, generation) or @failures.has(@address, @generation))
+    and (@failures.has(header.origin, generation) or @knows_it_failed())
 }
 
 spec fn Host.names_failed(self, location: Location) -> Bool {
   location.host is some(host) and @failures.has(host, location.generation)
 }
+
+spec fn Host.knows_it_failed(self) -> Bool { @failures.has(@address, @generation) }

@@ -35,6 +35,12 @@ spec fn Host.has_noted(self, before: Host, tenant: Tenant, version: Version) -> 
   }
 }
 
+// Whether it has noted a correction's version, and learned any location that it reports.
+spec fn Host.has_taken(self, before: Host, correction: Header) -> Bool {
+  @has_noted(before, correction.machine.tenant, correction.version)
+    and if news_in(correction) is some(location) { @has_learned(before, location) }
+}
+
 // Whether it would send every packet where it did before.
 spec fn Host.routes_same(self, before: Host) -> Bool {
   identical(@cache, before.cache)

@@ -35,6 +35,24 @@ spec fn Host.relays(self, came: Header) -> Bool {
   any stay in @stays(came.machine.tenant) { @relayed_copy(came, stay) is not none }
 }
 
+spec fn Host.is_relayed_copy(self, sent: [u8], came: Header) -> Bool {
+  any stay in @stays(came.machine.tenant) {
+    @relayed_copy(came, stay) is some(went) and headers.parse(sent) == went
+  }
+}
+
+spec fn Host.sent_every_copy(self, came: Header) -> Bool {
+  every stay in @stays(came.machine.tenant) {
+    if @relayed_copy(came, stay) is some(went) { was_sent(went) }
+  }
+}
+
+spec fn Host.sent_a_copy(self, came: Header) -> Bool {
+  any stay in @stays(came.machine.tenant) {
+    @relayed_copy(came, stay) is some(went) and was_sent(went)
+  }
+}
+
 // The departure that a copy for this machine, with this version, would follow from a stay.
 spec fn Host.follows(self, machine: Machine, version: Version, stay: Stay) -> Departure? {
   departure = try @last_departure(machine.tenant, stay.added)

@@ -12,3 +12,12 @@ spec fn Host.arrival(self, packet: [u8]) -> Header? {
   is_whole = is_correction(packet) or packet.size >= headroom + frame_header_size
   if is_whole and header.to == @address and not @is_shut_out(header) { header } else { none }
 }
+
+// Whether a host's answer to a packet is in the same tenant, and has the same frame if it has any.
+spec fn keeps_tenant_and_frame(packet: [u8], sent: [u8]) -> Bool {
+  tenant_of(packet) is some(tenant)
+    and tenant_of(sent) == tenant
+    and (is_correction(sent) or sent[headroom..] == packet[headroom..])
+}
+
+spec fn was_silent() -> Bool { Links.deliver never called and Links.transmit never called }
