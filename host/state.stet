@@ -18,6 +18,46 @@ pub type Host {
   claim every tenant, segment in @segments {
     every mac, guest in segment.guests { guest.machine == Machine { tenant, mac } }
   }
+  // Only the calls in machines.stet change which machines are here, or by what addresses.
+  claim every pub method except [attach, detach, take_back, change_mac] {
+    @attached == old @attached and identical(@new_macs, old @new_macs)
+  }
+
+  // -- rules/failures.stet
+
+  // Only `learn_failure` changes which hosts are shut out.
+  claim every pub method except [learn_failure] { identical(@failures, old @failures) }
+  // A host that has its own notice delivers and transmits nothing.
+  claim every pub method {
+    if (old self).knows_it_failed() { was_silent() }
+  }
+
+  // -- rules/broadcasts.stet
+
+  // Its broadcasts have numbers that no other host at its address uses, and it never reuses one.
+  claim every _, segment in @segments { headers.generation_in(segment.last_serial) == @generation }
+  claim every pub method {
+    every tenant: Tenant { @last_serial(tenant) >= (old self).last_serial(tenant) }
+  }
+  // A machine that stays on this host never forgets a broadcast that it has heard.
+  claim every pub method { @remembers(old self) }
+  // What a host learns costs its machines no broadcast.
+  claim every pub method except [attach, detach, take_back, change_mac, send, receive] {
+    every machine: Machine { identical(@guest(machine), (old self).guest(machine)) }
+  }
+
+  // -- rules/relays.stet
+
+  // Only `attach`, `detach` and `take_back` change the record of the machines that left.
+  claim every pub method except [attach, detach, take_back] { @relays_same(old self) }
+  // A version only leads to the machine that it added or brought here.
+  claim every key, mac in @new_macs.macs {
+    @guest(Machine { tenant: key.0, mac }) is some(guest)
+      and (key.1 == guest.added or key.1 == guest.version)
+  }
+
+  // -- rules/corrections.stet
+
   // It knows of the move that ended each stay, so it has news for a sender who didn't.
   claim every tenant, segment in @segments {
     every stay in segment.trail.stays {
@@ -30,15 +70,9 @@ pub type Host {
       @cache.get(Machine { tenant, mac: left.mac }) is some(known) and known.version >= left.version
     }
   }
-  // A version only leads to the machine that it added or brought here.
-  claim every key, mac in @new_macs.macs {
-    @guest(Machine { tenant: key.0, mac }) is some(guest)
-      and (key.1 == guest.added or key.1 == guest.version)
-  }
-  // Its broadcasts have numbers that no other host at its address uses.
-  claim every _, segment in @segments { headers.generation_in(segment.last_serial) == @generation }
-  // A machine that stays on this host never forgets a broadcast that it has heard.
-  claim every pub method { @remembers(old self) }
+
+  // -- rules/news.stet
+
   // An older location never overwrites a newer one.
   claim every pub method { only_advanced(old @cache, @cache) }
   // Nor does an older audience, and a host never forgets that its audience is out of date.
@@ -57,28 +91,6 @@ pub type Host {
     every tenant: Tenant {
       if (old self).audience(tenant) is some(was) { @audience(tenant) == was }
     }
-  }
-  // Only `attach`, `detach` and `take_back` change the record of the machines that left.
-  claim every pub method except [attach, detach, take_back] { @relays_same(old self) }
-  // Only they and `change_mac` change which machines are here, or by what addresses.
-  claim every pub method except [attach, detach, take_back, change_mac] {
-    @attached == old @attached and identical(@new_macs, old @new_macs)
-  }
-  // What a host learns costs its machines no broadcast.
-  claim every pub method except [attach, detach, take_back, change_mac, send, receive] {
-    every machine: Machine { identical(@guest(machine), (old self).guest(machine)) }
-  }
-  // Only `learn_failure` changes which hosts are shut out.
-  claim every pub method except [learn_failure] { identical(@failures, old @failures) }
-  // A host that has its own notice delivers and transmits nothing.
-  claim every pub method {
-    if (old @failures).has(old @address, old @generation) {
-      Links.deliver never called and Links.transmit never called
-    }
-  }
-  // A broadcast's number is never used again.
-  claim every pub method {
-    every tenant: Tenant { @last_serial(tenant) >= (old self).last_serial(tenant) }
   }
 
 // The part of one tenant's network that's on one host.

@@ -1,5 +1,8 @@
 // A broadcast goes only to its audience, and reaches each machine that awaits it, once. A machine
 // awaits a broadcast until it has heard it, or given it up at `max_gaps`.
+//
+// Its claims are under this file's name in Host, `send` and `receive`, and on Guest, Heard and the
+// calls in host/machines.stet. The directory's are on `audience` and `finish`.
 
 part of overlay
 

@@ -1,5 +1,7 @@
 // Senders are corrected. A host that has newer news than a packet did tells the packet's origin
 // what it knows.
+//
+// Its claims are under this file's name in Host and `receive`.
 
 part of overlay
 

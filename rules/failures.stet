@@ -1,5 +1,10 @@
 // Failed hosts are shut out. A host that's told of a failure takes no frame that started on the
 // failed host, and sends it none. One that's told of its own failure is silent.
+//
+// Its claims are under this file's name in Host and `receive`, and on `Host.new`, `learn_failure`
+// and Failures. `send`'s `is_valid`, and the other rules' `onward`, `relayed_copy` and
+// `has_fresh_audience`, each leave out failed hosts. The directory's are on `declare_failed`,
+// `start_host` and `audience`.
 
 part of overlay
 

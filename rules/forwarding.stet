@@ -1,5 +1,7 @@
 // Frames follow their machines, and never loop. A frame for one machine is delivered if that's
 // here, and otherwise goes to where it was last known to be, by a newer version at each hop.
+//
+// Its claims are under this file's name in `send` and `receive`.
 
 part of overlay
 

@@ -1,5 +1,9 @@
 // Old news never wins. A host only replaces a location or an audience with a newer one, and keeps
 // each newer one that it's given.
+//
+// Its claims are under this file's name in Host and `receive`, and on LocationCache, `learn`,
+// `learn_version`, `learn_audience` and the calls in host/machines.stet. Directory claims that its
+// versions only rise.
 
 part of overlay
 

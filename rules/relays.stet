@@ -1,5 +1,8 @@
 // A broadcast follows the machines that have left. A host relays a copy after each one that was
 // placed there when the audience was drawn up, and that copy reaches no other machine.
+//
+// Its claims are under this file's name in Host and `receive`, and in host/machines.stet and
+// host/relays.stet. trail.stet explains how it works.
 
 part of overlay
 

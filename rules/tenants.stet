@@ -1,5 +1,8 @@
 // Tenants stay apart. A frame only reaches its own tenant, just as it was written, and a packet
 // whose header can't be trusted reaches nobody.
+//
+// Its claims are under this file's name in `send` and `receive`. header.stet's `write` claims that
+// a header reads back.
 
 part of overlay
 
