@@ -35,12 +35,8 @@ internal fn Guest.new(
   Guest { machine, added: version, named: version, host, generation, version, heard_from: Map() }
 }
 
-internal fn Guest.readdress(
-  edit self,
-  host: HostAddress,
-  generation: Generation,
-  version: Version,
-) {
+// Sets the host that it's on, or on its way to.
+internal fn Guest.place_on(edit self, host: HostAddress, generation: Generation, version: Version) {
   claim (@host, @generation, @version) == (host, generation, version) and @awaits_same(old self)
 
   @host = host

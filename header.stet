@@ -54,7 +54,15 @@ pub fn Header.origin_generation(self) -> Generation? {
   }
 }
 
+// A header's detail is the 8 bytes at 28. Any generation is in the first two.
 pub fn generation_in(detail: u64) -> Generation { Generation(detail >> 48) }
+fn detail_with(generation: Generation) -> u64 { u64(generation) << 48 }
+
+// A generation's broadcasts have the serial numbers after this one.
+pub fn serial_before_first(generation: Generation) -> u64 { detail_with(generation) }
+
+// Whether the next serial number would be another generation's.
+pub fn is_final_serial(serial: u64) -> Bool { serial % (1 << 48) == (1 << 48) - 1 }
 
 // Writes the header over the start of a packet.
 pub fn write(header: Header, edit packet: [u8]) {
@@ -64,10 +72,10 @@ pub fn write(header: Header, edit packet: [u8]) {
   claim parse(packet) == header
 
   (code, detail): (u64, u64) = match header.kind {
-    :unicast(generation) => (0x0100, u64(generation) << 48)
+    :unicast(generation) => (0x0100, detail_with(generation))
     :broadcast(serial) => (0x0101, serial)
     :relayed(serial) => (0x0102, serial)
-    :moved(host, generation) => (0x0103, (u64(generation) << 48) | u64(host))
+    :moved(host, generation) => (0x0103, detail_with(generation) | u64(host))
     :removed => (0x0104, 0)
     :outdated => (0x0105, 0)
   }

@@ -32,6 +32,13 @@ test "every frame has its origin's generation in the same two bytes" {
   expect written(header)[28..30] == [1, 2] and header.origin_generation() == 0x0102
 }
 
+test "a generation's serial numbers end where the next one's begin" {
+  start = serial_before_first(0x0102)
+  expect start == 0x0102_0000_0000_0000
+  expect is_final_serial(start - 1) and is_final_serial(u64.max_value())
+  expect not is_final_serial(start - 2) and not is_final_serial(start)
+}
+
 test "a header reads back, and the frame is left alone" (header: Header, frame: List<u8>) {
   var packet = List.filled(header_size, u8(0)) + frame
   write(header, edit packet)

@@ -34,8 +34,7 @@ fn Host.broadcast(edit self, sender: Machine, edit packet: [u8]) fails Undeliver
     fail :needs_audience(tenant)
   }
 
-  // One more would be the number of a replacement's broadcast.
-  if segment.last_serial % (1 << 48) == (1 << 48) - 1 { panic("2^48 broadcasts take years") }
+  if headers.is_final_serial(segment.last_serial) { panic("2^48 broadcasts take years") }
   serial = segment.last_serial + 1
   segment.last_serial = serial
 

@@ -137,7 +137,7 @@ pub fn Host.detach(edit self, next: Change) -> Guest? fails DetachError {
   // Nothing has to follow a machine that was removed.
   to = try next.host
   segment.trail.end_stay(guest, left: next.version)
-  guest.readdress(to, next.generation, next.version)
+  guest.place_on(to, next.generation, next.version)
   if to != @address { segment.trail.add_departure(guest) }
   guest
 }
@@ -196,17 +196,18 @@ pub fn Host.take_back(edit self, take guest: Guest) fails Refusal {
   claim identical(@cache, old @cache) and @leaves_others(old self, returning)
 
   Machine { tenant, mac } = guest.machine
+  has_own_notice = @has_own_notice()
   edit segment = @segments.get(tenant) else fail Refusal { guest, reason: :not_from_here }
   at = segment.trail.find_ended_at(guest.version)
     else fail Refusal { guest, reason: :not_from_here }
   if not @failures.has(guest.host, guest.generation) { fail Refusal { guest, reason: :no_notice } }
-  if @failures.has(@address, @generation) { fail Refusal { guest, reason: :own_notice } }
+  if has_own_notice { fail Refusal { guest, reason: :own_notice } }
   if segment.guests.has(mac) { fail Refusal { guest, reason: :address_attached } }
 
   // The host still knows of the move, as it would if it had looked the machine up.
   stay = segment.trail.resume_stay(at)
   segment.trail.remove_departure(guest)
-  guest.readdress(@address, @generation, stay.version)
+  guest.place_on(@address, @generation, stay.version)
   @new_macs.add(guest)
   @attached.add(guest.machine)
   segment.guests[mac] = guest

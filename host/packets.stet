@@ -92,7 +92,7 @@ pub fn Host.send(edit self, sender: Machine, edit packet: [u8]) fails Undelivere
 
   if not has_frame(packet) { fail :malformed }
   if not @has(sender) { fail :not_attached }
-  if @failures.has(@address, @generation) { fail :from_failed_host }
+  if @has_own_notice() { fail :from_failed_host }
   target = Machine { tenant: sender.tenant, mac: Mac(packet.load_be64(headroom) >> 16) }
   if target.mac.is_group() { return @broadcast(sender, edit packet) }
   if @has(target) { return Links.deliver(target, packet[headroom..]) }
@@ -245,7 +245,7 @@ pub fn Host.receive(edit self, edit packet: [u8]) fails Undelivered uses Links {
   Header { machine, origin, version, .. } = header
   if header.origin_generation() is some(generation) {
     if @failures.has(origin, generation) { fail :from_failed_host }
-    if @failures.has(@address, @generation) { fail :to_failed_host }
+    if @has_own_notice() { fail :to_failed_host }
   }
 
   match header.kind {

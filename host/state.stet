@@ -174,6 +174,9 @@ pub fn Host.learn_failure(edit self, notice: Notice) {
   @failures.learn(notice)
 }
 
+// Whether this host has been told that it has failed itself.
+fn Host.has_own_notice(self) -> Bool { @failures.has(@address, @generation) }
+
 fn Host.guest(self, machine: Machine) -> edit Guest? {
   edit segment = try @segments.get(machine.tenant)
   segment.guests.get(machine.mac)
@@ -187,6 +190,6 @@ fn segment_for(
 ) -> edit Segment {
   segments.get_or_insert_by(tenant, () => Segment {
     audience: Audience { tenant, hosts: [], version: 0 },
-    last_serial: u64(generation) << 48,
+    last_serial: headers.serial_before_first(generation),
   })
 }
