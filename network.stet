@@ -140,9 +140,7 @@ pub fn Network.fail_host(edit self, host: HostAddress) -> List<Machine> {
 }
 
 // Starts an empty host at an address whose host has failed, or that has had none.
-pub fn Network.replace_host(edit self, host: HostAddress) fails StartError {
-  @hosts[host] = Host(@directory.start_host(host), @host_options)
-}
+pub fn Network.replace_host(edit self, host: HostAddress) fails StartError { @start_host(host) }
 
 pub fn Network.host_of(self, machine: Machine) -> HostAddress? { @directory.locate(machine)?.host }
 
@@ -151,18 +149,15 @@ pub fn Network.send(edit self, sender: Machine, edit packet: [u8]) fails SendErr
   at = @host_of(sender) else fail :no_such_sender
   edit host = @hosts.get(at) else panic("a machine's host has joined")
   @wires.user = at
-  for is_first_try in [true, false] {
-    with Links = edit @wires { host.send(sender, edit packet) } catch e {
-      if is_first_try and look_up(e, @directory, edit host) { continue }
-      match e {
-        :needs_location(_) => fail :no_such_destination
-        :malformed => fail :too_short
-        :needs_audience(_) | :not_attached | :wrong_host | :from_failed_host | :to_failed_host =>
-          panic("the directory and the host agree")
-      }
+  with Links = edit @wires {
+    try_with_lookup(@directory, edit host, (edit it) => it.send(sender, edit packet))
+  } catch e {
+    match e {
+      :needs_location(_) => fail :no_such_destination
+      :malformed => fail :too_short
+      :needs_audience(_) | :not_attached | :wrong_host | :from_failed_host | :to_failed_host =>
+        panic("the directory and the host agree")
     }
-
-    return
   }
 }
 
@@ -171,17 +166,14 @@ pub fn Network.step(edit self) -> ignorable Bool {
   var arrival = @wires.next_arrival() else return false
   edit host = @hosts.get(arrival.to) else panic("packets go to hosts that are running")
   @wires.user = arrival.to
-  for is_first_try in [true, false] {
-    with Links = edit @wires { host.receive(edit arrival.packet) } catch e {
-      if is_first_try and look_up(e, @directory, edit host) { continue }
-      if e is not :needs_location(_) | :from_failed_host {
-        panic("these wires don't damage or misdirect packets")
-      }
-
-      @wires.traffic.dropped += 1
+  with Links = edit @wires {
+    try_with_lookup(@directory, edit host, (edit it) => it.receive(edit arrival.packet))
+  } catch e {
+    if e is not :needs_location(_) | :from_failed_host {
+      panic("these wires don't damage or misdirect packets")
     }
 
-    break
+    @wires.traffic.dropped += 1
   }
 
   true
@@ -201,10 +193,14 @@ fn Network.host(self, at: HostAddress) -> edit Host {
   @hosts.get(at) else panic("a machine's host has joined")
 }
 
+fn Network.start_host(edit self, at: HostAddress) fails StartError {
+  @hosts[at] = Host(@directory.start_host(at), @host_options)
+}
+
 fn Network.attach(edit self, take guest: Guest) {
   at = guest.host
   if not @hosts.has(at) {
-    @replace_host(at) catch _ { panic("the address has had no host") }
+    @start_host(at) catch _ { panic("the address has had no host") }
   }
 
   @host(at).attach(guest) catch _ { panic("the directory and the host agree") }
@@ -217,6 +213,15 @@ fn Network.hand_over(edit self, from: HostAddress, next: Change) {
   tenant = next.machine.tenant
   for host in @directory.finish(next) {
     @host(host).learn_version(tenant, @directory.version(tenant))
+  }
+}
+
+// Makes a call on a host. If that needs a lookup, it's answered, and the call is made once more.
+fn try_with_lookup(directory: Directory, edit host: Host, call: fn(edit Host) fails Undelivered)
+    fails Undelivered {
+  call(edit host) catch problem {
+    if not look_up(problem, directory, edit host) { fail problem }
+    call(edit host)
   }
 }
 
