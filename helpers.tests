@@ -16,6 +16,9 @@ pub Output is Links {
   fn deliver(edit self, to: Machine, frame: [u8]) { @frames.push((to, copy frame)) }
 }
 
+// A machine, and the host that it's on.
+pub type Place = (Machine, Int)
+
 // A host's address is its position in the list.
 pub data Rack { directory: Directory, hosts: List<Host>, output: Output }
 
@@ -38,6 +41,17 @@ pub fn Rack.announce(edit self, tenant: Tenant) {
 pub fn Rack.start(edit self, machine: Machine, host: Int) {
   @add(machine, host)
   @announce(machine.tenant)
+}
+
+// Starts a tenant's machines, which are in order of address. Each then sends the others a frame,
+// and broadcasts once unless it's told not to.
+pub fn Rack.start_tenant(edit self, places: [Place], broadcasts: Bool = true) {
+  for (machine, host) in places { @start(machine, host) }
+  for (sender, from) in places {
+    others = places.filter(((other, _)) => other != sender)
+    for place in others { expect @receivers(from, sender, place.0.mac) == [place] }
+    if broadcasts { expect @hearers(from, sender) == others }
+  }
 }
 
 pub fn Rack.move(edit self, machine: Machine, from: Int, to: Int) {
@@ -187,6 +201,36 @@ pub fn Rack.carry_with_lookups(edit self, at: Int) -> ignorable List<u8>? {
 
 pub fn Rack.settle(edit self) {
   while not @output.packets.is_empty() { @carry_with_lookups(0) }
+}
+
+// Carries every packet, none of which may be for the host `avoided`. Takes the frames that were
+// delivered, and returns those who got them, in order of address. If any had already been
+// delivered, `from` has to say on which host.
+pub fn Rack.arrivals(edit self, from: Int? = none, avoided: Int? = none) -> List<Place> {
+  var reached = List<Place>(), host = from
+  loop {
+    for (machine, _) in replace(edit @output.frames, []) {
+      reached.push((machine, host else panic("no frame should have been delivered yet")))
+    }
+
+    host = some(@waiting().first() else break)
+    expect host != avoided
+    @carry_with_lookups(0)
+  }
+
+  reached.sorted_by(((machine, _)) => machine.mac)
+}
+
+// Sends a frame from a host, and returns its arrivals.
+pub fn Rack.receivers(edit self, host: Int, sender: Machine, to: Mac) -> List<Place> {
+  expect @send_with_lookups(host, sender, to)
+  @arrivals(from: host)
+}
+
+// Broadcasts from a host, and returns the arrivals.
+pub fn Rack.hearers(edit self, host: Int, sender: Machine) -> List<Place> {
+  @broadcast_lazily(host, sender)
+  @arrivals(from: host)
 }
 
 // The host that each packet on the wires is going to.

@@ -28,23 +28,10 @@ fn Rack.recover(edit self, host: Int) {
   @announce(1)
 }
 
-// Carries every packet, and returns those who got a frame. A host that's down loses its packets.
-fn Rack.arrivals(edit self, is_down: Bool = false) -> List<Machine> {
-  loop {
-    @output.packets.retain(((to, _)) => not is_down or to != crashed)
-    if @output.packets.is_empty() { break }
-    @carry_with_lookups(0)
-  }
-
-  reached = @reached()
-  @output.frames.clear()
-  reached
-}
-
 test "after the steps, frames and broadcasts arrive without the crashed host" {
   var rack = before_crash()
   rack.recover(host: 4)
-  (sender, other) = each((red(1), red(2)), (blue(1), blue(2)))
+  (sender, other, host) = each((red(1), red(2), 4), (blue(1), blue(2), 3))
   if each(false, true) {
     expect rack.send_with_lookups(0, sender, to: 2)
   } else {
@@ -52,17 +39,21 @@ test "after the steps, frames and broadcasts arrive without the crashed host" {
   }
 
   expect not rack.waiting().has(crashed)
-  expect rack.arrivals(is_down: true) == [other]
+  expect rack.arrivals(avoided: crashed) == [(other, host)]
 }
 
 test "a host that isn't told loses frames until the replacement corrects it" {
   var rack = before_crash()
   rack.restart(crashed)
   rack.add(red(2), host: 4)
-  (sender, other) = each((red(1), red(2)), (blue(1), blue(2)))
-  for (is_down, reached) in [(true, 0), (false, 1), (true, 1)] {
+  (sender, other, host) = each((red(1), red(2), 4), (blue(1), blue(2), 3))
+  rack.send(0, sender, to: 2)
+  expect rack.waiting() == [crashed] and rack.reached() == []
+  rack.output.packets.clear()  // The replacement isn't on the wires yet.
+
+  for avoided in [none, some(crashed)] {
     rack.send(0, sender, to: 2)
-    expect rack.arrivals(is_down) == List.filled(reached, other)
+    expect rack.arrivals(avoided: avoided) == [(other, host)]
   }
 }
 
@@ -75,19 +66,19 @@ test "a machine that had left the crashed host misses broadcasts until their hos
 
   rack.hosts[0].learn_failure(notice)
   rack.broadcast_lazily(0, blue(1))
-  expect rack.arrivals() == [blue(2)]
+  expect rack.arrivals() == [(blue(2), 3)]
 }
 
 test "the replacement's broadcasts are heard, but not a late one from before the crash" {
   var rack = before_crash()
   rack.broadcast(crashed, red(2))
-  expect rack.arrivals() == [red(1)]
+  expect rack.arrivals() == [(red(1), 0)]
   rack.broadcast(crashed, red(2))
   late = rack.output.packets.remove(0)
 
   rack.recover(host: crashed)
   rack.broadcast_lazily(crashed, red(2))
-  expect rack.arrivals() == [red(1)]
+  expect rack.arrivals() == [(red(1), 0)]
   rack.output.packets = [late]
   expect rack.carry(0) fails :from_failed_host
   expect rack.arrivals() == []
@@ -104,10 +95,10 @@ test "a late correction can name the crashed host, but sends no frame there" {
   expect rack.waiting() == [0]
 
   rack.recover(host: 4)
-  expect rack.arrivals(is_down: true) == [red(3)]
+  expect rack.arrivals(from: crashed, avoided: crashed) == [(red(3), crashed)]
   expect rack.hosts[0].locate(red(3))?.host == crashed
   expect rack.send_with_lookups(0, red(1), to: 3)
-  expect rack.waiting() == [3] and rack.arrivals() == [red(3)]
+  expect rack.waiting() == [3] and rack.arrivals() == [(red(3), 3)]
 }
 
 test "finishing a removal that was already recorded spares a new machine with that address" {
@@ -121,7 +112,7 @@ test "finishing a removal that was already recorded spares a new machine with th
   rack.finish(removal)
   expect rack.send_with_lookups(0, red(1), to: 2)
   rack.broadcast_lazily(0, red(1))
-  expect rack.waiting() == [4, 4] and rack.arrivals() == [red(2), red(2)]
+  expect rack.waiting() == [4, 4] and rack.arrivals() == [(red(2), 4), (red(2), 4)]
 }
 
 test "a replacement that a machine never reached gets its broadcasts until their host is told" {
@@ -134,7 +125,7 @@ test "a replacement that a machine never reached gets its broadcasts until their
   rack.replace_host(crashed)
   for _ in 0..2 {
     rack.broadcast_lazily(0, red(0))
-    expect rack.waiting() == [1, crashed] and rack.arrivals() == [red(1)]
+    expect rack.waiting() == [1, crashed] and rack.arrivals() == [(red(1), 1)]
   }
 
   rack.hosts[0].learn_failure(notice)
@@ -168,5 +159,6 @@ test "stragglers and corrections lead to a replacement, with no lookup" {
   rack.move(blue(2), from: 3, to: crashed)
   for host in [3, crashed, 0] { rack.carry(host) }
   rack.send(0, blue(1), to: 2)
-  expect rack.waiting() == [crashed] and rack.arrivals() == [blue(2), blue(2)]
+  expect rack.waiting() == [crashed]
+    and rack.arrivals(from: crashed) == [(blue(2), crashed), (blue(2), crashed)]
 }

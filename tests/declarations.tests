@@ -2,7 +2,7 @@
 
 import overlay { Declaration, Generation, Links }
 import ../helpers { Output }
-import ./trio { a, b, c, hearers, receivers, running_trio }
+import ./scenes { a, b, c, running_trio }
 
 test "a late report of a crash spares the replacement" {
   var rack = running_trio()
@@ -15,8 +15,8 @@ test "a late report of a crash spares the replacement" {
   expect rack.directory.version(7) == version and rack.directory.locate(b)?.host == 1
 
   for edit host in rack.hosts { host.learn_failure(notice) }
-  expect receivers(edit rack, 0, a, to: 2) == [(b, 1)] and hearers(edit rack, 0, a) == [(b, 1)]
-  expect receivers(edit rack, 1, b, to: 1) == [(a, 0)] and hearers(edit rack, 1, b) == [(a, 0)]
+  expect rack.receivers(0, a, to: 2) == [(b, 1)] and rack.hearers(0, a) == [(b, 1)]
+  expect rack.receivers(1, b, to: 1) == [(a, 0)] and rack.hearers(1, b) == [(a, 0)]
 
   Declaration { lost, in_doubt, .. } = rack.fail_host(1)
   expect lost == [b] and in_doubt == []
@@ -26,7 +26,7 @@ test "a replacement can't be declared before it starts, and an earlier host's re
   var rack = running_trio()
   version = rack.directory.version(7)
   expect rack.directory.declare_failed(1, 1) fails :not_started
-  expect rack.directory.version(7) == version and receivers(edit rack, 0, a, to: 2) == [(b, 1)]
+  expect rack.directory.version(7) == version and rack.receivers(0, a, to: 2) == [(b, 1)]
 
   rack.fail_host(1)
   expect rack.directory.declare_failed(1, 1) fails :not_started
@@ -36,7 +36,7 @@ test "a replacement can't be declared before it starts, and an earlier host's re
   rack.start(b, host: 1)
   expect rack.directory.declare_failed(1, Generation(each(0, 1)))
     == Declaration { lost: [], in_doubt: [], notice }
-  expect receivers(edit rack, 0, a, to: 2) == [(b, 1)]
+  expect rack.receivers(0, a, to: 2) == [(b, 1)]
 }
 
 test "a host that has its own notice refuses an untold host's frame and broadcast" {
@@ -50,7 +50,7 @@ test "a host that has its own notice refuses an untold host's frame and broadcas
 
   rack.fail_host(1)
   rack.start(b, host: 2)
-  expect receivers(edit rack, 0, a, to: 2) == [(b, 2)]
+  expect rack.receivers(0, a, to: 2) == [(b, 2)]
 }
 
 test "nor does it forward, relay or correct, even if it was given its replacement's notice" {

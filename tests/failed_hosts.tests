@@ -1,55 +1,14 @@
 // Declaring a host failed, telling the others, and replacing it.
 
 import overlay { Declaration, Host, Machine, Tenant, Version }
-import ../helpers { Output, Rack }
-
-const a = Machine { tenant: 7, mac: 0xa }
-const b = Machine { tenant: 7, mac: 0xb }
-const c = Machine { tenant: 7, mac: 0xc }
-const d = Machine { tenant: 9, mac: 0xd }
-const e = Machine { tenant: 9, mac: 0xe }
-const x = Machine { tenant: 8, mac: 0xa }
-const y = Machine { tenant: 8, mac: 0xb }
+import ../helpers { Output, Rack, red }
+import ./scenes { a, b, c, x, y }
 
 fn before_failure() -> Rack {
   var rack = Rack(4)
   rack.start_tenant([(a, 0), (b, 1), (c, 2)])
   rack.start_tenant([(x, 1), (y, 2)])
   rack
-}
-
-// Each machine sends the others a frame, and broadcasts once.
-fn Rack.start_tenant(edit self, places: [(Machine, Int)]) {
-  for (machine, host) in places { @start(machine, host) }
-  for (sender, host) in places {
-    for (other, _) in places {
-      if other != sender { expect @receivers(host, sender, other) == [other] }
-    }
-
-    expect @hearers(host, sender).size == places.size - 1
-  }
-}
-
-// Carries every packet, and returns those who got a frame, in order of address.
-fn Rack.arrivals(edit self, avoided: Int? = none) -> List<Machine> {
-  while @waiting().first() is some(host) {
-    expect host != avoided
-    @carry_with_lookups(0)
-  }
-
-  reached = @reached().sorted_by(machine => machine.mac)
-  @output.frames.clear()
-  reached
-}
-
-fn Rack.receivers(edit self, host: Int, sender: Machine, target: Machine) -> List<Machine> {
-  expect @send_with_lookups(host, sender, target.mac)
-  @arrivals()
-}
-
-fn Rack.hearers(edit self, host: Int, sender: Machine) -> List<Machine> {
-  @broadcast_lazily(host, sender)
-  @arrivals()
 }
 
 fn Rack.audience(self, tenant: Tenant) -> List<Int> {
@@ -70,7 +29,7 @@ test "a failed host's machines are lost, nothing goes there, and they can start 
   expect not rack.send_with_lookups(0, a, b.mac)
   expect rack.waiting() == [] and rack.directory.locate(b) is none
   rack.broadcast_lazily(0, a)
-  expect rack.waiting() == [2] and rack.arrivals() == [c]
+  expect rack.waiting() == [2] and rack.arrivals() == [(c, 2)]
 
   rack.start(b, host: 3)
   for _ in 0..5 { expect rack.send_with_lookups(0, a, b.mac) }
@@ -81,20 +40,21 @@ test "a failed host's machines are lost, nothing goes there, and they can start 
 
 test "a machine that had passed through the failed host is still reached" {
   var rack = before_failure()
-  rack.start_tenant([(d, 0), (e, 2)])
-  rack.move(e, from: 2, to: 1)
-  rack.move(e, from: 1, to: 3)
+  (sender, mover) = (red(1), red(2))
+  rack.start_tenant([(sender, 0), (mover, 2)])
+  rack.move(mover, from: 2, to: 1)
+  rack.move(mover, from: 1, to: 3)
   Declaration { lost, in_doubt, .. } = rack.fail_host(1)
   expect lost == [b, x] and in_doubt == []
 
   for is_broadcast in each([true, false], [false, true]) {
     if is_broadcast {
-      rack.broadcast_lazily(0, d)
+      rack.broadcast_lazily(0, sender)
     } else {
-      expect rack.send_with_lookups(0, d, e.mac)
+      expect rack.send_with_lookups(0, sender, mover.mac)
     }
 
-    expect rack.arrivals(avoided: 1) == [e]
+    expect rack.arrivals(avoided: 1) == [(mover, 3)]
   }
 }
 
@@ -107,7 +67,7 @@ test "a late correction and old answers send nothing to the failed host" {
   audience = rack.directory.audience(7)
   expect rack.fail_host(1).lost == [b, c, x]
 
-  expect rack.waiting() == [0] and rack.arrivals() == [c]
+  expect rack.waiting() == [0] and rack.arrivals(from: 1) == [(c, 1)]
   rack.hosts[0].learn(location)
   rack.hosts[0].learn_audience(audience)
   for target in [b, c] { expect not rack.send_with_lookups(0, a, target.mac) }
@@ -115,7 +75,7 @@ test "a late correction and old answers send nothing to the failed host" {
   expect rack.arrivals(avoided: 1) == []
 
   rack.start(c, host: 3)
-  expect rack.receivers(0, a, c) == [c]
+  expect rack.receivers(0, a, c.mac) == [(c, 3)]
 }
 
 test "a failed host's frames are refused, whenever they were sent and even once it's replaced" {
@@ -173,7 +133,7 @@ test "a failed host that's given its own notice sends nothing, even to its own m
 
 test "a replacement is heard from its first frame, and no earlier notice shuts it out" {
   var rack = before_failure()
-  for _ in 0..100 { expect rack.hearers(1, b) == [a, c] }
+  for _ in 0..100 { expect rack.hearers(1, b) == [(a, 0), (c, 2)] }
   first = rack.fail_host(1).notice
   versions = rack.versions()
   expect rack.directory.add(b, 1) fails :host_failed
@@ -182,7 +142,7 @@ test "a replacement is heard from its first frame, and no earlier notice shuts i
 
   rack.replace_host(1)
   rack.start(b, host: 1)
-  for _ in 0..3 { expect rack.hearers(1, b) == [a, c] }
+  for _ in 0..3 { expect rack.hearers(1, b) == [(a, 0), (c, 2)] }
 
   second = rack.fail_host(1).notice
   rack.replace_host(1)
@@ -191,8 +151,8 @@ test "a replacement is heard from its first frame, and no earlier notice shuts i
     for notice in [second, first] { host.learn_failure(notice) }
   }
 
-  expect rack.receivers(0, a, b) == [b] and rack.receivers(1, b, a) == [a]
-  expect rack.hearers(0, a) == [b, c] and rack.hearers(1, b) == [a, c]
+  expect rack.receivers(0, a, b.mac) == [(b, 1)] and rack.receivers(1, b, a.mac) == [(a, 0)]
+  expect rack.hearers(0, a) == [(b, 1), (c, 2)] and rack.hearers(1, b) == [(a, 0), (c, 2)]
 }
 
 test "machines that were moving from or to the failed host are in doubt, and can be settled" {
@@ -201,7 +161,7 @@ test "machines that were moving from or to the failed host are in doubt, and can
   doomed = rack.directory.move(c, 1)
   Declaration { lost, in_doubt, .. } = rack.fail_host(1)
   expect lost == [x] and in_doubt == [b, c] and rack.audience(7) == [0, 2, 3]
-  expect rack.hearers(0, a) == [c] and rack.hosts[2].has(c)
+  expect rack.hearers(0, a) == [(c, 2)] and rack.hosts[2].has(c)
 
   expect rack.hosts[2].detach(doomed) fails :host_failed
   rack.replace_host(1)
@@ -210,9 +170,12 @@ test "machines that were moving from or to the failed host are in doubt, and can
   rack.finish(rack.directory.remove(b))
   rack.start(b, host: 3)
 
-  for target in [b, c] { expect rack.receivers(0, a, target) == [target] }
+  for (target, host) in [(b, 3), (c, 2)] {
+    expect rack.receivers(0, a, target.mac) == [(target, host)]
+  }
+
   rack.broadcast_lazily(0, a)
-  expect rack.waiting().sorted() == [2, 3] and rack.arrivals() == [b, c]
+  expect rack.waiting().sorted() == [2, 3] and rack.arrivals() == [(b, 3), (c, 2)]
 }
 
 test "a machine whose removal was recorded isn't lost, and nor is a new one with its address" {
@@ -221,7 +184,7 @@ test "a machine whose removal was recorded isn't lost, and nor is a new one with
   rack.start(b, host: 3)
   Declaration { lost, in_doubt, .. } = rack.fail_host(1)
   expect lost == [x] and in_doubt == []
-  expect rack.receivers(0, a, b) == [b] and rack.hearers(0, a) == [b, c]
+  expect rack.receivers(0, a, b.mac) == [(b, 3)] and rack.hearers(0, a) == [(b, 3), (c, 2)]
 
   answers = (rack.directory.locate(b), rack.directory.audience(7))
   expect rack.directory.finish(removal) == []

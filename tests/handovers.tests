@@ -2,11 +2,7 @@
 
 import overlay { Guest, Machine, RefusalReason }
 import ../helpers { Rack }
-import ./trio { a, arrivals, b, c, hearers, receivers, running_trio }
-
-// Whichever of the tenant's machines has the address.
-const two = Machine { tenant: 7, mac: 2 }
-const nine = Machine { tenant: 7, mac: 9 }
+import ./scenes { a, b, c, nine, running_trio, two }
 
 fn Rack.refused(edit self, host: Int, take guest: Guest, reason: RefusalReason) -> Guest {
   @hosts[host].attach(guest) catch refusal {
@@ -34,14 +30,14 @@ test "a moving machine waits until its address's last owner has taken a new one"
   var guest = rack.hosts[0].detach(next) else panic("it was moved")
   guest = rack.refused(1, guest, :address_attached)
   guest = rack.refused(3, guest, :wrong_host)
-  expect receivers(edit rack, 1, c, to: 2) == [(b, 1)]
+  expect rack.receivers(1, c, to: 2) == [(b, 1)]
 
   // This only succeeds if it's still B that has the address.
   rack.hosts[1].change_mac(change)
   rack.hosts[1].attach(guest)
   rack.finish(next)
-  expect receivers(edit rack, 1, c, to: 2) == [(two, 1)]
-  expect receivers(edit rack, 1, c, to: 9) == [(nine, 1)]
+  expect rack.receivers(1, c, to: 2) == [(two, 1)]
+  expect rack.receivers(1, c, to: 9) == [(nine, 1)]
 }
 
 test "a new machine waits until a removed one with its address is detached" {
@@ -49,12 +45,12 @@ test "a new machine waits until a removed one with its address is detached" {
   removal = rack.directory.remove(b)
   var guest = rack.directory.add(two, 1)
   guest = rack.refused(1, guest, :address_attached)
-  expect receivers(edit rack, 0, a, to: 2) == [(b, 1)]
+  expect rack.receivers(0, a, to: 2) == [(b, 1)]
 
   // This only succeeds if it's still B that has the address.
   rack.hand_over(1, removal)
   rack.hosts[1].attach(guest)
-  expect receivers(edit rack, 0, a, to: 2) == [(two, 1)]
+  expect rack.receivers(0, a, to: 2) == [(two, 1)]
 }
 
 test "a Guest for another host or generation is refused for that, even if its address is attached" {
@@ -72,7 +68,7 @@ fn taken_back() -> Rack {
   var rack = running_trio()
   rack.broadcast_lazily(0, a)
   kept = rack.output.packets[0]
-  expect arrivals(edit rack, from: 0) == [(b, 1), (c, 1)]
+  expect rack.arrivals(from: 0) == [(b, 1), (c, 1)]
 
   doomed = rack.directory.move(b, 2)
   if each(true, false) { rack.declare(2) }
@@ -84,8 +80,8 @@ fn taken_back() -> Rack {
   rack.hosts[1].take_back(guest)
 
   rack.output.packets.push(kept)
-  expect arrivals(edit rack, from: 0, avoided: 2) == []
-  expect hearers(edit rack, 0, a) == [(b, 1), (c, 1)]
+  expect rack.arrivals(from: 0, avoided: 2) == []
+  expect rack.hearers(0, a) == [(b, 1), (c, 1)]
   rack
 }
 
@@ -95,11 +91,11 @@ test "a machine whose destination failed is taken back, and then stays or is sen
   rack.move(b, from: 1, to: host)
   for _ in 0..3 {
     rack.broadcast_lazily(0, a)
-    expect arrivals(edit rack, from: 0, avoided: 2) == [(b, host), (c, 1)]
+    expect rack.arrivals(from: 0, avoided: 2) == [(b, host), (c, 1)]
   }
 
   expect rack.send_with_lookups(0, a, to: 2)
-  expect arrivals(edit rack, from: 0, avoided: 2) == [(b, host)]
+  expect rack.arrivals(from: 0, avoided: 2) == [(b, host)]
 }
 
 test "a machine isn't taken back unless its host knows that the destination failed" {
@@ -115,7 +111,7 @@ test "a machine isn't taken back unless its host knows that the destination fail
   guest = rack.refused_back(1, rack.hosts[1].detach(next) else panic("it was moved"), :no_notice)
   rack.hosts[2].attach(guest)
   rack.finish(next)
-  expect hearers(edit rack, 0, a) == [(b, 2), (c, 1)]
+  expect rack.hearers(0, a) == [(b, 2), (c, 1)]
 }
 
 test "neither a failed host nor its replacement takes a machine back, and it can be removed" {
@@ -130,7 +126,7 @@ test "neither a failed host nor its replacement takes a machine back, and it can
 
   rack.finish(rack.directory.remove(b))
   rack.start(b, host: 3)
-  expect hearers(edit rack, 0, a) == [(b, 3)]
+  expect rack.hearers(0, a) == [(b, 3)]
 }
 
 test "no host takes back a new machine, or one that left it by an earlier move" {
@@ -153,7 +149,7 @@ test "a machine isn't taken back while another has its address there" {
 
   rack.move(two, from: 1, to: 3)
   rack.hosts[1].take_back(guest)
-  expect hearers(edit rack, 0, a) == [(b, 1), (two, 3), (c, 1)]
+  expect rack.hearers(0, a) == [(b, 1), (two, 3), (c, 1)]
 }
 
 test "one that's taken back follows any move that was recorded meanwhile, but not the failed one" {
@@ -167,9 +163,9 @@ test "one that's taken back follows any move that was recorded meanwhile, but no
   expect rack.hosts[1].detach(doomed) fails :host_failed
 
   rack.hand_over(1, overtaken)
-  expect hearers(edit rack, 0, a) == [(b, 3), (c, 1)]
+  expect rack.hearers(0, a) == [(b, 3), (c, 1)]
   rack.hand_over(3, called_off)
-  expect receivers(edit rack, 0, a, to: 2) == [(b, 1)]
+  expect rack.receivers(0, a, to: 2) == [(b, 1)]
 }
 
 test "a broadcast that's relayed by its old address finds it, and follows it on" {
@@ -184,5 +180,5 @@ test "a broadcast that's relayed by its old address finds it, and follows it on"
 
   host = each(3, 0)
   if host != 3 { rack.move(nine, from: 3, to: host) }
-  expect arrivals(edit rack, from: 0, avoided: 2) == [(c, 1), (nine, host)]
+  expect rack.arrivals(from: 0, avoided: 2) == [(c, 1), (nine, host)]
 }

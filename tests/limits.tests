@@ -7,7 +7,7 @@ import overlay {
 }
 import overlay/network { Faults, Network }
 import ../helpers { Output, Rack, frame_from, red }
-import ./trio { a, b, c, running_trio }
+import ./scenes { a, b, c, running_trio }
 
 // Machine 1 is on host 0, and machine 2 is on host 1.
 fn pair() -> Rack {

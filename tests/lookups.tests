@@ -6,9 +6,7 @@ import overlay {
 }
 import random
 import ../helpers { Rack }
-import ./trio { a, running_trio }
-
-const d = Machine { tenant: 7, mac: 4 }
+import ./scenes { a, d, running_trio }
 
 // One of A's frames for D, at a host that has to send it or receive it.
 data Frame { host: Int, is_from_wire: Bool, packet: List<u8> }

@@ -2,47 +2,14 @@
 
 import overlay { Declaration, Mac, Machine, everyone }
 import ../helpers { Rack }
+import ./scenes { a, b, c, nine, two, y, z }
 
-const a = Machine { tenant: 7, mac: 1 }
-const b = Machine { tenant: 7, mac: 2 }
-const c = Machine { tenant: 7, mac: 3 }
-const x = Machine { tenant: 8, mac: 2 }
-const y = Machine { tenant: 8, mac: 9 }
-
-// Whichever of tenant 7's machines has the address.
-const two = Machine { tenant: 7, mac: 2 }
-const nine = Machine { tenant: 7, mac: 9 }
-
-// Each machine has sent its tenant's others a frame.
+// Y has B's address, and Z has the one that B will take.
 fn before_change() -> Rack {
   var rack = Rack(4)
-  places = [(a, 0), (b, 1), (c, 2), (x, 1), (y, 2)]
-  for (machine, host) in places { rack.start(machine, host) }
-  for (sender, from) in places {
-    for (other, host) in places {
-      if other.tenant != sender.tenant or other == sender { continue }
-      expect rack.receivers(from, sender, other.mac) == [(other, host)]
-    }
-  }
-
+  rack.start_tenant([(a, 0), (b, 1), (c, 2)], broadcasts: false)
+  rack.start_tenant([(y, 1), (z, 2)], broadcasts: false)
   rack
-}
-
-// Carries every packet, and returns those who got a frame with their hosts, in order of address.
-fn Rack.arrivals(edit self) -> List<(Machine, Int)> {
-  var arrivals = List<(Machine, Int)>()
-  expect @reached() == []
-  while @waiting().first() is some(host) {
-    @carry_with_lookups(0)
-    for (machine, _) in replace(edit @output.frames, []) { arrivals.push((machine, host)) }
-  }
-
-  arrivals.sorted_by(((machine, _)) => machine.mac)
-}
-
-fn Rack.receivers(edit self, host: Int, sender: Machine, to: Mac) -> List<(Machine, Int)> {
-  expect @send_with_lookups(host, sender, to)
-  @arrivals()
 }
 
 test "a machine gets frames and sends by its new address, and no other tenant notices" {
@@ -54,7 +21,7 @@ test "a machine gets frames and sends by its new address, and no other tenant no
   expect rack.receivers(0, a, to: 9) == [(nine, 1)]
   expect rack.receivers(1, nine, to: 1) == [(a, 0)]
   expect rack.send(1, two, to: 1) fails :not_attached
-  expect rack.receivers(2, y, to: 2) == [(x, 1)] and rack.directory.version(8) == version
+  expect rack.receivers(2, z, to: 2) == [(y, 1)] and rack.directory.version(8) == version
 }
 
 test "the old address is treated like a removed machine's, and is free" {
@@ -138,7 +105,7 @@ test "a machine whose host fails first is lost under its new address" {
   var rack = before_change()
   _ = rack.directory.change_mac(b, 9)
   Declaration { lost, in_doubt, .. } = rack.fail_host(1)
-  expect lost == [nine, x] and in_doubt == []
+  expect lost == [nine, y] and in_doubt == []
 }
 
 test "a change isn't carried out for another machine that has taken the old address" {

@@ -2,11 +2,7 @@
 
 import overlay { Change, Machine }
 import ../helpers { Rack }
-
-const a = Machine { tenant: 7, mac: 0xa }
-const b = Machine { tenant: 7, mac: 0xb }
-const c = Machine { tenant: 7, mac: 0xc }
-const d = Machine { tenant: 7, mac: 0xd }
+import ./scenes { a, b, c, d }
 
 // Starts A on host 0 and B on host 1, and records B's move to host 2 without carrying it out.
 fn Rack.plan_move(edit self) -> ignorable Change {
@@ -15,21 +11,12 @@ fn Rack.plan_move(edit self) -> ignorable Change {
   @directory.move(b, 2)
 }
 
-// Broadcasts, carries every packet, and returns those who heard it, in order of address.
-fn Rack.hearers(edit self, host: Int, sender: Machine) -> List<Machine> {
-  earlier = @output.frames.size
-  @broadcast_lazily(host, sender)
-  @settle()
-  @reached()[earlier..].sorted_by(machine => machine.mac)
-}
-
 test "a machine that's about to move hears a broadcast on its old host, and not again" {
   var rack = Rack()
   next = rack.plan_move()
-  expect rack.hearers(0, a) == [b] and rack.hosts[1].has(b)
+  expect rack.hearers(0, a) == [(b, 1)] and rack.hosts[1].has(b)
   rack.hand_over(1, next)
-  rack.settle()
-  expect rack.reached() == [b]
+  expect rack.arrivals() == []
 }
 
 test "it hears each broadcast once on wires that repeat, and another tenant hears none" {
@@ -53,17 +40,17 @@ test "it hears each broadcast once on wires that repeat, and another tenant hear
 test "a machine that's about to move reaches a new machine, and hears it" {
   var rack = Rack()
   rack.plan_move()
-  expect rack.hearers(1, b) == [a]
+  expect rack.hearers(1, b) == [(a, 0)]
   rack.start(d, host: 3)
-  expect rack.hearers(1, b) == [a, d]
-  expect rack.hearers(3, d) == [a, b]
+  expect rack.hearers(1, b) == [(a, 0), (d, 3)]
+  expect rack.hearers(3, d) == [(a, 0), (b, 1)]
 }
 
 test "a machine whose removal is recorded hears broadcasts until it's detached" {
   var rack = Rack()
   rack.plan_move()
   removal = rack.directory.remove(b)
-  expect rack.hearers(0, a) == [b]
+  expect rack.hearers(0, a) == [(b, 1)]
   rack.hand_over(1, removal)
   expect rack.hearers(0, a) == []
 }
@@ -72,18 +59,18 @@ test "a broadcast is relayed to where a machine went, and not to where it's abou
   var rack = Rack()
   next = rack.plan_move()
   rack.hand_over(1, next)
-  expect rack.hearers(0, a) == [b]
+  expect rack.hearers(0, a) == [(b, 2)]
   rack.move(b, from: 2, to: 3)
   rack.move(b, from: 3, to: 4)
   rack.hosts[each(2, 3)].learn(rack.directory.move(b, 1).location())
-  expect rack.hearers(0, a) == [b]
+  expect rack.hearers(0, a) == [(b, 4)]
 }
 
 test "a broadcast is relayed past a new machine that has taken a running one's address" {
   var rack = Rack()
   next = rack.plan_move()
   rack.hand_over(1, next)
-  expect rack.hearers(0, a) == [b]
+  expect rack.hearers(0, a) == [(b, 2)]
   rack.move(b, from: 2, to: 3)
   rack.move(b, from: 3, to: 4)
   rack.broadcast_lazily(0, a)
@@ -102,22 +89,22 @@ test "a broadcast is relayed past a new machine that has taken a running one's a
 test "after a move is called off, finished or sent elsewhere, only its last host gets broadcasts" {
   var rack = Rack()
   next = rack.plan_move()
-  expect rack.hearers(0, a) == [b]
+  expect rack.hearers(0, a) == [(b, 1)]
   host = each(1, 2, 3)
   if host == 2 { rack.hand_over(1, next) } else { rack.move(b, from: 1, to: host) }
-  for _ in 0..99 { expect rack.hearers(0, a) == [b] }
+  for _ in 0..99 { expect rack.hearers(0, a) == [(b, host)] }
 
   rack.broadcast_lazily(0, a)
   expect rack.waiting() == [host]
   rack.carry(host)
-  expect rack.waiting() == [] and rack.reached() == List.filled(101, b)
+  expect rack.waiting() == [] and rack.reached() == [b]
 }
 
 test "after a moving machine is removed, neither of its hosts goes on getting broadcasts" {
   var rack = Rack()
   rack.plan_move()
   removal = rack.directory.remove(b)
-  expect rack.hearers(0, a) == [b]
+  expect rack.hearers(0, a) == [(b, 1)]
   rack.hand_over(1, removal)
   expect rack.hearers(0, a) == []
   rack.broadcast_lazily(0, a)
