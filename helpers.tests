@@ -1,8 +1,8 @@
 // A few hosts whose packets a test carries by hand, in the order that it chooses.
 
 import ./overlay {
-  Change, Declaration, Directory, Guest, Host, HostAddress, Links, Mac, MacChange, Machine, Tenant,
-  everyone, headroom, new_packet,
+  Change, Declaration, Directory, Guest, Host, HostAddress, Links, Mac, MacChange, Machine, Refusal,
+  Tenant, everyone, headroom, new_packet,
 }
 
 // What the hosts have put out, and the test hasn't yet taken.
@@ -114,15 +114,15 @@ pub fn Rack.attach(edit self, take guest: Guest) {
   @hosts[host].attach(guest)
 }
 
-// Gives a Guest to any host, and returns it if it's refused.
-pub fn Rack.offer(edit self, host: Int, take guest: Guest) -> Guest? {
-  @hosts[host].attach(guest) catch refusal { return refusal.guest }
+// Gives a Guest to any host, and returns its refusal if it makes one.
+pub fn Rack.offer(edit self, host: Int, take guest: Guest) -> Refusal? {
+  @hosts[host].attach(guest) catch refusal { return refusal }
   none
 }
 
-// Asks any host to take a Guest back, and returns it if it's refused.
-pub fn Rack.offer_back(edit self, host: Int, take guest: Guest) -> Guest? {
-  @hosts[host].take_back(guest) catch refusal { return refusal.guest }
+// Asks any host to take a Guest back, and returns its refusal if it makes one.
+pub fn Rack.offer_back(edit self, host: Int, take guest: Guest) -> Refusal? {
+  @hosts[host].take_back(guest) catch refusal { return refusal }
   none
 }
 

@@ -1,25 +1,14 @@
 // What happens to a Guest that a host can't attach, or whose destination has failed.
 
-import overlay { Guest, Machine, RefusalReason }
+import overlay { Guest, Refusal, RefusalReason }
 import ../helpers { Rack }
 import ./scenes { a, b, c, nine, running_trio, two }
 
-fn Rack.refused(edit self, host: Int, take guest: Guest, reason: RefusalReason) -> Guest {
-  @hosts[host].attach(guest) catch refusal {
-    expect refusal.reason == reason
-    return refusal.guest
-  }
-
-  panic("the host should refuse it")
-}
-
-fn Rack.refused_back(edit self, host: Int, take guest: Guest, reason: RefusalReason) -> Guest {
-  @hosts[host].take_back(guest) catch refusal {
-    expect refusal.reason == reason
-    return refusal.guest
-  }
-
-  panic("the host should refuse to take it back")
+// Expects a refusal for this reason, and returns its Guest.
+fn refused(take answer: Refusal?, reason: RefusalReason) -> Guest {
+  refusal = take answer else panic("the host should refuse it")
+  expect refusal.reason == reason
+  refusal.guest
 }
 
 test "a moving machine waits until its address's last owner has taken a new one" {
@@ -28,8 +17,8 @@ test "a moving machine waits until its address's last owner has taken a new one"
   rack.change_mac(a, host: 0, to: 2)
   next = rack.directory.move(two, 1)
   var guest = rack.hosts[0].detach(next) else panic("it was moved")
-  guest = rack.refused(1, guest, :address_attached)
-  guest = rack.refused(3, guest, :wrong_host)
+  guest = refused(rack.offer(1, guest), :address_attached)
+  guest = refused(rack.offer(3, guest), :wrong_host)
   expect rack.receivers(1, c, to: 2) == [(b, 1)]
 
   // This only succeeds if it's still B that has the address.
@@ -44,7 +33,7 @@ test "a new machine waits until a removed one with its address is detached" {
   var rack = running_trio()
   removal = rack.directory.remove(b)
   var guest = rack.directory.add(two, 1)
-  guest = rack.refused(1, guest, :address_attached)
+  guest = refused(rack.offer(1, guest), :address_attached)
   expect rack.receivers(0, a, to: 2) == [(b, 1)]
 
   // This only succeeds if it's still B that has the address.
@@ -56,11 +45,11 @@ test "a new machine waits until a removed one with its address is detached" {
 test "a Guest for another host or generation is refused for that, even if its address is attached" {
   var rack = running_trio()
   _ = rack.directory.remove(b)
-  guest = rack.refused(1, rack.directory.add(two, 2), :wrong_host)
+  guest = refused(rack.offer(1, rack.directory.add(two, 2)), :wrong_host)
 
   rack.restart(2)
   if each(false, true) { rack.start(two, host: 2) }
-  _ = rack.refused(2, guest, :wrong_host)
+  _ = refused(rack.offer(2, guest), :wrong_host)
 }
 
 // B was detached for host 2, which failed, and host 1 has taken it back.
@@ -75,7 +64,9 @@ fn taken_back() -> Rack {
   var guest = rack.hosts[1].detach(doomed) else panic("it was moved")
   rack.fail_host(2)
   if each(false, true) { rack.replace_host(2) }
-  for host in [0, 2, 3] { guest = rack.refused_back(host, guest, :not_from_here) }
+  for host in [0, 2, 3] {
+    guest = refused(rack.offer_back(host, guest), :not_from_here)
+  }
 
   rack.hosts[1].take_back(guest)
 
@@ -108,7 +99,8 @@ test "a machine isn't taken back unless its host knows that the destination fail
   }
 
   next = rack.directory.move(b, 2)
-  guest = rack.refused_back(1, rack.hosts[1].detach(next) else panic("it was moved"), :no_notice)
+  var guest = rack.hosts[1].detach(next) else panic("it was moved")
+  guest = refused(rack.offer_back(1, guest), :no_notice)
   rack.hosts[2].attach(guest)
   rack.finish(next)
   expect rack.hearers(0, a) == [(b, 2), (c, 1)]
@@ -120,9 +112,9 @@ test "neither a failed host nor its replacement takes a machine back, and it can
   rack.fail_host(2)
   notice = rack.fail_host(1).notice
   rack.hosts[1].learn_failure(notice)
-  guest = rack.refused_back(1, guest, :own_notice)
+  guest = refused(rack.offer_back(1, guest), :own_notice)
   rack.replace_host(1)
-  _ = rack.refused_back(1, guest, :not_from_here)
+  _ = refused(rack.offer_back(1, guest), :not_from_here)
 
   rack.finish(rack.directory.remove(b))
   rack.start(b, host: 3)
@@ -135,8 +127,8 @@ test "no host takes back a new machine, or one that left it by an earlier move" 
   moved = rack.hosts[3].detach(rack.directory.move(b, 2)) else panic("it was moved")
   added = rack.directory.add(nine, 2)
   rack.fail_host(2)
-  _ = rack.refused_back(1, moved, :not_from_here)
-  _ = rack.refused_back(each(0..4), added, :not_from_here)
+  _ = refused(rack.offer_back(1, moved), :not_from_here)
+  _ = refused(rack.offer_back(each(0..4), added), :not_from_here)
 }
 
 test "a machine isn't taken back while another has its address there" {
@@ -145,7 +137,7 @@ test "a machine isn't taken back while another has its address there" {
   _ = rack.directory.remove(b)
   rack.start(two, host: 1)
   rack.fail_host(2)
-  guest = rack.refused_back(1, guest, :address_attached)
+  guest = refused(rack.offer_back(1, guest), :address_attached)
 
   rack.move(two, from: 1, to: 3)
   rack.hosts[1].take_back(guest)

@@ -7,15 +7,7 @@ import overlay {
 }
 import overlay/network { Faults, Network }
 import ../helpers { Output, Rack, frame_from, red }
-import ./scenes { a, b, c, running_trio }
-
-// Machine 1 is on host 0, and machine 2 is on host 1.
-fn pair() -> Rack {
-  var rack = Rack()
-  rack.add(red(1), host: 0)
-  rack.add(red(2), host: 1)
-  rack
-}
+import ./scenes { a, b, c, pair, running_trio }
 
 fn heard_of_shuffled(count: Int, options: HostOptions) -> Int {
   var network = Network(Faults { reorders: true }, options)

@@ -1,17 +1,16 @@
 import overlay { Location }
 import ../helpers { Output, Rack, blue, frame_from, red }
+import ./scenes { pair }
 
 // Machine 1 is on host 0, which knows that machine 2 is on host 1.
-fn pair() -> Rack {
-  var rack = Rack()
-  rack.add(red(1), host: 0)
-  rack.add(red(2), host: 1)
+fn known_pair() -> Rack {
+  var rack = pair()
   rack.look_up(red(2), host: 0)
   rack
 }
 
 test "the old host forwards a straggler, and the corrected sender goes direct" {
-  var rack = pair()
+  var rack = known_pair()
   rack.add(blue(2), host: 1)
   rack.send(0, red(1), to: 2)
   rack.move(red(2), from: 1, to: 2)
@@ -23,7 +22,7 @@ test "the old host forwards a straggler, and the corrected sender goes direct" {
 }
 
 test "a straggler follows a chain of moves, and a late correction doesn't undo a newer one" {
-  var rack = pair()
+  var rack = known_pair()
   for host in 1..4 { rack.move(red(2), from: host, to: host + 1) }
   rack.send(0, red(1), to: 2)
   for host in 1..=4 { rack.carry(host) }
@@ -35,7 +34,7 @@ test "a straggler follows a chain of moves, and a late correction doesn't undo a
 }
 
 test "a straggler follows a machine back to where it was" {
-  var rack = pair()
+  var rack = known_pair()
   rack.send(0, red(1), to: 2)
   rack.move(red(2), from: 1, to: 2)
   rack.carry(1)
@@ -45,7 +44,7 @@ test "a straggler follows a machine back to where it was" {
 }
 
 test "a host doesn't correct itself" {
-  var rack = pair()
+  var rack = known_pair()
   rack.send(0, red(1), to: 2)
   rack.move(red(2), from: 1, to: 0)
   rack.move(red(2), from: 0, to: 3)
@@ -54,7 +53,7 @@ test "a host doesn't correct itself" {
 }
 
 test "two hosts that point at each other don't bounce a packet, and it can wait for its machine" {
-  var rack = pair()
+  var rack = known_pair()
   rack.move(red(2), from: 1, to: 2)
   guest = rack.hosts[2].detach(rack.directory.move(red(2), 1)) else panic("it was moved")
   rack.send(0, red(1), to: 2)
@@ -70,7 +69,7 @@ test "two hosts that point at each other don't bounce a packet, and it can wait 
 }
 
 test "a host that restarted, and then heard old news, doesn't send a packet back" {
-  var rack = pair()
+  var rack = known_pair()
   rack.move(red(2), from: 1, to: 2)
   rack.move(red(2), from: 2, to: 3)
   rack.restart(2)
@@ -82,7 +81,7 @@ test "a host that restarted, and then heard old news, doesn't send a packet back
 }
 
 test "a sender is told that a machine was removed, and stops sending to it" {
-  var rack = pair()
+  var rack = known_pair()
   rack.remove(red(2), host: 1)
   rack.send(0, red(1), to: 2)
   expect rack.carry(1) fails :needs_location(_)
@@ -92,7 +91,7 @@ test "a sender is told that a machine was removed, and stops sending to it" {
 }
 
 test "a machine gets its frames until it's detached, even if its host has heard of the move" {
-  var rack = pair()
+  var rack = known_pair()
   rack.hosts[1].learn(rack.directory.move(red(2), 2).location())
   rack.send(0, red(1), to: 2)
   rack.carry(1)
@@ -100,7 +99,7 @@ test "a machine gets its frames until it's detached, even if its host has heard 
 }
 
 test "an order to leave that's repeated doesn't detach a machine, even one that has come back" {
-  var rack = pair()
+  var rack = known_pair()
   order = rack.directory.move(red(2), 2)
   rack.hand_over(1, order)
   expect rack.hosts[1].detach(order) fails :not_attached
@@ -112,7 +111,7 @@ test "an order to leave that's repeated doesn't detach a machine, even one that 
 }
 
 test "a frame that's held for a machine goes back to it if its move is called off" {
-  var rack = pair()
+  var rack = known_pair()
   rack.hosts[0].learn(rack.directory.move(red(2), 2).location())
   rack.send(0, red(1), to: 2)
   held = rack.output.packets[0]
@@ -126,7 +125,7 @@ test "a frame that's held for a machine goes back to it if its move is called of
 }
 
 test "a repeated order doesn't detach an earlier machine with the same address" {
-  var rack = pair()
+  var rack = known_pair()
   slow = rack.directory.move(red(2), 2)
   _ = rack.directory.remove(red(2))
 
@@ -145,7 +144,7 @@ test "a repeated order doesn't detach an earlier machine with the same address" 
 }
 
 test "moving a machine that's waiting for its address doesn't move the one that has it" {
-  var rack = pair()
+  var rack = known_pair()
   removal = rack.directory.remove(red(2))
   waiting = rack.directory.add(red(2), 1)
   order = rack.directory.move(red(2), 2)

@@ -320,12 +320,12 @@ fn Trial.offer(edit self, at: Int, host: Int) {
   is_told = dead_end is some(target) and @known_failures.has((host, target))
   edit life = @lives[at]
   if life.in_transit.take() is some(guest) {
-    life.in_transit = @rack.offer_back(host, guest)
+    life.in_transit = @rack.offer_back(host, guest)?.guest
     expect life.is_attached() == (has_room and is_told)
   }
 
   if life.in_transit.take() is some(guest) {
-    life.in_transit = @rack.offer(host, guest)
+    life.in_transit = @rack.offer(host, guest)?.guest
     expect life.is_attached() == (has_room and dead_end is none)
   }
 
