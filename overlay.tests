@@ -74,26 +74,3 @@ test "a packet needs a whole Ethernet header, and no more" with Links = Output {
   rack.hosts[1].receive(edit packet[..54])
   expect Links.frames == [(red(2), copy packet[40..54])]
 }
-
-test "a told host doesn't detach a machine for the failed host, but does for its replacement" {
-  var rack = two_tenants()
-  doomed = rack.directory.move(red(1), 2)
-  rack.fail_host(2)
-  rack.replace_host(2)
-  expect rack.hosts[0].detach(doomed) fails :host_failed
-  rack.move(red(1), from: 0, to: 2)
-  expect rack.hosts[2].has(red(1))
-}
-
-test "a replacement isn't the host for a Guest that was sent to the failed one" {
-  var rack = two_tenants()
-  added = rack.directory.add(red(3), 2)
-  moved = rack.hosts[0].detach(rack.directory.move(red(1), 2)) else panic("it was moved")
-  expect rack.hosts[2].is_host_for(added) and rack.hosts[2].is_host_for(moved)
-
-  rack.restart(2)
-  expect not rack.hosts[2].is_host_for(added) and not rack.hosts[2].is_host_for(moved)
-  rack.add(red(3), host: 2)
-  rack.move(blue(1), from: 0, to: 2)
-  expect rack.hosts[2].has(red(3)) and rack.hosts[2].has(blue(1))
-}

@@ -2,7 +2,7 @@
 
 import overlay { Declaration, Mac, Machine, everyone }
 import ../helpers { Rack }
-import ./scenes { a, b, c, nine, two, y, z }
+import ./scenes { a, b, c, nine, tenant_versions, two, y, z }
 
 // Y has B's address, and Z has the one that B will take.
 fn before_change() -> Rack {
@@ -39,9 +39,9 @@ test "the old address is treated like a removed machine's, and is free" {
 }
 
 fn Rack.record_refused(edit self, machine: Machine, to: Mac) {
-  versions = (@directory.version(7), @directory.version(8))
+  versions = tenant_versions(self)
   _ = @directory.change_mac(machine, to) catch e {
-    expect (@directory.version(7), @directory.version(8)) == versions
+    expect tenant_versions(self) == versions
     fail e
   }
 }

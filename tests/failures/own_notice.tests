@@ -1,42 +1,16 @@
-// Which host a declaration fails, and what its notice does there.
+// What a failed host that's still running does once it's told of its own failure.
 
-import overlay { Declaration, Generation, Links }
-import ../helpers { Output }
-import ./scenes { a, b, c, running_trio }
+import overlay { Links }
+import ../../helpers { Output }
+import ../scenes { a, b, c, running_tenants, running_trio }
 
-test "a late report of a crash spares the replacement" {
-  var rack = running_trio()
+test "a failed host that's given its own notice sends nothing, even to its own machines" {
+  var rack = running_tenants()
+  rack.move(c, from: 2, to: 1)
   notice = rack.fail_host(1).notice
-  rack.replace_host(1)
-  rack.start(b, host: 1)
-
-  version = rack.directory.version(7)
-  expect rack.directory.declare_failed(1, 0) == Declaration { lost: [], in_doubt: [], notice }
-  expect rack.directory.version(7) == version and rack.directory.locate(b)?.host == 1
-
-  for edit host in rack.hosts { host.learn_failure(notice) }
-  expect rack.receivers(0, a, to: 2) == [(b, 1)] and rack.hearers(0, a) == [(b, 1)]
-  expect rack.receivers(1, b, to: 1) == [(a, 0)] and rack.hearers(1, b) == [(a, 0)]
-
-  Declaration { lost, in_doubt, .. } = rack.fail_host(1)
-  expect lost == [b] and in_doubt == []
-}
-
-test "a replacement can't be declared before it starts, and an earlier host's report spares it" {
-  var rack = running_trio()
-  version = rack.directory.version(7)
-  expect rack.directory.declare_failed(1, 1) fails :not_started
-  expect rack.directory.version(7) == version and rack.receivers(0, a, to: 2) == [(b, 1)]
-
-  rack.fail_host(1)
-  expect rack.directory.declare_failed(1, 1) fails :not_started
-  rack.replace_host(1)
-  notice = rack.fail_host(1).notice
-  rack.replace_host(1)
-  rack.start(b, host: 1)
-  expect rack.directory.declare_failed(1, Generation(each(0, 1)))
-    == Declaration { lost: [], in_doubt: [], notice }
-  expect rack.receivers(0, a, to: 2) == [(b, 1)]
+  rack.hosts[1].learn_failure(notice)
+  expect rack.send(1, b, each(a.mac, c.mac)) fails :from_failed_host
+  expect rack.output == Output {}
 }
 
 test "a host that has its own notice refuses an untold host's frame and broadcast" {
