@@ -137,11 +137,7 @@ test "a change of address doesn't take a machine from a failed host to its repla
   expect directory.locate(renamed)?.generation == 0 and directory.audience(1).hosts == []
 }
 
-type Few = u8 where it < 3
-type Action = add | move | remove | change_mac(Few) | fail_host | report_late(Few) | replace_host
-
-// After its action, a step may finish any change so far, by its position in the history.
-data Step { action: Action, tenant: Few, mac: Few, host: Few, finishes: u8? }
+// -- A plain model of the directory, which never calls the real one
 
 // The model is the history of changes, searched from its end.
 data History {
@@ -151,6 +147,17 @@ data History {
   finished: Set<Int> = Set(),
   on_failed_host: Set<Int> = Set(),
   lost: Set<Int> = Set(),
+  // A tenant's version counts its changes, and the hosts that have left its audience.
+  versions: [Int; 3] = [0; 3],
+  // The addresses whose hosts have failed and not been replaced, and each one's replacements.
+  down: Set<HostAddress> = Set(),
+  replacements: [Int; 3] = [0; 3],
+}
+
+fn History.version(self, tenant: Tenant) -> Version { Version(@versions[Int(tenant)]) }
+
+fn History.generation(self, host: HostAddress) -> Generation {
+  Generation(@replacements[Int(host)])
 }
 
 fn History.latest(self, machine: Machine) -> Location? {
@@ -189,8 +196,50 @@ fn History.places(self, machine: Machine) -> List<Int> {
   places
 }
 
+// Records a move, or a removal if there's no host.
+fn History.record(edit self, machine: Machine, host: HostAddress?) -> Location {
+  @versions[Int(machine.tenant)] += 1
+  generation = host.map(to => @generation(to)) else 0
+  location = Location { machine, host, generation, version: @version(machine.tenant) }
+  @locations.push(location)
+  location
+}
+
+fn History.add(edit self, machine: Machine, host: HostAddress) -> Location {
+  @added.add(@locations.size)
+  @record(machine, host)
+}
+
+// Returns the hosts that leave the audience.
+fn History.finish(edit self, change: Location) -> Set<HostAddress> {
+  tenant = change.machine.tenant
+  before = @possible_hosts(tenant)
+  @finished.add(@locations.find(change) else panic("each change is in the history"))
+  released = before.difference(@possible_hosts(tenant))
+  @versions[Int(tenant)] += released.size
+  released
+}
+
+// A new address is a removal that's finished at once, and a machine that's added in the same place.
+fn History.change_mac(edit self, machine: Machine, renamed: Machine) {
+  @versions[Int(machine.tenant)] += 1
+  version = @version(machine.tenant)
+  at = @places(machine)[0]
+  @finished.add(@locations.size)
+  @locations.push(Location { machine, host: none, version })
+  @added.add(@locations.size)
+  if @on_failed_host.has(at) { @on_failed_host.add(@locations.size) }
+  @locations.push(Location { ..@locations[at], machine: renamed, version })
+}
+
 // Returns the machines that are lost, and those in doubt.
 fn History.fail_host(edit self, host: HostAddress) -> (List<Machine>, List<Machine>) {
+  for tenant in 0..3 {
+    @versions[tenant] += Int(@possible_hosts(Tenant(tenant)).has(host))
+  }
+
+  @down.add(host)
+
   var lost = List<Machine>(), in_doubt = List<Machine>()
   for number in 0..9 {
     machine = Machine { tenant: Tenant(number / 3), mac: Mac(number % 3) }
@@ -214,113 +263,135 @@ fn History.fail_host(edit self, host: HostAddress) -> (List<Machine>, List<Machi
   (lost, in_doubt)
 }
 
-// A new address is a removal that's finished at once, and a machine that's added in the same place.
-fn History.change_mac(edit self, machine: Machine, renamed: Machine, version: Version) {
-  at = @places(machine)[0]
-  @finished.add(@locations.size)
-  @locations.push(Location { machine, host: none, version })
-  @added.add(@locations.size)
-  if @on_failed_host.has(at) { @on_failed_host.add(@locations.size) }
-  @locations.push(Location { ..@locations[at], machine: renamed, version })
+fn History.replace_host(edit self, host: HostAddress) {
+  @down.swap_remove(host)
+  @replacements[Int(host)] += 1
+}
+
+// -- Taking each step in both, and comparing their answers
+
+type Few = u8 where it < 3
+type Action = add | move | remove | change_mac(Few) | fail_host | report_late(Few) | replace_host
+
+// After its action, a step may finish any change so far, by its position in the history.
+data Step { action: Action, tenant: Few, mac: Few, host: Few, finishes: u8? }
+
+type Trial {
+  directory: Directory = Directory(),
+  history: History = History {},
+  // What the directory has returned, for later steps to give back or expect again.
+  changes: List<Change> = [],
+  notices: Map<HostAddress, Notice> = Map(),
 }
 
 fn compare(steps: [Step]) {
-  var directory = Directory(), history = History {}, changes = List<Change>()
-  var is_down = [false; 3], replacements = [0; 3], notices = Map<HostAddress, Notice>()
-
-  // A tenant's version counts its changes, and the hosts that have left its audience.
-  var versions = [0; 3]
+  var trial = Trial {}
   for step in steps {
-    tenant = Tenant(step.tenant)
-    machine = Machine { tenant, mac: Mac(step.mac) }
-    host = HostAddress(step.host)
-    version = Version(versions[Int(tenant)] + 1)
-    generation = Generation(replacements[step.host])
-    location = if step.action is :remove {
-      Location { machine, host: none, version }
-    } else {
-      Location { machine, host, generation, version }
-    }
+    trial.apply(step)
+    if step.finishes is some(pick) { trial.finish(pick) }
+    trial.check_lookups()
+  }
+}
 
-    recorded = changes.size
-    match (step.action, history.latest(machine) is not none) {
-      (:add, false) if is_down[step.host] => expect directory.add(machine, host) fails :host_failed
-      (:move, true) if is_down[step.host] => expect directory.move(machine, host) fails :host_failed
-      (:add, false) => {
-        expect directory.add(machine, host).version == version
-        history.added.add(history.locations.size)
-        changes.push(directory.locations.get(machine) else panic("it was just added"))
-      }
-      (:move, true) => changes.push(directory.move(machine, host))
-      (:remove, true) => changes.push(directory.remove(machine))
-      (:add, true) => expect directory.add(machine, host) fails :address_in_use
-      (:move, false) => expect directory.move(machine, host) fails :no_such_machine
-      (:remove, false) => expect directory.remove(machine) fails :no_such_machine
-      (:change_mac(mac), false) =>
-        expect directory.change_mac(machine, Mac(mac)) fails :no_such_machine
-      (:change_mac(mac), true) => {
-        renamed = Machine { tenant, mac: Mac(mac) }
-        if history.latest(renamed) is not none {
-          expect directory.change_mac(machine, renamed.mac) fails :address_in_use
-        } else if history.places(machine).size > 1 {
-          expect directory.change_mac(machine, renamed.mac) fails :unfinished_move
-        } else {
-          expect directory.change_mac(machine, renamed.mac).renamed() == renamed
-          history.change_mac(machine, renamed, version)
-          versions[Int(tenant)] += 1
-        }
-      }
-      (:fail_host, _) => {
-        for number in 0..3 {
-          versions[number] += Int(history.possible_hosts(Tenant(number)).has(host))
-        }
+fn Trial.apply(edit self, step: Step) {
+  machine = Machine { tenant: Tenant(step.tenant), mac: Mac(step.mac) }
+  host = HostAddress(step.host)
+  match step.action {
+    :add => @add(machine, host)
+    :move => @move(machine, host)
+    :remove => @remove(machine)
+    :change_mac(mac) => @change_mac(machine, Mac(mac))
+    :fail_host => @fail_host(host)
+    :report_late(pick) => @report_late(host, pick)
+    :replace_host => @replace_host(host)
+  }
+}
 
-        expect directory.declare_failed(host, generation + 1) fails :not_started
-        Declaration { lost, in_doubt, notice } = directory.declare_failed(host, generation)
-        expect (lost, in_doubt) == history.fail_host(host)
-        is_down[step.host] = true
-        notices[host] = notice
-      }
-      // Any of the hosts that have failed at an address may be declared again.
-      (:report_late(pick), _) => if notices.get(host) is some(notice) {
-        earlier = Generation(Int(pick) % (Int(notice.generation) + 1))
-        expect directory.declare_failed(host, earlier)
-          == Declaration { lost: [], in_doubt: [], notice }
-      }
-      (:replace_host, _) => if is_down[step.host] {
-        _ = directory.start_host(host)
-        is_down[step.host] = false
-        replacements[step.host] += 1
-      }
-    }
+fn Trial.add(edit self, machine: Machine, host: HostAddress) {
+  if @history.latest(machine) is not none {
+    expect @directory.add(machine, host) fails :address_in_use
+  } else if @history.down.has(host) {
+    expect @directory.add(machine, host) fails :host_failed
+  } else {
+    location = @history.add(machine, host)
+    expect @directory.add(machine, host).version == location.version
+    @check_and_keep(@directory.locations.get(machine) else panic("it was just added"), location)
+  }
+}
 
-    if changes.size > recorded {
-      expect changes.last()?.location() == location
-      history.locations.push(location)
-      versions[Int(tenant)] += 1
-    }
+fn Trial.move(edit self, machine: Machine, host: HostAddress) {
+  if @history.latest(machine) is none {
+    expect @directory.move(machine, host) fails :no_such_machine
+  } else if @history.down.has(host) {
+    expect @directory.move(machine, host) fails :host_failed
+  } else {
+    @check_and_keep(@directory.move(machine, host), @history.record(machine, host))
+  }
+}
 
-    if step.finishes is some(pick) and not changes.is_empty() {
-      change = changes[Int(pick) % changes.size]
-      at = history.locations.find(change.location()) else panic("each change is in the history")
-      owner = history.locations[at].machine.tenant
-      before = history.possible_hosts(owner)
-      history.finished.add(at)
-      released = before.difference(history.possible_hosts(owner))
-      expect directory.finish(change).sorted() == released.keys().sorted()
-      versions[Int(owner)] += released.size
-    }
+fn Trial.remove(edit self, machine: Machine) {
+  if @history.latest(machine) is none {
+    expect @directory.remove(machine) fails :no_such_machine
+  } else {
+    @check_and_keep(@directory.remove(machine), @history.record(machine, none))
+  }
+}
 
-    expect history.locations.all(
-      change => directory.locate(change.machine) == history.latest(change.machine)
-    )
+fn Trial.check_and_keep(edit self, change: Change, expected: Location) {
+  expect change.location() == expected
+  @changes.push(change)
+}
 
-    for number, count in versions {
-      audience = directory.audience(Tenant(number))
-      hosts = history.possible_hosts(Tenant(number))
-      expect audience.hosts.sorted() == hosts.keys().sorted()
-      expect audience.version == Version(count)
-    }
+fn Trial.change_mac(edit self, machine: Machine, mac: Mac) {
+  renamed = Machine { ..machine, mac }
+  if @history.latest(machine) is none {
+    expect @directory.change_mac(machine, mac) fails :no_such_machine
+  } else if @history.latest(renamed) is not none {
+    expect @directory.change_mac(machine, mac) fails :address_in_use
+  } else if @history.places(machine).size > 1 {
+    expect @directory.change_mac(machine, mac) fails :unfinished_move
+  } else {
+    expect @directory.change_mac(machine, mac).renamed() == renamed
+    @history.change_mac(machine, renamed)
+  }
+}
+
+fn Trial.fail_host(edit self, host: HostAddress) {
+  generation = @history.generation(host)
+  expect @directory.declare_failed(host, generation + 1) fails :not_started
+  Declaration { lost, in_doubt, notice } = @directory.declare_failed(host, generation)
+  expect (lost, in_doubt) == @history.fail_host(host)
+  @notices[host] = notice
+}
+
+// Any of the hosts that have failed at an address may be declared again.
+fn Trial.report_late(edit self, host: HostAddress, pick: Int) {
+  notice = @notices.get(host) else return
+  earlier = Generation(pick % (Int(notice.generation) + 1))
+  expect @directory.declare_failed(host, earlier) == Declaration { lost: [], in_doubt: [], notice }
+}
+
+fn Trial.replace_host(edit self, host: HostAddress) {
+  if not @history.down.has(host) { return }
+  _ = @directory.start_host(host)
+  @history.replace_host(host)
+}
+
+fn Trial.finish(edit self, pick: Int) {
+  if @changes.is_empty() { return }
+  change = @changes[pick % @changes.size]
+  expect @directory.finish(change).sorted() == @history.finish(change.location()).keys().sorted()
+}
+
+fn Trial.check_lookups(self) {
+  for change in @history.locations {
+    expect @directory.locate(change.machine) == @history.latest(change.machine)
+  }
+
+  for tenant in [Tenant(0), 1, 2] {
+    audience = @directory.audience(tenant)
+    expect audience.hosts.sorted() == @history.possible_hosts(tenant).keys().sorted()
+    expect audience.version == @history.version(tenant)
   }
 }
 
