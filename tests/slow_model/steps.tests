@@ -1,13 +1,15 @@
 // Takes the steps of many moves, removals and changes of address one at a time and in any order, on
-// wires that repeat and reorder packets, and hosts that crash. The model only knows which machines
-// are attached where, and which have heard each broadcast, and counts each unicast frame's copies.
+// wires that repeat and reorder packets, and hosts that crash.
 
 import overlay {
-  Change, Declaration, Guest, HostAddress, Mac, MacChange, Machine, Notice, Tenant, Version,
-  frame_header_size, headroom, new_packet,
+  Change, Declaration, HostAddress, Mac, MacChange, Machine, Tenant, Version, frame_header_size,
+  headroom, new_packet,
 }
 import random
-import ../helpers { Rack }
+import ../../helpers { Rack }
+import ./model {
+  Broadcast, Handover, Life, Model, Origin, Unicast, broadcast_number, unicast_number,
+}
 
 type Action =
   | add
@@ -35,45 +37,10 @@ type Action =
   | notify
   | replace_host
 
-// A machine, from when it's added until it's detached for good.
-type Life {
-  id: Int,
-  // The address that its host knows it by, and any change of that which is only recorded.
-  machine: Machine,
-  mac_change: MacChange? = none,
-  added: Version,
-  // The host that it's on, or on its way to or back to, and those that it has left.
-  host: Int,
-  trail: List<Int> = [],
-  in_transit: Guest?,
-  handover: Handover? = none,
-  // The changes that were recorded after the last one that it followed.
-  orders: List<Change> = [],
-}
-
-// The host that a machine in transit left, and the order that it followed, after those it overtook.
-data Handover { from: Origin, order: Change, overtaken: List<Change> }
-
-fn Life.is_attached(self) -> Bool { @in_transit is none }
-fn Life.is_removed(self) -> Bool { @orders.any(order => order.host is none) }
-
-// The address that the directory last gave it.
-fn Life.listed(self) -> Machine { @mac_change?.renamed() else @machine }
-
-// A host, and how many had failed at its address before it.
-data Origin { host: Int, earlier: Int }
-
-// The ids of the machines that have stayed attached since it was sent, leaving out any that its
-// host hadn't been told of, and the ids of those that know it.
-data Broadcast { origin: Origin, tenant: Tenant, stayed: Set<Int>, heard_by: Set<Int> }
-
-// A frame for one machine, and how many copies of it are on the wires or held.
-data Unicast { origin: Origin, to: Machine, frame: List<u8>, copies: Int }
-
 type Trial {
   rack: Rack,
+  model: Model,
   rng: random.Rng,
-  lives: List<Life> = [],
   last_id: Int = 0,
   // Every change that was recorded.
   recorded: List<Change> = [],
@@ -82,29 +49,21 @@ type Trial {
   unfinished: List<Change> = [],
   // The hosts that haven't yet been told that they've left an audience, or of a new machine.
   untold: List<(Int, Tenant, Version)> = [],
-  sent: List<Broadcast> = [],
-  unicasts: List<Unicast> = [],
   // The packets that hosts have refused, to be tried again.
   held: List<(HostAddress, List<u8>)> = [],
-  // The hosts that have ever been in each tenant's audience.
-  used: Set<(Tenant, Int)> = Set(),
-  running: List<Int>,
-  failed: List<(Origin, Notice)> = [],
-  // Each host, with each failed one that it has been told of or started after.
-  known_failures: Set<(Int, Origin)> = Set(),
 }
 
 fn Trial.new(host_count: Size, seed: u64) -> Trial {
   running = List.filled_by(host_count, host => host)
-  Trial { rack: Rack(host_count), rng: random.new(seed), running }
+  Trial { rack: Rack(host_count), model: Model { running }, rng: random.new(seed) }
 }
 
 // Acts on a machine from this position on.
 fn Trial.apply(edit self, action: Action, from: Int = 0) {
-  if @lives.size <= from { return @add_any() }
-  at = from + @rng.below(@lives.size - from)
+  if @model.lives.size <= from { return @add_any() }
+  at = from + @rng.below(@model.lives.size - from)
   waiting = @rack.output.packets.size
-  orders = @lives[at].orders.size
+  orders = @model.lives[at].orders.size
   match action {
     :add => @add_any()
     :reuse_address => @reuse_address(at)
@@ -118,8 +77,8 @@ fn Trial.apply(edit self, action: Action, from: Int = 0) {
       @record_mac(at)
       @change_mac(at)
     }
-    :detach => if @lives[at].is_attached() and orders > 0 { @detach(at, @rng.below(orders)) }
-    :stray_orders => if @lives[at].is_attached() { @stray_orders(at) }
+    :detach => if @model.lives[at].is_attached() and orders > 0 { @detach(at, @rng.below(orders)) }
+    :stray_orders => if @model.lives[at].is_attached() { @stray_orders(at) }
     :attach => {
       @offer(at, Int(@any_host()))
       @attach(at)
@@ -127,48 +86,42 @@ fn Trial.apply(edit self, action: Action, from: Int = 0) {
     :finish => if not @unfinished.is_empty() { @finish() }
     :tell => if not @untold.is_empty() { @tell() }
     // Any host may hear of a move early, by looking the machine up for a unicast frame.
-    :look_up => if @rack.directory.locate(@lives[at].listed()) is not none {
+    :look_up => if @rack.directory.locate(@model.lives[at].listed()) is not none {
       for host in 0..@rack.hosts.size {
-        if @rng.chance(0.3) { @rack.look_up(@lives[at].listed(), host) }
+        if @rng.chance(0.3) { @rack.look_up(@model.lives[at].listed(), host) }
       }
     }
-    :broadcast => if @lives[at].is_attached() { @broadcast(at) }
-    :unicast => if @lives[at].is_attached() { @unicast(at, Mac(@rng.below(4))) }
+    :broadcast => if @model.lives[at].is_attached() { @broadcast(at) }
+    :unicast => if @model.lives[at].is_attached() { @unicast(at, Mac(@rng.below(4))) }
     :retry => @retry()
     :carry => if waiting > 0 { @carry(@rng.below(waiting)) }
     :settle => @settle()
     :repeat => if waiting > 0 { @repeat(@rng.below(waiting)) }
     :crash => if @rng.chance(0.2) {
-      hosts = [Int(@any_host()), @lives[at].host, @lives[at].trail.last() else 0]
+      hosts = [Int(@any_host()), @model.lives[at].host, @model.lives[at].trail.last() else 0]
       @crash(hosts[@rng.below(hosts.size)])
     }
-    :notify if @failed.is_empty() or @rng.chance(0.2) => @notify_all()
-    :notify => @notify(Int(@any_host()), @rng.below(@failed.size))
+    :notify if @model.failed.is_empty() or @rng.chance(0.2) => @notify_all()
+    :notify => @notify(Int(@any_host()), @rng.below(@model.failed.size))
     :replace_host => @replace_host(@rng.below(@rack.hosts.size))
   }
 }
 
-fn Trial.any_host(edit self) -> HostAddress { HostAddress(@running[@rng.below(@running.size)]) }
+fn Trial.any_host(edit self) -> HostAddress {
+  HostAddress(@model.running[@rng.below(@model.running.size)])
+}
 
 // Few tenants and addresses, so that they overlap.
 fn Trial.add_any(edit self) {
   @add(Machine { tenant: Tenant(@rng.below(2)), mac: Mac(@rng.below(3)) }, @any_host())
 }
 
-fn Trial.is_taken(self, machine: Machine) -> Bool {
-  @lives.any(life => life.listed() == machine and not life.is_removed())
-}
-
-fn Trial.find_attached(self, machine: Machine, host: Int) -> Int? {
-  @lives.find_where(life => life.machine == machine and life.host == host and life.is_attached())
-}
-
 // Its tenant's hosts are either told at once, or one at a time later on.
 fn Trial.add(edit self, machine: Machine, host: HostAddress) {
-  if @is_taken(machine) { return }
+  if @model.is_taken(machine) { return }
   guest = @rack.directory.add(machine, host)
   added = guest.added
-  @used.add((machine.tenant, Int(host)))
+  @model.used.add((machine.tenant, Int(host)))
   if @rng.chance(0.5) {
     @rack.announce(machine.tenant)
   } else {
@@ -178,29 +131,32 @@ fn Trial.add(edit self, machine: Machine, host: HostAddress) {
   }
 
   @last_id += 1
-  @lives.push(Life { id: @last_id, machine, added, host: Int(host), in_transit: guest })
+  @model.lives.push(Life { id: @last_id, machine, added, host: Int(host), in_transit: guest })
 }
 
 // Starts a new machine with a running one's address, on a host that relays to that one or that it's
 // about to go to. By chance alone, the two would seldom meet.
 fn Trial.reuse_address(edit self, at: Int) {
-  Life { machine, trail, orders, .. } = @lives[at]
-  if @lives[at].mac_change is not none { return }
-  if @lives[at].is_removed() or @lives.count(life => life.machine == machine) > 1 { return }
+  Life { machine, trail, orders, .. } = @model.lives[at]
+  if @model.lives[at].mac_change is not none { return }
+  if @model.lives[at].is_removed() or @model.lives.count(life => life.machine == machine) > 1 {
+    return
+  }
+
   hosts =
     trail.last_items(2).map(host => HostAddress(host)) + orders.filter_map(order => order.host)
-  host = @rng.choice(hosts.filter(host => @running.has(Int(host)))) else return
+  host = @rng.choice(hosts.filter(host => @model.running.has(Int(host)))) else return
   @record(at, none)
   @add(machine, host)
-  @attach(@lives.size - 1)
+  @attach(@model.lives.size - 1)
 }
 
 // Takes all the steps of a move, or of the oldest one that's recorded, so that a trail builds up.
 fn Trial.whole_move(edit self, at: Int) {
-  if not @lives[at].is_attached() or @lives[at].mac_change is not none { return }
-  if @lives[at].orders.is_empty() { @record(at, some(@any_host())) }
-  next = @lives[at].orders[0]
-  if next.host is none or @dead_end(next) is not none { return }
+  if not @model.lives[at].is_attached() or @model.lives[at].mac_change is not none { return }
+  if @model.lives[at].orders.is_empty() { @record(at, some(@any_host())) }
+  next = @model.lives[at].orders[0]
+  if next.host is none or @model.dead_end(next) is not none { return }
   @detach(at, 0)
   @attach(at)
   @finish()
@@ -208,21 +164,24 @@ fn Trial.whole_move(edit self, at: Int) {
 
 // Detaches a machine for a host that crashes just before or after.
 fn Trial.doomed_move(edit self, at: Int) {
-  Life { id, host, .. } = @lives[at]
+  Life { id, host, .. } = @model.lives[at]
   to = @any_host()
-  orders = @lives[at].orders.size
-  if @lives[at].is_attached() and Int(to) != host { @record(at, some(to)) }
-  if @lives[at].orders.size == orders { return }
+  orders = @model.lives[at].orders.size
+  if @model.lives[at].is_attached() and Int(to) != host { @record(at, some(to)) }
+  if @model.lives[at].orders.size == orders { return }
   is_declared_first = @rng.chance(0.5)
   if is_declared_first { @crash(Int(to)) }
-  @detach(@lives.find_where(life => life.id == id) else panic("its own host is running"), orders)
+  @detach(
+    @model.lives.find_where(life => life.id == id) else panic("its own host is running"),
+    orders,
+  )
   if not is_declared_first { @crash(Int(to)) }
 }
 
 fn Trial.record(edit self, at: Int, to: HostAddress?) {
-  edit life = @lives[at]
+  edit life = @model.lives[at]
   if life.is_removed() or life.mac_change is not none { return }
-  if to is some(host) { @used.add((life.machine.tenant, Int(host))) }
+  if to is some(host) { @model.used.add((life.machine.tenant, Int(host))) }
   order = match to {
     some(host) => @rack.directory.move(life.machine, host)
     none => @rack.directory.remove(life.machine)
@@ -234,43 +193,43 @@ fn Trial.record(edit self, at: Int, to: HostAddress?) {
 
 // It may take one more address than machines are added with, so that one is often free.
 fn Trial.record_mac(edit self, at: Int) {
-  Life { machine, added, orders, .. } = @lives[at]
-  if @lives[at].is_removed() or @lives[at].mac_change is not none { return }
+  Life { machine, added, orders, .. } = @model.lives[at]
+  if @model.lives[at].is_removed() or @model.lives[at].mac_change is not none { return }
   mac = Mac(@rng.below(4))
   last =
     @recorded.last_where(order => (order.machine.tenant, order.added) == (machine.tenant, added))
-  if @is_taken(Machine { ..machine, mac }) {
+  if @model.is_taken(Machine { ..machine, mac }) {
     expect @rack.directory.change_mac(machine, mac) fails :address_in_use
   } else if last is some(order) and (orders.has(order) or @unfinished.has(order)) {
     expect @rack.directory.change_mac(machine, mac) fails :unfinished_move
   } else {
     change = @rack.directory.change_mac(machine, mac)
-    @lives[at].mac_change = change
+    @model.lives[at].mac_change = change
     @mac_changes.push(change)
   }
 }
 
 fn Trial.change_mac(edit self, at: Int) {
-  change = @lives[at].mac_change else return
-  host = @lives[at].host
-  if not @lives[at].is_attached() {
+  change = @model.lives[at].mac_change else return
+  host = @model.lives[at].host
+  if not @model.lives[at].is_attached() {
     expect @rack.hosts[host].change_mac(change) fails :not_attached
-  } else if @find_attached(change.renamed(), host) is not none {
+  } else if @model.find_attached(change.renamed(), host) is not none {
     expect @rack.hosts[host].change_mac(change) fails :address_attached
   } else {
     @rack.hosts[host].change_mac(change)
-    @lives[at].machine = change.renamed()
-    @lives[at].mac_change = none
+    @model.lives[at].machine = change.renamed()
+    @model.lives[at].mac_change = none
   }
 }
 
 // Follows one of a machine's orders, which overtakes those before it.
 fn Trial.detach(edit self, at: Int, order: Int) {
-  next = @lives[at].orders[order]
-  dead_end = @dead_end(next)
-  from = @origin(@lives[at].host)
-  edit life = @lives[at]
-  if dead_end is some(target) and @known_failures.has((life.host, target)) {
+  next = @model.lives[at].orders[order]
+  dead_end = @model.dead_end(next)
+  from = @model.origin(@model.lives[at].host)
+  edit life = @model.lives[at]
+  if dead_end is some(target) and @model.known_failures.has((life.host, target)) {
     expect @rack.hosts[life.host].detach(next) fails :host_failed
     return
   }
@@ -280,45 +239,51 @@ fn Trial.detach(edit self, at: Int, order: Int) {
   life.in_transit = @rack.hosts[life.host].detach(next)
   life.trail.push(life.host)
   @unfinished.push(next)
-  for edit sent in @sent { sent.stayed.swap_remove(life.id) }
-  if next.host is some(host) { life.host = Int(host) } else { _ = @lives.remove(at) }
+  for edit sent in @model.sent { sent.stayed.swap_remove(life.id) }
+  if next.host is some(host) { life.host = Int(host) } else { _ = @model.lives.remove(at) }
   if dead_end is not none { @turn_back(at) }
 }
 
 // A machine's destination has failed. If the host that it left is running, and its move hasn't been
 // finished, it's to go back there with the orders that it had.
 fn Trial.turn_back(edit self, at: Int) {
-  Handover { from, order, overtaken } = @lives[at].handover else return
-  if from != @origin(from.host) or not @unfinished.has(order) { return }
+  Handover { from, order, overtaken } = @model.lives[at].handover else return
+  if from != @model.origin(from.host) or not @unfinished.has(order) { return }
   @unfinished.retain(other => other != order)
-  edit life = @lives[at]
+  edit life = @model.lives[at]
   life.orders = overtaken + [order] + life.orders
   life.host = from.host
 }
 
 // Gives a machine's host every order but those that the machine has yet to follow.
 fn Trial.stray_orders(edit self, at: Int) {
-  Life { machine, host, orders, .. } = @lives[at]
+  Life { machine, host, orders, .. } = @model.lives[at]
   for order in @recorded {
     if order.machine != machine or orders.has(order) { continue }
     expect @rack.hosts[host].detach(order) fails _
   }
 
   for change in @mac_changes {
-    if @lives.any(life => life.mac_change == change and life.host == host) { continue }
+    if @model.lives.any(life => life.mac_change == change and life.host == host) { continue }
     expect @rack.hosts[host].change_mac(change) fails _
   }
 }
 
-fn Trial.attach(edit self, at: Int) { @offer(at, @lives[at].host) }
+fn Trial.attach(edit self, at: Int) { @offer(at, @model.lives[at].host) }
 
 // Any host may be asked to attach a Guest, or to take it back, at any time. Only its own does, and
 // not while another machine has its address there. One that it left has to know of the failure.
 fn Trial.offer(edit self, at: Int, host: Int) {
-  has_room = host == @lives[at].host and @find_attached(@lives[at].machine, host) is none
-  dead_end = if @lives[at].handover is some(handover) { @dead_end(handover.order) } else { none }
-  is_told = dead_end is some(target) and @known_failures.has((host, target))
-  edit life = @lives[at]
+  has_room =
+    host == @model.lives[at].host and @model.find_attached(@model.lives[at].machine, host) is none
+  dead_end = if @model.lives[at].handover is some(handover) {
+    @model.dead_end(handover.order)
+  } else {
+    none
+  }
+
+  is_told = dead_end is some(target) and @model.known_failures.has((host, target))
+  edit life = @model.lives[at]
   if life.in_transit.take() is some(guest) {
     life.in_transit = @rack.offer_back(host, guest)?.guest
     expect life.is_attached() == (has_room and is_told)
@@ -335,34 +300,34 @@ fn Trial.offer(edit self, at: Int, host: Int) {
 // Takes README.md's steps, though telling and replacing may be left for later. The packets that are
 // on their way to the host reach its replacement, if it has one by then.
 fn Trial.crash(edit self, host: Int) {
-  if not @running.has(host) or @running.size == 1 { return }
+  if not @model.running.has(host) or @model.running.size == 1 { return }
   Declaration { lost, in_doubt, notice } = @rack.declare(host)
-  @failed.push((@origin(host), notice))
-  @running.retain(other => other != host)
+  @model.failed.push((@model.origin(host), notice))
+  @model.running.retain(other => other != host)
   if @rng.chance(0.5) { @notify_all() }
   if @rng.chance(0.5) { @replace_host(host) }
   for (to, packet) in copy @held {
-    if Int(to) == host { @drop(packet) }
+    if Int(to) == host { @model.drop(packet) }
   }
 
   @held.retain(((to, _)) => Int(to) != host)
-  for edit sent in @sent {
-    if @used.has((sent.tenant, host)) { sent.stayed.clear() }
+  for edit sent in @model.sent {
+    if @model.used.has((sent.tenant, host)) { sent.stayed.clear() }
   }
 
-  for at in 0..@lives.size {
-    if @lives[at].host == host { @turn_back(at) }
+  for at in 0..@model.lives.size {
+    if @model.lives[at].host == host { @turn_back(at) }
   }
 
   var stopped = List<Machine>()
-  while @lives.find_where(life => life.host == host) is some(at) {
-    machine = @lives[at].listed()
+  while @model.lives.find_where(life => life.host == host) is some(at) {
+    machine = @model.lives[at].listed()
     stopped.push(machine)
-    if @lives[at].is_removed() or in_doubt.has(machine) {
+    if @model.lives[at].is_removed() or in_doubt.has(machine) {
       @remove_without_detach(at)
     } else {
       expect lost.has(machine)
-      _ = @lives.remove(at)
+      _ = @model.lives.remove(at)
     }
   }
 
@@ -371,48 +336,32 @@ fn Trial.crash(edit self, host: Int) {
 
 fn Trial.remove_without_detach(edit self, at: Int) {
   @record(at, none)
-  life = @lives.remove(at)
+  life = @model.lives.remove(at)
   @unfinished.push(life.orders.last() else panic("its removal is recorded"))
 }
 
 // A notice also covers the hosts that had the address before.
 fn Trial.notify(edit self, host: Int, failure: Int) {
-  (origin, notice) = @failed[failure]
+  (origin, notice) = @model.failed[failure]
   @rack.hosts[host].learn_failure(notice)
-  for earlier in 0..=origin.earlier { @known_failures.add((host, Origin { ..origin, earlier })) }
+  for earlier in 0..=origin.earlier {
+    @model.known_failures.add((host, Origin { ..origin, earlier }))
+  }
 }
 
 fn Trial.notify_all(edit self) {
-  for host in copy @running {
-    for failure in 0..@failed.size {
-      if not @known_failures.has((host, @failed[failure].0)) { @notify(host, failure) }
+  for host in copy @model.running {
+    for failure in 0..@model.failed.size {
+      if not @model.known_failures.has((host, @model.failed[failure].0)) { @notify(host, failure) }
     }
   }
 }
 
 fn Trial.replace_host(edit self, host: Int) {
-  if @running.has(host) { return }
+  if @model.running.has(host) { return }
   @rack.replace_host(host)
-  @running.push(host)
-  for (origin, _) in @failed { @known_failures.add((host, origin)) }
-}
-
-// Whether every host knows of each failure that could cost this tenant a packet.
-fn Trial.is_mended(self, tenant: Tenant) -> Bool {
-  @failed.all(((origin, _)) => {
-    not @used.has((tenant, origin.host))
-      or @running.all(host => @known_failures.has((host, origin)))
-  })
-}
-
-// The host that a move is for, if that has failed.
-fn Trial.dead_end(self, order: Change) -> Origin? {
-  target = Origin { host: Int(try order.host), earlier: Int(order.generation) }
-  if target != @origin(target.host) { target } else { none }
-}
-
-fn Trial.is_stranded(self, life: Life) -> Bool {
-  life.orders.last() is some(order) and @dead_end(order) is not none
+  @model.running.push(host)
+  for (origin, _) in @model.failed { @model.known_failures.add((host, origin)) }
 }
 
 fn Trial.finish(edit self) {
@@ -430,19 +379,19 @@ fn Trial.tell(edit self) {
 
 // Each frame's payload is its position in the list of those that were sent.
 fn Trial.broadcast(edit self, at: Int) {
-  Life { id, machine, host, .. } = @lives[at]
+  Life { id, machine, host, .. } = @model.lives[at]
   waiting = @rack.output.packets.size
-  @rack.broadcast_lazily(host, machine, u32(@sent.size).be_bytes())
+  @rack.broadcast_lazily(host, machine, u32(@model.sent.size).be_bytes())
   @check_sent(host, from: waiting)
-  is_mended = @is_mended(machine.tenant)
-  stayed = @lives.filter_map(life => {
+  is_mended = @model.is_mended(machine.tenant)
+  stayed = @model.lives.filter_map(life => {
     is_known = not @untold.has((host, machine.tenant, life.added))
     is_owed = life.machine.tenant == machine.tenant and life.is_attached() and is_known
     if is_owed and is_mended { some(life.id) } else { none }
   })
 
-  @sent.push(Broadcast {
-    origin: @origin(host),
+  @model.sent.push(Broadcast {
+    origin: @model.origin(host),
     tenant: machine.tenant,
     stayed: Set.of(stayed),
     heard_by: Set.of([id]),
@@ -453,73 +402,52 @@ fn Trial.broadcast(edit self, at: Int) {
 
 // These are numbered by their own list.
 fn Trial.unicast(edit self, at: Int, mac: Mac) {
-  Life { machine, host, .. } = @lives[at]
+  Life { machine, host, .. } = @model.lives[at]
   to = Machine { ..machine, mac }
-  payload = u32(@unicasts.size).be_bytes()
+  payload = u32(@model.unicasts.size).be_bytes()
   waiting = @rack.output.packets.size
   if not @rack.send_with_lookups(host, machine, mac, payload) { return @check_refusal(to, host) }
   @check_sent(host, from: waiting)
   frame = copy new_packet(mac, machine.mac, 0x0800, payload)[headroom..]
-  @unicasts.push(Unicast { origin: @origin(host), to, frame, copies: 1 })
+  @model.unicasts.push(Unicast { origin: @model.origin(host), to, frame, copies: 1 })
   @check_deliveries(host)
-}
-
-// The number that a frame carries, if it's of this kind. A correction's frame is empty.
-fn broadcast_number(frame: [u8]) -> u32? {
-  if frame.first() == 0xff { frame.be32(frame_header_size) } else { none }
-}
-
-fn unicast_number(frame: [u8]) -> u32? {
-  if frame.first() == 0 { frame.be32(frame_header_size) } else { none }
 }
 
 fn Trial.repeat(edit self, at: Int) {
   (to, packet) = @rack.output.packets[at]
-  if unicast_number(packet[headroom..]) is some(number) { @unicasts[number].copies += 1 }
+  if unicast_number(packet[headroom..]) is some(number) { @model.unicasts[number].copies += 1 }
   @rack.output.packets.push((to, packet))
 }
 
 fn Trial.retry(edit self) { @rack.output.packets.append(replace(edit @held, [])) }
 
-fn Trial.origin(self, host: Int) -> Origin {
-  Origin { host, earlier: @failed.count(((origin, _)) => origin.host == host) }
-}
-
-fn Trial.origin_of(self, frame: [u8]) -> Origin? {
-  if unicast_number(frame) is some(number) { return @unicasts[number].origin }
-  @sent[try broadcast_number(frame)].origin
-}
-
-fn Trial.drop(edit self, packet: [u8]) {
-  if unicast_number(packet[headroom..]) is some(number) { @unicasts[number].copies -= 1 }
-}
-
 // A told host has sent the failed one none of the packets from this position on.
 fn Trial.check_sent(self, host: Int, from: Int) {
   for (to, _) in @rack.output.packets[from..] {
-    if @running.has(Int(to)) { continue }
-    failed = Origin { host: Int(to), earlier: @origin(Int(to)).earlier - 1 }
-    expect not @known_failures.has((host, failed))
+    if @model.running.has(Int(to)) { continue }
+    failed = Origin { host: Int(to), earlier: @model.origin(Int(to)).earlier - 1 }
+    expect not @model.known_failures.has((host, failed))
   }
 }
 
 fn Trial.carry(edit self, at: Int) {
   (host, came) = copy @rack.output.packets[at]
   others = @rack.output.packets.size - 1
-  if not @running.has(Int(host)) {
+  if not @model.running.has(Int(host)) {
     _ = @rack.output.packets.remove(at)
-    return @drop(came)
+    return @model.drop(came)
   }
 
-  if @origin_of(came[headroom..]) is some(origin) and @known_failures.has((Int(host), origin)) {
+  if @model.origin_of(came[headroom..]) is some(origin)
+      and @model.known_failures.has((Int(host), origin)) {
     expect @rack.carry_with_lookups(at) fails :from_failed_host
     expect @rack.output.packets.size == others and @rack.reached() == []
-    return @drop(came)
+    return @model.drop(came)
   }
 
   if @rack.carry_with_lookups(at) is some(packet) {
     if unicast_number(packet[headroom..]) is some(number) {
-      @check_refusal(@unicasts[number].to, Int(host))
+      @check_refusal(@model.unicasts[number].to, Int(host))
     }
 
     @held.push((host, packet))
@@ -532,33 +460,31 @@ fn Trial.carry(edit self, at: Int) {
 // A host only refuses a frame if its machine is removed, has yet to arrive or take the address
 // there, has given the address up, or was last sent to a host that has failed.
 fn Trial.check_refusal(self, to: Machine, host: Int) {
-  expect @find_attached(to, host) is none
-  for life in @lives {
+  expect @model.find_attached(to, host) is none
+  for life in @model.lives {
     if life.listed() != to { continue }
     expect life.is_removed()
-      or @is_stranded(life)
+      or @model.is_stranded(life)
       or (life.orders.last()?.host else HostAddress(life.host)) == HostAddress(host)
   }
 }
 
 fn Trial.check_deliveries(edit self, host: Int) {
   for (to, frame) in replace(edit @rack.output.frames, []) {
-    hearer = @lives.first_where(
-      life => life.machine == to and life.host == host and life.is_attached()
-    ) else panic("a frame reached a machine that isn't attached")
+    at = @model.find_attached(to, host) else panic("a frame reached a machine that isn't attached")
     if unicast_number(frame) is some(number) {
-      edit unicast = @unicasts[number]
+      edit unicast = @model.unicasts[number]
       expect to == unicast.to and frame == unicast.frame and unicast.copies > 0
       unicast.copies -= 1
     } else {
-      edit sent = @sent[frame.load_be32(frame_header_size)]
-      expect to.tenant == sent.tenant and sent.heard_by.add(hearer.id)
+      edit sent = @model.sent[frame.load_be32(frame_header_size)]
+      expect to.tenant == sent.tenant and sent.heard_by.add(@model.lives[at].id)
     }
   }
 
   on_wires =
     Set.of(@rack.output.packets.filter_map(((_, packet)) => broadcast_number(packet[headroom..])))
-  for number, sent in @sent {
+  for number, sent in @model.sent {
     expect on_wires.has(u32(number)) or sent.heard_by.has_all(sent.stayed)
   }
 }
@@ -642,17 +568,17 @@ test "a machine that's taken back hears later broadcasts, wherever it then moves
 
 // Carries out each change of address, and removes any machine that would stay in its way.
 fn Trial.end_mac_changes(edit self) {
-  while @lives.any(life => life.mac_change is not none) {
-    at = @rng.below(@lives.size)
+  while @model.lives.any(life => life.mac_change is not none) {
+    at = @rng.below(@model.lives.size)
     @attach(at)
     @change_mac(at)
-    life = @lives[at]
+    life = @model.lives[at]
     if life.mac_change is none { continue }
     wanted = if life.is_attached() { life.listed() } else { life.machine }
-    other = @find_attached(wanted, life.host) else panic("nothing else holds a change up")
-    if @lives[other].mac_change is not none { continue }
+    other = @model.find_attached(wanted, life.host) else panic("nothing else holds a change up")
+    if @model.lives[other].mac_change is not none { continue }
     @record(other, none)
-    @detach(other, @lives[other].orders.size - 1)
+    @detach(other, @model.lives[other].orders.size - 1)
   }
 }
 
@@ -660,20 +586,21 @@ fn Trial.end_mac_changes(edit self) {
 fn Trial.end_moves(edit self) {
   @notify_all()
   @end_mac_changes()
-  ids = @lives.map(life => (not life.is_removed(), life.id))
+  ids = @model.lives.map(life => (not life.is_removed(), life.id))
   for (_, id) in ids.sorted() {
-    at = @lives.find_where(life => life.id == id) else panic("only earlier ones have been removed")
+    at = @model.lives.find_where(life => life.id == id)
+      else panic("only earlier ones have been removed")
     @attach(at)
-    if @is_stranded(@lives[at]) { @record(at, some(@any_host())) }
-    last = @lives[at].orders.last() else continue
-    if @lives[at].is_attached() {
-      @detach(at, @lives[at].orders.size - 1)
+    if @model.is_stranded(@model.lives[at]) { @record(at, some(@any_host())) }
+    last = @model.lives[at].orders.last() else continue
+    if @model.lives[at].is_attached() {
+      @detach(at, @model.lives[at].orders.size - 1)
       if last.host is not none { @attach(at) }
     } else {
       // A new machine has taken its place on the host, so it's removed without being attached.
       expect last.host is none
       @unfinished.push(last)
-      _ = @lives.remove(at)
+      _ = @model.lives.remove(at)
     }
   }
 
@@ -684,13 +611,13 @@ fn Trial.end_moves(edit self) {
 test "once moves are over, a host's second broadcast goes to just its tenant's hosts" (seed: u64) {
   var trial = run(seed)
   trial.end_moves()
-  for at in 0..trial.lives.size {
+  for at in 0..trial.model.lives.size {
     trial.broadcast(at)
     trial.settle()
     trial.broadcast(at)
 
-    sender = trial.lives[at]
-    hosts = Set.of(trial.lives.filter_map(life => {
+    sender = trial.model.lives[at]
+    hosts = Set.of(trial.model.lives.filter_map(life => {
       is_wanted = life.machine.tenant == sender.machine.tenant and life.host != sender.host
       if is_wanted { some(life.host) } else { none }
     }))
@@ -708,8 +635,8 @@ test "once moves are over, each copy of a unicast frame has arrived, or has no m
   trial.end_moves()
   trial.retry()
   trial.settle()
-  for unicast in trial.unicasts {
-    expect unicast.copies == 0 or trial.lives.all(life => life.machine != unicast.to)
+  for unicast in trial.model.unicasts {
+    expect unicast.copies == 0 or trial.model.lives.all(life => life.machine != unicast.to)
   }
 }
 
@@ -717,11 +644,11 @@ test "once moves are over, a host's second unicast frame goes straight to its ma
   var trial = run(seed)
   trial.end_moves()
   trial.settle()
-  places = trial.lives.map(life => (life.machine, life.host))
+  places = trial.model.lives.map(life => (life.machine, life.host))
   for at, (sender, from) in places {
     for (target, host) in places {
       if target.tenant != sender.tenant { continue }
-      sent = trial.unicasts.size
+      sent = trial.model.unicasts.size
       trial.unicast(at, target.mac)
       trial.settle()
       trial.unicast(at, target.mac)
@@ -731,7 +658,7 @@ test "once moves are over, a host's second unicast frame goes straight to its ma
       }
 
       expect trial.rack.waiting() == []
-      expect trial.unicasts[sent..].map(unicast => unicast.copies) == [0, 0]
+      expect trial.model.unicasts[sent..].map(unicast => unicast.copies) == [0, 0]
     }
   }
 }
