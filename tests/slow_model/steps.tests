@@ -1,17 +1,14 @@
-// Takes the steps of many moves, removals and changes of address one at a time and in any order, on
-// wires that repeat and reorder packets, and hosts that crash.
+// The steps that runs.tests takes. Each acts on a real rack, and brings the model up to date.
 
 import overlay {
-  Change, Declaration, HostAddress, Mac, MacChange, Machine, Tenant, Version, frame_header_size,
-  headroom, new_packet,
+  Change, Declaration, HostAddress, Mac, MacChange, Machine, Tenant, Version, headroom, new_packet,
 }
 import random
 import ../../helpers { Rack }
-import ./model {
-  Broadcast, Handover, Life, Model, Origin, Unicast, broadcast_number, unicast_number,
-}
+import ./checks { check_deliveries, check_refusal, check_sent }
+import ./model { Broadcast, Handover, Life, Model, Origin, Unicast, unicast_number }
 
-type Action =
+pub type Action =
   | add
   | reuse_address
   | record_move
@@ -37,10 +34,10 @@ type Action =
   | notify
   | replace_host
 
-type Trial {
-  rack: Rack,
-  model: Model,
-  rng: random.Rng,
+pub type Trial {
+  pub readonly rack: Rack,
+  pub readonly model: Model,
+  pub rng: random.Rng,
   last_id: Int = 0,
   // Every change that was recorded.
   recorded: List<Change> = [],
@@ -53,13 +50,13 @@ type Trial {
   held: List<(HostAddress, List<u8>)> = [],
 }
 
-fn Trial.new(host_count: Size, seed: u64) -> Trial {
+pub fn Trial.new(host_count: Size, seed: u64) -> Trial {
   running = List.filled_by(host_count, host => host)
   Trial { rack: Rack(host_count), model: Model { running }, rng: random.new(seed) }
 }
 
 // Acts on a machine from this position on.
-fn Trial.apply(edit self, action: Action, from: Int = 0) {
+pub fn Trial.apply(edit self, action: Action, from: Int = 0) {
   if @model.lives.size <= from { return @add_any() }
   at = from + @rng.below(@model.lives.size - from)
   waiting = @rack.output.packets.size
@@ -111,13 +108,15 @@ fn Trial.any_host(edit self) -> HostAddress {
   HostAddress(@model.running[@rng.below(@model.running.size)])
 }
 
+// -- Adding, moving and removing machines
+
 // Few tenants and addresses, so that they overlap.
 fn Trial.add_any(edit self) {
   @add(Machine { tenant: Tenant(@rng.below(2)), mac: Mac(@rng.below(3)) }, @any_host())
 }
 
 // Its tenant's hosts are either told at once, or one at a time later on.
-fn Trial.add(edit self, machine: Machine, host: HostAddress) {
+pub fn Trial.add(edit self, machine: Machine, host: HostAddress) {
   if @model.is_taken(machine) { return }
   guest = @rack.directory.add(machine, host)
   added = guest.added
@@ -162,22 +161,6 @@ fn Trial.whole_move(edit self, at: Int) {
   @finish()
 }
 
-// Detaches a machine for a host that crashes just before or after.
-fn Trial.doomed_move(edit self, at: Int) {
-  Life { id, host, .. } = @model.lives[at]
-  to = @any_host()
-  orders = @model.lives[at].orders.size
-  if @model.lives[at].is_attached() and Int(to) != host { @record(at, some(to)) }
-  if @model.lives[at].orders.size == orders { return }
-  is_declared_first = @rng.chance(0.5)
-  if is_declared_first { @crash(Int(to)) }
-  @detach(
-    @model.lives.find_where(life => life.id == id) else panic("its own host is running"),
-    orders,
-  )
-  if not is_declared_first { @crash(Int(to)) }
-}
-
 fn Trial.record(edit self, at: Int, to: HostAddress?) {
   edit life = @model.lives[at]
   if life.is_removed() or life.mac_change is not none { return }
@@ -190,6 +173,84 @@ fn Trial.record(edit self, at: Int, to: HostAddress?) {
   life.orders.push(order)
   @recorded.push(order)
 }
+
+// Follows one of a machine's orders, which overtakes those before it.
+fn Trial.detach(edit self, at: Int, order: Int) {
+  next = @model.lives[at].orders[order]
+  dead_end = @model.dead_end(next)
+  from = @model.origin(@model.lives[at].host)
+  edit life = @model.lives[at]
+  if dead_end is some(target) and @model.known_failures.has((life.host, target)) {
+    expect @rack.hosts[life.host].detach(next) fails :host_failed
+    return
+  }
+
+  life.handover = Handover { from, order: next, overtaken: life.orders[..order] }
+  life.orders.remove_range(0, order + 1)
+  life.in_transit = @rack.hosts[life.host].detach(next)
+  life.trail.push(life.host)
+  @unfinished.push(next)
+  for edit sent in @model.sent { sent.stayed.swap_remove(life.id) }
+  if next.host is some(host) { life.host = Int(host) } else { _ = @model.lives.remove(at) }
+  if dead_end is not none { @turn_back(at) }
+}
+
+// Gives a machine's host every order but those that the machine has yet to follow.
+fn Trial.stray_orders(edit self, at: Int) {
+  Life { machine, host, orders, .. } = @model.lives[at]
+  for order in @recorded {
+    if order.machine != machine or orders.has(order) { continue }
+    expect @rack.hosts[host].detach(order) fails _
+  }
+
+  for change in @mac_changes {
+    if @model.lives.any(life => life.mac_change == change and life.host == host) { continue }
+    expect @rack.hosts[host].change_mac(change) fails _
+  }
+}
+
+pub fn Trial.attach(edit self, at: Int) { @offer(at, @model.lives[at].host) }
+
+// Any host may be asked to attach a Guest, or to take it back, at any time. Only its own does, and
+// not while another machine has its address there. One that it left has to know of the failure.
+fn Trial.offer(edit self, at: Int, host: Int) {
+  has_room =
+    host == @model.lives[at].host and @model.find_attached(@model.lives[at].machine, host) is none
+  dead_end = if @model.lives[at].handover is some(handover) {
+    @model.dead_end(handover.order)
+  } else {
+    none
+  }
+
+  is_told = dead_end is some(target) and @model.known_failures.has((host, target))
+  edit life = @model.lives[at]
+  if life.in_transit.take() is some(guest) {
+    life.in_transit = @rack.offer_back(host, guest)?.guest
+    expect life.is_attached() == (has_room and is_told)
+  }
+
+  if life.in_transit.take() is some(guest) {
+    life.in_transit = @rack.offer(host, guest)?.guest
+    expect life.is_attached() == (has_room and dead_end is none)
+  }
+
+  if life.is_attached() { life.handover = none }
+}
+
+fn Trial.finish(edit self) {
+  change = @unfinished.remove(@rng.below(@unfinished.size))
+  tenant = change.machine.tenant
+  for host in @rack.directory.finish(change) {
+    @untold.push((Int(host), tenant, @rack.directory.version(tenant)))
+  }
+}
+
+fn Trial.tell(edit self) {
+  (host, tenant, version) = @untold.remove(@rng.below(@untold.size))
+  @rack.hosts[host].learn_version(tenant, version)
+}
+
+// -- Changing addresses
 
 // It may take one more address than machines are added with, so that one is often free.
 fn Trial.record_mac(edit self, at: Int) {
@@ -223,78 +284,22 @@ fn Trial.change_mac(edit self, at: Int) {
   }
 }
 
-// Follows one of a machine's orders, which overtakes those before it.
-fn Trial.detach(edit self, at: Int, order: Int) {
-  next = @model.lives[at].orders[order]
-  dead_end = @model.dead_end(next)
-  from = @model.origin(@model.lives[at].host)
-  edit life = @model.lives[at]
-  if dead_end is some(target) and @model.known_failures.has((life.host, target)) {
-    expect @rack.hosts[life.host].detach(next) fails :host_failed
-    return
-  }
+// -- Failing hosts
 
-  life.handover = Handover { from, order: next, overtaken: life.orders[..order] }
-  life.orders.remove_range(0, order + 1)
-  life.in_transit = @rack.hosts[life.host].detach(next)
-  life.trail.push(life.host)
-  @unfinished.push(next)
-  for edit sent in @model.sent { sent.stayed.swap_remove(life.id) }
-  if next.host is some(host) { life.host = Int(host) } else { _ = @model.lives.remove(at) }
-  if dead_end is not none { @turn_back(at) }
-}
-
-// A machine's destination has failed. If the host that it left is running, and its move hasn't been
-// finished, it's to go back there with the orders that it had.
-fn Trial.turn_back(edit self, at: Int) {
-  Handover { from, order, overtaken } = @model.lives[at].handover else return
-  if from != @model.origin(from.host) or not @unfinished.has(order) { return }
-  @unfinished.retain(other => other != order)
-  edit life = @model.lives[at]
-  life.orders = overtaken + [order] + life.orders
-  life.host = from.host
-}
-
-// Gives a machine's host every order but those that the machine has yet to follow.
-fn Trial.stray_orders(edit self, at: Int) {
-  Life { machine, host, orders, .. } = @model.lives[at]
-  for order in @recorded {
-    if order.machine != machine or orders.has(order) { continue }
-    expect @rack.hosts[host].detach(order) fails _
-  }
-
-  for change in @mac_changes {
-    if @model.lives.any(life => life.mac_change == change and life.host == host) { continue }
-    expect @rack.hosts[host].change_mac(change) fails _
-  }
-}
-
-fn Trial.attach(edit self, at: Int) { @offer(at, @model.lives[at].host) }
-
-// Any host may be asked to attach a Guest, or to take it back, at any time. Only its own does, and
-// not while another machine has its address there. One that it left has to know of the failure.
-fn Trial.offer(edit self, at: Int, host: Int) {
-  has_room =
-    host == @model.lives[at].host and @model.find_attached(@model.lives[at].machine, host) is none
-  dead_end = if @model.lives[at].handover is some(handover) {
-    @model.dead_end(handover.order)
-  } else {
-    none
-  }
-
-  is_told = dead_end is some(target) and @model.known_failures.has((host, target))
-  edit life = @model.lives[at]
-  if life.in_transit.take() is some(guest) {
-    life.in_transit = @rack.offer_back(host, guest)?.guest
-    expect life.is_attached() == (has_room and is_told)
-  }
-
-  if life.in_transit.take() is some(guest) {
-    life.in_transit = @rack.offer(host, guest)?.guest
-    expect life.is_attached() == (has_room and dead_end is none)
-  }
-
-  if life.is_attached() { life.handover = none }
+// Detaches a machine for a host that crashes just before or after.
+pub fn Trial.doomed_move(edit self, at: Int) {
+  Life { id, host, .. } = @model.lives[at]
+  to = @any_host()
+  orders = @model.lives[at].orders.size
+  if @model.lives[at].is_attached() and Int(to) != host { @record(at, some(to)) }
+  if @model.lives[at].orders.size == orders { return }
+  is_declared_first = @rng.chance(0.5)
+  if is_declared_first { @crash(Int(to)) }
+  @detach(
+    @model.lives.find_where(life => life.id == id) else panic("its own host is running"),
+    orders,
+  )
+  if not is_declared_first { @crash(Int(to)) }
 }
 
 // Takes README.md's steps, though telling and replacing may be left for later. The packets that are
@@ -334,6 +339,17 @@ fn Trial.crash(edit self, host: Int) {
   for machine in stopped { @add(machine, @any_host()) }
 }
 
+// A machine's destination has failed. If the host that it left is running, and its move hasn't been
+// finished, it's to go back there with the orders that it had.
+fn Trial.turn_back(edit self, at: Int) {
+  Handover { from, order, overtaken } = @model.lives[at].handover else return
+  if from != @model.origin(from.host) or not @unfinished.has(order) { return }
+  @unfinished.retain(other => other != order)
+  edit life = @model.lives[at]
+  life.orders = overtaken + [order] + life.orders
+  life.host = from.host
+}
+
 fn Trial.remove_without_detach(edit self, at: Int) {
   @record(at, none)
   life = @model.lives.remove(at)
@@ -349,7 +365,7 @@ fn Trial.notify(edit self, host: Int, failure: Int) {
   }
 }
 
-fn Trial.notify_all(edit self) {
+pub fn Trial.notify_all(edit self) {
   for host in copy @model.running {
     for failure in 0..@model.failed.size {
       if not @model.known_failures.has((host, @model.failed[failure].0)) { @notify(host, failure) }
@@ -364,25 +380,14 @@ fn Trial.replace_host(edit self, host: Int) {
   for (origin, _) in @model.failed { @model.known_failures.add((host, origin)) }
 }
 
-fn Trial.finish(edit self) {
-  change = @unfinished.remove(@rng.below(@unfinished.size))
-  tenant = change.machine.tenant
-  for host in @rack.directory.finish(change) {
-    @untold.push((Int(host), tenant, @rack.directory.version(tenant)))
-  }
-}
-
-fn Trial.tell(edit self) {
-  (host, tenant, version) = @untold.remove(@rng.below(@untold.size))
-  @rack.hosts[host].learn_version(tenant, version)
-}
+// -- Sending and carrying packets
 
 // Each frame's payload is its position in the list of those that were sent.
-fn Trial.broadcast(edit self, at: Int) {
+pub fn Trial.broadcast(edit self, at: Int) {
   Life { id, machine, host, .. } = @model.lives[at]
   waiting = @rack.output.packets.size
   @rack.broadcast_lazily(host, machine, u32(@model.sent.size).be_bytes())
-  @check_sent(host, from: waiting)
+  check_sent(@model, @rack.output, host, from: waiting)
   is_mended = @model.is_mended(machine.tenant)
   stayed = @model.lives.filter_map(life => {
     is_known = not @untold.has((host, machine.tenant, life.added))
@@ -397,20 +402,23 @@ fn Trial.broadcast(edit self, at: Int) {
     heard_by: Set.of([id]),
   })
 
-  @check_deliveries(host)
+  check_deliveries(edit @model, edit @rack.output, host)
 }
 
 // These are numbered by their own list.
-fn Trial.unicast(edit self, at: Int, mac: Mac) {
+pub fn Trial.unicast(edit self, at: Int, mac: Mac) {
   Life { machine, host, .. } = @model.lives[at]
   to = Machine { ..machine, mac }
   payload = u32(@model.unicasts.size).be_bytes()
   waiting = @rack.output.packets.size
-  if not @rack.send_with_lookups(host, machine, mac, payload) { return @check_refusal(to, host) }
-  @check_sent(host, from: waiting)
+  if not @rack.send_with_lookups(host, machine, mac, payload) {
+    return check_refusal(@model, to, host)
+  }
+
+  check_sent(@model, @rack.output, host, from: waiting)
   frame = copy new_packet(mac, machine.mac, 0x0800, payload)[headroom..]
   @model.unicasts.push(Unicast { origin: @model.origin(host), to, frame, copies: 1 })
-  @check_deliveries(host)
+  check_deliveries(edit @model, edit @rack.output, host)
 }
 
 fn Trial.repeat(edit self, at: Int) {
@@ -419,18 +427,9 @@ fn Trial.repeat(edit self, at: Int) {
   @rack.output.packets.push((to, packet))
 }
 
-fn Trial.retry(edit self) { @rack.output.packets.append(replace(edit @held, [])) }
+pub fn Trial.retry(edit self) { @rack.output.packets.append(replace(edit @held, [])) }
 
-// A told host has sent the failed one none of the packets from this position on.
-fn Trial.check_sent(self, host: Int, from: Int) {
-  for (to, _) in @rack.output.packets[from..] {
-    if @model.running.has(Int(to)) { continue }
-    failed = Origin { host: Int(to), earlier: @model.origin(Int(to)).earlier - 1 }
-    expect not @model.known_failures.has((host, failed))
-  }
-}
-
-fn Trial.carry(edit self, at: Int) {
+pub fn Trial.carry(edit self, at: Int) {
   (host, came) = copy @rack.output.packets[at]
   others = @rack.output.packets.size - 1
   if not @model.running.has(Int(host)) {
@@ -447,143 +446,24 @@ fn Trial.carry(edit self, at: Int) {
 
   if @rack.carry_with_lookups(at) is some(packet) {
     if unicast_number(packet[headroom..]) is some(number) {
-      @check_refusal(@model.unicasts[number].to, Int(host))
+      check_refusal(@model, @model.unicasts[number].to, Int(host))
     }
 
     @held.push((host, packet))
   }
 
-  @check_sent(Int(host), from: others)
-  @check_deliveries(Int(host))
+  check_sent(@model, @rack.output, Int(host), from: others)
+  check_deliveries(edit @model, edit @rack.output, Int(host))
 }
 
-// A host only refuses a frame if its machine is removed, has yet to arrive or take the address
-// there, has given the address up, or was last sent to a host that has failed.
-fn Trial.check_refusal(self, to: Machine, host: Int) {
-  expect @model.find_attached(to, host) is none
-  for life in @model.lives {
-    if life.listed() != to { continue }
-    expect life.is_removed()
-      or @model.is_stranded(life)
-      or (life.orders.last()?.host else HostAddress(life.host)) == HostAddress(host)
-  }
-}
-
-fn Trial.check_deliveries(edit self, host: Int) {
-  for (to, frame) in replace(edit @rack.output.frames, []) {
-    at = @model.find_attached(to, host) else panic("a frame reached a machine that isn't attached")
-    if unicast_number(frame) is some(number) {
-      edit unicast = @model.unicasts[number]
-      expect to == unicast.to and frame == unicast.frame and unicast.copies > 0
-      unicast.copies -= 1
-    } else {
-      edit sent = @model.sent[frame.load_be32(frame_header_size)]
-      expect to.tenant == sent.tenant and sent.heard_by.add(@model.lives[at].id)
-    }
-  }
-
-  on_wires =
-    Set.of(@rack.output.packets.filter_map(((_, packet)) => broadcast_number(packet[headroom..])))
-  for number, sent in @model.sent {
-    expect on_wires.has(u32(number)) or sent.heard_by.has_all(sent.stayed)
-  }
-}
-
-fn Trial.settle(edit self) {
+pub fn Trial.settle(edit self) {
   while not @rack.output.packets.is_empty() { @carry(@rng.below(@rack.output.packets.size)) }
 }
 
-// A run has spells with their own mixes of actions, some of which are left out. If machines were
-// always being added, no host's audience would stay out of date for long.
-fn run(seed: u64) -> Trial {
-  // Machines meet on few hosts. Relays only matter on many, since few are soon all in the audience.
-  var trial = Trial(each(3, 8, 24), seed)
-
-  // Half of the runs have no unicast frames or crashes, since both refresh the hosts' audiences.
-  actions = if each(false, true) {
-    copy Action.all[..]
-  } else {
-    Action.all.filter(it => it is not :unicast | :crash | :doomed_move | :notify | :replace_host)
-  }
-
-  for _ in 0..12 {
-    var mix: List<Action> = [:attach, :detach, :record_move]
-    for action in actions { mix.grow_by([0, 0, 1, 4, 8][trial.rng.below(5)], action) }
-    for _ in 0..80 { trial.apply(mix[trial.rng.below(mix.size)]) }
-  }
-
-  trial
-}
-
-test "a machine that stays attached hears each of its tenant's broadcasts once" (seed: u64) {
-  var trial = run(seed)
-  trial.settle()
-}
-
-// In a busy run, a sender is corrected before a trail gets long. These runs are short and quiet:
-// the first machine only broadcasts, while the second moves, and a third takes its address. In half
-// of them, machines change their addresses too.
-test "a broadcast follows a running machine past a new one with its address" (seed: u64) {
-  var rng = random.new(seed)
-  var mix: List<Action> = [:whole_move, :whole_move, :whole_move, :record_move, :reuse_address]
-  mix.grow_by(each(0, 3), :whole_mac_change)
-  for _ in 0..150 {
-    var trial = Trial(8, u64(rng.below(1 << 62)))
-    for at in 0..2 {
-      trial.add(Machine { tenant: 0, mac: Mac(at) }, HostAddress(at))
-      trial.attach(at)
-    }
-
-    for round in 0..3 {
-      for _ in 0..rng.below(1 + 4 * round) { trial.apply(mix[rng.below(mix.size)], from: 1) }
-      trial.broadcast(0)
-      for _ in 0..rng.below(3) { trial.apply(mix[rng.below(mix.size)], from: 1) }
-      trial.settle()
-    }
-  }
-}
-
-// These runs are quiet too, so that a sender still has the audience that it drew up after the
-// failure when the machine moves on.
-test "a machine that's taken back hears later broadcasts, wherever it then moves" (seed: u64) {
-  var rng = random.new(seed)
-  mix: List<Action> = [:whole_move, :record_move, :detach, :attach, :finish, :whole_mac_change]
-  for _ in 0..100 {
-    var trial = Trial(8, u64(rng.below(1 << 62)))
-    for at in 0..2 {
-      trial.add(Machine { tenant: 0, mac: Mac(at) }, HostAddress(at))
-      trial.attach(at)
-    }
-
-    for round in 0..6 {
-      for _ in 0..rng.below(10) { trial.apply(mix[rng.below(mix.size)], from: 1) }
-      if round % 3 == 0 { trial.doomed_move(1) }
-      trial.notify_all()
-      for at in 0..2 { trial.attach(at) }
-      trial.broadcast(0)
-      trial.settle()
-    }
-  }
-}
-
-// Carries out each change of address, and removes any machine that would stay in its way.
-fn Trial.end_mac_changes(edit self) {
-  while @model.lives.any(life => life.mac_change is not none) {
-    at = @rng.below(@model.lives.size)
-    @attach(at)
-    @change_mac(at)
-    life = @model.lives[at]
-    if life.mac_change is none { continue }
-    wanted = if life.is_attached() { life.listed() } else { life.machine }
-    other = @model.find_attached(wanted, life.host) else panic("nothing else holds a change up")
-    if @model.lives[other].mac_change is not none { continue }
-    @record(other, none)
-    @detach(other, @model.lives[other].orders.size - 1)
-  }
-}
+// -- Ending a run
 
 // Carries out each machine's newest order. The removals go first, which frees their addresses.
-fn Trial.end_moves(edit self) {
+pub fn Trial.end_moves(edit self) {
   @notify_all()
   @end_mac_changes()
   ids = @model.lives.map(life => (not life.is_removed(), life.id))
@@ -608,57 +488,18 @@ fn Trial.end_moves(edit self) {
   while not @untold.is_empty() { @tell() }
 }
 
-test "once moves are over, a host's second broadcast goes to just its tenant's hosts" (seed: u64) {
-  var trial = run(seed)
-  trial.end_moves()
-  for at in 0..trial.model.lives.size {
-    trial.broadcast(at)
-    trial.settle()
-    trial.broadcast(at)
-
-    sender = trial.model.lives[at]
-    hosts = Set.of(trial.model.lives.filter_map(life => {
-      is_wanted = life.machine.tenant == sender.machine.tenant and life.host != sender.host
-      if is_wanted { some(life.host) } else { none }
-    }))
-
-    expect trial.rack.waiting().sorted() == hosts.keys().sorted()
-    for _ in 0..hosts.size { trial.carry(0) }
-    expect trial.rack.waiting() == []
-  }
-}
-
-test "once moves are over, each copy of a unicast frame has arrived, or has no machine" (
-  seed: u64,
-) {
-  var trial = run(seed)
-  trial.end_moves()
-  trial.retry()
-  trial.settle()
-  for unicast in trial.model.unicasts {
-    expect unicast.copies == 0 or trial.model.lives.all(life => life.machine != unicast.to)
-  }
-}
-
-test "once moves are over, a host's second unicast frame goes straight to its machine" (seed: u64) {
-  var trial = run(seed)
-  trial.end_moves()
-  trial.settle()
-  places = trial.model.lives.map(life => (life.machine, life.host))
-  for at, (sender, from) in places {
-    for (target, host) in places {
-      if target.tenant != sender.tenant { continue }
-      sent = trial.model.unicasts.size
-      trial.unicast(at, target.mac)
-      trial.settle()
-      trial.unicast(at, target.mac)
-      if host != from {
-        expect trial.rack.waiting() == [host]
-        trial.carry(0)
-      }
-
-      expect trial.rack.waiting() == []
-      expect trial.model.unicasts[sent..].map(unicast => unicast.copies) == [0, 0]
-    }
+// Carries out each change of address, and removes any machine that would stay in its way.
+fn Trial.end_mac_changes(edit self) {
+  while @model.lives.any(life => life.mac_change is not none) {
+    at = @rng.below(@model.lives.size)
+    @attach(at)
+    @change_mac(at)
+    life = @model.lives[at]
+    if life.mac_change is none { continue }
+    wanted = if life.is_attached() { life.listed() } else { life.machine }
+    other = @model.find_attached(wanted, life.host) else panic("nothing else holds a change up")
+    if @model.lives[other].mac_change is not none { continue }
+    @record(other, none)
+    @detach(other, @model.lives[other].orders.size - 1)
   }
 }
