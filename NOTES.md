@@ -18,7 +18,7 @@
 ## Other rules
 ### Frames
 - The wires are the provider's own. They may lose, repeat, reorder or damage a packet, but nobody forges one. Tenants aren't trusted, and only write frames.
-- A frame's source address isn't checked or learned from. Its tenant comes from the machine that sent it.
+- A host learns nothing from a frame's source address.
 - A multicast is handled as a broadcast. Neither comes back to its sender, but a unicast frame that a machine addresses to itself does.
 
 ### Moves and removals

@@ -1,10 +1,37 @@
 # overlay
-A Stet package that gives a hosting provider's customers private Ethernet networks over shared wires. Tenants may use the same addresses, and frames keep arriving as their virtual machines move.
+This Stet package gives each of a hosting provider's customers a private Ethernet network, over wires that they all share. A customer is called a *tenant*. Tenants may use the same addresses, and their frames keep arriving as their virtual machines move between hosts.
 
-Each frame is wrapped with a tenant number and a host address, found in a versioned directory. When a machine moves, its old host forwards stragglers and corrects their senders. A broadcast is copied only to the hosts that have its tenant's machines. The 40-byte header (header.stet has its format) is written in space that's reserved in front of the frame, so a host never shifts or copies a payload.
+A host wraps each frame in a packet, whose header has the tenant's number and the address of the host that it's for. It finds that host in a *directory*, whose answers have versions, so that it can tell which of two is newer. You can run the package on its own simulated wires, or connect its hosts to yours.
+
+## What it promises
+These are SPEC.md's promises. *Proved* means that the compiler has shown it for a single call on a host or the directory, with any packet and in any state. A proof says what the call does if it returns or fails, and only rules out a panic where this page says so. **That these calls add up to a working network is only tested,** since it depends on the steps that you take between them. The simulated network is only tested too.
+
+**A frame never reaches another tenant, even one with the same addresses.** It's proved that a host marks each frame with its sender's tenant, and delivers and forwards it only within that tenant. A packet reaches nobody if it's too short, is for another host, or fails its header's checksum. That the checksum catches damage is only tested.
+
+**An older location never overwrites a newer one.** This is proved of every call on a host. It's also proved that a host keeps each newer location that it's given, and that each change in the directory gets a higher version.
+
+**Forwarding never loops.** It's proved that whatever a host sends in answer to a packet has a higher version than that packet had. So a packet can only return to a host by following a later move. It's also proved that a host passes on at most one copy of a packet that's for one machine.
+
+**A broadcast reaches each machine at most once.** It's proved that all of a broadcast's copies have one number, which its host never uses again for that tenant. A machine is only given a broadcast that it hasn't heard, and keeps its record of those when it moves or changes its address.
+
+**A machine's old host forwards its frames, and corrects their senders.** It's proved that a host delivers a frame if its machine is there. If it has newer news that puts the machine on another host, it passes the frame on and tells the sender. If it can do neither, it sends the frame nowhere, and names the machine to look up. This leaves out hosts that are known to have failed. That frames and broadcasts arrive after many moves is only tested.
+
+**Broadcasts are copied only to interested hosts.** It's proved that the directory lists just the hosts that haven't failed, and that have one of the tenant's machines, or may have until a move or a removal is finished. A host sends one copy to each other host on the list that it has, and none elsewhere. That every sender has the right list once moves are over is only tested.
+
+**A payload is never shifted.** The 40-byte header goes in space that's reserved in front of the frame. It's proved that the frame stays where it is in the buffer, and is delivered and forwarded byte for byte, and that a header reads back as it was written. That it has the format in header.stet is only tested.
+
+[Limits](#limits) says what isn't promised, and [What else is proved](#what-else-is-proved) covers the other rules.
 
 ## Start with a simulated network
-Add the package to your program with `stet add PATH/TO/THIS/FOLDER net/overlay`.
+Create a program, and add this package to it:
+
+```sh
+stet new hello tool empty
+cd hello
+stet add PATH/TO/THIS/FOLDER net/overlay
+```
+
+Put this in its src/main.stet. It sends a frame to a machine that moves before the frame gets there.
 
 ```stet
 import net/overlay { Machine, frame_header_size, new_packet }
@@ -29,7 +56,19 @@ fn main() {
 }
 ```
 
-demo/main.stet tells a longer story, with two tenants: `stet build demo/main.stet -o tmp/demo && tmp/demo`.
+`stet run` then prints `hello`. For a longer story with two tenants, run `stet run demo/main.stet` in this package's folder.
+
+## Terms
+A `Network` takes every step for you. To use your own wires, you take the steps in the next four sections, which use these terms.
+
+- A **Machine** is a tenant's number and an Ethernet address. A *unicast* frame is for one machine, and a *broadcast* is for all the others in its tenant.
+- The **Directory** records which host each machine is on. A **Location** is its answer about one machine. Its **version** rises with each change to that tenant.
+- A **Host** is one host's end of all the tunnels. It only knows what you or other hosts have told it, which may be out of date. A **correction** is a packet that brings it newer news from another host.
+- A **Guest** is a machine's connection to the network. You *attach* it to a host, and *detach* it when the machine leaves. Each machine has just one, which can't be copied, and which remembers the broadcasts that the machine has heard.
+- A tenant's **Audience** is the list of hosts that get its broadcasts. If a machine has left one of those, that host *relays* a copy after it.
+- A **generation** tells apart the hosts that have had one address. The first is 0, and its replacement is 1.
+- A **Notice** says that a host has failed. The directory makes one when you *declare* the failure, and a host is *told* once you give it that notice.
+- A failed host's machines are **lost**. But one that has an unfinished move from or to that host is **in doubt**, since only you know whether it still runs.
 
 ## Bring your own wires
 A `Host` does no input or output, and never calls the directory. It hands its output to your provider of `Links`. If it needs a lookup, it fails and leaves the packet as it was, so that you can try again. A packet is any `[u8]` with `headroom` spare bytes and then a frame.
@@ -62,11 +101,14 @@ fn main() {
 }
 ```
 
+From then on, it's up to you to keep the hosts informed.
+
 | When | Do this, as network.stet does |
 |-|-|
 | A machine starts | `host.attach(directory.add(machine, host.address))`, and then `learn_version` on each host in `directory.audience(tenant)`. Until a host is told, its broadcasts may miss the machine. If `attach` refuses, do as for a move |
-| It moves, or is removed | Take the four steps below |
-| Its Ethernet address changes | Take the two steps after those |
+| It moves, or is removed | Take the four steps in [Moving a machine](#moving-a-machine) |
+| Its Ethernet address changes | Take the two steps in [Changing a machine's address](#changing-a-machines-address) |
+| A host crashes, or has to be restarted | Take the steps in [After a host crashes](#after-a-host-crashes) |
 | A call fails with `:needs_location(machine)` | Give `directory.locate(machine)` to `learn`, and try once more, even if that wasn't news. If it's refused again, hold it, as below. If there's no such machine, drop the packet |
 | A call fails with `:needs_audience(tenant)` | Give `directory.audience(tenant)` to `learn_audience`, and try again |
 | A call fails with `:from_failed_host` or `:to_failed_host` | Drop the packet |
@@ -149,74 +191,105 @@ A host starts with `start_host`, and knows of every failure up to that call. Tha
 
 In a simulated network, `network.fail_host(address)` is the crash itself, so it stops whichever host is running there. It takes the first two steps and returns the lost machines, and `network.replace_host(address)` takes the last. Packets on the wires to or from the failed host count as dropped.
 
-## What to expect
+## Limits
+**Frames can be lost, repeated or reordered.**
 - As on Ethernet, a lost frame isn't sent again, and a unicast frame that the wire repeats arrives twice. Each hop can repeat it, so copies multiply along a long trail of moves.
+- A broadcast's repeated packets multiply along that trail too, though each machine hears it only once.
+- A move can reorder frames, even on wires that don't. A frame that goes straight to the new host can overtake one that's being forwarded.
+- Stopping an emptied host loses the frames that are still sent through it. A sender goes on using a machine's old host until it's corrected or given that host's notice, and nothing says when the last such frame has passed.
 - Between `detach` and `attach`, a machine misses broadcasts. However short that time is, it may miss one that was sent after its move was recorded and is still on the wires. Its new host refuses packets that are addressed to it with `:needs_location`, and you can hold them until it's attached.
 - A machine waits for up to `HostOptions.max_gaps` (1,024) runs of missing broadcasts from each host. Beyond that it gives up the oldest, so those are dropped if they do come.
-- A host keeps one entry for every machine's address that it has ever heard of, since forgetting would let old news back in. It also keeps 40 bytes for every move that it has detached a machine for, so that just one host sends an old broadcast after that machine, and one notice for each address that has failed.
+
+**Some things aren't checked.**
+- A machine can pose as another in its own tenant, since source addresses aren't checked.
 - The header has a checksum against damage, but the frame has none, so one that the wires damage or cut short is delivered that way. Nothing is encrypted or authenticated.
+- A unicast frame goes to whichever machine has its address on the host that it reaches. That may be the address's last owner, if its removal or change of address is recorded but not yet carried out.
+- Nothing checks that `finish` comes after `detach`, or that a move is still unfinished when its machine is taken back.
 
-## What's proved, and what's tested
-Each proof is about one call on a `Host` or a `Directory`, for any packet and any state. It says what the call does if it returns or fails, and only rules out a panic where it says so.
-- A unicast frame's machine is whichever one has its address on that host. That may be the address's last owner, if its removal or change of address is recorded but not yet carried out.
-- A tenant's *audience* is the hosts that get its broadcasts. A host *relays* a broadcast when it sends a copy after a machine that has left. A machine *awaits* a broadcast until it has heard it, or given it up at `max_gaps`.
-- The rows on delivering, forwarding and correcting leave out hosts that are known to have failed. The last six rows cover those.
+**Some costs grow.**
+- A host keeps one entry for every machine's address that it has ever heard of, since forgetting would let old news back in. It also keeps 40 bytes for every move that it has detached a machine for, so that just one host sends an old broadcast after that machine.
+- A host keeps one notice for each address that has failed. So after every host has been replaced, their notices together grow with the square of the number of hosts. That took 63 MB for 1,000 simulated hosts, and 7 GB for 10,000.
+- A very high `max_gaps` can cost quadratic time. With it set to a million, 100,000 shuffled broadcasts from one host took 1.1 s, and a million took 135 s.
+- Taking back many of one tenant's machines on one host is quadratic too. It took 50 ms for 10,000 of them, and 8 s for 100,000.
 
-| Rule | What's proved |
-|-|-|
-| Tenants stay apart | `send` delivers only within the sender's tenant, and puts that tenant in each header. `receive` delivers and forwards only within the header's tenant. A packet whose header fails its checksum, or that's too short or for another host, reaches nobody |
-| Old news never wins | On a host, a location or an audience is only replaced by a newer one. A newer one that it's given is kept, though an audience only if it has heard of the tenant. Of two audiences with one version, the newer was drawn up after more failures. Each change in the directory gets a higher version, and an audience only changes along with its version |
-| Forwarding can't loop | Whatever a host sends in answer to a packet has a higher version than that packet had, so a packet returns to a host only by following a later move. A packet for one machine is passed on at most once, and a correction is never answered |
-| Frames follow their machines | `send` and `receive` deliver a unicast frame if its machine is there. Otherwise they send it to the other host where the machine was last known to be, though `receive` needs newer news than the packet had. If they can do neither, they fail, name the machine to look up, and send the frame nowhere. They never both deliver it and send it on |
-| A refused Guest is still yours | `attach` succeeds just when the Guest is for that host and generation, and its address isn't attached there. Otherwise it changes nothing, and gives the Guest back unchanged, with the first of those reasons that fits. It never panics |
-| Only its own change detaches a machine | `detach` succeeds just when the change is for the machine that's attached, not another with its address, is newer than the one that brought it there, and isn't to a host that's known to have failed |
-| A machine can be taken back | `take_back` succeeds just when the host has a record of detaching a machine by the Guest's move, knows that the destination has failed, doesn't have its own notice, and doesn't have the address attached. The same machine is then attached, and awaits the broadcasts that it did. The host forgets that it left, and leaves its other machines alone. A refusal changes nothing, and gives the Guest back unchanged, with the first reason that fits. It never panics |
-| Senders are corrected | A host corrects another that sends it a frame for a machine that it knows has left, or a broadcast that it has to relay. It does the same for a broadcast by an old audience, if it has none of the tenant's machines. The correction holds the location or the version that the host knows, and the sender takes it if it's news. `send` then refuses to broadcast by an older audience |
-| A broadcast is heard at most once | `send` gives all copies one number, higher than any that this `Host` has used for the tenant, and a forwarded copy keeps it. `send` and `receive` give a machine only a broadcast that it awaits, and record that, for the sender too. The record is kept when the machine moves |
-| A broadcast reaches those who await it | `send` and `receive` deliver it to each of the tenant's machines there that awaits it, apart from the sender. `receive` relays it after just those machines that were placed there when its audience was drawn up, and have since left for another host. A relayed copy follows its machine onward, even if another has taken its address there. Attaching or detaching one machine leaves the record of where the others went alone |
-| A machine goes on waiting | A new machine awaits every broadcast. Hearing one costs it no other, unless it already has `max_gaps` runs missing from that host, and neither a move nor a new address changes what it awaits |
-| Broadcasts go only to the audience | `send` copies one to each other host in its audience, and nowhere else. The directory's audience has a host, once, just when it hasn't failed and a machine is placed there, or was before a change that's unfinished. `finish` ends that change and those that it overtook, never another machine's or a later one, and returns just the hosts that this takes out |
-| The frame is untouched | It stays where it is in the buffer, and is delivered and forwarded byte for byte |
-| A change of address touches one machine | The directory's `change_mac` fails with the first of its four errors that fits. Otherwise it locates the same machine on the same host by just its new address, under a newer version. No other location changes, in any tenant, and no audience's hosts do. A refused change changes nothing, there or on a host |
-| Only its own change gives a machine a new address | A host's `change_mac` succeeds just when the change is for that host and the machine that's attached, is newer than the one that gave it its address, and the new address isn't attached. The machine is then attached by just the new address, so it gets the unicast frames that reach its host for that one, and none for the old. The host learns where both addresses now stand, unless it has newer news, and leaves its other machines alone |
-| A failure costs just its own machines | `declare_failed` fails the host that it names and no other, even at that address, and takes just that one out of every audience. It lists just the machines that are lost or in doubt, and removes just the lost ones. Naming a host that has already failed changes nothing. It refuses just a replacement that hasn't started, and changes nothing then either. `add` and `move` refuse the host until it's replaced |
-| A notice shuts out just its own host | `learn_failure` adds that host and those that had its address before, never a later one. No call forgets a failure, and a new host knows of all that were declared before `start_host` |
-| A failed host's frames are refused | `send` marks each frame with its host's address and generation, and forwarding keeps both. A told host's `receive` refuses such a frame with `:from_failed_host`, and delivers, transmits and changes nothing |
-| A host that has its own notice is silent | No call on it delivers or transmits anything. `receive` refuses each frame and broadcast that's addressed to it, and changes nothing. The error is `:to_failed_host`, or `:from_failed_host` if that fits too |
-| A told host sends a failed one nothing | `send` and `receive` follow no location or departure that names the failed host. `send` broadcasts only by an audience from after the newest failure that it knows of, and the directory's audience never has a failed host |
-| A replacement is another host | `start_host` gives it the next generation, which each later `add` and `move` there names, and its broadcasts have numbers that no other generation uses |
+## What else is proved
+As with the promises, each of these is proved of a single call. `stet prove --list-claims` prints the exact claims.
 
-These parts of those rules are only tested:
-- The header's format, that its checksum catches damage, and which addresses are multicast. What's proved is that a header reads back as it was written.
-- That a host uses the `max_gaps` that you gave it, and that a machine at that limit gives up only its oldest run of missing broadcasts.
-- Which error a host's `change_mac` or `detach` refuses with.
-- That only the host that a machine left has the record that `take_back` needs.
-- That a declaration's lists are in order, and have no repeats.
+### Broadcasts and corrections
+A machine *awaits* a broadcast until it has heard it, or given it up at `max_gaps`. A new machine awaits them all, and hearing one costs it no other while it's under that limit. Leaving aside hosts that are known to have failed:
+- A host delivers a broadcast to each of the tenant's machines there that awaits it, apart from the sender.
+- It relays one after just those machines that were placed there when the audience was drawn up, and have since left for another host. The copy follows its machine onward, even if another has taken its address.
+- It corrects the sender of a broadcast that it has to relay. It does the same for one that came by an old audience, if it has none of the tenant's machines.
+- A correction says what its host knows, even if that's a machine's removal.
+- A host takes a correction if it's news, and never answers one. It then refuses to broadcast by an older audience.
+- An audience's hosts only change along with its version. A host only replaces an audience with a newer one, and keeps a newer one if it has heard of the tenant. Of two with one version, the newer was drawn up after more failures.
 
-**That these calls add up to a working network is only tested,** since it depends on the steps that you take between them. So only tests show that frames and broadcasts reach a machine after many moves, after a change of address, after it's taken back, and once every host is told of a failure. The same goes for broadcasts ending up on just their tenant's hosts, and for all of the simulated network.
-- tests/model.tests compares whole networks with a plain switch for each tenant, on wires that lose, repeat and reorder packets, while addresses change and hosts crash.
-- tests/slow_model.tests takes the steps of many moves, removals and changes of address in any order, while hosts crash, notices come late, Guests are refused or taken back, and new machines take running ones' addresses. A machine that stays attached has to hear each broadcast exactly once, unless a crash cuts it off, and each copy of a unicast frame has to arrive or be held. Afterward, a host's second frame or broadcast has to go to just the right hosts.
-- tests/crashes.tests takes the steps after a crash, and shows what's lost without them. tests/failed_hosts.tests has failed hosts that run on, old answers, machines in doubt and replacements. tests/declarations.tests has late reports of a crash, and hosts that get their own notices.
-- tests/handovers.tests has Guests that are refused, attached later or taken back.
-- tests/lookups.tests follows the steps for a lookup to the letter, while answers come late and the machine moves or its host crashes. Each frame has to arrive once, and none is tried endlessly.
-- tests/new_addresses.tests has changes of address that are late, repeated or refused, and broadcasts that chase a machine past one.
-- tests/limits.tests shows what isn't promised, and what a caller's slips cost.
-- tests/costs.tests counts a broadcast's packets after many moves. It may follow each machine through each of its hosts once.
-- test/large.stet checks a million frames among 100,000 moving machines, and test/history.stet that hosts don't slow down as machines come and go. test/large_failure.stet times a failure among a million machines.
+It's only tested which addresses are multicast, that a host uses the `max_gaps` that you gave it, and that a machine at that limit gives up just its oldest run.
 
-Nothing checks that `finish` comes after `detach`, or that a move is still unfinished when its machine is taken back.
+### Moves
+- `attach` and `take_back` refuse a Guest for just the reasons that are listed above, and never panic. A refusal changes nothing, and gives the Guest back as it was.
+- `detach` succeeds just when the change is for the very machine that's attached, is newer than the one that brought it there, and isn't to a host that's known to have failed.
+- A machine that's taken back is the same machine, and awaits the broadcasts that it did. Its host forgets that it left.
+- None of those calls touches the host's other machines, or its record of where others went.
+- `finish` ends its change and those that it overtook, and never another machine's or a later one. It returns just the hosts that this takes out of the audience.
+
+It's only tested which error `detach` gives, that only the host that a machine left can take it back, and that frames and broadcasts reach it afterward.
+
+### Changes of address
+- The directory refuses a change with the first of its four errors that fits. Otherwise it locates the same machine on the same host by just its new address. No other location changes, in any tenant, and no audience's hosts do.
+- A host carries a change out just when it's for that host and the very machine that's attached, is newer than the one that gave the machine its address, and the new address isn't attached. The machine is then attached by just the new address, and the host's other machines are left alone. The host learns where both addresses now stand, unless it has newer news.
+- A refused change changes nothing, in the directory or on a host.
+
+It's only tested which error a host gives, and that frames and broadcasts from other hosts reach the machine afterward.
+
+### Failed hosts
+- `declare_failed` fails the host that it names and no other, even at that address, and takes just that one out of every audience. It lists just the machines that are lost or in doubt, and removes just the lost ones. A declaration that's repeated or refused changes nothing.
+- `add` and `move` refuse a failed host until it's replaced. A replacement has the next generation, and its broadcasts have numbers that no other generation uses.
+- A notice shuts out its host and those that had the address before, and never a later one. No call forgets a failure, and a new host knows of all that were declared before `start_host`.
+- A told host refuses each frame that started on the failed one, even if it was forwarded. It sends no frame by a location or a move that names the failed host, and only broadcasts by an audience from after the failure.
+- A host that has its own notice delivers and transmits nothing. It refuses a frame from the wire with `:to_failed_host`, or with `:from_failed_host` if that fits too, and changes nothing.
+
+It's only tested that a declaration's lists are in order and have no repeats, and that frames and broadcasts reach the running machines once every host is told.
 
 ## Speed
-`stet build bench/main.stet -o tmp/bench && tmp/bench 10000 100` times 10,000 tenants of 100 machines, on 1,000 hosts that share one core and about 2 GB.
+`stet build bench/main.stet -o tmp/bench && tmp/bench 10000 100` times 10,000 tenants of 100 machines, on 1,000 hosts that share one core and about 2 GB. Each time here is the median of seven runs, on 2027-01-08.
 
 | Work | Time |
 |-|-|
-| Sending and receiving a frame of one flow, whether 50 bytes or 9,000 | 50 ns |
-| The same across a million flows, where lookups miss the processor's cache | 600 ns |
-| The same for a straggler, with its forwarding and its correction | 1,100 ns |
-| A broadcast, for each machine that it reaches | 70 ns |
-| Moving a machine, by all four steps | 2,400 ns |
+| Sending and receiving a frame of one flow, whether 50 bytes or 9,000 | 73 ns |
+| The same, once its hosts know of failures | 84 ns |
+| The same across a million flows, where lookups miss the processor's cache | 390 ns |
+| The same for a machine that has moved, with the forwarding and the correction | 840 ns |
+| A broadcast, for each machine that it reaches | 120 ns |
+| Moving a machine, by all four steps | 1,600 ns |
+| Changing a machine's address, by both steps | 1,000 ns |
 
-Changing an address, by both steps, costs less than a move. So does taking a machine back, unless thousands of its tenant's machines have since left that host: taking back 10,000 of them took 26 ms, and 100,000 took 3 s.
+Taking a machine back costs about 200 ns in tenants of that size.
 
-Declaring one of those hosts failed and telling the rest reads every machine once. That takes 13 ms in test/large_failure.stet, and took 0.5 s at worst, when all the million had two unfinished moves. A frame takes about 10 ns longer once its hosts know of a failure.
+Declaring one of those hosts failed and telling the rest reads every machine once. That takes 13 ms in test/large_failure.stet, and took 0.25 s when all the million had two unfinished moves.
+
+## Working on the package
+A change has to pass `stet prove --thorough`, and then `stet test --thorough --scripts`. NOTES.md has the rules that it has to keep.
+
+| To find | Look in |
+|-|-|
+| The public names and errors | overlay.stet |
+| What a host keeps, and each of its calls | host/ |
+| The terms that one rule's claims use, and where those claims are | That rule's file in rules/ |
+| How a relayed broadcast finds its machine | trail.stet |
+| The directory, the header's format or the simulated network | directory.stet, header.stet or network.stet |
+
+A test of one module goes beside it, as overlay.tests does for wrapping and unwrapping a frame. The others go by their subject. They carry packets by hand with helpers.tests's `Rack`, and can start from the machines and networks in tests/scenes.tests.
+
+| A test of | Goes in |
+|-|-|
+| Forwarding and corrections | tests/moves.tests |
+| Broadcasts, those during an unfinished move, or the packets that they cost | tests/broadcasts.tests, tests/unfinished_moves.tests or tests/costs.tests |
+| A Guest that's refused or taken back | tests/handovers.tests |
+| A change of address | tests/new_addresses.tests |
+| The steps for a lookup | tests/lookups.tests |
+| A failed host | tests/failures/, which has a file each for declarations, other hosts' notices, its own notice and replacements |
+| What isn't promised, or what a caller's slip costs | tests/limits.tests |
+| Size or speed | A script in test/ |
+
+Two models try random runs. tests/model.tests compares the simulated network with a plain switch for each tenant, on wires that lose, repeat and reorder packets. tests/slow_model/ takes the steps of many moves, removals and changes of address in any order, while hosts crash and notices come late.
